@@ -1,0 +1,18 @@
+// Short ways to write fills in tests.
+import time { Date }
+import ./fill { Amount, Fill, Odometer, Paid }
+
+// Day 0 is January 1, 2025.
+pub fn day(number: Int) -> Date {
+  Date { year: 2025, month: 1, day: 1 }.plus_days(number) else panic("that's too far off")
+}
+
+pub fn full(odometer: Odometer, amount: Amount = 10, paid: Paid = 30, on_day: Int = 0) -> Fill {
+  Fill { odometer, date: day(on_day), amount, paid }
+}
+
+pub fn partial(odometer: Odometer, amount: Amount = 5, paid: Paid = 15, on_day: Int = 0) -> Fill {
+  Fill { odometer, date: day(on_day), amount, paid, is_full: false }
+}
+
+pub fn after_gap(fill: Fill) -> Fill { Fill { ..fill, follows_gap: true } }
