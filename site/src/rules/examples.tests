@@ -1,6 +1,7 @@
 // Short ways to write fills in tests.
 import time { Date }
 import ./fill { Amount, Fill, Odometer, Paid }
+import ./log { FuelLog }
 
 // Day 0 is January 1, 2025.
 pub fn day(number: Int) -> Date {
@@ -16,3 +17,12 @@ pub fn partial(odometer: Odometer, amount: Amount = 5, paid: Paid = 15, on_day: 
 }
 
 pub fn after_gap(fill: Fill) -> Fill { Fill { ..fill, follows_gap: true } }
+
+pub fn log_of(fills: [Fill]) -> FuelLog {
+  var log = FuelLog()
+  for fill in fills {
+    log.add(fill) catch _ { panic("the example's fills contradict each other") }
+  }
+
+  log
+}

@@ -1,0 +1,55 @@
+import ./examples { after_gap, full, log_of, partial }
+
+fn readings(log: FuelLog) -> List<Int> { log.fills.map(fill => Int(fill.odometer)) }
+fn gaps(log: FuelLog) -> List<Bool> { log.fills.map(fill => fill.follows_gap) }
+
+test "a receipt that's found later goes in its place" {
+  log = log_of([full(100, on_day: 1), full(700, on_day: 9), full(400, on_day: 5)])
+  expect readings(log) == [100, 400, 700] and log.spent() == 90
+}
+
+test "a receipt that contradicts another is refused, and names it" {
+  (first, second) = (full(100, on_day: 3), full(400, on_day: 9))
+  var log = log_of([first, second])
+  expect log.add(second) fails Refusal.same_reading(Fill { odometer: 400, .. })
+  expect log.add(full(399, on_day: 10)) fails Refusal.dated_after(Fill { odometer: 400, .. })
+  expect log.add(full(101, on_day: 2)) fails Refusal.dated_before(Fill { odometer: 100, .. })
+  expect log.fills == [first, second]
+}
+
+test "a gap outlasts a fill that's added in it, and one that's deleted after it" {
+  var log = log_of([full(100), after_gap(full(700)), full(1000), full(1300)])
+  log.add(full(400))
+  expect gaps(log) == [false, true, true, false, false]
+  log.remove(after_gap(full(700)))
+  expect readings(log) == [100, 400, 1000, 1300] and gaps(log) == [false, true, true, false]
+}
+
+test "a correction in place doesn't spread a gap, and can clear one" {
+  var log = log_of([full(100), after_gap(full(700)), full(1000)])
+  log.replace(full(100), full(110))
+  log.replace(after_gap(full(700)), after_gap(full(710, paid: 31)))
+  expect gaps(log) == [false, true, false] and log.spent() == 91
+  log.replace(after_gap(full(710, paid: 31)), full(710))
+  expect gaps(log) == [false, false, false]
+}
+
+test "a correction can move a fill, but not onto another" {
+  var log = log_of([full(100), full(400), full(700)])
+  expect log.replace(full(100), full(700)) fails Refusal.same_reading(_)
+  log.replace(full(100), full(1000))
+  expect readings(log) == [400, 700, 1000]
+  expect log.replace(full(100), full(90)) fails Refusal.gone
+}
+
+test "a gap is marked between its two readings only" {
+  var log = log_of([full(100), partial(300), full(700), full(1000)])
+  log.set_gap(100, 700, true)
+  expect gaps(log) == [false, true, true, false]
+}
+
+test "a saved log with a receipt in it twice isn't read" {
+  saved = json.encode(log_of([full(100), full(400)]))
+  expect json.try_decode<FuelLog>(saved) is not none
+  expect json.try_decode<FuelLog>(saved.replace("400", "100")) is none
+}
