@@ -79,4 +79,5 @@ pub fn Fill.cost(self) -> Money {
   Money.units(rounded(@paid.units * exchange.rate.units, 1_000_000))
 }
 
-fn rounded(dividend: Int, divisor: Int) -> Int { (dividend + divisor / 2) / divisor }
+// Divides to the nearest whole number. Neither number may be negative.
+pub fn rounded(dividend: Int, divisor: Int) -> Int { (dividend + divisor / 2) / divisor }
