@@ -1,5 +1,5 @@
 // Joins fills into stretches, each of which runs from one full tank to the next.
-import ./fill { Fill }
+import ./fill { Fill, Gallons, Money }
 import ./log { FuelLog }
 
 pub type Stretch {
@@ -12,6 +12,20 @@ pub type Stretch {
 
 // The fills that replaced what was burned. The one at the start belongs to the stretch before.
 pub fn Stretch.fills(self) -> List<Fill> { @partials + [@end] }
+
+pub fn Stretch.miles(self) -> Int { @end.odometer - @start.odometer }
+
+pub fn Stretch.gallons(self) -> Gallons {
+  claim result == @fills().sum(fill => fill.gallons()) and result > 0
+
+  @partials.sum(fill => fill.gallons()) + @end.gallons()
+}
+
+pub fn Stretch.cost(self) -> Money {
+  claim result == @fills().sum(fill => fill.cost()) and result >= 0
+
+  @partials.sum(fill => fill.cost()) + @end.cost()
+}
 
 pub fn Stretch.has_gap(self) -> Bool { @end.follows_gap or @partials.any(fill => fill.follows_gap) }
 

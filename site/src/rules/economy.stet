@@ -1,0 +1,70 @@
+// Economy and cost per mile. Only this file can make a Measure, and it makes one only from
+// stretches that have no known gap.
+import ./fill { Gallons, Money, Mpg, rounded }
+import ./stretches { Stretch }
+
+pub type Cents = Decimal(1)
+
+pub type Measure {
+  pub readonly miles: Int,
+  pub readonly gallons: Gallons,
+  pub readonly cost: Money,
+}
+  claim @miles > 0 and @gallons > 0 and @cost >= 0
+
+// Adds up the stretches that have no known gap. Overall economy is this total's, and not an average
+// of each stretch's, which would give a short stretch as much weight as a long one.
+pub fn measure(stretches: [Stretch]) -> Measure? {
+  claim (result is none) == whole(stretches).is_empty()
+  claim if result is some(total) {
+    total.miles == whole(stretches).sum(stretch => stretch.miles())
+      and total.gallons == whole(stretches).sum(stretch => stretch.gallons())
+      and total.cost == whole(stretches).sum(stretch => stretch.cost())
+  }
+
+  var miles = 0, gallons = Gallons(0), cost = Money(0)
+  for at, stretch in stretches {
+    invariant miles == whole(stretches[..at]).sum(it => it.miles())
+    invariant gallons == whole(stretches[..at]).sum(it => it.gallons())
+    invariant cost == whole(stretches[..at]).sum(it => it.cost())
+    invariant whole(stretches[..at]).is_empty() or (miles > 0 and gallons > 0 and cost >= 0)
+
+    if stretch.has_gap() { continue }
+    miles += stretch.miles()
+    gallons += stretch.gallons()
+    cost += stretch.cost()
+  }
+
+  if miles > 0 { Measure { miles, gallons, cost } } else { none }
+}
+
+spec fn whole(stretches: [Stretch]) -> [Stretch] {
+  stretches.filter(stretch => not stretch.has_gap())
+}
+
+// However far he drove on a fill that he forgot, it can't flatter his economy.
+pub proof fn a_gap_changes_nothing(
+  before: [Stretch],
+  gapped: Stretch,
+  after: [Stretch],
+  all: [Stretch],
+) {
+  require all == before + [gapped] + after
+  require any fill in gapped.fills() { fill.follows_gap }
+  claim measure(all) == measure(before + after)
+}
+
+pub fn Measure.mpg(self) -> Mpg {
+  // It's miles over gallons, to the nearest tenth.
+  spec error = result.units * @gallons.units - @miles * 10_000_000
+  claim -@gallons.units <= 2 * error <= @gallons.units
+
+  Mpg.units(rounded(@miles * 10_000_000, @gallons.units))
+}
+
+pub fn Measure.cents_per_mile(self) -> Cents {
+  // It's cents over miles, to the nearest tenth.
+  claim -@miles <= 2 * (result.units * @miles - @cost.units * 10) <= @miles
+
+  Cents.units(rounded(@cost.units * 10, @miles))
+}
