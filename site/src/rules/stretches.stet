@@ -11,7 +11,7 @@ pub type Stretch {
   claim every fill in @partials { not fill.is_full }
 
 // The fills that replaced what was burned. The one at the start belongs to the stretch before.
-pub fn Stretch.fills(self) -> List<Fill> { @partials + [@end] }
+pub spec fn Stretch.fills(self) -> [Fill] { @partials + [@end] }
 
 pub fn Stretch.miles(self) -> Int { @end.odometer - @start.odometer }
 
