@@ -1,0 +1,45 @@
+import ./examples { full, log_of, partial }
+import ./log { FuelLog }
+import ./stretches { route_of }
+
+// Each stretch takes ten gallons, so 300 miles is 30 mpg.
+fn driven(distances: [Int]) -> FuelLog {
+  log_of(List.filled_by(distances.size + 1, i => full(distances[..i].sum())))
+}
+
+fn reviewed(log: FuelLog) -> List<Reviewed> { review(route_of(log).stretches) }
+fn verdicts(log: FuelLog) -> List<Verdict> { reviewed(log).map(it => it.verdict) }
+
+test "a forgotten tank is questioned, with an estimate of its size" {
+  log = driven([300, 310, 600, 290])
+  expect verdicts(log) == [:sound, :sound, :doubtful, :sound]
+  expect reviewed(log)[2].usual == 30.0 and reviewed(log)[2].missing_gallons() == 10.0
+}
+
+test "the line is 30% above the usual, and a poor stretch is never questioned" {
+  expect verdicts(driven([300, 300, 390])).last() == :sound
+  expect verdicts(driven([300, 300, 391])).last() == :doubtful
+  expect verdicts(driven([300, 300, 300, 100])) == [:sound, :sound, :sound, :sound]
+}
+
+test "one forgotten fill doesn't hide another" {
+  expect verdicts(driven([300, 600, 600])) == [:sound, :doubtful, :doubtful]
+}
+
+test "a lone stretch is questioned only if hardly any car could do it" {
+  expect verdicts(driven([700])) == [:sound] and verdicts(driven([701])) == [:doubtful]
+}
+
+test "stretches with gaps don't raise the usual" {
+  var log = driven([600, 600, 300, 600])
+  log.set_gap(0, 1200, true)
+  expect verdicts(log) == [:gap, :gap, :sound, :doubtful]
+}
+
+test "a confirmation lasts until the stretch's economy changes" {
+  var log = driven([300, 300, 600])
+  log.confirm(full(1200), 60.0)
+  expect verdicts(log).last() == :confirmed
+  log.add(partial(900, 1))
+  expect verdicts(log).last() == :doubtful
+}
