@@ -1,0 +1,86 @@
+// Compares recent economy with the same season last year. Every car does worse in the cold, so a
+// comparison with last month would raise an alarm each autumn.
+import time { Date, days_between }
+import ./economy { Measure, measure }
+import ./review { Reviewed }
+import ./stretches { Stretch }
+
+pub const season_days = 90
+pub const least_stretches = 3
+const year_days = 365
+const month_days = 30
+const low_percent = 95
+
+pub data Comparison {
+  last_day: Date,
+  now: Measure,
+  year_ago: Measure,
+  stretch_count: Int,
+  // These are the days on which a stretch ended that was low for its own time of year.
+  low_days: List<Date>,
+  is_decline: Bool,
+}
+
+// A stretch that's still in question is left out too. It could hide a decline this year, or invent
+// one next year.
+pub fn trusted(reviewed: [Reviewed]) -> List<Stretch> {
+  reviewed.filter(it => it.verdict is :sound | :confirmed).map(it => it.stretch)
+}
+
+// What the car did within a month either side of this day, a year earlier.
+pub fn year_before(stretches: [Stretch], day: Date) -> Measure? {
+  measure(ended_between(stretches, day, year_days + month_days, year_days - month_days))
+}
+
+// Compares the 90 days up to the latest stretch with the same days last year, if both have enough.
+pub fn compare(stretches: [Stretch]) -> Comparison? {
+  // Nobody is sent to a mechanic for a bad tank or two, or for a season that's under 5% worse.
+  claim if result is some(it) and it.is_decline {
+    it.low_days.size >= 3 and it.now.mpg().units * 20 <= it.year_ago.mpg().units * 19
+  }
+
+  last_day = (try stretches.last()).end.date
+  recent = ended_between(stretches, last_day, season_days - 1, 0)
+  earlier = ended_between(stretches, last_day, year_days + season_days - 1, year_days)
+  if recent.size < least_stretches or earlier.size < least_stretches { return none }
+
+  (now, year_ago) = (try measure(recent), try measure(earlier))
+  low_days = recent.filter(it => is_low_for_season(it, stretches)).map(it => it.end.date)
+  has_recovered = not recent[recent.size - 2..].any(it => is_low_for_season(it, stretches))
+  is_decline = is_low(now, year_ago) and is_lasting(low_days, recent.size) and not has_recovered
+  Comparison { last_day, now, year_ago, stretch_count: recent.size, low_days, is_decline }
+}
+
+// Two stretches in three have to be low, and over more than one trip with a trailer would take.
+fn is_lasting(low_days: [Date], stretch_count: Int) -> Bool {
+  low_days.size >= least_stretches
+    and low_days.size * 3 >= stretch_count * 2
+    and days_between(low_days[0], low_days[low_days.size - 1]) >= month_days
+}
+
+fn is_low_for_season(stretch: Stretch, all: [Stretch]) -> Bool {
+  now = measure([stretch]) else return false
+  year_before(all, stretch.end.date) is some(year_ago) and is_low(now, year_ago)
+}
+
+fn is_low(now: Measure, year_ago: Measure) -> Bool {
+  now.mpg().units * 100 <= year_ago.mpg().units * low_percent
+}
+
+// The stretches that ended from `most` to `least` days before `day`. They have to be in order.
+fn ended_between(stretches: [Stretch], day: Date, most: Int, least: Int) -> [Stretch] {
+  rest = stretches[stretches.partition_point(it => days_between(it.end.date, day) > most)..]
+  rest[..rest.partition_point(it => days_between(it.end.date, day) >= least)]
+}
+
+// The change in economy, in whole percent. It's negative for a drop.
+pub fn Comparison.percent(self) -> Int {
+  ((1.0 / @fuel_ratio() - 1.0) * 100.0).round().to_int() else panic("a Measure is never zero")
+}
+
+// What the season's fuel cost beyond what last year's economy would have needed, in dollars.
+pub fn Comparison.extra_cost(self) -> F64 { F64(@now.cost) * (1.0 - 1.0 / @fuel_ratio()) }
+
+fn Comparison.fuel_ratio(self) -> F64 {
+  F64(@now.gallons) / F64(@now.miles) / (F64(@year_ago.gallons) / F64(@year_ago.miles))
+}

@@ -1,0 +1,64 @@
+import ./examples { day, full, log_of }
+import ./fill { Fill }
+import ./review { review }
+import ./stretches { route_of }
+
+// Ten gallons go in every ten days for 500 days, so the season is days 420 to 500, and last year's
+// is days 50 to 130. `miles_by` gives the length of the stretch that ends on a day.
+fn driven(miles_by: fn(Int) -> Int, days: Int = 500) -> List<Stretch> {
+  var fills: List<Fill> = [full(0)], odometer = 0
+  for on_day in 10..days + 1 by 10 {
+    odometer += miles_by(on_day)
+    fills.push(full(odometer, on_day: on_day))
+  }
+
+  trusted(review(route_of(log_of(fills)).stretches))
+}
+
+fn is_decline(miles_by: fn(Int) -> Int) -> Bool? { compare(driven(miles_by))?.is_decline }
+
+test "a season that's 10% down is a decline" {
+  found =
+    compare(driven(on_day => if on_day > 400 { 270 } else { 300 })) else panic("no comparison")
+  expect found.is_decline and found.percent() == -10
+  expect (found.now.mpg(), found.year_ago.mpg()) == (27.0, 30.0)
+  expect found.stretch_count == 9 and found.low_days.first() == day(420)
+  expect found.extra_cost().round() == 27.0
+}
+
+test "the line is 5%" {
+  expect is_decline(on_day => if on_day > 400 { 285 } else { 300 }) == true
+  expect is_decline(on_day => if on_day > 400 { 286 } else { 300 }) == false
+}
+
+test "a winter like the last one isn't a decline" {
+  expect is_decline(on_day => if on_day % 365 < 180 { 260 } else { 300 }) == false
+}
+
+test "nor are a few terrible tanks" {
+  expect is_decline(on_day => if on_day is 430 | 460 | 500 { 200 } else { 300 }) == false
+}
+
+test "nor is a slump that has ended" {
+  expect is_decline(on_day => if 400 < on_day < 500 { 260 } else { 300 }) == true
+  expect is_decline(on_day => if 400 < on_day < 490 { 260 } else { 300 }) == false
+}
+
+test "nor is one hard trip" {
+  expect not is_lasting([day(0), day(1), day(29)], 4) and is_lasting([day(0), day(1), day(30)], 4)
+}
+
+test "a stretch in question doesn't hide a decline" {
+  expect is_decline(on_day => if on_day == 450 { 540 } else if on_day > 400 { 270 } else { 300 })
+    == true
+}
+
+test "there's no comparison without three stretches in each year" {
+  expect compare([]) is none
+  expect compare(driven(_ => 300, days: 390)) is none
+  expect compare(driven(_ => 300, days: 400)) is not none
+}
+
+test "last year's figure takes in a month on each side" {
+  expect year_before(driven(on_day => 300 + on_day / 10), day(465))?.miles == 7 * 310
+}
