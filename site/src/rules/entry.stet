@@ -1,0 +1,89 @@
+// A form that may be half filled in, and the fill that it stands for.
+import time { Date }
+import ./fill {
+  Amount, Currency, Exchange, Fill, Money, Mpg, Odometer, Paid, Rate, Thousandths, Unit, rounded,
+}
+import ./log { FuelLog }
+
+pub type UnitPrice = Thousandths where 0 <= it < 1000, "must be from 0 to 999.999"
+
+// The price that the driver typed. The other one is worked out from it.
+pub type Typed = unit_price | total
+
+pub data Entry {
+  date: Date?,
+  odometer: Odometer? = none,
+  amount: Amount? = none,
+  unit: Unit = :gallons,
+  unit_price: UnitPrice? = none,
+  paid: Paid? = none,
+  typed: Typed = :unit_price,
+  currency: Currency? = none,
+  rate: Rate? = none,
+  is_full: Bool = true,
+  follows_gap: Bool = false,
+  confirmed_mpg: Mpg? = none,
+  note: Text = "",
+}
+
+pub fn Entry.from(fill: Fill) -> Entry {
+  var entry = Entry {
+    date: fill.date,
+    odometer: fill.odometer,
+    amount: fill.amount,
+    unit: fill.unit,
+    paid: fill.paid,
+    currency: fill.exchange?.currency,
+    rate: fill.exchange?.rate,
+    is_full: fill.is_full,
+    follows_gap: fill.follows_gap,
+    confirmed_mpg: fill.confirmed_mpg,
+    note: fill.note,
+  }
+
+  entry.price_by(:total)
+  entry
+}
+
+// This is none while anything that a receipt needs is blank.
+pub fn Entry.fill(self) -> Fill? {
+  var exchange: Exchange? = none
+  if @currency is some(currency) { exchange = Exchange { currency, rate: try @rate } }
+
+  Fill {
+    odometer: try @odometer,
+    date: try @date,
+    amount: try @amount,
+    unit: @unit,
+    paid: try @paid,
+    exchange,
+    is_full: @is_full,
+    follows_gap: @follows_gap,
+    confirmed_mpg: @confirmed_mpg,
+    note: @note,
+  }
+}
+
+// Keeps the price that was typed, and works out the other, as a pump does.
+pub fn Entry.price_by(edit self, typed: Typed) {
+  @typed = typed
+  match typed {
+    :unit_price => @paid = @total_at_unit_price()
+    :total => @unit_price = @unit_price_of_total()
+  }
+}
+
+fn Entry.total_at_unit_price(self) -> Paid? {
+  Paid.of(Money.units(rounded((try @amount).units * (try @unit_price).units, 10_000)))
+}
+
+fn Entry.unit_price_of_total(self) -> UnitPrice? {
+  UnitPrice.of(Thousandths.units(rounded((try @paid).units * 10_000, (try @amount).units)))
+}
+
+// Offers the rate that the chosen currency had last. Foreign money always buys liters. Dollars may
+// have too, on a card, so an amount that's already typed keeps its unit.
+pub fn Entry.suit_currency(edit self, log: FuelLog) {
+  @rate = log.fills.last_where(fill => fill.exchange?.currency == @currency)?.exchange?.rate
+  if @currency is not none { @unit = :liters } else if @amount is none { @unit = :gallons }
+}
