@@ -1,0 +1,26 @@
+// What a driver does on the page, and what he reads there.
+import json
+import test_tabs { BrowserTab, css, open_blank_tab }
+import ./rules/examples { log_of }
+import ./rules/fill { Fill }
+
+pub fn open_with(fills: [Fill]) -> BrowserTab {
+  tab = open_blank_tab()
+  tab.visit("/")
+  tab.store(:unsent, "fuel-log", json.encode(log_of(fills)))
+  tab
+}
+
+pub fn enter(tab: BrowserTab, odometer: Str, gallons: Str, total: Str) {
+  tab.type("Odometer", odometer)
+  tab.type("Gallons", gallons)
+  tab.type("Total paid", total)
+}
+
+pub fn fill_up(tab: BrowserTab, odometer: Str, gallons: Str, total: Str) {
+  enter(tab, odometer, gallons, total)
+  tab.click("Save fill")
+}
+
+// These are overall economy, cost per mile and spending.
+pub fn figures(tab: BrowserTab) -> List<Text> { tab.texts(css(".figure")) }

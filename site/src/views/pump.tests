@@ -1,0 +1,100 @@
+import test_tabs { BrowserTab, css, open_tab, wait }
+import ../driver { enter, figures, fill_up }
+
+with test_tabs
+
+fn display(tab: BrowserTab) -> List<Text> { tab.texts(css(".display p")) }
+
+test "a partial fill is carried to the next full tank, and the log outlasts a reload" {
+  tab = open_tab("/")
+  fill_up(tab, "1000", "14", "50")
+  expect display(tab) == ["--.- mpg", "Measuring starts from this full tank."]
+  tab.click("Partial fill")
+  fill_up(tab, "1200", "4", "13")
+  expect display(tab) == ["--.- mpg", "4.00 gal carried to the next full tank."]
+  expect figures(tab) == ["Not yet", "Not yet", "$63.00"]
+
+  enter(tab, "1,390", "9", "32")
+  expect display(tab) == ["30.0 mpg", "390 mi · 13.00 gal · 11.5¢ a mile"]
+  expect figures(tab)[2] == "$63.00"
+  tab.click("Save fill")
+  expect tab.is_visible("Saved. That stretch made 30.0 mpg.")
+  tab.reload()
+  expect figures(tab) == ["30.0 mpg", "11.5¢", "$95.00"]
+  expect tab.texts(css(".basis")) == ["390 mi on 13.00 gal", "$45.00 for those miles", "3 receipts"]
+}
+
+test "liters and Canadian dollars are converted, and the next fill is at home again" {
+  tab = open_tab("/")
+  fill_up(tab, "1000", "10", "30")
+  tab.type("Paid in", "Canadian dollars")
+  tab.type("Odometer", "1317")
+  tab.type("Price per liter", "1.5")
+  tab.type("Liters", "40")
+  tab.type("US$ per CAD", "0.73")
+  expect tab.value("Total paid") == "60.00"
+  tab.click("Save fill")
+  expect figures(tab) == ["30.0 mpg", "13.8¢", "$73.80"]
+  fill_up(tab, "1617", "10", "30")
+  expect figures(tab) == ["30.0 mpg", "12.0¢", "$103.80"]
+}
+
+test "a fill after a missed one counts toward spending alone" {
+  tab = open_tab("/")
+  fill_up(tab, "1000", "10", "30")
+  tab.click("I missed a fill before this one")
+  fill_up(tab, "1600", "10", "31")
+  expect display(tab) == ["--.- mpg", "A fill is missing, so there's no mpg."]
+  fill_up(tab, "1920", "10", "32")
+  expect figures(tab) == ["32.0 mpg", "10.0¢", "$93.00"]
+}
+
+test "a receipt can't be entered twice, and a refusal keeps what was typed" {
+  tab = open_tab("/")
+  enter(tab, "1000", "10", "30")
+  tab.double_click("Save fill")
+  fill_up(tab, "1000", "10", "30")
+  expect tab.has_text(css(".alert"), "You already have a fill at 1,000 mi")
+  expect figures(tab)[2] == "$30.00" and tab.value("Odometer") == "1000"
+  tab.type("Odometer", "1300")
+  expect tab.count(css(".alert")) == 0
+}
+
+test "a blank, a zero or a word isn't saved" {
+  tab = open_tab("/")
+  fill_up(tab, "1000", "10", "30")
+  for (odometer, gallons, total) in [
+    ("", "9", "9"), ("1300", "0", "9"), ("1300", "9", "-9"), ("far", "9", "9"),
+  ] {
+    fill_up(tab, odometer, gallons, total)
+    expect figures(tab)[2] == "$30.00"
+  }
+}
+
+test "nor is a day that hasn't come" {
+  tab = open_tab("/")
+  fill_up(tab, "1000", "10", "30")
+  tab.type("Date", "2999-01-01")
+  fill_up(tab, "1300", "10", "30")
+  expect figures(tab)[2] == "$30.00"
+}
+
+test "a page that's left open offers the new day, unless another was chosen" {
+  tab = open_tab("/")
+  yesterday = tab.value("Date")
+  wait(24h)
+  expect tab.value("Date") > yesterday
+  tab.type("Date", "2020-05-05")
+  wait(24h)
+  expect tab.value("Date") == "2020-05-05"
+}
+
+test "two tabs that are filled in together keep each receipt once" {
+  (first, second) = (open_tab("/"), open_tab("/"))
+  enter(first, "1000", "10", "30")
+  enter(second, "1000", "10", "30")
+  first.click("Save fill")
+  second.click("Save fill")
+  fill_up(second, "1300", "10", "33")
+  expect figures(first) == ["30.0 mpg", "11.0¢", "$63.00"] and figures(second) == figures(first)
+}

@@ -1,0 +1,25 @@
+// How figures and refusals are written, so that they read the same all over the page.
+import locale
+import ./rules/economy { Cents }
+import ./rules/fill { Fill, Gallons, Money, Mpg }
+import ./rules/log { Refusal }
+
+pub fn dollars(amount: Money) -> Text { locale.money(amount, "USD") }
+pub fn miles(distance: Int) -> Text { "{locale.number(distance)} mi" }
+pub fn gallons(fuel: Gallons) -> Text { "{locale.number(fuel, decimals: 2)} gal" }
+pub fn tenths(economy: Mpg) -> Text { locale.number(economy, decimals: 1) }
+pub fn mpg(economy: Mpg) -> Text { "{tenths(economy)} mpg" }
+pub fn cents(cost: Cents) -> Text { "{locale.number(cost, decimals: 1)}¢" }
+
+pub fn refusal(reason: Refusal) -> Text {
+  match reason {
+    :same_reading(other) => "You already have a fill at {stop(other)}. If you paid twice at one stop, edit that fill to include both."
+    :dated_before(other) =>
+      "The odometer was only at {stop(other)}, which is later. Check the reading and the date."
+    :dated_after(other) =>
+      "The odometer was already at {stop(other)}. Check the reading and the date."
+    :gone => "That fill has been changed or deleted in another tab."
+  }
+}
+
+fn stop(fill: Fill) -> Text { "{miles(fill.odometer)} on {locale.date(fill.date)}" }
