@@ -9,7 +9,7 @@
   --glow: #ffc857;
 }
 
-body { background: var(--paper) }
+html, body { background: var(--paper) }
 
 .panel {
   display: grid;

@@ -5,11 +5,17 @@ import time { Date }
 import ./rules/economy { measure }
 import ./rules/log { FuelLog, Refusal }
 import ./rules/review { review }
+import ./rules/sample { sample_log }
 import ./rules/stretches { route_of }
 
 live saved = storage.slot("fuel-log", FuelLog(), area: :unsent)
+pub live is_unreadable = @saved.is_unreadable
 
-pub live current: FuelLog = @saved.value
+// While the sample is open it takes every change, so it never mixes with real receipts.
+var sample: FuelLog? = none
+pub live is_sample = @sample is not none
+
+pub live current: FuelLog = @sample else @saved.value
 pub live route = route_of(@current)
 pub live reviewed = review(@route.stretches)
 pub live overall = measure(@route.stretches)
@@ -34,5 +40,9 @@ task catch_up_on_waking {
 fn local_today() -> Date { locale.local_date(Clock.now()) else time.date(Clock.now()) }
 
 pub fn change(make_change: pure fn(edit FuelLog) fails Refusal) fails Refusal {
-  @saved.change(make_change)
+  if edit @sample is some(log) { make_change(edit log) } else { @saved.change(make_change) }
 }
+
+pub fn open_sample() { @sample = sample_log(@today) }
+
+pub fn close_sample() { @sample = none }

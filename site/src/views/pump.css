@@ -14,6 +14,8 @@
   color: #a9d3cd;
 }
 
+.display p { margin: 0 }
+
 h2 { color: inherit; font-size: 0.72rem; letter-spacing: 0.14em; text-transform: uppercase }
 
 .digits {

@@ -32,7 +32,8 @@ pub view Pump() {
       return
     }
 
-    toasts.show("Saved. {readout_for(fill, logbook.current).sentence()}", kind: :success)
+    done = if logbook.is_sample { "Added to the sample." } else { "Saved." }
+    toasts.show("{done} {readout_for(fill, logbook.current).sentence()}", kind: :success)
     (@entry, @problem) = (Entry { date: logbook.today }, "")
   }
 
@@ -41,7 +42,9 @@ pub view Pump() {
     <form autocomplete="off" on.submit={save()} on.input={@problem = ""}>
       <FillFields entry={edit @entry} odometer_hint={@hint}/>
       if not @problem.is_empty() { <p class="alert danger" role="alert">{@problem}</p> }
-      <button class="primary">"Save fill"</button>
+      <button class="primary">
+        if logbook.is_sample { "Add to the sample" } else { "Save fill" }
+      </button>
     </form>
   </section>
 }
