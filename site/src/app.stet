@@ -1,15 +1,20 @@
 import icons { Icon }
 import widgets/toasts
+import widgets/tooltips
 import ./logbook
+import ./views/editor { Editor }
 import ./views/figures { Figures }
 import ./views/notices { Notices }
 import ./views/pump { Pump }
+import ./views/receipts { Receipts }
+import ./views/toolbar { Toolbar }
 import ./views/welcome { Welcome }
 
 view Page() {
   <div class="page">
     <header class="row">
       <h1><Icon name={icons.fuel}/>"Fill-Up"</h1>
+      <Toolbar/>
     </header>
     <Notices/>
     <main>
@@ -19,9 +24,12 @@ view Page() {
           <Welcome/>
         } else {
           <Figures/>
+          <Receipts/>
         }
       </div>
     </main>
+    <Editor/>
+    <tooltips.Tooltips/>
     <toasts.ToastList/>
   </div>
 }

@@ -1,6 +1,6 @@
 // What a driver does on the page, and what he reads there.
 import json
-import test_tabs { BrowserTab, css, open_blank_tab }
+import test_tabs { BrowserTab, css, open_blank_tab, role }
 import ./rules/examples { log_of }
 import ./rules/fill { Fill }
 
@@ -12,7 +12,7 @@ pub fn open_with(fills: [Fill]) -> BrowserTab {
 }
 
 pub fn enter(tab: BrowserTab, odometer: Str, gallons: Str, total: Str) {
-  tab.type("Odometer", odometer)
+  tab.type(role(:field, "Odometer"), odometer)
   tab.type("Gallons", gallons)
   tab.type("Total paid", total)
 }
@@ -24,3 +24,8 @@ pub fn fill_up(tab: BrowserTab, odometer: Str, gallons: Str, total: Str) {
 
 // These are overall economy, cost per mile and spending.
 pub fn figures(tab: BrowserTab) -> List<Text> { tab.texts(css(".figure")) }
+
+// This is one column of the receipts, newest first. The date's is column 1.
+pub fn cells(tab: BrowserTab, number: Int) -> List<Text> {
+  tab.texts(css("tbody tr > :nth-child({number})"))
+}

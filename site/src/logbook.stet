@@ -2,13 +2,17 @@
 import locale
 import storage
 import time { Date }
+import extra/undo
+import widgets/toasts
+import ./words
 import ./rules/economy { measure }
+import ./rules/fill { Fill }
 import ./rules/log { FuelLog, Refusal }
 import ./rules/review { review }
 import ./rules/sample { sample_log }
 import ./rules/stretches { route_of }
 
-live saved = storage.slot("fuel-log", FuelLog(), area: :unsent)
+live saved = storage.slot("fuel-log", FuelLog(), area: :unsent, on.outside_change: forget_history())
 pub live is_unreadable = @saved.is_unreadable
 
 // While the sample is open it takes every change, so it never mixes with real receipts.
@@ -19,6 +23,10 @@ pub live current: FuelLog = @sample else @saved.value
 pub live route = route_of(@current)
 pub live reviewed = review(@route.stretches)
 pub live overall = measure(@route.stretches)
+
+var history = undo.History<FuelLog>.new(max_steps: 50)
+pub live can_undo = @history.can_undo()
+pub live can_redo = @history.can_redo()
 
 pub var today = local_today()
 
@@ -39,10 +47,86 @@ task catch_up_on_waking {
 
 fn local_today() -> Date { locale.local_date(Clock.now()) else time.date(Clock.now()) }
 
-pub fn change(make_change: pure fn(edit FuelLog) fails Refusal) fails Refusal {
-  if edit @sample is some(log) { make_change(edit log) } else { @saved.change(make_change) }
+pub fn add(fill: Fill) fails Refusal { change(log => log.add(fill)) }
+
+pub fn correct(original: Fill, corrected: Fill) fails Refusal {
+  change(log => log.replace(original, corrected))
 }
 
-pub fn open_sample() { @sample = sample_log(@today) }
+pub fn delete(fill: Fill) { change_with_undo("Fill deleted.", log => log.remove(fill)) }
 
-pub fn close_sample() { @sample = none }
+fn change(make_change: pure fn(edit FuelLog) fails Refusal) fails Refusal {
+  before = if edit @sample is some(log) {
+    apply(edit log, make_change)
+  } else {
+    @saved.change(log => apply(edit log, make_change))
+  }
+
+  offer_undo.stop()
+  if before != @current { @history.record(before) }
+}
+
+// Returns the log as it was, which may be newer than the one on show if another tab has just saved.
+fn apply(edit log: FuelLog, make_change: pure fn(edit FuelLog) fails Refusal) -> FuelLog {
+  before = copy log
+  make_change(edit log)
+  before
+}
+
+// For a change that's made with one press, and has no form to show a refusal in.
+fn change_with_undo(news: Str, make_change: pure fn(edit FuelLog) fails Refusal) {
+  change(make_change) catch reason {
+    toasts.show(words.refusal(reason), kind: :error)
+    return
+  }
+
+  offer_undo(news)
+}
+
+// Any later change stops this, so the toast's button can only undo what the toast names.
+action offer_undo(news: Text) {
+  restart if running
+
+  if await toasts.show_with_button(news, "Undo") { step_back() }
+}
+
+pub fn undo_change() {
+  offer_undo.stop()
+  step_back()
+}
+
+fn step_back() {
+  var log = copy @current
+  if @history.undo(edit log) { restore(log) }
+}
+
+pub fn redo_change() {
+  var log = copy @current
+  if @history.redo(edit log) { restore(log) }
+}
+
+fn restore(version: FuelLog) {
+  shown = copy @current
+  if @is_sample {
+    @sample = version
+  } else {
+    // If another tab has saved a moment ago, its work stands.
+    @saved.change(log => if log == shown { log = copy version })
+  }
+}
+
+// Otherwise Undo would erase another tab's work, or save the sample over the driver's log.
+fn forget_history() {
+  offer_undo.stop()
+  @history.clear()
+}
+
+pub fn open_sample() {
+  @sample = sample_log(@today)
+  forget_history()
+}
+
+pub fn close_sample() {
+  @sample = none
+  forget_history()
+}

@@ -27,7 +27,7 @@ pub view Pump() {
 
   fn save() {
     fill = @entry.fill() else return
-    logbook.change(log => log.add(fill)) catch reason {
+    logbook.add(fill) catch reason {
       @problem = words.refusal(reason)
       return
     }

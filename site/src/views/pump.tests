@@ -1,4 +1,4 @@
-import test_tabs { BrowserTab, css, open_tab, wait }
+import test_tabs { BrowserTab, css, open_tab, role, wait }
 import ../driver { enter, figures, fill_up }
 
 with test_tabs
@@ -28,7 +28,7 @@ test "liters and Canadian dollars are converted, and the next fill is at home ag
   tab = open_tab("/")
   fill_up(tab, "1000", "10", "30")
   tab.type("Paid in", "Canadian dollars")
-  tab.type("Odometer", "1317")
+  tab.type(role(:field, "Odometer"), "1317")
   tab.type("Price per liter", "1.5")
   tab.type("Liters", "40")
   tab.type("US$ per CAD", "0.73")
@@ -55,8 +55,8 @@ test "a receipt can't be entered twice, and a refusal keeps what was typed" {
   tab.double_click("Save fill")
   fill_up(tab, "1000", "10", "30")
   expect tab.has_text(css(".alert"), "You already have a fill at 1,000 mi")
-  expect figures(tab)[2] == "$30.00" and tab.value("Odometer") == "1000"
-  tab.type("Odometer", "1300")
+  expect figures(tab)[2] == "$30.00" and tab.value(role(:field, "Odometer")) == "1000"
+  tab.type(role(:field, "Odometer"), "1300")
   expect tab.count(css(".alert")) == 0
 }
 
@@ -74,19 +74,19 @@ test "a blank, a zero or a word isn't saved" {
 test "nor is a day that hasn't come" {
   tab = open_tab("/")
   fill_up(tab, "1000", "10", "30")
-  tab.type("Date", "2999-01-01")
+  tab.type(role(:field, "Date"), "2999-01-01")
   fill_up(tab, "1300", "10", "30")
   expect figures(tab)[2] == "$30.00"
 }
 
 test "a page that's left open offers the new day, unless another was chosen" {
   tab = open_tab("/")
-  yesterday = tab.value("Date")
+  yesterday = tab.value(role(:field, "Date"))
   wait(24h)
-  expect tab.value("Date") > yesterday
-  tab.type("Date", "2020-05-05")
+  expect tab.value(role(:field, "Date")) > yesterday
+  tab.type(role(:field, "Date"), "2020-05-05")
   wait(24h)
-  expect tab.value("Date") == "2020-05-05"
+  expect tab.value(role(:field, "Date")) == "2020-05-05"
 }
 
 test "two tabs that are filled in together keep each receipt once" {

@@ -1,0 +1,106 @@
+import json
+import test_tabs { BrowserTab, css, open_tab, role }
+import ../driver { cells, figures, fill_up, open_with }
+import ../rules/examples { after_gap, full, log_of, partial }
+import ../rules/fill { Exchange }
+
+with test_tabs
+
+fn three_fills() -> BrowserTab {
+  open_with([full(0), full(300, paid: 31), full(620, paid: 32)])
+}
+
+test "each receipt is listed once, with what it counts toward" {
+  abroad = Fill {
+    ..full(1607, 40, 60, on_day: 40),
+    unit: :liters,
+    exchange: Exchange { currency: :cad, rate: 0.73 },
+    note: "Banff",
+  }
+
+  tab = open_with([
+    partial(0),
+    full(100),
+    partial(300, 4, 13),
+    full(490, 9, 32),
+    partial(700),
+    after_gap(full(1290)),
+    abroad,
+    partial(1700, on_day: 41),
+  ])
+  expect cells(tab, 1)[..3] == ["Feb 11, 2025", "Feb 10, 2025 Banff", "Jan 1, 2025"]
+  expect cells(tab, 2) == ["1,700", "1,607", "1,290", "700", "490", "300", "100", "0"]
+  expect cells(tab, 3)[..3] == ["5.00 gal partial", "10.57 gal 40.00 L", "10.00 gal"]
+  expect cells(tab, 4)[..3] == ["$15.00", "$43.80 CA$60.00", "$30.00"]
+  expect cells(tab, 5) == [
+    "Carried", "30.0 mpg", "Left out", "Left out", "30.0 mpg", "Carried", "Start", "Before start",
+  ]
+  expect cells(tab, 6) == ["", "13.8¢", "", "", "11.5¢", "", "", ""]
+  tab.type("Search", "banff")
+  tab.press("enter")
+  expect cells(tab, 2) == ["1,607"]
+}
+
+test "a correction replaces its receipt, and one that's abandoned changes nothing" {
+  tab = three_fills()
+  tab.click("Edit the fill at 300 mi")
+  tab.type("Total paid", "99")
+  tab.press("escape")
+  tab.click("Edit the fill at 300 mi")
+  expect tab.value("Total paid") == "31.00"
+  tab.type("Gallons", "12")
+  tab.type(role(:field, "Odometer"), "620")
+  tab.click("Save changes")
+  expect tab.has_text(css("dialog .alert"), "You already have a fill at 620 mi")
+  tab.type(role(:field, "Odometer"), "330")
+  tab.click("Save changes")
+  expect cells(tab, 5) == ["29.0 mpg", "27.5 mpg", "Start"] and figures(tab)[2] == "$93.00"
+}
+
+test "a deletion can be undone and redone" {
+  tab = three_fills()
+  tab.click("Edit the fill at 620 mi")
+  tab.click("Delete")
+  expect figures(tab) == ["30.0 mpg", "10.3¢", "$61.00"]
+  tab.click("Undo")
+  expect figures(tab) == ["31.0 mpg", "10.2¢", "$93.00"]
+  tab.click("Redo")
+  tab.reload()
+  expect cells(tab, 2) == ["300", "0"]
+}
+
+test "a toast's Undo goes when something else is changed" {
+  tab = three_fills()
+  tab.click("Edit the fill at 620 mi")
+  tab.click("Delete")
+  expect tab.is_visible("Fill deleted.")
+  fill_up(tab, "610", "10", "30")
+  expect not tab.is_visible("Fill deleted.")
+}
+
+test "a tab can't edit or undo over another's work" {
+  first = three_fills()
+  second = open_tab("/")
+  fill_up(first, "900", "10", "30")
+  first.click("Edit the fill at 0 mi")
+  second.click("Edit the fill at 0 mi")
+  second.click("Delete")
+  first.click("Save changes")
+  expect first.is_visible("That fill has been changed or deleted in another tab.")
+  first.click("Cancel")
+  expect first.is_disabled("Undo last change") and cells(first, 2) == ["900", "620", "300"]
+}
+
+test "nor if it hasn't heard of that work yet" {
+  tab = open_with([full(0)])
+  fill_up(tab, "300", "10", "30")
+  tab.store(
+    :unsent,
+    "fuel-log",
+    json.encode(log_of([full(0), full(300), full(600)])),
+    is_heard: false,
+  )
+  tab.click("Undo last change")
+  tab.reload()
+  expect cells(tab, 2) == ["600", "300", "0"]
+}
