@@ -28,3 +28,8 @@ html, body { background: var(--paper) }
   justify-content: space-between;
   gap: 0.5rem 1rem;
 }
+
+/* A callout is a panel with something to tell the driver. */
+.callout { gap: 0.6rem; padding-block: 1.1rem }
+.callout h2 { display: flex; align-items: center; gap: 0.5rem }
+.callout p { margin: 0 }

@@ -6,6 +6,7 @@ import ./views/editor { Editor }
 import ./views/figures { Figures }
 import ./views/notices { Notices }
 import ./views/pump { Pump }
+import ./views/question { Question }
 import ./views/receipts { Receipts }
 import ./views/toolbar { Toolbar }
 import ./views/welcome { Welcome }
@@ -23,6 +24,7 @@ view Page() {
         if logbook.current.fills.is_empty() {
           <Welcome/>
         } else {
+          <Question/>
           <Figures/>
           <Receipts/>
         }

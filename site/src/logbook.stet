@@ -8,9 +8,9 @@ import ./words
 import ./rules/economy { measure }
 import ./rules/fill { Fill }
 import ./rules/log { FuelLog, Refusal }
-import ./rules/review { review }
+import ./rules/review { Reviewed, review }
 import ./rules/sample { sample_log }
-import ./rules/stretches { route_of }
+import ./rules/stretches { Stretch, route_of }
 
 live saved = storage.slot("fuel-log", FuelLog(), area: :unsent, on.outside_change: forget_history())
 pub live is_unreadable = @saved.is_unreadable
@@ -22,6 +22,7 @@ pub live is_sample = @sample is not none
 pub live current: FuelLog = @sample else @saved.value
 pub live route = route_of(@current)
 pub live reviewed = review(@route.stretches)
+pub live doubts = @reviewed.filter(it => it.verdict == :doubtful)
 pub live overall = measure(@route.stretches)
 
 var history = undo.History<FuelLog>.new(max_steps: 50)
@@ -54,6 +55,23 @@ pub fn correct(original: Fill, corrected: Fill) fails Refusal {
 }
 
 pub fn delete(fill: Fill) { change_with_undo("Fill deleted.", log => log.remove(fill)) }
+
+pub fn add_missing(fill: Fill, stretch: Stretch) fails Refusal {
+  change(log => log.add_missing(fill, stretch.start.odometer, stretch.end.odometer))
+}
+
+pub fn leave_out(stretch: Stretch) {
+  news = "That stretch is left out of your mpg. Its receipts still count as spent."
+  change_with_undo(news, log => log.set_gap(stretch.start.odometer, stretch.end.odometer, true))
+}
+
+pub fn confirm(doubt: Reviewed) {
+  mpg = doubt.measure?.mpg() else return
+  change_with_undo(
+    "Good driving. {words.mpg(mpg)} it is.",
+    log => log.confirm(doubt.stretch.end, mpg),
+  )
+}
 
 fn change(make_change: pure fn(edit FuelLog) fails Refusal) fails Refusal {
   before = if edit @sample is some(log) {

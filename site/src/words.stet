@@ -3,6 +3,7 @@ import locale
 import ./rules/economy { Cents }
 import ./rules/fill { Fill, Gallons, Money, Mpg }
 import ./rules/log { Refusal }
+import ./rules/stretches { Stretch }
 
 pub fn dollars(amount: Money) -> Text { locale.money(amount, "USD") }
 pub fn miles(distance: Int) -> Text { "{locale.number(distance)} mi" }
@@ -11,6 +12,13 @@ pub fn tenths(economy: Mpg) -> Text { locale.number(economy, decimals: 1) }
 pub fn mpg(economy: Mpg) -> Text { "{tenths(economy)} mpg" }
 pub fn cents(cost: Cents) -> Text { "{locale.number(cost, decimals: 1)}¢" }
 
+pub fn dates(stretch: Stretch) -> Text {
+  (from, to) = (stretch.start.date, stretch.end.date)
+  if from == to { return locale.date(to) }
+  first = locale.date(from, if from.year == to.year { :month_and_day } else { :medium })
+  "{first} to {locale.date(to)}"
+}
+
 pub fn refusal(reason: Refusal) -> Text {
   match reason {
     :same_reading(other) => "You already have a fill at {stop(other)}. If you paid twice at one stop, edit that fill to include both."
@@ -18,8 +26,9 @@ pub fn refusal(reason: Refusal) -> Text {
       "The odometer was only at {stop(other)}, which is later. Check the reading and the date."
     :dated_after(other) =>
       "The odometer was already at {stop(other)}. Check the reading and the date."
+    :outside(from, to) => "The missing fill has to be between {miles(from)} and {miles(to)}."
     :gone => "That fill has been changed or deleted in another tab."
   }
 }
 
-fn stop(fill: Fill) -> Text { "{miles(fill.odometer)} on {locale.date(fill.date)}" }
+pub fn stop(fill: Fill) -> Text { "{miles(fill.odometer)} on {locale.date(fill.date)}" }

@@ -23,7 +23,12 @@ proof fn all_are_in_order(fills: [Fill]) {
 }
 
 // Why a change can't be made. A case that holds a fill has the one that's in the way.
-pub type Refusal = same_reading(Fill) | dated_before(Fill) | dated_after(Fill) | gone
+pub type Refusal =
+  | same_reading(Fill)
+  | dated_before(Fill)
+  | dated_after(Fill)
+  | outside(from: Odometer, to: Odometer)
+  | gone
 
 pub fn FuelLog.new() -> FuelLog { FuelLog {} }
 
@@ -107,6 +112,16 @@ pub fn FuelLog.set_gap(edit self, from: Odometer, to: Odometer, is_missing: Bool
   @fills = @fills.map(fill => {
     if from < fill.odometer <= to { Fill { ..fill, follows_gap: is_missing } } else { fill }
   })
+}
+
+// Adds the fill that was missing between two readings. That closes the gap there, unless the fill
+// says that there's another.
+pub fn FuelLog.add_missing(edit self, fill: Fill, from: Odometer, to: Odometer) {
+  claim if fails { identical(self, old self) } else { @spent() == old @spent() + fill.cost() }
+
+  if not (from < fill.odometer < to) { fail Refusal.outside(from, to) }
+  @add(fill)
+  @set_gap(from, to, fill.follows_gap)
 }
 
 // Records that `mpg` is right for the stretch that `end` closes.

@@ -1,52 +1,78 @@
-// The dialog in which a fill is corrected or deleted.
+// The dialog in which a fill is corrected or deleted, or a forgotten one is added.
 import widgets/dialog
 import widgets/toasts
 import ../logbook
 import ../words
 import ../rules/entry { Entry }
 import ../rules/fill { Fill }
+import ../rules/stretches { Stretch }
 import ./fill_fields { FillFields }
 
-var editing: Fill? = none
+type Job = correct(Fill) | add_missing(Stretch)
 
-pub fn correct(fill: Fill) { @editing = fill }
+var open_job: Job? = none
+
+pub fn correct(fill: Fill) { @open_job = :correct(fill) }
+pub fn add_missing(stretch: Stretch) { @open_job = :add_missing(stretch) }
 
 pub view Editor() {
-  if @editing is some(fill) {
-    <dialog.AlertDialog aria-label="Edit fill" on.close={@editing = none}>
-      <Correction key={fill.odometer} original={fill}/>
+  if @open_job is some(job) {
+    <dialog.AlertDialog aria-labelledby="editor-title" on.close={@open_job = none}>
+      // The dialog is modal, so it always closes between one job and the next.
+      <Form key="job" job={job}/>
     </dialog.AlertDialog>
   }
 }
 
-view Correction(original: Fill) {
-  var entry = Entry.from(original)
+view Form(job: Job) {
+  var entry = if job is :correct(fill) { Entry.from(fill) } else { Entry { date: none } }
   var problem = ""
 
   fn save() {
-    corrected = @entry.fill() else return
-    logbook.correct(original, corrected) catch reason {
+    fill = @entry.fill() else return
+    carry_out(job, fill) catch reason {
       @problem = words.refusal(reason)
       return
     }
 
-    @editing = none
-    toasts.show("Fill updated.", kind: :success)
-  }
-
-  fn delete() {
-    logbook.delete(original)
-    @editing = none
+    toasts.show(if job is :correct(_) { "Fill updated." } else { "Fill added." }, kind: :success)
+    @open_job = none
   }
 
   <form autocomplete="off" on.submit={save()} on.input={@problem = ""}>
-    <h2>"Edit fill"</h2>
-    <FillFields entry={edit @entry}/>
+    if job is :add_missing(stretch) {
+      <hgroup>
+        <h2 id="editor-title">"Add the missing fill"</h2>
+        <p>
+          "It belongs between {words.stop(stretch.start)} and {words.stop(stretch.end)}. If you don't know the reading, guess it and choose Partial fill. The guess then won't affect your mpg."
+        </p>
+      </hgroup>
+      <FillFields entry={edit @entry} gap_label="Another fill is still missing from this stretch"/>
+    } else {
+      <h2 id="editor-title">"Edit fill"</h2>
+      <FillFields entry={edit @entry}/>
+    }
     if not @problem.is_empty() { <p class="alert danger" role="alert">{@problem}</p> }
     <div class="row">
-      <button type="button" class="ghost danger" on.click={delete()}>"Delete"</button>
-      <button type="button" class="end" on.click={@editing = none}>"Cancel"</button>
-      <button class="primary">"Save changes"</button>
+      if job is :correct(original) {
+        <button type="button" class="ghost danger" on.click={delete(original)}>"Delete"</button>
+      }
+      <button type="button" class="end" on.click={@open_job = none}>"Cancel"</button>
+      <button class="primary">
+        if job is :correct(_) { "Save changes" } else { "Add fill" }
+      </button>
     </div>
   </form>
+}
+
+fn carry_out(job: Job, fill: Fill) {
+  match job {
+    :correct(original) => logbook.correct(original, fill)
+    :add_missing(stretch) => logbook.add_missing(fill, stretch)
+  }
+}
+
+fn delete(fill: Fill) {
+  logbook.delete(fill)
+  @open_job = none
 }

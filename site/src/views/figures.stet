@@ -7,6 +7,11 @@ pub view Figures() {
     if logbook.overall is some(total) {
       <Figure title="Overall economy" figure={words.mpg(total.mpg())}>
         "{words.miles(total.miles)} on {words.gallons(total.gallons)}"
+        if not logbook.doubts.is_empty() {
+          <span class="warning">
+            ", with {logbook.doubts.size.with_noun("stretch", "stretches")} in question"
+          </span>
+        }
       </Figure>
       <Figure title="Cost per mile" figure={words.cents(total.cents_per_mile())}>
         "{words.dollars(total.cost)} for those miles"

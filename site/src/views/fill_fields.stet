@@ -3,7 +3,11 @@ import ../logbook
 import ../rules/entry { Entry }
 import ../rules/fill { Currency, Unit }
 
-pub view FillFields(edit entry: Entry, odometer_hint: Str = "") {
+pub view FillFields(
+  edit entry: Entry,
+  odometer_hint: Str = "",
+  gap_label: Str = "I missed a fill before this one",
+) {
   <div class="fields">
     <label>
       "Odometer"
@@ -43,7 +47,7 @@ pub view FillFields(edit entry: Entry, odometer_hint: Str = "") {
     </label>
     <label class="whole-row">
       <input type="checkbox" checked={edit @entry.follows_gap}/>
-      "I missed a fill before this one"
+      {gap_label}
     </label>
   </div>
 }

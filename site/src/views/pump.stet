@@ -35,6 +35,11 @@ pub view Pump() {
     done = if logbook.is_sample { "Added to the sample." } else { "Saved." }
     toasts.show("{done} {readout_for(fill, logbook.current).sentence()}", kind: :success)
     (@entry, @problem) = (Entry { date: logbook.today }, "")
+
+    // On a phone, the question would be out of sight below the form.
+    if logbook.doubts.last()?.stretch.end.odometer == fill.odometer {
+      Window.scroll_into_view("question")
+    }
   }
 
   <section class="pump" aria-label="Log a fill">

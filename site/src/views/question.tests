@@ -1,0 +1,86 @@
+import test_tabs { BrowserTab, css, role }
+import ../driver { cells, enter, figures, fill_up, open_with }
+import ../rules/examples { full }
+
+with test_tabs
+
+const asking = "Did you forget a fill?"
+
+// Two stretches make 30 mpg, and the third seems to make 60.
+fn forgetful() -> BrowserTab {
+  open_with([full(0), full(300, on_day: 7), full(600, on_day: 14), full(1200, on_day: 28)])
+}
+
+test "the question comes at the pump, as soon as the fill is saved" {
+  tab = open_with([full(0), full(300)])
+  fill_up(tab, "610", "10", "30")
+  expect not tab.is_visible(asking)
+  fill_up(tab, "1200", "10", "30")
+  expect tab.is_visible(asking)
+}
+
+test "until it's answered, the stretch counts, and the page says so" {
+  tab = forgetful()
+  expect tab.texts(css("#question p")) == [
+    "Jan 15 to Jan 29, 2025: 600 mi on 10.00 gal is 60.0 mpg, and you usually get 30.0. About 10.0 gallons may be missing.",
+  ]
+  expect figures(tab) == ["40.0 mpg", "7.5¢", "$120.00"]
+  expect tab.texts(css(".basis"))[0] == "1,200 mi on 30.00 gal, with 1 stretch in question"
+  expect cells(tab, 5)[0] == "Too good? 60.0 mpg"
+}
+
+test "a lost receipt leaves the stretch out of economy, but not out of spending" {
+  tab = forgetful()
+  tab.click("Yes, it's lost")
+  expect figures(tab) == ["30.0 mpg", "10.0¢", "$120.00"] and not tab.is_visible(asking)
+  tab.click("Undo")
+  expect tab.is_visible(asking)
+}
+
+test "a no is remembered until the stretch changes" {
+  tab = forgetful()
+  tab.click("No, that's right")
+  tab.reload()
+  expect figures(tab)[0] == "40.0 mpg" and not tab.is_visible(asking)
+  tab.click("Edit the fill at 600 mi")
+  tab.click("Delete")
+  expect tab.is_visible(asking)
+}
+
+test "a receipt that's found has to fit in the stretch, and mends it" {
+  tab = forgetful()
+  tab.click("Yes, I have the receipt")
+  tab.type(role(:field, "Date"), "2025-01-22")
+  enter(tab, "1300", "10", "35")
+  tab.click("Add fill")
+  expect tab.is_visible("The missing fill has to be between 600 mi and 1,200 mi.")
+  tab.type(role(:field, "Odometer"), "700")
+  tab.click("Partial fill")
+  tab.click("Add fill")
+  expect figures(tab) == ["30.0 mpg", "10.4¢", "$155.00"] and not tab.is_visible(asking)
+}
+
+test "if another is still missing, both sides of the found one stay out" {
+  tab = forgetful()
+  tab.click("Yes, I have the receipt")
+  tab.type(role(:field, "Date"), "2025-01-22")
+  enter(tab, "800", "6", "20")
+  tab.click("Another fill is still missing from this stretch")
+  tab.click("Add fill")
+  expect cells(tab, 5)[..3] == ["Left out", "Left out", "30.0 mpg"]
+}
+
+test "fixing a typo answers it too" {
+  tab = forgetful()
+  tab.click("Fix a typo")
+  tab.type(role(:field, "Odometer"), "900")
+  tab.click("Save changes")
+  expect figures(tab)[0] == "30.0 mpg" and not tab.is_visible(asking)
+}
+
+test "a double click answers only one of two questions" {
+  tab = open_with([full(0), full(300), full(600), full(1200), full(1900)])
+  expect tab.is_visible("1 of 2")
+  tab.double_click("Yes, it's lost")
+  expect cells(tab, 5)[..2] == ["Left out", "Too good? 60.0 mpg"]
+}
