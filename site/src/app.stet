@@ -9,6 +9,7 @@ import ./views/pump { Pump }
 import ./views/question { Question }
 import ./views/receipts { Receipts }
 import ./views/toolbar { Toolbar }
+import ./views/trends { Trends }
 import ./views/welcome { Welcome }
 
 view Page() {
@@ -26,6 +27,7 @@ view Page() {
         } else {
           <Question/>
           <Figures/>
+          if logbook.reviewed.last() is some(latest) { <Trends latest={latest}/> }
           <Receipts/>
         }
       </div>

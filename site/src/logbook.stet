@@ -10,6 +10,7 @@ import ./rules/fill { Fill }
 import ./rules/log { FuelLog, Refusal }
 import ./rules/review { Reviewed, review }
 import ./rules/sample { sample_log }
+import ./rules/seasons { trusted }
 import ./rules/stretches { Stretch, route_of }
 
 live saved = storage.slot("fuel-log", FuelLog(), area: :unsent, on.outside_change: forget_history())
@@ -23,6 +24,7 @@ pub live current: FuelLog = @sample else @saved.value
 pub live route = route_of(@current)
 pub live reviewed = review(@route.stretches)
 pub live doubts = @reviewed.filter(it => it.verdict == :doubtful)
+pub live believed = trusted(@reviewed)
 pub live overall = measure(@route.stretches)
 
 var history = undo.History<FuelLog>.new(max_steps: 50)
@@ -63,6 +65,11 @@ pub fn add_missing(fill: Fill, stretch: Stretch) fails Refusal {
 pub fn leave_out(stretch: Stretch) {
   news = "That stretch is left out of your mpg. Its receipts still count as spent."
   change_with_undo(news, log => log.set_gap(stretch.start.odometer, stretch.end.odometer, true))
+}
+
+pub fn count_again(stretch: Stretch) {
+  news = "That stretch counts toward your mpg again."
+  change_with_undo(news, log => log.set_gap(stretch.start.odometer, stretch.end.odometer, false))
 }
 
 pub fn confirm(doubt: Reviewed) {

@@ -15,14 +15,14 @@ type Story = ordinary | partial | abroad | forgotten | after_lost_receipt
 table story_of(stop: Int) -> Story {
   6 or 17 or 31 or 32 or 44 or 57 or 64 => :partial
   39 or 40                              => :abroad
-  12 or 49                              => :forgotten
-  13                                    => :after_lost_receipt
+  35 or 49                              => :forgotten
+  36                                    => :after_lost_receipt
   else                                  => :ordinary
 }
 
 table note_for(stop: Int) -> Str {
-  13   => "Lost the last receipt"
   31   => "Just enough until payday"
+  36   => "Lost the last receipt"
   39   => "Montréal"
   40   => "Québec City"
   54   => "New tires"
