@@ -8,6 +8,7 @@ import ./views/notices { Notices }
 import ./views/pump { Pump }
 import ./views/question { Question }
 import ./views/receipts { Receipts }
+import ./views/season { Season }
 import ./views/toolbar { Toolbar }
 import ./views/trends { Trends }
 import ./views/welcome { Welcome }
@@ -22,18 +23,23 @@ view Page() {
     <main>
       <div class="island"><Pump/></div>
       <div class="report">
-        if logbook.current.fills.is_empty() {
-          <Welcome/>
-        } else {
-          <Question/>
-          <Figures/>
-          if logbook.reviewed.last() is some(latest) { <Trends latest={latest}/> }
-          <Receipts/>
-        }
+        if logbook.current.fills.is_empty() { <Welcome/> } else { <Report/> }
       </div>
     </main>
     <Editor/>
     <tooltips.Tooltips/>
     <toasts.ToastList/>
   </div>
+}
+
+// Whatever needs the driver's attention comes before the charts.
+view Report() {
+  live is_decline = logbook.comparison?.is_decline == true
+
+  <Question/>
+  <Figures/>
+  if @is_decline { <Season comparison={logbook.comparison}/> }
+  if logbook.reviewed.last() is some(latest) { <Trends latest={latest}/> }
+  if not @is_decline { <Season comparison={logbook.comparison}/> }
+  <Receipts/>
 }

@@ -10,7 +10,7 @@ import ./rules/fill { Fill }
 import ./rules/log { FuelLog, Refusal }
 import ./rules/review { Reviewed, review }
 import ./rules/sample { sample_log }
-import ./rules/seasons { trusted }
+import ./rules/seasons { compare, trusted }
 import ./rules/stretches { Stretch, route_of }
 
 live saved = storage.slot("fuel-log", FuelLog(), area: :unsent, on.outside_change: forget_history())
@@ -25,6 +25,7 @@ pub live route = route_of(@current)
 pub live reviewed = review(@route.stretches)
 pub live doubts = @reviewed.filter(it => it.verdict == :doubtful)
 pub live believed = trusted(@reviewed)
+pub live comparison = compare(@believed)
 pub live overall = measure(@route.stretches)
 
 var history = undo.History<FuelLog>.new(max_steps: 50)
