@@ -4,6 +4,7 @@ import widgets/tooltips
 import ./logbook
 import ./views/editor { Editor }
 import ./views/figures { Figures }
+import ./views/money { Spending }
 import ./views/notices { Notices }
 import ./views/pump { Pump }
 import ./views/question { Question }
@@ -41,5 +42,6 @@ view Report() {
   if @is_decline { <Season comparison={logbook.comparison}/> }
   if logbook.reviewed.last() is some(latest) { <Trends latest={latest}/> }
   if not @is_decline { <Season comparison={logbook.comparison}/> }
+  <Spending/>
   <Receipts/>
 }
