@@ -51,17 +51,21 @@ task catch_up_on_waking {
 
 fn local_today() -> Date { locale.local_date(Clock.now()) else time.date(Clock.now()) }
 
-pub fn add(fill: Fill) fails Refusal { change(log => log.add(fill)) }
+// `closing` is a stretch that the fill was missing from.
+pub fn add(fill: Fill, closing: Stretch? = none) fails Refusal {
+  change(log => add_to(edit log, fill, closing))
+}
+
+pub fn add_to(edit log: FuelLog, fill: Fill, closing: Stretch?) fails Refusal {
+  stretch = closing else return log.add(fill)
+  log.add_missing(fill, stretch.start.odometer, stretch.end.odometer)
+}
 
 pub fn correct(original: Fill, corrected: Fill) fails Refusal {
   change(log => log.replace(original, corrected))
 }
 
 pub fn delete(fill: Fill) { change_with_undo("Fill deleted.", log => log.remove(fill)) }
-
-pub fn add_missing(fill: Fill, stretch: Stretch) fails Refusal {
-  change(log => log.add_missing(fill, stretch.start.odometer, stretch.end.odometer))
-}
 
 pub fn leave_out(stretch: Stretch) {
   news = "That stretch is left out of your mpg. Its receipts still count as spent."

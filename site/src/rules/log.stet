@@ -55,7 +55,7 @@ fn FuelLog.place_for(self, fill: Fill) -> Size {
 }
 
 // A fill that lands in a known gap leaves a gap on both of its sides, since the missing one could
-// be on either.
+// be on either. A gap before the very first fill doesn't spread back through older receipts.
 pub fn FuelLog.add(edit self, fill: Fill) {
   claim succeeds
     == every other in old @fills { are_in_order(other, fill) or are_in_order(fill, other) }
@@ -63,7 +63,7 @@ pub fn FuelLog.add(edit self, fill: Fill) {
   claim every other in old @fills { @fills.has(other) }
 
   at = @place_for(fill)
-  is_in_gap = at < @fills.size and @fills[at].follows_gap
+  is_in_gap = 0 < at < @fills.size and @fills[at].follows_gap
   @fills.insert(at, Fill { ..fill, follows_gap: fill.follows_gap or is_in_gap })
 }
 

@@ -53,3 +53,7 @@ test "a saved log with a receipt in it twice isn't read" {
   expect json.try_decode<FuelLog>(saved) is not none
   expect json.try_decode<FuelLog>(saved.replace("400", "100")) is none
 }
+
+test "a gap before the first fill doesn't spread through older receipts" {
+  expect gaps(log_of([after_gap(full(900)), full(300), full(0)])) == [false, false, true]
+}

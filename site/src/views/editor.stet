@@ -68,7 +68,7 @@ view Form(job: Job) {
 fn carry_out(job: Job, fill: Fill) {
   match job {
     :correct(original) => logbook.correct(original, fill)
-    :add_missing(stretch) => logbook.add_missing(fill, stretch)
+    :add_missing(stretch) => logbook.add(fill, closing: stretch)
   }
 }
 

@@ -3,20 +3,23 @@ import locale
 import widgets/toasts
 import ../logbook
 import ../words
-import ../rules/economy { measure }
 import ../rules/entry { Entry }
-import ../rules/fill { Fill, Mpg }
+import ../rules/fill { Fill }
 import ../rules/log { FuelLog }
-import ../rules/stretches { route_of }
+import ../rules/stretches { Stretch, route_of }
+import ./display { Display, Readout, readout_for }
 import ./fill_fields { FillFields }
 
 pub view Pump() {
   var entry = Entry { date: logbook.today }
   var offered_date = logbook.today
+  var closes_gap = false
   var problem = ""
 
   live latest = logbook.current.fills.last()
   live hint = @latest.map(fill => "Last: {locale.number(fill.odometer)}") else "Miles"
+  live gap = gap_around(@entry.odometer)
+  live closed_gap = if @closes_gap { @gap } else { none }
 
   task follow_today {
     restart on logbook.today
@@ -27,25 +30,33 @@ pub view Pump() {
 
   fn save() {
     fill = @entry.fill() else return
-    logbook.add(fill) catch reason {
+    logbook.add(fill, closing: @closed_gap) catch reason {
       @problem = words.refusal(reason)
       return
     }
 
-    done = if logbook.is_sample { "Added to the sample." } else { "Saved." }
-    toasts.show("{done} {readout_for(fill, logbook.current).sentence()}", kind: :success)
-    (@entry, @problem) = (Entry { date: logbook.today }, "")
-
-    // On a phone, the question would be out of sight below the form.
-    if logbook.doubts.last()?.stretch.end.odometer == fill.odometer {
-      Window.scroll_into_view("question")
-    }
+    (@entry, @closes_gap, @problem) = (Entry { date: logbook.today }, false, "")
+    announce(fill)
   }
 
   <section class="pump" aria-label="Log a fill">
-    <Display pending={@entry.fill()} latest={@latest}/>
+    if @entry.fill() is some(fill) {
+      <Display title="This fill" readout={preview_of(fill, @closed_gap, logbook.current)}/>
+    } else if @latest is some(fill) {
+      <Display title="Last fill" readout={readout_for(fill, logbook.route)}/>
+    } else {
+      <Display
+        title="First fill"
+        readout={Readout { detail: "Fill the tank to set your starting point." }}
+      />
+    }
     <form autocomplete="off" on.submit={save()} on.input={@problem = ""}>
       <FillFields entry={edit @entry} odometer_hint={@hint}/>
+      if @gap is not none {
+        <label>
+          <input type="checkbox" checked={edit @closes_gap}/>"This is the one fill that was missing"
+        </label>
+      }
       if not @problem.is_empty() { <p class="alert danger" role="alert">{@problem}</p> }
       <button class="primary">
         if logbook.is_sample { "Add to the sample" } else { "Save fill" }
@@ -54,56 +65,25 @@ pub view Pump() {
   </section>
 }
 
-view Display(pending: Fill?, latest: Fill?) {
-  live preview = pending.map(fill => preview_of(fill, logbook.current))
-  live readout = @preview
-    else latest.map(fill => readout_for(fill, logbook.current))
-    else Readout { detail: "Fill the tank to set your starting point." }
-
-  <div class="display">
-    <h2>
-      if pending is not none {
-        "This fill"
-      } else if latest is not none {
-        "Last fill"
-      } else {
-        "First fill"
-      }
-    </h2>
-    <p class="digits">"{@readout.mpg.map(words.tenths) else "--.-"} " <small>"mpg"</small></p>
-    <p class="detail">{@readout.detail}</p>
-  </div>
+fn gap_around(odometer: Int?) -> Stretch? {
+  stretch = try logbook.route.stretch_at(try odometer)
+  if stretch.has_gap() { stretch } else { none }
 }
 
-data Readout { mpg: Mpg? = none, detail: Text }
-
-fn Readout.sentence(self) -> Text {
-  if @mpg is some(mpg) { "That stretch made {words.mpg(mpg)}." } else { @detail }
-}
-
-fn preview_of(fill: Fill, take log: FuelLog) -> Readout {
-  log.add(fill) catch _ {
+fn preview_of(fill: Fill, closing: Stretch?, take log: FuelLog) -> Readout {
+  logbook.add_to(edit log, fill, closing) catch _ {
     return Readout { detail: "Check the odometer and the date." }
   }
 
-  readout_for(fill, log)
+  readout_for(fill, route_of(log))
 }
 
-fn readout_for(fill: Fill, log: FuelLog) -> Readout {
-  route = route_of(log)
-  stretch = route.stretch_at(fill.odometer) else return Readout {
-    detail: if fill.is_full {
-      "Measuring starts from this full tank."
-    } else if route.carried.any(it => it.odometer == fill.odometer) {
-      "{words.gallons(route.carried.sum(it => it.gallons()))} carried to the next full tank."
-    } else {
-      "Measuring starts at your first full tank."
-    },
-  }
+fn announce(fill: Fill) {
+  done = if logbook.is_sample { "Added to the sample." } else { "Saved." }
+  toasts.show("{done} {readout_for(fill, logbook.route).sentence()}", kind: :success)
 
-  total = measure([stretch]) else return Readout { detail: "A fill is missing, so there's no mpg." }
-  Readout {
-    mpg: total.mpg(),
-    detail: "{words.miles(total.miles)} · {words.gallons(total.gallons)} · {words.cents(total.cents_per_mile())} a mile",
+  // On a phone, the question would be out of sight below the form.
+  if logbook.doubts.last()?.stretch.end.odometer == fill.odometer {
+    Window.scroll_into_view("question")
   }
 }

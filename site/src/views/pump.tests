@@ -1,21 +1,22 @@
 import test_tabs { BrowserTab, css, open_tab, role, wait }
-import ../driver { enter, figures, fill_up }
+import ../driver { cells, enter, figures, fill_up, open_with }
+import ../rules/examples { after_gap, full }
 
 with test_tabs
 
-fn display(tab: BrowserTab) -> List<Text> { tab.texts(css(".display p")) }
+fn shown(tab: BrowserTab) -> List<Text> { tab.texts(css(".display p")) }
 
 test "a partial fill is carried to the next full tank, and the log outlasts a reload" {
   tab = open_tab("/")
   fill_up(tab, "1000", "14", "50")
-  expect display(tab) == ["--.- mpg", "Measuring starts from this full tank."]
+  expect shown(tab) == ["--.- mpg", "Measuring starts from this full tank."]
   tab.click("Partial fill")
   fill_up(tab, "1200", "4", "13")
-  expect display(tab) == ["--.- mpg", "4.00 gal carried to the next full tank."]
+  expect shown(tab) == ["--.- mpg", "4.00 gal carried to the next full tank."]
   expect figures(tab) == ["Not yet", "Not yet", "$63.00"]
 
   enter(tab, "1,390", "9", "32")
-  expect display(tab) == ["30.0 mpg", "390 mi · 13.00 gal · 11.5¢ a mile"]
+  expect shown(tab) == ["30.0 mpg", "390 mi · 13.00 gal · 11.5¢ a mile"]
   expect figures(tab)[2] == "$63.00"
   tab.click("Save fill")
   expect tab.is_visible("Saved. That stretch made 30.0 mpg.")
@@ -44,7 +45,7 @@ test "a fill after a missed one counts toward spending alone" {
   fill_up(tab, "1000", "10", "30")
   tab.click("I missed a fill before this one")
   fill_up(tab, "1600", "10", "31")
-  expect display(tab) == ["--.- mpg", "A fill is missing, so there's no mpg."]
+  expect shown(tab) == ["--.- mpg", "A fill is missing, so there's no mpg."]
   fill_up(tab, "1920", "10", "32")
   expect figures(tab) == ["32.0 mpg", "10.0¢", "$93.00"]
 }
@@ -97,4 +98,16 @@ test "two tabs that are filled in together keep each receipt once" {
   second.click("Save fill")
   fill_up(second, "1300", "10", "33")
   expect figures(first) == ["30.0 mpg", "11.0¢", "$63.00"] and figures(second) == figures(first)
+}
+
+test "a receipt that's entered in a gap closes it only if the driver says so" {
+  is_the_one = each(false, true)
+  tab = open_with([full(0), after_gap(full(600))])
+  tab.type(role(:field, "Date"), "2025-01-01")
+  enter(tab, "300", "10", "30")
+  if is_the_one { tab.click("This is the one fill that was missing") }
+  expect shown(tab)[0] == if is_the_one { "30.0 mpg" } else { "--.- mpg" }
+  tab.click("Save fill")
+  expected = if is_the_one { "30.0 mpg" } else { "Left out" }
+  expect cells(tab, 5) == [expected, expected, "Start"]
 }
