@@ -5,6 +5,7 @@ import time { Date }
 import extra/undo
 import widgets/toasts
 import ./words
+import ./rules/backup { merge }
 import ./rules/economy { measure }
 import ./rules/fill { Fill }
 import ./rules/log { FuelLog, Refusal }
@@ -83,6 +84,12 @@ pub fn confirm(doubt: Reviewed) {
     "Good driving. {words.mpg(mpg)} it is.",
     log => log.confirm(doubt.stretch.end, mpg),
   )
+}
+
+pub fn import_fills(fills: [Fill]) fails Refusal { change(log => merge(edit log, fills)) }
+
+pub fn erase() {
+  change_with_undo("Log erased.", log => { log = FuelLog() })
 }
 
 fn change(make_change: pure fn(edit FuelLog) fails Refusal) fails Refusal {

@@ -1,8 +1,16 @@
 // The buttons that act on the whole log.
+import browser
 import icons { Icon }
+import uploads
+import widgets/dialog
+import widgets/toasts
 import ../logbook
+import ../words
+import ../rules/backup
 
 pub view Toolbar() {
+  live is_empty = logbook.current.fills.is_empty()
+
   <div class="row end">
     <button
       class="ghost icon"
@@ -22,5 +30,74 @@ pub view Toolbar() {
     >
       <Icon name={icons.redo_2}/>
     </button>
+    // A real log that was imported into the sample would be lost with it.
+    if not logbook.is_sample {
+      <uploads.FileButton
+        class="ghost"
+        aria-label="Import"
+        accept=".csv,text/csv"
+        multiple={false}
+        on.files={for file in value { import_file(file) }}
+      >
+        <Icon name={icons.upload}/><span class="wide-only">"Import"</span>
+      </uploads.FileButton>
+    }
+    <button class="ghost" aria-label="Export" disabled={@is_empty} on.click={export_file()}>
+      <Icon name={icons.download}/><span class="wide-only">"Export"</span>
+    </button>
+    if not logbook.is_sample {
+      <button
+        class="ghost icon"
+        aria-label="Erase log"
+        data-tip="Erase log"
+        disabled={@is_empty}
+        on.click={erase()}
+      >
+        <Icon name={icons.trash_2}/>
+      </button>
+    }
   </div>
+}
+
+fn export_file() {
+  name = if logbook.is_sample { "sample" } else { "{logbook.today}" }
+  Files.download(File([backup.to_csv(logbook.current)], "fill-up-{name}.csv"))
+}
+
+action import_file(file: File) {
+  queue if running
+
+  text = await Files.read_text(file) else return refuse_import("The file isn't UTF-8 text.")
+  fills = backup.from_csv(text, logbook.today) catch problem {
+    return refuse_import("Check the file: {problem.reason}.")
+  }
+
+  count_before = logbook.current.fills.size
+  logbook.import_fills(fills) catch reason { return refuse_import(words.refusal(reason)) }
+
+  added = logbook.current.fills.size - count_before
+  var news = "Imported {added.with_noun("fill", "fills")}."
+  if added < fills.size {
+    news.add(" Skipped {fills.size - added} at readings that you already have.")
+  }
+
+  toasts.show(news, kind: :success)
+}
+
+fn refuse_import(reason: Str) {
+  toasts.show("Nothing was imported. {reason}", kind: :error, duration: 0s)
+}
+
+action erase() {
+  skip if running
+
+  detail = "Export it first if you'd like to keep a copy."
+  if await dialog.confirm(
+    "Erase the whole log?",
+    detail: detail,
+    accept: "Erase",
+    is_destructive: true,
+  ) {
+    logbook.erase()
+  }
 }

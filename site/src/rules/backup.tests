@@ -1,0 +1,42 @@
+import ./examples { after_gap, day, full, log_of }
+import ./log { Refusal }
+
+test "any fill reads back as it was written" (fill: Fill) {
+  expect from_csv(to_csv(log_of([fill])), fill.date) == [fill]
+}
+
+test "a hand-made sheet needs only six columns" {
+  sheet = "odometer,date,amount,unit,paid,full\n300,2025-01-01,10,gallons,30,TRUE\n"
+  expect from_csv(sheet, day(0)) == [full(300)]
+}
+
+test "a file with a bad row is refused" {
+  row = each(
+    "2025-01-02,400,10,gallons,30,,,true",
+    "2025-01-01,300,11,gallons,33,,,true",
+    "2025-01-01,400,0,gallons,30,,,true",
+    "2025-01-01,400,10,pints,30,,,true",
+    "2025-01-01,400,10,liters,30,cad,,true",
+    "2025-01-01,400,10,liters,30,,0.7,true",
+  )
+  good = "date,odometer,amount,unit,paid,currency,rate,full\n2025-01-01,300,10,gallons,30,,,true\n"
+  expect from_csv(good, day(0)) == [full(300)]
+  expect from_csv(good + row, day(0)) fails BadFile { .. }
+}
+
+test "merging adds each receipt once, in any order, and moves no gap" {
+  fills = [
+    full(0), full(100), after_gap(full(200)), after_gap(full(300)), full(400), after_gap(full(500)),
+  ]
+  var log = log_of([fills[3]])
+  merge(edit log, fills.reversed())
+  merge(edit log, fills)
+  expect log.fills == fills
+}
+
+test "a merge keeps a correction, and is all or nothing" {
+  var log = log_of([full(300, paid: 31)])
+  merge(edit log, [full(300)])
+  expect merge(edit log, [full(200), full(100, on_day: 5)]) fails Refusal.dated_after(_)
+  expect log.fills == [full(300, paid: 31)]
+}

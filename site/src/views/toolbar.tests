@@ -1,0 +1,45 @@
+import test_tabs { BrowserTab, css, open_tab }
+import ../driver { figures, open_with }
+import ../rules/examples { after_gap, full }
+
+with test_tabs
+
+fn import_text(tab: BrowserTab, text: Str) {
+  tab.add_file("log.csv", "text/csv", text.bytes)
+  tab.type(css("input[type=file]"), "log.csv")
+}
+
+test "a log moves to another device, and importing it twice counts it once" {
+  laptop = open_with([full(0), full(300), after_gap(full(900))])
+  laptop.click("Export")
+  phone = open_tab("/", browser: "phone")
+  import_text(phone, laptop.downloads()[0].text())
+  expect phone.is_visible("Imported 3 fills.")
+  import_text(phone, laptop.downloads()[0].text())
+  expect phone.is_visible("Imported 0 fills. Skipped 3 at readings that you already have.")
+  expect figures(phone) == ["30.0 mpg", "10.0¢", "$90.00"]
+}
+
+test "a file that isn't a log, or contradicts this one, changes nothing" {
+  tab = open_with([full(0), full(300)])
+  import_text(
+    tab,
+    each(
+      "milk,eggs\n1,12\n",
+      "date,odometer,amount,unit,paid,full\n2024-01-01,600,9,gallons,9,true",
+    ),
+  )
+  expect tab.has_text(css(".toast"), "Nothing was imported") and figures(tab)[2] == "$60.00"
+}
+
+test "erasing asks first, and can be undone" {
+  tab = open_with([full(0), full(300)])
+  tab.click("Erase log")
+  tab.click("Cancel")
+  expect figures(tab)[2] == "$60.00"
+  tab.click("Erase log")
+  tab.click("Erase")
+  expect tab.is_visible("Explore a sample log")
+  tab.click("Undo last change")
+  expect figures(tab)[2] == "$60.00"
+}
