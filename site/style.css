@@ -4,7 +4,7 @@
 
 :root {
   --radius: 10px;
-  --paper: light-dark(#f5f1e8, #141615);
+  --paper: light-dark(#f5f1e8, #12100e);
   --pump: #0e4a47;
   --glow: #ffc857;
 }
@@ -20,6 +20,8 @@ html, body { background: var(--paper) }
   border-radius: 16px;
   background: var(--card);
 }
+
+.panel h2 { margin: 0 }
 
 .panel > header {
   display: flex;

@@ -1,4 +1,11 @@
-.page { display: grid; grid-template-columns: minmax(0, 1fr); gap: 1rem; max-width: 84rem; margin-inline: auto; padding: 1rem clamp(0.75rem, 2.5vw, 2rem) 3rem }
+.page {
+  display: grid;
+  grid-template-columns: minmax(0, 1fr);
+  gap: 1rem;
+  max-width: 84rem;
+  margin-inline: auto;
+  padding: 1rem clamp(0.75rem, 2.5vw, 2rem) 3rem;
+}
 
 h1 {
   display: flex;
@@ -10,7 +17,12 @@ h1 {
   letter-spacing: -0.03em;
 }
 
-main, .report { display: grid; grid-template-columns: minmax(0, 1fr); align-items: start; gap: 1rem }
+main, .report {
+  display: grid;
+  grid-template-columns: minmax(0, 1fr);
+  align-items: start;
+  gap: 1rem;
+}
 
 @media (width >= 960px) {
   main { grid-template-columns: 23rem minmax(0, 1fr); gap: 1.5rem }

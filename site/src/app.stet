@@ -17,7 +17,7 @@ import ./views/welcome { Welcome }
 
 view Page() {
   <div class="page">
-    <header class="row">
+    <header id="top" class="row">
       <h1><Icon name={icons.fuel}/>"Fill-Up"</h1>
       <Toolbar/>
     </header>

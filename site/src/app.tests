@@ -22,3 +22,11 @@ test "a damaged log is reported, and is set aside when a new one is started" {
   fill_up(tab, "1000", "10", "30")
   expect tab.count(css(".alert")) == 0 and tab.stored(:unsent, "fuel-log.unread") == "damaged"
 }
+
+test "the page fits a small phone" {
+  tab = open_tab("/")
+  tab.resize(340, 700)
+  expect not tab.overflows_horizontally(css("html"))
+  tab.click("Explore a sample log")
+  expect not tab.overflows_horizontally(css("html"))
+}

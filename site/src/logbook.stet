@@ -53,11 +53,11 @@ task catch_up_on_waking {
 fn local_today() -> Date { locale.local_date(Clock.now()) else time.date(Clock.now()) }
 
 // `closing` is a stretch that the fill was missing from.
-pub fn add(fill: Fill, closing: Stretch? = none) fails Refusal {
+pub fn add(fill: Fill, closing: read Stretch? = none) fails Refusal {
   change(log => add_to(edit log, fill, closing))
 }
 
-pub fn add_to(edit log: FuelLog, fill: Fill, closing: Stretch?) fails Refusal {
+pub fn add_to(edit log: FuelLog, fill: Fill, closing: read Stretch?) fails Refusal {
   stretch = closing else return log.add(fill)
   log.add_missing(fill, stretch.start.odometer, stretch.end.odometer)
 }

@@ -2,7 +2,7 @@
 .economy { --line: var(--chart-1) }
 .cost { --line: light-dark(#5b5bd6, #a5a8ff) }
 
-figcaption { margin: 0 0 1.4rem -2.2rem; color: var(--line); font-weight: 600 }
+.title { margin: 0 0 1.4rem -2.2rem; color: var(--line); font-weight: 600 }
 
 svg { display: block; width: 100%; height: 11rem; overflow: visible; cursor: crosshair }
 .cost svg { height: 6.5rem }

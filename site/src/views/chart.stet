@@ -32,11 +32,15 @@ pub view Chart(
   live heights = points.map(it => it.reviewed.measure.map(now => @scale.y(quantity.value(now))))
   live past_heights = points.map(it => it.year_ago.map(past => @scale.y(quantity.value(past))))
 
-  <figure class="chart {quantity.name}">
-    <figcaption>{quantity.title}</figcaption>
+  <div
+    class="chart {quantity.name}"
+    role="img"
+    aria-label="{quantity.title} for each stretch. The same figures are in the receipts."
+  >
+    <p class="title">{quantity.title}</p>
+    // With a keyboard, the buttons under the charts pick a stretch.
     <svg
-      role="img"
-      aria-label="{quantity.title} for each stretch. The same figures are in the receipts."
+      role="presentation"
       on.pointermove={if not event.touch { on.point(nearest(points, event)) }}
       on.pointerleave={on.point(none)}
       on.click={on.pick(nearest(points, event))}
@@ -56,7 +60,7 @@ pub view Chart(
         <Dot point={point} quantity={quantity} scale={@scale} is_current={point.id == current}/>
       }
     </svg>
-  </figure>
+  </div>
 }
 
 view Grid(scale: Scale, timeline: Timeline, suffix: Str) {
@@ -122,6 +126,9 @@ fn scale_for(points: [Point], quantity: Quantity) -> Scale {
 
 fn nearest(points: [Point], event: PointerEvent) -> Int? {
   x = event.x * 100.0 / event.width
-  gap = points.first_where(it => it.reviewed.verdict == :gap and it.start_x < x <= it.x)
-  gap?.id else points.min_by(it => (it.x - x).abs())?.id
+  for it in points {
+    if it.reviewed.verdict == :gap and it.start_x < x <= it.x { return it.id }
+  }
+
+  points.min_by(it => (it.x - x).abs())?.id
 }

@@ -5,5 +5,14 @@
   box-shadow: 0 14px 30px -18px #03201e;
 }
 
-form { display: grid; gap: 0.9rem; max-width: none; padding: 1rem; border-radius: 12px; background: var(--card) }
+form {
+  display: grid;
+  gap: 0.9rem;
+  max-width: none;
+  padding: 1rem;
+  border-radius: 12px;
+  background: var(--card);
+}
+
+form:focus { outline: none }
 button.primary { width: 100%; height: 2.9rem; font-size: 1rem }

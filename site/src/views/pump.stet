@@ -15,6 +15,7 @@ pub view Pump() {
   var offered_date = logbook.today
   var closes_gap = false
   var problem = ""
+  var saved_count = 0
 
   live latest = logbook.current.fills.last()
   live hint = @latest.map(fill => "Last: {locale.number(fill.odometer)}") else "Miles"
@@ -36,6 +37,7 @@ pub view Pump() {
     }
 
     (@entry, @closes_gap, @problem) = (Entry { date: logbook.today }, false, "")
+    @saved_count += 1
     announce(fill)
   }
 
@@ -50,8 +52,9 @@ pub view Pump() {
         readout={Readout { detail: "Fill the tank to set your starting point." }}
       />
     }
-    <form autocomplete="off" on.submit={save()} on.input={@problem = ""}>
-      <FillFields entry={edit @entry} odometer_hint={@hint}/>
+    <form tabindex="-1" autocomplete="off" on.submit={save()} on.input={@problem = ""}>
+      // Fresh fields follow each save, or the browser would mark the emptied ones as mistakes.
+      <FillFields key={@saved_count} entry={edit @entry} odometer_hint={@hint}/>
       if @gap is not none {
         <label>
           <input type="checkbox" checked={edit @closes_gap}/>"This is the one fill that was missing"

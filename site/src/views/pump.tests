@@ -111,3 +111,11 @@ test "a receipt that's entered in a gap closes it only if the driver says so" {
   expected = if is_the_one { "30.0 mpg" } else { "Left out" }
   expect cells(tab, 5) == [expected, expected, "Start"]
 }
+
+test "the emptied form isn't marked as a mistake" {
+  tab = open_tab("/")
+  tab.click("Save fill")
+  expect tab.count(css("input:user-invalid")) == 3
+  fill_up(tab, "1000", "10", "30")
+  expect tab.count(css("input:user-invalid")) == 0
+}

@@ -36,6 +36,8 @@ data Receipt {
 Receipt is fields.Fields
 
 pub view Receipts() {
+  var query = data_table.Query { page_size: 10 }
+
   live columns = [
     column("date", "Date", cell_class: "wrap", also_shows: ["fill.note"]),
     column("odometer", "Odometer"),
@@ -46,8 +48,14 @@ pub view Receipts() {
     data_table.actions_column("Edit"),
   ]
   live receipts = receipts_of(logbook.route, logbook.reviewed)
-  live table =
-    data_table.table(@receipts, it => "{it.odometer}", @columns, default_sort: "-odometer")
+  live table = data_table.table(
+    @receipts,
+    it => "{it.odometer}",
+    @columns,
+    @query,
+    default_sort: "-odometer",
+    on.query: @query = value,
+  )
 
   <section class="panel">
     <header><h2>"Receipts"</h2><data_table.Search table={@table}/></header>

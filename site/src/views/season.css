@@ -2,7 +2,11 @@
 .decline { --tone: var(--destructive) }
 .decline h2 { color: var(--tone) }
 
-.sides { display: grid; grid-template-columns: repeat(auto-fit, minmax(15rem, 1fr)); gap: 0.75rem 2.5rem }
+.sides {
+  display: grid;
+  grid-template-columns: repeat(auto-fit, minmax(15rem, 1fr));
+  gap: 0.75rem 2.5rem;
+}
 
 dl { display: grid; grid-template-columns: 1fr; gap: 0.5rem; margin: 0 }
 dl div { display: grid; grid-template-columns: 1fr auto; gap: 0.1rem }

@@ -100,6 +100,9 @@ view Detail(reviewed: Reviewed, children: view()) {
   <div class="stretch">
     <header><h3 aria-live="polite">{words.dates(@stretch)}</h3>children()</header>
     <Road stretch={@stretch}/>
+    for fill in @stretch.partials + [@stretch.end] {
+      if not fill.note.is_blank() { <q class="muted">{fill.note}</q> }
+    }
     if reviewed.verdict == :gap {
       <div class="row">
         <button on.click={editor.add_missing(@stretch)}>"I found the receipt"</button>

@@ -32,10 +32,15 @@ pub view Welcome() {
       </li>
     </ul>
     <div class="row">
-      <button on.click={logbook.open_sample()}>
+      <button on.click={explore()}>
         "Explore a sample log"<Icon name={icons.arrow_right}/>
       </button>
       <span class="muted">"There's no account. Your log stays in this browser."</span>
     </div>
   </section>
+}
+
+fn explore() {
+  logbook.open_sample()
+  Window.scroll_into_view("top")
 }
