@@ -1,5 +1,6 @@
 import test_tabs { css, open_tab }
-import ./driver { enter, figures, fill_up }
+import ./driver { enter, figures, fill_up, open_with }
+import ./rules/examples { full }
 
 with test_tabs
 
@@ -29,4 +30,50 @@ test "the page fits a small phone" {
   expect not tab.overflows_horizontally(css("html"))
   tab.click("Explore a sample log")
   expect not tab.overflows_horizontally(css("html"))
+}
+
+test "Undo can't bring the sample into the driver's log" {
+  tab = open_tab("/")
+  tab.click("Explore a sample log")
+  tab.click("Yes, it's lost")
+  expect tab.is_visible("Undo")
+  tab.click("Back to my log")
+  expect tab.is_disabled("Undo last change") and not tab.is_visible("Undo")
+}
+
+test "a fill that can't be stored isn't called saved, and is stored with the next" {
+  tab = open_with([full(0)])
+  tab.set_storage_full(true)
+  fill_up(tab, "300", "10", "30")
+  expect tab.is_visible("This browser couldn't save that fill.")
+  expect tab.has_text(css(".alert"), "Export your log") and figures(tab)[2] == "$60.00"
+  tab.set_storage_full(false)
+  fill_up(tab, "600", "10", "30")
+  tab.reload()
+  expect tab.count(css(".alert")) == 0 and figures(tab)[2] == "$90.00"
+}
+
+test "twenty years of weekly fills add up" {
+  set_time_limit(120s)
+  tab = open_with(List.filled_by(1040, i => full(300 * i, on_day: 7 * (i - 1040))))
+  tab.click("All")
+  fill_up(tab, "312000", "10", "30")
+  expect figures(tab) == ["30.0 mpg", "10.0¢", "$31,230.00"]
+  expect tab.count(css(".economy circle")) == 1040
+}
+
+test "the most extreme entries still draw" {
+  tab = open_with([
+    full(0, on_day: -45_000),
+    full(1, 999.999, 99_999.99),
+    full(9_999_999, 0.001, 0),
+  ])
+  expect figures(tab) == ["10,000.0 mpg", "1.0¢", "$100,029.99"]
+  expect tab.count(css(".chart circle")) == 4 and tab.is_visible("Did you forget a fill?")
+}
+
+test "random use never breaks the page" {
+  set_time_limit(120s)
+  tab = open_with([full(0), full(300, on_day: 7), full(600, on_day: 14), full(1200, on_day: 28)])
+  tab.run_random_steps(200)
 }

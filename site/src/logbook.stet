@@ -14,7 +14,15 @@ import ./rules/sample { sample_log }
 import ./rules/seasons { compare, trusted }
 import ./rules/stretches { Stretch, route_of }
 
-live saved = storage.slot("fuel-log", FuelLog(), area: :unsent, on.outside_change: forget_history())
+live saved = storage.slot(
+  "fuel-log",
+  FuelLog(),
+  area: :unsent,
+  shows_notice: false,
+  on.outside_change: forget_history(),
+)
+
+pub live has_save_failed = @saved.has_failed
 pub live is_unreadable = @saved.is_unreadable
 
 // While the sample is open it takes every change, so it never mixes with real receipts.

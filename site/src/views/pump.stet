@@ -82,6 +82,10 @@ fn preview_of(fill: Fill, closing: Stretch?, take log: FuelLog) -> Readout {
 }
 
 fn announce(fill: Fill) {
+  if logbook.has_save_failed and not logbook.is_sample {
+    return toasts.show("This browser couldn't save that fill.", kind: :error)
+  }
+
   done = if logbook.is_sample { "Added to the sample." } else { "Saved." }
   toasts.show("{done} {readout_for(fill, logbook.route).sentence()}", kind: :success)
 
