@@ -1,9 +1,8 @@
 // The page's state: the log that's saved in the browser, and all that follows from it.
-import locale
 import storage
-import time { Date }
 import extra/undo
 import widgets/toasts
+import ./calendar
 import ./words
 import ./rules/backup { merge }
 import ./rules/economy { measure }
@@ -40,25 +39,6 @@ pub live overall = measure(@route.stretches)
 var history = undo.History<FuelLog>.new(max_steps: 50)
 pub live can_undo = @history.can_undo()
 pub live can_redo = @history.can_redo()
-
-pub var today = local_today()
-
-task follow_calendar {
-  loop {
-    await sleep(1m)
-    @today = local_today()
-  }
-}
-
-// A phone keeps a page open from one fill to the next, with its timers stopped.
-task catch_up_on_waking {
-  loop {
-    await Window.wait_for(["focus", "visibilitychange"])
-    @today = local_today()
-  }
-}
-
-fn local_today() -> Date { locale.local_date(Clock.now()) else time.date(Clock.now()) }
 
 // `closing` is a stretch that the fill was missing from.
 pub fn add(fill: Fill, closing: read Stretch? = none) fails Refusal {
@@ -167,7 +147,7 @@ fn forget_history() {
 }
 
 pub fn open_sample() {
-  @sample = sample_log(@today)
+  @sample = sample_log(calendar.today)
   forget_history()
 }
 

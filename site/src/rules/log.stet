@@ -61,6 +61,10 @@ pub fn FuelLog.add(edit self, fill: Fill) {
     == every other in old @fills { are_in_order(other, fill) or are_in_order(fill, other) }
   claim if fails { identical(self, old self) } else { @spent() == old @spent() + fill.cost() }
   claim every other in old @fills { @fills.has(other) }
+  claim if succeeds {
+    @fills.size == old @fills.size + 1
+      and (@fills.has(fill) or @fills.has(Fill { ..fill, follows_gap: true }))
+  }
 
   at = @place_for(fill)
   is_in_gap = 0 < at < @fills.size and @fills[at].follows_gap

@@ -27,7 +27,11 @@ pub fn Stretch.cost(self) -> Money {
   @partials.sum(fill => fill.cost()) + @end.cost()
 }
 
-pub fn Stretch.has_gap(self) -> Bool { @end.follows_gap or @partials.any(fill => fill.follows_gap) }
+pub fn Stretch.has_gap(self) -> Bool {
+  claim result == any fill in @fills() { fill.follows_gap }
+
+  @end.follows_gap or @partials.any(fill => fill.follows_gap)
+}
 
 // A whole log, in three parts.
 pub data Route {

@@ -1,4 +1,5 @@
 // The fields of one receipt.
+import ../calendar
 import ../logbook
 import ../rules/entry { Entry }
 import ../rules/fill { Currency, Unit }
@@ -15,7 +16,7 @@ pub view FillFields(
     </label>
     <label>
       "Date"
-      <input type="date" required min="1900-01-01" max="{logbook.today}" value={edit @entry.date}/>
+      <input type="date" required min="1900-01-01" max="{calendar.today}" value={edit @entry.date}/>
     </label>
     <label>
       {@entry.unit.many}

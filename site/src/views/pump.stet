@@ -1,6 +1,7 @@
 // The form for a new fill, under a display that says what the fill will come to.
 import locale
 import widgets/toasts
+import ../calendar
 import ../logbook
 import ../words
 import ../rules/entry { Entry }
@@ -11,8 +12,8 @@ import ./display { Display, Readout, readout_for }
 import ./fill_fields { FillFields }
 
 pub view Pump() {
-  var entry = Entry { date: logbook.today }
-  var offered_date = logbook.today
+  var entry = Entry { date: calendar.today }
+  var offered_date = calendar.today
   var closes_gap = false
   var problem = ""
   var saved_count = 0
@@ -23,10 +24,10 @@ pub view Pump() {
   live closed_gap = if @closes_gap { @gap } else { none }
 
   task follow_today {
-    restart on logbook.today
+    restart on calendar.today
 
-    if @entry.date == @offered_date { @entry.date = logbook.today }
-    @offered_date = logbook.today
+    if @entry.date == @offered_date { @entry.date = calendar.today }
+    @offered_date = calendar.today
   }
 
   fn save() {
@@ -36,7 +37,7 @@ pub view Pump() {
       return
     }
 
-    (@entry, @closes_gap, @problem) = (Entry { date: logbook.today }, false, "")
+    (@entry, @closes_gap, @problem) = (Entry { date: calendar.today }, false, "")
     @saved_count += 1
     announce(fill)
   }

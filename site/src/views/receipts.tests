@@ -93,6 +93,7 @@ test "a tab can't edit or undo over another's work" {
 
 test "nor if it hasn't heard of that work yet" {
   tab = open_with([full(0)])
+  fill_up(tab, "150", "10", "30")
   fill_up(tab, "300", "10", "30")
   tab.store(
     :unsent,
@@ -101,6 +102,7 @@ test "nor if it hasn't heard of that work yet" {
     is_heard: false,
   )
   tab.click("Undo last change")
+  expect tab.is_disabled("Undo last change") and tab.is_disabled("Redo")
   tab.reload()
   expect cells(tab, 2) == ["600", "300", "0"]
 }

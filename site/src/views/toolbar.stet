@@ -4,6 +4,7 @@ import icons { Icon }
 import uploads
 import widgets/dialog
 import widgets/toasts
+import ../calendar
 import ../logbook
 import ../words
 import ../rules/backup
@@ -60,7 +61,7 @@ pub view Toolbar() {
 }
 
 fn export_file() {
-  name = if logbook.is_sample { "sample" } else { "{logbook.today}" }
+  name = if logbook.is_sample { "sample" } else { "{calendar.today}" }
   Files.download(File([backup.to_csv(logbook.current)], "fill-up-{name}.csv"))
 }
 
@@ -68,7 +69,7 @@ action import_file(file: File) {
   queue if running
 
   text = await Files.read_text(file) else return refuse_import("The file isn't UTF-8 text.")
-  fills = backup.from_csv(text, logbook.today) catch problem {
+  fills = backup.from_csv(text, calendar.today) catch problem {
     return refuse_import("Check the file: {problem.reason}.")
   }
 

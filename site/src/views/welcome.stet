@@ -1,5 +1,6 @@
 // What shows while the log is empty.
 import icons { Icon }
+import ../calendar
 import ../logbook
 import ../rules/sample { sample_log }
 import ../rules/stretches { route_of }
@@ -7,7 +8,7 @@ import ./road { Road }
 
 pub view Welcome() {
   live example =
-    route_of(sample_log(logbook.today)).stretches.first_where(it => it.partials.size == 1)
+    route_of(sample_log(calendar.today)).stretches.first_where(it => it.partials.size == 1)
 
   <section class="panel welcome">
     <hgroup>
