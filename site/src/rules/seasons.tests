@@ -31,6 +31,11 @@ test "the line is 5%" {
   expect is_decline(on_day => if on_day > 400 { 286 } else { 300 }) == false
 }
 
+test "six low stretches in nine are enough, and five aren't" {
+  expect is_decline(on_day => if on_day >= 450 { 260 } else { 300 }) == true
+  expect is_decline(on_day => if on_day >= 460 { 260 } else { 300 }) == false
+}
+
 test "a winter like the last one isn't a decline" {
   expect is_decline(on_day => if on_day % 365 < 180 { 260 } else { 300 }) == false
 }

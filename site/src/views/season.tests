@@ -1,5 +1,5 @@
-import test_tabs { BrowserTab, css }
-import ../driver { open_with }
+import test_tabs { BrowserTab, css, role }
+import ../driver { fill_up, open_with }
 import ../rules/examples { full }
 
 with test_tabs
@@ -30,4 +30,13 @@ test "a small drop or a gain is no alarm" {
 
 test "a young log says what a comparison needs" {
   expect open_with([full(0), full(300)]).has_text(css(".season p"), "once you have 3 measured")
+}
+
+test "a stretch in question joins the comparison only once it's confirmed" {
+  tab = lately(270)
+  tab.type(role(:field, "Date"), "2026-05-20")
+  fill_up(tab, "7900", "10", "30")
+  expect tab.texts(css(".season dt + dd")) == ["27.0 mpg", "30.0 mpg"]
+  tab.click("No, that's right")
+  expect tab.texts(css(".season dt + dd")) == ["31.7 mpg", "30.0 mpg"]
 }

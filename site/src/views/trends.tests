@@ -89,3 +89,15 @@ test "the period picks the stretches, and last year's line comes from beyond it"
   expect drawn(tab, ".economy circle", "cy") == List.filled(5, "90%")
   expect drawn(tab, ".economy .past line", "y2") == List.filled(4, "20%")
 }
+
+test "a new fill's stretch takes the place of the picked one, with its liters and its note" {
+  tab = four_stretches()
+  tab.click("Earlier stretch")
+  tab.type(role(:field, "Date"), "2025-03-01")
+  enter(tab, "1857", "40", "45")
+  tab.click("L")
+  tab.type("Note", "Banff")
+  tab.click("Save fill")
+  expect tab.texts(css(".stop small")) == ["Start", "+10.57 gal", "(40.00 L)"]
+  expect tab.texts(css(".stretch q")) == ["Banff"]
+}
