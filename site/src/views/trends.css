@@ -29,3 +29,4 @@
 .stretch h3 { flex: 1; margin: 0 }
 .stretch q { text-align: center; overflow-wrap: anywhere }
 .stretch .row { justify-content: center }
+.stretch .row button { border: 1px solid var(--input); background: var(--card) }

@@ -41,7 +41,7 @@ pub view Trends(latest: Reviewed) {
 
   <section class="panel">
     <header>
-      <h2>"Tank to tank"</h2>
+      <hgroup><h2>"Tank to tank"</h2><p>"Click or tap a stretch to keep it open below."</p></hgroup>
       <div class="segmented" role="group" aria-label="Period">
         for choice in Period.all {
           <button aria-pressed={@period == choice} on.click={@period = choice}>
