@@ -13,7 +13,11 @@ pub type Stretch {
 // The fills that replaced what was burned. The one at the start belongs to the stretch before.
 pub spec fn Stretch.fills(self) -> [Fill] { @partials + [@end] }
 
-pub fn Stretch.miles(self) -> Int { @end.odometer - @start.odometer }
+pub fn Stretch.miles(self) -> Int {
+  claim @start.odometer + result == @end.odometer and result > 0
+
+  @end.odometer - @start.odometer
+}
 
 pub fn Stretch.gallons(self) -> Gallons {
   claim result == @fills().sum(fill => fill.gallons()) and result > 0
