@@ -22,6 +22,18 @@ proof fn all_are_in_order(fills: [Fill]) {
   if fills.size > 1 { all_are_in_order(fills[..fills.size - 1]) }
 }
 
+// Whether the mile up to this reading lies between two fills that have one missing between them.
+pub spec fn is_in_gap(fills: [Fill], mile: Int) -> Bool {
+  any i in 1..fills.size {
+    fills[i].follows_gap and fills[i - 1].odometer < mile <= fills[i].odometer
+  }
+}
+
+// The same fill, which also follows a gap if `has_gap` is true.
+pub spec fn marked_if(fill: Fill, has_gap: Bool) -> Fill {
+  Fill { ..fill, follows_gap: fill.follows_gap or has_gap }
+}
+
 // Why a change can't be made. A case that holds a fill has the one that's in the way.
 pub type Refusal =
   | same_reading(Fill)
@@ -63,12 +75,17 @@ pub fn FuelLog.add(edit self, fill: Fill) {
   claim every other in old @fills { @fills.has(other) }
   claim if succeeds {
     @fills.size == old @fills.size + 1
-      and (@fills.has(fill) or @fills.has(Fill { ..fill, follows_gap: true }))
+      and @fills.has(marked_if(fill, is_in_gap(old @fills, fill.odometer)))
+  }
+
+  claim every kept in @fills { old @fills.has(kept) or kept.odometer == fill.odometer }
+  claim every mile: Odometer {
+    if is_in_gap(old @fills, mile) { is_in_gap(@fills, mile) }
   }
 
   at = @place_for(fill)
-  is_in_gap = 0 < at < @fills.size and @fills[at].follows_gap
-  @fills.insert(at, Fill { ..fill, follows_gap: fill.follows_gap or is_in_gap })
+  lands_in_gap = 0 < at < @fills.size and @fills[at].follows_gap
+  @fills.insert(at, Fill { ..fill, follows_gap: fill.follows_gap or lands_in_gap })
 }
 
 // A gap before the fill passes to the next one, since deleting a receipt doesn't find another.
@@ -79,27 +96,112 @@ pub fn FuelLog.remove(edit self, fill: Fill) {
     if succeeds and (old @fills)[at] == fill and fill.follows_gap { @fills[at].follows_gap }
   }
 
+  claim every at, other in old @fills {
+    if other == fill { is_removed(old @fills, at, @fills) }
+  }
+
+  claim keeps_gaps(old @fills, @fills)
+
+  proof all_are_in_order(@fills)
   at = @fills.find(fill) else fail Refusal.gone
   _ = @fills.remove(at)
   if fill.follows_gap and at < @fills.size { @fills[at].follows_gap = true }
 }
 
+spec fn is_removed(before: [Fill], at: Int, after: [Fill]) -> Bool {
+  after.size == before.size - 1 and every i, fill in after {
+    is_passed_gap = i == at and before[i].follows_gap
+    fill == marked_if(if i < at { before[i] } else { before[i + 1] }, is_passed_gap)
+  }
+}
+
+// Every fill but `changed` is as it was, except that the next may have been passed a gap.
+spec fn keeps_others(before: [Fill], after: [Fill], changed: Fill, passes_gap: Bool) -> Bool {
+  every i, other in before {
+    other == changed
+      or after.has(marked_if(other, passes_gap and i > 0 and before[i - 1] == changed))
+  }
+}
+
+// No mile has come out of a gap, unless the log no longer reaches it.
+spec fn keeps_gaps(before: [Fill], after: [Fill]) -> Bool {
+  every mile: Odometer {
+    if is_in_gap(before, mile)
+        and after.size > 0
+        and after[0].odometer < mile <= after[after.size - 1].odometer {
+      is_in_gap(after, mile)
+    }
+  }
+}
+
+// A correction that moves a fill past another is a deletion and then an addition.
 pub fn FuelLog.replace(edit self, original: Fill, corrected: Fill) {
+  spec fits = every other in old @fills {
+    other == original or are_in_order(other, corrected) or are_in_order(corrected, other)
+  }
+
+  claim succeeds == (old @fills.has(original) and fits)
   claim if fails {
     identical(self, old self)
   } else {
     @spent() == old @spent() - original.cost() + corrected.cost()
   }
 
+  spec moves = any other in old @fills {
+    other != original
+      and (other.odometer < original.odometer) != (other.odometer < corrected.odometer)
+  }
+
+  claim @fills.size == old @fills.size
+  claim if succeeds {
+    @fills.has(marked_if(corrected, moves and is_in_gap(old @fills, corrected.odometer)))
+  }
+
+  claim if succeeds {
+    keeps_others(old @fills, @fills, original, moves and original.follows_gap)
+  }
+
+  claim if moves { keeps_gaps(old @fills, @fills) }
+
   at = @fills.find(original) else fail Refusal.gone
   var others = copy self
   others.remove(original)
+  spec before = @fills
+  spec rest = others.fills
+  proof all_are_in_order(before)
+  prove every i, other in before { (other == original) == (i == at) }
+  prove is_removed(before, at, rest)
+  prove every i in 0..at { before[i] == rest[i] }
+  prove every i in at + 1..before.size {
+    rest[i - 1] == marked_if(before[i], i == at + 1 and original.follows_gap)
+  }
+
+  prove fits == every other in rest {
+    are_in_order(other, corrected) or are_in_order(corrected, other)
+  }
 
   // A fill that stays in its place leaves its neighbors' gaps as they were.
   if others.place_for(corrected) == at {
+    prove not moves
     @fills[at] = corrected
+    prove every i, other in before { i == at or @fills[i] == other }
   } else {
+    prove moves
+    prove is_in_gap(rest, corrected.odometer) == is_in_gap(before, corrected.odometer)
+    prove keeps_others(before, rest, original, original.follows_gap)
+    prove rest.sum(fill => fill.cost()) == before.sum(fill => fill.cost()) - original.cost()
     others.add(corrected)
+    spec after = others.fills
+    prove after.sum(fill => fill.cost()) == rest.sum(fill => fill.cost()) + corrected.cost()
+    proof all_are_in_order(rest)
+    prove at > 0 or after[0].odometer >= rest[0].odometer
+    prove at < rest.size or after[after.size - 1].odometer <= rest[rest.size - 1].odometer
+    prove every mile: Odometer {
+      if is_in_gap(before, mile) {
+        before[0].odometer < mile <= before[before.size - 1].odometer
+      }
+    }
+
     self = others
   }
 }
@@ -121,7 +223,17 @@ pub fn FuelLog.set_gap(edit self, from: Odometer, to: Odometer, is_missing: Bool
 // Adds the fill that was missing between two readings. That closes the gap there, unless the fill
 // says that there's another.
 pub fn FuelLog.add_missing(edit self, fill: Fill, from: Odometer, to: Odometer) {
+  spec fits = every other in old @fills { are_in_order(other, fill) or are_in_order(fill, other) }
+  claim succeeds == (from < fill.odometer < to and fits)
   claim if fails { identical(self, old self) } else { @spent() == old @spent() + fill.cost() }
+  claim if succeeds { @fills.size == old @fills.size + 1 and @fills.has(fill) }
+  claim every other in old @fills {
+    if succeeds and from < other.odometer <= to {
+      @fills.has(Fill { ..other, follows_gap: fill.follows_gap })
+    } else {
+      @fills.has(other)
+    }
+  }
 
   if not (from < fill.odometer < to) { fail Refusal.outside(from, to) }
   @add(fill)
@@ -130,8 +242,14 @@ pub fn FuelLog.add_missing(edit self, fill: Fill, from: Odometer, to: Odometer) 
 
 // Records that `mpg` is right for the stretch that `end` closes.
 pub fn FuelLog.confirm(edit self, end: Fill, mpg: Mpg) {
+  claim succeeds == old @fills.has(end)
   claim @spent() == old @spent()
+  claim @fills.size == old @fills.size
+  claim every i, fill in old @fills {
+    @fills[i] == if fill == end { Fill { ..fill, confirmed_mpg: mpg } } else { fill }
+  }
 
+  proof all_are_in_order(@fills)
   at = @fills.find(end) else fail Refusal.gone
   @fills[at].confirmed_mpg = mpg
 }

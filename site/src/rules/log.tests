@@ -57,3 +57,24 @@ test "a saved log with a receipt in it twice isn't read" {
 test "a gap before the first fill doesn't spread through older receipts" {
   expect gaps(log_of([after_gap(full(900)), full(300), full(0)])) == [false, false, true]
 }
+
+test "a fill that's moved keeps its own gap, and leaves one where it was" {
+  var log = log_of([full(100), after_gap(full(400)), full(700), full(1000), full(1300)])
+  log.replace(after_gap(full(400)), after_gap(full(1100)))
+  expect log.fills
+    == [full(100), after_gap(full(700)), full(1000), after_gap(full(1100)), full(1300)]
+}
+
+test "a fill that's moved into a gap doesn't close half of it" {
+  var log = log_of([full(100), after_gap(full(700)), full(1000)])
+  log.replace(full(1000), full(400))
+  expect log.fills == [full(100), after_gap(full(400)), after_gap(full(700))]
+}
+
+test "a found receipt closes its own stretch's gap, and not the one on either side" {
+  var log = log_of([full(0), full(600), partial(700), full(1200), full(1800)])
+  log.set_gap(0, 1800, true)
+  log.add_missing(full(900), 600, 1200)
+  expect readings(log) == [0, 600, 700, 900, 1200, 1800]
+  expect gaps(log) == [false, true, false, false, false, true]
+}
