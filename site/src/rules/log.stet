@@ -13,7 +13,7 @@ fn are_in_order(first: Fill, second: Fill) -> Bool {
 }
 
 // So no two receipts have the same reading, and none can be in the log twice.
-proof fn all_are_in_order(fills: [Fill]) {
+pub proof fn all_are_in_order(fills: [Fill]) {
   require every i in 1..fills.size { are_in_order(fills[i - 1], fills[i]) }
   claim every later in 0..fills.size {
     every earlier in 0..later { are_in_order(fills[earlier], fills[later]) }

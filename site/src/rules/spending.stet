@@ -2,19 +2,27 @@
 import time { YearMonth }
 import ./fill { Money }
 import ./log { FuelLog }
-import ./stretches { route_of }
+import ./stretches { Stretch, route_of }
 
 // Spending, by the part of the route that it paid for.
 pub data Shares { opening: Money, measured: Money, left_out: Money, carried: Money }
 
 pub fn shares_of(log: FuelLog) -> Shares {
   claim result.opening + result.measured + result.left_out + result.carried == log.spent()
+  claim if route_of(log) returns parts {
+    result.opening == parts.opening.sum(fill => fill.cost())
+      and result.measured == cost_of(parts.stretches, false)
+      and result.left_out == cost_of(parts.stretches, true)
+      and result.carried == parts.carried.sum(fill => fill.cost())
+  }
 
   route = route_of(log)
   var measured = Money(0), left_out = Money(0)
   for at, stretch in route.stretches {
     invariant measured + left_out
       == route.stretches[..at].flat_map(it => it.fills()).sum(fill => fill.cost())
+    invariant measured == cost_of(route.stretches[..at], false)
+    invariant left_out == cost_of(route.stretches[..at], true)
 
     if stretch.has_gap() { left_out += stretch.cost() } else { measured += stretch.cost() }
   }
@@ -25,6 +33,10 @@ pub fn shares_of(log: FuelLog) -> Shares {
     left_out,
     carried: route.carried.sum(fill => fill.cost()),
   }
+}
+
+spec fn cost_of(stretches: [Stretch], has_gap: Bool) -> Money {
+  stretches.filter(it => it.has_gap() == has_gap).sum(it => it.cost())
 }
 
 // A month with no receipts has no entry.

@@ -1,6 +1,6 @@
 // Joins fills into stretches, each of which runs from one full tank to the next.
-import ./fill { Fill, Gallons, Money }
-import ./log { FuelLog }
+import ./fill { Fill, Gallons, Money, Odometer }
+import ./log { FuelLog, all_are_in_order, is_in_gap }
 
 pub type Stretch {
   pub readonly start: Fill,
@@ -57,10 +57,15 @@ pub fn route_of(log: FuelLog) -> Route {
   // Every full tank after the first ends a stretch.
   claim every i in 1..result.opening.size { not result.opening[i - 1].is_full }
   claim every fill in result.carried { not fill.is_full }
+  claim result.opening == log.fills or result.opening.last()?.is_full == true
+
+  // A stretch has a gap just when one of its miles lies in a gap of the log's.
+  claim every stretch in result.stretches { stretch.has_gap() == crosses_gap(stretch, log) }
 
   fills = log.fills
   first = fills.find_where(fill => fill.is_full) else return Route { opening: fills }
   var stretches = List<Stretch>(), partials = List<Fill>(), start = fills[first]
+  spec var start_at = first
   for at in first + 1..fills.size {
     invariant fills[..first + 1] + stretches.flat_map(stretch => stretch.fills()) + partials
       == fills[..at]
@@ -68,10 +73,17 @@ pub fn route_of(log: FuelLog) -> Route {
     invariant start == (stretches.last()?.end else fills[first])
     invariant start.is_full and start.odometer <= fills[at - 1].odometer
     invariant every fill in partials { not fill.is_full }
+    invariant 0 <= start_at < at
+      and start == fills[start_at]
+      and partials == fills[start_at + 1..at]
+    invariant every stretch in stretches { stretch.has_gap() == crosses_gap(stretch, log) }
 
     fill = fills[at]
     if fill.is_full {
-      stretches.push(Stretch { start, partials, end: fill })
+      stretch = Stretch { start, partials, end: fill }
+      proof has_the_gaps_that_it_crosses(stretch, log, start_at, at)
+      stretches.push(stretch)
+      spec start_at = at
       (start, partials) = (fill, [])
     } else {
       partials.push(fill)
@@ -87,7 +99,33 @@ spec fn are_joined(opening: [Fill], stretches: [Stretch]) -> Bool {
   }
 }
 
+spec fn crosses_gap(stretch: Stretch, log: FuelLog) -> Bool {
+  any mile: Odometer { stretch.covers(mile) and is_in_gap(log.fills, mile) }
+}
+
+spec fn Stretch.covers(self, mile: Int) -> Bool { @start.odometer < mile <= @end.odometer }
+
+proof fn has_the_gaps_that_it_crosses(stretch: Stretch, log: FuelLog, from: Int, to: Int) {
+  require 0 <= from < to < log.fills.size
+  require stretch.start == log.fills[from] and stretch.end == log.fills[to]
+  require stretch.partials == log.fills[from + 1..to]
+  claim stretch.has_gap() == crosses_gap(stretch, log)
+
+  all_are_in_order(log.fills)
+  prove stretch.has_gap() == any i in from + 1..=to { log.fills[i].follows_gap }
+  prove every i in from + 1..=to {
+    if log.fills[i].follows_gap {
+      stretch.covers(log.fills[i].odometer) and is_in_gap(log.fills, log.fills[i].odometer)
+    }
+  }
+}
+
 // The stretch that a fill at this reading pays toward.
 pub fn Route.stretch_at(self, odometer: Int) -> Stretch? {
+  claim match result {
+    some(stretch) => @stretches.has(stretch) and stretch.covers(odometer)
+    none => every stretch in @stretches { not stretch.covers(odometer) }
+  }
+
   @stretches.first_where(stretch => stretch.start.odometer < odometer <= stretch.end.odometer)
 }
