@@ -56,12 +56,14 @@ pub fn from_csv(text: Str, today: Date) -> List<Fill> {
   fills
 }
 
-// Adds the fills whose readings the log doesn't have. Where it has one, its own version stands.
+// Adds the fills whose readings the log doesn't have. Where it has one, its own version stands,
+// though the file may report a gap before it.
 pub fn merge(edit log: FuelLog, fills: [Fill]) {
   claim if fails { identical(log, old log) }
 
   known = Set.of(log.fills.map(fill => fill.odometer))
-  fresh = fills.filter(fill => not known.has(fill.odometer)).sorted_by(fill => fill.odometer)
+  file = fills.sorted_by(fill => fill.odometer)
+  fresh = file.filter(fill => not known.has(fill.odometer))
   older = fresh.count(fill => fill.odometer < (log.fills.first()?.odometer else 0))
 
   // Working outward from the log's first fill, none can land in a gap of the file's own and spread
@@ -69,7 +71,19 @@ pub fn merge(edit log: FuelLog, fills: [Fill]) {
   var merged = copy log
   for fill in fresh[..older].reversed() + fresh[older..] { merged.add(fill) }
 
+  mark_gaps(edit merged, file, known)
   log = merged
+}
+
+// A gap in the file covers every fill between its two ends. But if the log already had both ends,
+// the driver may have closed it since, so the log's word stands.
+fn mark_gaps(edit log: FuelLog, file: [Fill], known: Set<Odometer>) {
+  for i in 1..file.size {
+    (from, to) = (file[i - 1].odometer, file[i].odometer)
+    if file[i].follows_gap and not (known.has(from) and known.has(to)) {
+      log.set_gap(from, to, true)
+    }
+  }
 }
 
 fn row_of(fill: Fill) -> Row {

@@ -40,3 +40,21 @@ test "a merge keeps a correction, and is all or nothing" {
   expect merge(edit log, [full(200), full(100, on_day: 5)]) fails Refusal.dated_after(_)
   expect log.fills == [full(300, paid: 31)]
 }
+
+test "a file's gap isn't lost because the log has the fill that follows it" {
+  var log = log_of([full(600)])
+  merge(edit log, [full(0), after_gap(full(600))])
+  expect log.fills == [full(0), after_gap(full(600))]
+}
+
+test "nor is half of it, because the log has a fill inside it" {
+  var log = log_of([full(500)])
+  merge(edit log, [full(0), after_gap(full(900))])
+  expect log.fills == [full(0), after_gap(full(500)), after_gap(full(900))]
+}
+
+test "an old backup doesn't reopen a gap that has been closed since" {
+  var log = log_of([full(0), full(300), full(600)])
+  merge(edit log, [full(0), after_gap(full(600)), full(900)])
+  expect log.fills == [full(0), full(300), full(600), full(900)]
+}
