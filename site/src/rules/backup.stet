@@ -1,8 +1,10 @@
 // The log as a CSV file, for a spreadsheet or another device.
 import csv
 import time { Date }
-import ./fill { Amount, Currency, Exchange, Fill, Mpg, Odometer, Paid, Rate, Unit }
-import ./log { FuelLog }
+import ./fill { Amount, Currency, Exchange, Fill, Money, Mpg, Odometer, Paid, Rate, Unit }
+import ./log { FuelLog, all_are_in_order, first_reading, is_in_gap, marked_if }
+
+part proofs/backup
 
 data Row {
   date: Date,
@@ -59,26 +61,141 @@ pub fn from_csv(text: Str, today: Date) -> List<Fill> {
 // Adds the fills whose readings the log doesn't have. Where it has one, its own version stands,
 // though the file may report a gap before it.
 pub fn merge(edit log: FuelLog, fills: [Fill]) {
+  spec before = old log.fills
+  spec added = fills.filter(fill => not has_reading(before, fill.odometer))
+  spec file = in_order(fills)
+  claim succeeds == all_fit(added, before)
   claim if fails { identical(log, old log) }
 
-  known = Set.of(log.fills.map(fill => fill.odometer))
-  file = fills.sorted_by(fill => fill.odometer)
-  fresh = file.filter(fill => not known.has(fill.odometer))
-  older = fresh.count(fill => fill.odometer < (log.fills.first()?.odometer else 0))
+  // Each new receipt is counted once, and the old ones are kept.
+  claim if succeeds { log.fills.size == before.size + added.size }
+  claim if succeeds { cost_of(log.fills) == cost_of(before) + cost_of(added) }
+  claim if succeeds {
+    every fill in before {
+      log.fills.has(marked_if(fill, brings_gap(file, before, fill.odometer)))
+    }
+  }
 
-  // Working outward from the log's first fill, none can land in a gap of the file's own and spread
-  // it.
+  claim if succeeds {
+    every fill in added {
+      has_gap = is_in_gap(before, fill.odometer) or brings_gap(file, before, fill.odometer)
+      log.fills.has(marked_if(fill, has_gap))
+    }
+  }
+
+  // So a second import finds nothing new, and changes nothing.
+  claim if succeeds {
+    every fill in fills { has_reading(log.fills, fill.odometer) }
+  }
+
+  claim if added.is_empty() { log.fills == before }
+
+  known = readings_of(log)
+  fresh = fills.filter(fill => not known.has(fill.odometer))
+  prove fresh == added
   var merged = copy log
-  for fill in fresh[..older].reversed() + fresh[older..] { merged.add(fill) }
+  add_all(edit merged, outward_from(log.fills.first()?.odometer else 0, fresh))
+  spec unmarked = merged.fills
+  mark_gaps(edit merged, in_order(fills), log)
+  proof marking_keeps_fills(log, file, added, unmarked, merged.fills)
+  prove every fill in fills { has_reading(unmarked, fill.odometer) }
+  prove if added.is_empty() {
+    every fill in file { has_reading(before, fill.odometer) }
+  }
 
-  mark_gaps(edit merged, file, known)
+  prove if added.is_empty() { unmarked == before }
   log = merged
+}
+
+fn in_order(fills: [Fill]) -> List<Fill> {
+  claim is_permutation(result, fills)
+  claim every i in 1..result.size { result[i - 1].odometer <= result[i].odometer }
+
+  fills.sorted_by(fill => fill.odometer)
+}
+
+fn readings_of(log: FuelLog) -> Set<Odometer> {
+  claim every reading: Odometer { result.has(reading) == has_reading(log.fills, reading) }
+
+  Set.of(log.fills.map(fill => fill.odometer))
+}
+
+spec fn has_reading(fills: [Fill], reading: Int) -> Bool {
+  any fill in fills { fill.odometer == reading }
+}
+
+spec fn cost_of(fills: [Fill]) -> Money { fills.sum(fill => fill.cost()) }
+
+spec fn agree(a: Fill, b: Fill) -> Bool {
+  a.odometer != b.odometer
+    and if a.odometer < b.odometer { a.date <= b.date } else { b.date <= a.date }
+}
+
+// None of `added` contradicts another, or a fill of the log's.
+spec fn all_fit(added: [Fill], log: [Fill]) -> Bool {
+  (every fill in added {
+    every other in log { agree(other, fill) }
+  })
+    and every later in 0..added.size {
+      every earlier in 0..later { agree(added[earlier], added[later]) }
+    }
+}
+
+// Whether the file reports a gap around this mile, at least one of whose ends is new to the log.
+spec fn brings_gap(file: [Fill], log: [Fill], mile: Int) -> Bool {
+  any i in 1..file.size {
+    (from, to) = (file[i - 1].odometer, file[i].odometer)
+    file[i].follows_gap
+      and from < mile <= to
+      and not (has_reading(log, from) and has_reading(log, to))
+  }
+}
+
+// Working outward from the log's first fill, none can land in a gap of the file's own and spread
+// it.
+fn outward_from(first: Odometer, fills: [Fill]) -> List<Fill> {
+  claim is_permutation(result, fills) and is_outward(first, result)
+
+  sorted = in_order(fills)
+  older = sorted.partition_point(fill => fill.odometer < first)
+  sorted[..older].reversed() + sorted[older..]
+}
+
+fn add_all(edit log: FuelLog, fills: [Fill]) {
+  proved require is_outward(first_reading(log.fills), fills)
+  spec before = old log.fills
+  claim succeeds == all_fit(fills, before)
+  claim if succeeds { has_gained(before, fills, log.fills) }
+  claim if succeeds { cost_of(log.fills) == cost_of(before) + cost_of(fills) }
+  claim if fills.is_empty() { log.fills == before }
+
+  for at, fill in fills {
+    invariant all_fit(fills[..at], before) and has_gained(before, fills[..at], log.fills)
+    invariant has_only(before, fills[..at], log.fills)
+    invariant has_same_gaps_ahead(before, fills[..at], log.fills)
+    invariant cost_of(log.fills) == cost_of(before) + cost_of(fills[..at])
+
+    spec previous = log
+    proof fits_next(before, fills, at, log.fills)
+    log.add(fill)
+    proof lands_in_no_new_gap(old log, fills, at, previous)
+    proof gains_next(before, fills, at, previous.fills, log.fills)
+    proof keeps_gaps_ahead(before, fills, at, previous, log.fills)
+  }
 }
 
 // A gap in the file covers every fill between its two ends. But if the log already had both ends,
 // the driver may have closed it since, so the log's word stands.
-fn mark_gaps(edit log: FuelLog, file: [Fill], known: Set<Odometer>) {
+fn mark_gaps(edit log: FuelLog, file: [Fill], original: FuelLog) {
+  spec before = old log.fills
+  claim cost_of(log.fills) == cost_of(before)
+  claim are_marked(before, log.fills, file, original)
+
+  known = readings_of(original)
   for i in 1..file.size {
+    invariant cost_of(log.fills) == cost_of(before)
+    invariant are_marked(before, log.fills, file[..min(i, file.size)], original)
+
     (from, to) = (file[i - 1].odometer, file[i].odometer)
     if file[i].follows_gap and not (known.has(from) and known.has(to)) {
       log.set_gap(from, to, true)

@@ -29,6 +29,8 @@ pub spec fn is_in_gap(fills: [Fill], mile: Int) -> Bool {
   }
 }
 
+pub spec fn first_reading(fills: [Fill]) -> Int { fills.first()?.odometer else 0 }
+
 // The same fill, which also follows a gap if `has_gap` is true.
 pub spec fn marked_if(fill: Fill, has_gap: Bool) -> Fill {
   Fill { ..fill, follows_gap: fill.follows_gap or has_gap }
@@ -73,14 +75,18 @@ pub fn FuelLog.add(edit self, fill: Fill) {
     == every other in old @fills { are_in_order(other, fill) or are_in_order(fill, other) }
   claim if fails { identical(self, old self) } else { @spent() == old @spent() + fill.cost() }
   claim every other in old @fills { @fills.has(other) }
-  claim if succeeds {
-    @fills.size == old @fills.size + 1
-      and @fills.has(marked_if(fill, is_in_gap(old @fills, fill.odometer)))
-  }
+  spec added = marked_if(fill, is_in_gap(old @fills, fill.odometer))
+  claim if succeeds { @fills.size == old @fills.size + 1 and @fills.has(added) }
 
-  claim every kept in @fills { old @fills.has(kept) or kept.odometer == fill.odometer }
+  claim every kept in @fills { old @fills.has(kept) or kept == added }
   claim every mile: Odometer {
     if is_in_gap(old @fills, mile) { is_in_gap(@fills, mile) }
+  }
+
+  claim every mile: Odometer {
+    if mile > max(fill.odometer, first_reading(old @fills)) {
+      is_in_gap(@fills, mile) == is_in_gap(old @fills, mile)
+    }
   }
 
   at = @place_for(fill)

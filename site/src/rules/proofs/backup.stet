@@ -1,0 +1,131 @@
+// The lemmas behind `merge`. In each, `before` is the log as it was when the import began.
+part of backup
+
+spec fn is_outward(first: Int, fills: [Fill]) -> Bool {
+  every i, later in fills {
+    every j in 0..i {
+      if later.odometer < first {
+        later.odometer <= fills[j].odometer
+      } else {
+        fills[j].odometer <= later.odometer
+      }
+    }
+  }
+}
+
+spec fn are_marked(before: [Fill], after: [Fill], file: [Fill], original: FuelLog) -> Bool {
+  after.size == before.size and every i, fill in before {
+    after[i] == marked_if(fill, brings_gap(file, original.fills, fill.odometer))
+  }
+}
+
+spec fn as_added(fill: Fill, before: [Fill]) -> Fill {
+  marked_if(fill, is_in_gap(before, fill.odometer))
+}
+
+spec fn has_gained(before: [Fill], added: [Fill], now: [Fill]) -> Bool {
+  now.size == before.size + added.size
+    and (every fill in before { now.has(fill) })
+    and every fill in added { now.has(as_added(fill, before)) }
+}
+
+spec fn has_only(before: [Fill], added: [Fill], now: [Fill]) -> Bool {
+  every kept in now {
+    before.has(kept) or any fill in added { kept == as_added(fill, before) }
+  }
+}
+
+spec fn has_same_gaps_ahead(before: [Fill], added: [Fill], now: [Fill]) -> Bool {
+  every mile: Odometer {
+    if mile > first_reading(before) and every fill in added { fill.odometer < mile } {
+      is_in_gap(now, mile) == is_in_gap(before, mile)
+    }
+  }
+}
+
+proof fn fits_next(before: [Fill], fills: [Fill], at: Size, now: [Fill]) {
+  require at < fills.size and all_fit(fills[..at], before)
+  require has_gained(before, fills[..at], now) and has_only(before, fills[..at], now)
+
+  spec fits = every other in now { agree(other, fills[at]) }
+  claim if fits { all_fit(fills[..at + 1], before) } else { not all_fit(fills, before) }
+
+  prove every j in 0..at {
+    now.has(as_added(fills[j], before))
+      and agree(as_added(fills[j], before), fills[at]) == agree(fills[j], fills[at])
+  }
+}
+
+// An older fill is before all the others, and a newer one is past every gap that has been added.
+proof fn lands_in_no_new_gap(before: FuelLog, fills: [Fill], at: Size, now: FuelLog) {
+  require at < fills.size and is_outward(first_reading(before.fills), fills)
+  require has_gained(before.fills, fills[..at], now.fills)
+  require has_only(before.fills, fills[..at], now.fills)
+  require has_same_gaps_ahead(before.fills, fills[..at], now.fills)
+
+  spec mile = fills[at].odometer
+
+  require not has_reading(now.fills, mile)
+
+  claim is_in_gap(now.fills, mile) == is_in_gap(before.fills, mile)
+
+  if mile <= first_reading(before.fills) {
+    all_are_in_order(before.fills)
+    prove every kept in now.fills { mile <= kept.odometer }
+  } else {
+    prove every fill in fills[..at] { fill.odometer < mile }
+  }
+}
+
+proof fn gains_next(before: [Fill], fills: [Fill], at: Size, now: [Fill], next: [Fill]) {
+  require at < fills.size
+  require has_gained(before, fills[..at], now) and has_only(before, fills[..at], now)
+
+  spec fill = as_added(fills[at], before)
+
+  require next.size == now.size + 1 and next.has(fill)
+  require every other in now { next.has(other) }
+  require every kept in next { now.has(kept) or kept == fill }
+
+  claim has_gained(before, fills[..at + 1], next)
+  claim has_only(before, fills[..at + 1], next)
+}
+
+proof fn keeps_gaps_ahead(before: [Fill], fills: [Fill], at: Size, now: FuelLog, next: [Fill]) {
+  require at < fills.size and has_same_gaps_ahead(before, fills[..at], now.fills)
+  require every fill in before { now.fills.has(fill) }
+  require has_only(before, fills[..at], now.fills)
+  require every mile: Odometer {
+    if mile > max(fills[at].odometer, first_reading(now.fills)) {
+      is_in_gap(next, mile) == is_in_gap(now.fills, mile)
+    }
+  }
+
+  claim has_same_gaps_ahead(before, fills[..at + 1], next)
+
+  all_are_in_order(now.fills)
+  prove first_reading(now.fills) <= first_reading(before)
+    or has_reading(fills[..at], first_reading(now.fills))
+}
+
+proof fn marking_keeps_fills(
+  before: FuelLog,
+  file: [Fill],
+  added: [Fill],
+  now: [Fill],
+  next: [Fill],
+) {
+  require are_marked(now, next, file, before)
+  require every fill in added { now.has(as_added(fill, before.fills)) }
+  claim every fill in now {
+    next.has(marked_if(fill, brings_gap(file, before.fills, fill.odometer)))
+  }
+
+  claim every fill in added {
+    has_gap =
+      is_in_gap(before.fills, fill.odometer) or brings_gap(file, before.fills, fill.odometer)
+    next.has(marked_if(fill, has_gap))
+  }
+
+  claim if every fill in file { has_reading(before.fills, fill.odometer) } { next == now }
+}
