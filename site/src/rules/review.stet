@@ -24,16 +24,63 @@ pub fn review(stretches: [Stretch]) -> List<Reviewed> {
       and (it.measure is none) == it.stretch.has_gap()
   }
 
+  // The figures in the table and the charts are each stretch's own.
+  claim every it in result { it.has_own_measure() }
+
+  // Each is judged by its own economy, against those of its neighbors.
+  claim every it in result { it.has_right_verdict() }
+  spec all_economies = result.map(it => it.measure?.mpg())
+  claim every i, it in result { is_lower_median(it.usual, neighbors(all_economies, i)) }
+
   economies = stretches.map(stretch => measure([stretch])?.mpg())
   var reviewed = List<Reviewed>()
   for at, stretch in stretches {
+    invariant reviewed.size == at
+    invariant every it in reviewed { it.has_own_measure() }
+    invariant every it in reviewed { it.has_right_verdict() }
+    invariant every i, it in reviewed { it.measure?.mpg() == economies[i] }
+    invariant every i, it in reviewed { is_lower_median(it.usual, neighbors(economies, i)) }
+
     measured = measure([stretch])
     usual = usual_near(economies, at)
     verdict = verdict_on(measured?.mpg(), usual, stretch.end.confirmed_mpg)
     reviewed.push(Reviewed { stretch, measure: measured, usual, verdict })
   }
 
+  prove reviewed.map(it => it.measure?.mpg()) == economies
   reviewed
+}
+
+spec fn Reviewed.has_own_measure(self) -> Bool {
+  own = @measure else return @stretch.has_gap()
+  own.miles == @stretch.miles()
+    and own.gallons == @stretch.gallons()
+    and own.cost == @stretch.cost()
+}
+
+spec fn Reviewed.has_right_verdict(self) -> Bool {
+  mpg = @measure?.mpg() else return @verdict == :gap
+  is_confirmed = @stretch.end.confirmed_mpg == mpg
+  is_high = if @usual is some(usual) {
+    10 * (mpg.units - usual.units) > 3 * usual.units
+  } else {
+    mpg > 70
+  }
+
+  (@verdict == :confirmed) == is_confirmed
+    and (@verdict == :doubtful) == (is_high and not is_confirmed)
+}
+
+// The measured ones among the four stretches on each side.
+spec fn neighbors(economies: [Mpg?], at: Int) -> [Mpg] {
+  (economies[max(at - 4, 0)..at] + economies[at + 1..min(at + 5, economies.size)]).filter_map(
+    it => it
+  )
+}
+
+spec fn is_lower_median(median: Mpg?, all: [Mpg]) -> Bool {
+  middle = median else return all.is_empty()
+  2 * all.count(it => it < middle) < all.size <= 2 * all.count(it => it <= middle)
 }
 
 fn verdict_on(economy: Mpg?, usual: Mpg?, confirmed: Mpg?) -> Verdict {
@@ -51,12 +98,37 @@ fn is_too_good(mpg: Mpg, usual: Mpg?) -> Bool {
 
 // This is a median, and the lower one in a tie, so a second forgotten fill can't hide the first.
 fn usual_near(economies: [Mpg?], at: Size) -> Mpg? {
+  require at < economies.size
+  claim is_lower_median(result, neighbors(economies, at))
+
   var nearby = List<Mpg>()
   for i in max(at - neighbors_each_side, 0)..min(at + neighbors_each_side + 1, economies.size) {
+    invariant nearby
+      == (economies[max(at - 4, 0)..min(i, at)] + economies[at + 1..max(i, at + 1)]).filter_map(
+        it => it
+      )
+
     if i != at and economies[i] is some(mpg) { nearby.push(mpg) }
   }
 
-  if nearby.is_empty() { none } else { nearby.sorted()[(nearby.size - 1) / 2] }
+  if nearby.is_empty() { return none }
+  sorted = nearby.sorted()
+  proof middle_is_median(sorted)
+  sorted[(sorted.size - 1) / 2]
+}
+
+proof fn middle_is_median(sorted: [Mpg]) {
+  require sorted.size > 0 and every i in 0..sorted.size {
+    every j in 0..i { sorted[j] <= sorted[i] }
+  }
+
+  spec middle = (sorted.size - 1) / 2
+  claim is_lower_median(sorted[middle], sorted)
+
+  prove sorted == sorted[..middle] + sorted[middle..]
+  prove sorted[middle..].count(it => it < sorted[middle]) == 0
+  prove sorted == sorted[..middle + 1] + sorted[middle + 1..]
+  prove sorted[..middle + 1].count(it => it <= sorted[middle]) == middle + 1
 }
 
 // How much more fuel the stretch would have needed at the usual economy.

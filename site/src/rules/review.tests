@@ -43,3 +43,16 @@ test "a confirmation lasts until the stretch's economy changes" {
   log.add(partial(900, 1))
   expect verdicts(log).last() == :doubtful
 }
+
+test "the usual comes from four stretches on each side, and no more or fewer" {
+  distances = [100, 200, 400, 300, 310, 320, 330]
+  expect reviewed(driven(distances))[0].usual == 30.0
+  expect reviewed(driven(distances.reversed()))[6].usual == 30.0
+
+  // Only the first and the last are measured, with three gaps between them and then with four.
+  for (gap_count, usual) in [(3, some(Mpg(30))), (4, none)] {
+    var log = driven(List.filled(gap_count + 2, 300))
+    log.set_gap(300, 300 + 300 * gap_count, true)
+    expect reviewed(log)[0].usual == usual and reviewed(log)[gap_count + 1].usual == usual
+  }
+}
