@@ -64,7 +64,7 @@ fn is_low_for_season(stretch: Stretch, all: [Stretch]) -> Bool {
 }
 
 fn is_low(now: Measure, year_ago: Measure) -> Bool {
-  now.mpg().units * 100 <= year_ago.mpg().units * low_percent
+  year_ago.mpg() > 0 and now.mpg().units * 100 <= year_ago.mpg().units * low_percent
 }
 
 // The stretches that ended from `most` to `least` days before `day`. They have to be in order.

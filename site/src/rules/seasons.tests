@@ -67,3 +67,8 @@ test "there's no comparison without three stretches in each year" {
 test "last year's figure takes in a month on each side" {
   expect year_before(driven(on_day => 300 + on_day / 10), day(465))?.miles == 7 * 310
 }
+
+test "a car that shows 0.0 mpg in both years hasn't declined" {
+  fills = List.filled_by(51, i => full(i, 25, on_day: 10 * i))
+  expect compare(route_of(log_of(fills)).stretches)?.is_decline == false
+}
