@@ -22,10 +22,13 @@ pub fn measure(stretches: [Stretch]) -> Measure? {
       and total.cost == whole(stretches).sum(stretch => stretch.cost())
   }
 
+  claim result?.mpg().units == tenths_of(stretches)
+
   var miles = 0, gallons = Gallons(0), cost = Money(0)
   for at, stretch in stretches {
     invariant miles == whole(stretches[..at]).sum(it => it.miles())
     invariant gallons == whole(stretches[..at]).sum(it => it.gallons())
+    invariant gallons == whole(stretches[..at]).sum(it => it.fills().sum(fill => fill.gallons()))
     invariant cost == whole(stretches[..at]).sum(it => it.cost())
     invariant whole(stretches[..at]).is_empty() or (miles > 0 and gallons > 0 and cost >= 0)
 
@@ -60,6 +63,14 @@ pub fn Measure.mpg(self) -> Mpg {
   claim -@gallons.units <= 2 * error <= @gallons.units
 
   Mpg.units(rounded(@miles * 10_000_000, @gallons.units))
+}
+
+// The economy of those that have no gap, in tenths of an mpg. This can't overflow, as `measure`
+// can.
+pub spec fn tenths_of(stretches: [Stretch]) -> Int? {
+  miles = whole(stretches).sum(stretch => stretch.miles())
+  fuel = whole(stretches).sum(stretch => stretch.fills().sum(fill => fill.gallons())).units
+  if fuel > 0 { (miles * 10_000_000 + fuel / 2) / fuel } else { none }
 }
 
 pub fn Measure.cents_per_mile(self) -> Cents {

@@ -1,9 +1,10 @@
 // Compares recent economy with the same season last year. Every car does worse in the cold, so a
 // comparison with last month would raise an alarm each autumn.
 import time { Date, days_between }
-import ./economy { Measure, measure }
-import ./review { Reviewed }
-import ./stretches { Stretch }
+import ./economy { Measure, measure, tenths_of }
+import ./log { FuelLog }
+import ./review { Reviewed, review }
+import ./stretches { Stretch, are_by_date, route_of }
 
 pub const season_days = 90
 pub const least_stretches = 3
@@ -24,11 +25,27 @@ pub data Comparison {
 // A stretch that's still in question is left out too. It could hide a decline this year, or invent
 // one next year.
 pub fn trusted(reviewed: [Reviewed]) -> List<Stretch> {
+  claim result
+    == reviewed.filter(it => it.verdict != :doubtful and it.verdict != :gap).map(it => it.stretch)
+  claim if are_by_date(reviewed.map(it => it.stretch)) { are_by_date(result) }
+
   reviewed.filter(it => it.verdict is :sound | :confirmed).map(it => it.stretch)
+}
+
+// The claims below are for stretches in order of date, which is what the page gives them.
+pub proof fn trusted_are_by_date(log: FuelLog) {
+  claim if route_of(log) returns route and review(route.stretches) returns reviewed {
+    are_by_date(trusted(reviewed))
+  }
 }
 
 // What the car did within a month either side of this day, a year earlier.
 pub fn year_before(stretches: [Stretch], day: Date) -> Measure? {
+  claim if are_by_date(stretches) { result == measure(ended(stretches, day, 335, 395)) }
+  claim if are_by_date(stretches) {
+    result?.mpg().units == tenths_of(ended(stretches, day, 335, 395))
+  }
+
   measure(ended_between(stretches, day, year_days + month_days, year_days - month_days))
 }
 
@@ -39,16 +56,69 @@ pub fn compare(stretches: [Stretch]) -> Comparison? {
     it.low_days.size >= 3 and it.now.mpg().units * 20 <= it.year_ago.mpg().units * 19
   }
 
+  // It compares the right days, with a year taken as 365 of them.
+  spec season = ended_lately(stretches, 0, 89)
+  spec last_season = ended_lately(stretches, 365, 454)
+  claim if are_by_date(stretches) {
+    (result is none)
+      == (season.size < 3
+        or last_season.size < 3
+        or tenths_of(season) is none
+        or tenths_of(last_season) is none)
+  }
+
+  claim if are_by_date(stretches) and result is some(it) {
+    it.last_day == stretches.last()?.end.date
+      and it.stretch_count == season.size
+      and it.now == measure(season)
+      and it.year_ago == measure(last_season)
+  }
+
+  // And every decline that has lasted is reported.
+  spec lows = season.filter(it => is_down_for_season(it, stretches))
+  claim if are_by_date(stretches) and result is some(it) {
+    it.low_days == lows.map(low => low.end.date)
+  }
+
+  claim if are_by_date(stretches) and result is some(it) {
+    it.is_decline
+      == (is_down(season, last_season)
+        and lows.size >= 3
+        and 3 * lows.size >= 2 * season.size
+        and days_between(lows[0].end.date, lows[lows.size - 1].end.date) >= 30
+        and any latest in season[season.size - 2..] { is_down_for_season(latest, stretches) })
+  }
+
   last_day = (try stretches.last()).end.date
   recent = ended_between(stretches, last_day, season_days - 1, 0)
   earlier = ended_between(stretches, last_day, year_days + season_days - 1, year_days)
   if recent.size < least_stretches or earlier.size < least_stretches { return none }
 
   (now, year_ago) = (try measure(recent), try measure(earlier))
-  low_days = recent.filter(it => is_low_for_season(it, stretches)).map(it => it.end.date)
+  low_days = low_days_among(recent, stretches)
   has_recovered = not recent[recent.size - 2..].any(it => is_low_for_season(it, stretches))
   is_decline = is_low(now, year_ago) and is_lasting(low_days, recent.size) and not has_recovered
   Comparison { last_day, now, year_ago, stretch_count: recent.size, low_days, is_decline }
+}
+
+// The stretches that ended from `least` to `most` days before `day`.
+spec fn ended(stretches: [Stretch], day: Date, least: Int, most: Int) -> [Stretch] {
+  stretches.filter(it => least <= days_between(it.end.date, day) <= most)
+}
+
+spec fn ended_lately(stretches: [Stretch], least: Int, most: Int) -> [Stretch] {
+  latest = stretches.last() else return []
+  ended(stretches, latest.end.date, least, most)
+}
+
+// Whether the economy that's shown has dropped, by at least 5%.
+spec fn is_down(now: [Stretch], year_ago: [Stretch]) -> Bool {
+  (some(after), some(before)) = (tenths_of(now), tenths_of(year_ago)) else return false
+  after < before and 20 * (before - after) >= before
+}
+
+spec fn is_down_for_season(stretch: Stretch, all: [Stretch]) -> Bool {
+  is_down([stretch], ended(all, stretch.end.date, 335, 395))
 }
 
 // Two stretches in three have to be low, and over more than one trip with a trailer would take.
@@ -58,7 +128,22 @@ fn is_lasting(low_days: [Date], stretch_count: Int) -> Bool {
     and days_between(low_days[0], low_days[low_days.size - 1]) >= month_days
 }
 
+fn low_days_among(recent: [Stretch], all: [Stretch]) -> List<Date> {
+  claim if are_by_date(all) {
+    result == recent.filter(it => is_down_for_season(it, all)).map(it => it.end.date)
+  }
+
+  var days = List<Date>()
+  for stretch in recent {
+    if is_low_for_season(stretch, all) { days.push(stretch.end.date) }
+  }
+
+  days
+}
+
 fn is_low_for_season(stretch: Stretch, all: [Stretch]) -> Bool {
+  claim if are_by_date(all) { result == is_down_for_season(stretch, all) }
+
   now = measure([stretch]) else return false
   year_before(all, stretch.end.date) is some(year_ago) and is_low(now, year_ago)
 }
@@ -69,6 +154,8 @@ fn is_low(now: Measure, year_ago: Measure) -> Bool {
 
 // The stretches that ended from `most` to `least` days before `day`. They have to be in order.
 fn ended_between(stretches: [Stretch], day: Date, most: Int, least: Int) -> [Stretch] {
+  claim if are_by_date(stretches) { result == ended(stretches, day, least, most) }
+
   rest = stretches[stretches.partition_point(it => days_between(it.end.date, day) > most)..]
   rest[..rest.partition_point(it => days_between(it.end.date, day) >= least)]
 }

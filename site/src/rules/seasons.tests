@@ -72,3 +72,11 @@ test "a car that shows 0.0 mpg in both years hasn't declined" {
   fills = List.filled_by(51, i => full(i, 25, on_day: 10 * i))
   expect compare(route_of(log_of(fills)).stretches)?.is_decline == false
 }
+
+test "a season is its last day and the 89 before, and last year's is 365 days earlier" {
+  // Each stretch has its own power of two for a length, so a total says which were counted.
+  days = [0, 45, 46, 100, 135, 136, 410, 411, 450, 500]
+  fills = List.filled_by(days.size, i => full(2.pow(i), on_day: days[i]))
+  found = compare(route_of(log_of(fills)).stretches)
+  expect found?.year_ago.miles == 2 + 4 + 8 and found?.now.miles == 64 + 128 + 256
+}

@@ -54,6 +54,8 @@ pub fn route_of(log: FuelLog) -> Route {
   // Each stretch starts with the fill just before its own, so no mile is skipped or counted twice.
   claim are_joined(result.opening, result.stretches)
 
+  claim are_by_date(result.stretches)
+
   // Every full tank after the first ends a stretch.
   claim every i in 1..result.opening.size { not result.opening[i - 1].is_full }
   claim every fill in result.carried { not fill.is_full }
@@ -72,6 +74,8 @@ pub fn route_of(log: FuelLog) -> Route {
     invariant are_joined(fills[..first + 1], stretches)
     invariant start == (stretches.last()?.end else fills[first])
     invariant start.is_full and start.odometer <= fills[at - 1].odometer
+    invariant are_by_date(stretches) and start.date <= fills[at - 1].date
+    invariant every stretch in stretches { stretch.end.date <= start.date }
     invariant every fill in partials { not fill.is_full }
     invariant 0 <= start_at < at
       and start == fills[start_at]
@@ -96,6 +100,12 @@ pub fn route_of(log: FuelLog) -> Route {
 spec fn are_joined(opening: [Fill], stretches: [Stretch]) -> Bool {
   every i, stretch in stretches {
     if i == 0 { opening.last() == stretch.start } else { stretches[i - 1].end == stretch.start }
+  }
+}
+
+pub spec fn are_by_date(stretches: [Stretch]) -> Bool {
+  every later in 0..stretches.size {
+    every earlier in 0..later { stretches[earlier].end.date <= stretches[later].end.date }
   }
 }
 
