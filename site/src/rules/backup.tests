@@ -1,5 +1,6 @@
 import ./examples { after_gap, day, full, log_of }
 import ./log { Refusal }
+import ./stretches { route_of }
 
 test "any fill reads back as it was written" (fill: Fill) {
   expect from_csv(to_csv(log_of([fill])), fill.date) == [fill]
@@ -57,4 +58,30 @@ test "an old backup doesn't reopen a gap that has been closed since" {
   var log = log_of([full(0), full(300), full(600)])
   merge(edit log, [full(0), after_gap(full(600)), full(900)])
   expect log.fills == [full(0), full(300), full(600), full(900)]
+}
+
+// A car that always makes 30 mpg has stopped six times, and `stops` has a bit for each one that was
+// logged. The driver has reported every fill that he skipped after his first.
+fn logged(stops: Int) -> List<Fill> {
+  var fills = List<Fill>()
+  for stop in 0..6 {
+    if ((stops >> stop) & 1) == 0 { continue }
+    has_skipped = fills.last() is some(last) and last.odometer < 300 * (stop - 1)
+    fills.push(Fill { ..full(300 * stop), follows_gap: has_skipped })
+  }
+
+  fills
+}
+
+test "however a log and a backup overlap, joining them never flatters the car" {
+  for in_log in 0..64 {
+    for middle in 0..16 {
+      // The backup has the first and the last stop, so it knows of every fill that it lacks.
+      in_file = 1 + 2 * middle + 32
+      var log = log_of(logged(in_log))
+      merge(edit log, logged(in_file))
+      expect log.spent() == log_of(logged(in_log | in_file)).spent()
+      expect route_of(log).stretches.all(it => it.has_gap() or it.miles() == 300)
+    }
+  }
 }

@@ -1,6 +1,6 @@
 import test_tabs { BrowserTab, css, open_tab, role, wait }
 import ../driver { cells, enter, figures, fill_up, open_with }
-import ../rules/examples { after_gap, full }
+import ../rules/examples { after_gap, full, partial }
 
 with test_tabs
 
@@ -118,4 +118,23 @@ test "the emptied form isn't marked as a mistake" {
   expect tab.count(css("input:user-invalid")) == 3
   fill_up(tab, "1000", "10", "30")
   expect tab.count(css("input:user-invalid")) == 0
+}
+
+test "he's asked that only in a gap, and one yes doesn't close the next gap too" {
+  question = "This is the one fill that was missing"
+  tab = open_with([full(0), after_gap(full(600)), after_gap(full(1200))])
+  tab.type(role(:field, "Date"), "2025-01-01")
+  enter(tab, "900", "10", "30")
+  tab.click(question)
+  tab.click("Save fill")
+  tab.type(role(:field, "Odometer"), "800")
+  expect not tab.is_visible(question)
+  tab.type(role(:field, "Date"), "2025-01-01")
+  fill_up(tab, "300", "10", "30")
+  expect cells(tab, 5) == ["30.0 mpg", "30.0 mpg", "Left out", "Left out", "Start"]
+}
+
+test "the display adds up all the partial fills that are waiting" {
+  tab = open_with([full(0), partial(100, 3), partial(200, 4)])
+  expect shown(tab)[1] == "7.00 gal carried to the next full tank."
 }

@@ -1,6 +1,6 @@
 import test_tabs { BrowserTab, css, role }
 import ../driver { cells, enter, figures, fill_up, open_with }
-import ../rules/examples { full }
+import ../rules/examples { full, partial }
 
 with test_tabs
 
@@ -42,6 +42,7 @@ test "a no is remembered until the stretch changes" {
   tab.click("No, that's right")
   tab.reload()
   expect figures(tab)[0] == "40.0 mpg" and not tab.is_visible(asking)
+  expect cells(tab, 5)[0] == "60.0 mpg"
   tab.click("Edit the fill at 600 mi")
   tab.click("Delete")
   expect tab.is_visible(asking)
@@ -83,4 +84,15 @@ test "a double click answers only one of two questions" {
   expect tab.is_visible("1 of 2")
   tab.double_click("Yes, it's lost")
   expect cells(tab, 5)[..2] == ["Left out", "Too good? 60.0 mpg"]
+}
+
+test "a lost receipt leaves out all of its own stretch, and no later one" {
+  tab = open_with([full(0), full(300), partial(600), full(900, 5), full(1200), full(1500)])
+  tab.click("Yes, it's lost")
+
+  // The missing fill could be on either side of this one.
+  tab.click("Edit the fill at 600 mi")
+  tab.click("Filled it up")
+  tab.click("Save changes")
+  expect cells(tab, 5) == ["30.0 mpg", "30.0 mpg", "Left out", "Left out", "30.0 mpg", "Start"]
 }

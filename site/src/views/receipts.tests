@@ -106,3 +106,11 @@ test "nor if it hasn't heard of that work yet" {
   tab.reload()
   expect cells(tab, 2) == ["600", "300", "0"]
 }
+
+test "a fill whose reading is corrected past another's still follows its gap" {
+  tab = open_with([full(0), after_gap(full(120)), full(300), full(600)])
+  tab.click("Edit the fill at 120 mi")
+  tab.type(role(:field, "Odometer"), "1200")
+  tab.click("Save changes")
+  expect cells(tab, 5) == ["Left out", "30.0 mpg", "Left out", "Start"]
+}

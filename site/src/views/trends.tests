@@ -101,3 +101,21 @@ test "a new fill's stretch takes the place of the picked one, with its liters an
   expect tab.texts(css(".stop small")) == ["Start", "+10.57 gal", "(40.00 L)"]
   expect tab.texts(css(".stretch q")) == ["Banff"]
 }
+
+test "closing one gap, in either way, leaves those before and after it" {
+  is_found = each(false, true)
+  later = [full(600), partial(700), full(900, 5), full(1500)]
+  tab = open_with([full(0)] + later.map(after_gap))
+  tab.click("Earlier stretch")
+  if is_found {
+    tab.click("I found the receipt")
+    tab.type(role(:field, "Date"), "2025-01-01")
+    enter(tab, "800", "2", "6")
+    tab.click("Partial fill")
+    tab.click("Add fill")
+  } else {
+    tab.click("Nothing is missing")
+  }
+
+  expect tab.texts(css(".basis"))[0] == "300 mi on {if is_found { 12 } else { 10 }}.00 gal"
+}
