@@ -15,6 +15,10 @@ import ./views/toolbar { Toolbar }
 import ./views/trends { Trends }
 import ./views/welcome { Welcome }
 
+// These cover every handler, action and task, including any that's added later.
+claim before logbook.erase() { dialog.confirm returned true }
+claim never uses Storage.set except [logbook.change, logbook.restore]
+
 view Page() {
   <div class="page">
     <header id="top" class="row">

@@ -41,6 +41,26 @@ test "Undo can't bring the sample into the driver's log" {
   expect tab.is_disabled("Undo last change") and not tab.is_visible("Undo")
 }
 
+test "Undo and Redo work in the sample, and save nothing" {
+  tab = open_tab("/")
+  tab.click("Explore a sample log")
+  enter(tab, "70000", "10", "30")
+  tab.click("Add to the sample")
+  tab.click("Undo last change")
+  expect tab.is_visible("64 receipts")
+  tab.click("Redo")
+  expect tab.is_visible("65 receipts") and tab.stored(:unsent, "fuel-log") is none
+}
+
+test "the driver's own log can't be brought into the sample, by Undo or by Import" {
+  tab = open_with([full(0)])
+  tab.click("Erase log")
+  tab.click("Erase")
+  expect not tab.is_disabled("Undo last change") and tab.count(css("input[type=file]")) == 1
+  tab.click("Explore a sample log")
+  expect tab.is_disabled("Undo last change") and tab.count(css("input[type=file]")) == 0
+}
+
 test "a fill that can't be stored isn't called saved, and is stored with the next" {
   tab = open_with([full(0)])
   tab.set_storage_full(true)
