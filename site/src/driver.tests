@@ -1,6 +1,7 @@
 // What a driver does on the page, and what he reads there.
 import json
 import test_tabs { BrowserTab, css, open_blank_tab, role }
+import time { Date }
 import ./rules/examples { log_of }
 import ./rules/fill { Fill }
 
@@ -20,6 +21,11 @@ pub fn enter(tab: BrowserTab, odometer: Str, gallons: Str, total: Str) {
 pub fn fill_up(tab: BrowserTab, odometer: Str, gallons: Str, total: Str) {
   enter(tab, odometer, gallons, total)
   tab.click("Save fill")
+}
+
+// This counts from the day that the pump offers.
+pub fn days_from_today(tab: BrowserTab, days: Int) -> Date {
+  Date.parse(tab.value(role(:field, "Date")))?.plus_days(days) else panic("the pump offers no date")
 }
 
 // These are overall economy, cost per mile and spending.

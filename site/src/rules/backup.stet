@@ -36,6 +36,10 @@ pub fn to_csv(log: FuelLog) -> Text {
 }
 
 pub fn from_csv(text: Str, today: Date) -> List<Fill> {
+  claim if succeeds {
+    every fill in result { fill.date <= today }
+  }
+
   options = csv.RecordOptions {
     allow_missing: ["currency", "rate", "missed_before", "confirmed_mpg", "note"],
     unescape_formulas: true,
@@ -204,6 +208,8 @@ fn mark_gaps(edit log: FuelLog, file: [Fill], original: FuelLog) {
 }
 
 fn row_of(fill: Fill) -> Row {
+  claim fill_of(result) == fill
+
   Row {
     date: fill.date,
     odometer: fill.odometer,

@@ -6,6 +6,14 @@ test "any fill reads back as it was written" (fill: Fill) {
   expect from_csv(to_csv(log_of([fill])), fill.date) == [fill]
 }
 
+test "so does a log of twenty years" {
+  fills =
+    List.filled_by(1040, i => Fill { ..full(300 * i, on_day: 7 * i), follows_gap: i % 9 == 0 })
+  var log = FuelLog()
+  merge(edit log, from_csv(to_csv(log_of(fills)), day(7 * 1040)))
+  expect log.fills == fills
+}
+
 test "a hand-made sheet needs only six columns" {
   sheet = "odometer,date,amount,unit,paid,full\n300,2025-01-01,10,gallons,30,TRUE\n"
   expect from_csv(sheet, day(0)) == [full(300)]

@@ -27,6 +27,9 @@ pub data Entry {
 }
 
 pub fn Entry.from(fill: Fill) -> Entry {
+  // Opening a fill and saving it changes nothing, and so loses no gap.
+  claim result.fill() == fill
+
   var entry = Entry {
     date: fill.date,
     odometer: fill.odometer,
@@ -74,10 +77,24 @@ pub fn Entry.price_by(edit self, typed: Typed) {
 }
 
 fn Entry.total_at_unit_price(self) -> Paid? {
+  // It's the amount times the price, to the nearest cent.
+  claim if result is some(total) {
+    @amount is some(amount)
+      and @unit_price is some(price)
+      and -5000 < total.units * 10_000 - amount.units * price.units <= 5000
+  }
+
   Paid.of(Money.units(rounded((try @amount).units * (try @unit_price).units, 10_000)))
 }
 
 fn Entry.unit_price_of_total(self) -> UnitPrice? {
+  // It's the total over the amount, to the nearest tenth of a cent.
+  claim if result is some(price) {
+    @amount is some(amount)
+      and @paid is some(total)
+      and -amount.units <= 2 * (amount.units * price.units - total.units * 10_000) <= amount.units
+  }
+
   UnitPrice.of(Thousandths.units(rounded((try @paid).units * 10_000, (try @amount).units)))
 }
 

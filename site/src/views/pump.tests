@@ -1,5 +1,5 @@
 import test_tabs { BrowserTab, css, open_tab, role, wait }
-import ../driver { cells, enter, figures, fill_up, open_with }
+import ../driver { cells, days_from_today, enter, figures, fill_up, open_with }
 import ../rules/examples { after_gap, full, partial }
 
 with test_tabs
@@ -77,6 +77,13 @@ test "nor is a day that hasn't come" {
   fill_up(tab, "1000", "10", "30")
   tab.type(role(:field, "Date"), "2999-01-01")
   fill_up(tab, "1300", "10", "30")
+  expect figures(tab)[2] == "$30.00"
+}
+
+test "tomorrow is already too late" {
+  tab = open_with([full(0)])
+  tab.type(role(:field, "Date"), "{days_from_today(tab, 1)}")
+  fill_up(tab, "300", "10", "30")
   expect figures(tab)[2] == "$30.00"
 }
 

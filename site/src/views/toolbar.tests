@@ -1,5 +1,5 @@
 import test_tabs { BrowserTab, css, open_tab }
-import ../driver { figures, open_with }
+import ../driver { days_from_today, figures, open_with }
 import ../rules/examples { after_gap, full }
 
 with test_tabs
@@ -30,6 +30,14 @@ test "a file that isn't a log, or contradicts this one, changes nothing" {
     ),
   )
   expect tab.has_text(css(".toast"), "Nothing was imported") and figures(tab)[2] == "$60.00"
+}
+
+test "a file may have a fill from today, but not from tomorrow" {
+  (days, spent) = each((0, "$39.00"), (1, "$30.00"))
+  tab = open_with([full(0)])
+  row = "{days_from_today(tab, days)},300,9,gallons,9,true"
+  import_text(tab, "date,odometer,amount,unit,paid,full\n{row}")
+  expect figures(tab)[2] == spent
 }
 
 test "erasing asks first, and can be undone" {
