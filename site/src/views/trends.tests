@@ -119,3 +119,18 @@ test "closing one gap, in either way, leaves those before and after it" {
 
   expect tab.texts(css(".basis"))[0] == "300 mi on {if is_found { 12 } else { 10 }}.00 gal"
 }
+
+test "last year's line leaves out a stretch that's in question" {
+  // Last year's stretches make 30, 30 and 60 mpg, and this year's 27, 30 and 27.
+  stops = [(0, 0), (300, 10), (600, 20), (1200, 30), (1470, 375), (1770, 385), (2040, 395)]
+  tab = open_with(stops.map(((odometer, day)) => full(odometer, on_day: day)))
+  tab.click("90 days")
+  thirty = drawn(tab, ".economy circle", "cy")[1]
+  expect drawn(tab, ".economy .past line", "y1") == [thirty, thirty]
+}
+
+test "90 days are the latest stretch's and the 89 before it" {
+  tab = open_with([full(0), full(300, on_day: 10), full(600, on_day: 11), full(900, on_day: 100)])
+  tab.click("90 days")
+  expect tab.count(css(".economy circle")) == 2
+}
