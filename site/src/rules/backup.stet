@@ -103,11 +103,7 @@ pub fn merge(edit log: FuelLog, fills: [Fill]) {
   mark_gaps(edit merged, in_order(fills), log)
   proof marking_keeps_fills(log, file, added, unmarked, merged.fills)
   prove every fill in fills { has_reading(unmarked, fill.odometer) }
-  prove if added.is_empty() {
-    every fill in file { has_reading(before, fill.odometer) }
-  }
 
-  prove if added.is_empty() { unmarked == before }
   log = merged
 }
 
@@ -174,9 +170,11 @@ fn add_all(edit log: FuelLog, fills: [Fill]) {
   claim if fills.is_empty() { log.fills == before }
 
   for at, fill in fills {
-    invariant all_fit(fills[..at], before) and has_gained(before, fills[..at], log.fills)
-    invariant has_only(before, fills[..at], log.fills)
-    invariant has_same_gaps_ahead(before, fills[..at], log.fills)
+    // The log has its old fills and those added so far, which have opened no gap for the rest.
+    invariant all_fit(fills[..at], before)
+      and has_gained(before, fills[..at], log.fills)
+      and has_only(before, fills[..at], log.fills)
+      and has_same_gaps_ahead(before, fills[..at], log.fills)
     invariant cost_of(log.fills) == cost_of(before) + cost_of(fills[..at])
 
     spec previous = log
@@ -197,7 +195,6 @@ fn mark_gaps(edit log: FuelLog, file: [Fill], original: FuelLog) {
 
   known = readings_of(original)
   for i in 1..file.size {
-    invariant cost_of(log.fills) == cost_of(before)
     invariant are_marked(before, log.fills, file[..min(i, file.size)], original)
 
     (from, to) = (file[i - 1].odometer, file[i].odometer)

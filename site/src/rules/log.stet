@@ -79,6 +79,8 @@ pub fn FuelLog.add(edit self, fill: Fill) {
   claim if succeeds { @fills.size == old @fills.size + 1 and @fills.has(added) }
 
   claim every kept in @fills { old @fills.has(kept) or kept == added }
+
+  // No mile comes out of a gap, and none further on goes into one.
   claim every mile: Odometer {
     if is_in_gap(old @fills, mile) { is_in_gap(@fills, mile) }
   }
@@ -114,6 +116,7 @@ pub fn FuelLog.remove(edit self, fill: Fill) {
   if fill.follows_gap and at < @fills.size { @fills[at].follows_gap = true }
 }
 
+// The fill at `at` has gone, and has passed any gap of its own to the next.
 spec fn is_removed(before: [Fill], at: Int, after: [Fill]) -> Bool {
   after.size == before.size - 1 and every i, fill in after {
     is_passed_gap = i == at and before[i].follows_gap

@@ -124,11 +124,6 @@ proof fn middle_is_median(sorted: [Mpg]) {
 
   spec middle = (sorted.size - 1) / 2
   claim is_lower_median(sorted[middle], sorted)
-
-  prove sorted == sorted[..middle] + sorted[middle..]
-  prove sorted[middle..].count(it => it < sorted[middle]) == 0
-  prove sorted == sorted[..middle + 1] + sorted[middle + 1..]
-  prove sorted[..middle + 1].count(it => it <= sorted[middle]) == middle + 1
 }
 
 // How much more fuel the stretch would have needed at the usual economy.

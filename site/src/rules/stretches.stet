@@ -75,12 +75,11 @@ pub fn route_of(log: FuelLog) -> Route {
     invariant start == (stretches.last()?.end else fills[first])
     invariant start.is_full and start.odometer <= fills[at - 1].odometer
     invariant are_by_date(stretches) and start.date <= fills[at - 1].date
-    invariant every stretch in stretches { stretch.end.date <= start.date }
-    invariant every fill in partials { not fill.is_full }
+
+    // The stretch that's under way began at `start_at`.
     invariant 0 <= start_at < at
       and start == fills[start_at]
       and partials == fills[start_at + 1..at]
-    invariant every stretch in stretches { stretch.has_gap() == crosses_gap(stretch, log) }
 
     fill = fills[at]
     if fill.is_full {
@@ -122,7 +121,6 @@ proof fn has_the_gaps_that_it_crosses(stretch: Stretch, log: FuelLog, from: Int,
   claim stretch.has_gap() == crosses_gap(stretch, log)
 
   all_are_in_order(log.fills)
-  prove stretch.has_gap() == any i in from + 1..=to { log.fills[i].follows_gap }
   prove every i in from + 1..=to {
     if log.fills[i].follows_gap {
       stretch.covers(log.fills[i].odometer) and is_in_gap(log.fills, log.fills[i].odometer)

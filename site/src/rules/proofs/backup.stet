@@ -49,11 +49,6 @@ proof fn fits_next(before: [Fill], fills: [Fill], at: Size, now: [Fill]) {
 
   spec fits = every other in now { agree(other, fills[at]) }
   claim if fits { all_fit(fills[..at + 1], before) } else { not all_fit(fills, before) }
-
-  prove every j in 0..at {
-    now.has(as_added(fills[j], before))
-      and agree(as_added(fills[j], before), fills[at]) == agree(fills[j], fills[at])
-  }
 }
 
 // An older fill is before all the others, and a newer one is past every gap that has been added.
@@ -71,7 +66,6 @@ proof fn lands_in_no_new_gap(before: FuelLog, fills: [Fill], at: Size, now: Fuel
 
   if mile <= first_reading(before.fills) {
     all_are_in_order(before.fills)
-    prove every kept in now.fills { mile <= kept.odometer }
   } else {
     prove every fill in fills[..at] { fill.odometer < mile }
   }
@@ -102,10 +96,6 @@ proof fn keeps_gaps_ahead(before: [Fill], fills: [Fill], at: Size, now: FuelLog,
   }
 
   claim has_same_gaps_ahead(before, fills[..at + 1], next)
-
-  all_are_in_order(now.fills)
-  prove first_reading(now.fills) <= first_reading(before)
-    or has_reading(fills[..at], first_reading(now.fills))
 }
 
 proof fn marking_keeps_fills(
