@@ -1,8 +1,8 @@
 // The log as a CSV file, for a spreadsheet or another device.
 import csv
 import time { Date }
-import ./fill { Amount, Currency, Exchange, Fill, Money, Mpg, Odometer, Paid, Rate, Unit }
-import ./log { FuelLog, all_are_in_order, first_reading, is_in_gap, marked_if }
+import ./fill { Amount, Currency, Exchange, Fill, Mpg, Odometer, Paid, Rate, Unit }
+import ./log { FuelLog, all_are_in_order, cost_of, first_reading, is_in_gap, marked_if }
 
 part proofs/backup
 
@@ -123,8 +123,6 @@ fn readings_of(log: FuelLog) -> Set<Odometer> {
 spec fn has_reading(fills: [Fill], reading: Int) -> Bool {
   any fill in fills { fill.odometer == reading }
 }
-
-spec fn cost_of(fills: [Fill]) -> Money { fills.sum(fill => fill.cost()) }
 
 spec fn agree(a: Fill, b: Fill) -> Bool {
   a.odometer != b.odometer

@@ -48,6 +48,9 @@ pub fn FuelLog.new() -> FuelLog { FuelLog {} }
 
 pub fn FuelLog.spent(self) -> Money { @fills.sum(fill => fill.cost()) }
 
+// Unlike `spent`, this can't overflow, so a proof can follow it through several changes.
+pub spec fn cost_of(fills: [Fill]) -> Money { fills.sum(fill => fill.cost()) }
+
 // Returns where a fill belongs, or fails if it contradicts one of its neighbors there.
 fn FuelLog.place_for(self, fill: Fill) -> Size {
   claim succeeds == every other in @fills { are_in_order(other, fill) or are_in_order(fill, other) }
@@ -74,6 +77,7 @@ pub fn FuelLog.add(edit self, fill: Fill) {
   claim succeeds
     == every other in old @fills { are_in_order(other, fill) or are_in_order(fill, other) }
   claim if fails { identical(self, old self) } else { @spent() == old @spent() + fill.cost() }
+  claim if succeeds { cost_of(@fills) == cost_of(old @fills) + fill.cost() }
   claim every other in old @fills { @fills.has(other) }
   spec added = marked_if(fill, is_in_gap(old @fills, fill.odometer))
   claim if succeeds { @fills.size == old @fills.size + 1 and @fills.has(added) }
@@ -100,6 +104,7 @@ pub fn FuelLog.add(edit self, fill: Fill) {
 pub fn FuelLog.remove(edit self, fill: Fill) {
   claim succeeds == old @fills.has(fill)
   claim if fails { identical(self, old self) } else { @spent() == old @spent() - fill.cost() }
+  claim if succeeds { cost_of(@fills) == cost_of(old @fills) - fill.cost() }
   claim every at in 0..@fills.size {
     if succeeds and (old @fills)[at] == fill and fill.follows_gap { @fills[at].follows_gap }
   }
@@ -198,10 +203,10 @@ pub fn FuelLog.replace(edit self, original: Fill, corrected: Fill) {
     prove moves
     prove is_in_gap(rest, corrected.odometer) == is_in_gap(before, corrected.odometer)
     prove keeps_others(before, rest, original, original.follows_gap)
-    prove rest.sum(fill => fill.cost()) == before.sum(fill => fill.cost()) - original.cost()
+    prove cost_of(rest) == cost_of(before) - original.cost()
     others.add(corrected)
     spec after = others.fills
-    prove after.sum(fill => fill.cost()) == rest.sum(fill => fill.cost()) + corrected.cost()
+    prove cost_of(after) == cost_of(rest) + corrected.cost()
     proof all_are_in_order(rest)
     prove at > 0 or after[0].odometer >= rest[0].odometer
     prove at < rest.size or after[after.size - 1].odometer <= rest[rest.size - 1].odometer
