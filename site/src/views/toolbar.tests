@@ -1,4 +1,4 @@
-import test_tabs { BrowserTab, css, open_tab }
+import test_tabs { BrowserTab, css, open_tab, role }
 import ../driver { days_from_today, figures, open_with }
 import ../rules/examples { after_gap, full }
 
@@ -50,4 +50,23 @@ test "erasing asks first, and can be undone" {
   expect tab.is_visible("Explore a sample log")
   tab.click("Undo last change")
   expect figures(tab)[2] == "$60.00"
+}
+
+test "a backup doesn't count a receipt again because its reading has been corrected since" {
+  tab = open_with([full(0), full(310, 11, 37, on_day: 5), full(600, on_day: 9)])
+  tab.click("Export")
+  correct_reading(tab, 310, 301)
+  import_text(tab, tab.downloads()[0].text())
+  answer_if_asked(tab, "Skip")
+  expect figures(tab) == ["28.6 mpg", "11.2¢", "$97.00"]
+}
+
+fn correct_reading(tab: BrowserTab, from: Int, to: Int) {
+  tab.click("Edit the fill at {from.with_commas()} mi")
+  tab.type(role(:field, "Odometer"), "{to}")
+  tab.click("Save changes")
+}
+
+fn answer_if_asked(tab: BrowserTab, answer: Str) {
+  if tab.count(css("dialog")) > 0 { tab.click(answer) }
 }
