@@ -1,5 +1,5 @@
 import test_tabs { BrowserTab, css, open_tab, role }
-import ../driver { days_from_today, figures, open_with }
+import ../driver { cells, days_from_today, figures, open_with }
 import ../rules/examples { after_gap, full }
 
 with test_tabs
@@ -7,6 +7,16 @@ with test_tabs
 fn import_text(tab: BrowserTab, text: Str) {
   tab.add_file("log.csv", "text/csv", text.bytes)
   tab.type(css("input[type=file]"), "log.csv")
+}
+
+fn correct_reading(tab: BrowserTab, from: Int, to: Int) {
+  tab.click("Edit the fill at {from.with_commas()} mi")
+  tab.type(role(:field, "Odometer"), "{to}")
+  tab.click("Save changes")
+}
+
+fn answer_if_asked(tab: BrowserTab, answer: Str) {
+  if tab.count(css("dialog")) > 0 { tab.click(answer) }
 }
 
 test "a log moves to another device, and importing it twice counts it once" {
@@ -61,12 +71,20 @@ test "a backup doesn't count a receipt again because its reading has been correc
   expect figures(tab) == ["28.6 mpg", "11.2¢", "$97.00"]
 }
 
-fn correct_reading(tab: BrowserTab, from: Int, to: Int) {
-  tab.click("Edit the fill at {from.with_commas()} mi")
-  tab.type(role(:field, "Odometer"), "{to}")
-  tab.click("Save changes")
-}
+test "whichever readings have been corrected, a backup brings back just what was deleted" {
+  // The first two are alike, and 400 takes one of them past the other.
+  (first_shift, second_shift, deletes) = (each(0, -9, 400), each(0, 9), each(false, true))
+  tab = open_with([full(100, 11, 37), full(400, 11, 37), full(900, 12, 41)])
+  tab.click("Export")
+  correct_reading(tab, 100, 100 + first_shift)
+  correct_reading(tab, 400, 400 + second_shift)
+  corrected = (figures(tab), cells(tab, 2))
+  if deletes {
+    tab.click("Edit the fill at 900 mi")
+    tab.click("Delete")
+  }
 
-fn answer_if_asked(tab: BrowserTab, answer: Str) {
-  if tab.count(css("dialog")) > 0 { tab.click(answer) }
+  import_text(tab, tab.downloads()[0].text())
+  answer_if_asked(tab, "Skip")
+  expect (figures(tab), cells(tab, 2)) == corrected
 }
