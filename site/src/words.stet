@@ -32,3 +32,11 @@ pub fn refusal(reason: Refusal) -> Text {
 }
 
 pub fn stop(fill: Fill) -> Text { "{miles(fill.odometer)} on {locale.date(fill.date)}" }
+
+pub fn first_few(items: [Text]) -> Text {
+  if items.size <= 3 {
+    items.join("; ")
+  } else {
+    "{items[..3].join("; ")}; and {items.size - 3} more"
+  }
+}

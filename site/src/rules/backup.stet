@@ -62,6 +62,55 @@ pub fn from_csv(text: Str, today: Date) -> List<Fill> {
   fills
 }
 
+// A reading may have been corrected since the file was saved. So if one of its fills looks like a
+// fill that only the log has, this gives it that one's reading, and `merge` then skips it.
+pub fn with_corrected_readings(fills: [Fill], log: FuelLog) -> List<Fill> {
+  claim result.size == fills.size
+  claim every i, fill in fills { result[i] == fill or is_matched(fill, result[i], fills, log) }
+
+  // No receipt is left that the log has under one reading and the file under another.
+  claim every fill in result {
+    has_reading(log.fills, fill.odometer) or every own in log.fills {
+      has_reading(result, own.odometer) or not look_alike(own, fill)
+    }
+  }
+
+  (known, in_file) = (readings_of(log), Set.of(fills.map(fill => fill.odometer)))
+  var unmatched = log.fills.filter(own => not in_file.has(own.odometer)), corrected = List<Fill>()
+  for at, fill in fills {
+    invariant corrected.size == at
+    invariant every i, it in corrected { it == fills[i] or is_matched(fills[i], it, fills, log) }
+    invariant every own in unmatched { log.fills.has(own) and not has_reading(fills, own.odometer) }
+    invariant every own in log.fills {
+      unmatched.has(own) or has_reading(corrected, own.odometer) or has_reading(fills, own.odometer)
+    }
+
+    invariant every it in corrected {
+      has_reading(log.fills, it.odometer) or every own in unmatched { not look_alike(own, it) }
+    }
+
+    if not known.has(fill.odometer)
+        and unmatched.find_where(own => look_alike(own, fill)) is some(twin) {
+      corrected.push(Fill { ..fill, odometer: unmatched.remove(twin).odometer })
+    } else {
+      corrected.push(fill)
+    }
+  }
+
+  corrected
+}
+
+fn look_alike(a: Fill, b: Fill) -> Bool {
+  a.date == b.date and a.amount == b.amount and a.paid == b.paid
+}
+
+spec fn is_matched(fill: Fill, corrected: Fill, file: [Fill], log: FuelLog) -> Bool {
+  corrected == Fill { ..fill, odometer: corrected.odometer }
+    and not has_reading(log.fills, fill.odometer)
+    and not has_reading(file, corrected.odometer)
+    and any own in log.fills { own.odometer == corrected.odometer and look_alike(own, fill) }
+}
+
 // Adds the fills whose readings the log doesn't have. Where it has one, its own version stands,
 // though the file may report a gap before it.
 pub fn merge(edit log: FuelLog, fills: [Fill]) {

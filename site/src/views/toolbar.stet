@@ -8,6 +8,7 @@ import ../calendar
 import ../logbook
 import ../words
 import ../rules/backup
+import ../rules/fill { Fill }
 
 pub view Toolbar() {
   live is_empty = logbook.current.fills.is_empty()
@@ -69,20 +70,40 @@ action import_file(file: File) {
   queue if running
 
   text = await Files.read_text(file) else return refuse_import("The file isn't UTF-8 text.")
-  fills = backup.from_csv(text, calendar.today) catch problem {
+  in_file = backup.from_csv(text, calendar.today) catch problem {
     return refuse_import("Check the file: {problem.reason}.")
   }
 
+  fills = await settle_readings(in_file)
   count_before = logbook.current.fills.size
   logbook.import_fills(fills) catch reason { return refuse_import(words.refusal(reason)) }
 
   added = logbook.current.fills.size - count_before
   var news = "Imported {added.with_noun("fill", "fills")}."
   if added < fills.size {
-    news.add(" Skipped {fills.size - added} at readings that you already have.")
+    news.add(" Skipped {fills.size - added} that you already have.")
   }
 
   toasts.show(news, kind: :success)
+}
+
+// Two real fills can be alike, so only the driver can say whether these are.
+fn settle_readings(fills: List<Fill>) -> List<Fill> {
+  corrected = backup.with_corrected_readings(fills, logbook.current)
+  var pairs = List<Text>()
+  for i, fill in fills {
+    if corrected[i] == fill { continue }
+    pairs.push("{words.stop(fill)}, which you have at {words.miles(corrected[i].odometer)}")
+  }
+
+  if pairs.is_empty() { return fills }
+  are_different = await dialog.confirm(
+    "Skip {pairs.size.with_noun("receipt", "receipts")} that you seem to have already?",
+    detail: "The date, the amount and the total match, but the reading doesn't. The file has {words.first_few(pairs)}.",
+    accept: "Import anyway",
+    decline: "Skip",
+  )
+  if are_different { fills } else { corrected }
 }
 
 fn refuse_import(reason: Str) {

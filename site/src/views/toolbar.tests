@@ -1,6 +1,7 @@
 import test_tabs { BrowserTab, css, open_tab, role }
 import ../driver { cells, days_from_today, figures, open_with }
-import ../rules/examples { after_gap, full }
+import ../rules/backup { to_csv }
+import ../rules/examples { after_gap, full, log_of }
 
 with test_tabs
 
@@ -26,7 +27,7 @@ test "a log moves to another device, and importing it twice counts it once" {
   import_text(phone, laptop.downloads()[0].text())
   expect phone.is_visible("Imported 3 fills.")
   import_text(phone, laptop.downloads()[0].text())
-  expect phone.is_visible("Imported 0 fills. Skipped 3 at readings that you already have.")
+  expect phone.is_visible("Imported 0 fills. Skipped 3 that you already have.")
   expect figures(phone) == ["30.0 mpg", "10.0¢", "$90.00"]
 }
 
@@ -87,4 +88,16 @@ test "whichever readings have been corrected, a backup brings back just what was
   import_text(tab, tab.downloads()[0].text())
   answer_if_asked(tab, "Skip")
   expect (figures(tab), cells(tab, 2)) == corrected
+}
+
+test "receipts that are only alike can be imported anyway" {
+  tab = open_with(List.filled_by(4, i => full(300 * i)))
+  import_text(tab, to_csv(log_of(List.filled_by(5, i => full(1200 + 300 * i)))))
+  expect tab.is_visible("Skip 4 receipts that you seem to have already?")
+  expect tab.has_text(
+    css("dialog"),
+    "1,800 mi on Jan 1, 2025, which you have at 600 mi; and 1 more.",
+  )
+  tab.click("Import anyway")
+  expect figures(tab) == ["30.0 mpg", "10.0¢", "$270.00"]
 }
