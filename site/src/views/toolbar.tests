@@ -101,3 +101,10 @@ test "receipts that are only alike can be imported anyway" {
   tab.click("Import anyway")
   expect figures(tab) == ["30.0 mpg", "10.0¢", "$270.00"]
 }
+
+test "a gap that was reported on another device can be imported" {
+  tab = open_with([full(0), full(300), full(680)])
+  import_text(tab, to_csv(log_of([full(0), full(300), after_gap(full(680))])))
+  answer_if_asked(tab, "A fill is missing")
+  expect cells(tab, 5) == ["Left out", "30.0 mpg", "Start"] and figures(tab)[0] == "30.0 mpg"
+}
