@@ -1,7 +1,7 @@
 import test_tabs { BrowserTab, css, open_tab, role }
 import ../driver { cells, days_from_today, figures, open_with }
 import ../rules/backup { to_csv }
-import ../rules/examples { after_gap, full, log_of }
+import ../rules/examples { after_gap, full, log_of, partial }
 
 with test_tabs
 
@@ -107,4 +107,17 @@ test "a gap that was reported on another device can be imported" {
   import_text(tab, to_csv(log_of([full(0), full(300), after_gap(full(680))])))
   answer_if_asked(tab, "A fill is missing")
   expect cells(tab, 5) == ["Left out", "30.0 mpg", "Start"] and figures(tab)[0] == "30.0 mpg"
+}
+
+test "wherever a file's gap is, the driver can have it, and keeps his own" {
+  // The file may begin with the fill after its gap, and that may be a partial one.
+  (first, gap) = (each(0, 2), each(2, 3, 4))
+  fills = [full(0), after_gap(full(300)), partial(450), full(600), partial(750)]
+  var marked = copy fills
+  marked[gap].follows_gap = true
+  tab = open_with(fills)
+  import_text(tab, to_csv(log_of(marked[first..])))
+  answer_if_asked(tab, "A fill is missing")
+  tab.click("Export")
+  expect tab.downloads()[0].text() == to_csv(log_of(marked))
 }
