@@ -4,7 +4,7 @@ import extra/undo
 import widgets/toasts
 import ./calendar
 import ./words
-import ./rules/backup { merge }
+import ./rules/backup { Gap, merge }
 import ./rules/economy { measure }
 import ./rules/fill { Fill }
 import ./rules/log { FuelLog, Refusal }
@@ -75,6 +75,12 @@ pub fn confirm(doubt: Reviewed) {
 }
 
 pub fn import_fills(fills: [Fill]) fails Refusal { change(log => merge(edit log, fills)) }
+
+pub fn mark_missing(gaps: [Gap]) {
+  change_with_undo("Those miles are left out of your mpg.", log => {
+    for gap in gaps { log.set_gap(gap.from, gap.to, true) }
+  })
+}
 
 pub fn erase() {
   change_with_undo("Log erased.", log => { log = FuelLog() })

@@ -156,6 +156,42 @@ pub fn merge(edit log: FuelLog, fills: [Fill]) {
   log = merged
 }
 
+// A fill is missing somewhere between these two readings.
+pub data Gap { from: Odometer, to: Odometer }
+
+// The gaps that the file reports, and that the log doesn't have even after a merge. The driver may
+// have closed them since he saved the file, or the file may be the newer of the two.
+pub fn disputed_gaps(fills: [Fill], log: FuelLog) -> List<Gap> {
+  claim every i in 1..log.fills.size {
+    if is_disputed(log.fills[i], fills) {
+      any gap in result { gap.to == log.fills[i].odometer }
+    }
+  }
+
+  claim every gap in result {
+    any own in log.fills { own.odometer == gap.to and is_disputed(own, fills) }
+  }
+
+  claim every gap in result {
+    gap.from < gap.to and every fill in fills { not (gap.from < fill.odometer < gap.to) }
+  }
+
+  reported = fills.filter(fill => fill.follows_gap).map(fill => fill.odometer)
+  var gaps = List<Gap>()
+  for i in 1..log.fills.size {
+    to = log.fills[i].odometer
+    if log.fills[i].follows_gap or not reported.has(to) { continue }
+    earlier = fills.map(fill => fill.odometer).filter(reading => reading < to)
+    gaps.push(Gap { from: earlier.max() else log.fills[i - 1].odometer, to })
+  }
+
+  gaps
+}
+
+spec fn is_disputed(own: Fill, file: [Fill]) -> Bool {
+  not own.follows_gap and any fill in file { fill.odometer == own.odometer and fill.follows_gap }
+}
+
 fn in_order(fills: [Fill]) -> List<Fill> {
   claim is_permutation(result, fills)
   claim every i in 1..result.size { result[i - 1].odometer <= result[i].odometer }
@@ -234,7 +270,7 @@ fn add_all(edit log: FuelLog, fills: [Fill]) {
 }
 
 // A gap in the file covers every fill between its two ends. But if the log already had both ends,
-// the driver may have closed it since, so the log's word stands.
+// the driver may have closed it since, so that's left to `disputed_gaps`.
 fn mark_gaps(edit log: FuelLog, file: [Fill], original: FuelLog) {
   spec before = old log.fills
   claim cost_of(log.fills) == cost_of(before)

@@ -85,6 +85,7 @@ action import_file(file: File) {
   }
 
   toasts.show(news, kind: :success)
+  await settle_gaps(fills)
 }
 
 // Two real fills can be alike, so only the driver can say whether these are.
@@ -104,6 +105,20 @@ fn settle_readings(fills: List<Fill>) -> List<Fill> {
     decline: "Skip",
   )
   if are_different { fills } else { corrected }
+}
+
+fn settle_gaps(fills: List<Fill>) {
+  gaps = backup.disputed_gaps(fills, logbook.current)
+  if gaps.is_empty() { return }
+  places = words.first_few(gaps.map(gap => "before {words.miles(gap.to)}"))
+  if await dialog.confirm(
+    "Is a fill still missing?",
+    detail: "The file says that you missed a fill {places}. Your log doesn't, which is right if you've settled that since you saved the file.",
+    accept: "A fill is missing",
+    decline: "My log is right",
+  ) {
+    logbook.mark_missing(gaps)
+  }
 }
 
 fn refuse_import(reason: Str) {

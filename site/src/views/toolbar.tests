@@ -121,3 +121,12 @@ test "wherever a file's gap is, the driver can have it, and keeps his own" {
   tab.click("Export")
   expect tab.downloads()[0].text() == to_csv(log_of(marked))
 }
+
+test "an old backup reopens a gap only after a yes, and then all of it" {
+  (answer, shown) = each(("My log is right", "30.0 mpg"), ("A fill is missing", "Left out"))
+  tab = open_with([full(0), full(300), full(600), full(900)])
+  import_text(tab, to_csv(log_of([full(0), full(300), after_gap(full(900))])))
+  expect tab.has_text(css("dialog"), "you missed a fill before 900 mi.")
+  tab.click(answer)
+  expect cells(tab, 5) == [shown, shown, "30.0 mpg", "Start"]
+}
