@@ -19,6 +19,12 @@ test "a hand-made sheet needs only six columns" {
   expect from_csv(sheet, day(0)) == [full(300)]
 }
 
+test "pesos aren't read as dollars because a heading has a capital" {
+  sheet =
+    "date,odometer,amount,unit,paid,full,Currency,Rate\n2025-01-01,300,40,liters,900,true,mxn,0.05"
+  expect from_csv(sheet, day(0)) fails BadFile { .. }
+}
+
 test "a file with a bad row is refused" {
   row = each(
     "2025-01-02,400,10,gallons,30,,,true",
