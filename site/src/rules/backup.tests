@@ -25,6 +25,16 @@ test "pesos aren't read as dollars because a heading has a capital" {
   expect from_csv(sheet, day(0)) fails BadFile { .. }
 }
 
+test "however its headings are spoiled, a file is refused or read in full" (fill: Fill) {
+  names = csv.column_names<Row>()
+  (first, count, mark) = (each(0..names.size), each(1, 2), each(" ", "s"))
+  var headings = copy names
+  for i in first..min(first + count, names.size) { headings[i].add(mark) }
+  rows = to_csv(log_of([fill])).cut('\n').1 else panic("a file has a header")
+  found = from_csv("{headings.join(",")}\n{rows}", fill.date) catch _ { List<Fill>() }
+  expect found.is_empty() or found == [fill]
+}
+
 test "a file with a bad row is refused" {
   row = each(
     "2025-01-02,400,10,gallons,30,,,true",
