@@ -45,10 +45,15 @@ pub fn from_csv(text: Str, today: Date) -> List<Fill> {
     unescape_formulas: true,
   }
 
-  rows = csv.decode<Row>(text, csv.guess_separator(text), options) catch problem {
+  separator = csv.guess_separator(text)
+  (rows, headings) = (
+    csv.decode<Row>(text, separator, options),
+    headings_of(text, separator),
+  ) catch problem {
     fail BadFile { reason: "{problem}" }
   }
 
+  check_headings(headings)
   var fills = List<Fill>(), readings = Set<Int>()
   for row in rows {
     which = "the fill at {row.odometer.with_commas()} mi"
@@ -60,6 +65,23 @@ pub fn from_csv(text: Str, today: Date) -> List<Fill> {
   }
 
   fills
+}
+
+fn headings_of(text: Str, separator: csv.Separator) -> List<Text> {
+  repaired = csv.repair(text, separator)
+  var reader = csv.reader(repaired, separator)
+  if reader.next() { reader.row } else { [] }
+}
+
+// A sheet may leave out optional columns, or add its own. If it does both, one may be misspelled.
+fn check_headings(headings: [Text]) {
+  names = csv.column_names<Row>()
+  missing = names.filter(name => not headings.has(name))
+  if missing.is_empty() { return }
+  unknown = headings.first_where(it => not it.is_blank() and not names.has(it)) else return
+  fail BadFile {
+    reason: "remove the column “{unknown}”, or rename it to one of {missing.join(", ")}",
+  }
 }
 
 // A reading may have been corrected since the file was saved. So if one of its fills looks like a

@@ -35,6 +35,14 @@ test "however its headings are spoiled, a file is refused or read in full" (fill
   expect found.is_empty() or found == [fill]
 }
 
+test "an export can have more columns, and any sheet can have blank ones" {
+  end = each("\n", "\r\n", "\r")
+  lines = to_csv(log_of([full(300)])).lines()
+  expect from_csv("{lines[0]},tax,tax{end}{lines[1]},1,2", day(0)) == [full(300)]
+  sheet = "odometer;date;amount;unit;paid;full;;{end}300;2025-01-01;10;gallons;30;TRUE;;"
+  expect from_csv(sheet, day(0)) == [full(300)]
+}
+
 test "a file with a bad row is refused" {
   row = each(
     "2025-01-02,400,10,gallons,30,,,true",
