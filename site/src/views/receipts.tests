@@ -114,3 +114,12 @@ test "a fill whose reading is corrected past another's still follows its gap" {
   tab.click("Save changes")
   expect cells(tab, 5) == ["Left out", "30.0 mpg", "Left out", "Start"]
 }
+
+test "a slip on the currency doesn't turn gallons into liters" {
+  tab = open_with([full(0), full(300)])
+  tab.click("Edit the fill at 300 mi")
+  tab.type("Paid in", "Canadian dollars")
+  tab.type("Paid in", "US dollars")
+  tab.click("Save changes")
+  expect figures(tab)[0] == "30.0 mpg"
+}
