@@ -123,3 +123,24 @@ test "a slip on the currency doesn't turn gallons into liters" {
   tab.click("Save changes")
   expect figures(tab)[0] == "30.0 mpg"
 }
+
+test "coming back to a receipt's own currency leaves it as it was" {
+  fills = [
+    full(0),
+    Fill { ..full(100), unit: :liters },
+    Fill { ..full(200), exchange: Exchange { currency: :mxn, rate: 0.05 } },
+    Fill { ..full(300), unit: :liters, exchange: Exchange { currency: :cad, rate: 0.8 } },
+    Fill { ..full(400), unit: :liters, exchange: Exchange { currency: :cad, rate: 0.7 } },
+  ]
+  fill = fills[each(3, 2, 1, 0)]
+  tab = open_with(fills)
+  tab.click("Edit the fill at {fill.odometer} mi")
+  for title in ["Euros", "US dollars", "Mexican pesos", "Canadian dollars"] {
+    tab.type("Paid in", title)
+  }
+
+  tab.type("Paid in", fill.exchange?.currency.title else "US dollars")
+  tab.click("Save changes")
+  expect tab.is_visible("Fill updated.")
+  expect tab.stored(:unsent, "fuel-log") == json.encode(log_of(fills))
+}
