@@ -10,6 +10,9 @@ pub type UnitPrice = Thousandths where 0 <= it < 1000, "must be from 0 to 999.99
 // The price that the driver typed. The other one is worked out from it.
 pub type Typed = unit_price | total
 
+// What the form held when the driver went from one currency to another.
+pub type Terms { amount: Amount?, unit: Unit, rate: Rate? }
+
 pub data Entry {
   date: Date?,
   odometer: Odometer? = none,
@@ -24,6 +27,7 @@ pub data Entry {
   follows_gap: Bool = false,
   confirmed_mpg: Mpg? = none,
   note: Text = "",
+  set_aside: Map<Currency?, Terms> = Map(),
 }
 
 pub fn Entry.from(fill: Fill) -> Entry {
@@ -98,9 +102,33 @@ fn Entry.unit_price_of_total(self) -> UnitPrice? {
   UnitPrice.of(Thousandths.units(rounded((try @paid).units * 10_000, (try @amount).units)))
 }
 
+// A currency that he comes back to has the rate that it had, and the unit too unless he has changed
+// the amount.
+pub fn Entry.choose_currency(edit self, currency: Currency?, log: FuelLog) {
+  claim @currency == currency
+
+  @set_aside[@currency] = Terms { amount: @amount, unit: @unit, rate: @rate }
+  @currency = currency
+  @suit_currency(log)
+  terms = @set_aside.get(currency) else return
+  @rate = terms.rate
+  if terms.amount == @amount { @unit = terms.unit }
+}
+
+pub proof fn a_slip_changes_nothing(entry: Entry, slip: Currency?, log: FuelLog) {
+  claim after_slip(entry, slip, log).fill() == entry.fill()
+}
+
+spec fn after_slip(entry: Entry, slip: Currency?, log: FuelLog) -> Entry {
+  var changed = entry
+  changed.choose_currency(slip, log)
+  changed.choose_currency(entry.currency, log)
+  changed
+}
+
 // Offers the rate that the chosen currency had last. Foreign money always buys liters. Dollars may
 // have too, on a card, so an amount that's already typed keeps its unit.
-pub fn Entry.suit_currency(edit self, log: FuelLog) {
+fn Entry.suit_currency(edit self, log: FuelLog) {
   @rate = log.fills.last_where(fill => fill.exchange?.currency == @currency)?.exchange?.rate
   if @currency is not none { @unit = :liters } else if @amount is none { @unit = :gallons }
 }

@@ -22,13 +22,12 @@ test "foreign money needs a rate, and is offered its own latest" {
     Fill { ..full(2), exchange: Exchange { currency: :cad, rate: 0.73 } },
     full(3),
   ])
-  var entry = Entry { date: day(0), odometer: 4, amount: 40, paid: 60, currency: :cad }
-  entry.suit_currency(log)
+  var entry = Entry { date: day(0), odometer: 4, paid: 60 }
+  entry.choose_currency(:cad, log)
+  entry.amount = 40
   expect entry.unit == :liters and entry.fill()?.cost() == 43.80
-  entry.currency = :mxn
-  entry.suit_currency(log)
+  entry.choose_currency(:mxn, log)
   expect entry.fill() is none
-  entry.currency = none
-  entry.suit_currency(log)
+  entry.choose_currency(none, log)
   expect entry.unit == :liters and entry.fill()?.cost() == 60
 }

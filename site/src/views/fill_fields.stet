@@ -73,7 +73,7 @@ view Prices(edit entry: Entry) {
   </label>
   <label class.whole-row={@entry.currency is none}>
     "Paid in"
-    <select value={edit @entry.currency} on.change={@entry.suit_currency(logbook.current)}>
+    <select value={@entry.currency} on.change={@entry.choose_currency(value, logbook.current)}>
       <option value="">"US dollars"</option>
       for currency in Currency.all {
         <option value={currency.name}>{currency.title}</option>
