@@ -1,4 +1,4 @@
-import test_tabs { BrowserTab, css, role }
+import test_tabs { BrowserTab, css, open_tab, role }
 import ../driver { cells, enter, figures, fill_up, open_with }
 import ../rules/examples { full, partial }
 
@@ -95,4 +95,19 @@ test "a lost receipt leaves out all of its own stretch, and no later one" {
   tab.click("Filled it up")
   tab.click("Save changes")
   expect cells(tab, 5) == ["30.0 mpg", "30.0 mpg", "Left out", "Left out", "30.0 mpg", "Start"]
+}
+
+test "a dialog that was left open doesn't close a gap that another tab has reported since" {
+  (first, second) = (forgetful(), open_tab("/"))
+  for (tab, reading) in [(first, "1000"), (second, "800")] {
+    tab.click("Yes, I have the receipt")
+    tab.type(role(:field, "Date"), "2025-01-22")
+    enter(tab, reading, "6", "20")
+  }
+
+  second.click("Another fill is still missing from this stretch")
+  second.click("Add fill")
+  first.click("Add fill")
+  expect cells(second, 5)[..3] == ["Left out", "Left out", "30.0 mpg"]
+  expect first.has_text(css("dialog .alert"), "That stretch has changed")
 }
