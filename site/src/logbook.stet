@@ -46,6 +46,11 @@ pub fn add(fill: Fill, closing: read Stretch? = none) fails Refusal {
 }
 
 pub fn add_to(edit log: FuelLog, fill: Fill, closing: read Stretch?) fails Refusal {
+  // A gap is closed only in a stretch that's still just as the driver saw it.
+  claim if succeeds and closing is some(seen) and route_of(old log) returns parts {
+    parts.stretches.has(seen)
+  }
+
   stretch = closing else return log.add(fill)
   log.add_missing(fill, stretch.start.odometer, stretch.end.odometer)
 }
