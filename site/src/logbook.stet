@@ -51,7 +51,10 @@ pub fn add_to(edit log: FuelLog, fill: Fill, closing: read Stretch?) fails Refus
     parts.stretches.has(seen)
   }
 
+  claim if fails { identical(log, old log) }
+
   stretch = closing else return log.add(fill)
+  if not route_of(log).stretches.has(stretch) { fail Refusal.stretch_changed }
   log.add_missing(fill, stretch.start.odometer, stretch.end.odometer)
 }
 

@@ -43,6 +43,7 @@ pub type Refusal =
   | dated_after(Fill)
   | outside(from: Odometer, to: Odometer)
   | gone
+  | stretch_changed
 
 pub fn FuelLog.new() -> FuelLog { FuelLog {} }
 
