@@ -73,6 +73,17 @@ test "a fill that can't be stored isn't called saved, and is stored with the nex
   expect tab.count(css(".alert")) == 0 and figures(tab)[2] == "$90.00"
 }
 
+test "the browser asks before a fill that couldn't be stored is lost, and not otherwise" {
+  tab = open_with([full(0)])
+  fill_up(tab, "300", "10", "30")
+  tab.reload()
+  expect tab.browser_messages().is_empty()
+  tab.set_storage_full(true)
+  fill_up(tab, "600", "10", "30")
+  tab.reload()
+  expect tab.browser_messages() == ["Leave site?"]
+}
+
 test "twenty years of weekly fills add up" {
   set_time_limit(120s)
   tab = open_with(List.filled_by(1040, i => full(300 * i, on_day: 7 * (i - 1040))))
