@@ -1,4 +1,5 @@
 // The page's state: the log that's saved in the browser, and all that follows from it.
+import router
 import storage
 import extra/undo
 import widgets/toasts
@@ -23,6 +24,12 @@ live saved = storage.slot(
 
 pub live has_save_failed = @saved.has_failed
 pub live is_unreadable = @saved.is_unreadable
+
+task guard_unsaved_changes {
+  run while @has_save_failed
+
+  await router.ask_before_leaving("Your latest changes aren't saved. Leave anyway?")
+}
 
 // While the sample is open it takes every change, so it never mixes with real receipts.
 var sample: FuelLog? = none
