@@ -1,4 +1,4 @@
-import test_tabs { css }
+import test_tabs { css, wait }
 import ../driver { open_with }
 import ../rules/examples { after_gap, full, partial }
 
@@ -23,4 +23,12 @@ test "every receipt is in its month and in its share" {
 
 test "free fuel can be charted" {
   expect open_with([full(0, paid: 0), full(300, paid: 0)]).texts(css(".months span")) == ["$0"]
+}
+
+test "a month's exact total can be read with the keyboard" {
+  tab = open_with([full(0, paid: 10), full(300, paid: 20.45, on_day: 40), full(600, on_day: 370)])
+  tab.focus("Earlier months")
+  tab.press("tab")
+  wait(1s)
+  expect tab.is_visible("February 2025: $20.45")
 }
