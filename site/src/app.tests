@@ -32,6 +32,13 @@ test "the page fits a small phone" {
   expect not tab.overflows_horizontally(css("html"))
 }
 
+test "everything that has a tooltip can take the focus" {
+  tab = open_tab("/")
+  tab.click("Explore a sample log")
+  expect tab.count(css("[data-tip]")) > 0
+  expect tab.count(css("[data-tip]:not(button, [tabindex='0'])")) == 0
+}
+
 test "Undo can't bring the sample into the driver's log" {
   tab = open_tab("/")
   tab.click("Explore a sample log")
