@@ -53,7 +53,7 @@ view Months(months: List<YearMonth>, spent: Map<YearMonth, Money>) {
   <ol class="months">
     for i, month in months key i {
       paid = spent.get(month) else 0
-      <li data-tip="{name_of(month)}: {words.dollars(paid)}">
+      <li tabindex="0" data-tip="{name_of(month)}: {words.dollars(paid)}">
         <div class="bar" style.height="{paid.units * 100 / @most.units}%">
           if spent.has(month) { <span>{locale.money(paid, "USD", decimals: 0)}</span> }
         </div>
