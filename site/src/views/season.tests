@@ -40,3 +40,10 @@ test "a stretch in question joins the comparison only once it's confirmed" {
   tab.click("No, that's right")
   expect tab.texts(css(".season dt + dd")) == ["31.7 mpg", "30.0 mpg"]
 }
+
+test "a decline is pointed out in a log that's only just over a year old" {
+  tab = open_with(
+    List.filled_by(57, i => full(300 * min(i, 30) + 240 * max(i - 30, 0), on_day: 7 * i))
+  )
+  expect tab.texts(css(".season h2")) == ["Your economy is down 20% from last year"]
+}
