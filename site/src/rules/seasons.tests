@@ -58,6 +58,24 @@ test "a stretch in question doesn't hide a decline" {
     == true
 }
 
+// `lost` has a bit for each of the first sixteen stretches, which are all that's compared.
+fn is_decline_without(lost: u16, miles_by: fn(Int) -> Int) -> Bool? {
+  var kept = List<Stretch>()
+  for i, stretch in driven(miles_by) {
+    if ((Int(lost) >> i) & 1) == 0 { kept.push(stretch) }
+  }
+
+  compare(kept)?.is_decline
+}
+
+test "holes in last year's log neither hide a decline nor invent one" (lost: u16) {
+  expect is_decline_without(lost, on_day => if on_day > 400 { 260 } else { 300 }) != false
+
+  // This car has recovered, and the next does a little worse each week of every autumn.
+  expect is_decline_without(lost, on_day => if 400 < on_day < 490 { 260 } else { 300 }) != true
+  expect is_decline_without(lost, on_day => 360 - min(on_day % 365, 170) * 2 / 5) != true
+}
+
 test "there's no comparison without three stretches in each year" {
   expect compare([]) is none
   expect compare(driven(_ => 300, days: 390)) is none
