@@ -28,7 +28,8 @@ pub fn refusal(reason: Refusal) -> Text {
       "The odometer was already at {stop(other)}. Check the reading and the date."
     :outside(from, to) => "The missing fill has to be between {miles(from)} and {miles(to)}."
     :gone => "That fill has been changed or deleted in another tab."
-    :stretch_changed => "That stretch has changed meanwhile. Look at it again before you add this fill."
+    :stretch_changed =>
+      "That stretch has changed meanwhile. Look at it again before you add this fill."
   }
 }
 

@@ -17,6 +17,8 @@ pub data Comparison {
   now: Measure,
   year_ago: Measure,
   stretch_count: Int,
+  // This many of them have a figure from their own time of last year.
+  matched_count: Int,
   // These are the days on which a stretch ended that was low for its own time of year.
   low_days: List<Date>,
   is_decline: Bool,
@@ -46,7 +48,11 @@ pub fn year_before(stretches: [Stretch], day: Date) -> Measure? {
     result?.mpg().units == tenths_of(ended(stretches, day, 335, 395))
   }
 
-  measure(ended_between(stretches, day, year_days + month_days, year_days - month_days))
+  measure(same_time_last_year(stretches, day))
+}
+
+fn same_time_last_year(stretches: [Stretch], day: Date) -> [Stretch] {
+  ended_between(stretches, day, year_days + month_days, year_days - month_days)
 }
 
 // Compares the 90 days up to the latest stretch with the same days last year, if both have enough.
@@ -76,17 +82,20 @@ pub fn compare(stretches: [Stretch]) -> Comparison? {
 
   // And every decline that has lasted is reported.
   spec lows = season.filter(it => is_down_for_season(it, stretches))
+  spec matched = season.count(it => is_matched(it, stretches))
   claim if are_by_date(stretches) and result is some(it) {
-    it.low_days == lows.map(low => low.end.date)
+    it.low_days == lows.map(low => low.end.date) and it.matched_count == matched
   }
 
   claim if are_by_date(stretches) and result is some(it) {
     it.is_decline
       == (is_down(season, last_season)
         and lows.size >= 3
-        and 3 * lows.size >= 2 * season.size
+        and 3 * lows.size >= 2 * matched
         and days_between(lows[0].end.date, lows[lows.size - 1].end.date) >= 30
-        and any latest in season[season.size - 2..] { is_down_for_season(latest, stretches) })
+        and any latest in season[season.size - 2..] {
+          is_still_down(latest, stretches, last_season)
+        })
   }
 
   last_day = (try stretches.last()).end.date
@@ -96,9 +105,18 @@ pub fn compare(stretches: [Stretch]) -> Comparison? {
 
   (now, year_ago) = (try measure(recent), try measure(earlier))
   low_days = low_days_among(recent, stretches)
-  has_recovered = not recent[recent.size - 2..].any(it => is_low_for_season(it, stretches))
-  is_decline = is_low(now, year_ago) and is_lasting(low_days, recent.size) and not has_recovered
-  Comparison { last_day, now, year_ago, stretch_count: recent.size, low_days, is_decline }
+  matched_count = count_matched(recent, stretches)
+  has_recovered = not recent[recent.size - 2..].any(it => is_still_low(it, stretches, earlier))
+  is_decline = is_low(recent, earlier) and is_lasting(low_days, matched_count) and not has_recovered
+  Comparison {
+    last_day,
+    now,
+    year_ago,
+    stretch_count: recent.size,
+    matched_count,
+    low_days,
+    is_decline,
+  }
 }
 
 // The stretches that ended from `least` to `most` days before `day`.
@@ -121,10 +139,22 @@ spec fn is_down_for_season(stretch: Stretch, all: [Stretch]) -> Bool {
   is_down([stretch], ended(all, stretch.end.date, 335, 395))
 }
 
+spec fn is_matched(stretch: Stretch, all: [Stretch]) -> Bool {
+  tenths_of(ended(all, stretch.end.date, 335, 395)) is not none
+}
+
+spec fn is_still_down(stretch: Stretch, all: [Stretch], last_season: [Stretch]) -> Bool {
+  if is_matched(stretch, all) {
+    is_down_for_season(stretch, all)
+  } else {
+    is_down([stretch], last_season)
+  }
+}
+
 // Two stretches in three have to be low, and over more than one trip with a trailer would take.
-fn is_lasting(low_days: [Date], stretch_count: Int) -> Bool {
+fn is_lasting(low_days: [Date], matched_count: Int) -> Bool {
   low_days.size >= least_stretches
-    and low_days.size * 3 >= stretch_count * 2
+    and low_days.size * 3 >= matched_count * 2
     and days_between(low_days[0], low_days[low_days.size - 1]) >= month_days
 }
 
@@ -141,14 +171,30 @@ fn low_days_among(recent: [Stretch], all: [Stretch]) -> List<Date> {
   days
 }
 
+fn count_matched(recent: [Stretch], all: [Stretch]) -> Int {
+  claim if are_by_date(all) { result == recent.count(it => is_matched(it, all)) }
+
+  recent.count(it => year_before(all, it.end.date) is not none)
+}
+
 fn is_low_for_season(stretch: Stretch, all: [Stretch]) -> Bool {
   claim if are_by_date(all) { result == is_down_for_season(stretch, all) }
 
-  now = measure([stretch]) else return false
-  year_before(all, stretch.end.date) is some(year_ago) and is_low(now, year_ago)
+  is_low([stretch], same_time_last_year(all, stretch.end.date))
 }
 
-fn is_low(now: Measure, year_ago: Measure) -> Bool {
+// A stretch with no figure from its own time of year is held against all of last year's season.
+fn is_still_low(stretch: Stretch, all: [Stretch], last_season: [Stretch]) -> Bool {
+  claim if are_by_date(all) { result == is_still_down(stretch, all, last_season) }
+
+  has_figure = year_before(all, stretch.end.date) is not none
+  if has_figure { is_low_for_season(stretch, all) } else { is_low([stretch], last_season) }
+}
+
+fn is_low(recent: [Stretch], earlier: [Stretch]) -> Bool {
+  claim result == is_down(recent, earlier)
+
+  (some(now), some(year_ago)) = (measure(recent), measure(earlier)) else return false
   year_ago.mpg() > 0 and now.mpg().units * 100 <= year_ago.mpg().units * low_percent
 }
 

@@ -47,11 +47,21 @@ view Bar(title: Str, mpg: Mpg, best: Mpg) {
 
 fn explanation(found: Comparison) -> Text {
   percent = found.percent()
+  unmatched = found.stretch_count - found.matched_count
+  caveat = if unmatched == 0 {
+    ""
+  } else {
+    "Last year's log has nothing to compare {unmatched} of them with. "
+  }
+
   if found.is_decline {
     extra = locale.money(found.extra_cost(), "USD", decimals: 0)
     "{found.low_days.size} of your last {found.stretch_count} stretches were low for the time of year. "
+      + caveat
       + "The drop has cost about {extra} in {season_days} days. "
       + "Check your tire pressure first, and think about what else has changed."
+  } else if percent < 0 and unmatched > 0 {
+    "You're {-percent}% below the same season last year, but last year's log has nothing to compare {unmatched} of your last {found.stretch_count} stretches with."
   } else if percent < 0 {
     "You're {-percent}% below the same season last year, but the drop is small, brief or over."
   } else if percent > 0 {

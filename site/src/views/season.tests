@@ -46,4 +46,16 @@ test "a decline is pointed out in a log that's only just over a year old" {
     List.filled_by(57, i => full(300 * min(i, 30) + 240 * max(i - 30, 0), on_day: 7 * i))
   )
   expect tab.texts(css(".season h2")) == ["Your economy is down 20% from last year"]
+  expect tab.has_text(css(".season p"), "8 of your last 13 stretches")
+  expect tab.has_text(css(".season p"), "nothing to compare 5 of them with")
+}
+
+test "a drop that can't be judged isn't called small, brief or over" {
+  days = [0, 1, 2, 3, 368, 400, 450]
+  tab = open_with(
+    List.filled_by(7, i => full(300 * min(i, 3) + 240 * max(i - 3, 0), on_day: days[i]))
+  )
+  expect tab.texts(css(".season p")) == [
+    "You're 20% below the same season last year, but last year's log has nothing to compare 2 of your last 3 stretches with.",
+  ]
 }
