@@ -144,3 +144,13 @@ test "coming back to a receipt's own currency leaves it as it was" {
   expect tab.is_visible("Fill updated.")
   expect tab.stored(:unsent, "fuel-log") == json.encode(log_of(fills))
 }
+
+test "deleting the newest fill doesn't find the one that was missed before it" {
+  tab = open_with([full(0), full(300), after_gap(full(680))])
+  tab.click("Edit the fill at 680 mi")
+  tab.click("Delete")
+  tab.reload()
+  fill_up(tab, "680", "10", "30")
+  fill_up(tab, "980", "10", "30")
+  expect cells(tab, 5) == ["30.0 mpg", "Left out", "30.0 mpg", "Start"]
+}
