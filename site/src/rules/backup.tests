@@ -124,3 +124,17 @@ test "a receipt is taken for one of the log's only if its date, amount and total
   expect with_corrected_readings(others, log) == others
   expect with_corrected_readings([full(310), full(600)], log) == [full(300), full(600)]
 }
+
+test "a fill that's deleted and comes back, by hand or from a file, still follows its gap" (
+  marks: u8,
+) {
+  fills = List.filled_by(5, i => Fill { ..full(300 * i), follows_gap: ((marks >> i) & 1) == 1 })
+  (at, is_imported) = (each(1..5), each(false, true))
+  var log = log_of(fills)
+  log.remove(fills[at])
+  if is_imported { merge(edit log, [full(300 * at)]) } else { log.add(full(300 * at)) }
+  for i, fill in fills { expect log.fills[i].follows_gap or not fill.follows_gap }
+
+  log.add(full(1500))
+  expect log.fills.last() == full(1500)
+}
