@@ -69,7 +69,16 @@ pub fn correct(original: Fill, corrected: Fill) fails Refusal {
   change(log => log.replace(original, corrected))
 }
 
-pub fn delete(fill: Fill) { change_with_undo("Fill deleted.", log => log.remove(fill)) }
+pub fn delete(fill: Fill) {
+  passes_gap = fill.follows_gap and @current.fills.size > 1
+  news = if passes_gap {
+    "Fill deleted. Its gap passes to your next fill."
+  } else {
+    "Fill deleted."
+  }
+
+  change_with_undo(news, log => log.remove(fill))
+}
 
 pub fn leave_out(stretch: Stretch) {
   news = "That stretch is left out of your mpg. Its receipts still count as spent."

@@ -2,7 +2,9 @@
 import csv
 import time { Date }
 import ./fill { Amount, Currency, Exchange, Fill, Mpg, Odometer, Paid, Rate, Unit }
-import ./log { FuelLog, all_are_in_order, cost_of, first_reading, is_in_gap, marked_if }
+import ./log {
+  FuelLog, all_are_in_order, cost_of, first_reading, has_gap_at, is_in_gap, last_reading, marked_if,
+}
 
 part proofs/backup
 
@@ -153,10 +155,13 @@ pub fn merge(edit log: FuelLog, fills: [Fill]) {
 
   claim if succeeds {
     every fill in added {
-      has_gap = is_in_gap(before, fill.odometer) or brings_gap(file, before, fill.odometer)
+      has_gap =
+        inherits_gap(old log, added, fill.odometer) or brings_gap(file, before, fill.odometer)
       log.fills.has(marked_if(fill, has_gap))
     }
   }
+
+  claim if succeeds { log.ends_in_gap == still_ends_in_gap(old log, added) }
 
   // So a second import finds nothing new, and changes nothing.
   claim if succeeds {
@@ -169,8 +174,10 @@ pub fn merge(edit log: FuelLog, fills: [Fill]) {
   fresh = fills.filter(fill => not known.has(fill.odometer))
   prove fresh == added
   var merged = copy log
-  add_all(edit merged, outward_from(log.fills.first()?.odometer else 0, fresh))
+  outward = outward_from(log.fills.first()?.odometer else 0, fresh)
+  add_all(edit merged, outward)
   spec unmarked = merged.fills
+  proof order_changes_no_gap(log, outward, added, unmarked)
   mark_gaps(edit merged, in_order(fills), log)
   proof marking_keeps_fills(log, file, added, unmarked, merged.fills)
   prove every fill in fills { has_reading(unmarked, fill.odometer) }
@@ -246,6 +253,17 @@ spec fn all_fit(added: [Fill], log: [Fill]) -> Bool {
     }
 }
 
+// Whether one of `added` lands in a gap of the log's. One at the log's end goes to the first past
+// it.
+spec fn inherits_gap(log: FuelLog, added: [Fill], reading: Int) -> Bool {
+  has_gap_at(log, reading)
+    and every fill in added { not (last_reading(log.fills) < fill.odometer < reading) }
+}
+
+spec fn still_ends_in_gap(log: FuelLog, added: [Fill]) -> Bool {
+  log.ends_in_gap and every fill in added { fill.odometer <= last_reading(log.fills) }
+}
+
 // Whether the file reports a gap around this mile, at least one of whose ends is new to the log.
 spec fn brings_gap(file: [Fill], log: [Fill], mile: Int) -> Bool {
   any i in 1..file.size {
@@ -270,24 +288,27 @@ fn add_all(edit log: FuelLog, fills: [Fill]) {
   proved require is_outward(first_reading(log.fills), fills)
   spec before = old log.fills
   claim succeeds == all_fit(fills, before)
-  claim if succeeds { has_gained(before, fills, log.fills) }
+  claim if succeeds { has_gained(old log, fills, fills.size, log.fills) }
+  claim if succeeds { log.ends_in_gap == still_ends_in_gap(old log, fills) }
   claim if succeeds { cost_of(log.fills) == cost_of(before) + cost_of(fills) }
   claim if fills.is_empty() { log.fills == before }
 
   for at, fill in fills {
     // The log has its old fills and those added so far, which have opened no gap for the rest.
     invariant all_fit(fills[..at], before)
-      and has_gained(before, fills[..at], log.fills)
-      and has_only(before, fills[..at], log.fills)
+      and has_gained(old log, fills, at, log.fills)
+      and has_only(old log, fills, at, log.fills)
       and has_same_gaps_ahead(before, fills[..at], log.fills)
     invariant cost_of(log.fills) == cost_of(before) + cost_of(fills[..at])
+    invariant log.ends_in_gap == still_ends_in_gap(old log, fills[..at])
 
     spec previous = log
-    proof fits_next(before, fills, at, log.fills)
+    proof fits_next(old log, fills, at, log.fills)
     log.add(fill)
     proof lands_in_no_new_gap(old log, fills, at, previous)
-    proof gains_next(before, fills, at, previous.fills, log.fills)
-    proof keeps_gaps_ahead(before, fills, at, previous, log.fills)
+    proof takes_last_gap(old log, fills, at, previous)
+    proof gains_next(old log, fills, at, previous.fills, log.fills)
+    proof keeps_gaps_ahead(old log, fills, at, previous, log.fills)
   }
 }
 
@@ -295,7 +316,7 @@ fn add_all(edit log: FuelLog, fills: [Fill]) {
 // the driver may have closed it since, so that's left to `disputed_gaps`.
 fn mark_gaps(edit log: FuelLog, file: [Fill], original: FuelLog) {
   spec before = old log.fills
-  claim cost_of(log.fills) == cost_of(before)
+  claim cost_of(log.fills) == cost_of(before) and log.ends_in_gap == old log.ends_in_gap
   claim are_marked(before, log.fills, file, original)
 
   known = readings_of(original)

@@ -2,9 +2,14 @@
 import json { Json }
 import ./fill { Fill, Money, Mpg, Odometer }
 
-pub type FuelLog { pub readonly fills: List<Fill> = [] }
+pub type FuelLog {
+  pub readonly fills: List<Fill> = [],
+  // A fill is missing after the newest one, so the next to be added there will follow a gap.
+  pub readonly ends_in_gap: Bool = false,
+}
   // The odometer only goes up, and time never runs backward.
   claim every i in 1..@fills.size { are_in_order(@fills[i - 1], @fills[i]) }
+  claim @fills.size > 0 or not @ends_in_gap
 
 pub FuelLog is Json
 
@@ -30,6 +35,12 @@ pub spec fn is_in_gap(fills: [Fill], mile: Int) -> Bool {
 }
 
 pub spec fn first_reading(fills: [Fill]) -> Int { fills.first()?.odometer else 0 }
+pub spec fn last_reading(fills: [Fill]) -> Int { fills.last()?.odometer else 0 }
+
+// Whether a fill that's added at this reading would come just after a missing one.
+pub spec fn has_gap_at(log: FuelLog, reading: Int) -> Bool {
+  is_in_gap(log.fills, reading) or (log.ends_in_gap and reading > last_reading(log.fills))
+}
 
 // The same fill, which also follows a gap if `has_gap` is true.
 pub spec fn marked_if(fill: Fill, has_gap: Bool) -> Fill {
@@ -80,10 +91,13 @@ pub fn FuelLog.add(edit self, fill: Fill) {
   claim if fails { identical(self, old self) } else { @spent() == old @spent() + fill.cost() }
   claim if succeeds { cost_of(@fills) == cost_of(old @fills) + fill.cost() }
   claim every other in old @fills { @fills.has(other) }
-  spec added = marked_if(fill, is_in_gap(old @fills, fill.odometer))
+  spec added = marked_if(fill, has_gap_at(old self, fill.odometer))
   claim if succeeds { @fills.size == old @fills.size + 1 and @fills.has(added) }
 
   claim every kept in @fills { old @fills.has(kept) or kept == added }
+  claim if succeeds {
+    @ends_in_gap == (old @ends_in_gap and fill.odometer < last_reading(old @fills))
+  }
 
   // No mile comes out of a gap, and none further on goes into one.
   claim every mile: Odometer {
@@ -97,7 +111,9 @@ pub fn FuelLog.add(edit self, fill: Fill) {
   }
 
   at = @place_for(fill)
-  lands_in_gap = 0 < at < @fills.size and @fills[at].follows_gap
+  is_newest = at == @fills.size
+  lands_in_gap = if is_newest { @ends_in_gap } else { at > 0 and @fills[at].follows_gap }
+  if is_newest { @ends_in_gap = false }
   @fills.insert(at, Fill { ..fill, follows_gap: fill.follows_gap or lands_in_gap })
 }
 
@@ -116,10 +132,19 @@ pub fn FuelLog.remove(edit self, fill: Fill) {
 
   claim keeps_gaps(old @fills, @fills)
 
+  // A gap that the log no longer reaches waits for the next fill.
+  claim if @fills.size > 0 {
+    @ends_in_gap == (old @ends_in_gap or (old @fills.last() == fill and fill.follows_gap))
+  }
+
   proof all_are_in_order(@fills)
   at = @fills.find(fill) else fail Refusal.gone
   _ = @fills.remove(at)
-  if fill.follows_gap and at < @fills.size { @fills[at].follows_gap = true }
+  if at == @fills.size {
+    @ends_in_gap = at > 0 and (@ends_in_gap or fill.follows_gap)
+  } else if fill.follows_gap {
+    @fills[at].follows_gap = true
+  }
 }
 
 // The fill at `at` has gone, and has passed any gap of its own to the next.
@@ -169,7 +194,7 @@ pub fn FuelLog.replace(edit self, original: Fill, corrected: Fill) {
 
   claim @fills.size == old @fills.size
   claim if succeeds {
-    @fills.has(marked_if(corrected, moves and is_in_gap(old @fills, corrected.odometer)))
+    @fills.has(marked_if(corrected, moves and has_gap_at(old self, corrected.odometer)))
   }
 
   claim if succeeds {
@@ -177,6 +202,13 @@ pub fn FuelLog.replace(edit self, original: Fill, corrected: Fill) {
   }
 
   claim if moves { keeps_gaps(old @fills, @fills) }
+  claim @ends_in_gap
+    == if succeeds and moves {
+      (old @ends_in_gap or (old @fills.last() == original and original.follows_gap))
+        and corrected.odometer < last_reading(old @fills)
+    } else {
+      old @ends_in_gap
+    }
 
   at = @fills.find(original) else fail Refusal.gone
   var others = copy self
@@ -203,6 +235,8 @@ pub fn FuelLog.replace(edit self, original: Fill, corrected: Fill) {
   } else {
     prove moves
     prove is_in_gap(rest, corrected.odometer) == is_in_gap(before, corrected.odometer)
+    prove (corrected.odometer > last_reading(rest)) == (corrected.odometer > last_reading(before))
+    prove has_gap_at(others, corrected.odometer) == has_gap_at(self, corrected.odometer)
     prove keeps_others(before, rest, original, original.follows_gap)
     prove cost_of(rest) == cost_of(before) - original.cost()
     others.add(corrected)
@@ -224,7 +258,7 @@ pub fn FuelLog.replace(edit self, original: Fill, corrected: Fill) {
 // Records whether a fill is missing somewhere between two readings.
 pub fn FuelLog.set_gap(edit self, from: Odometer, to: Odometer, is_missing: Bool) {
   claim @spent() == old @spent()
-  claim @fills.size == old @fills.size
+  claim @fills.size == old @fills.size and @ends_in_gap == old @ends_in_gap
   claim every i, fill in old @fills {
     @fills[i]
       == if from < fill.odometer <= to { Fill { ..fill, follows_gap: is_missing } } else { fill }
@@ -242,6 +276,7 @@ pub fn FuelLog.add_missing(edit self, fill: Fill, from: Odometer, to: Odometer) 
   claim succeeds == (from < fill.odometer < to and fits)
   claim if fails { identical(self, old self) } else { @spent() == old @spent() + fill.cost() }
   claim if succeeds { @fills.size == old @fills.size + 1 and @fills.has(fill) }
+  claim if to <= last_reading(old @fills) { @ends_in_gap == old @ends_in_gap }
   claim every other in old @fills {
     if succeeds and from < other.odometer <= to {
       @fills.has(Fill { ..other, follows_gap: fill.follows_gap })
@@ -259,7 +294,7 @@ pub fn FuelLog.add_missing(edit self, fill: Fill, from: Odometer, to: Odometer) 
 pub fn FuelLog.confirm(edit self, end: Fill, mpg: Mpg) {
   claim succeeds == old @fills.has(end)
   claim @spent() == old @spent()
-  claim @fills.size == old @fills.size
+  claim @fills.size == old @fills.size and @ends_in_gap == old @ends_in_gap
   claim every i, fill in old @fills {
     @fills[i] == if fill == end { Fill { ..fill, confirmed_mpg: mpg } } else { fill }
   }

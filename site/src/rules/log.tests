@@ -78,3 +78,8 @@ test "a found receipt closes its own stretch's gap, and not the one on either si
   expect readings(log) == [0, 600, 700, 900, 1200, 1800]
   expect gaps(log) == [false, true, false, false, false, true]
 }
+
+test "a log that was saved without `ends_in_gap` is still read" {
+  saved = `{"fills":` + json.encode(log_of([full(100)]).fills) + "}"
+  expect json.try_decode<FuelLog>(saved) == log_of([full(100)])
+}

@@ -149,6 +149,7 @@ test "deleting the newest fill doesn't find the one that was missed before it" {
   tab = open_with([full(0), full(300), after_gap(full(680))])
   tab.click("Edit the fill at 680 mi")
   tab.click("Delete")
+  expect tab.is_visible("Fill deleted. Its gap passes to your next fill.")
   tab.reload()
   fill_up(tab, "680", "10", "30")
   fill_up(tab, "980", "10", "30")

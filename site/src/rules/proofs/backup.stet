@@ -19,19 +19,20 @@ spec fn are_marked(before: [Fill], after: [Fill], file: [Fill], original: FuelLo
   }
 }
 
-spec fn as_added(fill: Fill, before: [Fill]) -> Fill {
-  marked_if(fill, is_in_gap(before, fill.odometer))
+spec fn as_added(fill: Fill, before: FuelLog, fills: [Fill]) -> Fill {
+  marked_if(fill, inherits_gap(before, fills, fill.odometer))
 }
 
-spec fn has_gained(before: [Fill], added: [Fill], now: [Fill]) -> Bool {
-  now.size == before.size + added.size
-    and (every fill in before { now.has(fill) })
-    and every fill in added { now.has(as_added(fill, before)) }
+// In these two, the first `count` of `fills` have been added.
+spec fn has_gained(before: FuelLog, fills: [Fill], count: Int, now: [Fill]) -> Bool {
+  now.size == before.fills.size + count
+    and (every fill in before.fills { now.has(fill) })
+    and every fill in fills[..count] { now.has(as_added(fill, before, fills)) }
 }
 
-spec fn has_only(before: [Fill], added: [Fill], now: [Fill]) -> Bool {
+spec fn has_only(before: FuelLog, fills: [Fill], count: Int, now: [Fill]) -> Bool {
   every kept in now {
-    before.has(kept) or any fill in added { kept == as_added(fill, before) }
+    before.fills.has(kept) or any fill in fills[..count] { kept == as_added(fill, before, fills) }
   }
 }
 
@@ -43,19 +44,19 @@ spec fn has_same_gaps_ahead(before: [Fill], added: [Fill], now: [Fill]) -> Bool 
   }
 }
 
-proof fn fits_next(before: [Fill], fills: [Fill], at: Size, now: [Fill]) {
-  require at < fills.size and all_fit(fills[..at], before)
-  require has_gained(before, fills[..at], now) and has_only(before, fills[..at], now)
+proof fn fits_next(before: FuelLog, fills: [Fill], at: Size, now: [Fill]) {
+  require at < fills.size and all_fit(fills[..at], before.fills)
+  require has_gained(before, fills, at, now) and has_only(before, fills, at, now)
 
   spec fits = every other in now { agree(other, fills[at]) }
-  claim if fits { all_fit(fills[..at + 1], before) } else { not all_fit(fills, before) }
+  claim if fits { all_fit(fills[..at + 1], before.fills) } else { not all_fit(fills, before.fills) }
 }
 
 // An older fill is before all the others, and a newer one is past every gap that has been added.
 proof fn lands_in_no_new_gap(before: FuelLog, fills: [Fill], at: Size, now: FuelLog) {
   require at < fills.size and is_outward(first_reading(before.fills), fills)
-  require has_gained(before.fills, fills[..at], now.fills)
-  require has_only(before.fills, fills[..at], now.fills)
+  require has_gained(before, fills, at, now.fills)
+  require has_only(before, fills, at, now.fills)
   require has_same_gaps_ahead(before.fills, fills[..at], now.fills)
 
   spec mile = fills[at].odometer
@@ -71,31 +72,61 @@ proof fn lands_in_no_new_gap(before: FuelLog, fills: [Fill], at: Size, now: Fuel
   }
 }
 
-proof fn gains_next(before: [Fill], fills: [Fill], at: Size, now: [Fill], next: [Fill]) {
-  require at < fills.size
-  require has_gained(before, fills[..at], now) and has_only(before, fills[..at], now)
+// Newer fills are added in order, so the first of them takes any gap at the log's end.
+proof fn takes_last_gap(before: FuelLog, fills: [Fill], at: Size, now: FuelLog) {
+  require at < fills.size and is_outward(first_reading(before.fills), fills)
+  require has_gained(before, fills, at, now.fills) and has_only(before, fills, at, now.fills)
+  require now.ends_in_gap == still_ends_in_gap(before, fills[..at])
 
-  spec fill = as_added(fills[at], before)
+  spec mile = fills[at].odometer
+
+  require is_in_gap(now.fills, mile) == is_in_gap(before.fills, mile)
+  require not has_reading(now.fills, mile)
+
+  claim has_gap_at(now, mile) == inherits_gap(before, fills, mile)
+  claim still_ends_in_gap(before, fills[..at + 1])
+    == (now.ends_in_gap and mile < last_reading(now.fills))
+
+  all_are_in_order(before.fills)
+  all_are_in_order(now.fills)
+  prove if now.ends_in_gap { last_reading(now.fills) == last_reading(before.fills) }
+  prove every fill in fills[..at] { fill.odometer != mile }
+}
+
+proof fn gains_next(before: FuelLog, fills: [Fill], at: Size, now: [Fill], next: [Fill]) {
+  require at < fills.size
+  require has_gained(before, fills, at, now) and has_only(before, fills, at, now)
+
+  spec fill = as_added(fills[at], before, fills)
 
   require next.size == now.size + 1 and next.has(fill)
   require every other in now { next.has(other) }
   require every kept in next { now.has(kept) or kept == fill }
 
-  claim has_gained(before, fills[..at + 1], next)
-  claim has_only(before, fills[..at + 1], next)
+  claim has_gained(before, fills, at + 1, next)
+  claim has_only(before, fills, at + 1, next)
 }
 
-proof fn keeps_gaps_ahead(before: [Fill], fills: [Fill], at: Size, now: FuelLog, next: [Fill]) {
-  require at < fills.size and has_same_gaps_ahead(before, fills[..at], now.fills)
-  require every fill in before { now.fills.has(fill) }
-  require has_only(before, fills[..at], now.fills)
+proof fn keeps_gaps_ahead(before: FuelLog, fills: [Fill], at: Size, now: FuelLog, next: [Fill]) {
+  require at < fills.size and has_same_gaps_ahead(before.fills, fills[..at], now.fills)
+  require every fill in before.fills { now.fills.has(fill) }
+  require has_only(before, fills, at, now.fills)
   require every mile: Odometer {
     if mile > max(fills[at].odometer, first_reading(now.fills)) {
       is_in_gap(next, mile) == is_in_gap(now.fills, mile)
     }
   }
 
-  claim has_same_gaps_ahead(before, fills[..at + 1], next)
+  claim has_same_gaps_ahead(before.fills, fills[..at + 1], next)
+}
+
+proof fn order_changes_no_gap(before: FuelLog, outward: [Fill], added: [Fill], now: [Fill]) {
+  require is_permutation(outward, added) and has_gained(before, outward, outward.size, now)
+  claim every fill in added { now.has(as_added(fill, before, added)) }
+
+  prove every fill in added {
+    as_added(fill, before, added) == as_added(fill, before, outward)
+  }
 }
 
 proof fn marking_keeps_fills(
@@ -106,14 +137,14 @@ proof fn marking_keeps_fills(
   next: [Fill],
 ) {
   require are_marked(now, next, file, before)
-  require every fill in added { now.has(as_added(fill, before.fills)) }
+  require every fill in added { now.has(as_added(fill, before, added)) }
   claim every fill in now {
     next.has(marked_if(fill, brings_gap(file, before.fills, fill.odometer)))
   }
 
   claim every fill in added {
     has_gap =
-      is_in_gap(before.fills, fill.odometer) or brings_gap(file, before.fills, fill.odometer)
+      inherits_gap(before, added, fill.odometer) or brings_gap(file, before.fills, fill.odometer)
     next.has(marked_if(fill, has_gap))
   }
 
