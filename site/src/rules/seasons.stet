@@ -174,7 +174,18 @@ fn low_days_among(recent: [Stretch], all: [Stretch]) -> List<Date> {
 fn count_matched(recent: [Stretch], all: [Stretch]) -> Int {
   claim if are_by_date(all) { result == recent.count(it => is_matched(it, all)) }
 
-  recent.count(it => year_before(all, it.end.date) is not none)
+  var count = 0
+  for stretch in recent {
+    if has_figure(stretch, all) { count += 1 }
+  }
+
+  count
+}
+
+fn has_figure(stretch: Stretch, all: [Stretch]) -> Bool {
+  claim if are_by_date(all) { result == is_matched(stretch, all) }
+
+  year_before(all, stretch.end.date) is not none
 }
 
 fn is_low_for_season(stretch: Stretch, all: [Stretch]) -> Bool {
@@ -187,8 +198,11 @@ fn is_low_for_season(stretch: Stretch, all: [Stretch]) -> Bool {
 fn is_still_low(stretch: Stretch, all: [Stretch], last_season: [Stretch]) -> Bool {
   claim if are_by_date(all) { result == is_still_down(stretch, all, last_season) }
 
-  has_figure = year_before(all, stretch.end.date) is not none
-  if has_figure { is_low_for_season(stretch, all) } else { is_low([stretch], last_season) }
+  if has_figure(stretch, all) {
+    is_low_for_season(stretch, all)
+  } else {
+    is_low([stretch], last_season)
+  }
 }
 
 fn is_low(recent: [Stretch], earlier: [Stretch]) -> Bool {
