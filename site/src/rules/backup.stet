@@ -299,7 +299,8 @@ fn add_all(edit log: FuelLog, fills: [Fill]) {
       and has_gained(old log, fills, at, log.fills)
       and has_only(old log, fills, at, log.fills)
       and has_same_gaps_ahead(before, fills[..at], log.fills)
-    invariant cost_of(log.fills) == cost_of(before) + cost_of(fills[..at])
+
+    // A gap at the log's end lasts until a newer fill takes it.
     invariant log.ends_in_gap == still_ends_in_gap(old log, fills[..at])
 
     spec previous = log

@@ -185,7 +185,7 @@ fn count_matched(recent: [Stretch], all: [Stretch]) -> Int {
 fn has_figure(stretch: Stretch, all: [Stretch]) -> Bool {
   claim if are_by_date(all) { result == is_matched(stretch, all) }
 
-  year_before(all, stretch.end.date) is not none
+  year_before(all, stretch.end.date)?.mpg() is not none
 }
 
 fn is_low_for_season(stretch: Stretch, all: [Stretch]) -> Bool {

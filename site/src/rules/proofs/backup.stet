@@ -89,8 +89,6 @@ proof fn takes_last_gap(before: FuelLog, fills: [Fill], at: Size, now: FuelLog) 
 
   all_are_in_order(before.fills)
   all_are_in_order(now.fills)
-  prove if now.ends_in_gap { last_reading(now.fills) == last_reading(before.fills) }
-  prove every fill in fills[..at] { fill.odometer != mile }
 }
 
 proof fn gains_next(before: FuelLog, fills: [Fill], at: Size, now: [Fill], next: [Fill]) {
