@@ -130,3 +130,16 @@ test "an old backup reopens a gap only after a yes, and then all of it" {
   tab.click(answer)
   expect cells(tab, 5) == [shown, shown, "30.0 mpg", "Start"]
 }
+
+// Asking about the layout moves this test to Chromium, where reading a file takes time.
+test "an import's questions wait for their answers in a real browser, and fit a phone" {
+  tab = open_with([full(0), full(301, 11, 37), full(680)])
+  tab.resize(340, 700)
+  import_text(tab, to_csv(log_of([full(0), full(310, 11, 37), after_gap(full(680))])))
+  expect tab.is_visible("Skip 1 receipt that you seem to have already?")
+  expect not tab.overflows_horizontally(css("dialog"))
+  tab.press("escape")
+  expect not tab.overflows_horizontally(css("dialog"))
+  tab.click("A fill is missing")
+  expect figures(tab) == ["27.4 mpg", "12.3¢", "$97.00"]
+}
