@@ -10,6 +10,8 @@ import ../words
 import ../rules/backup
 import ../rules/fill { Fill }
 
+var chosen_files: List<File> = []
+
 pub view Toolbar() {
   live is_empty = logbook.current.fills.is_empty()
 
@@ -39,7 +41,7 @@ pub view Toolbar() {
         aria-label="Import"
         accept=".csv,text/csv"
         multiple={false}
-        on.files={for file in value { import_file(file) }}
+        on.files={@chosen_files.extend(value)}
       >
         <Icon name={icons.upload}/><span class="wide-only">"Import"</span>
       </uploads.FileButton>
@@ -66,9 +68,17 @@ fn export_file() {
   Files.download(File([backup.to_csv(logbook.current)], "fill-up-{name}.csv"))
 }
 
-action import_file(file: File) {
-  queue if running
+// This is a task because a question is withdrawn if it comes from the file button's own action.
+task import_chosen_files {
+  run while not @chosen_files.is_empty()
 
+  while @chosen_files.first() is some(file) {
+    await import_file(file)
+    _ = @chosen_files.remove(0)
+  }
+}
+
+fn import_file(file: File) {
   text = await Files.read_text(file) else return refuse_import("The file isn't UTF-8 text.")
   in_file = backup.from_csv(text, calendar.today) catch problem {
     return refuse_import("Check the file: {problem.reason}.")
