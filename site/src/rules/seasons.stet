@@ -185,7 +185,7 @@ fn count_matched(recent: [Stretch], all: [Stretch]) -> Int {
 fn has_figure(stretch: Stretch, all: [Stretch]) -> Bool {
   claim if are_by_date(all) { result == is_matched(stretch, all) }
 
-  year_before(all, stretch.end.date)?.mpg() is not none
+  same_time_last_year(all, stretch.end.date).any(it => not it.has_gap())
 }
 
 fn is_low_for_season(stretch: Stretch, all: [Stretch]) -> Bool {
