@@ -110,6 +110,15 @@ test "the most extreme entries still draw" {
   expect tab.count(css(".chart circle")) == 4 and tab.is_visible("Did you forget a fill?")
 }
 
+test "the page holds still under a click after it's reloaded shorter than it was" {
+  tab = open_tab("/")
+  tab.click("Explore a sample log")
+  tab.click("Page 3")
+  tab.reload()
+  tab.click("Import")
+  expect tab.bounding_box("Import").y >= 0
+}
+
 test "random use never breaks the page" {
   set_time_limit(120s)
   tab = open_with([full(0), full(300, on_day: 7), full(600, on_day: 14), full(1200, on_day: 28)])
