@@ -78,6 +78,7 @@ test "a fill that can't be stored isn't called saved, and is stored with the nex
   fill_up(tab, "600", "10", "30")
   tab.reload()
   expect tab.count(css(".alert")) == 0 and figures(tab)[2] == "$90.00"
+  expect tab.browser_messages().is_empty()
 }
 
 test "the browser asks before a fill that couldn't be stored is lost, and not otherwise" {

@@ -1,5 +1,5 @@
 // The page's state: the log that's saved in the browser, and all that follows from it.
-import router
+import browser
 import storage
 import extra/undo
 import widgets/toasts
@@ -25,10 +25,12 @@ live saved = storage.slot(
 pub live has_save_failed = @saved.has_failed
 pub live is_unreadable = @saved.is_unreadable
 
+// The browser asks before he leaves. The router could do that, but would also take over scrolling.
 task guard_unsaved_changes {
   run while @has_save_failed
 
-  await router.ask_before_leaving("Your latest changes aren't saved. Leave anyway?")
+  window.on_beforeunload(event => event.prevent_default())
+  await until not @has_save_failed
 }
 
 // While the sample is open it takes every change, so it never mixes with real receipts.
