@@ -14,6 +14,11 @@ test "so does a log of twenty years" {
   expect log.fills == fills
 }
 
+test "a note's punctuation doesn't change how its file is read" {
+  fill = Fill { ..full(300), note: "oil{each(";", "\t", "|")}\n".repeat(each(3, 30, 300)) }
+  expect from_csv(to_csv(log_of([fill])), day(0)) == [fill]
+}
+
 test "a hand-made sheet needs only six columns" {
   sheet = "odometer,date,amount,unit,paid,full\n300,2025-01-01,10,gallons,30,TRUE\n"
   expect from_csv(sheet, day(0)) == [full(300)]
