@@ -19,6 +19,12 @@ test "a note's punctuation doesn't change how its file is read" {
   expect from_csv(to_csv(log_of([fill])), day(0)) == [fill]
 }
 
+test "nor does a note that's made only of the marks that CSV uses" (picks: List<u8>) {
+  marks = [";", "\n", ",", "\r", "\t", "|", "\"", "'", "="]
+  fill = Fill { ..full(300), note: picks.map(pick => marks[Int(pick) % marks.size]).join("") }
+  expect from_csv(to_csv(log_of([fill])), day(0)) == [fill]
+}
+
 test "a hand-made sheet needs only six columns" {
   sheet = "odometer,date,amount,unit,paid,full\n300,2025-01-01,10,gallons,30,TRUE\n"
   expect from_csv(sheet, day(0)) == [full(300)]
