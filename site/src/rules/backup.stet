@@ -47,7 +47,9 @@ pub fn from_csv(text: Str, today: Date) -> List<Fill> {
     unescape_formulas: true,
   }
 
-  separator = csv.guess_separator(text)
+  // Only the headings get a say, since a note can hold any marks.
+  first_line = text.trim().cut('\n').0.cut('\r').0
+  separator = csv.guess_separator(first_line)
   (rows, headings) = (
     csv.decode<Row>(text, separator, options),
     headings_of(text, separator),
