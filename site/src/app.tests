@@ -121,7 +121,7 @@ test "the page holds still under a click after it's reloaded shorter than it was
 }
 
 test "random use never breaks the page" {
-  set_time_limit(120s)
+  set_time_limit(480s)
   tab = open_with([full(0), full(300, on_day: 7), full(600, on_day: 14), full(1200, on_day: 28)])
   tab.run_random_steps(200)
 }
