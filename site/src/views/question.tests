@@ -111,3 +111,15 @@ test "a dialog that was left open doesn't close a gap that another tab has repor
   expect cells(second, 5)[..3] == ["Left out", "Left out", "30.0 mpg"]
   expect first.has_text(css("dialog .alert"), "That stretch has changed")
 }
+
+test "one poor tank casts no doubt on a young log" {
+  tab = open_with([full(50_000), full(50_300), full(50_600), full(50_820)])
+  expect cells(tab, 5) == ["22.0 mpg", "30.0 mpg", "30.0 mpg", "Start"]
+  expect not tab.is_visible(asking)
+}
+
+test "two forgotten fills in a young log are both questioned" {
+  tab = open_with([full(50_000), full(50_300), full(50_900), full(51_500)])
+  expect cells(tab, 5) == ["Too good? 60.0 mpg", "Too good? 60.0 mpg", "30.0 mpg", "Start"]
+  expect tab.has_text(css("#question p"), "you usually get 45.0.")
+}
