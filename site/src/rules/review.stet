@@ -30,7 +30,7 @@ pub fn review(stretches: [Stretch]) -> List<Reviewed> {
   // Each is judged by its own economy, against those of its neighbors.
   claim every it in result { it.has_right_verdict() }
   spec all_economies = result.map(it => it.measure?.mpg())
-  claim every i, it in result { is_lower_median(it.usual, neighbors(all_economies, i)) }
+  claim every i, it in result { is_median(it.usual, neighbors(all_economies, i)) }
 
   economies = stretches.map(stretch => measure([stretch])?.mpg())
   var reviewed = List<Reviewed>()
@@ -39,7 +39,7 @@ pub fn review(stretches: [Stretch]) -> List<Reviewed> {
     invariant every it in reviewed { it.has_own_measure() }
     invariant every it in reviewed { it.has_right_verdict() }
     invariant every i, it in reviewed { it.measure?.mpg() == economies[i] }
-    invariant every i, it in reviewed { is_lower_median(it.usual, neighbors(economies, i)) }
+    invariant every i, it in reviewed { is_median(it.usual, neighbors(economies, i)) }
 
     measured = measure([stretch])
     usual = usual_near(economies, at)
@@ -78,9 +78,22 @@ spec fn neighbors(economies: [Mpg?], at: Int) -> [Mpg] {
   )
 }
 
-spec fn is_lower_median(median: Mpg?, all: [Mpg]) -> Bool {
-  middle = median else return all.is_empty()
+// The average of the two middle figures, which may be one and the same. A half goes up.
+spec fn is_median(median: Mpg?, all: [Mpg]) -> Bool {
+  average = median else return all.is_empty()
+  any low in all {
+    is_lower_middle(low, all) and any high in all {
+      is_upper_middle(high, all) and 0 <= 2 * average.units - (low.units + high.units) <= 1
+    }
+  }
+}
+
+spec fn is_lower_middle(middle: Mpg, all: [Mpg]) -> Bool {
   2 * all.count(it => it < middle) < all.size <= 2 * all.count(it => it <= middle)
+}
+
+spec fn is_upper_middle(middle: Mpg, all: [Mpg]) -> Bool {
+  2 * all.count(it => it < middle) <= all.size < 2 * all.count(it => it <= middle)
 }
 
 fn verdict_on(economy: Mpg?, usual: Mpg?, confirmed: Mpg?) -> Verdict {
@@ -99,7 +112,7 @@ fn is_too_good(mpg: Mpg, usual: Mpg?) -> Bool {
 // This is a median, and the lower one in a tie, so a second forgotten fill can't hide the first.
 fn usual_near(economies: [Mpg?], at: Size) -> Mpg? {
   require at < economies.size
-  claim is_lower_median(result, neighbors(economies, at))
+  claim is_median(result, neighbors(economies, at))
 
   var nearby = List<Mpg>()
   for i in max(at - neighbors_each_side, 0)..min(at + neighbors_each_side + 1, economies.size) {
@@ -123,7 +136,7 @@ proof fn middle_is_median(sorted: [Mpg]) {
   }
 
   spec middle = (sorted.size - 1) / 2
-  claim is_lower_median(sorted[middle], sorted)
+  claim is_lower_middle(sorted[middle], sorted)
 }
 
 // How much more fuel the stretch would have needed at the usual economy.
