@@ -109,7 +109,8 @@ fn is_too_good(mpg: Mpg, usual: Mpg?) -> Bool {
   mpg.units * 100 > typical.units * doubtful_percent
 }
 
-// This is a median, and the lower one in a tie, so a second forgotten fill can't hide the first.
+// Of two middle figures, the lower would let one poor tank cast doubt on the rest, and the higher
+// would let two forgotten fills hide each other. So this takes their average.
 fn usual_near(economies: [Mpg?], at: Size) -> Mpg? {
   require at < economies.size
   claim is_median(result, neighbors(economies, at))
@@ -127,7 +128,8 @@ fn usual_near(economies: [Mpg?], at: Size) -> Mpg? {
   if nearby.is_empty() { return none }
   sorted = nearby.sorted()
   proof middle_is_median(sorted)
-  sorted[(sorted.size - 1) / 2]
+  (low, high) = (sorted[(sorted.size - 1) / 2], sorted[sorted.size / 2])
+  Mpg.units((low.units + high.units).ceil_div(2))
 }
 
 proof fn middle_is_median(sorted: [Mpg]) {
@@ -135,8 +137,8 @@ proof fn middle_is_median(sorted: [Mpg]) {
     every j in 0..i { sorted[j] <= sorted[i] }
   }
 
-  spec middle = (sorted.size - 1) / 2
-  claim is_lower_middle(sorted[middle], sorted)
+  claim is_lower_middle(sorted[(sorted.size - 1) / 2], sorted)
+  claim is_upper_middle(sorted[sorted.size / 2], sorted)
 }
 
 // How much more fuel the stretch would have needed at the usual economy.

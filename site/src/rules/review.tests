@@ -46,8 +46,8 @@ test "a confirmation lasts until the stretch's economy changes" {
 
 test "the usual comes from four stretches on each side, and no more or fewer" {
   distances = [100, 200, 400, 300, 310, 320, 330]
-  expect reviewed(driven(distances))[0].usual == 30.0
-  expect reviewed(driven(distances.reversed()))[6].usual == 30.0
+  expect reviewed(driven(distances))[0].usual == 30.5
+  expect reviewed(driven(distances.reversed()))[6].usual == 30.5
 
   // Only the first and the last are measured, with three gaps between them and then with four.
   for (gap_count, usual) in [(3, some(Mpg(30))), (4, none)] {
@@ -55,4 +55,8 @@ test "the usual comes from four stretches on each side, and no more or fewer" {
     log.set_gap(300, 300 + 300 * gap_count, true)
     expect reviewed(log)[0].usual == usual and reviewed(log)[gap_count + 1].usual == usual
   }
+}
+
+test "the average of two middle figures goes up at a half" {
+  expect reviewed(driven([300, 300, 301]))[0].usual == 30.1
 }
