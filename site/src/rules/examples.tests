@@ -16,6 +16,20 @@ pub fn partial(odometer: Odometer, amount: Amount = 5, paid: Paid = 15, on_day: 
   Fill { odometer, date: day(on_day), amount, paid, is_full: false }
 }
 
+pub fn dated(odometer: Odometer, date: Str) -> Fill {
+  Fill { ..full(odometer), date: Date.parse(date) else panic("that isn't a date") }
+}
+
+// Four weekly fills at 30 mpg.
+pub fn january() -> List<Fill> {
+  [
+    dated(50_000, "2027-01-01"),
+    dated(50_300, "2027-01-08"),
+    dated(50_600, "2027-01-15"),
+    dated(50_900, "2027-01-22"),
+  ]
+}
+
 pub fn after_gap(fill: Fill) -> Fill { Fill { ..fill, follows_gap: true } }
 
 pub fn log_of(fills: [Fill]) -> FuelLog {

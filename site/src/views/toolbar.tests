@@ -1,7 +1,7 @@
 import test_tabs { BrowserTab, css, open_tab, role }
 import ../driver { cells, days_from_today, figures, open_with }
 import ../rules/backup { to_csv }
-import ../rules/examples { after_gap, full, log_of, partial }
+import ../rules/examples { after_gap, full, january, log_of, partial }
 
 with test_tabs
 
@@ -10,10 +10,17 @@ fn import_text(tab: BrowserTab, text: Str) {
   tab.type(css("input[type=file]"), "log.csv")
 }
 
-fn correct_reading(tab: BrowserTab, from: Int, to: Int) {
+fn correct_reading(tab: BrowserTab, from: Int, to: Int, total: Str? = none, date: Str? = none) {
   tab.click("Edit the fill at {from.with_commas()} mi")
   tab.type(role(:field, "Odometer"), "{to}")
+  if total is some(paid) { tab.type("Total paid", paid) }
+  if date is some(day) { tab.type(role(:field, "Date"), day) }
   tab.click("Save changes")
+}
+
+fn export(tab: BrowserTab) -> Text {
+  tab.click("Export")
+  tab.downloads().last()?.text() else panic("nothing was downloaded")
 }
 
 fn answer_if_asked(tab: BrowserTab, answer: Str) {
@@ -142,4 +149,12 @@ test "an import's questions wait for their answers in a real browser, and fit a 
   expect not tab.overflows_horizontally(css("dialog"))
   tab.click("A fill is missing")
   expect figures(tab) == ["27.4 mpg", "12.3¢", "$97.00"]
+}
+
+test "a backup doesn't count a receipt again because its reading and its total were corrected" {
+  tab = open_with(january())
+  file = export(tab)
+  correct_reading(tab, 50_600, 50_610, total: "31")
+  import_text(tab, file)
+  expect figures(tab) == ["30.0 mpg", "10.1¢", "$121.00"]
 }
