@@ -1,7 +1,8 @@
+import json
 import test_tabs { BrowserTab, css, open_tab, role }
-import ../driver { cells, days_from_today, figures, open_with }
+import ../driver { cells, days_from_today, enter, figures, fill_up, open_with }
 import ../rules/backup { to_csv }
-import ../rules/examples { after_gap, full, january, log_of, partial }
+import ../rules/examples { after_gap, full, january, log_of, old_headings, partial }
 
 with test_tabs
 
@@ -157,4 +158,49 @@ test "a backup doesn't count a receipt again because its reading and its total w
   correct_reading(tab, 50_600, 50_610, total: "31")
   import_text(tab, file)
   expect figures(tab) == ["30.0 mpg", "10.1¢", "$121.00"]
+}
+
+// The ways in which a receipt can get into a log.
+type Source = typed | found | sheet | old_export | old_log
+
+// Opens a log of fills at 0, 300 and 1,200, whose middle one came from `source`.
+fn open_by(source: Source) -> BrowserTab {
+  tab = open_with([full(0), after_gap(full(1200))])
+  match source {
+    :typed => {
+      tab.type(role(:field, "Date"), "2025-01-01")
+      fill_up(tab, "300", "10", "30")
+    }
+    :found => {
+      tab.click("I found the receipt")
+      tab.type(role(:field, "Date"), "2025-01-01")
+      enter(tab, "300", "10", "30")
+      tab.click("Add fill")
+    }
+    :sheet =>
+      import_text(tab, "date,odometer,amount,unit,paid,full\n2025-01-01,300,10,gallons,30,true")
+    :old_export => import_text(tab, "{old_headings}\n2025-01-01,300,10,gallons,30,,,true,false,,")
+    :old_log => {
+      fills = [0, 300, 1200].map(
+        reading => json.fill(`{"odometer":?,"date":"2025-01-01","amount":10,"paid":30}`, reading)
+      )
+      tab.store(:unsent, "fuel-log", `{"fills":[` + fills.join(",") + "]}")
+    }
+  }
+
+  tab
+}
+
+test "however a receipt came and was corrected, a backup doesn't add it again, or ask" {
+  set_time_limit(120s)
+  tab = open_by(each(Source.all))
+  (reading, total, date) =
+    each((310, "30", "2025-01-01"), (310, "31", "2025-01-01"), (1500, "30", "2025-01-09"))
+  file = export(tab)
+  tab.reload()
+  correct_reading(tab, 300, reading, total: total, date: date)
+  corrected = (figures(tab), cells(tab, 2))
+  import_text(tab, file)
+  expect tab.is_visible("Imported 0 fills. Skipped 3 that you already have.")
+  expect (figures(tab), cells(tab, 2)) == corrected and not corrected.1.has("300")
 }
