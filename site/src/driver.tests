@@ -2,13 +2,18 @@
 import json
 import test_tabs { BrowserTab, css, open_blank_tab, role }
 import time { Date }
+import uuid
 import ./rules/examples { log_of }
 import ./rules/fill { Fill }
+import ./rules/log { FuelLog }
+
+// The log as the page would have saved it, with ids.
+pub fn saved_log(fills: [Fill]) -> FuelLog { log_of(fills).with_ids(uuid.nil) }
 
 pub fn open_with(fills: [Fill]) -> BrowserTab {
   tab = open_blank_tab()
   tab.visit("/")
-  tab.store(:unsent, "fuel-log", json.encode(log_of(fills)))
+  tab.store(:unsent, "fuel-log", json.encode(saved_log(fills)))
   tab
 }
 
@@ -21,6 +26,16 @@ pub fn enter(tab: BrowserTab, odometer: Str, gallons: Str, total: Str) {
 pub fn fill_up(tab: BrowserTab, odometer: Str, gallons: Str, total: Str) {
   enter(tab, odometer, gallons, total)
   tab.click("Save fill")
+}
+
+pub fn fill_up_on(tab: BrowserTab, odometer: Int, date: Str) {
+  tab.type(role(:field, "Date"), date)
+  fill_up(tab, "{odometer}", "10", "30")
+}
+
+pub fn delete_fill(tab: BrowserTab, odometer: Int) {
+  tab.click("Edit the fill at {odometer.with_commas()} mi")
+  tab.click("Delete")
 }
 
 // This counts from the day that the pump offers.

@@ -1,11 +1,12 @@
 // The page's state: the log that's saved in the browser, and all that follows from it.
 import browser
 import storage
+import uuid { Uuid }
 import extra/undo
 import widgets/toasts
 import ./calendar
 import ./words
-import ./rules/backup { Gap, merge }
+import ./rules/backup { Gap, import_into }
 import ./rules/economy { measure }
 import ./rules/fill { Fill }
 import ./rules/log { FuelLog, Refusal }
@@ -37,7 +38,12 @@ task guard_unsaved_changes {
 var sample: FuelLog? = none
 pub live is_sample = @sample is not none
 
-pub live current: FuelLog = @sample else @saved.value
+// An older log has no ids. It gets them from this, and they're saved with its next change or
+// export. Saving them as the page opens could overwrite what the browser is recovering after a
+// crash.
+var older_log_seed = new_seed()
+
+pub live current: FuelLog = @sample else @saved.value.with_ids(@older_log_seed)
 pub live route = route_of(@current)
 pub live reviewed = review(@route.stretches)
 pub live doubts = @reviewed.filter(it => it.verdict == :doubtful)
@@ -49,9 +55,12 @@ var history = undo.History<FuelLog>.new(max_steps: 50)
 pub live can_undo = @history.can_undo()
 pub live can_redo = @history.can_redo()
 
+fn new_seed() -> Uuid { uuid.v4(Random.bytes(16)) }
+
 // `closing` is a stretch that the fill was missing from.
 pub fn add(fill: Fill, closing: read Stretch? = none) fails Refusal {
-  change(log => add_to(edit log, fill, closing))
+  receipt = fill.with_id(new_seed())
+  change(log => add_to(edit log, receipt, closing))
 }
 
 pub fn add_to(edit log: FuelLog, fill: Fill, closing: read Stretch?) fails Refusal {
@@ -100,7 +109,17 @@ pub fn confirm(doubt: Reviewed) {
   )
 }
 
-pub fn import_fills(fills: [Fill]) fails Refusal { change(log => merge(edit log, fills)) }
+pub fn import_fills(fills: [Fill]) fails Refusal {
+  seed = new_seed()
+  receipts = fills.map(fill => fill.with_id(seed))
+  change(log => import_into(edit log, receipts))
+}
+
+// A backup's ids are of use only if the saved log has them too.
+pub fn save_ids() {
+  if @saved.value.fills.all(fill => fill.id is not none) { return }
+  change(_ => {}) catch _ { panic("an empty change can't be refused") }
+}
 
 pub fn mark_missing(gaps: [Gap]) {
   change_with_undo("Those miles are left out of your mpg.", log => {
@@ -113,10 +132,14 @@ pub fn erase() {
 }
 
 fn change(make_change: pure fn(edit FuelLog) fails Refusal) fails Refusal {
+  seed = @older_log_seed
   before = if edit @sample is some(log) {
     apply(edit log, make_change)
   } else {
-    @saved.change(log => apply(edit log, make_change))
+    @saved.change(log => {
+      log = log.with_ids(seed)
+      apply(edit log, make_change)
+    })
   }
 
   offer_undo.stop()
@@ -179,7 +202,7 @@ fn forget_history() {
 }
 
 pub fn open_sample() {
-  @sample = sample_log(calendar.today)
+  @sample = sample_log(calendar.today).with_ids(new_seed())
   forget_history()
 }
 

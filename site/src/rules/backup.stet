@@ -1,6 +1,7 @@
 // The log as a CSV file, for a spreadsheet or another device.
 import csv
 import time { Date }
+import uuid { Uuid }
 import ./fill { Amount, Currency, Exchange, Fill, Mpg, Odometer, Paid, Rate, Unit }
 import ./log {
   FuelLog, all_are_in_order, cost_of, first_reading, has_gap_at, is_in_gap, last_reading, marked_if,
@@ -20,9 +21,17 @@ data Row {
   missed_before: Bool = false,
   confirmed_mpg: Mpg?,
   note: Text = "",
+  // A driver's own sheet may well have a column called "id".
+  fill_up_id: Uuid?,
 }
 
 Row is csv.Csv { is_saved = true }
+
+const first_optional_columns: List<Str> = [
+  "currency", "rate", "missed_before", "confirmed_mpg", "note",
+]
+
+const later_columns: List<Str> = ["fill_up_id"]
 
 pub data BadFile { reason: Text }
 
@@ -42,10 +51,8 @@ pub fn from_csv(text: Str, today: Date) -> List<Fill> {
     every fill in result { fill.date <= today }
   }
 
-  options = csv.RecordOptions {
-    allow_missing: ["currency", "rate", "missed_before", "confirmed_mpg", "note"],
-    unescape_formulas: true,
-  }
+  optional = first_optional_columns + later_columns
+  options = csv.RecordOptions { allow_missing: optional, unescape_formulas: true }
 
   // Only the headings get a say, since a note can hold any marks.
   first_line = text.trim().cut('\n').0.cut('\r').0
@@ -58,6 +65,7 @@ pub fn from_csv(text: Str, today: Date) -> List<Fill> {
   }
 
   check_headings(headings)
+  check_ids(rows)
   var fills = List<Fill>(), readings = Set<Int>()
   for row in rows {
     which = "the fill at {row.odometer.with_commas()} mi"
@@ -78,9 +86,12 @@ fn headings_of(text: Str, separator: csv.Separator) -> List<Text> {
 }
 
 // A sheet may leave out optional columns, or add its own. If it does both, one may be misspelled.
+// An older export hasn't left out the columns that came later.
 fn check_headings(headings: [Text]) {
   names = csv.column_names<Row>()
-  missing = names.filter(name => not headings.has(name))
+  is_older = not later_columns.any(name => headings.any(it => it.lower_ascii().contains(name)))
+  missing =
+    names.filter(name => not headings.has(name) and not (is_older and later_columns.has(name)))
   if missing.is_empty() { return }
   unknown = headings.first_where(it => not it.is_blank() and not names.has(it)) else return
   fail BadFile {
@@ -88,7 +99,53 @@ fn check_headings(headings: [Text]) {
   }
 }
 
-// A reading may have been corrected since the file was saved. So if one of its fills looks like a
+fn check_ids(rows: [Row]) {
+  var readings = Map<Uuid, Int>()
+  for row in rows {
+    id = row.fill_up_id else continue
+    if readings.get(id) is some(first) {
+      both = "{first.with_commas()} mi and {row.odometer.with_commas()} mi"
+      fail BadFile {
+        reason: "the fills at {both} have the same id. If they're different receipts, empty the fill_up_id of the one that was copied",
+      }
+    }
+
+    readings[id] = row.odometer
+  }
+}
+
+// Gives each fill whose id the log has the reading that it has there, so that `merge` skips it.
+pub fn with_own_readings(fills: [Fill], log: FuelLog) -> List<Fill> {
+  claim result.size == fills.size
+  claim every i, fill in fills {
+    if has_id(log.fills, fill.id) {
+      any own in log.fills {
+        own.id == fill.id and result[i] == Fill { ..fill, odometer: own.odometer }
+      }
+    } else {
+      result[i] == fill
+    }
+  }
+
+  var readings = Map<Uuid, Odometer>()
+  for own in log.fills {
+    if own.id is some(id) { readings[id] = own.odometer }
+  }
+
+  fills.map(fill => {
+    if fill.id is some(id) and readings.get(id) is some(odometer) {
+      Fill { ..fill, odometer }
+    } else {
+      fill
+    }
+  })
+}
+
+spec fn has_id(fills: [Fill], id: Uuid?) -> Bool {
+  id is not none and any fill in fills { fill.id == id }
+}
+
+// A fill that isn't known by its id may have had its reading corrected too. So if it looks like a
 // fill that only the log has, this gives it that one's reading, and `merge` then skips it.
 pub fn with_corrected_readings(fills: [Fill], log: FuelLog) -> List<Fill> {
   claim result.size == fills.size
@@ -137,6 +194,16 @@ spec fn is_matched(fill: Fill, corrected: Fill, file: [Fill], log: FuelLog) -> B
     and any own in log.fills { own.odometer == corrected.odometer and look_alike(own, fill) }
 }
 
+pub fn import_into(edit log: FuelLog, fills: [Fill]) {
+  // However a receipt has been corrected, it's never added again.
+  claim every fill in log.fills {
+    has_reading(old log.fills, fill.odometer) or not has_id(old log.fills, fill.id)
+  }
+
+  own = with_own_readings(fills, log)
+  merge(edit log, own)
+}
+
 // Adds the fills whose readings the log doesn't have. Where it has one, its own version stands,
 // though the file may report a gap before it.
 pub fn merge(edit log: FuelLog, fills: [Fill]) {
@@ -164,6 +231,9 @@ pub fn merge(edit log: FuelLog, fills: [Fill]) {
   }
 
   claim if succeeds { log.ends_in_gap == still_ends_in_gap(old log, added) }
+  claim every kept in log.fills {
+    has_reading(before, kept.odometer) or any fill in added { fill.id == kept.id }
+  }
 
   // So a second import finds nothing new, and changes nothing.
   claim if succeeds {
@@ -348,6 +418,7 @@ fn row_of(fill: Fill) -> Row {
     missed_before: fill.follows_gap,
     confirmed_mpg: fill.confirmed_mpg,
     note: fill.note,
+    fill_up_id: fill.id,
   }
 }
 
@@ -368,5 +439,6 @@ fn fill_of(row: Row) -> Fill? {
     follows_gap: row.missed_before,
     confirmed_mpg: row.confirmed_mpg,
     note: row.note,
+    id: row.fill_up_id,
   }
 }

@@ -1,4 +1,4 @@
-import ./examples { after_gap, day, full, log_of }
+import ./examples { after_gap, day, full, log_of, old_headings }
 import ./log { Refusal }
 import ./stretches { route_of }
 
@@ -148,4 +148,9 @@ test "a fill that's deleted and comes back, by hand or from a file, still follow
 
   log.add(full(1500))
   expect log.fills.last() == full(1500)
+}
+
+test "an export from before there were ids can still have a column of the driver's own" {
+  sheet = "{old_headings},{each("tax", "id")}\n2025-01-01,300,10,gallons,30,,,true,false,,,7"
+  expect from_csv(sheet, day(0)) == [full(300)]
 }

@@ -1,5 +1,6 @@
 // A form that may be half filled in, and the fill that it stands for.
 import time { Date }
+import uuid { Uuid }
 import ./fill {
   Amount, Currency, Exchange, Fill, Money, Mpg, Odometer, Paid, Rate, Thousandths, Unit, rounded,
 }
@@ -27,6 +28,7 @@ pub data Entry {
   follows_gap: Bool = false,
   confirmed_mpg: Mpg? = none,
   note: Text = "",
+  id: Uuid? = none,
   set_aside: Map<Currency?, Terms> = Map(),
 }
 
@@ -46,6 +48,7 @@ pub fn Entry.from(fill: Fill) -> Entry {
     follows_gap: fill.follows_gap,
     confirmed_mpg: fill.confirmed_mpg,
     note: fill.note,
+    id: fill.id,
   }
 
   entry.price_by(:total)
@@ -68,6 +71,7 @@ pub fn Entry.fill(self) -> Fill? {
     follows_gap: @follows_gap,
     confirmed_mpg: @confirmed_mpg,
     note: @note,
+    id: @id,
   }
 }
 

@@ -4,7 +4,8 @@ import ./fill { Amount, Fill, Odometer, Paid }
 import ./log { FuelLog }
 
 // An export had just these columns before receipts had ids.
-pub const old_headings = "date,odometer,amount,unit,paid,currency,rate,full,missed_before,confirmed_mpg,note"
+pub const old_headings =
+  "date,odometer,amount,unit,paid,currency,rate,full,missed_before,confirmed_mpg,note"
 
 // Day 0 is January 1, 2025.
 pub fn day(number: Int) -> Date {

@@ -1,6 +1,7 @@
 // One receipt, kept as it was written at the pump, and what it comes to in gallons and dollars.
 import json { Json }
 import time { Date }
+import uuid { Uuid }
 
 pub type Money = Decimal(2)
 pub type Gallons = Decimal(6)
@@ -44,9 +45,25 @@ pub data Fill {
   // figure, and not just a yes, makes his answer lapse if the stretch is changed.
   confirmed_mpg: Mpg? = none,
   note: Text = "",
+  // This is how a backup knows the receipt, however it has been corrected. It's none until the
+  // logbook takes the fill in.
+  id: Uuid? = none,
 }
 
 pub Fill is Json
+
+// Gives the fill an id if it has none. One random seed serves any fills whose readings differ.
+pub fn Fill.with_id(self, seed: Uuid) -> Fill {
+  claim result.id is not none and result == Fill { ..self, id: result.id }
+  claim @id is none or result == self
+
+  Fill { ..self, id: @id else Uuid { ..seed, low: seed.low ^ u64(@odometer) } }
+}
+
+pub proof fn new_ids_differ(a: Fill, b: Fill, seed: Uuid) {
+  require a.id is none and b.id is none and a.odometer != b.odometer
+  claim a.with_id(seed).id != b.with_id(seed).id
+}
 
 const nanoliters_per_gallon = 3_785_411_784
 

@@ -1,5 +1,6 @@
 // The driver's receipts, in the order that he drove past them, and every way to change them.
 import json { Json }
+import uuid { Uuid }
 import ./fill { Fill, Money, Mpg, Odometer }
 
 pub type FuelLog {
@@ -57,6 +58,10 @@ pub type Refusal =
   | stretch_changed
 
 pub fn FuelLog.new() -> FuelLog { FuelLog {} }
+
+pub fn FuelLog.with_ids(self, seed: Uuid) -> FuelLog {
+  FuelLog { ..self, fills: @fills.map(fill => fill.with_id(seed)) }
+}
 
 pub fn FuelLog.spent(self) -> Money { @fills.sum(fill => fill.cost()) }
 

@@ -1,7 +1,7 @@
 import json
 import test_tabs { BrowserTab, css, open_tab, role }
-import ../driver { cells, figures, fill_up, open_with }
-import ../rules/examples { after_gap, full, log_of, partial }
+import ../driver { cells, figures, fill_up, open_with, saved_log }
+import ../rules/examples { after_gap, full, partial }
 import ../rules/fill { Exchange }
 
 with test_tabs
@@ -98,7 +98,7 @@ test "nor if it hasn't heard of that work yet" {
   tab.store(
     :unsent,
     "fuel-log",
-    json.encode(log_of([full(0), full(300), full(600)])),
+    json.encode(saved_log([full(0), full(300), full(600)])),
     is_heard: false,
   )
   tab.click("Undo last change")
@@ -142,7 +142,7 @@ test "coming back to a receipt's own currency leaves it as it was" {
   tab.type("Paid in", fill.exchange?.currency.title else "US dollars")
   tab.click("Save changes")
   expect tab.is_visible("Fill updated.")
-  expect tab.stored(:unsent, "fuel-log") == json.encode(log_of(fills))
+  expect tab.stored(:unsent, "fuel-log") == json.encode(saved_log(fills))
 }
 
 test "deleting the newest fill doesn't find the one that was missed before it" {

@@ -64,6 +64,7 @@ pub view Toolbar() {
 }
 
 fn export_file() {
+  logbook.save_ids()
   name = if logbook.is_sample { "sample" } else { "{calendar.today}" }
   Files.download(File([backup.to_csv(logbook.current)], "fill-up-{name}.csv"))
 }
@@ -84,7 +85,7 @@ fn import_file(file: File) {
     return refuse_import("Check the file: {problem.reason}.")
   }
 
-  fills = await settle_readings(in_file)
+  fills = await settle_readings(backup.with_own_readings(in_file, logbook.current))
   count_before = logbook.current.fills.size
   logbook.import_fills(fills) catch reason { return refuse_import(words.refusal(reason)) }
 

@@ -1,6 +1,8 @@
 import json
 import test_tabs { BrowserTab, css, open_tab, role }
-import ../driver { cells, days_from_today, enter, figures, fill_up, open_with }
+import ../driver {
+  cells, days_from_today, delete_fill, enter, figures, fill_up_on, open_with, saved_log,
+}
 import ../rules/backup { to_csv }
 import ../rules/examples { after_gap, full, january, log_of, old_headings, partial }
 
@@ -23,6 +25,8 @@ fn export(tab: BrowserTab) -> Text {
   tab.click("Export")
   tab.downloads().last()?.text() else panic("nothing was downloaded")
 }
+
+fn without_ids(fills: [Fill]) -> Text { to_csv(log_of(fills)) }
 
 fn answer_if_asked(tab: BrowserTab, answer: Str) {
   if tab.count(css("dialog")) > 0 { tab.click(answer) }
@@ -72,10 +76,11 @@ test "erasing asks first, and can be undone" {
 }
 
 test "a backup doesn't count a receipt again because its reading has been corrected since" {
-  tab = open_with([full(0), full(310, 11, 37, on_day: 5), full(600, on_day: 9)])
-  tab.click("Export")
+  fills = [full(0), full(310, 11, 37, on_day: 5), full(600, on_day: 9)]
+  tab = open_with(fills)
+  file = if each(true, false) { export(tab) } else { without_ids(fills) }
   correct_reading(tab, 310, 301)
-  import_text(tab, tab.downloads()[0].text())
+  import_text(tab, file)
   answer_if_asked(tab, "Skip")
   expect figures(tab) == ["28.6 mpg", "11.2¢", "$97.00"]
 }
@@ -83,17 +88,14 @@ test "a backup doesn't count a receipt again because its reading has been correc
 test "whichever readings have been corrected, a backup brings back just what was deleted" {
   // The first two are alike, and 400 takes one of them past the other.
   (first_shift, second_shift, deletes) = (each(0, -9, 400), each(0, 9), each(false, true))
-  tab = open_with([full(100, 11, 37), full(400, 11, 37), full(900, 12, 41)])
-  tab.click("Export")
+  fills = [full(100, 11, 37), full(400, 11, 37), full(900, 12, 41)]
+  tab = open_with(fills)
+  file = if each(true, false) { export(tab) } else { without_ids(fills) }
   correct_reading(tab, 100, 100 + first_shift)
   correct_reading(tab, 400, 400 + second_shift)
   corrected = (figures(tab), cells(tab, 2))
-  if deletes {
-    tab.click("Edit the fill at 900 mi")
-    tab.click("Delete")
-  }
-
-  import_text(tab, tab.downloads()[0].text())
+  if deletes { delete_fill(tab, 900) }
+  import_text(tab, file)
   answer_if_asked(tab, "Skip")
   expect (figures(tab), cells(tab, 2)) == corrected
 }
@@ -127,7 +129,7 @@ test "wherever a file's gap is, the driver can have it, and keeps his own" {
   import_text(tab, to_csv(log_of(marked[first..])))
   answer_if_asked(tab, "A fill is missing")
   tab.click("Export")
-  expect tab.downloads()[0].text() == to_csv(log_of(marked))
+  expect tab.downloads()[0].text() == to_csv(saved_log(marked))
 }
 
 test "an old backup reopens a gap only after a yes, and then all of it" {
@@ -163,14 +165,11 @@ test "a backup doesn't count a receipt again because its reading and its total w
 // The ways in which a receipt can get into a log.
 type Source = typed | found | sheet | old_export | old_log
 
-// Opens a log of fills at 0, 300 and 1,200, whose middle one came from `source`.
+// Starts over with fills at 0, 300 and 1,200, whose middle one came from `source`.
 fn open_by(source: Source) -> BrowserTab {
-  tab = open_with([full(0), after_gap(full(1200))])
+  tab = open_with([full(0, 9), after_gap(full(1200, 9))])
   match source {
-    :typed => {
-      tab.type(role(:field, "Date"), "2025-01-01")
-      fill_up(tab, "300", "10", "30")
-    }
+    :typed => fill_up_on(tab, 300, "2025-01-01")
     :found => {
       tab.click("I found the receipt")
       tab.type(role(:field, "Date"), "2025-01-01")
@@ -192,7 +191,6 @@ fn open_by(source: Source) -> BrowserTab {
 }
 
 test "however a receipt came and was corrected, a backup doesn't add it again, or ask" {
-  set_time_limit(120s)
   tab = open_by(each(Source.all))
   (reading, total, date) =
     each((310, "30", "2025-01-01"), (310, "31", "2025-01-01"), (1500, "30", "2025-01-09"))
@@ -203,4 +201,83 @@ test "however a receipt came and was corrected, a backup doesn't add it again, o
   import_text(tab, file)
   expect tab.is_visible("Imported 0 fills. Skipped 3 that you already have.")
   expect (figures(tab), cells(tab, 2)) == corrected and not corrected.1.has("300")
+}
+
+test "receipts that are entered separately don't share an id, however alike they are" {
+  source = each(Source.all)
+  file = export(open_by(source))
+  tab = open_by(source)
+  correct_reading(tab, 300, 600, total: "31")
+  import_text(tab, file)
+  expect cells(tab, 2) == ["1,200", "600", "300", "0"]
+}
+
+test "Undo doesn't take back the ids that an older log was exported with" {
+  tab = open_by(:old_log)
+  correct_reading(tab, 300, 310, total: "31")
+  file = export(tab)
+  tab.click("Undo last change")
+  tab.reload()
+  import_text(tab, file)
+  expect tab.count(css("dialog")) == 0 and cells(tab, 2) == ["1,200", "300", "0"]
+}
+
+test "a backup brings back a deleted receipt, and skips a corrected one without asking" {
+  tab = open_with(january())
+  file = export(tab)
+  correct_reading(tab, 50_600, 50_610, total: "31")
+  delete_fill(tab, 50_300)
+  import_text(tab, file)
+  expect tab.is_visible("Imported 1 fill. Skipped 3 that you already have.")
+  expect tab.count(css("dialog")) == 0 and figures(tab) == ["30.0 mpg", "10.1¢", "$121.00"]
+}
+
+test "a receipt keeps its id on another device" {
+  (laptop, phone) = (open_with(january()), open_tab("/", browser: "phone"))
+  import_text(phone, export(laptop))
+  correct_reading(phone, 50_600, 50_610, total: "31", date: "2027-01-16")
+  fill_up_on(phone, 51_200, "2027-01-29")
+  fill_up_on(laptop, 51_500, "2027-02-05")
+  import_text(laptop, export(phone))
+  expect laptop.is_visible("Imported 1 fill. Skipped 4 that you already have.")
+  expect cells(laptop, 2) == ["51,500", "51,200", "50,900", "50,600", "50,300", "50,000"]
+  expect figures(laptop) == ["30.0 mpg", "10.0¢", "$180.00"]
+}
+
+test "a sheet has no ids, so the page asks about a receipt whose reading was corrected" {
+  rows = january().map(fill => "{fill.date},{fill.odometer},10,gallons,30,true")
+  sheet = "date,odometer,amount,unit,paid,full\n{rows.join("\n")}"
+  tab = open_tab("/")
+  import_text(tab, sheet)
+  correct_reading(tab, 50_600, 50_610)
+  import_text(tab, sheet)
+  expect tab.is_visible("Skip 1 receipt that you seem to have already?")
+  tab.click("Skip")
+  expect cells(tab, 2).size == 4 and figures(tab)[2] == "$120.00"
+}
+
+test "a file that has one id twice is refused, with both readings" {
+  fills = saved_log(january()).fills
+  tab = open_with([full(0)])
+  import_text(tab, to_csv(log_of([fills[0], fills[1], Fill { ..fills[2], id: fills[0].id }])))
+  expect tab.has_text(css(".toast"), "the fills at 50,000 mi and 50,600 mi have the same id")
+  expect figures(tab)[2] == "$30.00"
+}
+
+test "a receipt that's known by its id isn't offered as the twin of another" {
+  tab = open_with([full(0), full(300), full(600)])
+  file = export(tab)
+  correct_reading(tab, 600, 610)
+  delete_fill(tab, 300)
+  import_text(tab, file)
+  expect tab.count(css("dialog")) == 0 and cells(tab, 2) == ["610", "300", "0"]
+}
+
+test "a file's gap is asked about where the log now has its receipt" {
+  tab = open_with([full(0), full(300), full(680)])
+  correct_reading(tab, 680, 690, total: "31")
+  import_text(tab, to_csv(saved_log([full(0), full(300), after_gap(full(680))])))
+  expect tab.has_text(css("dialog"), "you missed a fill before 690 mi.")
+  tab.click("A fill is missing")
+  expect cells(tab, 5) == ["Left out", "30.0 mpg", "Start"] and figures(tab)[2] == "$91.00"
 }
