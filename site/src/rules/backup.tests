@@ -154,3 +154,43 @@ test "an export from before there were ids can still have a column of the driver
   sheet = "{old_headings},{each("tax", "id")}\n2025-01-01,300,10,gallons,30,,,true,false,,,7"
   expect from_csv(sheet, day(0)) == [full(300)]
 }
+
+type Position = Int where 0 <= it < 6
+
+// If the log has that receipt, it's deleted. If not, it comes back without its mark.
+type Step = by_hand(Position) | by_sheet(Position)
+
+fn take_step(edit log: FuelLog, step: Step, receipts: [Fill]) {
+  receipt = match step {
+    :by_hand(at) | :by_sheet(at) => receipts[at]
+  }
+
+  if log.fills.first_where(it => it.odometer == receipt.odometer) is some(own) {
+    if log.fills.size > 1 { log.remove(own) }
+  } else if step is :by_hand(_) {
+    log.add(receipt)
+  } else {
+    merge(edit log, [receipt])
+  }
+}
+
+test "in whatever order receipts are deleted and come back, no known gap gets an mpg" (
+  marks: u8,
+  steps: List<Step>,
+) {
+  days_apart = each(0, 7)
+  receipts = List.filled_by(6, i => full(300 * (i + 1), on_day: days_apart * i))
+  fills =
+    List.filled_by(6, i => Fill { ..receipts[i], follows_gap: i > 0 and ((marks >> i) & 1) == 1 })
+  var log = log_of(fills)
+  for step in steps {
+    take_step(edit log, step, receipts)
+    route = route_of(log)
+    expect fills.all(it => not it.follows_gap or route.stretch_at(it.odometer)?.has_gap() != false)
+  }
+
+  // Once they're all back, no gap is left over to spoil a stretch beyond them.
+  merge(edit log, receipts + [full(0), full(2100, on_day: days_apart * 6)])
+  for i, fill in fills { expect log.fills[i + 1].follows_gap or not fill.follows_gap }
+  expect not log.fills[1].follows_gap and not log.fills[7].follows_gap
+}
