@@ -9,7 +9,7 @@ import ./words
 import ./rules/backup { Gap, import_into }
 import ./rules/economy { measure }
 import ./rules/fill { Fill }
-import ./rules/log { FuelLog, Refusal }
+import ./rules/log { FuelLog, Refusal, from_saved }
 import ./rules/review { Reviewed, review }
 import ./rules/sample { sample_log }
 import ./rules/seasons { compare, trusted }
@@ -18,6 +18,7 @@ import ./rules/stretches { Stretch, route_of }
 live saved = storage.slot(
   "fuel-log",
   FuelLog(),
+  from_text: from_saved,
   area: :unsent,
   shows_notice: false,
   on.outside_change: forget_history(),

@@ -4,7 +4,8 @@ import time { Date }
 import uuid { Uuid }
 import ./fill { Amount, Currency, Exchange, Fill, Mpg, Odometer, Paid, Rate, Unit }
 import ./log {
-  FuelLog, all_are_in_order, cost_of, first_reading, has_gap_at, is_in_gap, last_reading, marked_if,
+  FuelLog, all_are_in_order, cost_of, end_with, first_reading, has_gap_at, is_in_gap, last_reading,
+  marked_if, runs_past, start_with,
 }
 
 part proofs/backup
@@ -224,13 +225,12 @@ pub fn merge(edit log: FuelLog, fills: [Fill]) {
 
   claim if succeeds {
     every fill in added {
-      has_gap =
-        inherits_gap(old log, added, fill.odometer) or brings_gap(file, before, fill.odometer)
+      has_gap = inherits_gap(old log, added, fill) or brings_gap(file, before, fill.odometer)
       log.fills.has(marked_if(fill, has_gap))
     }
   }
 
-  claim if succeeds { log.ends_in_gap == still_ends_in_gap(old log, added) }
+  claim if succeeds { still_waits(old log, added, log) }
   claim every kept in log.fills {
     has_reading(before, kept.odometer) or any fill in added { fill.id == kept.id }
   }
@@ -325,15 +325,20 @@ spec fn all_fit(added: [Fill], log: [Fill]) -> Bool {
     }
 }
 
-// Whether one of `added` lands in a gap of the log's. One at the log's end goes to the first past
-// it.
-spec fn inherits_gap(log: FuelLog, added: [Fill], reading: Int) -> Bool {
-  has_gap_at(log, reading)
-    and every fill in added { not (last_reading(log.fills) < fill.odometer < reading) }
+// Whether one of `added` lands in a gap of the log's, which none of the others has reached the end
+// of.
+spec fn inherits_gap(log: FuelLog, added: [Fill], fill: Fill) -> Bool {
+  has_gap_at(log, fill) and every other in added {
+    if last_reading(log.fills) < other.odometer < fill.odometer { runs_past(log.gap_end, other) }
+  }
 }
 
-spec fn still_ends_in_gap(log: FuelLog, added: [Fill]) -> Bool {
-  log.ends_in_gap and every fill in added { fill.odometer <= last_reading(log.fills) }
+// A gap at either end of the log waits until one of `added` reaches its far side.
+spec fn still_waits(before: FuelLog, added: [Fill], after: FuelLog) -> Bool {
+  keeps_end = every fill in added { end_with(before, fill) == before.gap_end }
+  keeps_start = every fill in added { start_with(before, fill) == before.gap_start }
+  after.gap_end == (if keeps_end { before.gap_end } else { none })
+    and after.gap_start == (if keeps_start { before.gap_start } else { none })
 }
 
 // Whether the file reports a gap around this mile, at least one of whose ends is new to the log.
@@ -361,7 +366,7 @@ fn add_all(edit log: FuelLog, fills: [Fill]) {
   spec before = old log.fills
   claim succeeds == all_fit(fills, before)
   claim if succeeds { has_gained(old log, fills, fills.size, log.fills) }
-  claim if succeeds { log.ends_in_gap == still_ends_in_gap(old log, fills) }
+  claim if succeeds { still_waits(old log, fills, log) }
   claim if succeeds { cost_of(log.fills) == cost_of(before) + cost_of(fills) }
   claim if fills.is_empty() { log.fills == before }
 
@@ -372,14 +377,13 @@ fn add_all(edit log: FuelLog, fills: [Fill]) {
       and has_only(old log, fills, at, log.fills)
       and has_same_gaps_ahead(before, fills[..at], log.fills)
 
-    // A gap at the log's end lasts until a newer fill takes it.
-    invariant log.ends_in_gap == still_ends_in_gap(old log, fills[..at])
+    invariant still_waits(old log, fills[..at], log)
 
     spec previous = log
     proof fits_next(old log, fills, at, log.fills)
     log.add(fill)
     proof lands_in_no_new_gap(old log, fills, at, previous)
-    proof takes_last_gap(old log, fills, at, previous)
+    proof takes_waiting_gap(old log, fills, at, previous, log)
     proof gains_next(old log, fills, at, previous.fills, log.fills)
     proof keeps_gaps_ahead(old log, fills, at, previous, log.fills)
   }
@@ -389,7 +393,8 @@ fn add_all(edit log: FuelLog, fills: [Fill]) {
 // the driver may have closed it since, so that's left to `disputed_gaps`.
 fn mark_gaps(edit log: FuelLog, file: [Fill], original: FuelLog) {
   spec before = old log.fills
-  claim cost_of(log.fills) == cost_of(before) and log.ends_in_gap == old log.ends_in_gap
+  claim cost_of(log.fills) == cost_of(before)
+  claim log.gap_end == old log.gap_end and log.gap_start == old log.gap_start
   claim are_marked(before, log.fills, file, original)
 
   known = readings_of(original)

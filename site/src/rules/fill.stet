@@ -52,6 +52,13 @@ pub data Fill {
 
 pub Fill is Json
 
+// Where and when a fill was.
+pub data Stop { odometer: Odometer, date: Date }
+
+pub Stop is Json
+
+pub fn Fill.stop(self) -> Stop { Stop { odometer: @odometer, date: @date } }
+
 // Gives the fill an id if it has none. One random seed serves any fills whose readings differ.
 pub fn Fill.with_id(self, seed: Uuid) -> Fill {
   claim result.id is not none and result == Fill { ..self, id: result.id }

@@ -1,16 +1,22 @@
 // The driver's receipts, in the order that he drove past them, and every way to change them.
 import json { Json }
 import uuid { Uuid }
-import ./fill { Fill, Money, Mpg, Odometer }
+import ./fill { Fill, Money, Mpg, Odometer, Stop }
 
 pub type FuelLog {
   pub readonly fills: List<Fill> = [],
-  // A fill is missing after the newest one, so the next to be added there will follow a gap.
-  pub readonly ends_in_gap: Bool = false,
+  // A gap that deleting or moving fills has left beyond the newest one waits here. It ended at
+  // this.
+  pub readonly gap_end: Stop? = none,
+  // Where the gap before the oldest fill began. It's none if that gap never had a fill before it.
+  pub readonly gap_start: Stop? = none,
+  // Only an older saved log has this, and `from_saved` turns it into a `gap_end`.
+  ends_in_gap: Bool = false,
 }
   // The odometer only goes up, and time never runs backward.
   claim every i in 1..@fills.size { are_in_order(@fills[i - 1], @fills[i]) }
-  claim @fills.size > 0 or not @ends_in_gap
+  claim @fills.size > 0 or (@gap_end is none and not @ends_in_gap)
+  claim @gap_start is none or (@fills.size > 0 and @fills[0].follows_gap)
 
 pub FuelLog is Json
 
@@ -38,9 +44,58 @@ pub spec fn is_in_gap(fills: [Fill], mile: Int) -> Bool {
 pub spec fn first_reading(fills: [Fill]) -> Int { fills.first()?.odometer else 0 }
 pub spec fn last_reading(fills: [Fill]) -> Int { fills.last()?.odometer else 0 }
 
-// Whether a fill that's added at this reading would come just after a missing one.
-pub spec fn has_gap_at(log: FuelLog, reading: Int) -> Bool {
-  is_in_gap(log.fills, reading) or (log.ends_in_gap and reading > last_reading(log.fills))
+// Whether a gap that ended at `end` goes on past this fill. The date keeps a mistyped reading from
+// spoiling later months.
+pub fn runs_past(end: Stop?, fill: Fill) -> Bool {
+  end is some(stop) and fill.odometer < stop.odometer and fill.date <= stop.date
+}
+
+pub fn begins_before(start: Stop?, fill: Fill) -> Bool {
+  start is some(stop) and stop.odometer < fill.odometer and stop.date <= fill.date
+}
+
+fn furthest_on(end: Stop?, stop: Stop) -> Stop {
+  other = end else return stop
+  Stop { odometer: max(stop.odometer, other.odometer), date: max(stop.date, other.date) }
+}
+
+fn furthest_back(start: Stop?, stop: Stop) -> Stop {
+  other = start else return stop
+  Stop { odometer: min(stop.odometer, other.odometer), date: min(stop.date, other.date) }
+}
+
+// Whether this fill, if it were added, would come just after a missing one.
+pub spec fn has_gap_at(log: FuelLog, fill: Fill) -> Bool {
+  is_in_gap(log.fills, fill.odometer)
+    or (log.gap_end is not none and fill.odometer > last_reading(log.fills))
+    or (begins_before(log.gap_start, fill) and fill.odometer < first_reading(log.fills))
+}
+
+// These four are what waits at each end, once a fill has been added or deleted.
+pub spec fn end_with(log: FuelLog, fill: Fill) -> Stop? {
+  if fill.odometer <= last_reading(log.fills) or runs_past(log.gap_end, fill) {
+    log.gap_end
+  } else {
+    none
+  }
+}
+
+pub spec fn start_with(log: FuelLog, fill: Fill) -> Stop? {
+  if fill.odometer >= first_reading(log.fills) or begins_before(log.gap_start, fill) {
+    log.gap_start
+  } else {
+    none
+  }
+}
+
+spec fn end_without(log: FuelLog, fill: Fill) -> Stop? {
+  ends_gap = log.fills.last() == fill and fill.follows_gap
+  if ends_gap { furthest_on(log.gap_end, fill.stop()) } else { log.gap_end }
+}
+
+spec fn start_without(log: FuelLog, fill: Fill) -> Stop? {
+  starts_gap = log.fills.size > 1 and log.fills[0] == fill and log.fills[1].follows_gap
+  if starts_gap { furthest_back(log.gap_start, fill.stop()) } else { log.gap_start }
 }
 
 // The same fill, which also follows a gap if `has_gap` is true.
@@ -58,6 +113,15 @@ pub type Refusal =
   | stretch_changed
 
 pub fn FuelLog.new() -> FuelLog { FuelLog {} }
+
+// An older log doesn't say where its waiting gap ended, so that reaches just past its newest fill.
+pub fn from_saved(text: Str) -> FuelLog? {
+  log = try json.try_decode<FuelLog>(text)
+  if not log.ends_in_gap { return log }
+  newest = log.fills[log.fills.size - 1]
+  odometer = Odometer.of(newest.odometer + 1) else newest.odometer
+  FuelLog { ..log, gap_end: Stop { odometer, date: newest.date }, ends_in_gap: false }
+}
 
 pub fn FuelLog.with_ids(self, seed: Uuid) -> FuelLog {
   FuelLog { ..self, fills: @fills.map(fill => fill.with_id(seed)) }
@@ -89,19 +153,19 @@ fn FuelLog.place_for(self, fill: Fill) -> Size {
 }
 
 // A fill that lands in a known gap leaves a gap on both of its sides, since the missing one could
-// be on either. A gap before the very first fill doesn't spread back through older receipts.
+// be on either. A gap that never had a fill before it doesn't spread back through older receipts.
 pub fn FuelLog.add(edit self, fill: Fill) {
   claim succeeds
     == every other in old @fills { are_in_order(other, fill) or are_in_order(fill, other) }
   claim if fails { identical(self, old self) } else { @spent() == old @spent() + fill.cost() }
   claim if succeeds { cost_of(@fills) == cost_of(old @fills) + fill.cost() }
   claim every other in old @fills { @fills.has(other) }
-  spec added = marked_if(fill, has_gap_at(old self, fill.odometer))
+  spec added = marked_if(fill, has_gap_at(old self, fill))
   claim if succeeds { @fills.size == old @fills.size + 1 and @fills.has(added) }
 
   claim every kept in @fills { old @fills.has(kept) or kept == added }
   claim if succeeds {
-    @ends_in_gap == (old @ends_in_gap and fill.odometer < last_reading(old @fills))
+    @gap_end == end_with(old self, fill) and @gap_start == start_with(old self, fill)
   }
 
   // No mile comes out of a gap, and none further on goes into one.
@@ -116,9 +180,17 @@ pub fn FuelLog.add(edit self, fill: Fill) {
   }
 
   at = @place_for(fill)
-  is_newest = at == @fills.size
-  lands_in_gap = if is_newest { @ends_in_gap } else { at > 0 and @fills[at].follows_gap }
-  if is_newest { @ends_in_gap = false }
+  var lands_in_gap = false
+  if at == @fills.size {
+    lands_in_gap = @gap_end is not none
+    if not runs_past(@gap_end, fill) { @gap_end = none }
+  } else if at == 0 {
+    lands_in_gap = begins_before(@gap_start, fill)
+    if not lands_in_gap { @gap_start = none }
+  } else {
+    lands_in_gap = @fills[at].follows_gap
+  }
+
   @fills.insert(at, Fill { ..fill, follows_gap: fill.follows_gap or lands_in_gap })
 }
 
@@ -137,19 +209,62 @@ pub fn FuelLog.remove(edit self, fill: Fill) {
 
   claim keeps_gaps(old @fills, @fills)
 
-  // A gap that the log no longer reaches waits for the next fill.
+  // A gap that the log no longer reaches waits for its fills to come back.
   claim if @fills.size > 0 {
-    @ends_in_gap == (old @ends_in_gap or (old @fills.last() == fill and fill.follows_gap))
+    @gap_end == end_without(old self, fill) and @gap_start == start_without(old self, fill)
   }
 
   proof all_are_in_order(@fills)
   at = @fills.find(fill) else fail Refusal.gone
   _ = @fills.remove(at)
-  if at == @fills.size {
-    @ends_in_gap = at > 0 and (@ends_in_gap or fill.follows_gap)
-  } else if fill.follows_gap {
-    @fills[at].follows_gap = true
+  if @fills.is_empty() {
+    self = FuelLog()
+  } else if at == @fills.size {
+    if fill.follows_gap { @gap_end = furthest_on(@gap_end, fill.stop()) }
+  } else {
+    if at == 0 and @fills[0].follows_gap { @gap_start = furthest_back(@gap_start, fill.stop()) }
+    if fill.follows_gap { @fills[at].follows_gap = true }
   }
+}
+
+// Say that a fill was really missed at `missed`, and the log has a gap there. Whichever receipts
+// from before or after it are deleted or typed in, the log still has, unless it's emptied.
+pub proof fn a_gap_outlasts_retyping(log: FuelLog, missed: Stop, fill: Fill) {
+  require has_gap_over(log, missed)
+  require if fill.odometer < missed.odometer {
+    fill.date <= missed.date
+  } else {
+    missed.date <= fill.date
+  }
+
+  claim if after_adding(log, fill) returns next { has_gap_over(next, missed) }
+  claim if after_deleting(log, fill) returns next {
+    next.fills.is_empty() or has_gap_over(next, missed)
+  }
+
+  all_are_in_order(log.fills)
+}
+
+spec fn has_gap_over(log: FuelLog, missed: Stop) -> Bool {
+  if missed.odometer > last_reading(log.fills) {
+    log.gap_end is some(end) and missed.odometer <= end.odometer and missed.date <= end.date
+  } else if missed.odometer <= first_reading(log.fills) {
+    log.gap_start is some(start) and start.odometer < missed.odometer and start.date <= missed.date
+  } else {
+    is_in_gap(log.fills, missed.odometer)
+  }
+}
+
+spec fn after_adding(log: FuelLog, fill: Fill) -> FuelLog {
+  var next = log
+  next.add(fill) catch _ { return log }
+  next
+}
+
+spec fn after_deleting(log: FuelLog, fill: Fill) -> FuelLog {
+  var next = log
+  next.remove(fill) catch _ { return log }
+  next
 }
 
 // The fill at `at` has gone, and has passed any gap of its own to the next.
@@ -179,6 +294,13 @@ spec fn keeps_gaps(before: [Fill], after: [Fill]) -> Bool {
   }
 }
 
+// The gap before the oldest fill goes only if the driver has taken back that fill's mark.
+pub spec fn keeps_waiting_gaps(before: FuelLog, after: FuelLog) -> Bool {
+  is_marked = after.fills.size > 0 and after.fills[0].follows_gap
+  after.gap_end == before.gap_end
+    and after.gap_start == if is_marked { before.gap_start } else { none }
+}
+
 // A correction that moves a fill past another is a deletion and then an addition.
 pub fn FuelLog.replace(edit self, original: Fill, corrected: Fill) {
   spec fits = every other in old @fills {
@@ -199,7 +321,7 @@ pub fn FuelLog.replace(edit self, original: Fill, corrected: Fill) {
 
   claim @fills.size == old @fills.size
   claim if succeeds {
-    @fills.has(marked_if(corrected, moves and has_gap_at(old self, corrected.odometer)))
+    @fills.has(marked_if(corrected, moves and has_gap_at(old self, corrected)))
   }
 
   claim if succeeds {
@@ -207,13 +329,25 @@ pub fn FuelLog.replace(edit self, original: Fill, corrected: Fill) {
   }
 
   claim if moves { keeps_gaps(old @fills, @fills) }
-  claim @ends_in_gap
-    == if succeeds and moves {
-      (old @ends_in_gap or (old @fills.last() == original and original.follows_gap))
-        and corrected.odometer < last_reading(old @fills)
-    } else {
-      old @ends_in_gap
-    }
+  claim if succeeds and moves {
+    @gap_end
+      == if old @fills.last() == original {
+        end_without(old self, original)
+      } else {
+        end_with(old self, corrected)
+      }
+  }
+
+  claim if succeeds and moves {
+    @gap_start
+      == if old @fills.first() == original {
+        start_without(old self, original)
+      } else {
+        start_with(old self, corrected)
+      }
+  }
+
+  claim if not moves { keeps_waiting_gaps(old self, self) }
 
   at = @fills.find(original) else fail Refusal.gone
   var others = copy self
@@ -236,12 +370,13 @@ pub fn FuelLog.replace(edit self, original: Fill, corrected: Fill) {
   if others.place_for(corrected) == at {
     prove not moves
     @fills[at] = corrected
+    if not @fills[0].follows_gap { @gap_start = none }
     prove every i, other in before { i == at or @fills[i] == other }
   } else {
     prove moves
     prove is_in_gap(rest, corrected.odometer) == is_in_gap(before, corrected.odometer)
     prove (corrected.odometer > last_reading(rest)) == (corrected.odometer > last_reading(before))
-    prove has_gap_at(others, corrected.odometer) == has_gap_at(self, corrected.odometer)
+    prove has_gap_at(others, corrected) == has_gap_at(self, corrected)
     prove keeps_others(before, rest, original, original.follows_gap)
     prove cost_of(rest) == cost_of(before) - original.cost()
     others.add(corrected)
@@ -263,7 +398,7 @@ pub fn FuelLog.replace(edit self, original: Fill, corrected: Fill) {
 // Records whether a fill is missing somewhere between two readings.
 pub fn FuelLog.set_gap(edit self, from: Odometer, to: Odometer, is_missing: Bool) {
   claim @spent() == old @spent()
-  claim @fills.size == old @fills.size and @ends_in_gap == old @ends_in_gap
+  claim @fills.size == old @fills.size and keeps_waiting_gaps(old self, self)
   claim every i, fill in old @fills {
     @fills[i]
       == if from < fill.odometer <= to { Fill { ..fill, follows_gap: is_missing } } else { fill }
@@ -272,6 +407,8 @@ pub fn FuelLog.set_gap(edit self, from: Odometer, to: Odometer, is_missing: Bool
   @fills = @fills.map(fill => {
     if from < fill.odometer <= to { Fill { ..fill, follows_gap: is_missing } } else { fill }
   })
+
+  if @fills.first()?.follows_gap == false { @gap_start = none }
 }
 
 // Adds the fill that was missing between two readings. That closes the gap there, unless the fill
@@ -281,7 +418,10 @@ pub fn FuelLog.add_missing(edit self, fill: Fill, from: Odometer, to: Odometer) 
   claim succeeds == (from < fill.odometer < to and fits)
   claim if fails { identical(self, old self) } else { @spent() == old @spent() + fill.cost() }
   claim if succeeds { @fills.size == old @fills.size + 1 and @fills.has(fill) }
-  claim if to <= last_reading(old @fills) { @ends_in_gap == old @ends_in_gap }
+  claim if first_reading(old @fills) <= from and to <= last_reading(old @fills) {
+    @gap_end == old @gap_end and @gap_start == old @gap_start
+  }
+
   claim every other in old @fills {
     if succeeds and from < other.odometer <= to {
       @fills.has(Fill { ..other, follows_gap: fill.follows_gap })
@@ -299,7 +439,7 @@ pub fn FuelLog.add_missing(edit self, fill: Fill, from: Odometer, to: Odometer) 
 pub fn FuelLog.confirm(edit self, end: Fill, mpg: Mpg) {
   claim succeeds == old @fills.has(end)
   claim @spent() == old @spent()
-  claim @fills.size == old @fills.size and @ends_in_gap == old @ends_in_gap
+  claim @fills.size == old @fills.size and keeps_waiting_gaps(old self, self)
   claim every i, fill in old @fills {
     @fills[i] == if fill == end { Fill { ..fill, confirmed_mpg: mpg } } else { fill }
   }

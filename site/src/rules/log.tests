@@ -50,8 +50,8 @@ test "a gap is marked between its two readings only" {
 
 test "a saved log with a receipt in it twice isn't read" {
   saved = json.encode(log_of([full(100), full(400)]))
-  expect json.try_decode<FuelLog>(saved) is not none
-  expect json.try_decode<FuelLog>(saved.replace("400", "100")) is none
+  expect from_saved(saved) is not none
+  expect from_saved(saved.replace("400", "100")) is none
 }
 
 test "a gap before the first fill doesn't spread through older receipts" {
@@ -81,5 +81,62 @@ test "a found receipt closes its own stretch's gap, and not the one on either si
 
 test "a log that was saved without `ends_in_gap` is still read" {
   saved = `{"fills":` + json.encode(log_of([full(100)]).fills) + "}"
-  expect json.try_decode<FuelLog>(saved) == log_of([full(100)])
+  expect from_saved(saved) == log_of([full(100)])
+}
+
+test "a waiting gap spoils each newest fill, up to the first that reaches its reading or a later day" {
+  (next, goes_on) =
+    each((full(899, on_day: 5), true), (full(900, on_day: 4), false), (full(899, on_day: 6), false))
+  var log = log_of([full(0), after_gap(full(900, on_day: 5))])
+  log.remove(after_gap(full(900, on_day: 5)))
+  log.add(next)
+  log.add(full(1200, on_day: 9))
+  log.add(full(1500, on_day: 9))
+  expect gaps(log) == [false, true, goes_on, false]
+}
+
+test "the oldest end mirrors that" {
+  (next, goes_on) =
+    each((full(601, on_day: 5), true), (full(600, on_day: 6), false), (full(601, on_day: 4), false))
+  var log = log_of([full(600, on_day: 5), after_gap(full(1500, on_day: 9))])
+  log.remove(full(600, on_day: 5))
+  log.add(next)
+  log.add(full(300))
+  log.add(full(0))
+  expect gaps(log) == [false, false, goes_on, true]
+}
+
+test "several waiting gaps reach to the furthest reading and the furthest date" {
+  fills = [full(0, on_day: 4), after_gap(full(500, on_day: 5)), after_gap(full(9000, on_day: 6))]
+  var log = log_of(fills)
+  log.remove(fills[0])
+  log.remove(fills[2])
+  log.add(full(200, on_day: 4))
+  log.add(full(800, on_day: 6))
+
+  // Correcting these in place takes their dates beyond the gaps', and not their readings.
+  for (reading, from, to) in [(200, 4, 1), (800, 6, 9)] {
+    corrected = after_gap(full(reading, on_day: to))
+    log.replace(after_gap(full(reading, on_day: from)), corrected)
+    log.remove(corrected)
+  }
+
+  expect log.gap_start == full(0, on_day: 1).stop() and log.gap_end == full(9000, on_day: 9).stop()
+}
+
+test "moving a fill away from either end leaves its gap waiting, and moving it back takes it" {
+  var log = log_of([full(0), after_gap(full(600)), full(900), after_gap(full(1500))])
+  log.replace(full(0), full(700))
+  log.replace(after_gap(full(1500)), full(800))
+  expect log.gap_start == full(0).stop() and log.gap_end == full(1500).stop()
+  log.replace(full(700), full(300))
+  log.replace(full(800), full(1500))
+  expect gaps(log) == [true, true, false, true] and log.gap_end is none
+}
+
+test "taking back the oldest fill's mark closes the gap that waited before it" {
+  var log = log_of([full(0), after_gap(full(600))])
+  log.remove(full(0))
+  log.replace(after_gap(full(600)), full(600))
+  expect log == log_of([full(600)])
 }

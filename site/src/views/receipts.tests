@@ -194,3 +194,17 @@ test "a gap outlasts a mistyped reading only until the first fill of a later day
   expect cells(tab, 5)[..4] == ["30.0 mpg", "Left out", "Left out", "30.0 mpg"]
   expect figures(tab) == ["30.0 mpg", "10.0¢", "$210.00"]
 }
+
+test "a gap that waits in an older log reaches to the first fill past its newest" {
+  tab = open_tab("/")
+  fills = json.encode([full(0), full(300)][..])
+  tab.store(:unsent, "fuel-log", `{"fills":` + fills + `,"ends_in_gap":true}`)
+  if each(false, true) {
+    delete_fill(tab, 300)
+    fill_up_on(tab, 300, "2025-01-01")
+  }
+
+  fill_up_on(tab, 680, "2025-01-01")
+  fill_up_on(tab, 980, "2025-01-01")
+  expect cells(tab, 5)[..2] == ["30.0 mpg", "Left out"]
+}

@@ -20,7 +20,7 @@ spec fn are_marked(before: [Fill], after: [Fill], file: [Fill], original: FuelLo
 }
 
 spec fn as_added(fill: Fill, before: FuelLog, fills: [Fill]) -> Fill {
-  marked_if(fill, inherits_gap(before, fills, fill.odometer))
+  marked_if(fill, inherits_gap(before, fills, fill))
 }
 
 // In these two, the first `count` of `fills` have been added.
@@ -72,20 +72,20 @@ proof fn lands_in_no_new_gap(before: FuelLog, fills: [Fill], at: Size, now: Fuel
   }
 }
 
-// Newer fills are added in order, so the first of them takes any gap at the log's end.
-proof fn takes_last_gap(before: FuelLog, fills: [Fill], at: Size, now: FuelLog) {
+// Fills are added outward, so each takes a waiting gap until one has reached its far side.
+proof fn takes_waiting_gap(before: FuelLog, fills: [Fill], at: Size, now: FuelLog, next: FuelLog) {
   require at < fills.size and is_outward(first_reading(before.fills), fills)
   require has_gained(before, fills, at, now.fills) and has_only(before, fills, at, now.fills)
-  require now.ends_in_gap == still_ends_in_gap(before, fills[..at])
+  require still_waits(before, fills[..at], now)
+  require next.gap_end == end_with(now, fills[at]) and next.gap_start == start_with(now, fills[at])
 
   spec mile = fills[at].odometer
 
   require is_in_gap(now.fills, mile) == is_in_gap(before.fills, mile)
-  require not has_reading(now.fills, mile)
+  require every other in now.fills { agree(other, fills[at]) }
 
-  claim has_gap_at(now, mile) == inherits_gap(before, fills, mile)
-  claim still_ends_in_gap(before, fills[..at + 1])
-    == (now.ends_in_gap and mile < last_reading(now.fills))
+  claim has_gap_at(now, fills[at]) == inherits_gap(before, fills, fills[at])
+  claim still_waits(before, fills[..at + 1], next)
 
   all_are_in_order(before.fills)
   all_are_in_order(now.fills)
@@ -141,8 +141,7 @@ proof fn marking_keeps_fills(
   }
 
   claim every fill in added {
-    has_gap =
-      inherits_gap(before, added, fill.odometer) or brings_gap(file, before.fills, fill.odometer)
+    has_gap = inherits_gap(before, added, fill) or brings_gap(file, before.fills, fill.odometer)
     next.has(marked_if(fill, has_gap))
   }
 
