@@ -4,7 +4,7 @@ import ../driver {
   cells, days_from_today, delete_fill, enter, figures, fill_up_on, open_with, saved_log,
 }
 import ../rules/backup { to_csv }
-import ../rules/examples { after_gap, full, january, log_of, old_headings, partial }
+import ../rules/examples { after_gap, dated, full, january, log_of, old_headings, partial }
 
 with test_tabs
 
@@ -280,4 +280,17 @@ test "a file's gap is asked about where the log now has its receipt" {
   expect tab.has_text(css("dialog"), "you missed a fill before 690 mi.")
   tab.click("A fill is missing")
   expect cells(tab, 5) == ["Left out", "30.0 mpg", "Start"] and figures(tab)[2] == "$91.00"
+}
+
+test "a gap that's waiting outlasts an export, an erased log and an import" {
+  tab = open_with(january() + [after_gap(dated(51_280, "2027-02-05"))])
+  delete_fill(tab, 51_280)
+  file = export(tab)
+  tab.click("Erase log")
+  tab.click("Erase")
+  import_text(tab, file)
+  expect tab.count(css("dialog")) == 0 and cells(tab, 2).size == 4 and figures(tab)[2] == "$120.00"
+  tab.reload()
+  fill_up_on(tab, 51_280, "2027-02-05")
+  expect cells(tab, 5)[0] == "Left out" and figures(tab) == ["30.0 mpg", "10.0¢", "$150.00"]
 }
