@@ -160,6 +160,14 @@ type Position = Int where 0 <= it < 6
 // If the log has that receipt, it's deleted. If not, it comes back without its mark.
 type Step = by_hand(Position) | by_sheet(Position)
 
+fn six_receipts(days_apart: Int) -> List<Fill> {
+  List.filled_by(6, i => full(300 * (i + 1), on_day: days_apart * i))
+}
+
+fn marked(receipts: [Fill], marks: u8) -> List<Fill> {
+  List.filled_by(6, i => Fill { ..receipts[i], follows_gap: i > 0 and ((marks >> i) & 1) == 1 })
+}
+
 fn take_step(edit log: FuelLog, step: Step, receipts: [Fill]) {
   receipt = match step {
     :by_hand(at) | :by_sheet(at) => receipts[at]
@@ -179,9 +187,8 @@ test "in whatever order receipts are deleted and come back, no known gap gets an
   steps: List<Step>,
 ) {
   days_apart = each(0, 7)
-  receipts = List.filled_by(6, i => full(300 * (i + 1), on_day: days_apart * i))
-  fills =
-    List.filled_by(6, i => Fill { ..receipts[i], follows_gap: i > 0 and ((marks >> i) & 1) == 1 })
+  receipts = six_receipts(days_apart)
+  fills = marked(receipts, marks)
   var log = log_of(fills)
   for step in steps {
     take_step(edit log, step, receipts)
@@ -193,4 +200,19 @@ test "in whatever order receipts are deleted and come back, no known gap gets an
   merge(edit log, receipts + [full(0), full(2100, on_day: days_apart * 6)])
   for i, fill in fills { expect log.fills[i + 1].follows_gap or not fill.follows_gap }
   expect not log.fills[1].follows_gap and not log.fills[7].follows_gap
+}
+
+fn log_after(marks: u8, steps: [Step]) -> FuelLog {
+  receipts = six_receipts(7)
+  var log = log_of(marked(receipts, marks))
+  log.set_gap(0, 300, (marks & 1) == 1)
+  for step in steps { take_step(edit log, step, receipts) }
+  log.with_ids(uuid.nil)
+}
+
+test "a backup restores any log in full, with every gap" (marks: u8, steps: List<Step>) {
+  log = log_after(marks, steps)
+  var restored = FuelLog()
+  import_into(edit restored, from_csv(to_csv(log), day(99)))
+  expect restored == log
 }
