@@ -6,10 +6,10 @@ import extra/undo
 import widgets/toasts
 import ./calendar
 import ./words
-import ./rules/backup { Gap, import_into }
+import ./rules/backup { Backup, Gap, add_waiting_gaps, import_into }
 import ./rules/economy { measure }
 import ./rules/fill { Fill }
-import ./rules/log { FuelLog, Refusal, from_saved }
+import ./rules/log { FuelLog, Refusal, WaitingGap, from_saved }
 import ./rules/review { Reviewed, review }
 import ./rules/sample { sample_log }
 import ./rules/seasons { compare, trusted }
@@ -110,10 +110,10 @@ pub fn confirm(doubt: Reviewed) {
   )
 }
 
-pub fn import_fills(fills: [Fill]) fails Refusal {
+pub fn import_backup(file: Backup) fails Refusal {
   seed = new_seed()
-  receipts = fills.map(fill => fill.with_id(seed))
-  change(log => import_into(edit log, receipts))
+  with_ids = Backup { ..file, fills: file.fills.map(fill => fill.with_id(seed)) }
+  change(log => import_into(edit log, with_ids))
 }
 
 // A backup's ids are of use only if the saved log has them too.
@@ -122,9 +122,10 @@ pub fn save_ids() {
   change(_ => {}) catch _ { panic("an empty change can't be refused") }
 }
 
-pub fn mark_missing(gaps: [Gap]) {
+pub fn mark_missing(gaps: [Gap], waiting: [WaitingGap]) {
   change_with_undo("Those miles are left out of your mpg.", log => {
     for gap in gaps { log.set_gap(gap.from, gap.to, true) }
+    add_waiting_gaps(edit log, waiting)
   })
 }
 

@@ -2,10 +2,10 @@
 import csv
 import time { Date }
 import uuid { Uuid }
-import ./fill { Amount, Currency, Exchange, Fill, Mpg, Odometer, Paid, Rate, Unit }
+import ./fill { Amount, Currency, Exchange, Fill, Mpg, Odometer, Paid, Rate, Stop, Unit }
 import ./log {
-  FuelLog, all_are_in_order, cost_of, end_with, first_reading, has_gap_at, is_in_gap, last_reading,
-  marked_if, runs_past, start_with,
+  FuelLog, Side, WaitingGap, only_gains_gaps, all_are_in_order, cost_of, end_with, first_reading,
+  has_gap_at, is_in_gap, last_reading, marked_if, runs_past, start_with,
 }
 
 part proofs/backup
@@ -24,6 +24,11 @@ data Row {
   note: Text = "",
   // A driver's own sheet may well have a column called "id".
   fill_up_id: Uuid?,
+  // These are for a gap that waits before the oldest row, and one that waits after the newest.
+  gap_start_odometer: Odometer? = none,
+  gap_start_date: Date? = none,
+  gap_end_odometer: Odometer? = none,
+  gap_end_date: Date? = none,
 }
 
 Row is csv.Csv { is_saved = true }
@@ -32,24 +37,36 @@ const first_optional_columns: List<Str> = [
   "currency", "rate", "missed_before", "confirmed_mpg", "note",
 ]
 
-const later_columns: List<Str> = ["fill_up_id"]
+const later_columns: List<Str> = [
+  "fill_up_id", "gap_start_odometer", "gap_start_date", "gap_end_odometer", "gap_end_date",
+]
 
+pub data Backup { fills: List<Fill>, waiting: List<WaitingGap> = [] }
 pub data BadFile { reason: Text }
 
 pub fn to_csv(log: FuelLog) -> Text {
   var sheet = csv.Writer.for_people(',')
   sheet.write_header<Row>()
-  for fill in log.fills {
-    sheet.write_record(row_of(fill)) catch _ { panic("every field fits in a cell") }
+  for at, fill in log.fills {
+    var row = row_of(fill)
+    if at == 0 and log.gap_start is some(start) {
+      (row.gap_start_odometer, row.gap_start_date) = (start.odometer, start.date)
+    }
+
+    if at == log.fills.size - 1 and log.gap_end is some(end) {
+      (row.gap_end_odometer, row.gap_end_date) = (end.odometer, end.date)
+    }
+
+    sheet.write_record(row) catch _ { panic("every field fits in a cell") }
   }
 
   // Excel needs this mark to read accents.
   "\u{feff}{sheet.take_text()}"
 }
 
-pub fn from_csv(text: Str, today: Date) -> List<Fill> {
+pub fn from_csv(text: Str, today: Date) -> Backup {
   claim if succeeds {
-    every fill in result { fill.date <= today }
+    every fill in result.fills { fill.date <= today }
   }
 
   optional = first_optional_columns + later_columns
@@ -67,7 +84,7 @@ pub fn from_csv(text: Str, today: Date) -> List<Fill> {
 
   check_headings(headings)
   check_ids(rows)
-  var fills = List<Fill>(), readings = Set<Int>()
+  var fills = List<Fill>(), waiting = List<WaitingGap>(), readings = Set<Int>()
   for row in rows {
     which = "the fill at {row.odometer.with_commas()} mi"
     if readings.has(row.odometer) { fail BadFile { reason: "{which} is in the file twice" } }
@@ -75,9 +92,11 @@ pub fn from_csv(text: Str, today: Date) -> List<Fill> {
     readings.add(row.odometer)
     fills.push(fill_of(row)
       else fail BadFile { reason: "{which} needs both a currency and a rate" })
+    waiting.append(gaps_of(row)
+      else fail BadFile { reason: "the gap beside {which} needs both a reading and a date" })
   }
 
-  fills
+  Backup { fills, waiting }
 }
 
 fn headings_of(text: Str, separator: csv.Separator) -> List<Text> {
@@ -116,7 +135,7 @@ fn check_ids(rows: [Row]) {
 }
 
 // Gives each fill whose id the log has the reading that it has there, so that `merge` skips it.
-pub fn with_own_readings(fills: [Fill], log: FuelLog) -> List<Fill> {
+fn with_own_readings(fills: [Fill], log: FuelLog) -> List<Fill> {
   claim result.size == fills.size
   claim every i, fill in fills {
     if has_id(log.fills, fill.id) {
@@ -195,14 +214,50 @@ spec fn is_matched(fill: Fill, corrected: Fill, file: [Fill], log: FuelLog) -> B
     and any own in log.fills { own.odometer == corrected.odometer and look_alike(own, fill) }
 }
 
-pub fn import_into(edit log: FuelLog, fills: [Fill]) {
+// The same file, with its fills under other readings. A waiting gap stays with its fill.
+pub fn Backup.with_readings_of(self, fills: [Fill]) -> Backup {
+  require fills.size == @fills.size
+  claim result.fills == fills and result.waiting.size == @waiting.size
+
+  waiting = @waiting.map(gap => {
+    at = @fills.find_where(fill => fill.odometer == gap.reading)
+      else panic("each gap came from a row")
+    WaitingGap { ..gap, reading: fills[at].odometer }
+  })
+
+  Backup { fills, waiting }
+}
+
+pub fn Backup.matched_by_id(self, log: FuelLog) -> Backup {
+  @with_readings_of(with_own_readings(@fills, log))
+}
+
+// A waiting gap comes in with its fill. But if the log already had that, the driver may have closed
+// the gap since, so that's left to `disputed_waiting_gaps`.
+pub fn import_into(edit log: FuelLog, file: Backup) {
+  claim if fails { identical(log, old log) }
+
   // However a receipt has been corrected, it's never added again.
   claim every fill in log.fills {
     has_reading(old log.fills, fill.odometer) or not has_id(old log.fills, fill.id)
   }
 
-  own = with_own_readings(fills, log)
-  merge(edit log, own)
+  (matched, known) = (file.matched_by_id(log), readings_of(log))
+  merge(edit log, matched.fills)
+  add_waiting_gaps(edit log, matched.waiting.filter(gap => not known.has(gap.reading)))
+}
+
+pub fn add_waiting_gaps(edit log: FuelLog, gaps: [WaitingGap]) {
+  claim only_gains_gaps(old log, log) and cost_of(log.fills) == cost_of(old log.fills)
+  claim every gap in gaps { log.covers(gap) }
+
+  for gap in gaps { log = log.with_gap(gap) }
+}
+
+pub fn disputed_waiting_gaps(file: Backup, log: FuelLog) -> List<WaitingGap> {
+  claim result == file.waiting.filter(gap => not log.covers(gap))
+
+  file.waiting.filter(gap => log.with_gap(gap) != log)
 }
 
 // Adds the fills whose readings the log doesn't have. Where it has one, its own version stands,
@@ -258,12 +313,12 @@ pub fn merge(edit log: FuelLog, fills: [Fill]) {
 }
 
 // A fill is missing somewhere between these two readings.
-pub data Gap { from: Odometer, to: Odometer }
+pub data Gap { from: Int, to: Odometer }
 
 // The gaps that the file reports, and that the log doesn't have even after a merge. The driver may
 // have closed them since he saved the file, or the file may be the newer of the two.
 pub fn disputed_gaps(fills: [Fill], log: FuelLog) -> List<Gap> {
-  claim every i in 1..log.fills.size {
+  claim every i in 0..log.fills.size {
     if is_disputed(log.fills[i], fills) {
       any gap in result { gap.to == log.fills[i].odometer }
     }
@@ -279,11 +334,11 @@ pub fn disputed_gaps(fills: [Fill], log: FuelLog) -> List<Gap> {
 
   reported = fills.filter(fill => fill.follows_gap).map(fill => fill.odometer)
   var gaps = List<Gap>()
-  for i in 1..log.fills.size {
-    to = log.fills[i].odometer
-    if log.fills[i].follows_gap or not reported.has(to) { continue }
-    earlier = fills.map(fill => fill.odometer).filter(reading => reading < to)
-    gaps.push(Gap { from: earlier.max() else log.fills[i - 1].odometer, to })
+  for own in log.fills {
+    to = own.odometer
+    if own.follows_gap or not reported.has(to) { continue }
+    earlier = fills.map(fill => Int(fill.odometer)).filter(reading => reading < to)
+    gaps.push(Gap { from: earlier.max() else (to - 1), to })
   }
 
   gaps
@@ -446,4 +501,18 @@ fn fill_of(row: Row) -> Fill? {
     note: row.note,
     id: row.fill_up_id,
   }
+}
+
+fn gaps_of(row: Row) -> List<WaitingGap>? {
+  var gaps = List<WaitingGap>()
+  for (side, odometer, date) in [
+    (Side.before, row.gap_start_odometer, row.gap_start_date),
+    (Side.after, row.gap_end_odometer, row.gap_end_date),
+  ] {
+    if odometer is none and date is none { continue }
+    limit = Stop { odometer: try odometer, date: try date }
+    gaps.push(WaitingGap { side, reading: row.odometer, limit })
+  }
+
+  gaps
 }

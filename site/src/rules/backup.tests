@@ -3,31 +3,31 @@ import ./log { Refusal }
 import ./stretches { route_of }
 
 test "any fill reads back as it was written" (fill: Fill) {
-  expect from_csv(to_csv(log_of([fill])), fill.date) == [fill]
+  expect from_csv(to_csv(log_of([fill])), fill.date) == Backup { fills: [fill] }
 }
 
 test "so does a log of twenty years" {
   fills =
     List.filled_by(1040, i => Fill { ..full(300 * i, on_day: 7 * i), follows_gap: i % 9 == 0 })
   var log = FuelLog()
-  merge(edit log, from_csv(to_csv(log_of(fills)), day(7 * 1040)))
+  import_into(edit log, from_csv(to_csv(log_of(fills)), day(7 * 1040)))
   expect log.fills == fills
 }
 
 test "a note's punctuation doesn't change how its file is read" {
   fill = Fill { ..full(300), note: "oil{each(";", "\t", "|")}\n".repeat(each(3, 30, 300)) }
-  expect from_csv(to_csv(log_of([fill])), day(0)) == [fill]
+  expect from_csv(to_csv(log_of([fill])), day(0)) == Backup { fills: [fill] }
 }
 
 test "nor does a note that's made only of the marks that CSV uses" (picks: List<u8>) {
   marks = [";", "\n", ",", "\r", "\t", "|", "\"", "'", "="]
   fill = Fill { ..full(300), note: picks.map(pick => marks[Int(pick) % marks.size]).join("") }
-  expect from_csv(to_csv(log_of([fill])), day(0)) == [fill]
+  expect from_csv(to_csv(log_of([fill])), day(0)) == Backup { fills: [fill] }
 }
 
 test "a hand-made sheet needs only six columns" {
   sheet = "odometer,date,amount,unit,paid,full\n300,2025-01-01,10,gallons,30,TRUE\n"
-  expect from_csv(sheet, day(0)) == [full(300)]
+  expect from_csv(sheet, day(0)) == Backup { fills: [full(300)] }
 }
 
 test "pesos aren't read as dollars because a heading has a capital" {
@@ -42,16 +42,16 @@ test "however its headings are spoiled, a file is refused or read in full" (fill
   var headings = copy names
   for i in first..min(first + count, names.size) { headings[i].add(mark) }
   rows = to_csv(log_of([fill])).cut('\n').1 else panic("a file has a header")
-  found = from_csv("{headings.join(",")}\n{rows}", fill.date) catch _ { List<Fill>() }
-  expect found.is_empty() or found == [fill]
+  found = from_csv("{headings.join(",")}\n{rows}", fill.date) catch _ { Backup { fills: [] } }
+  expect found.fills.is_empty() or found == Backup { fills: [fill] }
 }
 
 test "an export can have more columns, and any sheet can have blank ones" {
   end = each("\n", "\r\n", "\r")
   lines = to_csv(log_of([full(300)])).lines()
-  expect from_csv("{lines[0]},tax,tax{end}{lines[1]},1,2", day(0)) == [full(300)]
+  expect from_csv("{lines[0]},tax,tax{end}{lines[1]},1,2", day(0)) == Backup { fills: [full(300)] }
   sheet = "odometer;date;amount;unit;paid;full;;{end}300;2025-01-01;10;gallons;30;TRUE;;"
-  expect from_csv(sheet, day(0)) == [full(300)]
+  expect from_csv(sheet, day(0)) == Backup { fills: [full(300)] }
 }
 
 test "a file with a bad row is refused" {
@@ -64,7 +64,7 @@ test "a file with a bad row is refused" {
     "2025-01-01,400,10,liters,30,,0.7,true",
   )
   good = "date,odometer,amount,unit,paid,currency,rate,full\n2025-01-01,300,10,gallons,30,,,true\n"
-  expect from_csv(good, day(0)) == [full(300)]
+  expect from_csv(good, day(0)) == Backup { fills: [full(300)] }
   expect from_csv(good + row, day(0)) fails BadFile { .. }
 }
 
@@ -152,7 +152,7 @@ test "a fill that's deleted and comes back, by hand or from a file, still follow
 
 test "an export from before there were ids can still have a column of the driver's own" {
   sheet = "{old_headings},{each("tax", "id")}\n2025-01-01,300,10,gallons,30,,,true,false,,,7"
-  expect from_csv(sheet, day(0)) == [full(300)]
+  expect from_csv(sheet, day(0)) == Backup { fills: [full(300)] }
 }
 
 type Position = Int where 0 <= it < 6
@@ -215,4 +215,38 @@ test "a backup restores any log in full, with every gap" (marks: u8, steps: List
   var restored = FuelLog()
   import_into(edit restored, from_csv(to_csv(log), day(99)))
   expect restored == log
+}
+
+test "any other log can have all of a backup's gaps, and is then asked no more" (
+  marks: u8,
+  steps: List<Step>,
+  own_marks: u8,
+  own_steps: List<Step>,
+) {
+  file = from_csv(to_csv(log_after(marks, steps)), day(99))
+  var log = log_after(own_marks, own_steps)
+  import_into(edit log, file)
+  (gaps, waiting) = (disputed_gaps(file.fills, log), disputed_waiting_gaps(file, log))
+  for gap in gaps { log.set_gap(gap.from, gap.to, true) }
+  add_waiting_gaps(edit log, waiting)
+  settled = copy log
+  import_into(edit log, file)
+  expect log == settled
+  expect disputed_gaps(file.fills, log).is_empty() and disputed_waiting_gaps(file, log).is_empty()
+
+  // A mark beyond the file's own fills is one that was waiting.
+  merge(edit log, six_receipts(7))
+  (first, last) = (file.fills[0].odometer, file.fills[file.fills.size - 1].odometer)
+  waited = marked(six_receipts(7), marks).filter(it => not (first < it.odometer <= last))
+  for fill in waited + file.fills + marked(six_receipts(7), own_marks) {
+    expect log.fills[fill.odometer / 300 - 1].follows_gap or not fill.follows_gap
+  }
+}
+
+test "a waiting gap that has lost its reading or its date is refused" {
+  headings = csv.column_names<Row>().join(",")
+  row = "2025-01-01,300,10,gallons,30,,,true,true,,,"
+  expect from_csv("{headings}\n{row},0,2025-01-01,900,2025-01-01", day(0)).waiting.size == 2
+  cells = each("0,,,", ",2025-01-01,,", ",,900,", ",,,2025-01-01")
+  expect from_csv("{headings}\n{row},{cells}", day(0)) fails BadFile { .. }
 }

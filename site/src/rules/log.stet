@@ -50,7 +50,7 @@ pub fn runs_past(end: Stop?, fill: Fill) -> Bool {
   end is some(stop) and fill.odometer < stop.odometer and fill.date <= stop.date
 }
 
-pub fn begins_before(start: Stop?, fill: Fill) -> Bool {
+fn begins_before(start: Stop?, fill: Fill) -> Bool {
   start is some(stop) and stop.odometer < fill.odometer and stop.date <= fill.date
 }
 
@@ -295,7 +295,7 @@ spec fn keeps_gaps(before: [Fill], after: [Fill]) -> Bool {
 }
 
 // The gap before the oldest fill goes only if the driver has taken back that fill's mark.
-pub spec fn keeps_waiting_gaps(before: FuelLog, after: FuelLog) -> Bool {
+spec fn keeps_waiting_gaps(before: FuelLog, after: FuelLog) -> Bool {
   is_marked = after.fills.size > 0 and after.fills[0].follows_gap
   after.gap_end == before.gap_end
     and after.gap_start == if is_marked { before.gap_start } else { none }
@@ -396,7 +396,7 @@ pub fn FuelLog.replace(edit self, original: Fill, corrected: Fill) {
 }
 
 // Records whether a fill is missing somewhere between two readings.
-pub fn FuelLog.set_gap(edit self, from: Odometer, to: Odometer, is_missing: Bool) {
+pub fn FuelLog.set_gap(edit self, from: Int, to: Odometer, is_missing: Bool) {
   claim @spent() == old @spent()
   claim @fills.size == old @fills.size and keeps_waiting_gaps(old self, self)
   claim every i, fill in old @fills {
@@ -409,6 +409,74 @@ pub fn FuelLog.set_gap(edit self, from: Odometer, to: Odometer, is_missing: Bool
   })
 
   if @fills.first()?.follows_gap == false { @gap_start = none }
+}
+
+pub type Side = before | after
+
+// A gap that waited at one end of another log. It runs from the fill at `reading` as far as `limit`.
+pub data WaitingGap { side: Side, reading: Odometer, limit: Stop }
+
+fn WaitingGap.starts_before(self, fill: Fill) -> Bool {
+  match @side {
+    :before => @reading <= fill.odometer or begins_before(@limit, fill)
+    :after => @reading < fill.odometer
+  }
+}
+
+fn WaitingGap.ends_after(self, fill: Fill) -> Bool {
+  match @side {
+    :before => fill.odometer < @reading
+    :after => fill.odometer <= @reading or runs_past(@limit, fill)
+  }
+}
+
+fn WaitingGap.leads_to(self, fills: [Fill], at: Size) -> Bool {
+  @starts_before(fills[at]) and (at == 0 or @ends_after(fills[at - 1]))
+}
+
+// Marks the fills that the gap would have, had they been added to that other log. What's left of it
+// waits here.
+pub fn FuelLog.with_gap(self, gap: WaitingGap) -> FuelLog {
+  claim result.covers(gap)
+  claim result.fills.size == @fills.size and every i, fill in @fills {
+    result.fills[i] == marked_if(fill, gap.leads_to(@fills, i))
+  }
+
+  claim only_gains_gaps(self, result)
+  claim (result == self) == @covers(gap)
+
+  var gap_start = @gap_start, gap_end = @gap_end
+  if gap.side == :before and @fills.first() is some(oldest) and gap.starts_before(oldest) {
+    gap_start = furthest_back(gap_start, gap.limit)
+  }
+
+  if gap.side == :after and @fills.last() is some(newest) and gap.ends_after(newest) {
+    gap_end = furthest_on(gap_end, gap.limit)
+  }
+
+  fills = List.filled_by(@fills.size, i => Fill { ..@fills[i], follows_gap: @fills[i].follows_gap or gap.leads_to(@fills, i) })
+  FuelLog { ..self, fills, gap_start, gap_end }
+}
+
+// Whether the log has all of the gap, between its fills or waiting beyond them.
+pub spec fn FuelLog.covers(self, gap: WaitingGap) -> Bool {
+  if @fills.is_empty() { return true }
+  is_marked = every i, fill in @fills { fill.follows_gap or not gap.leads_to(@fills, i) }
+  is_marked and match gap.side {
+    :before => not gap.starts_before(@fills[0]) or is_no_later(@gap_start, gap.limit)
+    :after => not gap.ends_after(@fills[@fills.size - 1]) or is_no_later(gap.limit, @gap_end)
+  }
+}
+
+pub spec fn only_gains_gaps(before: FuelLog, after: FuelLog) -> Bool {
+  after.fills.size == before.fills.size
+    and (every i, fill in before.fills { after.fills[i] == marked_if(fill, after.fills[i].follows_gap) })
+    and (before.gap_start is none or is_no_later(after.gap_start, before.gap_start))
+    and (before.gap_end is none or is_no_later(before.gap_end, after.gap_end))
+}
+
+spec fn is_no_later(first: Stop?, second: Stop?) -> Bool {
+  first is some(a) and second is some(b) and a.odometer <= b.odometer and a.date <= b.date
 }
 
 // Adds the fill that was missing between two readings. That closes the gap there, unless the fill

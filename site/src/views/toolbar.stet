@@ -7,8 +7,7 @@ import widgets/toasts
 import ../calendar
 import ../logbook
 import ../words
-import ../rules/backup
-import ../rules/fill { Fill }
+import ../rules/backup { Backup }
 
 var chosen_files: List<File> = []
 
@@ -85,50 +84,57 @@ fn import_file(file: File) {
     return refuse_import("Check the file: {problem.reason}.")
   }
 
-  fills = await settle_readings(backup.with_own_readings(in_file, logbook.current))
+  settled = await settle_readings(in_file.matched_by_id(logbook.current))
   count_before = logbook.current.fills.size
-  logbook.import_fills(fills) catch reason { return refuse_import(words.refusal(reason)) }
+  logbook.import_backup(settled) catch reason { return refuse_import(words.refusal(reason)) }
 
   added = logbook.current.fills.size - count_before
   var news = "Imported {added.with_noun("fill", "fills")}."
-  if added < fills.size {
-    news.add(" Skipped {fills.size - added} that you already have.")
+  if added < settled.fills.size {
+    news.add(" Skipped {settled.fills.size - added} that you already have.")
   }
 
   toasts.show(news, kind: :success)
-  await settle_gaps(fills)
+  await settle_gaps(settled)
 }
 
 // Two real fills can be alike, so only the driver can say whether these are.
-fn settle_readings(fills: List<Fill>) -> List<Fill> {
-  corrected = backup.with_corrected_readings(fills, logbook.current)
+fn settle_readings(file: Backup) -> Backup {
+  corrected = backup.with_corrected_readings(file.fills, logbook.current)
   var pairs = List<Text>()
-  for i, fill in fills {
+  for i, fill in file.fills {
     if corrected[i] == fill { continue }
     pairs.push("{words.stop(fill)}, which you have at {words.miles(corrected[i].odometer)}")
   }
 
-  if pairs.is_empty() { return fills }
+  if pairs.is_empty() { return file }
   are_different = await dialog.confirm(
     "Skip {pairs.size.with_noun("receipt", "receipts")} that you seem to have already?",
     detail: "The date, the amount and the total match, but the reading doesn't. The file has {words.first_few(pairs)}.",
     accept: "Import anyway",
     decline: "Skip",
   )
-  if are_different { fills } else { corrected }
+  if are_different { file } else { file.with_readings_of(corrected) }
 }
 
-fn settle_gaps(fills: List<Fill>) {
-  gaps = backup.disputed_gaps(fills, logbook.current)
-  if gaps.is_empty() { return }
-  places = words.first_few(gaps.map(gap => "before {words.miles(gap.to)}"))
+fn settle_gaps(file: Backup) {
+  gaps = backup.disputed_gaps(file.fills, logbook.current)
+  waiting = backup.disputed_waiting_gaps(file, logbook.current)
+  var named = gaps.map(gap => "before {words.miles(gap.to)}")
+  for gap in waiting {
+    place = "{gap.side.name} {words.miles(gap.reading)}"
+    if not named.has(place) { named.push(place) }
+  }
+
+  if named.is_empty() { return }
+  places = words.first_few(named)
   if await dialog.confirm(
     "Is a fill still missing?",
     detail: "The file says that you missed a fill {places}. Your log doesn't, which is right if you've settled that since you saved the file.",
     accept: "A fill is missing",
     decline: "My log is right",
   ) {
-    logbook.mark_missing(gaps)
+    logbook.mark_missing(gaps, waiting)
   }
 }
 

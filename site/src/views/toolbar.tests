@@ -5,6 +5,7 @@ import ../driver {
 }
 import ../rules/backup { to_csv }
 import ../rules/examples { after_gap, dated, full, january, log_of, old_headings, partial }
+import ../rules/fill { Fill }
 
 with test_tabs
 
@@ -293,4 +294,42 @@ test "a gap that's waiting outlasts an export, an erased log and an import" {
   tab.reload()
   fill_up_on(tab, 51_280, "2027-02-05")
   expect cells(tab, 5)[0] == "Left out" and figures(tab) == ["30.0 mpg", "10.0¢", "$150.00"]
+}
+
+// The export of a log of these fills, once those at `deleted` have gone.
+fn export_without(fills: [Fill], deleted: [Int]) -> Text {
+  tab = open_with(fills)
+  for reading in deleted { delete_fill(tab, reading) }
+  export(tab)
+}
+
+test "a waiting gap is asked about if the log has its fill, and then reaches just as far" {
+  (answer, shown) = each(("My log is right", "30.0 mpg"), ("A fill is missing", "Left out"))
+  file = export_without([full(0), full(310), after_gap(full(900))], [900])
+  tab = open_with([full(0), full(310), full(600)])
+  correct_reading(tab, 310, 300)
+  import_text(tab, file)
+  expect tab.has_text(css("dialog"), "you missed a fill after 300 mi.")
+  tab.click(answer)
+  for reading in [900, 1200] { fill_up_on(tab, reading, "2025-01-01") }
+  expect cells(tab, 5) == ["30.0 mpg", shown, shown, "30.0 mpg", "Start"]
+}
+
+test "so is a gap before the oldest fill, whether or not it had a fill before it" {
+  (deleted, shown) = each((List.filled(1, 300), "Left out"), (List<Int>(), "30.0 mpg"))
+  file = export_without(deleted.map(it => full(it)) + [after_gap(full(900))], deleted)
+  tab = open_with([full(900)])
+  import_text(tab, file)
+  expect tab.has_text(css("dialog"), "you missed a fill before 900 mi.")
+  tab.click("A fill is missing")
+  for reading in [600, 300, 0] { fill_up_on(tab, reading, "2025-01-01") }
+  expect cells(tab, 5) == ["Left out", shown, "30.0 mpg", "Start"]
+}
+
+test "a waiting gap comes in unasked with a fill that's new to the log" {
+  file = export_without([full(0, 9), after_gap(full(600))], [600])
+  tab = open_with([full(300), full(600), full(900)])
+  import_text(tab, file)
+  expect tab.count(css("dialog")) == 0
+  expect cells(tab, 5) == ["30.0 mpg", "Left out", "Left out", "Start"]
 }
