@@ -218,6 +218,7 @@ spec fn is_matched(fill: Fill, corrected: Fill, file: [Fill], log: FuelLog) -> B
 pub fn Backup.with_readings_of(self, fills: [Fill]) -> Backup {
   require fills.size == @fills.size
   claim result.fills == fills and result.waiting.size == @waiting.size
+  claim if fills == @fills { result == self }
 
   waiting = @waiting.map(gap => {
     at = @fills.find_where(fill => fill.odometer == gap.reading)
@@ -235,7 +236,22 @@ pub fn Backup.matched_by_id(self, log: FuelLog) -> Backup {
 // A waiting gap comes in with its fill. But if the log already had that, the driver may have closed
 // the gap since, so that's left to `disputed_waiting_gaps`.
 pub fn import_into(edit log: FuelLog, file: Backup) {
+  spec added = with_own_readings(file.fills, old log)
+    .filter(fill => not has_reading(old log.fills, fill.odometer))
+  claim succeeds == all_fit(added, old log.fills)
   claim if fails { identical(log, old log) }
+  claim if succeeds {
+    cost_of(log.fills) == cost_of(old log.fills) + cost_of(added)
+  }
+
+  claim if succeeds {
+    has_receipts(log.fills, old log.fills) and has_receipts(log.fills, added)
+  }
+
+  // An empty log gets every waiting gap.
+  claim if succeeds and old log.fills.is_empty() {
+    every gap in file.waiting { log.covers(gap) }
+  }
 
   // However a receipt has been corrected, it's never added again.
   claim every fill in log.fills {
@@ -243,8 +259,21 @@ pub fn import_into(edit log: FuelLog, file: Backup) {
   }
 
   (matched, known) = (file.matched_by_id(log), readings_of(log))
+  prove if log.fills.is_empty() { matched.fills == file.fills }
+  prove every fill in added { not has_id(log.fills, fill.id) }
   merge(edit log, matched.fills)
-  add_waiting_gaps(edit log, matched.waiting.filter(gap => not known.has(gap.reading)))
+  spec merged = log
+  gaps = matched.waiting.filter(gap => not known.has(gap.reading))
+  prove if old log.fills.is_empty() { gaps == file.waiting }
+  add_waiting_gaps(edit log, gaps)
+  proof gaps_change_no_receipt(old log.fills, added, merged, log)
+}
+
+// Each of `receipts` is among `fills`, though it may have gained a gap.
+spec fn has_receipts(fills: [Fill], receipts: [Fill]) -> Bool {
+  every receipt in receipts {
+    any fill in fills { fill == marked_if(receipt, fill.follows_gap) }
+  }
 }
 
 pub fn add_waiting_gaps(edit log: FuelLog, gaps: [WaitingGap]) {
@@ -286,9 +315,7 @@ pub fn merge(edit log: FuelLog, fills: [Fill]) {
   }
 
   claim if succeeds { still_waits(old log, added, log) }
-  claim every kept in log.fills {
-    has_reading(before, kept.odometer) or any fill in added { fill.id == kept.id }
-  }
+  claim has_no_other_ids(before, added, log.fills)
 
   // So a second import finds nothing new, and changes nothing.
   claim if succeeds {
@@ -307,6 +334,7 @@ pub fn merge(edit log: FuelLog, fills: [Fill]) {
   proof order_changes_no_gap(log, outward, added, unmarked)
   mark_gaps(edit merged, in_order(fills), log)
   proof marking_keeps_fills(log, file, added, unmarked, merged.fills)
+  proof marking_keeps_ids(log, file, outward, added, unmarked, merged.fills)
   prove every fill in fills { has_reading(unmarked, fill.odometer) }
 
   log = merged
@@ -421,6 +449,7 @@ fn add_all(edit log: FuelLog, fills: [Fill]) {
   spec before = old log.fills
   claim succeeds == all_fit(fills, before)
   claim if succeeds { has_gained(old log, fills, fills.size, log.fills) }
+  claim if succeeds { has_only(old log, fills, fills.size, log.fills) }
   claim if succeeds { still_waits(old log, fills, log) }
   claim if succeeds { cost_of(log.fills) == cost_of(before) + cost_of(fills) }
   claim if fills.is_empty() { log.fills == before }

@@ -413,7 +413,8 @@ pub fn FuelLog.set_gap(edit self, from: Int, to: Odometer, is_missing: Bool) {
 
 pub type Side = before | after
 
-// A gap that waited at one end of another log. It runs from the fill at `reading` as far as `limit`.
+// A gap that waited at one end of another log. It runs from the fill at `reading` as far as
+// `limit`.
 pub data WaitingGap { side: Side, reading: Odometer, limit: Stop }
 
 fn WaitingGap.starts_before(self, fill: Fill) -> Bool {
@@ -438,9 +439,8 @@ fn WaitingGap.leads_to(self, fills: [Fill], at: Size) -> Bool {
 // waits here.
 pub fn FuelLog.with_gap(self, gap: WaitingGap) -> FuelLog {
   claim result.covers(gap)
-  claim result.fills.size == @fills.size and every i, fill in @fills {
-    result.fills[i] == marked_if(fill, gap.leads_to(@fills, i))
-  }
+  claim result.fills.size == @fills.size
+    and every i, fill in @fills { result.fills[i] == marked_if(fill, gap.leads_to(@fills, i)) }
 
   claim only_gains_gaps(self, result)
   claim (result == self) == @covers(gap)
@@ -454,7 +454,11 @@ pub fn FuelLog.with_gap(self, gap: WaitingGap) -> FuelLog {
     gap_end = furthest_on(gap_end, gap.limit)
   }
 
-  fills = List.filled_by(@fills.size, i => Fill { ..@fills[i], follows_gap: @fills[i].follows_gap or gap.leads_to(@fills, i) })
+  fills = List.filled_by(@fills.size, i => Fill {
+    ..@fills[i],
+    follows_gap: @fills[i].follows_gap or gap.leads_to(@fills, i),
+  })
+
   FuelLog { ..self, fills, gap_start, gap_end }
 }
 
@@ -470,7 +474,9 @@ pub spec fn FuelLog.covers(self, gap: WaitingGap) -> Bool {
 
 pub spec fn only_gains_gaps(before: FuelLog, after: FuelLog) -> Bool {
   after.fills.size == before.fills.size
-    and (every i, fill in before.fills { after.fills[i] == marked_if(fill, after.fills[i].follows_gap) })
+    and (every i, fill in before.fills {
+      after.fills[i] == marked_if(fill, after.fills[i].follows_gap)
+    })
     and (before.gap_start is none or is_no_later(after.gap_start, before.gap_start))
     and (before.gap_end is none or is_no_later(before.gap_end, after.gap_end))
 }

@@ -147,3 +147,30 @@ proof fn marking_keeps_fills(
 
   claim if every fill in file { has_reading(before.fills, fill.odometer) } { next == now }
 }
+
+spec fn has_no_other_ids(before: [Fill], added: [Fill], now: [Fill]) -> Bool {
+  every kept in now {
+    has_reading(before, kept.odometer) or any fill in added { fill.id == kept.id }
+  }
+}
+
+proof fn marking_keeps_ids(
+  before: FuelLog,
+  file: [Fill],
+  outward: [Fill],
+  added: [Fill],
+  now: [Fill],
+  next: [Fill],
+) {
+  require is_permutation(outward, added) and has_only(before, outward, outward.size, now)
+  require are_marked(now, next, file, before)
+  claim has_no_other_ids(before.fills, added, next)
+}
+
+proof fn gaps_change_no_receipt(before: [Fill], added: [Fill], now: FuelLog, next: FuelLog) {
+  require only_gains_gaps(now, next)
+  require has_receipts(now.fills, before) and has_receipts(now.fills, added)
+  require has_no_other_ids(before, added, now.fills)
+  claim has_receipts(next.fills, before) and has_receipts(next.fills, added)
+  claim has_no_other_ids(before, added, next.fills)
+}
