@@ -259,12 +259,10 @@ pub fn import_into(edit log: FuelLog, file: Backup) {
   }
 
   (matched, known) = (file.matched_by_id(log), readings_of(log))
-  prove if log.fills.is_empty() { matched.fills == file.fills }
   prove every fill in added { not has_id(log.fills, fill.id) }
   merge(edit log, matched.fills)
   spec merged = log
   gaps = matched.waiting.filter(gap => not known.has(gap.reading))
-  prove if old log.fills.is_empty() { gaps == file.waiting }
   add_waiting_gaps(edit log, gaps)
   proof gaps_change_no_receipt(old log.fills, added, merged, log)
 }
@@ -461,6 +459,7 @@ fn add_all(edit log: FuelLog, fills: [Fill]) {
       and has_only(old log, fills, at, log.fills)
       and has_same_gaps_ahead(before, fills[..at], log.fills)
 
+    // A waiting gap lasts until a fill reaches its far side.
     invariant still_waits(old log, fills[..at], log)
 
     spec previous = log

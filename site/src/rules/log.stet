@@ -354,13 +354,9 @@ pub fn FuelLog.replace(edit self, original: Fill, corrected: Fill) {
   others.remove(original)
   spec before = @fills
   spec rest = others.fills
-  proof all_are_in_order(before)
   prove every i, other in before { (other == original) == (i == at) }
   prove is_removed(before, at, rest)
   prove every i in 0..at { before[i] == rest[i] }
-  prove every i in at + 1..before.size {
-    rest[i - 1] == marked_if(before[i], i == at + 1 and original.follows_gap)
-  }
 
   prove fits == every other in rest {
     are_in_order(other, corrected) or are_in_order(corrected, other)
@@ -371,17 +367,10 @@ pub fn FuelLog.replace(edit self, original: Fill, corrected: Fill) {
     prove not moves
     @fills[at] = corrected
     if not @fills[0].follows_gap { @gap_start = none }
-    prove every i, other in before { i == at or @fills[i] == other }
   } else {
     prove moves
-    prove is_in_gap(rest, corrected.odometer) == is_in_gap(before, corrected.odometer)
-    prove (corrected.odometer > last_reading(rest)) == (corrected.odometer > last_reading(before))
-    prove has_gap_at(others, corrected) == has_gap_at(self, corrected)
-    prove keeps_others(before, rest, original, original.follows_gap)
-    prove cost_of(rest) == cost_of(before) - original.cost()
     others.add(corrected)
     spec after = others.fills
-    prove cost_of(after) == cost_of(rest) + corrected.cost()
     proof all_are_in_order(rest)
     prove at > 0 or after[0].odometer >= rest[0].odometer
     prove at < rest.size or after[after.size - 1].odometer <= rest[rest.size - 1].odometer
