@@ -333,3 +333,20 @@ test "a waiting gap comes in unasked with a fill that's new to the log" {
   expect tab.count(css("dialog")) == 0
   expect cells(tab, 5) == ["30.0 mpg", "Left out", "Left out", "Start"]
 }
+
+test "two tabs that have an older log open export it with the same ids" {
+  (first, second) = (open_by(:old_log), open_tab("/"))
+  expect export(first) == export(second)
+}
+
+test "an older log can be exported when storage is full, and its ids are saved with the next change" {
+  tab = open_by(:old_log)
+  tab.set_storage_full(true)
+  file = export(tab)
+  expect tab.has_text(css(".alert"), "couldn't save")
+  tab.set_storage_full(false)
+  correct_reading(tab, 300, 310, total: "31")
+  tab.reload()
+  import_text(tab, file)
+  expect tab.is_visible("Imported 0 fills. Skipped 3 that you already have.")
+}
