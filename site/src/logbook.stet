@@ -40,8 +40,7 @@ var sample: FuelLog? = none
 pub live is_sample = @sample is not none
 
 // An older log has no ids. It gets them from this, and they're saved with its next change or
-// export. Saving them as the page opens could overwrite what the browser is recovering after a
-// crash.
+// export. Saving them as the page opens could overwrite what's being recovered after a crash.
 var older_log_seed = new_seed()
 
 pub live current: FuelLog = @sample else @saved.value.with_ids(@older_log_seed)

@@ -4,8 +4,8 @@ import time { Date }
 import uuid { Uuid }
 import ./fill { Amount, Currency, Exchange, Fill, Mpg, Odometer, Paid, Rate, Stop, Unit }
 import ./log {
-  FuelLog, Side, WaitingGap, only_gains_gaps, all_are_in_order, cost_of, end_with, first_reading,
-  has_gap_at, is_in_gap, last_reading, marked_if, runs_past, start_with,
+  FuelLog, Side, WaitingGap, all_are_in_order, cost_of, end_with, first_reading, has_gap_at,
+  is_in_gap, last_reading, marked_if, only_gains_gaps, runs_past, start_with,
 }
 
 part proofs/backup

@@ -5,8 +5,7 @@ import ./fill { Fill, Money, Mpg, Odometer, Stop }
 
 pub type FuelLog {
   pub readonly fills: List<Fill> = [],
-  // A gap that deleting or moving fills has left beyond the newest one waits here. It ended at
-  // this.
+  // Where a gap ended, if deleting or moving fills has left one waiting beyond the newest.
   pub readonly gap_end: Stop? = none,
   // Where the gap before the oldest fill began. It's none if that gap never had a fill before it.
   pub readonly gap_start: Stop? = none,
@@ -402,8 +401,7 @@ pub fn FuelLog.set_gap(edit self, from: Int, to: Odometer, is_missing: Bool) {
 
 pub type Side = before | after
 
-// A gap that waited at one end of another log. It runs from the fill at `reading` as far as
-// `limit`.
+// A gap that waited at one end of another log. It runs from the fill at `reading` to `limit`.
 pub data WaitingGap { side: Side, reading: Odometer, limit: Stop }
 
 fn WaitingGap.starts_before(self, fill: Fill) -> Bool {
