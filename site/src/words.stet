@@ -2,6 +2,7 @@
 import locale
 import ./rules/economy { Cents }
 import ./rules/fill { Fill, Gallons, Money, Mpg }
+import ./rules/garage { max_cars }
 import ./rules/log { Refusal }
 import ./rules/stretches { Stretch }
 
@@ -30,6 +31,11 @@ pub fn refusal(reason: Refusal) -> Text {
     :gone => "That fill has been changed or deleted in another tab."
     :stretch_changed =>
       "That stretch has changed meanwhile. Look at it again before you add this fill."
+    :car_gone => "That car has been removed in another tab."
+    :car_changed => "That car has been changed in another tab. Look at it again first."
+    :last_car => "That's your only car, so it can't be removed."
+    :too_many_cars => "You can keep up to {max_cars} cars."
+    :name_taken(name) => "You already have a car named {name}."
   }
 }
 

@@ -1,6 +1,8 @@
 // Short ways to write fills in tests.
 import time { Date }
+import uuid { Uuid }
 import ./fill { Amount, Fill, Odometer, Paid }
+import ./garage { Car, Garage, Name }
 import ./log { FuelLog }
 
 // An export had just these columns before receipts had ids.
@@ -43,4 +45,20 @@ pub fn log_of(fills: [Fill]) -> FuelLog {
   }
 
   log
+}
+
+// The first car that a log has is number 0.
+pub fn car_id(number: u8) -> Uuid { Uuid { high: 0, low: number } }
+
+pub fn car_of(number: u8, name: Name, fills: [Fill] = []) -> Car {
+  Car { id: car_id(number), name, log: log_of(fills) }
+}
+
+pub fn garage_of(cars: [Car]) -> Garage {
+  var garage = Garage(cars[0])
+  for car in cars[1..] {
+    garage.add(car) catch _ { panic("the example's cars clash") }
+  }
+
+  garage
 }

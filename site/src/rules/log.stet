@@ -110,6 +110,11 @@ pub type Refusal =
   | outside(from: Odometer, to: Odometer)
   | gone
   | stretch_changed
+  | car_gone
+  | car_changed
+  | last_car
+  | too_many_cars
+  | name_taken(Text)
 
 pub fn FuelLog.new() -> FuelLog { FuelLog {} }
 

@@ -1,0 +1,110 @@
+// The household's cars, each of which has a log of its own.
+import json { Json }
+import unicode
+import uuid { Uuid }
+import ./fill { Fill, Money }
+import ./log { FuelLog, Refusal }
+
+pub const max_cars = 12
+pub const max_name_length = 30
+
+pub type Name = Text where 1 <= unicode.grapheme_count(it) <= max_name_length
+
+pub data Car {
+  // This is how the page knows the car. It's nil for the one that a log starts with, so that two
+  // tabs agree on it before either has saved.
+  key id: Uuid,
+  // This is how a backup knows it, so two households' first cars mustn't share it. It's none until
+  // the logbook takes the car in.
+  backup_id: Uuid? = none,
+  name: Name = "My car",
+  log: FuelLog = FuelLog(),
+}
+
+pub Car is Json
+
+pub type Garage { pub readonly cars: List<Car> }
+  claim 1 <= @cars.size <= max_cars
+  claim every later in 0..@cars.size {
+    every earlier in 0..later { are_distinct(@cars[earlier], @cars[later]) }
+  }
+
+fn are_distinct(a: Car, b: Car) -> Bool { a.id != b.id and not is_same_name(a.name, b.name) }
+
+pub fn is_same_name(a: Str, b: Str) -> Bool { unicode.name_key(a) == unicode.name_key(b) }
+
+pub fn name_from(typed: Str) -> Name? { Name.of(Text(unicode.trim(typed))) }
+
+pub fn Garage.new(car: Car = Car { id: uuid.nil }) -> Garage { Garage { cars: [car] } }
+
+pub fn Garage.car(self, id: Uuid) -> read Car? { @cars.first_where(car => car.id == id) }
+
+pub fn Garage.fills(self) -> List<Fill> { @cars.flat_map(car => car.log.fills) }
+
+pub fn Garage.spent(self) -> Money { @cars.sum(car => car.log.spent()) }
+
+fn Garage.position(self, id: Uuid) -> Size {
+  @cars.find_where(car => car.id == id) else fail Refusal.car_gone
+}
+
+pub fn Garage.add(edit self, car: Car) {
+  require @cars.all(other => other.id != car.id)
+  claim succeeds
+    == (old @cars.size < 12 and every other in old @cars { not is_same_name(other.name, car.name) })
+  claim if fails { identical(self, old self) } else { @cars == old @cars + [car] }
+
+  if @cars.size == max_cars { fail Refusal.too_many_cars }
+  if @cars.first_where(other => is_same_name(other.name, car.name)) is some(other) {
+    fail Refusal.name_taken(other.name)
+  }
+
+  @cars.push(car)
+}
+
+pub fn Garage.rename(edit self, id: Uuid, name: Name) {
+  spec is_free = every other in old @cars { other.id == id or not is_same_name(other.name, name) }
+  claim succeeds == (is_free and any car in old @cars { car.id == id })
+  claim if fails { identical(self, old self) }
+  claim @cars.size == old @cars.size and every i, car in old @cars {
+    @cars[i] == if succeeds and car.id == id { Car { ..car, name } } else { car }
+  }
+
+  at = @position(id)
+  if @cars.first_where(other => other.id != id and is_same_name(other.name, name)) is some(other) {
+    fail Refusal.name_taken(other.name)
+  }
+
+  @cars[at].name = name
+}
+
+// The car has to be as the driver saw it, so no receipt goes that he wasn't told of.
+pub fn Garage.remove(edit self, car: Car) {
+  claim succeeds == (old @cars.size > 1 and old @cars.has(car))
+  claim if fails { identical(self, old self) }
+  claim every at, other in old @cars {
+    if succeeds and other == car { @cars == (old @cars)[..at] + (old @cars)[at + 1..] }
+  }
+
+  at = @position(car.id)
+  if @cars[at] != car { fail Refusal.car_changed }
+  if @cars.size == 1 { fail Refusal.last_car }
+  _ = @cars.remove(at)
+}
+
+// Whatever is done to one car's log, it can't reach another's.
+pub fn Garage.change_log(edit self, id: Uuid, make_change: pure fn(edit FuelLog) fails Refusal) {
+  claim if fails {
+    identical(self, old self)
+  } else {
+    any car in old @cars { car.id == id }
+  }
+
+  claim @cars.size == old @cars.size and every i, car in old @cars {
+    @cars[i] == if car.id == id { Car { ..car, log: @cars[i].log } } else { car }
+  }
+
+  at = @position(id)
+  var changed = copy @cars[at].log
+  make_change(edit changed)
+  @cars[at].log = changed
+}
