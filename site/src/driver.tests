@@ -5,9 +5,10 @@ import time { Date }
 import uuid
 import ./rules/examples { log_of }
 import ./rules/fill { Fill }
+import ./rules/garage { Car, from_saved }
 import ./rules/log { FuelLog }
 
-// The log as the page would have saved it, with ids.
+// The log as the page saved it before there were cars, with ids.
 pub fn saved_log(fills: [Fill]) -> FuelLog { log_of(fills).with_ids(uuid.nil) }
 
 pub fn open_with(fills: [Fill]) -> BrowserTab {
@@ -15,6 +16,11 @@ pub fn open_with(fills: [Fill]) -> BrowserTab {
   tab.visit("/")
   tab.store(:unsent, "fuel-log", json.encode(saved_log(fills)))
   tab
+}
+
+pub fn stored_cars(tab: BrowserTab) -> List<Car> {
+  text = tab.stored(:unsent, "fuel-log") else panic("nothing has been saved")
+  from_saved(text)?.cars else panic("what was saved can't be read")
 }
 
 pub fn enter(tab: BrowserTab, odometer: Str, gallons: Str, total: Str) {

@@ -1,4 +1,4 @@
-// The page's state: the log that's saved in the browser, and all that follows from it.
+// The page's state: the cars that are saved in the browser, and all that follows from them.
 import browser
 import storage
 import uuid { Uuid }
@@ -9,7 +9,8 @@ import ./words
 import ./rules/backup { Backup, Gap, add_waiting_gaps, import_into }
 import ./rules/economy { measure }
 import ./rules/fill { Fill }
-import ./rules/log { FuelLog, Refusal, WaitingGap, from_saved }
+import ./rules/garage { Car, Garage, from_saved }
+import ./rules/log { FuelLog, Refusal, WaitingGap }
 import ./rules/review { Reviewed, review }
 import ./rules/sample { sample_log }
 import ./rules/seasons { compare, trusted }
@@ -17,7 +18,7 @@ import ./rules/stretches { Stretch, route_of }
 
 live saved = storage.slot(
   "fuel-log",
-  FuelLog(),
+  Garage(),
   from_text: from_saved,
   area: :unsent,
   shows_notice: false,
@@ -36,14 +37,16 @@ task guard_unsaved_changes {
 }
 
 // While the sample is open it takes every change, so it never mixes with real receipts.
-var sample: FuelLog? = none
+var sample: Garage? = none
 pub live is_sample = @sample is not none
 
-// An older log has no ids. It gets them from this, and they're saved with its next change or
+// A new or older log lacks ids. It gets them from this, and they're saved with its next change or
 // export. Saving them as the page opens could overwrite what's being recovered after a crash.
 var older_log_seed = new_seed()
 
-pub live current: FuelLog = @sample else @saved.value.with_ids(@older_log_seed)
+pub live household: Garage = @sample else @saved.value.with_ids(@older_log_seed)
+live chosen_id = @household.cars[0].id
+pub live current: FuelLog = @household.cars[0].log
 pub live route = route_of(@current)
 pub live reviewed = review(@route.stretches)
 pub live doubts = @reviewed.filter(it => it.verdict == :doubtful)
@@ -51,7 +54,7 @@ pub live believed = trusted(@reviewed)
 pub live comparison = compare(@believed)
 pub live overall = measure(@route.stretches)
 
-var history = undo.History<FuelLog>.new(max_steps: 50)
+var history = undo.History<Garage>.new(max_steps: 50)
 pub live can_undo = @history.can_undo()
 pub live can_redo = @history.can_redo()
 
@@ -60,7 +63,7 @@ fn new_seed() -> Uuid { uuid.v4(Random.bytes(16)) }
 // `closing` is a stretch that the fill was missing from.
 pub fn add(fill: Fill, closing: read Stretch? = none) fails Refusal {
   receipt = fill.with_id(new_seed())
-  change(log => add_to(edit log, receipt, closing))
+  change_log(log => add_to(edit log, receipt, closing))
 }
 
 pub fn add_to(edit log: FuelLog, fill: Fill, closing: read Stretch?) fails Refusal {
@@ -77,7 +80,7 @@ pub fn add_to(edit log: FuelLog, fill: Fill, closing: read Stretch?) fails Refus
 }
 
 pub fn correct(original: Fill, corrected: Fill) fails Refusal {
-  change(log => log.replace(original, corrected))
+  change_log(log => log.replace(original, corrected))
 }
 
 pub fn delete(fill: Fill) {
@@ -88,22 +91,25 @@ pub fn delete(fill: Fill) {
     "Fill deleted."
   }
 
-  change_with_undo(news, log => log.remove(fill))
+  change_log_with_undo(news, log => log.remove(fill))
 }
 
 pub fn leave_out(stretch: Stretch) {
   news = "That stretch is left out of your mpg. Its receipts still count as spent."
-  change_with_undo(news, log => log.set_gap(stretch.start.odometer, stretch.end.odometer, true))
+  change_log_with_undo(news, log => log.set_gap(stretch.start.odometer, stretch.end.odometer, true))
 }
 
 pub fn count_again(stretch: Stretch) {
   news = "That stretch counts toward your mpg again."
-  change_with_undo(news, log => log.set_gap(stretch.start.odometer, stretch.end.odometer, false))
+  change_log_with_undo(
+    news,
+    log => log.set_gap(stretch.start.odometer, stretch.end.odometer, false),
+  )
 }
 
 pub fn confirm(doubt: Reviewed) {
   mpg = doubt.measure?.mpg() else return
-  change_with_undo(
+  change_log_with_undo(
     "Good driving. {words.mpg(mpg)} it is.",
     log => log.confirm(doubt.stretch.end, mpg),
   )
@@ -112,50 +118,62 @@ pub fn confirm(doubt: Reviewed) {
 pub fn import_backup(file: Backup) fails Refusal {
   seed = new_seed()
   with_ids = Backup { ..file, fills: file.fills.map(fill => fill.with_id(seed)) }
-  change(log => import_into(edit log, with_ids))
+  change_log(log => import_into(edit log, with_ids))
 }
 
 // A backup's ids are of use only if the saved log has them too.
 pub fn save_ids() {
-  if @saved.value.fills.all(fill => fill.id is not none) { return }
+  if @is_sample or @saved.value == @household { return }
   change(_ => {}) catch _ { panic("an empty change can't be refused") }
 }
 
 pub fn mark_missing(gaps: [Gap], waiting: [WaitingGap]) {
-  change_with_undo("Those miles are left out of your mpg.", log => {
+  change_log_with_undo("Those miles are left out of your mpg.", log => {
     for gap in gaps { log.set_gap(gap.from, gap.to, true) }
     add_waiting_gaps(edit log, waiting)
   })
 }
 
 pub fn erase() {
-  change_with_undo("Log erased.", log => { log = FuelLog() })
+  seed = new_seed()
+  change_with_undo("Log erased.", cars => { cars = Garage().with_ids(seed) })
 }
 
-fn change(make_change: pure fn(edit FuelLog) fails Refusal) fails Refusal {
+fn change_log(make_change: pure fn(edit FuelLog) fails Refusal) fails Refusal {
+  id = @chosen_id
+  change(cars => cars.change_log(id, make_change))
+}
+
+fn change_log_with_undo(news: Str, make_change: pure fn(edit FuelLog) fails Refusal) {
+  id = @chosen_id
+  change_with_undo(news, cars => cars.change_log(id, make_change))
+}
+
+fn change(make_change: pure fn(edit Garage) fails Refusal) fails Refusal {
   seed = @older_log_seed
-  before = if edit @sample is some(log) {
-    apply(edit log, make_change)
+  before = if edit @sample is some(cars) {
+    apply(edit cars, make_change)
   } else {
-    @saved.change(log => {
-      log = log.with_ids(seed)
-      apply(edit log, make_change)
+    @saved.change(cars => {
+      cars = cars.with_ids(seed)
+      apply(edit cars, make_change)
     })
   }
 
   offer_undo.stop()
-  if before != @current { @history.record(before) }
+  if before != @household { @history.record(before) }
 }
 
-// Returns the log as it was, which may be newer than the one on show if another tab has just saved.
-fn apply(edit log: FuelLog, make_change: pure fn(edit FuelLog) fails Refusal) -> FuelLog {
-  before = copy log
-  make_change(edit log)
+// Returns the cars as they were, which may be newer than those on show if another tab has just
+// saved.
+fn apply(edit cars: Garage, make_change: pure fn(edit Garage) fails Refusal) -> Garage {
+  before = copy cars
+  make_change(edit cars)
   before
 }
 
 // For a change that's made with one press, and has no form to show a refusal in.
-fn change_with_undo(news: Str, make_change: pure fn(edit FuelLog) fails Refusal) {
+fn change_with_undo(news: Str, make_change: pure fn(edit Garage) fails Refusal) {
   change(make_change) catch reason {
     toasts.show(words.refusal(reason), kind: :error)
     return
@@ -177,22 +195,22 @@ pub fn undo_change() {
 }
 
 fn step_back() {
-  var log = copy @current
-  if @history.undo(edit log) { restore(log) }
+  var cars = copy @household
+  if @history.undo(edit cars) { restore(cars) }
 }
 
 pub fn redo_change() {
-  var log = copy @current
-  if @history.redo(edit log) { restore(log) }
+  var cars = copy @household
+  if @history.redo(edit cars) { restore(cars) }
 }
 
-fn restore(version: FuelLog) {
-  shown = copy @current
+fn restore(version: Garage) {
+  shown = copy @household
   if @is_sample {
     @sample = version
   } else {
     // If another tab has saved a moment ago, its work stands.
-    @saved.change(log => if log == shown { log = copy version })
+    @saved.change(cars => if cars == shown { cars = copy version })
   }
 }
 
@@ -203,7 +221,7 @@ fn forget_history() {
 }
 
 pub fn open_sample() {
-  @sample = sample_log(calendar.today).with_ids(new_seed())
+  @sample = Garage(Car { id: uuid.nil, log: sample_log(calendar.today) }).with_ids(new_seed())
   forget_history()
 }
 

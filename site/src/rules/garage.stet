@@ -29,6 +29,15 @@ pub type Garage { pub readonly cars: List<Car> }
     every earlier in 0..later { are_distinct(@cars[earlier], @cars[later]) }
   }
 
+// Before there were cars, the page saved one log.
+pub Garage is Json {
+  is_saved = true
+  version = 2
+  fn upgrade(take old: FuelLog) -> Garage { Garage(Car { id: uuid.nil, log: old.upgraded() }) }
+}
+
+pub fn from_saved(text: Str) -> Garage? { json.try_decode<Garage>(text) }
+
 fn are_distinct(a: Car, b: Car) -> Bool { a.id != b.id and not is_same_name(a.name, b.name) }
 
 pub fn is_same_name(a: Str, b: Str) -> Bool { unicode.name_key(a) == unicode.name_key(b) }
@@ -36,6 +45,19 @@ pub fn is_same_name(a: Str, b: Str) -> Bool { unicode.name_key(a) == unicode.nam
 pub fn name_from(typed: Str) -> Name? { Name.of(Text(unicode.trim(typed))) }
 
 pub fn Garage.new(car: Car = Car { id: uuid.nil }) -> Garage { Garage { cars: [car] } }
+
+// Gives an id to each car and receipt that has none.
+pub fn Garage.with_ids(self, seed: Uuid) -> Garage {
+  cars = List.filled_by(@cars.size, at => {
+    (car, own_seed) = (@cars[at], seed_for_car(seed, at))
+    Car { ..car, backup_id: car.backup_id else own_seed, log: car.log.with_ids(own_seed) }
+  })
+
+  Garage { cars }
+}
+
+// Two cars may share a reading, so their receipts' ids can't come from one seed.
+pub fn seed_for_car(seed: Uuid, at: Size) -> Uuid { Uuid { ..seed, high: seed.high ^ u64(at) } }
 
 pub fn Garage.car(self, id: Uuid) -> read Car? { @cars.first_where(car => car.id == id) }
 

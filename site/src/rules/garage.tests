@@ -1,4 +1,4 @@
-import ./examples { car_id, car_of, full, garage_of }
+import ./examples { after_gap, car_id, car_of, full, garage_of, log_of }
 
 fn names(garage: Garage) -> List<Text> { garage.cars.map(car => Text(car.name)) }
 
@@ -35,4 +35,24 @@ test "a car that has gained a receipt since it was seen isn't removed" {
   garage.remove(copy garage.cars[1])
   expect garage.change_log(truck.id, log => log.add(full(600))) fails Refusal.car_gone
   expect garage.cars == [car_of(0, "Civic", [full(300)])]
+}
+
+test "a log from before there were cars opens as My car, with its gaps" {
+  var log = log_of([full(0), after_gap(full(300)), after_gap(full(900))])
+  for fill in [full(0), after_gap(full(900))] { log.remove(fill) }
+  expect from_saved(json.encode(log))?.cars == [Car { id: uuid.nil, name: "My car", log }]
+}
+
+test "saved cars read back, unless they break a rule" {
+  garage = garage_of([car_of(0, "Civic", [full(100), full(400)]), car_of(1, "Truck", [full(7)])])
+  saved = json.encode(garage)
+  expect from_saved(saved) == garage
+  (from, to) = each(("Truck", "civic"), ("Truck", ""), ("400", "100"), ("cars", "carts"))
+  expect from_saved(saved.replace(from, to)) is none
+}
+
+test "two cars' receipts at one reading get different ids" {
+  garage = garage_of([car_of(0, "Civic", [full(300)]), car_of(1, "Truck", [full(300)])])
+  fills = garage.with_ids(uuid.nil).fills()
+  expect fills[0].id != fills[1].id
 }

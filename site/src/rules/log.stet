@@ -9,7 +9,7 @@ pub type FuelLog {
   pub readonly gap_end: Stop? = none,
   // Where the gap before the oldest fill began. It's none if that gap never had a fill before it.
   pub readonly gap_start: Stop? = none,
-  // Only an older saved log has this, and `from_saved` turns it into a `gap_end`.
+  // Only an older saved log has this, and `upgraded` turns it into a `gap_end`.
   ends_in_gap: Bool = false,
 }
   // The odometer only goes up, and time never runs backward.
@@ -119,12 +119,13 @@ pub type Refusal =
 pub fn FuelLog.new() -> FuelLog { FuelLog {} }
 
 // An older log doesn't say where its waiting gap ended, so that reaches just past its newest fill.
-pub fn from_saved(text: Str) -> FuelLog? {
-  log = try json.try_decode<FuelLog>(text)
-  if not log.ends_in_gap { return log }
-  newest = log.fills[log.fills.size - 1]
+pub fn FuelLog.upgraded(self) -> FuelLog {
+  claim result.fills == @fills
+
+  if not @ends_in_gap { return self }
+  newest = @fills[@fills.size - 1]
   odometer = Odometer.of(newest.odometer + 1) else newest.odometer
-  FuelLog { ..log, gap_end: Stop { odometer, date: newest.date }, ends_in_gap: false }
+  FuelLog { ..self, gap_end: Stop { odometer, date: newest.date }, ends_in_gap: false }
 }
 
 pub fn FuelLog.with_ids(self, seed: Uuid) -> FuelLog {

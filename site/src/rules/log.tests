@@ -1,3 +1,4 @@
+import ./garage { from_saved }
 import ./examples { after_gap, full, log_of, partial }
 
 fn readings(log: FuelLog) -> List<Int> { log.fills.map(fill => Int(fill.odometer)) }
@@ -81,7 +82,7 @@ test "a found receipt closes its own stretch's gap, and not the one on either si
 
 test "a log that was saved without `ends_in_gap` is still read" {
   saved = `{"fills":` + json.encode(log_of([full(100)]).fills) + "}"
-  expect from_saved(saved) == log_of([full(100)])
+  expect from_saved(saved)?.cars[0].log == log_of([full(100)])
 }
 
 test "a waiting gap spoils each newest fill, up to the first that reaches its reading or a later day" {

@@ -1,6 +1,8 @@
 import json
 import test_tabs { BrowserTab, css, open_tab, role }
-import ../driver { cells, delete_fill, figures, fill_up, fill_up_on, open_with, saved_log }
+import ../driver {
+  cells, delete_fill, figures, fill_up, fill_up_on, open_with, saved_log, stored_cars,
+}
 import ../rules/examples { after_gap, dated, full, january, partial }
 import ../rules/fill { Exchange }
 
@@ -142,7 +144,7 @@ test "coming back to a receipt's own currency leaves it as it was" {
   tab.type("Paid in", fill.exchange?.currency.title else "US dollars")
   tab.click("Save changes")
   expect tab.is_visible("Fill updated.")
-  expect tab.stored(:unsent, "fuel-log") == json.encode(saved_log(fills))
+  expect stored_cars(tab).map(car => car.log) == [saved_log(fills)]
 }
 
 test "deleting the newest fill doesn't find the one that was missed before it" {
