@@ -7,17 +7,20 @@
   padding: 1rem clamp(0.75rem, 2.5vw, 2rem) 3rem;
 }
 
+header { align-items: start; gap: 0.5rem 0 }
+
 h1 {
   display: flex;
   align-items: center;
   gap: 0.5rem;
   color: var(--primary-text);
   font-size: 1.6rem;
+  line-height: 2.75rem;
   font-weight: 800;
   letter-spacing: -0.03em;
 }
 
-main, .report {
+.one-car, .report {
   display: grid;
   grid-template-columns: minmax(0, 1fr);
   align-items: start;
@@ -25,7 +28,7 @@ main, .report {
 }
 
 @media (width >= 960px) {
-  main { grid-template-columns: 23rem minmax(0, 1fr); gap: 1.5rem }
+  .one-car { grid-template-columns: 23rem minmax(0, 1fr); gap: 1.5rem }
 }
 
 /* The pump follows the page only where all of it fits in the window. */

@@ -1,8 +1,11 @@
 import icons { Icon }
 import widgets/dialog
+import widgets/tabs
 import widgets/toasts
 import widgets/tooltips
+import ./choice
 import ./logbook
+import ./views/cars { Cars }
 import ./views/editor { Editor }
 import ./views/figures { Figures }
 import ./views/money { Spending }
@@ -17,25 +20,41 @@ import ./views/welcome { Welcome }
 
 // These cover every handler, action and task, including any that's added later.
 claim before logbook.erase() { dialog.confirm returned true }
-claim never uses Storage.set except [logbook.change, logbook.restore]
+claim before logbook.remove_car(_) { dialog.confirm returned true }
+claim never uses Storage.set except [logbook.change, logbook.restore, choice.remember]
 
 view Page() {
   <div class="page">
     <header id="top" class="row">
       <h1><Icon name={icons.fuel}/>"Fill-Up"</h1>
+      <Cars/>
       <Toolbar/>
     </header>
     <Notices/>
-    <main>
-      <div class="island"><Pump/></div>
-      <div class="report">
-        if logbook.current.fills.is_empty() { <Welcome/> } else { <Report/> }
-      </div>
-    </main>
+    <main><tabs.Panel id="cars"><OneCar/></tabs.Panel></main>
     <Editor/>
     <dialog.ConfirmDialog/>
     <tooltips.Tooltips/>
     <toasts.ToastList/>
+  </div>
+}
+
+view OneCar() {
+  <div class="one-car">
+    <div class="island"><Pump/></div>
+    <div class="report">
+      if logbook.chosen is some(car) {
+        if not car.log.fills.is_empty() {
+          <Report key={car.id}/>
+        } else if logbook.has_several_cars {
+          <p class="panel empty">
+            "{car.name} has no fills yet. Its figures start with the first."
+          </p>
+        } else {
+          <Welcome/>
+        }
+      }
+    </div>
   </div>
 }
 

@@ -3,7 +3,7 @@ import json
 import test_tabs { BrowserTab, css, open_blank_tab, role }
 import time { Date }
 import uuid
-import ./rules/examples { log_of }
+import ./rules/examples { car_of, garage_of, january, log_of, truck_fills }
 import ./rules/fill { Fill }
 import ./rules/garage { Car, from_saved }
 import ./rules/log { FuelLog }
@@ -16,6 +16,50 @@ pub fn open_with(fills: [Fill]) -> BrowserTab {
   tab.visit("/")
   tab.store(:unsent, "fuel-log", json.encode(saved_log(fills)))
   tab
+}
+
+pub fn open_cars(cars: [Car]) -> BrowserTab {
+  tab = open_blank_tab()
+  tab.visit("/")
+  tab.store(:unsent, "fuel-log", json.encode(garage_of(cars).with_ids(uuid.nil)))
+  tab
+}
+
+pub fn open_civic_and_truck() -> BrowserTab {
+  open_cars([car_of(0, "Civic", january()), car_of(1, "Truck", truck_fills())])
+}
+
+pub fn car_names(tab: BrowserTab) -> List<Text> { tab.texts(css("[role=tab] .name")) }
+
+pub fn choose(tab: BrowserTab, name: Str) { tab.click(css("[role=tab]", text: name)) }
+
+pub fn figures_of(tab: BrowserTab, name: Str) -> List<Text> {
+  choose(tab, name)
+  figures(tab)
+}
+
+pub fn edit_cars(tab: BrowserTab, item: Str) {
+  tab.click("Edit cars")
+  tab.click(item)
+}
+
+pub fn add_car(tab: BrowserTab, name: Str) {
+  edit_cars(tab, "Add a car")
+  tab.type("Name", name)
+  tab.click("Add car")
+}
+
+pub fn rename_car(tab: BrowserTab, from: Str, to: Str) {
+  choose(tab, from)
+  edit_cars(tab, "Rename {from}")
+  tab.type("Name", to)
+  tab.click("Rename")
+}
+
+pub fn remove_car(tab: BrowserTab, name: Str) {
+  choose(tab, name)
+  edit_cars(tab, "Remove {name}")
+  tab.click("Remove")
 }
 
 pub fn stored_cars(tab: BrowserTab) -> List<Car> {
@@ -37,6 +81,11 @@ pub fn fill_up(tab: BrowserTab, odometer: Str, gallons: Str, total: Str) {
 pub fn fill_up_on(tab: BrowserTab, odometer: Int, date: Str) {
   tab.type(role(:field, "Date"), date)
   fill_up(tab, "{odometer}", "10", "30")
+}
+
+pub fn fill_truck_on(tab: BrowserTab, odometer: Int, date: Str) {
+  tab.type(role(:field, "Date"), date)
+  fill_up(tab, "{odometer}", "20", "70")
 }
 
 pub fn delete_fill(tab: BrowserTab, odometer: Int) {

@@ -1,15 +1,17 @@
 // The page's state: the cars that are saved in the browser, and all that follows from them.
 import browser
+import page
 import storage
 import uuid { Uuid }
 import extra/undo
 import widgets/toasts
 import ./calendar
+import ./choice
 import ./words
 import ./rules/backup { Backup, Gap, add_waiting_gaps, import_into }
 import ./rules/economy { measure }
 import ./rules/fill { Fill }
-import ./rules/garage { Car, Garage, from_saved }
+import ./rules/garage { Car, Garage, Name, from_saved }
 import ./rules/log { FuelLog, Refusal, WaitingGap }
 import ./rules/review { Reviewed, review }
 import ./rules/sample { sample_log }
@@ -45,8 +47,20 @@ pub live is_sample = @sample is not none
 var older_log_seed = new_seed()
 
 pub live household: Garage = @sample else @saved.value.with_ids(@older_log_seed)
-live chosen_id = @household.cars[0].id
-pub live current: FuelLog = @household.cars[0].log
+pub live has_several_cars = @household.cars.size > 1
+
+// A log that can't be read hasn't had a car removed, so he starts with the new log's.
+var own_choice = if @is_unreadable { uuid.nil } else { choice.recall(@saved.value) }
+var sample_choice = uuid.nil
+
+// Otherwise a tab that had never chosen would take another's choice when it's reloaded.
+task keep_first_choice { choice.remember(@own_choice, :session) }
+
+pub live chosen_id = if @is_sample { @sample_choice } else { @own_choice }
+
+// This is none once another tab has removed the car.
+pub live chosen: Car? = @household.car(@chosen_id)
+pub live current: FuelLog = @chosen?.log else FuelLog()
 pub live route = route_of(@current)
 pub live reviewed = review(@route.stretches)
 pub live doubts = @reviewed.filter(it => it.verdict == :doubtful)
@@ -59,6 +73,32 @@ pub live can_undo = @history.can_undo()
 pub live can_redo = @history.can_redo()
 
 fn new_seed() -> Uuid { uuid.v4(Random.bytes(16)) }
+
+pub fn choose(id: Uuid) {
+  if @is_sample {
+    @sample_choice = id
+  } else {
+    @own_choice = id
+    for area in [page.StorageArea.session, :local] { choice.remember(id, area) }
+  }
+}
+
+// When a change of the driver's own takes his car away, he gets the first.
+fn keep_choice(id: Uuid, before: Garage) {
+  if before.car(id) is none { return }
+  kept = (@household.car(id) else @household.cars[0]).id
+  if kept != @chosen_id { choose(kept) }
+}
+
+pub fn add_car(name: Name) fails Refusal {
+  car = Car { id: new_seed(), backup_id: new_seed(), name }
+  change(cars => cars.add(car))
+  choose(car.id)
+}
+
+pub fn rename_car(id: Uuid, name: Name) fails Refusal { change(cars => cars.rename(id, name)) }
+
+pub fn remove_car(car: Car) { change_with_undo("{car.name} removed.", cars => cars.remove(car)) }
 
 // `closing` is a stretch that the fill was missing from.
 pub fn add(fill: Fill, closing: read Stretch? = none) fails Refusal {
@@ -135,8 +175,8 @@ pub fn mark_missing(gaps: [Gap], waiting: [WaitingGap]) {
 }
 
 pub fn erase() {
-  seed = new_seed()
-  change_with_undo("Log erased.", cars => { cars = Garage().with_ids(seed) })
+  car = Car { id: new_seed(), backup_id: new_seed() }
+  change_with_undo("Log erased.", cars => { cars = Garage(car) })
 }
 
 fn change_log(make_change: pure fn(edit FuelLog) fails Refusal) fails Refusal {
@@ -150,7 +190,7 @@ fn change_log_with_undo(news: Str, make_change: pure fn(edit FuelLog) fails Refu
 }
 
 fn change(make_change: pure fn(edit Garage) fails Refusal) fails Refusal {
-  seed = @older_log_seed
+  (seed, id) = (@older_log_seed, @chosen_id)
   before = if edit @sample is some(cars) {
     apply(edit cars, make_change)
   } else {
@@ -161,6 +201,7 @@ fn change(make_change: pure fn(edit Garage) fails Refusal) fails Refusal {
   }
 
   offer_undo.stop()
+  keep_choice(id, before)
   if before != @household { @history.record(before) }
 }
 
@@ -205,13 +246,15 @@ pub fn redo_change() {
 }
 
 fn restore(version: Garage) {
-  shown = copy @household
+  (shown, id) = (copy @household, @chosen_id)
   if @is_sample {
     @sample = version
   } else {
     // If another tab has saved a moment ago, its work stands.
     @saved.change(cars => if cars == shown { cars = copy version })
   }
+
+  if @household == version { keep_choice(id, shown) }
 }
 
 // Otherwise Undo would erase another tab's work, or save the sample over the driver's log.
@@ -222,6 +265,7 @@ fn forget_history() {
 
 pub fn open_sample() {
   @sample = Garage(Car { id: uuid.nil, log: sample_log(calendar.today) }).with_ids(new_seed())
+  @sample_choice = uuid.nil
   forget_history()
 }
 

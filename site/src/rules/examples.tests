@@ -36,6 +36,15 @@ pub fn january() -> List<Fill> {
   ]
 }
 
+// Two weekly fills at 15 mpg, whose readings `january` has too.
+pub fn truck_fills() -> List<Fill> {
+  [truck_fill(50_300, "2027-01-02"), truck_fill(50_600, "2027-01-09")]
+}
+
+pub fn truck_fill(odometer: Odometer, date: Str) -> Fill {
+  Fill { ..dated(odometer, date), amount: 20, paid: 70 }
+}
+
 pub fn after_gap(fill: Fill) -> Fill { Fill { ..fill, follows_gap: true } }
 
 pub fn log_of(fills: [Fill]) -> FuelLog {

@@ -25,6 +25,7 @@ pub Car is Json
 
 pub type Garage { pub readonly cars: List<Car> }
   claim 1 <= @cars.size <= max_cars
+  // allow(slow-guard): there are at most 12 cars.
   claim every later in 0..@cars.size {
     every earlier in 0..later { are_distinct(@cars[earlier], @cars[later]) }
   }

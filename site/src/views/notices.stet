@@ -1,4 +1,4 @@
-// Says so when the log on show isn't the one that the driver saved.
+// Says so when the log on show isn't the one that the driver saved, or his car has gone.
 import ../logbook
 
 pub view Notices() {
@@ -14,6 +14,11 @@ pub view Notices() {
   } else if logbook.is_unreadable {
     <p class="alert danger" role="alert">
       "The log saved in this browser can't be read. You can import a backup, or start a new log."
+    </p>
+  }
+  if logbook.chosen is none {
+    <p class="alert danger" role="alert">
+      "Your car has been removed in another tab. Choose a car before you save a fill."
     </p>
   }
 }

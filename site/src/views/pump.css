@@ -15,4 +15,6 @@ form {
 }
 
 form:focus { outline: none }
-button.primary { width: 100%; height: 2.9rem; font-size: 1rem }
+.save { display: flex; align-items: center; gap: 1rem }
+.save span { overflow-wrap: anywhere }
+button.primary { flex: 1 0 auto; height: 2.9rem; font-size: 1rem }

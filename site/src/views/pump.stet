@@ -1,5 +1,6 @@
 // The form for a new fill, under a display that says what the fill will come to.
 import locale
+import uuid { Uuid }
 import widgets/toasts
 import ../calendar
 import ../logbook
@@ -14,13 +15,16 @@ import ./fill_fields { FillFields }
 pub view Pump() {
   var entry = Entry { date: calendar.today }
   var offered_date = calendar.today
-  var closes_gap = false
+
+  // This is the car whose gap the fill closes, since a yes for one says nothing about another's.
+  var closes_gap_of: Uuid? = none
   var problem = ""
   var saved_count = 0
 
   live latest = logbook.current.fills.last()
   live hint = @latest.map(fill => "Last: {locale.number(fill.odometer)}") else "Miles"
   live gap = gap_around(@entry.odometer)
+  live closes_gap = @closes_gap_of == logbook.chosen_id
   live closed_gap = if @closes_gap { @gap } else { none }
 
   task follow_today {
@@ -30,6 +34,12 @@ pub view Pump() {
     @offered_date = calendar.today
   }
 
+  task forget_other_cars_problem {
+    restart on logbook.chosen_id
+
+    @problem = ""
+  }
+
   fn save() {
     fill = @entry.fill() else return
     logbook.add(fill, closing: @closed_gap) catch reason {
@@ -37,13 +47,15 @@ pub view Pump() {
       return
     }
 
-    (@entry, @closes_gap, @problem) = (Entry { date: calendar.today }, false, "")
+    (@entry, @closes_gap_of, @problem) = (Entry { date: calendar.today }, none, "")
     @saved_count += 1
     announce(fill)
   }
 
   <section class="pump" aria-label="Log a fill">
-    if @entry.fill() is some(fill) {
+    if logbook.chosen is none {
+      <Display title="No car" readout={Readout { detail: "Choose a car for this fill." }}/>
+    } else if @entry.fill() is some(fill) {
       <Display title="This fill" readout={preview_of(fill, @closed_gap, logbook.current)}/>
     } else if @latest is some(fill) {
       <Display title="Last fill" readout={readout_for(fill, logbook.route)}/>
@@ -58,13 +70,23 @@ pub view Pump() {
       <FillFields key={@saved_count} entry={edit @entry} odometer_hint={@hint}/>
       if @gap is not none {
         <label>
-          <input type="checkbox" checked={edit @closes_gap}/>"This is the one fill that was missing"
+          <input
+            type="checkbox"
+            checked={@closes_gap}
+            on.change={@closes_gap_of = if checked { logbook.chosen_id } else { none }}
+          />
+          "This is the one fill that was missing"
         </label>
       }
       if not @problem.is_empty() { <p class="alert danger" role="alert">{@problem}</p> }
-      <button class="primary">
-        if logbook.is_sample { "Add to the sample" } else { "Save fill" }
-      </button>
+      <div class="save">
+        if logbook.has_several_cars and logbook.chosen is some(car) {
+          <span id="pump-car">"For " <b>{car.name}</b></span>
+        }
+        <button class="primary">
+          if logbook.is_sample { "Add to the sample" } else { "Save fill" }
+        </button>
+      </div>
     </form>
   </section>
 }

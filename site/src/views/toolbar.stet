@@ -8,11 +8,13 @@ import ../calendar
 import ../logbook
 import ../words
 import ../rules/backup { Backup }
+import ../rules/garage { Garage }
 
 var chosen_files: List<File> = []
 
 pub view Toolbar() {
-  live is_empty = logbook.current.fills.is_empty()
+  live is_empty = logbook.household.cars.all(car => car.log.fills.is_empty())
+  live is_new = @is_empty and logbook.household.cars.all(car => car.name == Garage().cars[0].name)
 
   <div class="row end">
     <button
@@ -53,7 +55,7 @@ pub view Toolbar() {
         class="ghost icon"
         aria-label="Erase log"
         data-tip="Erase log"
-        disabled={@is_empty}
+        disabled={@is_new}
         on.click={erase()}
       >
         <Icon name={icons.trash_2}/>
@@ -145,7 +147,8 @@ fn refuse_import(reason: Str) {
 action erase() {
   skip if running
 
-  detail = "Export it first if you'd like to keep a copy."
+  detail =
+    "This erases every car and all of its receipts. Export first if you'd like to keep a copy."
   if await dialog.confirm(
     "Erase the whole log?",
     detail: detail,

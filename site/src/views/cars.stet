@@ -1,0 +1,101 @@
+// A tab for each car, and the buttons that add, rename and remove them.
+import icons { Icon }
+import widgets/dialog
+import widgets/menus
+import widgets/tabs
+import ../logbook
+import ../words
+import ../rules/garage { Car, max_cars, max_name_length, name_from }
+
+type Job = add | rename(Car)
+
+var open_job: Job? = none
+
+pub view Cars() {
+  live cars = logbook.household.cars
+
+  <div class="cars">
+    <tabs.Tabs
+      id="cars"
+      class="car-tabs"
+      aria-label="Cars"
+      items={@cars.map(car => car.id)}
+      selected={logbook.chosen_id}
+      on.select={logbook.choose(value)}
+    >
+      view label(id) {
+        if logbook.household.car(id) is some(car) { <span class="name">{car.name}</span> }
+      }
+    </tabs.Tabs>
+    <menus.Menu class="ghost" aria-label="Edit cars">
+      view label() {
+        <Icon name={icons.car}/><span class="wide-only">"Edit cars"</span>
+      }
+      <menus.MenuItem disabled={@cars.size == max_cars} on.click={@open_job = :add}>
+        if @cars.size == max_cars { "Add a car ({max_cars} at most)" } else { "Add a car" }
+      </menus.MenuItem>
+      if logbook.chosen is some(car) {
+        <menus.MenuItem on.click={@open_job = :rename(car)}>"Rename {car.name}"</menus.MenuItem>
+        <menus.MenuItem disabled={@cars.size == 1} on.click={remove(car)}>
+          "Remove {car.name}"
+        </menus.MenuItem>
+      }
+    </menus.Menu>
+  </div>
+  if @open_job is some(job) {
+    <dialog.Dialog aria-labelledby="name-title" on.close={@open_job = none}>
+      // The dialog is modal, so it always closes between one job and the next.
+      <NameForm key="job" job={job}/>
+    </dialog.Dialog>
+  }
+}
+
+view NameForm(job: Job) {
+  var typed: Text = if job is :rename(car) { car.name } else { "" }
+  var problem = ""
+
+  fn save() {
+    name = name_from(@typed) else {
+      @problem = "A name needs 1 to {max_name_length} characters."
+      return
+    }
+
+    match job {
+      :add => logbook.add_car(name)
+      :rename(car) => logbook.rename_car(car.id, name)
+    } catch reason {
+      @problem = words.refusal(reason)
+      return
+    }
+
+    @open_job = none
+  }
+
+  <form autocomplete="off" on.submit={save()} on.input={@problem = ""}>
+    <h2 id="name-title">
+      if job is :rename(car) { "Rename {car.name}" } else { "Add a car" }
+    </h2>
+    <label>"Name" <input autofocus value={edit @typed}/></label>
+    if not @problem.is_empty() { <p class="alert danger" role="alert">{@problem}</p> }
+    <div class="row">
+      <button type="button" class="end" on.click={@open_job = none}>"Cancel"</button>
+      <button class="primary">
+        if job == :add { "Add car" } else { "Rename" }
+      </button>
+    </div>
+  </form>
+}
+
+action remove(car: Car) {
+  skip if running
+
+  receipts = car.log.fills.size.with_noun("receipt", "receipts")
+  if await dialog.confirm(
+    "Remove {car.name}?",
+    detail: "That removes its {receipts} and {words.dollars(car.log.spent())} of spending.",
+    accept: "Remove",
+    is_destructive: true,
+  ) {
+    logbook.remove_car(car)
+  }
+}

@@ -1,0 +1,170 @@
+import json
+import test_tabs { BrowserTab, css, open_tab, role }
+import uuid
+import ../driver {
+  add_car, car_names, cells, choose, edit_cars, enter, figures, figures_of, fill_truck_on, fill_up,
+  open_cars, open_civic_and_truck, open_with, remove_car, rename_car, stored_cars,
+}
+import ../rules/examples { after_gap, car_of, full, garage_of, january }
+
+with test_tabs
+
+const removed = "Your car has been removed in another tab. Choose a car before you save a fill."
+
+fn chosen(tab: BrowserTab) -> List<Text> { tab.texts(css("[aria-selected=true] .name")) }
+
+test "an older log opens as My car, and a second car leaves it as it was" {
+  tab = open_with(january())
+  expect car_names(tab) == ["My car"] and figures(tab) == ["30.0 mpg", "10.0¢", "$120.00"]
+  expect tab.count(css("#pump-car")) == 0
+  rename_car(tab, "My car", "Civic")
+  add_car(tab, "Truck")
+  fill_truck_on(tab, 50_300, "2027-01-02")
+  fill_truck_on(tab, 50_600, "2027-01-09")
+  for (name, problem) in [
+    (" civic ", "You already have a car named Civic."),
+    (" ", "A name needs 1 to 30 characters."),
+  ] {
+    add_car(tab, name)
+    expect tab.texts(css("dialog .alert")) == [problem]
+    tab.click("Cancel")
+  }
+
+  tab.reload()
+  expect car_names(tab) == ["Civic", "Truck"] and chosen(tab) == ["Truck"]
+  expect figures(tab) == ["15.0 mpg", "23.3¢", "$140.00"] and tab.count(css("#question")) == 0
+  expect figures_of(tab, "Civic") == ["30.0 mpg", "10.0¢", "$120.00"]
+  expect cells(tab, 2).size == 4 and tab.count(css("#question")) == 0
+}
+
+test "removing a car asks first, and the last one can't be removed" {
+  tab = open_civic_and_truck()
+  choose(tab, "Truck")
+  edit_cars(tab, "Remove Truck")
+  expect tab.is_visible("That removes its 2 receipts and $140.00 of spending.")
+  tab.click("Cancel")
+  expect car_names(tab) == ["Civic", "Truck"]
+  remove_car(tab, "Truck")
+  expect chosen(tab) == ["Civic"] and not tab.is_visible(removed)
+  tab.click("Edit cars")
+  expect tab.is_disabled("Remove Civic")
+}
+
+test "there's no thirteenth car" {
+  tab = open_cars(List.filled_by(11, i => car_of(u8(i), "Car {i}")))
+  add_car(tab, "Twelfth")
+  tab.click("Edit cars")
+  expect car_names(tab).size == 12 and tab.is_disabled("Add a car (12 at most)")
+}
+
+test "Undo and Redo cover adding, renaming, removing and erasing" {
+  tab = open_civic_and_truck()
+  var versions: List<List<Car>> = [stored_cars(tab)]
+  add_car(tab, "Van")
+  versions.push(stored_cars(tab))
+  rename_car(tab, "Truck", "Ford")
+  versions.push(stored_cars(tab))
+  remove_car(tab, "Civic")
+  versions.push(stored_cars(tab))
+  tab.click("Erase log")
+  expect tab.has_text(css("dialog"), "This erases every car")
+  tab.click("Erase")
+  expect chosen(tab) == ["My car"] and car_names(tab).size == 1 and tab.is_disabled("Erase log")
+  for version in reverse versions {
+    tab.click("Undo last change")
+    expect stored_cars(tab) == version and chosen(tab).size == 1
+  }
+
+  for version in versions[1..] {
+    tab.click("Redo")
+    expect stored_cars(tab) == version and chosen(tab).size == 1
+  }
+}
+
+test "switching keeps what's typed, and the form names the car that gets it" {
+  tab = open_civic_and_truck()
+  enter(tab, "50900", "20", "70")
+  tab.click("Save fill")
+  expect tab.texts(css("#pump-car")) == ["For Civic"] and tab.count(css(".alert")) == 1
+  choose(tab, "Truck")
+  expect tab.texts(css("#pump-car")) == ["For Truck"] and tab.count(css(".alert")) == 0
+  tab.click("Save fill")
+  expect figures(tab) == ["15.0 mpg", "23.3¢", "$210.00"]
+  expect figures_of(tab, "Civic")[2] == "$120.00"
+}
+
+test "a yes that closes one car's gap doesn't close another's" {
+  fills = [full(0), after_gap(full(600))]
+  tab = open_cars([car_of(0, "Civic", fills), car_of(1, "Truck", fills)])
+  tab.type(role(:field, "Date"), "2025-01-01")
+  enter(tab, "300", "10", "30")
+  tab.click("This is the one fill that was missing")
+  choose(tab, "Truck")
+  tab.click("Save fill")
+  expect cells(tab, 5) == ["Left out", "Left out", "Start"]
+}
+
+test "each tab keeps its own choice through a reload, and a new one starts with the latest" {
+  first = open_civic_and_truck()
+  second = open_tab("/")
+  choose(first, "Truck")
+  for tab in [first, second] { tab.reload() }
+  expect chosen(first) == ["Truck"] and chosen(second) == ["Civic"]
+  expect chosen(open_tab("/")) == ["Truck"]
+}
+
+test "if another tab takes my car away, no fill is saved until I choose again" {
+  (mine, other) = (open_civic_and_truck(), open_tab("/"))
+  if each(false, true) {
+    remove_car(other, "Civic")
+  } else {
+    other.click("Erase log")
+    other.click("Erase")
+  }
+
+  if each(false, true) { mine.reload() }
+  left = stored_cars(mine)
+  fill_up(mine, "51200", "10", "30")
+  expect mine.is_visible(removed) and chosen(mine).is_empty() and stored_cars(mine) == left
+  expect not other.is_visible(removed)
+  choose(mine, left[0].name)
+  mine.click("Save fill")
+  expect not mine.is_visible(removed) and cells(other, 2)[0] == "51,200"
+}
+
+test "nor is one saved by a tab that hasn't heard of that yet" {
+  tab = open_civic_and_truck()
+  left = garage_of([car_of(1, "Truck")]).with_ids(uuid.nil)
+  tab.store(:unsent, "fuel-log", json.encode(left), is_heard: false)
+  fill_up(tab, "51200", "10", "30")
+  expect tab.is_visible("That car has been removed in another tab.")
+  expect stored_cars(tab) == left.cars
+}
+
+test "the keyboard can reach the cars after mine has gone" {
+  (mine, other) = (open_civic_and_truck(), open_tab("/"))
+  remove_car(other, "Civic")
+  mine.focus("Edit cars")
+  mine.press("shift+tab")
+  mine.press("enter")
+  expect chosen(mine) == ["Truck"]
+}
+
+test "a car isn't removed if another tab adds to it while I'm asked" {
+  (mine, other) = (open_civic_and_truck(), open_tab("/"))
+  edit_cars(mine, "Remove Civic")
+  fill_up(other, "51200", "10", "30")
+  mine.click("Remove")
+  expect mine.has_text(css(".toast"), "changed in another tab") and figures(mine)[2] == "$150.00"
+}
+
+test "a damaged log isn't taken for a removed car" {
+  tab = open_civic_and_truck()
+  choose(tab, "Truck")
+  tab.store(:unsent, "fuel-log", "damaged")
+  expect chosen(tab) == ["Truck"]
+  tab.reload()
+  expect not tab.is_visible(removed)
+  fill_up(tab, "1000", "10", "30")
+  expect chosen(tab) == ["My car"] and figures(tab)[2] == "$30.00"
+}
