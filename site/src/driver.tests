@@ -62,6 +62,13 @@ pub fn remove_car(tab: BrowserTab, name: Str) {
   tab.click("Remove")
 }
 
+pub fn move_fill(tab: BrowserTab, odometer: Int, to: Str, date: Str? = none) {
+  tab.click("Edit the fill at {odometer.with_commas()} mi")
+  tab.type(role(:field, "Car"), to)
+  if date is some(day) { tab.type(role(:field, "Date"), day) }
+  tab.click("Save changes")
+}
+
 pub fn stored_cars(tab: BrowserTab) -> List<Car> {
   text = tab.stored(:unsent, "fuel-log") else panic("nothing has been saved")
   from_saved(text)?.cars else panic("what was saved can't be read")

@@ -123,6 +123,11 @@ pub fn correct(original: Fill, corrected: Fill) fails Refusal {
   change_log(log => log.replace(original, corrected))
 }
 
+pub fn move_to(car: Uuid, original: Fill, corrected: Fill) fails Refusal {
+  from = @chosen_id
+  change(cars => cars.move_fill(from, original, car, corrected))
+}
+
 pub fn delete(fill: Fill) {
   passes_gap = fill.follows_gap and @current.fills.size > 1
   news = if passes_gap {

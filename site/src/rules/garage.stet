@@ -131,3 +131,17 @@ pub fn Garage.change_log(edit self, id: Uuid, make_change: pure fn(edit FuelLog)
   make_change(edit changed)
   @cars[at].log = changed
 }
+
+// For the old car this is a deletion, and for the new one an addition. An mpg that the driver
+// confirmed was the old car's, so that lapses.
+pub fn Garage.move_fill(edit self, from: Uuid, original: Fill, to: Uuid, corrected: Fill) {
+  require from != to
+  claim if fails { identical(self, old self) }
+
+  (source, target) = (@position(from), @position(to))
+  var left = copy @cars[source].log, joined = copy @cars[target].log
+  left.remove(original)
+  joined.add(Fill { ..corrected, id: original.id, confirmed_mpg: none })
+  @cars[source].log = left
+  @cars[target].log = joined
+}

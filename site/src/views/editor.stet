@@ -1,4 +1,5 @@
-// The dialog in which a fill is corrected or deleted, or a forgotten one is added.
+// The dialog in which a fill is corrected, moved or deleted, or a forgotten one is added.
+import uuid { Uuid }
 import widgets/dialog
 import widgets/toasts
 import ../logbook
@@ -26,16 +27,21 @@ pub view Editor() {
 
 view Form(job: Job) {
   var entry = if job is :correct(fill) { Entry.from(fill) } else { Entry { date: none } }
+  var car_id = logbook.chosen_id
   var problem = ""
+
+  live new_car = if @car_id == logbook.chosen_id { none } else { logbook.household.car(@car_id) }
 
   fn save() {
     fill = @entry.fill() else return
-    carry_out(job, fill) catch reason {
-      @problem = words.refusal(reason)
+    carry_out(job, fill, @car_id) catch reason {
+      lead = if @new_car is some(car) { "It can't be moved to {car.name}. " } else { "" }
+      @problem = lead + words.refusal(reason)
       return
     }
 
-    toasts.show(if job is :correct(_) { "Fill updated." } else { "Fill added." }, kind: :success)
+    done = if job is :correct(_) { "Fill updated." } else { "Fill added." }
+    toasts.show(@new_car.map(car => "Fill moved to {car.name}.") else done, kind: :success)
     @open_job = none
   }
 
@@ -50,6 +56,16 @@ view Form(job: Job) {
       <FillFields entry={edit @entry} gap_label="Another fill is still missing from this stretch"/>
     } else {
       <h2 id="editor-title">"Edit fill"</h2>
+      if logbook.has_several_cars or @car_id != logbook.chosen_id {
+        <label>
+          "Car"
+          <select value={@car_id} on.change={@car_id = value}>
+            for car in logbook.household.cars {
+              <option value="{car.id}">{car.name}</option>
+            }
+          </select>
+        </label>
+      }
       <FillFields entry={edit @entry}/>
     }
     if not @problem.is_empty() { <p class="alert danger" role="alert">{@problem}</p> }
@@ -65,8 +81,9 @@ view Form(job: Job) {
   </form>
 }
 
-fn carry_out(job: Job, fill: Fill) {
+fn carry_out(job: Job, fill: Fill, car: Uuid) {
   match job {
+    :correct(original) if car != logbook.chosen_id => logbook.move_to(car, original, fill)
     :correct(original) => logbook.correct(original, fill)
     :add_missing(stretch) => logbook.add(fill, closing: stretch)
   }
