@@ -27,6 +27,8 @@ h1 {
   gap: 1rem;
 }
 
+.one-car[hidden] { display: none }
+
 @media (width >= 960px) {
   .one-car { grid-template-columns: 23rem minmax(0, 1fr); gap: 1.5rem }
 }

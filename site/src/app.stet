@@ -5,10 +5,11 @@ import widgets/toasts
 import widgets/tooltips
 import ./choice
 import ./logbook
+import ./views/all_cars { AllCars }
 import ./views/cars { Cars }
 import ./views/editor { Editor }
 import ./views/figures { Figures }
-import ./views/money { Spending }
+import ./views/money { Shares, Spending }
 import ./views/notices { Notices }
 import ./views/pump { Pump }
 import ./views/question { Question }
@@ -31,7 +32,12 @@ view Page() {
       <Toolbar/>
     </header>
     <Notices/>
-    <main><tabs.Panel id="cars"><OneCar/></tabs.Panel></main>
+    <main>
+      <tabs.Panel id="cars">
+        if logbook.shows_all { <div class="report"><AllCars/></div> }
+        <OneCar/>
+      </tabs.Panel>
+    </main>
     <Editor/>
     <dialog.ConfirmDialog/>
     <tooltips.Tooltips/>
@@ -39,11 +45,12 @@ view Page() {
   </div>
 }
 
+// While all the cars are on show the pump is only hidden, so that it keeps what's been typed.
 view OneCar() {
-  <div class="one-car">
+  <div class="one-car" hidden={logbook.shows_all}>
     <div class="island"><Pump/></div>
     <div class="report">
-      if logbook.chosen is some(car) {
+      if not logbook.shows_all and logbook.chosen is some(car) {
         if not car.log.fills.is_empty() {
           <Report key={car.id}/>
         } else if logbook.has_several_cars {
@@ -63,10 +70,15 @@ view Report() {
   live is_decline = logbook.comparison?.is_decline == true
 
   <Question/>
-  <Figures/>
+  <Figures
+    overall={logbook.overall}
+    doubt_count={logbook.doubts.size}
+    spent={logbook.current.spent()}
+    receipt_count={logbook.current.fills.size}
+  />
   if @is_decline { <Season comparison={logbook.comparison}/> }
   if logbook.reviewed.last() is some(latest) { <Trends latest={latest}/> }
   if not @is_decline { <Season comparison={logbook.comparison}/> }
-  <Spending/>
+  <Spending fills={logbook.current.fills}><Shares/></Spending>
   <Receipts/>
 }

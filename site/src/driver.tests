@@ -31,7 +31,7 @@ pub fn open_civic_and_truck() -> BrowserTab {
 
 pub fn car_names(tab: BrowserTab) -> List<Text> { tab.texts(css("[role=tab] .name")) }
 
-pub fn choose(tab: BrowserTab, name: Str) { tab.click(css("[role=tab]", text: name)) }
+pub fn choose(tab: BrowserTab, name: Str) { tab.click(css("[role=tab]", showing: name)) }
 
 pub fn figures_of(tab: BrowserTab, name: Str) -> List<Text> {
   choose(tab, name)

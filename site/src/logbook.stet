@@ -14,8 +14,9 @@ import ./rules/fill { Fill }
 import ./rules/garage { Car, Garage, Name, from_saved }
 import ./rules/log { FuelLog, Refusal, WaitingGap }
 import ./rules/review { Reviewed, review }
-import ./rules/sample { sample_log }
+import ./rules/sample { sample_garage }
 import ./rules/seasons { compare, trusted }
+import ./rules/standing { standing_of }
 import ./rules/stretches { Stretch, route_of }
 
 live saved = storage.slot(
@@ -53,6 +54,10 @@ pub live has_several_cars = @household.cars.size > 1
 var own_choice = if @is_unreadable { uuid.nil } else { choice.recall(@saved.value) }
 var sample_choice = uuid.nil
 
+// Looking at all the cars leaves the choice as it is.
+var wants_all = false
+pub live shows_all = @wants_all and @has_several_cars
+
 // Otherwise a tab that had never chosen would take another's choice when it's reloaded.
 task keep_first_choice { choice.remember(@own_choice, :session) }
 
@@ -67,6 +72,7 @@ pub live doubts = @reviewed.filter(it => it.verdict == :doubtful)
 pub live believed = trusted(@reviewed)
 pub live comparison = compare(@believed)
 pub live overall = measure(@route.stretches)
+pub live standings = Map.of(@household.cars, car => (car.id, standing_of(car.log)))
 
 var history = undo.History<Garage>.new(max_steps: 50)
 pub live can_undo = @history.can_undo()
@@ -74,7 +80,10 @@ pub live can_redo = @history.can_redo()
 
 fn new_seed() -> Uuid { uuid.v4(Random.bytes(16)) }
 
+pub fn show_all() { @wants_all = true }
+
 pub fn choose(id: Uuid) {
+  @wants_all = false
   if @is_sample {
     @sample_choice = id
   } else {
@@ -269,12 +278,12 @@ fn forget_history() {
 }
 
 pub fn open_sample() {
-  @sample = Garage(Car { id: uuid.nil, log: sample_log(calendar.today) }).with_ids(new_seed())
-  @sample_choice = uuid.nil
+  @sample = sample_garage(calendar.today).with_ids(new_seed())
+  choose(uuid.nil)
   forget_history()
 }
 
 pub fn close_sample() {
-  @sample = none
+  (@sample, @wants_all) = (none, false)
   forget_history()
 }

@@ -57,6 +57,24 @@ pub proof fn a_gap_changes_nothing(
   claim measure(all) == measure(before + after)
 }
 
+// Several cars' economy comes from all their miles and fuel. An average of their figures would give
+// a car that's seldom driven as much weight as the others.
+pub fn combined(measures: [Measure]) -> Measure? {
+  claim (result is none) == measures.is_empty()
+  claim if result is some(total) {
+    total.miles == measures.sum(it => it.miles)
+      and total.gallons == measures.sum(it => it.gallons)
+      and total.cost == measures.sum(it => it.cost)
+  }
+
+  if measures.is_empty() { return none }
+  Measure {
+    miles: measures.sum(it => it.miles),
+    gallons: measures.sum(it => it.gallons),
+    cost: measures.sum(it => it.cost),
+  }
+}
+
 pub fn Measure.mpg(self) -> Mpg {
   // It's miles over gallons, to the nearest tenth.
   spec error = result.units * @gallons.units - @miles * 10_000_000

@@ -1,11 +1,16 @@
-// An invented log that ends near today, with one of everything that the page can notice.
+// Two invented cars, whose logs end near today. The first has one of everything that the page can
+// notice.
 import random
 import time { Date }
+import uuid { Uuid }
 import ./fill { Exchange, Fill, Money, Thousandths }
+import ./garage { Car, Garage }
 import ./log { FuelLog }
 
 const stop_count = 66
 const days_per_stop = 10
+const pickup_stop_count = 16
+const days_per_pickup_stop = 24
 const first_poor_stop = 55
 const liters_per_gallon = 3.785
 const radians_per_day = 0.0172
@@ -27,6 +32,29 @@ table note_for(stop: Int) -> Str {
   40   => "Québec City"
   54   => "New tires"
   else => ""
+}
+
+pub fn sample_garage(today: Date) -> Garage {
+  var garage = Garage(Car { id: uuid.nil, name: "Hatchback", log: sample_log(today) })
+  pickup = Car { id: Uuid { high: 0, low: 1 }, name: "Pickup", log: pickup_log(today) }
+  garage.add(pickup) catch _ { panic("there's room for a second car") }
+  garage
+}
+
+// The pickup is thirstier, is driven less, and has nothing wrong.
+fn pickup_log(today: Date) -> FuelLog {
+  var log = FuelLog(), dice = random.new(11), odometer = 118_400
+  for stop in 0..pickup_stop_count {
+    days_ago = (pickup_stop_count - stop) * days_per_pickup_stop - dice.below(9)
+    date = today.plus_days(-days_ago) else continue
+    miles = 300 + dice.below(70)
+    odometer += miles
+    amount = Thousandths.units(miles * 1000 / (165 + dice.below(15)) * 10)
+    paid = Money.units(amount.units * (320 + dice.below(35)) / 1000)
+    log.add(Fill { odometer, date, amount, paid }) catch _ { panic("the stops are in order") }
+  }
+
+  log
 }
 
 pub fn sample_log(today: Date) -> FuelLog {

@@ -1,6 +1,7 @@
 import ./examples { day }
 import ./review { review }
 import ./seasons { compare, trusted }
+import ./standing { standing_of }
 import ./stretches { route_of }
 
 test "in any season, the sample has one gap, one question and a decline" {
@@ -9,4 +10,9 @@ test "in any season, the sample has one gap, one question and a decline" {
     expect reviewed.map(it => it.verdict).filter(it => it != :sound) == [:gap, :doubtful]
     expect compare(trusted(reviewed))?.is_decline == true
   }
+}
+
+test "the second car has an economy, and nothing to ask or report" {
+  standing = standing_of(sample_garage(day(0)).cars[1].log)
+  expect standing.overall is not none and standing.doubt_count == 0 and not standing.has_decline
 }

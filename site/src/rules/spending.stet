@@ -1,6 +1,6 @@
 // Where the money went. Every receipt is in each of these breakdowns exactly once.
 import time { YearMonth }
-import ./fill { Money }
+import ./fill { Fill, Money }
 import ./log { FuelLog }
 import ./stretches { Stretch, route_of }
 
@@ -40,15 +40,15 @@ spec fn cost_of(stretches: [Stretch], has_gap: Bool) -> Money {
 }
 
 // A month with no receipts has no entry.
-pub fn by_month(log: FuelLog) -> Map<YearMonth, Money> {
-  claim result.values().sum(spent => spent) == log.spent()
+pub fn by_month(fills: [Fill]) -> Map<YearMonth, Money> {
+  claim result.values().sum(spent => spent) == fills.sum(fill => fill.cost())
   claim every month: YearMonth {
     (result.get(month) else 0)
-      == log.fills.filter(fill => fill.date.year_month() == month).sum(fill => fill.cost())
+      == fills.filter(fill => fill.date.year_month() == month).sum(fill => fill.cost())
   }
 
   var months = Map<YearMonth, Money>()
-  for fill in log.fills {
+  for fill in fills {
     months.get_or_insert(fill.date.year_month(), 0) += fill.cost()
   }
 

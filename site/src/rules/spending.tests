@@ -9,12 +9,12 @@ test "a receipt counts even when its stretch doesn't" {
 }
 
 test "a receipt belongs to the month that it was paid in" {
-  months = by_month(log_of([
+  months = by_month([
     full(1, paid: 1),
     partial(2, paid: 2, on_day: 30),
     full(3, paid: 4, on_day: 31),
     full(4, paid: 8, on_day: 365),
-  ]))
+  ])
   expect months.keys() == [0, 31, 365].map(number => day(number).year_month())
   expect months.values() == [3, 4, 8]
 }

@@ -1,5 +1,6 @@
-// A tab for each car, and the buttons that add, rename and remove them.
+// A tab for each car and one for them all, and the buttons that add, rename and remove them.
 import icons { Icon }
+import uuid { Uuid }
 import widgets/dialog
 import widgets/menus
 import widgets/tabs
@@ -7,29 +8,31 @@ import ../logbook
 import ../words
 import ../rules/garage { Car, max_cars, max_name_length, name_from }
 
+type Tab = car(Uuid) | all_cars
 type Job = add | rename(Car)
 
 var open_job: Job? = none
 
 pub view Cars() {
   live cars = logbook.household.cars
+  live items = @cars.map(car => Tab.car(car.id))
 
   <div class="cars">
     <tabs.Tabs
       id="cars"
       class="car-tabs"
       aria-label="Cars"
-      items={@cars.map(car => car.id)}
-      selected={logbook.chosen_id}
-      on.select={logbook.choose(value)}
+      items={if logbook.has_several_cars { @items + [Tab.all_cars] } else { @items }}
+      selected={if logbook.shows_all { Tab.all_cars } else { Tab.car(logbook.chosen_id) }}
+      on.select={if value is :car(id) { logbook.choose(id) } else { logbook.show_all() }}
     >
-      view label(id) {
-        if logbook.household.car(id) is some(car) { <span class="name">{car.name}</span> }
+      view label(tab) {
+        if tab is :car(id) { <Label id={id}/> } else { "All cars" }
       }
     </tabs.Tabs>
     <menus.Menu class="ghost" aria-label="Edit cars">
       view label() {
-        <Icon name={icons.car}/><span class="wide-only">"Edit cars"</span>
+        <Icon name={icons.car}/><span class.wide-only={logbook.has_several_cars}>"Edit cars"</span>
       }
       <menus.MenuItem disabled={@cars.size == max_cars} on.click={@open_job = :add}>
         if @cars.size == max_cars { "Add a car ({max_cars} at most)" } else { "Add a car" }
@@ -47,6 +50,16 @@ pub view Cars() {
       // The dialog is modal, so it always closes between one job and the next.
       <NameForm key="job" job={job}/>
     </dialog.Dialog>
+  }
+}
+
+view Label(id: Uuid) {
+  car = logbook.household.car(id) else return
+
+  <span class="name">{car.name}</span>
+  if logbook.has_several_cars and logbook.standings.get(id) is some(standing) {
+    if standing.doubt_count > 0 { " " <span class="badge warning">"Question"</span> }
+    if standing.has_decline { " " <span class="badge danger">"Decline"</span> }
   }
 }
 

@@ -11,11 +11,14 @@ test "a stray receipt moves to its own car with its id, and one Undo puts it bac
   tab = open_civic_and_truck()
   fill_truck_on(tab, 50_960, "2027-01-25")
   expect figures(tab) == ["19.2 mpg", "16.7¢", "$190.00"]
+  expect figures_of(tab, "All cars") == ["18.0 mpg", "18.3¢", "$330.00"]
+  choose(tab, "Civic")
   before = stored_cars(tab)
   move_fill(tab, 50_960, "Truck")
   expect tab.is_visible("Fill moved to Truck.")
   expect figures(tab) == ["30.0 mpg", "10.0¢", "$120.00"]
   expect figures_of(tab, "Truck") == ["16.5 mpg", "21.2¢", "$210.00"]
+  expect figures_of(tab, "All cars") == ["22.3 mpg", "14.7¢", "$330.00"]
   expect stored_cars(tab)[1].log.fills[2] == before[0].log.fills[4]
   tab.click("Undo last change")
   expect stored_cars(tab) == before

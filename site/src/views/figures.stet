@@ -1,15 +1,16 @@
 // The three headline figures, each with what it was worked out from.
-import ../logbook
 import ../words
+import ../rules/economy { Measure }
+import ../rules/fill { Money }
 
-pub view Figures() {
+pub view Figures(overall: Measure?, doubt_count: Int, spent: Money, receipt_count: Int) {
   <dl class="figures">
-    if logbook.overall is some(total) {
+    if overall is some(total) {
       <Figure title="Overall economy" figure={words.mpg(total.mpg())}>
         "{words.miles(total.miles)} on {words.gallons(total.gallons)}"
-        if not logbook.doubts.is_empty() {
+        if doubt_count > 0 {
           <span class="warning">
-            ", with {logbook.doubts.size.with_noun("stretch", "stretches")} in question"
+            ", with {doubt_count.with_noun("stretch", "stretches")} in question"
           </span>
         }
       </Figure>
@@ -22,8 +23,8 @@ pub view Figures() {
       </Figure>
       <Figure title="Cost per mile" figure="Not yet">"It comes with your first mpg"</Figure>
     }
-    <Figure title="Spent on fuel" figure={words.dollars(logbook.current.spent())}>
-      {logbook.current.fills.size.with_noun("receipt", "receipts")}
+    <Figure title="Spent on fuel" figure={words.dollars(spent)}>
+      {receipt_count.with_noun("receipt", "receipts")}
     </Figure>
   </dl>
 }

@@ -4,14 +4,14 @@ import locale
 import time { YearMonth }
 import ../logbook
 import ../words
-import ../rules/fill { Money }
+import ../rules/fill { Fill, Money }
 import ../rules/spending { by_month, shares_of }
 
-pub view Spending() {
+pub view Spending(fills: List<Fill>, children: view() = view() {}) {
   var years_back = 0
 
-  live spent = by_month(logbook.current)
-  live years = years_of(@spent.keys())
+  live spent = by_month(fills)
+  live years = years_of(@spent.keys().sorted())
   live at = min(@years_back, @years.size - 1)
 
   <section class="panel">
@@ -43,7 +43,7 @@ pub view Spending() {
       </header>
       <Months months={months} spent={@spent}/>
     }
-    <Shares/>
+    children()
   </section>
 }
 
@@ -63,7 +63,7 @@ view Months(months: List<YearMonth>, spent: Map<YearMonth, Money>) {
   </ol>
 }
 
-view Shares() {
+pub view Shares() {
   live shares = shares_of(logbook.current)
 
   <h3>"Every receipt, counted once"</h3>

@@ -1,0 +1,67 @@
+// The household's totals, each car's figures, and their spending together.
+import fields
+import extra/data_table { column }
+import ../logbook
+import ../words
+import ../rules/economy { Cents, combined }
+import ../rules/fill { Money, Mpg }
+import ./figures { Figures }
+import ./money { Spending }
+
+data Line { name: Text, mpg: Mpg?, cents: Cents?, spent: Money, doubt_count: Int }
+
+Line is fields.Fields
+
+pub view AllCars() {
+  live fills = logbook.household.fills()
+  live standings = logbook.standings.values()
+  live lines = logbook.household.cars.map(car => {
+    standing = logbook.standings.get(car.id) else panic("each car has a standing")
+    Line {
+      name: car.name,
+      mpg: standing.overall?.mpg(),
+      cents: standing.overall?.cents_per_mile(),
+      spent: car.log.spent(),
+      doubt_count: standing.doubt_count,
+    }
+  })
+
+  live columns = [
+    column("name", "Car", cell_class: "wrap", also_shows: ["doubt_count"]),
+    column("mpg", "Economy"),
+    column("cents", "Per mile"),
+    column("spent", "Spent"),
+  ]
+  live table = data_table.table(@lines, it => it.name, @columns)
+
+  <Figures
+    overall={combined(@standings.filter_map(it => it.overall))}
+    doubt_count={@standings.sum(it => it.doubt_count)}
+    spent={logbook.household.spent()}
+    receipt_count={@fills.size}
+  />
+  <section class="panel">
+    <h2>"Car by car"</h2>
+    <data_table.Table table={@table} label="Car by car">
+      view cell(line, field) { <Cell line={line} field={field}/> }
+    </data_table.Table>
+  </section>
+  if not @fills.is_empty() { <Spending fills={@fills}/> }
+}
+
+view Cell(line: Line, field: Str) {
+  match field {
+    "name" => <div class="car">
+      {line.name}
+      if line.doubt_count > 0 {
+        " "
+        <span class="badge warning">
+          "{line.doubt_count.with_noun("stretch", "stretches")} in question"
+        </span>
+      }
+    </div>
+    "mpg" => if line.mpg is some(mpg) { {words.mpg(mpg)} } else { "Not yet" }
+    "cents" => if line.cents is some(cents) { {words.cents(cents)} } else { "Not yet" }
+    else => "{words.dollars(line.spent)}"
+  }
+}
