@@ -1,39 +1,39 @@
-import ./examples { after_gap, day, full, log_of, old_headings }
+import ./examples { after_gap, car_of, csv_of, day, full, garage_of, log_of, old_headings, rows_in }
 import ./log { Refusal }
 import ./stretches { route_of }
 
 test "any fill reads back as it was written" (fill: Fill) {
-  expect from_csv(to_csv(log_of([fill])), fill.date) == Backup { fills: [fill] }
+  expect rows_in(csv_of(log_of([fill])), fill.date) == Backup { fills: [fill] }
 }
 
 test "so does a log of twenty years" {
   fills =
     List.filled_by(1040, i => Fill { ..full(300 * i, on_day: 7 * i), follows_gap: i % 9 == 0 })
   var log = FuelLog()
-  import_into(edit log, from_csv(to_csv(log_of(fills)), day(7 * 1040)))
+  import_into(edit log, rows_in(csv_of(log_of(fills)), day(7 * 1040)))
   expect log.fills == fills
 }
 
 test "a note's punctuation doesn't change how its file is read" {
   fill = Fill { ..full(300), note: "oil{each(";", "\t", "|")}\n".repeat(each(3, 30, 300)) }
-  expect from_csv(to_csv(log_of([fill])), day(0)) == Backup { fills: [fill] }
+  expect rows_in(csv_of(log_of([fill])), day(0)) == Backup { fills: [fill] }
 }
 
 test "nor does a note that's made only of the marks that CSV uses" (picks: List<u8>) {
   marks = [";", "\n", ",", "\r", "\t", "|", "\"", "'", "="]
   fill = Fill { ..full(300), note: picks.map(pick => marks[Int(pick) % marks.size]).join("") }
-  expect from_csv(to_csv(log_of([fill])), day(0)) == Backup { fills: [fill] }
+  expect rows_in(csv_of(log_of([fill])), day(0)) == Backup { fills: [fill] }
 }
 
 test "a hand-made sheet needs only six columns" {
   sheet = "odometer,date,amount,unit,paid,full\n300,2025-01-01,10,gallons,30,TRUE\n"
-  expect from_csv(sheet, day(0)) == Backup { fills: [full(300)] }
+  expect rows_in(sheet, day(0)) == Backup { fills: [full(300)] }
 }
 
 test "pesos aren't read as dollars because a heading has a capital" {
   sheet =
     "date,odometer,amount,unit,paid,full,Currency,Rate\n2025-01-01,300,40,liters,900,true,mxn,0.05"
-  expect from_csv(sheet, day(0)) fails BadFile { .. }
+  expect rows_in(sheet, day(0)) fails BadFile { .. }
 }
 
 test "however its headings are spoiled, a file is refused or read in full" (fill: Fill) {
@@ -41,17 +41,17 @@ test "however its headings are spoiled, a file is refused or read in full" (fill
   (first, count, mark) = (each(0..names.size), each(1, 2), each(" ", "s"))
   var headings = copy names
   for i in first..min(first + count, names.size) { headings[i].add(mark) }
-  rows = to_csv(log_of([fill])).cut('\n').1 else panic("a file has a header")
-  found = from_csv("{headings.join(",")}\n{rows}", fill.date) catch _ { Backup { fills: [] } }
+  rows = csv_of(log_of([fill])).cut('\n').1 else panic("a file has a header")
+  found = rows_in("{headings.join(",")}\n{rows}", fill.date) catch _ { Backup { fills: [] } }
   expect found.fills.is_empty() or found == Backup { fills: [fill] }
 }
 
 test "an export can have more columns, and any sheet can have blank ones" {
   end = each("\n", "\r\n", "\r")
-  lines = to_csv(log_of([full(300)])).lines()
-  expect from_csv("{lines[0]},tax,tax{end}{lines[1]},1,2", day(0)) == Backup { fills: [full(300)] }
+  lines = csv_of(log_of([full(300)])).lines()
+  expect rows_in("{lines[0]},tax,tax{end}{lines[1]},1,2", day(0)) == Backup { fills: [full(300)] }
   sheet = "odometer;date;amount;unit;paid;full;;{end}300;2025-01-01;10;gallons;30;TRUE;;"
-  expect from_csv(sheet, day(0)) == Backup { fills: [full(300)] }
+  expect rows_in(sheet, day(0)) == Backup { fills: [full(300)] }
 }
 
 test "a file with a bad row is refused" {
@@ -64,8 +64,8 @@ test "a file with a bad row is refused" {
     "2025-01-01,400,10,liters,30,,0.7,true",
   )
   good = "date,odometer,amount,unit,paid,currency,rate,full\n2025-01-01,300,10,gallons,30,,,true\n"
-  expect from_csv(good, day(0)) == Backup { fills: [full(300)] }
-  expect from_csv(good + row, day(0)) fails BadFile { .. }
+  expect rows_in(good, day(0)) == Backup { fills: [full(300)] }
+  expect rows_in(good + row, day(0)) fails BadFile { .. }
 }
 
 test "merging adds each receipt once, in any order, and moves no gap" {
@@ -152,7 +152,7 @@ test "a fill that's deleted and comes back, by hand or from a file, still follow
 
 test "an export from before there were ids can still have a column of the driver's own" {
   sheet = "{old_headings},{each("tax", "id")}\n2025-01-01,300,10,gallons,30,,,true,false,,,7"
-  expect from_csv(sheet, day(0)) == Backup { fills: [full(300)] }
+  expect rows_in(sheet, day(0)) == Backup { fills: [full(300)] }
 }
 
 type Position = Int where 0 <= it < 6
@@ -213,7 +213,7 @@ fn log_after(marks: u8, steps: [Step]) -> FuelLog {
 test "a backup restores any log in full, with every gap" (marks: u8, steps: List<Step>) {
   log = log_after(marks, steps)
   var restored = FuelLog()
-  import_into(edit restored, from_csv(to_csv(log), day(99)))
+  import_into(edit restored, rows_in(csv_of(log), day(99)))
   expect restored == log
 }
 
@@ -223,7 +223,7 @@ test "any other log can have all of a backup's gaps, and is then asked no more" 
   own_marks: u8,
   own_steps: List<Step>,
 ) {
-  file = from_csv(to_csv(log_after(marks, steps)), day(99))
+  file = rows_in(csv_of(log_after(marks, steps)), day(99))
   var log = log_after(own_marks, own_steps)
   import_into(edit log, file)
   (gaps, waiting) = (disputed_gaps(file.fills, log), disputed_waiting_gaps(file, log))
@@ -246,7 +246,61 @@ test "any other log can have all of a backup's gaps, and is then asked no more" 
 test "a waiting gap that has lost its reading or its date is refused" {
   headings = csv.column_names<Row>().join(",")
   row = "2025-01-01,300,10,gallons,30,,,true,true,,,"
-  expect from_csv("{headings}\n{row},0,2025-01-01,900,2025-01-01", day(0)).waiting.size == 2
+  expect rows_in("{headings}\n{row},0,2025-01-01,900,2025-01-01,,", day(0)).waiting.size == 2
   cells = each("0,,,", ",2025-01-01,,", ",,900,", ",,,2025-01-01")
-  expect from_csv("{headings}\n{row},{cells}", day(0)) fails BadFile { .. }
+  expect rows_in("{headings}\n{row},{cells},,", day(0)) fails BadFile { .. }
+}
+
+test "each car's name, id and rows read back, whatever it's called" (typed: Text) {
+  name = name_from(each(typed, "=1+1", "'=1", "007", "true", "Mom's, \"old\"")) else return
+  other: Name = if unicode.name_key(name) == "van" { "Bus" } else { "Van" }
+  garage = garage_of([car_of(0, other, [full(0)]), car_of(1, name, [full(0), full(300)])])
+    .with_ids(uuid.nil)
+  expected = garage.cars.map(car => {
+    FileCar { name: car.name, backup_id: car.backup_id, rows: Backup { fills: car.log.fills } }
+  })
+
+  expect from_csv(to_csv(garage), day(0)) == :named(expected)
+}
+
+// Each of `cells` has a row's reading, its car and its car's id.
+fn sheet_of(cells: [Text]) -> Text {
+  rows = cells.map(it => "2025-01-01,10,gallons,30,true,{it}")
+  "date,amount,unit,paid,full,odometer,car,fill_up_car_id\n{rows.join("\n")}"
+}
+
+test "rows are grouped by name, in any order and any case" {
+  sheet = sheet_of(["0, Civic,", "0,Van,", "300,CIVIC ,{uuid.nil}"])
+  expect from_csv(sheet, day(0)) == :named([
+    FileCar { name: "Civic", backup_id: uuid.nil, rows: Backup { fills: [full(0), full(300)] } },
+    FileCar { name: "Van", rows: Backup { fills: [full(0)] } },
+  ])
+  expect from_csv(sheet_of(["0, ,"]), day(0)) == :unnamed(Backup { fills: [full(0)] })
+}
+
+test "a file whose cars are unclear is refused, with the car named" {
+  (row, expected) = each(
+    ("300, ,", "The fill at 0 mi for Van does, and the one at 300 mi doesn't"),
+    ("0,van,", "the fill at 0 mi for van is in the file twice"),
+    ("300,Van,{uuid.max_value}", "the rows for Van come from two cars"),
+    ("300,Civic,{uuid.nil}", "Van and Civic would go to one car"),
+    ("300,{"x".repeat(31)},", "xxx” has more than 30 characters"),
+  )
+  _ = from_csv(sheet_of(["0,Van,{uuid.nil}", row]), day(0)) catch problem {
+    expect problem.reason.contains(expected)
+    return
+  }
+
+  panic("the file was read")
+}
+
+test "an export from before there were cars names none, even with a column of the driver's own" {
+  headings = "{old_headings},{later_columns.join(",")}"
+  row = "2025-01-01,300,10,gallons,30,,,true,false,,,,,,,"
+  expected = Contents.unnamed(Backup { fills: [full(300)] })
+  expect from_csv("{headings}\n{row}", day(0)) == expected
+  expect from_csv("{headings},{each("card", "tax")}\n{row},7", day(0)) == expected
+
+  // Otherwise two cars' rows would go to one because a heading has a capital.
+  expect from_csv("{headings},Car\n{row},Van", day(0)) fails BadFile { .. }
 }

@@ -1,6 +1,7 @@
 // Short ways to write fills in tests.
 import time { Date }
 import uuid { Uuid }
+import ./backup { Backup, from_csv, to_csv }
 import ./fill { Amount, Fill, Odometer, Paid }
 import ./garage { Car, Garage, Name }
 import ./log { FuelLog }
@@ -70,4 +71,16 @@ pub fn garage_of(cars: [Car]) -> Garage {
   }
 
   garage
+}
+
+// The export of a household whose one car has this log.
+pub fn csv_of(log: FuelLog) -> Text { to_csv(Garage(Car { id: car_id(0), log })) }
+
+// The rows of a file that has one car, named or not.
+pub fn rows_in(text: Str, today: Date) -> Backup {
+  match from_csv(text, today) {
+    :unnamed(rows) => rows
+    :named([car]) => car.rows
+    :named(_) => panic("the file hasn't just one car")
+  }
 }

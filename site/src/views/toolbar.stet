@@ -67,7 +67,7 @@ pub view Toolbar() {
 fn export_file() {
   logbook.save_ids()
   name = if logbook.is_sample { "sample" } else { "{calendar.today}" }
-  Files.download(File([backup.to_csv(logbook.current)], "fill-up-{name}.csv"))
+  Files.download(File([backup.to_csv(logbook.household)], "fill-up-{name}.csv"))
 }
 
 // This is a task because a question is withdrawn if it comes from the file button's own action.
@@ -82,8 +82,14 @@ task import_chosen_files {
 
 fn import_file(file: File) {
   text = await Files.read_text(file) else return refuse_import("The file isn't UTF-8 text.")
-  in_file = backup.from_csv(text, calendar.today) catch problem {
+  contents = backup.from_csv(text, calendar.today) catch problem {
     return refuse_import("Check the file: {problem.reason}.")
+  }
+
+  in_file = match contents {
+    :unnamed(rows) => rows
+    :named([car]) => car.rows
+    :named(_) => return refuse_import("A file can have only one car for now.")
   }
 
   settled = await settle_readings(in_file.matched_by_id(logbook.current))

@@ -3,8 +3,9 @@ import test_tabs { BrowserTab, css, open_tab, role }
 import ../driver {
   cells, days_from_today, delete_fill, enter, figures, fill_up_on, open_with, saved_log,
 }
-import ../rules/backup { to_csv }
-import ../rules/examples { after_gap, dated, full, january, log_of, old_headings, partial }
+import ../rules/examples {
+  after_gap, csv_of, dated, day, full, january, log_of, old_headings, partial, rows_in,
+}
 import ../rules/fill { Fill }
 
 with test_tabs
@@ -27,7 +28,7 @@ fn export(tab: BrowserTab) -> Text {
   tab.downloads().last()?.text() else panic("nothing was downloaded")
 }
 
-fn without_ids(fills: [Fill]) -> Text { to_csv(log_of(fills)) }
+fn without_ids(fills: [Fill]) -> Text { csv_of(log_of(fills)) }
 
 fn answer_if_asked(tab: BrowserTab, answer: Str) {
   if tab.count(css("dialog")) > 0 { tab.click(answer) }
@@ -103,7 +104,7 @@ test "whichever readings have been corrected, a backup brings back just what was
 
 test "receipts that are only alike can be imported anyway" {
   tab = open_with(List.filled_by(4, i => full(300 * i)))
-  import_text(tab, to_csv(log_of(List.filled_by(5, i => full(1200 + 300 * i)))))
+  import_text(tab, csv_of(log_of(List.filled_by(5, i => full(1200 + 300 * i)))))
   expect tab.is_visible("Skip 4 receipts that you seem to have already?")
   expect tab.has_text(
     css("dialog"),
@@ -115,7 +116,7 @@ test "receipts that are only alike can be imported anyway" {
 
 test "a gap that was reported on another device can be imported" {
   tab = open_with([full(0), full(300), full(680)])
-  import_text(tab, to_csv(log_of([full(0), full(300), after_gap(full(680))])))
+  import_text(tab, csv_of(log_of([full(0), full(300), after_gap(full(680))])))
   answer_if_asked(tab, "A fill is missing")
   expect cells(tab, 5) == ["Left out", "30.0 mpg", "Start"] and figures(tab)[0] == "30.0 mpg"
 }
@@ -127,16 +128,16 @@ test "wherever a file's gap is, the driver can have it, and keeps his own" {
   var marked = copy fills
   marked[gap].follows_gap = true
   tab = open_with(fills)
-  import_text(tab, to_csv(log_of(marked[first..])))
+  import_text(tab, csv_of(log_of(marked[first..])))
   answer_if_asked(tab, "A fill is missing")
   tab.click("Export")
-  expect tab.downloads()[0].text() == to_csv(saved_log(marked))
+  expect rows_in(tab.downloads()[0].text(), day(0)) == rows_in(csv_of(saved_log(marked)), day(0))
 }
 
 test "an old backup reopens a gap only after a yes, and then all of it" {
   (answer, shown) = each(("My log is right", "30.0 mpg"), ("A fill is missing", "Left out"))
   tab = open_with([full(0), full(300), full(600), full(900)])
-  import_text(tab, to_csv(log_of([full(0), full(300), after_gap(full(900))])))
+  import_text(tab, csv_of(log_of([full(0), full(300), after_gap(full(900))])))
   expect tab.has_text(css("dialog"), "you missed a fill before 900 mi.")
   tab.click(answer)
   expect cells(tab, 5) == [shown, shown, "30.0 mpg", "Start"]
@@ -146,7 +147,7 @@ test "an old backup reopens a gap only after a yes, and then all of it" {
 test "an import's questions wait for their answers in a real browser, and fit a phone" {
   tab = open_with([full(0), full(301, 11, 37), full(680)])
   tab.resize(340, 700)
-  import_text(tab, to_csv(log_of([full(0), full(310, 11, 37), after_gap(full(680))])))
+  import_text(tab, csv_of(log_of([full(0), full(310, 11, 37), after_gap(full(680))])))
   expect tab.is_visible("Skip 1 receipt that you seem to have already?")
   expect not tab.overflows_horizontally(css("dialog"))
   tab.press("escape")
@@ -260,8 +261,11 @@ test "a sheet has no ids, so the page asks about a receipt whose reading was cor
 test "a file that has one id twice is refused, with both readings" {
   fills = saved_log(january()).fills
   tab = open_with([full(0)])
-  import_text(tab, to_csv(log_of([fills[0], fills[1], Fill { ..fills[2], id: fills[0].id }])))
-  expect tab.has_text(css(".toast"), "the fills at 50,000 mi and 50,600 mi have the same id")
+  import_text(tab, csv_of(log_of([fills[0], fills[1], Fill { ..fills[2], id: fills[0].id }])))
+  expect tab.has_text(
+    css(".toast"),
+    "the fills at 50,000 mi for My car and 50,600 mi for My car have the same id",
+  )
   expect figures(tab)[2] == "$30.00"
 }
 
@@ -277,7 +281,7 @@ test "a receipt that's known by its id isn't offered as the twin of another" {
 test "a file's gap is asked about where the log now has its receipt" {
   tab = open_with([full(0), full(300), full(680)])
   correct_reading(tab, 680, 690, total: "31")
-  import_text(tab, to_csv(saved_log([full(0), full(300), after_gap(full(680))])))
+  import_text(tab, csv_of(saved_log([full(0), full(300), after_gap(full(680))])))
   expect tab.has_text(css("dialog"), "you missed a fill before 690 mi.")
   tab.click("A fill is missing")
   expect cells(tab, 5) == ["Left out", "30.0 mpg", "Start"] and figures(tab)[2] == "$91.00"
