@@ -9,6 +9,7 @@ import ./views/all_cars { AllCars }
 import ./views/cars { Cars }
 import ./views/editor { Editor }
 import ./views/figures { Figures }
+import ./views/importer { WhichCar }
 import ./views/money { Shares, Spending }
 import ./views/notices { Notices }
 import ./views/pump { Pump }
@@ -39,6 +40,7 @@ view Page() {
       </tabs.Panel>
     </main>
     <Editor/>
+    <WhichCar/>
     <dialog.ConfirmDialog/>
     <tooltips.Tooltips/>
     <toasts.ToastList/>

@@ -112,3 +112,13 @@ pub fn figures(tab: BrowserTab) -> List<Text> { tab.texts(css(".figure")) }
 pub fn cells(tab: BrowserTab, number: Int) -> List<Text> {
   tab.texts(css("tbody tr > :nth-child({number})"))
 }
+
+pub fn import_text(tab: BrowserTab, text: Str) {
+  tab.add_file("log.csv", "text/csv", text.bytes)
+  tab.type(css("input[type=file]"), "log.csv")
+}
+
+pub fn export(tab: BrowserTab) -> Text {
+  tab.click("Export")
+  tab.downloads().last()?.text() else panic("nothing was downloaded")
+}

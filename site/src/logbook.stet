@@ -8,10 +8,11 @@ import widgets/toasts
 import ./calendar
 import ./choice
 import ./words
-import ./rules/backup { Backup, Gap, add_waiting_gaps, import_into }
+import ./rules/backup { FileCar, Gap, add_waiting_gaps }
 import ./rules/economy { measure }
 import ./rules/fill { Fill }
 import ./rules/garage { Car, Garage, Name, from_saved }
+import ./rules/importing { ImportRefusal, import_cars, with_ids }
 import ./rules/log { FuelLog, Refusal, WaitingGap }
 import ./rules/review { Reviewed, review }
 import ./rules/sample { sample_garage }
@@ -169,23 +170,22 @@ pub fn confirm(doubt: Reviewed) {
   )
 }
 
-pub fn import_backup(file: Backup) fails Refusal {
-  seed = new_seed()
-  with_ids = Backup { ..file, fills: file.fills.map(fill => fill.with_id(seed)) }
-  change_log(log => import_into(edit log, with_ids))
+pub fn import_backup(file: [FileCar]) fails ImportRefusal {
+  (known, seed) = (with_ids(file, new_seed()), new_seed())
+  change(cars => import_cars(edit cars, known, seed))
 }
 
 // A backup's ids are of use only if the saved log has them too.
 pub fn save_ids() {
   if @is_sample or @saved.value == @household { return }
-  change(_ => {}) catch _ { panic("an empty change can't be refused") }
+  change(_ => {})
 }
 
-pub fn mark_missing(gaps: [Gap], waiting: [WaitingGap]) {
-  change_log_with_undo("Those miles are left out of your mpg.", log => {
+pub fn mark_missing(car: Uuid, gaps: [Gap], waiting: [WaitingGap]) {
+  change_with_undo("Those miles are left out of your mpg.", cars => cars.change_log(car, log => {
     for gap in gaps { log.set_gap(gap.from, gap.to, true) }
     add_waiting_gaps(edit log, waiting)
-  })
+  }))
 }
 
 pub fn erase() {
@@ -203,7 +203,7 @@ fn change_log_with_undo(news: Str, make_change: pure fn(edit FuelLog) fails Refu
   change_with_undo(news, cars => cars.change_log(id, make_change))
 }
 
-fn change(make_change: pure fn(edit Garage) fails Refusal) fails Refusal {
+fn change<E>(make_change: pure fn(edit Garage) fails E) fails E {
   (seed, id) = (@older_log_seed, @chosen_id)
   before = if edit @sample is some(cars) {
     apply(edit cars, make_change)
@@ -221,7 +221,7 @@ fn change(make_change: pure fn(edit Garage) fails Refusal) fails Refusal {
 
 // Returns the cars as they were, which may be newer than those on show if another tab has just
 // saved.
-fn apply(edit cars: Garage, make_change: pure fn(edit Garage) fails Refusal) -> Garage {
+fn apply<E>(edit cars: Garage, make_change: pure fn(edit Garage) fails E) -> Garage fails E {
   before = copy cars
   make_change(edit cars)
   before

@@ -3,6 +3,7 @@ import locale
 import ./rules/economy { Cents }
 import ./rules/fill { Fill, Gallons, Money, Mpg }
 import ./rules/garage { max_cars }
+import ./rules/importing { ImportRefusal }
 import ./rules/log { Refusal }
 import ./rules/stretches { Stretch }
 
@@ -36,6 +37,15 @@ pub fn refusal(reason: Refusal) -> Text {
     :last_car => "That's your only car, so it can't be removed."
     :too_many_cars => "You can keep up to {max_cars} cars."
     :name_taken(name) => "You already have a car named {name}."
+  }
+}
+
+pub fn import_refusal(reason: ImportRefusal) -> Text {
+  match reason {
+    :misfit(name, why) => "The rows for {name} don't fit. {refusal(why)}"
+    :shares_car(name, other, shared) =>
+      "The file's {other} and {name} would both go to your {shared}. Rename that car first."
+    :no_room(name) => "There's no room for {name}. {refusal(:too_many_cars)}"
   }
 }
 

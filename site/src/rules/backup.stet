@@ -329,6 +329,42 @@ pub fn Backup.matched_by_id(self, log: FuelLog) -> Backup {
   @with_readings_of(with_own_readings(@fills, log))
 }
 
+// The same file, as if some rows had been deleted from its log. So their gaps pass to the next row,
+// or wait beyond the rows that are left.
+pub fn Backup.without(self, is_gone: pure fn(Fill) -> Bool) -> Backup {
+  if not @fills.any(is_gone) { return self }
+  sorted = in_order(@fills)
+  var fills = List<Fill>(), start: Stop? = none, end: Stop? = none
+  for at, fill in sorted {
+    if fill.follows_gap and at > 0 and fills.is_empty() and start is none { start = sorted[at - 1].stop() }
+    if is_gone(fill) {
+      if fill.follows_gap { end = fill.stop() }
+    } else {
+      fills.push(Fill { ..fill, follows_gap: fill.follows_gap or end is not none })
+      end = none
+    }
+  }
+
+  var waiting = @waiting.filter_map(gap => {
+    beside = match gap.side {
+      :before => fills.first_where(fill => fill.odometer >= gap.reading)
+      :after => fills.last_where(fill => fill.odometer <= gap.reading)
+    }
+
+    WaitingGap { ..gap, reading: (try beside).odometer }
+  })
+
+  if fills.first() is some(oldest) and start is some(limit) {
+    waiting.push(WaitingGap { side: :before, reading: oldest.odometer, limit })
+  }
+
+  if fills.last() is some(newest) and end is some(limit) {
+    waiting.push(WaitingGap { side: :after, reading: newest.odometer, limit })
+  }
+
+  Backup { fills, waiting }
+}
+
 // A waiting gap comes in with its fill. But if the log already had that, the driver may have closed
 // the gap since, so that's left to `disputed_waiting_gaps`.
 pub fn import_into(edit log: FuelLog, file: Backup) {

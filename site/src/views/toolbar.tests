@@ -1,7 +1,8 @@
 import json
 import test_tabs { BrowserTab, css, open_tab, role }
 import ../driver {
-  cells, days_from_today, delete_fill, enter, figures, fill_up_on, open_with, saved_log,
+  cells, days_from_today, delete_fill, enter, export, figures, fill_up_on, import_text, open_with,
+  saved_log,
 }
 import ../rules/examples {
   after_gap, csv_of, dated, day, full, january, log_of, old_headings, partial, rows_in,
@@ -10,22 +11,12 @@ import ../rules/fill { Fill }
 
 with test_tabs
 
-fn import_text(tab: BrowserTab, text: Str) {
-  tab.add_file("log.csv", "text/csv", text.bytes)
-  tab.type(css("input[type=file]"), "log.csv")
-}
-
 fn correct_reading(tab: BrowserTab, from: Int, to: Int, total: Str? = none, date: Str? = none) {
   tab.click("Edit the fill at {from.with_commas()} mi")
   tab.type(role(:field, "Odometer"), "{to}")
   if total is some(paid) { tab.type("Total paid", paid) }
   if date is some(day) { tab.type(role(:field, "Date"), day) }
   tab.click("Save changes")
-}
-
-fn export(tab: BrowserTab) -> Text {
-  tab.click("Export")
-  tab.downloads().last()?.text() else panic("nothing was downloaded")
 }
 
 fn without_ids(fills: [Fill]) -> Text { csv_of(log_of(fills)) }

@@ -1,0 +1,1 @@
+.car { height: auto; min-height: 2.75rem; white-space: normal; overflow-wrap: anywhere }

@@ -1,0 +1,135 @@
+// Imports a file, and asks the driver what only he can say about it.
+import browser
+import widgets/dialog
+import widgets/toasts
+import ../calendar
+import ../logbook
+import ../words
+import ../rules/backup { Backup, FileCar }
+import ../rules/garage { Car }
+import ../rules/importing { destination, rows_for }
+import ../rules/log { FuelLog }
+
+var chosen_files: List<File> = []
+var is_asking_which_car = false
+var picked: Car? = none
+
+pub fn import_files(files: [File]) { @chosen_files.extend(files) }
+
+// This is a task because a question is withdrawn if it comes from the file button's own action.
+task import_chosen_files {
+  run while not @chosen_files.is_empty()
+
+  while @chosen_files.first() is some(file) {
+    await import_file(file)
+    _ = @chosen_files.remove(0)
+  }
+}
+
+fn import_file(file: File) {
+  text = await Files.read_text(file) else return refuse_import("The file isn't UTF-8 text.")
+  contents = backup.from_csv(text, calendar.today) catch problem {
+    return refuse_import("Check the file: {problem.reason}.")
+  }
+
+  in_file: List<FileCar> = match contents {
+    :named(cars) => cars
+    :unnamed(rows) => {
+      car = await which_car() else return
+      [FileCar { name: car.name, backup_id: car.backup_id, rows }]
+    }
+  }
+
+  settled = await settle_readings(in_file)
+  count_before = logbook.household.fills().size
+  logbook.import_backup(settled) catch reason { return refuse_import(words.import_refusal(reason)) }
+
+  added = logbook.household.fills().size - count_before
+  skipped = in_file.sum(car => car.rows.fills.size) - added
+  var news = "Imported {added.with_noun("fill", "fills")}."
+  if skipped > 0 { news.add(" Skipped {skipped} that you already have.") }
+  toasts.show(news, kind: :success)
+  for car in settled { await settle_gaps(car) }
+}
+
+fn which_car() -> Car? {
+  if not logbook.has_several_cars { return logbook.household.cars[0] }
+  (@is_asking_which_car, @picked) = (true, none)
+  await until not @is_asking_which_car
+  @picked.take()
+}
+
+pub view WhichCar() {
+  if @is_asking_which_car {
+    <dialog.AlertDialog aria-labelledby="which-title" on.close={@is_asking_which_car = false}>
+      <div class="stack">
+        <hgroup>
+          <h2 id="which-title">"Which car is this file for?"</h2>
+          <p>"It doesn't name one."</p>
+        </hgroup>
+        for car in logbook.household.cars {
+          <button class="car" on.click={(@is_asking_which_car, @picked) = (false, car)}>
+            {car.name}
+          </button>
+        }
+        <button class="ghost" autofocus on.click={@is_asking_which_car = false}>"Cancel"</button>
+      </div>
+    </dialog.AlertDialog>
+  }
+}
+
+// Two real fills can be alike, so only the driver can say whether these are.
+fn settle_readings(file: List<FileCar>) -> List<FileCar> {
+  var pairs = List<Text>(), skipping = List<FileCar>()
+  for from in file {
+    rows = rows_for(logbook.household, from)
+    log = destination(logbook.household, from)?.log else FuelLog()
+    corrected = backup.with_corrected_readings(rows.fills, log)
+    for i, fill in rows.fills {
+      if corrected[i] == fill { continue }
+      pairs.push("{words.stop(fill)}, which you have at {words.miles(corrected[i].odometer)}")
+    }
+
+    skipping.push(FileCar { ..from, rows: rows.with_readings_of(corrected) })
+  }
+
+  if pairs.is_empty() { return file }
+  are_different = await dialog.confirm(
+    "Skip {pairs.size.with_noun("receipt", "receipts")} that you seem to have already?",
+    detail: "The date, the amount and the total match, but the reading doesn't. The file has {words.first_few(pairs)}.",
+    accept: "Import anyway",
+    decline: "Skip",
+  )
+  if are_different { file } else { skipping }
+}
+
+fn settle_gaps(from: FileCar) {
+  car = destination(logbook.household, from) else return
+  file = rows_for(logbook.household, from)
+  gaps = backup.disputed_gaps(file.fills, car.log)
+  waiting = backup.disputed_waiting_gaps(file, car.log)
+  var named = gaps.map(gap => "before {words.miles(gap.to)}")
+  for gap in waiting {
+    place = "{gap.side.name} {words.miles(gap.reading)}"
+    if not named.has(place) { named.push(place) }
+  }
+
+  if named.is_empty() { return }
+  places = words.first_few(named)
+  if await dialog.confirm(
+    if logbook.has_several_cars {
+      "Is a fill still missing from {car.name}?"
+    } else {
+      "Is a fill still missing?"
+    },
+    detail: "The file says that you missed a fill {places}. Your log doesn't, which is right if you've settled that since you saved the file.",
+    accept: "A fill is missing",
+    decline: "My log is right",
+  ) {
+    logbook.mark_missing(car.id, gaps, waiting)
+  }
+}
+
+fn refuse_import(reason: Str) {
+  toasts.show("Nothing was imported. {reason}", kind: :error, duration: 0s)
+}

@@ -1,0 +1,140 @@
+import test_tabs { BrowserTab, css, open_tab }
+import ../driver {
+  add_car, car_names, cells, choose, delete_fill, export, figures, figures_of, fill_truck_on,
+  fill_up_on, import_text, move_fill, open_cars, open_civic_and_truck, open_with, remove_car,
+  rename_car, stored_cars,
+}
+import ../rules/examples { after_gap, car_of, full, january }
+
+with test_tabs
+
+const headings = "date,odometer,amount,unit,paid,full"
+const stray_sheet = "{headings}\n2027-01-25,50960,20,gallons,70,true"
+
+fn fill_counts(tab: BrowserTab) -> List<Size> { stored_cars(tab).map(car => car.log.fills.size) }
+
+fn erase(tab: BrowserTab) {
+  tab.click("Erase log")
+  tab.click("Erase")
+}
+
+test "a backup restores each receipt and each gap to its own car" {
+  tab = open_civic_and_truck()
+  tab.click("I missed a fill before this one")
+  fill_up_on(tab, 51_280, "2027-02-05")
+  delete_fill(tab, 51_280)
+  choose(tab, "Truck")
+  fill_truck_on(tab, 50_900, "2027-02-06")
+  expect cells(tab, 5)[0] == "15.0 mpg"
+  file = export(tab)
+  erase(tab)
+  import_text(tab, file)
+  expect car_names(tab) == ["Civic", "Truck"] and tab.count(css("dialog, .alert")) == 0
+  fill_up_on(tab, 51_280, "2027-02-05")
+  expect cells(tab, 5)[0] == "Left out"
+  expect figures_of(tab, "All cars") == ["21.4 mpg", "15.3¢", "$360.00"]
+}
+
+test "an earlier backup leaves a moved receipt where it is, and finds a renamed car" {
+  tab = open_civic_and_truck()
+  fill_truck_on(tab, 50_960, "2027-01-25")
+  file = export(tab)
+  move_fill(tab, 50_960, "Truck")
+  rename_car(tab, "Truck", "Ford")
+  delete_fill(tab, 50_300)
+  import_text(tab, file)
+  expect tab.is_visible("Imported 1 fill. Skipped 6 that you already have.")
+  expect tab.count(css("dialog")) == 0 and car_names(tab) == ["Civic", "Ford"]
+  expect fill_counts(tab) == [4, 3] and figures_of(tab, "All cars")[2] == "$330.00"
+}
+
+test "a file that names no cars asks which it's for" {
+  (answer, counts) = each(("Civic", [5, 2]), ("Truck", [4, 3]), ("Cancel", [4, 2]))
+  tab = open_civic_and_truck()
+  import_text(tab, stray_sheet)
+  expect tab.is_visible("Which car is this file for?")
+  tab.click(css("dialog button", text: answer))
+  expect fill_counts(tab) == counts and tab.count(css("dialog")) == 0
+}
+
+test "one empty car keeps its name when a file names none" {
+  tab = open_tab("/")
+  rename_car(tab, "My car", "Civic")
+  import_text(tab, stray_sheet)
+  expect car_names(tab) == ["Civic"] and figures(tab)[2] == "$70.00"
+}
+
+test "if one car's rows don't fit, no car is imported or made" {
+  tab = open_civic_and_truck()
+  sheet = "{headings},car\n2027-01-03,10000,10,gallons,30,true,Van\n"
+  import_text(tab, sheet + "2027-01-20,50450,10,gallons,30,true,civic")
+  expect tab.has_text(css(".toast"), "Nothing was imported. The rows for Civic don't fit.")
+  expect car_names(tab) == ["Civic", "Truck"] and fill_counts(tab) == [4, 2]
+  import_text(tab, sheet + "2027-01-12,50450,10,gallons,30,true,civic")
+  expect car_names(tab) == ["Civic", "Truck", "Van"] and fill_counts(tab) == [5, 2, 1]
+  expect figures_of(tab, "Van") == ["Not yet", "Not yet", "$30.00"]
+  expect figures_of(tab, "All cars")[2] == "$320.00"
+  tab.click("Undo last change")
+  expect fill_counts(tab) == [4, 2]
+}
+
+test "nor if two of the file's cars would go to one" {
+  tab = open_civic_and_truck()
+  file = export(tab)
+  remove_car(tab, "Truck")
+  rename_car(tab, "Civic", "Truck")
+  import_text(tab, file)
+  expect tab.has_text(css(".toasts"), "The file's Civic and Truck would both go to your Truck.")
+  expect fill_counts(tab) == [4]
+}
+
+test "nor if there would be more than twelve" {
+  tab = open_tab("/")
+  rows = List.filled_by(13, i => "2027-01-03,10000,10,gallons,30,true,Car {i + 1}")
+  import_text(tab, "{headings},car\n{rows.join("\n")}")
+  expect tab.has_text(css(".toast"), "There's no room for Car 13.") and car_names(tab) == ["My car"]
+  import_text(tab, "{headings},car\n{rows[..12].join("\n")}")
+  expect fill_counts(tab) == List.filled(12, 1)
+  expect Set.of(stored_cars(tab).map(car => car.log.fills[0].id)).size == 12
+}
+
+test "two devices' first cars aren't taken for one, and an imported car is known again" {
+  (laptop, phone) = (open_with(january()), open_tab("/", browser: "phone"))
+  rename_car(laptop, "My car", "Civic")
+  fill_truck_on(phone, 50_300, "2027-01-02")
+  import_text(phone, export(laptop))
+  expect car_names(phone) == ["My car", "Civic"]
+  rename_car(phone, "Civic", "Honda")
+  fill_up_on(laptop, 51_200, "2027-01-29")
+  import_text(phone, export(laptop))
+  expect car_names(phone) == ["My car", "Honda"] and fill_counts(phone) == [1, 5]
+}
+
+test "a removed car doesn't come back if its receipts have all been moved" {
+  tab = open_cars([car_of(0, "Civic", [full(0)]), car_of(1, "Truck", [full(300)])])
+  file = export(tab)
+  choose(tab, "Truck")
+  move_fill(tab, 300, "Civic")
+  remove_car(tab, "Truck")
+  import_text(tab, file)
+  expect car_names(tab) == ["Civic"] and fill_counts(tab) == [2]
+}
+
+test "the gap before a moved receipt is asked about in its old car, and marked only there" {
+  tab = open_cars([
+    car_of(0, "Truck", [full(0, 20)]),
+    car_of(1, "Civic", [full(0), after_gap(full(300)), full(600)]),
+  ])
+  file = export(tab)
+  choose(tab, "Civic")
+  tab.click("Earlier stretch")
+  tab.click("Nothing is missing")
+  move_fill(tab, 300, "Truck")
+  choose(tab, "Truck")
+  import_text(tab, file)
+  expect tab.is_visible("Is a fill still missing from Civic?")
+  tab.click("A fill is missing")
+  expect tab.count(css("dialog")) == 0 and cells(tab, 5) == ["30.0 mpg", "Start"]
+  choose(tab, "Civic")
+  expect cells(tab, 5) == ["Left out", "Start"]
+}
