@@ -299,7 +299,7 @@ pub fn with_corrected_readings(fills: [Fill], log: FuelLog) -> List<Fill> {
   corrected
 }
 
-fn look_alike(a: Fill, b: Fill) -> Bool {
+pub fn look_alike(a: Fill, b: Fill) -> Bool {
   a.date == b.date and a.amount == b.amount and a.paid == b.paid
 }
 

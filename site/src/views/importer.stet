@@ -5,10 +5,9 @@ import widgets/toasts
 import ../calendar
 import ../logbook
 import ../words
-import ../rules/backup { Backup, FileCar }
+import ../rules/backup { FileCar }
 import ../rules/garage { Car }
-import ../rules/importing { destination, rows_for }
-import ../rules/log { FuelLog }
+import ../rules/importing { destination, find_twins, rows_for }
 
 var chosen_files: List<File> = []
 var is_asking_which_car = false
@@ -80,23 +79,17 @@ pub view WhichCar() {
 
 // Two real fills can be alike, so only the driver can say whether these are.
 fn settle_readings(file: List<FileCar>) -> List<FileCar> {
-  var pairs = List<Text>(), skipping = List<FileCar>()
-  for from in file {
-    rows = rows_for(logbook.household, from)
-    log = destination(logbook.household, from)?.log else FuelLog()
-    corrected = backup.with_corrected_readings(rows.fills, log)
-    for i, fill in rows.fills {
-      if corrected[i] == fill { continue }
-      pairs.push("{words.stop(fill)}, which you have at {words.miles(corrected[i].odometer)}")
-    }
+  (twins, skipping) = find_twins(logbook.household, file)
+  if twins.is_empty() { return file }
+  pairs = twins.map(twin => {
+    owner = twin.elsewhere.map(name => "{name} has") else "you have"
+    "{words.stop(twin.row)}, which {owner} at {words.miles(twin.reading)}"
+  })
 
-    skipping.push(FileCar { ..from, rows: rows.with_readings_of(corrected) })
-  }
-
-  if pairs.is_empty() { return file }
+  differing = if twins.all(it => it.elsewhere is none) { "reading" } else { "car or the reading" }
   are_different = await dialog.confirm(
     "Skip {pairs.size.with_noun("receipt", "receipts")} that you seem to have already?",
-    detail: "The date, the amount and the total match, but the reading doesn't. The file has {words.first_few(pairs)}.",
+    detail: "The date, the amount and the total match, but the {differing} doesn't. The file has {words.first_few(pairs)}.",
     accept: "Import anyway",
     decline: "Skip",
   )

@@ -1,8 +1,8 @@
 import test_tabs { BrowserTab, css, open_tab }
 import ../driver {
-  add_car, car_names, cells, choose, delete_fill, export, figures, figures_of, fill_truck_on,
-  fill_up_on, import_text, move_fill, open_cars, open_civic_and_truck, open_with, remove_car,
-  rename_car, stored_cars,
+  car_names, cells, choose, delete_fill, export, figures, figures_of, fill_truck_on, fill_up_on,
+  import_text, move_fill, open_cars, open_civic_and_truck, open_with, remove_car, rename_car,
+  stored_cars,
 }
 import ../rules/examples { after_gap, car_of, full, january }
 
@@ -137,4 +137,17 @@ test "the gap before a moved receipt is asked about in its old car, and marked o
   expect tab.count(css("dialog")) == 0 and cells(tab, 5) == ["30.0 mpg", "Start"]
   choose(tab, "Civic")
   expect cells(tab, 5) == ["Left out", "Start"]
+}
+
+test "a sheet's receipt that has been moved to another car is asked about" {
+  (answer, counts, spent) = each(("Skip", [4, 3], "$330.00"), ("Import anyway", [5, 3], "$400.00"))
+  tab = open_civic_and_truck()
+  import_text(tab, stray_sheet)
+  tab.click(css("dialog button", text: "Civic"))
+  move_fill(tab, 50_960, "Truck")
+  import_text(tab, stray_sheet)
+  tab.click(css("dialog button", text: "Civic"))
+  expect tab.has_text(css("dialog"), "50,960 mi on Jan 25, 2027, which Truck has at 50,960 mi.")
+  tab.click(answer)
+  expect fill_counts(tab) == counts and figures_of(tab, "All cars")[2] == spent
 }

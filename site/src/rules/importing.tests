@@ -1,0 +1,174 @@
+import ./backup { from_csv, to_csv }
+import ./examples { after_gap, car_id, car_of, day, full, garage_of, log_of }
+
+import ./fill { Money }
+
+const seed = Uuid { high: 0x100, low: 0 }
+
+fn sheet(name: Name, fills: List<Fill>) -> FileCar { FileCar { name, rows: Backup { fills } } }
+
+fn exported(garage: Garage) -> List<FileCar> {
+  :named(cars) = from_csv(to_csv(garage), day(99)) else panic("an export names its cars")
+  cars
+}
+
+test "each of another car's receipts stands for one row, and first for the one at its reading" {
+  garage = garage_of([car_of(0, "Civic"), car_of(1, "Truck", [full(600)])])
+  (twins, skipping) = find_twins(garage, [sheet("Civic", [full(300), full(600), full(900)])])
+  expect twins == [Twin { row: full(600), reading: 600, elsewhere: "Truck" }]
+  expect skipping == [sheet("Civic", [full(300), full(900)])]
+}
+
+test "a receipt that the file also has, for its own car, is no twin" {
+  garage = garage_of([car_of(0, "Civic"), car_of(1, "Truck", [full(600)])]).with_ids(seed)
+  truck = each(exported(garage)[0], sheet("Truck", [full(600)]))
+  expect find_twins(garage, [sheet("Civic", [full(600)]), truck]).0.is_empty()
+
+  // Another receipt at its reading doesn't account for it.
+  other = sheet("Truck", [full(600, paid: 70)])
+  expect find_twins(garage, [sheet("Civic", [full(600)]), other]).0.size == 1
+}
+
+test "a car isn't made for rows that are all skipped" {
+  var garage = garage_of([car_of(0, "Civic", [full(600)])])
+  import_cars(edit garage, find_twins(garage, [sheet("Van", [full(610)])]).1, seed)
+  expect garage.cars.size == 1
+}
+
+test "two cars that have swapped names each get their own rows back" {
+  fills = [full(0), full(300, paid: 70)]
+  var garage = garage_of([car_of(0, "A", fills[..1]), car_of(1, "B", fills[1..])]).with_ids(seed)
+  file = exported(garage)
+  for (number, name) in [(u8(0), "C"), (1, "A"), (0, "B")] { garage.rename(car_id(number), name) }
+  renamed = copy garage
+  for car in renamed.cars {
+    garage.change_log(car.id, log => { log = FuelLog() })
+  }
+
+  import_cars(edit garage, file, seed)
+  expect garage == renamed
+}
+
+test "one empty car gives way to the file's, unless it's one of them" {
+  both = garage_of([car_of(0, "Civic", [full(0)]), car_of(1, "Truck", [full(0)])]).with_ids(seed)
+  (backup_id, name) = each((seed, "Ford"), (uuid.max_value, "Civic"))
+  var garage = Garage(Car { id: uuid.nil, backup_id, name: "Ford" })
+  import_cars(edit garage, exported(both), uuid.max_value)
+  expect garage.cars.map(car => Text(car.name)) == [name, "Truck"]
+}
+
+type Position = Int where 0 <= it < 8
+type CarNumber = u8 where it < 3
+type Step = move(Position, to: CarNumber) | delete(Position) | mark(Position)
+
+// Eight receipts, told apart by what was paid. The first and the last pairs share a reading.
+fn three_cars() -> Garage {
+  fills = List.filled_by(8, i => {
+    stop = i.clamp(1, 6)
+    Fill { ..full(300 * stop, on_day: 7 * stop), paid: Money.units(100 << i) }
+  })
+
+  garage_of([
+    car_of(0, "Civic", fills[1..5]),
+    car_of(1, "Truck", [fills[0], fills[5], fills[6]]),
+    car_of(2, "Van", fills[7..]),
+  ]).with_ids(seed)
+}
+
+fn take_step(edit garage: Garage, step: Step) {
+  at = match step {
+    :move(at, _) | :delete(at) | :mark(at) => at
+  }
+
+  fill = garage.fills().first_where(it => it.paid.units == 100 << at) else return
+  owner = garage.cars.first_where(car => car.log.fills.has(fill))?.id else panic("it's in a car")
+  before = copy garage
+  var touched = [owner, owner]
+  match step {
+    :move(_, to) => if car_id(to) != owner {
+      touched[1] = car_id(to)
+      _ = garage.move_fill(owner, fill, car_id(to), fill) catch _ { expect garage == before }
+      expect ids_of(garage) == ids_of(before) and garage.spent() == before.spent()
+    }
+    :delete(_) => garage.change_log(owner, log => log.remove(fill))
+    :mark(_) => garage.change_log(owner, log => log.replace(fill, after_gap(fill)))
+  }
+
+  for i, car in before.cars { expect touched.has(car.id) or garage.cars[i] == car }
+}
+
+fn ids_of(garage: Garage) -> List<Text> {
+  garage.fills().map(it => "{it.id else uuid.nil}").sorted()
+}
+
+fn after(take garage: Garage, steps: [Step]) -> Garage {
+  for step in steps { take_step(edit garage, step) }
+  garage
+}
+
+test "a backup restores every receipt and every gap to its own car" (steps: List<Step>) {
+  garage = after(three_cars(), steps)
+  var restored = Garage().with_ids(uuid.max_value)
+  import_cars(edit restored, exported(garage), seed)
+  (found, expected) = (restored.cars, garage.cars.filter(car => not car.log.fills.is_empty()))
+  if expected.is_empty() { return }
+  expect found.map(car => Car { ..car, id: seed }) == expected.map(car => Car { ..car, id: seed })
+}
+
+test "whatever has been moved since a backup, importing it changes no receipt and no gap" (
+  steps: List<Step>,
+  moves: List<(Position, CarNumber)>,
+) {
+  saved = after(three_cars(), steps)
+  moved = after(saved, moves.map(((at, to)) => Step.move(at, to)))
+  var garage = copy moved
+  expect find_twins(garage, exported(saved)).0.is_empty()
+  import_cars(edit garage, exported(saved), seed)
+  expect garage == moved
+}
+
+test "after deletions too, no receipt is doubled or leaves its car, and the rest come back" (
+  steps: List<Step>,
+) {
+  (saved, changed) = (three_cars(), after(three_cars(), steps))
+  var garage = copy changed
+  import_cars(edit garage, exported(saved), seed)
+  expect Set.of(ids_of(garage)).size == garage.fills().size
+  for i, car in garage.cars {
+    expect changed.cars[i].log.fills.all(fill => car.log.fills.any(it => it.id == fill.id))
+
+    // As with one car, a row is also skipped if its car has that reading.
+    for fill in saved.cars[i].log.fills {
+      expect garage.fills().any(it => it.id == fill.id)
+        or car.log.fills.any(it => it.odometer == fill.odometer)
+    }
+  }
+}
+
+test "rows that are left out of a file pass on their gaps as deleted fills do" {
+  for marks in 0..32 {
+    for gone in 0..31 {
+      // The two outer fills are deleted first, which leaves gaps waiting at both ends.
+      fills = List.filled_by(7, i => Fill {
+        ..full(300 * i, on_day: i),
+        follows_gap: i == 6 or (i > 0 and ((marks >> (i - 1)) & 1) == 1),
+      })
+
+      var log = log_of(fills)
+      log.remove(fills[0])
+      if marks % 3 == 0 { log.remove(fills[6]) } else { log = log_of(log.fills[..5]) }
+      file = exported(Garage(Car { id: uuid.nil, log }))[0].rows
+      readings = [1, 2, 3, 4, 5].filter(i => ((gone >> (i - 1)) & 1) == 1).map(i => 300 * i)
+      var imported = FuelLog()
+      import_into(edit imported, file.without(row => readings.has(row.odometer)))
+
+      // Going inward from the ends, no deletion makes a waiting gap longer than it was.
+      while log.fills.last() is some(fill) and readings.has(fill.odometer) { log.remove(copy fill) }
+      while log.fills.first_where(it => readings.has(it.odometer)) is some(fill) {
+        log.remove(copy fill)
+      }
+
+      expect imported == log
+    }
+  }
+}
