@@ -108,7 +108,9 @@ pub fn add_car(name: Name) fails Refusal {
 
 pub fn rename_car(id: Uuid, name: Name) fails Refusal { change(cars => cars.rename(id, name)) }
 
-pub fn remove_car(car: Car) { change_with_undo("{car.name} removed.", cars => cars.remove(car)) }
+pub fn remove_car(car: Car) {
+  change_with_undo("{car.name} removed.", cars => cars.remove(car))
+}
 
 // `closing` is a stretch that the fill was missing from.
 pub fn add(fill: Fill, closing: read Stretch? = none) fails Refusal {

@@ -257,7 +257,7 @@ fn with_own_readings(fills: [Fill], log: FuelLog) -> List<Fill> {
   })
 }
 
-spec fn has_id(fills: [Fill], id: Uuid?) -> Bool {
+pub spec fn has_id(fills: [Fill], id: Uuid?) -> Bool {
   id is not none and any fill in fills { fill.id == id }
 }
 
@@ -326,17 +326,43 @@ pub fn Backup.with_readings_of(self, fills: [Fill]) -> Backup {
 }
 
 pub fn Backup.matched_by_id(self, log: FuelLog) -> Backup {
+  claim result.fills == with_own_readings(@fills, log) and result.waiting.size == @waiting.size
+  claim every fill in result.fills {
+    any row in @fills { row.id == fill.id }
+  }
+
   @with_readings_of(with_own_readings(@fills, log))
 }
 
 // The same file, as if some rows had been deleted from its log. So their gaps pass to the next row,
 // or wait beyond the rows that are left.
 pub fn Backup.without(self, is_gone: pure fn(Fill) -> Bool) -> Backup {
+  // Just those rows go, and the others can only gain a gap.
+  claim has_receipts(result.fills, @fills.filter(fill => not is_gone(fill)))
+  claim every kept in result.fills {
+    any fill in @fills {
+      not is_gone(fill) and kept == marked_if(fill, kept.follows_gap)
+    }
+  }
+
   if not @fills.any(is_gone) { return self }
   sorted = in_order(@fills)
   var fills = List<Fill>(), start: Stop? = none, end: Stop? = none
   for at, fill in sorted {
-    if fill.follows_gap and at > 0 and fills.is_empty() and start is none { start = sorted[at - 1].stop() }
+    invariant every row in sorted[..at] {
+      is_gone(row) or any kept in fills { kept == marked_if(row, kept.follows_gap) }
+    }
+
+    invariant every kept in fills {
+      any row in sorted {
+        not is_gone(row) and kept == marked_if(row, kept.follows_gap)
+      }
+    }
+
+    if fill.follows_gap and at > 0 and fills.is_empty() and start is none {
+      start = sorted[at - 1].stop()
+    }
+
     if is_gone(fill) {
       if fill.follows_gap { end = fill.stop() }
     } else {
@@ -390,17 +416,26 @@ pub fn import_into(edit log: FuelLog, file: Backup) {
     has_reading(old log.fills, fill.odometer) or not has_id(old log.fills, fill.id)
   }
 
+  claim every fill in log.fills {
+    fill.id is none or has_id(old log.fills, fill.id) or has_id(file.fills, fill.id)
+  }
+
   (matched, known) = (file.matched_by_id(log), readings_of(log))
   prove every fill in added { not has_id(log.fills, fill.id) }
+  prove every fill in added {
+    any row in file.fills { row.id == fill.id }
+  }
+
   merge(edit log, matched.fills)
   spec merged = log
   gaps = matched.waiting.filter(gap => not known.has(gap.reading))
   add_waiting_gaps(edit log, gaps)
   proof gaps_change_no_receipt(old log.fills, added, merged, log)
+  proof ids_come_from_either(old log, added, log)
 }
 
 // Each of `receipts` is among `fills`, though it may have gained a gap.
-spec fn has_receipts(fills: [Fill], receipts: [Fill]) -> Bool {
+pub spec fn has_receipts(fills: [Fill], receipts: [Fill]) -> Bool {
   every receipt in receipts {
     any fill in fills { fill == marked_if(receipt, fill.follows_gap) }
   }

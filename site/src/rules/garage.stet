@@ -3,7 +3,7 @@ import json { Json }
 import unicode
 import uuid { Uuid }
 import ./fill { Fill, Money }
-import ./log { FuelLog, Refusal }
+import ./log { FuelLog, Refusal, after_adding, after_deleting, cost_of, has_room_for }
 
 pub const max_cars = 12
 pub const max_name_length = 30
@@ -25,10 +25,7 @@ pub Car is Json
 
 pub type Garage { pub readonly cars: List<Car> }
   claim 1 <= @cars.size <= max_cars
-  // allow(slow-guard): there are at most 12 cars.
-  claim every later in 0..@cars.size {
-    every earlier in 0..later { are_distinct(@cars[earlier], @cars[later]) }
-  }
+  claim are_distinct(@cars)
 
 // Before there were cars, the page saved one log.
 pub Garage is Json {
@@ -39,7 +36,17 @@ pub Garage is Json {
 
 pub fn from_saved(text: Str) -> Garage? { json.try_decode<Garage>(text) }
 
-fn are_distinct(a: Car, b: Car) -> Bool { a.id != b.id and not is_same_name(a.name, b.name) }
+fn are_distinct(cars: [Car]) -> Bool {
+  // The page's own claims rest on this always having an answer.
+  claim never panics
+  claim terminates
+
+  every later in 0..cars.size {
+    every earlier in 0..later {
+      cars[earlier].id != cars[later].id and not is_same_name(cars[earlier].name, cars[later].name)
+    }
+  }
+}
 
 pub fn is_same_name(a: Str, b: Str) -> Bool { unicode.name_key(a) == unicode.name_key(b) }
 
@@ -64,7 +71,12 @@ pub fn Garage.car(self, id: Uuid) -> read Car? { @cars.first_where(car => car.id
 
 pub fn Garage.fills(self) -> List<Fill> { @cars.flat_map(car => car.log.fills) }
 
-pub fn Garage.spent(self) -> Money { @cars.sum(car => car.log.spent()) }
+pub fn Garage.spent(self) -> Money {
+  // The cars' spending adds up to that of all the receipts.
+  claim result == cost_of(@cars.flat_map(car => car.log.fills))
+
+  @cars.sum(car => car.log.spent())
+}
 
 fn Garage.position(self, id: Uuid) -> Size {
   @cars.find_where(car => car.id == id) else fail Refusal.car_gone
@@ -136,7 +148,28 @@ pub fn Garage.change_log(edit self, id: Uuid, make_change: pure fn(edit FuelLog)
 // confirmed was the old car's, so that lapses.
 pub fn Garage.move_fill(edit self, from: Uuid, original: Fill, to: Uuid, corrected: Fill) {
   require from != to
+  spec moved = Fill { ..corrected, id: original.id, confirmed_mpg: none }
+  spec is_there = any car in old @cars { car.id == from and car.log.fills.has(original) }
+  spec fits = any car in old @cars { car.id == to and has_room_for(car.log, moved) }
+
+  claim succeeds == (is_there and fits)
   claim if fails { identical(self, old self) }
+  claim @cars.size == old @cars.size and every i, car in old @cars {
+    if succeeds and car.id == from {
+      if after_deleting(car.log, original) returns left { @cars[i] == Car { ..car, log: left } }
+    } else if succeeds and car.id == to {
+      if after_adding(car.log, moved) returns joined { @cars[i] == Car { ..car, log: joined } }
+    } else {
+      @cars[i] == car
+    }
+  }
+
+  // The receipt is neither lost nor doubled.
+  claim @cars.sum(car => car.log.fills.size) == old @cars.sum(car => car.log.fills.size)
+  claim if succeeds {
+    @cars.sum(car => cost_of(car.log.fills))
+      == old @cars.sum(car => cost_of(car.log.fills)) - original.cost() + corrected.cost()
+  }
 
   (source, target) = (@position(from), @position(to))
   var left = copy @cars[source].log, joined = copy @cars[target].log

@@ -2,7 +2,9 @@
 // backup.stet.
 import time { Date }
 import uuid { Uuid }
-import ./backup { Backup, FileCar, import_into, look_alike, with_corrected_readings }
+import ./backup {
+  Backup, FileCar, has_id, has_receipts, import_into, look_alike, with_corrected_readings,
+}
 import ./fill { Fill, Odometer }
 import ./garage { Car, Garage, Name, is_same_name, seed_for_car }
 import ./log { FuelLog, Refusal }
@@ -14,6 +16,18 @@ pub type ImportRefusal =
   | no_room(Name)
 
 pub fn destination(garage: Garage, from: FileCar) -> read Car? {
+  spec has_origin = from.backup_id is not none
+    and any car in garage.cars { car.backup_id == from.backup_id }
+  claim match result {
+    some(car) => garage.cars.has(car)
+      and if has_origin {
+        car.backup_id == from.backup_id
+      } else {
+        is_same_name(car.name, from.name)
+      }
+    none => not has_origin and every car in garage.cars { not is_same_name(car.name, from.name) }
+  }
+
   garage.cars.first_where(car => is_origin(car, from))
     else garage.cars.first_where(car => is_same_name(car.name, from.name))
 }
@@ -25,12 +39,39 @@ fn is_origin(car: Car, from: FileCar) -> Bool {
 // The rows as they concern the car that they go to. Those that it has are under its own readings,
 // and those that another car has are gone.
 pub fn rows_for(garage: Garage, from: FileCar) -> Backup {
+  claim every car in garage.cars {
+    car.id == destination(garage, from)?.id
+      or every row in result.fills { not has_id(car.log.fills, row.id) }
+  }
+
   own = destination(garage, from)
   others = garage.cars.filter(car => car.id != own?.id)
-  elsewhere = Set.of(others.flat_map(car => car.log.fills).filter_map(fill => fill.id))
-  from.rows
-    .without(fill => fill.id is some(id) and elsewhere.has(id))
-    .matched_by_id(own?.log else FuelLog())
+  elsewhere = receipt_ids(others)
+  kept = from.rows.without(fill => fill.id is some(id) and elsewhere.has(id))
+  prove every row in kept.fills {
+    if row.id is some(id) { not elsewhere.has(id) }
+  }
+
+  prove every car in others {
+    every row in kept.fills { not has_id(car.log.fills, row.id) }
+  }
+
+  kept.matched_by_id(own?.log else FuelLog())
+}
+
+fn receipt_ids(cars: [Car]) -> Set<Uuid> {
+  claim every id: Uuid {
+    result.has(id) == any car in cars { has_id(car.log.fills, id) }
+  }
+
+  var ids = Set<Uuid>()
+  for car in cars {
+    for fill in car.log.fills {
+      if fill.id is some(id) { ids.add(id) }
+    }
+  }
+
+  ids
 }
 
 // A row that looks like the receipt at `reading`. That's in its own car, unless `elsewhere` names
@@ -111,30 +152,77 @@ pub fn with_ids(file: [FileCar], seed: Uuid) -> List<FileCar> {
 pub fn import_cars(edit garage: Garage, file: [FileCar], seed: Uuid) fails ImportRefusal {
   claim if fails { identical(garage, old garage) }
 
+  // Each car keeps its name and its receipts, unless it's one empty car.
+  claim (old garage.cars.size == 1 and (old garage.cars)[0].log.fills.is_empty())
+    or keeps_cars(old garage, garage)
+
+  // Wherever a receipt has been moved, no other car gets it again.
+  claim doubles_none(old garage, garage)
+
   var next = if gives_way(garage, file) { Garage(new_car(file[0], seed)) } else { garage }
+  spec start = next
   var senders = Map<Uuid, Name>()
   for at, from in file {
-    rows = rows_for(next, from)
-    if destination(next, from) is some(car) {
-      if senders.get(car.id) is some(other) {
-        fail ImportRefusal.shares_car(from.name, other, car.name)
-      }
-    } else {
-      if rows.fills.is_empty() { continue }
+    invariant keeps_cars(start, next) and doubles_none(start, next)
+
+    if destination(next, from) is none {
+      if rows_for(next, from).fills.is_empty() { continue }
       next.add(new_car(from, seed_for_car(seed, at))) catch _ {
         fail ImportRefusal.no_room(from.name)
       }
     }
 
     car = destination(next, from) else panic("the car was found or made")
-    (id, name) = (car.id, copy car.name)
-    senders[id] = from.name
-    next.change_log(id, log => import_into(edit log, rows)) catch reason {
-      fail ImportRefusal.misfit(name, reason)
+    if senders.get(car.id) is some(other) {
+      fail ImportRefusal.shares_car(from.name, other, car.name)
     }
+
+    senders[car.id] = from.name
+    spec previous = next
+    import_rows(edit next, from)
+    proof imports_add_up(start, previous, next)
   }
 
   garage = next
+}
+
+fn import_rows(edit garage: Garage, from: FileCar) fails ImportRefusal {
+  claim keeps_cars(old garage, garage) and doubles_none(old garage, garage)
+
+  // Neither the rows nor their gaps reach another car.
+  claim garage.cars.size == old garage.cars.size and every i, car in old garage.cars {
+    car.id == destination(old garage, from)?.id or garage.cars[i] == car
+  }
+
+  car = copy (destination(garage, from) else panic("the car was found or made"))
+  rows = rows_for(garage, from)
+  garage.change_log(car.id, log => import_into(edit log, rows)) catch reason {
+    fail ImportRefusal.misfit(car.name, reason)
+  }
+}
+
+proof fn imports_add_up(first: Garage, second: Garage, third: Garage) {
+  require keeps_cars(first, second) and doubles_none(first, second)
+  require keeps_cars(second, third) and doubles_none(second, third)
+  claim keeps_cars(first, third)
+  claim doubles_none(first, third)
+}
+
+spec fn keeps_cars(before: Garage, after: Garage) -> Bool {
+  after.cars.size >= before.cars.size and every i, car in before.cars {
+    after.cars[i] == Car { ..car, log: after.cars[i].log }
+      and has_receipts(after.cars[i].log.fills, car.log.fills)
+  }
+}
+
+// A car has the id of a receipt that was in the household only if it had that receipt itself.
+spec fn doubles_none(before: Garage, after: Garage) -> Bool {
+  every i, car in after.cars {
+    every fill in car.log.fills {
+      (i < before.cars.size and has_id(before.cars[i].log.fills, fill.id))
+        or every other in before.cars { not has_id(other.log.fills, fill.id) }
+    }
+  }
 }
 
 // One empty car gives way to the file's, unless it's one of them.

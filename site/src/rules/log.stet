@@ -23,6 +23,10 @@ fn are_in_order(first: Fill, second: Fill) -> Bool {
   first.odometer < second.odometer and first.date <= second.date
 }
 
+pub spec fn has_room_for(log: FuelLog, fill: Fill) -> Bool {
+  every other in log.fills { are_in_order(other, fill) or are_in_order(fill, other) }
+}
+
 // So no two receipts have the same reading, and none can be in the log twice.
 pub proof fn all_are_in_order(fills: [Fill]) {
   require every i in 1..fills.size { are_in_order(fills[i - 1], fills[i]) }
@@ -260,13 +264,13 @@ spec fn has_gap_over(log: FuelLog, missed: Stop) -> Bool {
   }
 }
 
-spec fn after_adding(log: FuelLog, fill: Fill) -> FuelLog {
+pub spec fn after_adding(log: FuelLog, fill: Fill) -> FuelLog {
   var next = log
   next.add(fill) catch _ { return log }
   next
 }
 
-spec fn after_deleting(log: FuelLog, fill: Fill) -> FuelLog {
+pub spec fn after_deleting(log: FuelLog, fill: Fill) -> FuelLog {
   var next = log
   next.remove(fill) catch _ { return log }
   next

@@ -174,3 +174,12 @@ proof fn gaps_change_no_receipt(before: [Fill], added: [Fill], now: FuelLog, nex
   claim has_receipts(next.fills, before) and has_receipts(next.fills, added)
   claim has_no_other_ids(before, added, next.fills)
 }
+
+proof fn ids_come_from_either(before: FuelLog, added: [Fill], now: FuelLog) {
+  require has_receipts(now.fills, before.fills) and has_no_other_ids(before.fills, added, now.fills)
+  claim every fill in now.fills {
+    fill.id is none or has_id(before.fills, fill.id) or has_id(added, fill.id)
+  }
+
+  all_are_in_order(now.fills)
+}
