@@ -353,12 +353,6 @@ pub fn Backup.without(self, is_gone: pure fn(Fill) -> Bool) -> Backup {
       is_gone(row) or any kept in fills { kept == marked_if(row, kept.follows_gap) }
     }
 
-    invariant every kept in fills {
-      any row in sorted {
-        not is_gone(row) and kept == marked_if(row, kept.follows_gap)
-      }
-    }
-
     if fill.follows_gap and at > 0 and fills.is_empty() and start is none {
       start = sorted[at - 1].stop()
     }

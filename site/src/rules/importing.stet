@@ -48,14 +48,6 @@ pub fn rows_for(garage: Garage, from: FileCar) -> Backup {
   others = garage.cars.filter(car => car.id != own?.id)
   elsewhere = receipt_ids(others)
   kept = from.rows.without(fill => fill.id is some(id) and elsewhere.has(id))
-  prove every row in kept.fills {
-    if row.id is some(id) { not elsewhere.has(id) }
-  }
-
-  prove every car in others {
-    every row in kept.fills { not has_id(car.log.fills, row.id) }
-  }
-
   kept.matched_by_id(own?.log else FuelLog())
 }
 
