@@ -1,5 +1,5 @@
 import test_tabs { css, open_tab }
-import ./driver { enter, figures, fill_up, open_with }
+import ./driver { enter, figures, fill_up, open_civic_and_truck, open_with }
 import ./rules/examples { full }
 
 with test_tabs
@@ -124,4 +124,9 @@ test "random use never breaks the page" {
   set_time_limit(480s)
   tab = open_with([full(0), full(300, on_day: 7), full(600, on_day: 14), full(1200, on_day: 28)])
   tab.run_random_steps(200)
+}
+
+test "nor does it with several cars" {
+  set_time_limit(480s)
+  open_civic_and_truck().run_random_steps(200)
 }

@@ -28,3 +28,5 @@
 }
 
 .name { white-space: normal; overflow-wrap: anywhere }
+
+input { height: 2.6rem; font-size: 1rem }

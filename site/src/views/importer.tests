@@ -151,3 +151,20 @@ test "a sheet's receipt that has been moved to another car is asked about" {
   tab.click(answer)
   expect fill_counts(tab) == counts and figures_of(tab, "All cars")[2] == spent
 }
+
+test "an export from before there were cars doesn't bring a moved receipt back" {
+  tab = open_civic_and_truck()
+  fill_truck_on(tab, 50_960, "2027-01-25")
+
+  // That had neither of the last two columns.
+  lines = export(tab).lines()[..6].map(line => line.cut_last(',').0.cut_last(',').0)
+  move_fill(tab, 50_960, "Truck")
+  import_text(tab, lines.join("\n"))
+
+  // Asking about the layout moves this test to Chromium, where reading a file takes time.
+  tab.resize(340, 700)
+  expect not tab.overflows_horizontally(css("dialog"))
+  tab.click(css("dialog button", text: "Civic"))
+  expect tab.is_visible("Imported 0 fills. Skipped 5 that you already have.")
+  expect tab.count(css("dialog")) == 0 and fill_counts(tab) == [4, 3]
+}

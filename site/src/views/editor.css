@@ -1,0 +1,1 @@
+select { height: 2.6rem; font-size: 1rem }
