@@ -1,6 +1,6 @@
 // Economy and cost per mile. Only this file can make a Measure, and it makes one only from
 // stretches that have no known gap.
-import ./fill { Gallons, Money, Mpg, rounded }
+import ./fill { Fill, Gallons, Money, Mpg, rounded }
 import ./stretches { Stretch }
 
 pub type Cents = Decimal(1)
@@ -55,6 +55,19 @@ pub proof fn a_gap_changes_nothing(
   require all == before + [gapped] + after
   require any fill in gapped.fills() { fill.follows_gap }
   claim measure(all) == measure(before + after)
+}
+
+// Measures the fills that follow `start`, if they make up whole stretches that have no known gap.
+pub fn measure_run(start: Fill, fills: [Fill]) -> Measure? {
+  require every fill in fills { start.odometer < fill.odometer }
+
+  end = try fills.last()
+  if not start.is_full or not end.is_full or fills.any(fill => fill.follows_gap) { return none }
+  Measure {
+    miles: end.odometer - start.odometer,
+    gallons: fills.sum(fill => fill.gallons()),
+    cost: fills.sum(fill => fill.cost()),
+  }
 }
 
 // Several cars' economy comes from all their miles and fuel. An average of their figures would give
