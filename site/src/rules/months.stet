@@ -43,6 +43,29 @@ pub fn driving_in(month: YearMonth, log: FuelLog, doubts: [Fill]) -> Driving {
   }
 }
 
+// Several cars' driving in the same month.
+pub fn together(cars: [Driving]) -> Driving {
+  claim result.miles == cars.sum(it => it.miles) and result.gallons == cars.sum(it => it.gallons)
+
+  // The mpg comes from the miles and gallons of the cars that have one.
+  spec measures = cars.filter_map(it => it.measure)
+  claim (result.measure is none) == measures.is_empty()
+  claim if result.measure is some(total) {
+    total.miles == measures.sum(it => it.miles) and total.gallons == measures.sum(it => it.gallons)
+  }
+
+  claim result.is_in_question == any car in cars { car.is_in_question }
+  claim result.left_out == cars.sum(it => it.left_out)
+
+  Driving {
+    miles: cars.sum(it => it.miles),
+    gallons: cars.sum(it => it.gallons),
+    measure: combined(cars.filter_map(it => it.measure)),
+    is_in_question: cars.any(it => it.is_in_question),
+    left_out: cars.sum(it => it.left_out),
+  }
+}
+
 spec fn fills_in(month: YearMonth, fills: [Fill]) -> [Fill] {
   fills.filter(fill => fill.date.year_month() == month)
 }

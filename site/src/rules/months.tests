@@ -52,6 +52,17 @@ test "only a month's own fill puts it in question, and only if it has an mpg" {
     == [false, true, false]
 }
 
+test "the cars' mpg isn't an average, and leaves out those that bought fuel but have none" {
+  logs = [
+    log_of([full(0), full(900, 30, on_day: 31)]),
+    log_of([full(0), full(100, on_day: 31)]),
+    log_of([full(0), partial(200, on_day: 31)]),
+    log_of([full(0)]),
+  ]
+  all = together(logs.map(log => driving_in(month_of(31), log, [])))
+  expect (all.miles, all.gallons, all.left_out) == (1200, 45, 1) and all.measure?.mpg() == 25.0
+}
+
 data Leg { miles: u8, days: u8, amount: Amount, is_metric: Bool, is_full: Bool, luck: u8 }
 
 test "months add up, and one's mpg is that of the stretches that end in it" (legs: List<Leg>) {
