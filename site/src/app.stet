@@ -5,6 +5,7 @@ import widgets/toasts
 import widgets/tooltips
 import ./choice
 import ./logbook
+import ./rules/garage { Car }
 import ./views/all_cars { AllCars }
 import ./views/cars { Cars }
 import ./views/editor { Editor }
@@ -54,7 +55,7 @@ view OneCar() {
     <div class="report">
       if not logbook.shows_all and logbook.chosen is some(car) {
         if not car.log.fills.is_empty() {
-          <Report key={car.id}/>
+          <Report key={car.id} car={car}/>
         } else if logbook.has_several_cars {
           <p class="panel empty">
             "{car.name} has no fills yet. Its figures start with the first."
@@ -68,7 +69,7 @@ view OneCar() {
 }
 
 // Whatever needs the driver's attention comes before the charts.
-view Report() {
+view Report(car: Car) {
   live is_decline = logbook.comparison?.is_decline == true
 
   <Question/>
@@ -81,6 +82,6 @@ view Report() {
   if @is_decline { <Season comparison={logbook.comparison}/> }
   if logbook.reviewed.last() is some(latest) { <Trends latest={latest}/> }
   if not @is_decline { <Season comparison={logbook.comparison}/> }
-  <Spending fills={logbook.current.fills}><Shares/></Spending>
+  <Spending cars={[car]}><Shares/></Spending>
   <Receipts/>
 }

@@ -1,6 +1,6 @@
 // What a driver does on the page, and what he reads there.
 import json
-import test_tabs { BrowserTab, css, open_blank_tab, role }
+import test_tabs { BoundingBox, BrowserTab, css, open_blank_tab, role }
 import time { Date }
 import uuid
 import ./rules/examples { car_of, garage_of, january, log_of, truck_fills }
@@ -18,11 +18,23 @@ pub fn open_with(fills: [Fill]) -> BrowserTab {
   tab
 }
 
-pub fn open_cars(cars: [Car]) -> BrowserTab {
-  tab = open_blank_tab()
+pub fn open_cars(cars: [Car]) -> BrowserTab { load_cars(open_blank_tab(), cars) }
+
+fn load_cars(tab: BrowserTab, cars: [Car]) -> BrowserTab {
   tab.visit("/")
   tab.store(:unsent, "fuel-log", json.encode(garage_of(cars).with_ids(uuid.nil)))
   tab
+}
+
+pub fn open_on_phone(cars: [Car]) -> BrowserTab {
+  tab = open_blank_tab()
+  tab.add_touch_screen()
+  tab.resize(390, 800)
+  load_cars(tab, cars)
+}
+
+pub fn is_on_screen(box: BoundingBox) -> Bool {
+  box.x >= 0 and box.y >= 0 and box.x + box.width <= 390 and box.y + box.height <= 800
 }
 
 pub fn open_civic_and_truck() -> BrowserTab {
@@ -107,6 +119,15 @@ pub fn days_from_today(tab: BrowserTab, days: Int) -> Date {
 
 // These are overall economy, cost per mile and spending.
 pub fn figures(tab: BrowserTab) -> List<Text> { tab.texts(css(".figure")) }
+
+// These are the lines of the card that a month's bar has opened.
+pub fn month_card(tab: BrowserTab) -> Text { tab.texts(css("#month-figures p")).join(" | ") }
+
+// The oldest month on show has bar 1, and the newest has bar 12.
+pub fn month_at(tab: BrowserTab, bar: Int) -> Text {
+  tab.click(css(".months li:nth-child({bar})"))
+  month_card(tab)
+}
 
 // This is one column of the receipts, newest first. The date's is column 1.
 pub fn cells(tab: BrowserTab, number: Int) -> List<Text> {

@@ -22,7 +22,7 @@ pub view AllCars() {
       mpg: standing.overall?.mpg(),
       cents: standing.overall?.cents_per_mile(),
       spent: car.log.spent(),
-      doubt_count: standing.doubt_count,
+      doubt_count: standing.doubts.size,
     }
   })
 
@@ -36,7 +36,7 @@ pub view AllCars() {
 
   <Figures
     overall={combined(@standings.filter_map(it => it.overall))}
-    doubt_count={@standings.sum(it => it.doubt_count)}
+    doubt_count={@standings.sum(it => it.doubts.size)}
     spent={logbook.household.spent()}
     receipt_count={@fills.size}
   />
@@ -46,7 +46,7 @@ pub view AllCars() {
       view cell(line, field) { <Cell line={line} field={field}/> }
     </data_table.Table>
   </section>
-  if not @fills.is_empty() { <Spending fills={@fills}/> }
+  if not @fills.is_empty() { <Spending cars={logbook.household.cars}/> }
 }
 
 view Cell(line: Line, field: Str) {

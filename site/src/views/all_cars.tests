@@ -1,5 +1,7 @@
 import test_tabs { BrowserTab, css, open_tab, role }
-import ../driver { choose, enter, figures, figures_of, open_cars, open_civic_and_truck, remove_car }
+import ../driver {
+  choose, enter, figures, figures_of, month_at, open_cars, open_civic_and_truck, remove_car,
+}
 import ../rules/examples { after_gap, car_of, full }
 
 with test_tabs
@@ -15,7 +17,7 @@ test "the totals come from all the miles, fuel and cost, and Undo brings a car b
     expect lines(tab)
       == ["Civic | 30.0 mpg | 10.0¢ | $120.00", "Truck | 15.0 mpg | 23.3¢ | $140.00"]
     expect tab.texts(css(".months span")) == ["$260"]
-    expect tab.attribute(css(".months li:last-child"), "data-tip") == "January 2027: $260.00"
+    expect month_at(tab, 12) == "January 2027: $260.00 | 1,200 mi · 80.00 gal · No mpg"
     remove_car(tab, "Truck")
     expect not tab.is_visible("All cars")
     tab.click("Undo")

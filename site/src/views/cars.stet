@@ -58,7 +58,7 @@ view Label(id: Uuid) {
 
   <span class="name">{car.name}</span>
   if logbook.has_several_cars and logbook.standings.get(id) is some(standing) {
-    if standing.doubt_count > 0 { " " <span class="badge warning">"Question"</span> }
+    if not standing.doubts.is_empty() { " " <span class="badge warning">"Question"</span> }
     if standing.has_decline { " " <span class="badge danger">"Decline"</span> }
   }
 }

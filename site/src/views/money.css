@@ -30,6 +30,12 @@ h3 { margin: 0 }
 .bar span { bottom: 100%; font-weight: 600 }
 .months small { top: calc(100% + 0.25rem); color: var(--muted-foreground) }
 
+.open .bar { filter: brightness(1.25) }
+
+/* A press goes through the card, to whatever it covers. */
+.panel :global(#month-card) { pointer-events: none }
+#month-figures p { margin: 0 }
+
 /* The shares are set like a till receipt. */
 .shares {
   display: block;

@@ -2,15 +2,18 @@
 import icons { Icon }
 import locale
 import time { YearMonth }
+import widgets/floating
 import ../logbook
 import ../words
-import ../rules/fill { Fill, Money }
+import ../rules/fill { Money }
+import ../rules/garage { Car }
+import ../rules/months { driving_in, together }
 import ../rules/spending { by_month, shares_of }
 
-pub view Spending(fills: List<Fill>, children: view() = view() {}) {
+pub view Spending(cars: List<Car>, children: view() = view() {}) {
   var years_back = 0
 
-  live spent = by_month(fills)
+  live spent = by_month(cars.flat_map(car => car.log.fills))
   live years = years_of(@spent.keys().sorted())
   live at = min(@years_back, @years.size - 1)
 
@@ -41,19 +44,40 @@ pub view Spending(fills: List<Fill>, children: view() = view() {}) {
           </button>
         </div>
       </header>
-      <Months months={months} spent={@spent}/>
+      <Months months={months} spent={@spent} cars={cars}/>
     }
     children()
   </section>
 }
 
-view Months(months: List<YearMonth>, spent: Map<YearMonth, Money>) {
+view Months(months: List<YearMonth>, spent: Map<YearMonth, Money>, cars: List<Car>) {
+  // This is the bar whose figures are showing. A tooltip won't do, since a tap doesn't show one.
+  var open: Int? = none
+
   live most = max(spent.values().max() else 0, 0.01)
+
+  task close_on_input {
+    run while @open is not none
+    restart on @open
+
+    // Tab may have scrolled to the bar, and that scroll is reported with the next frame.
+    _ = await Window.next_frame()
+    _ = await Window.wait_for_input(true)
+    @open = none
+  }
 
   <ol class="months">
     for i, month in months key i {
       paid = spent.get(month) else 0
-      <li tabindex="0" data-tip="{name_of(month)}: {words.dollars(paid)}">
+      <li
+        tabindex="0"
+        class.open={@open == i}
+        aria-describedby={if @open == i { "month-figures" } else { none }}
+        on.pointermove={if not event.touch { @open = i }}
+        on.pointerleave={if not event.touch and @open == i { @open = none }}
+        on.focus={@open = i}
+        on.pointerup={@open = i}
+      >
         <div class="bar" style.height="{paid.units * 100 / @most.units}%">
           if spent.has(month) { <span>{locale.money(paid, "USD", decimals: 0)}</span> }
         </div>
@@ -61,6 +85,36 @@ view Months(months: List<YearMonth>, spent: Map<YearMonth, Money>) {
       </li>
     }
   </ol>
+  if @open is some(i) and months.get(i) is some(month) {
+    <floating.Panel
+      key={i}
+      id="month-card"
+      anchor={:element(".months .open")}
+      placement={floating.Placement { align: :center, gap: 26 }}
+    >
+      <MonthFigures month={month} paid={spent.get(month) else 0} cars={cars}/>
+    </floating.Panel>
+  }
+}
+
+view MonthFigures(month: YearMonth, paid: Money, cars: List<Car>) {
+  live driving = together(cars.map(car => {
+    standing = logbook.standings.get(car.id) else panic("each car has a standing")
+    driving_in(month, car.log, standing.doubts)
+  }))
+
+  <div id="month-figures" role="tooltip">
+    <p><b>"{name_of(month)}: {words.dollars(paid)}"</b></p>
+    <p>
+      "{words.miles(@driving.miles)} · {words.gallons(@driving.gallons)} · "
+      if @driving.measure is some(measure) { {words.mpg(measure.mpg())} } else { "No mpg" }
+      if @driving.is_in_question { ", in question" }
+    </p>
+    if @driving.measure is not none and @driving.left_out > 0 {
+      count = if @driving.left_out == 1 { "a car" } else { "{@driving.left_out} cars" }
+      <p>"The mpg leaves out {count} that bought fuel."</p>
+    }
+  </div>
 }
 
 pub view Shares() {
