@@ -1,16 +1,26 @@
 .panel > header, header .row { flex-wrap: nowrap; gap: 0 }
 h3 { margin: 0 }
 
+/* A container query can't read a variable's size, so 1em here is the longest label's width. */
 .months {
+  --label-size: clamp(0.6rem, 1.6vw, 0.78rem);
+  container-type: inline-size;
   display: flex;
   gap: clamp(2px, 1vw, 0.75rem);
-  height: 10rem;
   margin: 0;
-  padding: 1.3rem 0 1.5rem;
+  padding: 0 0 1.5rem;
+  font-size: calc(var(--label-length) * 0.64 * var(--label-size));
   list-style: none;
 }
 
-.months li { position: relative; display: flex; flex: 1; align-items: end; margin: 0 }
+.months li {
+  position: relative;
+  display: flex;
+  flex: 1;
+  align-items: end;
+  height: 7.2rem;
+  margin: 1.3rem 0 0;
+}
 
 .bar {
   position: relative;
@@ -24,11 +34,17 @@ h3 { margin: 0 }
   position: absolute;
   left: 50%;
   translate: -50%;
-  font-size: clamp(0.6rem, 1.6vw, 0.78rem);
+  font-size: var(--label-size);
 }
 
-.bar span { bottom: 100%; font-weight: 600 }
+.bar span { bottom: 100%; font-weight: 600; white-space: nowrap }
 .months small { top: calc(100% + 0.25rem); color: var(--muted-foreground) }
+
+/* Twelve labels that won't fit side by side are turned upright. */
+@container (width < 12em) {
+  .months li { margin-top: 1em }
+  .bar span { bottom: calc(100% + 0.2rem); line-height: 1; writing-mode: vertical-rl; rotate: 180deg }
+}
 
 .open .bar { filter: brightness(1.25) }
 

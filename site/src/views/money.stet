@@ -55,6 +55,9 @@ view Months(months: List<YearMonth>, spent: Map<YearMonth, Money>, cars: List<Ca
   var open: Int? = none
 
   live most = max(spent.values().max() else 0, 0.01)
+  live labels =
+    months.map(month => spent.get(month).map(paid => locale.money(paid, "USD", decimals: 0)))
+  live longest = @labels.filter_map(label => label?.char_count()).max() else 1
 
   task close_on_input {
     run while @open is not none
@@ -66,7 +69,7 @@ view Months(months: List<YearMonth>, spent: Map<YearMonth, Money>, cars: List<Ca
     @open = none
   }
 
-  <ol class="months">
+  <ol class="months" style.--label-length="{@longest}">
     for i, month in months key i {
       paid = spent.get(month) else 0
       <li
@@ -79,7 +82,7 @@ view Months(months: List<YearMonth>, spent: Map<YearMonth, Money>, cars: List<Ca
         on.pointerup={@open = i}
       >
         <div class="bar" style.height="{paid.units * 100 / @most.units}%">
-          if spent.has(month) { <span>{locale.money(paid, "USD", decimals: 0)}</span> }
+          if @labels[i] is some(label) { <span>{label}</span> }
         </div>
         <small>{locale.month_name(month.month, short: true)}</small>
       </li>

@@ -4,7 +4,7 @@ import ../driver {
   open_with,
 }
 import ../rules/examples { after_gap, car_of, dated, full, partial, truck_fill }
-import ../rules/fill { Fill }
+import ../rules/fill { Fill, Paid }
 import ../rules/garage { Car }
 
 with test_tabs
@@ -212,4 +212,26 @@ test "a month shows when Tab has to scroll to it, and goes when it's scrolled aw
   tab.scroll_by(css(".year-total"), 0.0, -900.0)
   wait(1s)
   expect month_card(tab) == ""
+}
+
+test "no two labels touch, and none is shortened or runs into the heading" {
+  set_time_limit(120s)
+  paid = each(888, 1150, 88_888)
+  tab = open_on_phone([
+    car_of(0, "Civic", List.filled_by(12, i => {
+      full(300 * i, paid: Paid(Money(paid + i)), on_day: 31 * i)
+    })),
+  ])
+
+  expect tab.texts(css(".months span")) == List.filled_by(12, i => "${(paid + i).with_commas()}")
+  for width in [340, 390, 600, 768, 960, 1280] {
+    tab.resize(width, 800)
+    labels = tab.bounding_boxes(css(".months span"))
+    for i in 1..12 {
+      expect labels[i - 1].x + labels[i - 1].width + 1 < labels[i].x
+    }
+
+    heading = tab.bounding_box(css(".year-total"))
+    expect labels.all(label => label.y > heading.y + heading.height)
+  }
 }
