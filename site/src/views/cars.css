@@ -6,8 +6,24 @@
 
 .cars > :global(button) { flex: none; min-width: 2.75rem; height: 2.75rem }
 
-/* The tabs wrap, so that no car is out of sight, and each is big enough for a thumb. */
+/* The tabs wrap, and each is big enough for a thumb. */
 .car-tabs { flex-wrap: wrap; gap: 0.5rem; min-width: 0; border: 0; box-shadow: none; overflow: visible }
+
+/* On a phone they scroll past three rows. An edge has a line while there are more beyond it. */
+@media (width < 960px) {
+  .car-tabs {
+    max-height: 11.5rem;
+    margin: -0.25rem;
+    padding: 0.25rem;
+    overflow-y: auto;
+    background:
+      linear-gradient(var(--paper) 0 0) top / 100% 4px no-repeat local,
+      linear-gradient(var(--paper) 0 0) bottom / 100% 4px no-repeat local,
+      linear-gradient(var(--input) 0 0) top / 100% 1px no-repeat,
+      linear-gradient(var(--input) 0 0) bottom / 100% 1px no-repeat;
+    scrollbar-width: thin;
+  }
+}
 
 .car-tabs :global([role=tab]) {
   max-width: 100%;

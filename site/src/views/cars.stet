@@ -1,4 +1,5 @@
 // A tab for each car and one for them all, and the buttons that add, rename and remove them.
+import browser
 import icons { Icon }
 import uuid { Uuid }
 import widgets/dialog
@@ -16,6 +17,14 @@ var open_job: Job? = none
 pub view Cars() {
   live cars = logbook.household.cars
   live items = @cars.map(car => Tab.car(car.id))
+  live selected = if logbook.shows_all { Tab.all_cars } else { Tab.car(logbook.chosen_id) }
+
+  task follow_choice {
+    restart on @selected
+
+    await next_draw()
+    if Window.matches_media("(width < 960px)") { scroll_to_selected() }
+  }
 
   <div class="cars">
     <tabs.Tabs
@@ -23,7 +32,7 @@ pub view Cars() {
       class="car-tabs"
       aria-label="Cars"
       items={if logbook.has_several_cars { @items + [Tab.all_cars] } else { @items }}
-      selected={if logbook.shows_all { Tab.all_cars } else { Tab.car(logbook.chosen_id) }}
+      selected={@selected}
       on.select={if value is :car(id) { logbook.choose(id) } else { logbook.show_all() }}
     >
       view label(tab) {
@@ -50,6 +59,16 @@ pub view Cars() {
       // The dialog is modal, so it always closes between one job and the next.
       <NameForm key="job" job={job}/>
     </dialog.Dialog>
+  }
+}
+
+// This scrolls only the box of tabs, where `scroll_into_view` would move the page too.
+fn scroll_to_selected() {
+  tab = document.query_selector(".car-tabs [aria-selected=true]") else return
+  list = tab.closest(".car-tabs") else return
+  (inner, outer) = (tab.get_bounding_client_rect(), list.get_bounding_client_rect())
+  if inner.top < outer.top or inner.bottom > outer.bottom {
+    list.scroll_top += (inner.top + inner.bottom - outer.top - outer.bottom) / 2.0
   }
 }
 

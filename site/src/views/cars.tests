@@ -1,11 +1,14 @@
 import json
-import test_tabs { BrowserTab, css, open_tab, role }
+import test_tabs { BrowserTab, css, open_tab, role, wait }
 import uuid
 import ../driver {
   add_car, car_names, cells, choose, edit_cars, enter, figures, figures_of, fill_truck_on, fill_up,
-  open_cars, open_civic_and_truck, open_with, remove_car, rename_car, stored_cars,
+  is_on_screen, open_cars, open_civic_and_truck, open_on_phone, open_with, remove_car, rename_car,
+  stored_cars,
 }
-import ../rules/examples { after_gap, car_of, full, garage_of, january }
+import ../rules/examples { after_gap, car_of, day, full, garage_of, january }
+import ../rules/garage { Car }
+import ../rules/sample { sample_log }
 
 with test_tabs
 
@@ -167,4 +170,54 @@ test "a damaged log isn't taken for a removed car" {
   expect not tab.is_visible(removed)
   fill_up(tab, "1000", "10", "30")
   expect chosen(tab) == ["My car"] and figures(tab)[2] == "$30.00"
+}
+
+// Each has a question and a decline, as the sample's first car does.
+fn troubled_cars(name: Str) -> List<Car> {
+  List.filled_by(12, i => car_of(u8(i), "{name} {i.zero_pad(2)}", sample_log(day(730)).fills))
+}
+
+fn is_choice_in_sight(tab: BrowserTab) -> Bool {
+  (inner, outer) =
+    (tab.bounding_box(css("[aria-selected=true]")), tab.bounding_box(css(".car-tabs")))
+  is_on_screen(inner) and outer.y <= inner.y and inner.y + inner.height <= outer.y + outer.height
+}
+
+test "on a phone, twelve cars leave the form on the first screen, and any can be chosen" {
+  set_time_limit(240s)
+  cars = troubled_cars(each("Car", "Grandmother's station wagon"))
+  tab = open_on_phone(cars)
+  expect is_on_screen(tab.bounding_box(role(:field, "Odometer")))
+  expect tab.texts(role(:tab)) == cars.map(car => "{car.name} Question Decline") + ["All cars"]
+  for car in cars {
+    // The tabs may have just scrolled, and a quick tap in the same place counts as a double one.
+    wait(1s)
+    tab.tap(css("[role=tab]", showing: car.name))
+    expect tab.texts(css("#pump-car")) == ["For {car.name}"] and is_choice_in_sight(tab)
+  }
+
+  expect is_on_screen(tab.bounding_box(role(:field, "Odometer")))
+  expect not tab.overflows_horizontally(css("html, .car-tabs"))
+}
+
+test "on a phone, the chosen car is in sight after it's added, reloaded or removed" {
+  set_time_limit(120s)
+  tab = open_on_phone(List.filled_by(11, i => car_of(u8(i), "Grandmother's station wagon {i}")))
+  add_car(tab, "Twelfth")
+  expect chosen(tab) == ["Twelfth"] and is_choice_in_sight(tab)
+  tab.reload()
+  expect chosen(tab) == ["Twelfth"] and is_choice_in_sight(tab)
+  remove_car(tab, "Twelfth")
+  expect chosen(tab) == ["Grandmother's station wagon 0"] and is_choice_in_sight(tab)
+}
+
+test "on a phone, a finger scrolls the cars and not the page" {
+  tab = open_on_phone(List.filled_by(12, i => car_of(u8(i), "Grandmother's station wagon {i}")))
+  first = css("[role=tab]:first-child")
+  (before, form) = (tab.bounding_box(first), tab.bounding_box(role(:field, "Odometer")))
+  tab.finger_down(css(".car-tabs"), 100.0, 170.0)
+  for y in [130.0, 70.0, 10.0] { tab.finger_move(css(".car-tabs"), 100.0, y) }
+  tab.finger_up()
+  expect tab.bounding_box(first).y < before.y - 100.0
+  expect tab.bounding_box(role(:field, "Odometer")) == form
 }
