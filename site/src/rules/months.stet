@@ -30,10 +30,23 @@ pub fn driving_in(month: YearMonth, log: FuelLog, doubts: [Fill]) -> Driving {
     == (result.measure is not none and any fill in bought { doubts.has(fill) })
   claim result.left_out == if result.measure is none and result.gallons > 0 { 1 } else { 0 }
 
+  // Whatever the calendar does, no half-empty tank or forgotten fill can bend a month's mpg.
+  claim if result.measure is some(it) {
+    any start in log.fills {
+      any end in log.fills { is_tank_to_tank(it, start, end, log.fills) }
+    }
+  }
+
+  proof all_are_in_order(log.fills)
   own = log.fills.filter(fill => fill.date.year_month() == month)
   last = own.last() else return Driving {}
-  before = log.fills.last_where(fill => fill.date.year_month() < month)
+  before = log.fills.filter(fill => fill.date.year_month() < month).last()
   measure = if before is some(start) { measure_run(start, own) } else { none }
+  proof if before is some(start) { lies_between(month, log, start, last) }
+  prove if measure is some(it) and before is some(start) {
+    is_tank_to_tank(it, start, last, log.fills)
+  }
+
   Driving {
     miles: last.odometer - (before else log.fills[0]).odometer,
     gallons: own.sum(fill => fill.gallons()),
@@ -81,4 +94,89 @@ spec fn miles_in(month: YearMonth, fills: [Fill]) -> Int {
 
 spec fn gallons_in(month: YearMonth, fills: [Fill]) -> Gallons {
   fills_in(month, fills).sum(fill => fill.gallons())
+}
+
+spec fn is_tank_to_tank(measure: Measure, start: Fill, end: Fill, fills: [Fill]) -> Bool {
+  between = fills.filter(fill => start.odometer < fill.odometer <= end.odometer)
+  start.is_full
+    and end.is_full
+    and measure.miles == end.odometer - start.odometer
+    and measure.gallons == between.sum(fill => fill.gallons())
+    and every mile in start.odometer + 1..=end.odometer { not is_in_gap(fills, mile) }
+}
+
+proof fn lies_between(month: YearMonth, log: FuelLog, start: Fill, end: Fill) {
+  require last_before(month, log.fills) == start and fills_in(month, log.fills).last() == end
+  claim fills_in(month, log.fills)
+    == log.fills.filter(fill => start.odometer < fill.odometer <= end.odometer)
+  claim every mile in start.odometer + 1..=end.odometer {
+    if is_in_gap(log.fills, mile) {
+      any fill in fills_in(month, log.fills) { fill.follows_gap }
+    }
+  }
+
+  all_are_in_order(log.fills)
+  prove every fill in log.fills {
+    (fill.date.year_month() == month) == (start.odometer < fill.odometer <= end.odometer)
+  }
+}
+
+// No mile or gallon is lost between two months, or counted in both.
+pub proof fn months_add_up(log: FuelLog, months: [YearMonth]) {
+  require every fill in log.fills { months.count(it => it == fill.date.year_month()) == 1 }
+  claim months.sum(month => miles_in(month, log.fills))
+    == last_reading(log.fills) - first_reading(log.fills)
+  claim months.sum(month => gallons_in(month, log.fills)) == log.fills.sum(fill => fill.gallons())
+
+  all_are_in_order(log.fills)
+  fills_add_up(log.fills, months)
+}
+
+proof fn fills_add_up(fills: [Fill], months: [YearMonth]) {
+  require are_by_date(fills)
+  require every fill in fills { months.count(it => it == fill.date.year_month()) == 1 }
+  claim months.sum(month => miles_in(month, fills)) == last_reading(fills) - first_reading(fills)
+  claim months.sum(month => gallons_in(month, fills)) == fills.sum(fill => fill.gallons())
+
+  if fills.size > 0 {
+    fills_add_up(fills[..fills.size - 1], months)
+    newest_counts_once(fills, months)
+  }
+}
+
+spec fn are_by_date(fills: [Fill]) -> Bool {
+  every later in 0..fills.size {
+    every earlier in 0..later { fills[earlier].date <= fills[later].date }
+  }
+}
+
+// The newest fill adds its miles and fuel to its own month, and nothing to any other.
+proof fn newest_counts_once(fills: [Fill], months: [YearMonth]) {
+  require fills.size > 0 and are_by_date(fills)
+
+  spec older = fills[..fills.size - 1]
+  spec newest = fills[fills.size - 1]
+  spec times = months.count(it => it == newest.date.year_month())
+  spec miles = newest.odometer - (older.last() else newest).odometer
+  claim months.sum(month => miles_in(month, fills))
+    == months.sum(month => miles_in(month, older)) + times * miles
+  claim months.sum(month => gallons_in(month, fills))
+    == months.sum(month => gallons_in(month, older)) + newest.gallons() * times
+
+  if months.size > 0 {
+    newest_counts_once(fills, months[..months.size - 1])
+    newest_joins(fills, months[months.size - 1])
+  }
+}
+
+proof fn newest_joins(fills: [Fill], month: YearMonth) {
+  require fills.size > 0 and are_by_date(fills)
+
+  spec older = fills[..fills.size - 1]
+  spec newest = fills[fills.size - 1]
+  spec is_own = newest.date.year_month() == month
+  spec miles = newest.odometer - (older.last() else newest).odometer
+  claim miles_in(month, fills) == miles_in(month, older) + (if is_own { miles } else { 0 })
+  claim gallons_in(month, fills)
+    == gallons_in(month, older) + (if is_own { newest.gallons() } else { 0 })
 }
