@@ -128,7 +128,6 @@ pub proof fn months_add_up(log: FuelLog, months: [YearMonth]) {
     == last_reading(log.fills) - first_reading(log.fills)
   claim months.sum(month => gallons_in(month, log.fills)) == log.fills.sum(fill => fill.gallons())
 
-  all_are_in_order(log.fills)
   fills_add_up(log.fills, months)
 }
 
