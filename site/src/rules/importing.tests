@@ -172,3 +172,24 @@ test "rows that are left out of a file pass on their gaps as deleted fills do" {
     }
   }
 }
+
+type Leaving = deleted | moved | skipped
+
+test "however a marked first fill leaves, its gap reaches back to a lower reading or an earlier day" {
+  (next, goes_on) =
+    each((full(600, on_day: 5), true), (full(599, on_day: 5), false), (full(601, on_day: 4), false))
+  first = after_gap(full(600, on_day: 5))
+  var log = log_of([first, full(900, on_day: 9)])
+  match each(Leaving.all) {
+    :deleted => log.remove(first)
+    :moved => log.replace(first, full(1200, on_day: 9))
+    :skipped => {
+      rows = Backup { fills: log.fills }.without(row => row == first)
+      log = FuelLog()
+      import_into(edit log, rows)
+    }
+  }
+
+  for fill in [next, full(300), full(0)] { log.add(fill) }
+  expect log.fills[..4].map(fill => fill.follows_gap) == [false, false, goes_on, true]
+}

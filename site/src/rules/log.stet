@@ -254,6 +254,16 @@ pub proof fn a_gap_outlasts_retyping(log: FuelLog, missed: Stop, fill: Fill) {
   all_are_in_order(log.fills)
 }
 
+// Wherever a marked fill was, deleting it leaves a gap over its last mile, for the lemma above.
+pub proof fn a_gap_outlasts_its_fill(log: FuelLog, fill: Fill) {
+  require log.fills.has(fill) and fill.follows_gap and fill.odometer > 0
+  claim if after_deleting(log, fill) returns next {
+    next.fills.is_empty() or has_gap_over(next, fill.stop())
+  }
+
+  all_are_in_order(log.fills)
+}
+
 spec fn has_gap_over(log: FuelLog, missed: Stop) -> Bool {
   if missed.odometer > last_reading(log.fills) {
     log.gap_end is some(end) and missed.odometer <= end.odometer and missed.date <= end.date
