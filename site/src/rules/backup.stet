@@ -353,8 +353,12 @@ pub fn Backup.without(self, is_gone: pure fn(Fill) -> Bool) -> Backup {
       is_gone(row) or any kept in fills { kept == marked_if(row, kept.follows_gap) }
     }
 
-    if fill.follows_gap and at > 0 and fills.is_empty() and start is none {
-      start = sorted[at - 1].stop()
+    if fill.follows_gap and fills.is_empty() and start is none {
+      if at > 0 {
+        start = sorted[at - 1].stop()
+      } else if is_gone(fill) {
+        start = fill.stop().just_before()
+      }
     }
 
     if is_gone(fill) {

@@ -59,6 +59,10 @@ pub Stop is Json
 
 pub fn Fill.stop(self) -> Stop { Stop { odometer: @odometer, date: @date } }
 
+// The latest place where a gap that ends here can have begun. At a reading of 0 there's no mile
+// before.
+pub fn Stop.just_before(self) -> Stop { Stop { ..self, odometer: max(@odometer - 1, 0) } }
+
 // Gives the fill an id if it has none. One random seed serves any fills whose readings differ.
 pub fn Fill.with_id(self, seed: Uuid) -> Fill {
   claim result.id is not none and result == Fill { ..self, id: result.id }

@@ -7,7 +7,7 @@ pub type FuelLog {
   pub readonly fills: List<Fill> = [],
   // Where a gap ended, if deleting or moving fills has left one waiting beyond the newest.
   pub readonly gap_end: Stop? = none,
-  // Where the gap before the oldest fill began. It's none if that gap never had a fill before it.
+  // Where the gap before the oldest fill began, if deleting or moving fills has left it waiting.
   pub readonly gap_start: Stop? = none,
   // Only an older saved log has this, and `upgraded` turns it into a `gap_end`.
   ends_in_gap: Bool = false,
@@ -97,8 +97,12 @@ spec fn end_without(log: FuelLog, fill: Fill) -> Stop? {
 }
 
 spec fn start_without(log: FuelLog, fill: Fill) -> Stop? {
-  starts_gap = log.fills.size > 1 and log.fills[0] == fill and log.fills[1].follows_gap
-  if starts_gap { furthest_back(log.gap_start, fill.stop()) } else { log.gap_start }
+  if log.fills.size < 2 or log.fills[0] != fill { return log.gap_start }
+  if fill.follows_gap {
+    return furthest_back(log.gap_start, fill.stop().just_before())
+  }
+
+  if log.fills[1].follows_gap { furthest_back(log.gap_start, fill.stop()) } else { log.gap_start }
 }
 
 // The same fill, which also follows a gap if `has_gap` is true.
@@ -231,8 +235,11 @@ pub fn FuelLog.remove(edit self, fill: Fill) {
   } else if at == @fills.size {
     if fill.follows_gap { @gap_end = furthest_on(@gap_end, fill.stop()) }
   } else {
-    if at == 0 and @fills[0].follows_gap { @gap_start = furthest_back(@gap_start, fill.stop()) }
     if fill.follows_gap { @fills[at].follows_gap = true }
+    if at == 0 and @fills[0].follows_gap {
+      start = if fill.follows_gap { fill.stop().just_before() } else { fill.stop() }
+      @gap_start = furthest_back(@gap_start, start)
+    }
   }
 }
 
