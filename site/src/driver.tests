@@ -107,6 +107,14 @@ pub fn fill_truck_on(tab: BrowserTab, odometer: Int, date: Str) {
   fill_up(tab, "{odometer}", "20", "70")
 }
 
+pub fn correct_reading(tab: BrowserTab, from: Int, to: Int, total: Str? = none, date: Str? = none) {
+  tab.click("Edit the fill at {from.with_commas()} mi")
+  tab.type(role(:field, "Odometer"), "{to}")
+  if total is some(paid) { tab.type("Total paid", paid) }
+  if date is some(day) { tab.type(role(:field, "Date"), day) }
+  tab.click("Save changes")
+}
+
 pub fn delete_fill(tab: BrowserTab, odometer: Int) {
   tab.click("Edit the fill at {odometer.with_commas()} mi")
   tab.click("Delete")

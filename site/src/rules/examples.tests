@@ -37,6 +37,11 @@ pub fn january() -> List<Fill> {
   ]
 }
 
+// The same, a year earlier, which leaves time for more fills before today.
+pub fn log_a() -> List<Fill> {
+  january().map(fill => Fill { ..fill, date: Date { ..fill.date, year: 2026 } })
+}
+
 // Two weekly fills at 15 mpg, whose readings `january` has too.
 pub fn truck_fills() -> List<Fill> {
   [truck_fill(50_300, "2027-01-02"), truck_fill(50_600, "2027-01-09")]

@@ -1,7 +1,7 @@
 import json
 import test_tabs { BrowserTab, css, open_tab, role }
 import ../driver {
-  cells, days_from_today, delete_fill, enter, export, figures, fill_up_on, import_text, open_with,
+  cells, correct_reading, days_from_today, delete_fill, enter, export, figures, fill_up_on, import_text, open_with,
   saved_log,
 }
 import ../rules/examples {
@@ -10,14 +10,6 @@ import ../rules/examples {
 import ../rules/fill { Fill }
 
 with test_tabs
-
-fn correct_reading(tab: BrowserTab, from: Int, to: Int, total: Str? = none, date: Str? = none) {
-  tab.click("Edit the fill at {from.with_commas()} mi")
-  tab.type(role(:field, "Odometer"), "{to}")
-  if total is some(paid) { tab.type("Total paid", paid) }
-  if date is some(day) { tab.type(role(:field, "Date"), day) }
-  tab.click("Save changes")
-}
 
 fn without_ids(fills: [Fill]) -> Text { csv_of(log_of(fills)) }
 
