@@ -1,0 +1,144 @@
+// Receipts that are deleted and typed again, with slips in their readings and dates.
+import ./examples { after_gap, full, log_of }
+import ./fill { Fill, Money, Stop }
+import ./log { FuelLog, Side }
+import ./stretches { route_of }
+
+// A few readings and days, so that slips often land on, between and beyond the real receipts.
+type Reading = Int where 0 <= it < 16
+type Day = Int where 0 <= it < 8
+type Position = Int where 0 <= it < 6
+
+// What was paid tells the receipts apart, however they've been typed.
+fn fill_at(reading: Reading, on_day: Day, number: Int) -> Fill {
+  Fill { ..full(100 * reading, on_day: on_day), paid: Money.units(number) }
+}
+
+fn find(log: FuelLog, receipt: Fill) -> Fill? {
+  log.fills.first_where(it => it.paid == receipt.paid)
+}
+
+// Types the receipt, or corrects it if the log has it. The form keeps the mark that it opened with.
+// Returns false if that's refused.
+fn type_in(edit log: FuelLog, typed: Fill) -> Bool {
+  {
+    match find(log, typed) {
+      some(own) => log.replace(own, Fill { ..typed, follows_gap: own.follows_gap })
+      none => log.add(typed)
+    }
+  } catch _ {
+    return false
+  }
+
+  true
+}
+
+type Step = delete(Position) | retype(Position) | mistype(Position, Reading, Day)
+
+test "once its slips are corrected, no retyping has given a known gap an mpg" (
+  marks: u8,
+  steps: List<Step>,
+) {
+  receipts = List.filled_by(6, i => fill_at(2 * i + 3, i + 1, i))
+  gap_ends = [0, 1, 2, 3, 4, 5].filter(i => ((marks >> i) & 1) == 1).map(i => receipts[i])
+  var log = log_of(receipts.map(it => if gap_ends.has(it) { after_gap(it) } else { it }))
+  var deleted = Set<Int>()
+  for step in steps {
+    match step {
+      :delete(at) => if log.fills.size > 1 and find(log, receipts[at]) is some(own) {
+        log.remove(own)
+        deleted.add(at)
+      }
+      :retype(at) => _ = type_in(edit log, receipts[at])
+      :mistype(at, reading, day) => if deleted.has(at) {
+        _ = type_in(edit log, fill_at(reading, day, at))
+      }
+    }
+  }
+
+  // Slips that are in each other's way have to be deleted.
+  while receipts.first_where(it => is_mistyped(log, it)) is some(receipt) {
+    if not type_in(edit log, receipt) { log.remove(find(log, receipt) else panic("it's there")) }
+  }
+
+  for receipt in receipts + [fill_at(0, 0, 6)] {
+    expect type_in(edit log, receipt)
+    route = route_of(log)
+    expect gap_ends.all(it => route.stretch_at(it.odometer)?.has_gap() != false)
+  }
+}
+
+fn is_mistyped(log: FuelLog, receipt: Fill) -> Bool {
+  find(log, receipt) is some(own) and own.stop() != receipt.stop()
+}
+
+data Typed { reading: Reading, day: Day, is_marked: Bool }
+
+// At the oldest end, the readings and the days run the other way.
+fn Typed.fill(self, side: Side, number: Int) -> Fill {
+  fill = match side {
+    :after => fill_at(@reading, @day, number)
+    :before => fill_at(15 - @reading, 7 - @day, number)
+  }
+
+  Fill { ..fill, follows_gap: @is_marked }
+}
+
+// Two fills, and a gap that waits from the second to reading 9 on day 4.
+fn waiting_at(side: Side) -> FuelLog {
+  fills = [(1, 0), (4, 1), (9, 4)].map(((reading, day)) => {
+    Typed { reading, day, is_marked: reading == if side == :after { 9 } else { 4 } }.fill(
+      side,
+      1000 + reading,
+    )
+  })
+
+  var log = log_of(fills)
+  log.remove(fills[2])
+  log
+}
+
+fn is_waiting(log: FuelLog) -> Bool { log.gap_start is not none or log.gap_end is not none }
+
+test "correcting the fill that ended a gap leaves the gaps as if it had been typed right" (
+  slip: Typed,
+  right: (Reading, Day),
+  since: List<Typed>,
+) {
+  side = each(Side.all)
+  corrected = Typed { ..slip, reading: right.0, day: right.1 }.fill(side, 0)
+  var log = waiting_at(side), expected = waiting_at(side)
+  if not type_in(edit log, slip.fill(side, 0)) or is_waiting(log) { return }
+  if not type_in(edit expected, corrected) { return }
+  type_in_both(edit log, edit expected, side, since)
+  expect type_in(edit log, corrected)
+  expect gaps_of(log) == gaps_of(expected)
+}
+
+test "deleting it leaves them as if it had never been typed" (
+  slip: (Reading, Day),
+  since: List<Typed>,
+) {
+  side = each(Side.all)
+  fill = Typed { reading: slip.0, day: slip.1, is_marked: false }.fill(side, 0)
+  var log = waiting_at(side), expected = waiting_at(side)
+  if not type_in(edit log, fill) or is_waiting(log) { return }
+  type_in_both(edit log, edit expected, side, since)
+  log.remove(find(log, fill) else panic("it's there"))
+  expect gaps_of(log) == gaps_of(expected)
+}
+
+// Types those that both logs have room for, beyond the fill where the gap waited.
+fn type_in_both(edit log: FuelLog, edit other: FuelLog, side: Side, entries: [Typed]) {
+  for i, typed in entries {
+    var first = copy log, second = copy other
+    fill = typed.fill(side, i + 1)
+    if typed.reading > 4 and type_in(edit first, fill) and type_in(edit second, fill) {
+      (log, other) = (first, second)
+    }
+  }
+}
+
+fn gaps_of(log: FuelLog) -> (List<Int>, Stop?, Stop?) {
+  (log.fills.filter(it => it.follows_gap).map(it => Int(it.odometer)), log.gap_start, log.gap_end)
+}
