@@ -1,4 +1,6 @@
-import ./examples { after_gap, car_of, csv_of, day, full, garage_of, log_of, old_headings, rows_in }
+import ./examples {
+  after_gap, car_of, csv_of, day, fills_and_gaps, full, garage_of, log_of, old_headings, rows_in,
+}
 import ./log { Refusal }
 import ./stretches { route_of }
 
@@ -214,7 +216,7 @@ test "a backup restores any log in full, with every gap" (marks: u8, steps: List
   log = log_after(marks, steps)
   var restored = FuelLog()
   import_into(edit restored, rows_in(csv_of(log), day(99)))
-  expect restored == log
+  expect fills_and_gaps(restored) == fills_and_gaps(log)
 }
 
 test "any other log can have all of a backup's gaps, and is then asked no more" (

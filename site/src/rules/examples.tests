@@ -2,7 +2,7 @@
 import time { Date }
 import uuid { Uuid }
 import ./backup { Backup, from_csv, to_csv }
-import ./fill { Amount, Fill, Odometer, Paid }
+import ./fill { Amount, Fill, Odometer, Paid, Stop }
 import ./garage { Car, Garage, Name }
 import ./log { FuelLog }
 
@@ -60,6 +60,11 @@ pub fn log_of(fills: [Fill]) -> FuelLog {
   }
 
   log
+}
+
+// Every receipt with its mark, and the gaps that wait. That's all that a backup has of a log.
+pub fn fills_and_gaps(log: FuelLog) -> (List<Fill>, Stop?, Stop?) {
+  (log.fills, log.gap_start, log.gap_end)
 }
 
 // The first car that a log has is number 0.

@@ -1,5 +1,5 @@
 import ./backup { from_csv, to_csv }
-import ./examples { after_gap, car_id, car_of, day, full, garage_of, log_of }
+import ./examples { after_gap, car_id, car_of, day, fills_and_gaps, full, garage_of, log_of }
 
 import ./fill { Money }
 
@@ -112,7 +112,8 @@ test "a backup restores every receipt and every gap to its own car" (steps: List
   import_cars(edit restored, exported(garage), seed)
   (found, expected) = (restored.cars, garage.cars.filter(car => not car.log.fills.is_empty()))
   if expected.is_empty() { return }
-  expect found.map(car => Car { ..car, id: seed }) == expected.map(car => Car { ..car, id: seed })
+  expect found.map(car => (car.backup_id, car.name, fills_and_gaps(car.log)))
+    == expected.map(car => (car.backup_id, car.name, fills_and_gaps(car.log)))
 }
 
 test "whatever has been moved since a backup, importing it changes no receipt and no gap" (
@@ -168,7 +169,7 @@ test "rows that are left out of a file pass on their gaps as deleted fills do" {
         log.remove(copy fill)
       }
 
-      expect imported == log
+      expect fills_and_gaps(imported) == fills_and_gaps(log)
     }
   }
 }

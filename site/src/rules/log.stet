@@ -3,12 +3,17 @@ import json { Json }
 import uuid { Uuid }
 import ./fill { Fill, Money, Mpg, Odometer, Stop }
 
+part slips
+
 pub type FuelLog {
   pub readonly fills: List<Fill> = [],
   // Where a gap ended, if deleting or moving fills has left one waiting beyond the newest.
   pub readonly gap_end: Stop? = none,
   // Where the gap before the oldest fill began, if deleting or moving fills has left it waiting.
   pub readonly gap_start: Stop? = none,
+  // Where each fill that followed a gap was, when it was deleted or moved. The gap has passed to
+  // another fill, which may be mistyped, so this keeps it from going where that's corrected to.
+  deleted_marks: List<Stop> = [],
   // Only an older saved log has this, and `upgraded` turns it into a `gap_end`.
   ends_in_gap: Bool = false,
 }
@@ -207,8 +212,17 @@ pub fn FuelLog.add(edit self, fill: Fill) {
   @fills.insert(at, Fill { ..fill, follows_gap: fill.follows_gap or lands_in_gap })
 }
 
-// A gap before the fill passes to the next one, since deleting a receipt doesn't find another.
 pub fn FuelLog.remove(edit self, fill: Fill) {
+  claim succeeds == old @fills.has(fill)
+  claim if fails { identical(self, old self) } else { @spent() == old @spent() - fill.cost() }
+  claim if succeeds { cost_of(@fills) == cost_of(old @fills) - fill.cost() }
+
+  @take_out(fill)
+  @restore_gaps()
+}
+
+// A gap before the fill passes to the next one, since deleting a receipt doesn't find another.
+fn FuelLog.take_out(edit self, fill: Fill) {
   claim succeeds == old @fills.has(fill)
   claim if fails { identical(self, old self) } else { @spent() == old @spent() - fill.cost() }
   claim if succeeds { cost_of(@fills) == cost_of(old @fills) - fill.cost() }
@@ -230,6 +244,7 @@ pub fn FuelLog.remove(edit self, fill: Fill) {
   proof all_are_in_order(@fills)
   at = @fills.find(fill) else fail Refusal.gone
   _ = @fills.remove(at)
+  if fill.follows_gap { @deleted_marks.push(fill.stop()) }
   if @fills.is_empty() {
     self = FuelLog()
   } else if at == @fills.size {
@@ -327,8 +342,24 @@ spec fn keeps_waiting_gaps(before: FuelLog, after: FuelLog) -> Bool {
     and after.gap_start == if is_marked { before.gap_start } else { none }
 }
 
-// A correction that moves a fill past another is a deletion and then an addition.
 pub fn FuelLog.replace(edit self, original: Fill, corrected: Fill) {
+  spec fits = every other in old @fills {
+    other == original or are_in_order(other, corrected) or are_in_order(corrected, other)
+  }
+
+  claim succeeds == (old @fills.has(original) and fits)
+  claim if fails {
+    identical(self, old self)
+  } else {
+    @spent() == old @spent() - original.cost() + corrected.cost()
+  }
+
+  @rewrite(original, corrected)
+  @restore_gaps()
+}
+
+// A correction that moves a fill past another is a deletion and then an addition.
+fn FuelLog.rewrite(edit self, original: Fill, corrected: Fill) {
   spec fits = every other in old @fills {
     other == original or are_in_order(other, corrected) or are_in_order(corrected, other)
   }
@@ -377,7 +408,7 @@ pub fn FuelLog.replace(edit self, original: Fill, corrected: Fill) {
 
   at = @fills.find(original) else fail Refusal.gone
   var others = copy self
-  others.remove(original)
+  others.take_out(original)
   spec before = @fills
   spec rest = others.fills
   prove every i, other in before { (other == original) == (i == at) }
@@ -391,6 +422,10 @@ pub fn FuelLog.replace(edit self, original: Fill, corrected: Fill) {
   // A fill that stays in its place leaves its neighbors' gaps as they were.
   if others.place_for(corrected) == at {
     prove not moves
+    if original.follows_gap and not corrected.follows_gap {
+      @forget_gaps(original.odometer - 1, original.odometer)
+    }
+
     @fills[at] = corrected
     if not @fills[0].follows_gap { @gap_start = none }
   } else {
@@ -419,6 +454,7 @@ pub fn FuelLog.set_gap(edit self, from: Int, to: Odometer, is_missing: Bool) {
       == if from < fill.odometer <= to { Fill { ..fill, follows_gap: is_missing } } else { fill }
   }
 
+  if not is_missing { @forget_gaps(from, to) }
   @fills = @fills.map(fill => {
     if from < fill.odometer <= to { Fill { ..fill, follows_gap: is_missing } } else { fill }
   })
@@ -451,7 +487,7 @@ fn WaitingGap.leads_to(self, fills: [Fill], at: Size) -> Bool {
 
 // Marks the fills that the gap would have, had they been added to that other log. What's left of it
 // waits here.
-pub fn FuelLog.with_gap(self, gap: WaitingGap) -> FuelLog {
+pub fn FuelLog.with_gap(take self, gap: WaitingGap) -> FuelLog {
   claim result.covers(gap)
   claim result.fills.size == @fills.size
     and every i, fill in @fills { result.fills[i] == marked_if(fill, gap.leads_to(@fills, i)) }

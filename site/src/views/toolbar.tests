@@ -1,8 +1,8 @@
 import json
 import test_tabs { BrowserTab, css, open_tab, role }
 import ../driver {
-  cells, correct_reading, days_from_today, delete_fill, enter, export, figures, fill_up_on, import_text, open_with,
-  saved_log,
+  cells, correct_reading, days_from_today, delete_fill, enter, export, figures, fill_up_on,
+  import_text, open_with, saved_log,
 }
 import ../rules/examples {
   after_gap, csv_of, dated, day, full, january, log_of, old_headings, partial, rows_in,
