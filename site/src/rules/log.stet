@@ -14,6 +14,7 @@ pub type FuelLog {
   // Where each fill that followed a gap was, when it was deleted or moved. The gap has passed to
   // another fill, which may be mistyped, so this keeps it from going where that's corrected to.
   deleted_marks: List<Stop> = [],
+  ended_gaps: List<EndedGap> = [],
   // Only an older saved log has this, and `upgraded` turns it into a `gap_end`.
   ends_in_gap: Bool = false,
 }
@@ -201,14 +202,19 @@ pub fn FuelLog.add(edit self, fill: Fill) {
   var lands_in_gap = false
   if at == @fills.size {
     lands_in_gap = @gap_end is not none
-    if not runs_past(@gap_end, fill) { @gap_end = none }
+    if not runs_past(@gap_end, fill) and @gap_end.take() is some(limit) {
+      @ended_gaps.push(EndedGap(:after, @fills[at - 1], limit))
+    }
   } else if at == 0 {
     lands_in_gap = begins_before(@gap_start, fill)
-    if not lands_in_gap { @gap_start = none }
+    if not lands_in_gap and @gap_start.take() is some(limit) {
+      @ended_gaps.push(EndedGap(:before, @fills[0], limit))
+    }
   } else {
     lands_in_gap = @fills[at].follows_gap
   }
 
+  for edit ended in @ended_gaps { ended.note(fill) }
   @fills.insert(at, Fill { ..fill, follows_gap: fill.follows_gap or lands_in_gap })
 }
 
@@ -217,7 +223,7 @@ pub fn FuelLog.remove(edit self, fill: Fill) {
   claim if fails { identical(self, old self) } else { @spent() == old @spent() - fill.cost() }
   claim if succeeds { cost_of(@fills) == cost_of(old @fills) - fill.cost() }
 
-  @take_out(fill)
+  if @has_ended_gap(fill) { @remove_slip(fill) } else { @take_out(fill) }
   @restore_gaps()
 }
 
@@ -244,6 +250,7 @@ fn FuelLog.take_out(edit self, fill: Fill) {
   proof all_are_in_order(@fills)
   at = @fills.find(fill) else fail Refusal.gone
   _ = @fills.remove(at)
+  for edit ended in @ended_gaps { ended.drop(fill.odometer) }
   if fill.follows_gap { @deleted_marks.push(fill.stop()) }
   if @fills.is_empty() {
     self = FuelLog()
@@ -354,7 +361,12 @@ pub fn FuelLog.replace(edit self, original: Fill, corrected: Fill) {
     @spent() == old @spent() - original.cost() + corrected.cost()
   }
 
-  @rewrite(original, corrected)
+  if @has_ended_gap(original) {
+    @correct_slip(original, corrected)
+  } else {
+    @rewrite(original, corrected)
+  }
+
   @restore_gaps()
 }
 
@@ -422,10 +434,11 @@ fn FuelLog.rewrite(edit self, original: Fill, corrected: Fill) {
   // A fill that stays in its place leaves its neighbors' gaps as they were.
   if others.place_for(corrected) == at {
     prove not moves
-    if original.follows_gap and not corrected.follows_gap {
-      @forget_gaps(original.odometer - 1, original.odometer)
+    if corrected.follows_gap != original.follows_gap {
+      @note_answer(original.odometer - 1, original.odometer, corrected.follows_gap)
     }
 
+    for edit ended in @ended_gaps { ended.follow(original.odometer, corrected.odometer) }
     @fills[at] = corrected
     if not @fills[0].follows_gap { @gap_start = none }
   } else {
@@ -454,7 +467,7 @@ pub fn FuelLog.set_gap(edit self, from: Int, to: Odometer, is_missing: Bool) {
       == if from < fill.odometer <= to { Fill { ..fill, follows_gap: is_missing } } else { fill }
   }
 
-  if not is_missing { @forget_gaps(from, to) }
+  @note_answer(from, to, is_missing)
   @fills = @fills.map(fill => {
     if from < fill.odometer <= to { Fill { ..fill, follows_gap: is_missing } } else { fill }
   })

@@ -1,6 +1,6 @@
 // Receipts that are deleted and typed again, with slips in their readings and dates.
 import ./examples { after_gap, full, log_of }
-import ./fill { Fill, Money, Stop }
+import ./fill { Fill, Money }
 import ./log { FuelLog, Side }
 import ./stretches { route_of }
 
@@ -33,7 +33,7 @@ fn type_in(edit log: FuelLog, typed: Fill) -> Bool {
   true
 }
 
-type Step = delete(Position) | retype(Position) | mistype(Position, Reading, Day)
+type Step = delete(Position) | retype(Position) | mistype(Position, Typed)
 
 test "once its slips are corrected, no retyping has given a known gap an mpg" (
   marks: u8,
@@ -50,9 +50,7 @@ test "once its slips are corrected, no retyping has given a known gap an mpg" (
         deleted.add(at)
       }
       :retype(at) => _ = type_in(edit log, receipts[at])
-      :mistype(at, reading, day) => if deleted.has(at) {
-        _ = type_in(edit log, fill_at(reading, day, at))
-      }
+      :mistype(at, typed) => if deleted.has(at) { _ = type_in(edit log, typed.fill(:after, at)) }
     }
   }
 
@@ -112,7 +110,7 @@ test "correcting the fill that ended a gap leaves the gaps as if it had been typ
   if not type_in(edit expected, corrected) { return }
   type_in_both(edit log, edit expected, side, since)
   expect type_in(edit log, corrected)
-  expect gaps_of(log) == gaps_of(expected)
+  expect log == expected
 }
 
 test "deleting it leaves them as if it had never been typed" (
@@ -125,7 +123,7 @@ test "deleting it leaves them as if it had never been typed" (
   if not type_in(edit log, fill) or is_waiting(log) { return }
   type_in_both(edit log, edit expected, side, since)
   log.remove(find(log, fill) else panic("it's there"))
-  expect gaps_of(log) == gaps_of(expected)
+  expect log == expected
 }
 
 // Types those that both logs have room for, beyond the fill where the gap waited.
@@ -139,6 +137,50 @@ fn type_in_both(edit log: FuelLog, edit other: FuelLog, side: Side, entries: [Ty
   }
 }
 
-fn gaps_of(log: FuelLog) -> (List<Int>, Stop?, Stop?) {
-  (log.fills.filter(it => it.follows_gap).map(it => Int(it.odometer)), log.gap_start, log.gap_end)
+type Closing = unticked | nothing_missing | found
+
+test "however the driver closes the gap, correcting or deleting the fill doesn't bring it back" {
+  (side, closing, deletes) = (each(Side.all), each(Closing.all), each(false, true))
+
+  // The slip ends the gap by its date, or by its reading.
+  (reading, day) = each((7, 7), (14, 2))
+  var log = waiting_at(side)
+  log.add(Typed { reading, day, is_marked: false }.fill(side, 0))
+  at = log.fills.find_where(fill => fill.follows_gap) else panic("the gap has a stretch")
+  (start, end) = (copy log.fills[at - 1], copy log.fills[at])
+  match closing {
+    :unticked => log.replace(end, Fill { ..end, follows_gap: false })
+    :nothing_missing => log.set_gap(start.odometer, end.odometer, false)
+    :found => log.add_missing(
+      Typed { reading: 5, day: 1, is_marked: false }.fill(side, 1),
+      start.odometer,
+      end.odometer,
+    )
+  }
+
+  right = Typed { reading: 6, day: 2, is_marked: false }.fill(side, 0)
+  if deletes { log.remove(find(log, right) else panic("it's there")) }
+  expect type_in(edit log, right)
+  expect not is_waiting(log) and log.fills.all(fill => not fill.follows_gap)
+}
+
+test "what the driver has said about later stretches stands when a slip is corrected" {
+  var log = waiting_at(:after)
+  for fill in [full(1500, on_day: 7), full(900, on_day: 4), full(1000, on_day: 5)] { log.add(fill) }
+  for fill in [after_gap(full(1600, on_day: 7)), full(1700, on_day: 7), full(1800, on_day: 7)] {
+    log.add(fill)
+  }
+
+  log.set_gap(1500, 1600, false)
+  log.set_gap(1700, 1800, true)
+  log.replace(after_gap(full(1500, on_day: 7)), after_gap(full(600, on_day: 2)))
+  expect log.fills.filter(it => it.follows_gap).map(it => Int(it.odometer)) == [600, 900, 1800]
+}
+
+test "a gap that he reported with the deleted fill passes on, and keeps the fills inside it" {
+  var log = waiting_at(:after)
+  ender = after_gap(full(1500, on_day: 7))
+  for fill in [ender, full(900, on_day: 4), full(1000, on_day: 5)] { log.add(fill) }
+  log.remove(ender)
+  expect log.fills[2..].all(it => it.follows_gap) and log.gap_end == ender.stop()
 }
