@@ -3,7 +3,7 @@ import json { Json }
 import uuid { Uuid }
 import ./fill { Fill, Money, Mpg, Odometer, Stop }
 
-part slips
+part slips, proofs/log
 
 pub type FuelLog {
   pub readonly fills: List<Fill> = [],
@@ -214,7 +214,7 @@ pub fn FuelLog.add(edit self, fill: Fill) {
     lands_in_gap = @fills[at].follows_gap
   }
 
-  for edit ended in @ended_gaps { ended.note(fill) }
+  note_entry(edit @ended_gaps, fill)
   @fills.insert(at, Fill { ..fill, follows_gap: fill.follows_gap or lands_in_gap })
 }
 
@@ -222,6 +222,18 @@ pub fn FuelLog.remove(edit self, fill: Fill) {
   claim succeeds == old @fills.has(fill)
   claim if fails { identical(self, old self) } else { @spent() == old @spent() - fill.cost() }
   claim if succeeds { cost_of(@fills) == cost_of(old @fills) - fill.cost() }
+  claim if succeeds { @fills.size == old @fills.size - 1 }
+  claim every at, other in old @fills {
+    if other == fill { has_the_others(old @fills, at, @fills) }
+  }
+
+  claim if not old @has_ended_gap(fill) and after_taking_out(old self, fill) returns plain {
+    only_restores(plain, self)
+  }
+
+  claim if succeeds and @fills.size > 0 {
+    every stop in marks_without(old self, fill) { remembers(self, stop) }
+  }
 
   if @has_ended_gap(fill) { @remove_slip(fill) } else { @take_out(fill) }
   @restore_gaps()
@@ -247,10 +259,14 @@ fn FuelLog.take_out(edit self, fill: Fill) {
     @gap_end == end_without(old self, fill) and @gap_start == start_without(old self, fill)
   }
 
+  claim if succeeds and @fills.size > 0 {
+    @deleted_marks == old @deleted_marks + if fill.follows_gap { [fill.stop()] } else { [] }
+  }
+
   proof all_are_in_order(@fills)
   at = @fills.find(fill) else fail Refusal.gone
   _ = @fills.remove(at)
-  for edit ended in @ended_gaps { ended.drop(fill.odometer) }
+  note_deletion(edit @ended_gaps, fill)
   if fill.follows_gap { @deleted_marks.push(fill.stop()) }
   if @fills.is_empty() {
     self = FuelLog()
@@ -266,7 +282,8 @@ fn FuelLog.take_out(edit self, fill: Fill) {
 }
 
 // Say that a fill was really missed at `missed`, and the log has a gap there. Whichever receipts
-// from before or after it are deleted or typed in, the log still has, unless it's emptied.
+// from before or after it are deleted or typed in, the log still has, unless it's emptied. Deleting
+// the fill that ended a waiting gap takes that back to where it waited, which slips.stet covers.
 pub proof fn a_gap_outlasts_retyping(log: FuelLog, missed: Stop, fill: Fill) {
   require has_gap_over(log, missed)
   require if fill.odometer < missed.odometer {
@@ -277,17 +294,23 @@ pub proof fn a_gap_outlasts_retyping(log: FuelLog, missed: Stop, fill: Fill) {
 
   claim if after_adding(log, fill) returns next { has_gap_over(next, missed) }
   claim if after_deleting(log, fill) returns next {
-    next.fills.is_empty() or has_gap_over(next, missed)
+    next.fills.is_empty() or log.has_ended_gap(fill) or has_gap_over(next, missed)
   }
 
   all_are_in_order(log.fills)
+  prove if after_taking_out(log, fill) returns plain {
+    plain.fills.is_empty() or has_gap_over(plain, missed)
+  }
+
+  gains_keep_gaps(missed)
 }
 
-// Wherever a marked fill was, deleting it leaves a gap over its last mile, for the lemma above.
+// Wherever a marked fill was, deleting it leaves a gap there, which the log remembers.
 pub proof fn a_gap_outlasts_its_fill(log: FuelLog, fill: Fill) {
-  require log.fills.has(fill) and fill.follows_gap and fill.odometer > 0
+  require log.fills.has(fill) and fill.follows_gap
+  require log.has_own_mark(fill) or not log.has_ended_gap(fill)
   claim if after_deleting(log, fill) returns next {
-    next.fills.is_empty() or has_gap_over(next, fill.stop())
+    next.fills.is_empty() or remembers(next, fill.stop())
   }
 
   all_are_in_order(log.fills)
@@ -312,6 +335,18 @@ pub spec fn after_adding(log: FuelLog, fill: Fill) -> FuelLog {
 pub spec fn after_deleting(log: FuelLog, fill: Fill) -> FuelLog {
   var next = log
   next.remove(fill) catch _ { return log }
+  next
+}
+
+spec fn after_taking_out(log: FuelLog, fill: Fill) -> FuelLog {
+  var next = log
+  next.take_out(fill) catch _ { return log }
+  next
+}
+
+spec fn after_rewriting(log: FuelLog, original: Fill, corrected: Fill) -> FuelLog {
+  var next = log
+  next.rewrite(original, corrected) catch _ { return log }
   next
 }
 
@@ -361,13 +396,25 @@ pub fn FuelLog.replace(edit self, original: Fill, corrected: Fill) {
     @spent() == old @spent() - original.cost() + corrected.cost()
   }
 
+  claim if succeeds { is_corrected(old @fills, original, corrected, @fills) }
+  claim if not old @has_ended_gap(original)
+      and after_rewriting(old self, original, corrected) returns plain {
+    only_restores(plain, self)
+  }
+
+  claim if succeeds and (corrected.follows_gap or not original.follows_gap) {
+    every stop in old @deleted_marks { remembers(self, stop) }
+  }
+
   if @has_ended_gap(original) {
     @correct_slip(original, corrected)
   } else {
     @rewrite(original, corrected)
   }
 
+  spec plain_fills = @fills
   @restore_gaps()
+  proof marks_change_no_receipt(old @fills, original, corrected, plain_fills, @fills)
 }
 
 // A correction that moves a fill past another is a deletion and then an addition.
@@ -394,6 +441,11 @@ fn FuelLog.rewrite(edit self, original: Fill, corrected: Fill) {
   }
 
   claim if succeeds {
+    cost_of(@fills) == cost_of(old @fills) - original.cost() + corrected.cost()
+  }
+
+  claim if succeeds { is_corrected(old @fills, original, corrected, @fills) }
+  claim if succeeds {
     keeps_others(old @fills, @fills, original, moves and original.follows_gap)
   }
 
@@ -417,6 +469,9 @@ fn FuelLog.rewrite(edit self, original: Fill, corrected: Fill) {
   }
 
   claim if not moves { keeps_waiting_gaps(old self, self) }
+  claim if corrected.follows_gap or not original.follows_gap {
+    every stop in old @deleted_marks { @deleted_marks.has(stop) }
+  }
 
   at = @fills.find(original) else fail Refusal.gone
   var others = copy self
@@ -438,13 +493,18 @@ fn FuelLog.rewrite(edit self, original: Fill, corrected: Fill) {
       @note_answer(original.odometer - 1, original.odometer, corrected.follows_gap)
     }
 
-    for edit ended in @ended_gaps { ended.follow(original.odometer, corrected.odometer) }
+    note_reading(edit @ended_gaps, original.odometer, corrected.odometer)
     @fills[at] = corrected
     if not @fills[0].follows_gap { @gap_start = none }
   } else {
     prove moves
+    spec left = others
+    proof lands_as_before(old self, at, left, corrected)
     others.add(corrected)
     spec after = others.fills
+    prove after.has(marked_if(corrected, has_gap_at(old self, corrected)))
+    proof others_outlast_a_move(before, at, rest, after)
+    prove keeps_gaps(before, rest)
     proof all_are_in_order(rest)
     prove at > 0 or after[0].odometer >= rest[0].odometer
     prove at < rest.size or after[after.size - 1].odometer <= rest[rest.size - 1].odometer
@@ -500,7 +560,7 @@ fn WaitingGap.leads_to(self, fills: [Fill], at: Size) -> Bool {
 
 // Marks the fills that the gap would have, had they been added to that other log. What's left of it
 // waits here.
-pub fn FuelLog.with_gap(take self, gap: WaitingGap) -> FuelLog {
+pub fn FuelLog.with_gap(self, gap: WaitingGap) -> FuelLog {
   claim result.covers(gap)
   claim result.fills.size == @fills.size
     and every i, fill in @fills { result.fills[i] == marked_if(fill, gap.leads_to(@fills, i)) }
@@ -522,7 +582,7 @@ pub fn FuelLog.with_gap(take self, gap: WaitingGap) -> FuelLog {
     follows_gap: @fills[i].follows_gap or gap.leads_to(@fills, i),
   })
 
-  FuelLog { ..self, fills, gap_start, gap_end }
+  FuelLog { ..copy self, fills, gap_start, gap_end }
 }
 
 // Whether the log has all of the gap, between its fills or waiting beyond them.

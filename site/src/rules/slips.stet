@@ -22,24 +22,28 @@ fn EndedGap.faces(self, fill: Fill) -> Bool {
   }
 }
 
-fn EndedGap.note(edit self, fill: Fill) {
-  if @faces(fill) and not @is_ended_by(fill) {
-    @since.push(Entered { odometer: fill.odometer, is_marked: fill.follows_gap })
+fn note_entry(edit gaps: List<EndedGap>, fill: Fill) {
+  for edit gap in gaps {
+    if gap.faces(fill) and not gap.is_ended_by(fill) {
+      gap.since.push(Entered { odometer: fill.odometer, is_marked: fill.follows_gap })
+    }
   }
 }
 
-// The fill that ended the gap stays listed, until the gap has been played again without it.
-fn EndedGap.drop(edit self, reading: Odometer) {
-  if @since.find_where(it => it.odometer == reading) is some(at) and at > 0 {
-    _ = @since.remove(at)
+// The fill that ended a gap stays listed, until the gap has been played again without it.
+fn note_deletion(edit gaps: List<EndedGap>, fill: Fill) {
+  for edit gap in gaps {
+    if not gap.is_ended_by(fill) { gap.since.retain(it => it.odometer != fill.odometer) }
   }
 }
 
 // A fill's reading has been corrected, and it's still in its place.
-fn EndedGap.follow(edit self, from: Odometer, to: Odometer) {
-  if @waited.reading == from { @waited.reading = to }
-  for edit entered in @since {
-    if entered.odometer == from { entered.odometer = to }
+fn note_reading(edit gaps: List<EndedGap>, from: Odometer, to: Odometer) {
+  for edit gap in gaps {
+    if gap.waited.reading == from { gap.waited.reading = to }
+    for edit entered in gap.since {
+      if entered.odometer == from { entered.odometer = to }
+    }
   }
 }
 
@@ -82,57 +86,133 @@ fn FuelLog.marks_with(self, slip: Fill) -> Set<Odometer> {
 
 // Deletes a fill that ended a gap. A gap that the driver reported with it passes on as usual.
 fn FuelLog.remove_slip(edit self, slip: Fill) {
+  claim succeeds == old @fills.has(slip)
+  claim if fails {
+    identical(self, old self)
+  } else {
+    cost_of(@fills) == cost_of(old @fills) - slip.cost()
+  }
+
+  claim every at, other in old @fills {
+    if other == slip { has_the_others(old @fills, at, @fills) }
+  }
+
+  claim if succeeds and @fills.size > 0 {
+    every stop in old @deleted_marks { @deleted_marks.has(stop) }
+  }
+
+  claim if succeeds and @fills.size > 0 and slip.follows_gap and old @has_own_mark(slip) {
+    @deleted_marks.has(slip.stop())
+  }
+
   (marks, passes_gap) = (@marks_with(slip), @has_own_mark(slip))
   if passes_gap or @fills.size == 1 { @take_out(slip) } else { @retract(slip) }
   @play_again(slip, marks, keeps_marks: passes_gap)
 }
 
-// Corrects a fill that ended a gap. If that moves it past another, it leaves no gap where it was,
-// and takes along only a mark that the driver gave it.
+// Corrects a fill that ended a gap.
 fn FuelLog.correct_slip(edit self, slip: Fill, corrected: Fill) {
-  marks = @marks_with(slip)
-  if not @fills.any(it => it != slip and is_passed(it, slip, corrected)) {
-    @rewrite(slip, corrected)
-    return @play_again(corrected, marks, keeps_marks: true)
+  spec fits = every other in old @fills {
+    other == slip or are_in_order(other, corrected) or are_in_order(corrected, other)
   }
+
+  claim succeeds == (old @fills.has(slip) and fits)
+  claim if fails {
+    identical(self, old self)
+  } else {
+    cost_of(@fills) == cost_of(old @fills) - slip.cost() + corrected.cost()
+  }
+
+  claim if succeeds { is_corrected(old @fills, slip, corrected, @fills) }
+  claim if corrected.follows_gap or not slip.follows_gap {
+    every stop in old @deleted_marks { @deleted_marks.has(stop) }
+  }
+
+  marks = @marks_with(slip)
+  moves = @fills.any(other => {
+    other != slip and (other.odometer < slip.odometer) != (other.odometer < corrected.odometer)
+  })
+
+  if moves { @move_slip(slip, corrected) } else { @rewrite(slip, corrected) }
+  spec plain_fills = @fills
+  @play_again(corrected, marks, keeps_marks: not moves)
+  proof marks_change_no_receipt(old @fills, slip, corrected, plain_fills, @fills)
+}
+
+// Unlike another fill, it leaves no gap where it was, and takes along only a mark of the driver's.
+fn FuelLog.move_slip(edit self, slip: Fill, corrected: Fill) {
+  require @fills.size > 1 or not @fills.has(slip)
+  spec fits = every other in old @fills {
+    other == slip or are_in_order(other, corrected) or are_in_order(corrected, other)
+  }
+
+  claim succeeds == (old @fills.has(slip) and fits)
+  claim if fails {
+    identical(self, old self)
+  } else {
+    cost_of(@fills) == cost_of(old @fills) - slip.cost() + corrected.cost()
+  }
+
+  claim if succeeds { is_corrected(old @fills, slip, corrected, @fills) }
+  claim @deleted_marks == old @deleted_marks
 
   is_marked = corrected.follows_gap and (@has_own_mark(slip) or not slip.follows_gap)
   var next = copy self
   next.retract(slip)
-  for edit ended in next.ended_gaps {
-    if ended.is_ended_by(slip) {
-      ended.since[0] = Entered { odometer: corrected.odometer, is_marked }
-    }
-  }
+  spec rest = next.fills
+  entered = Entered { odometer: corrected.odometer, is_marked }
+  next.ended_gaps = next.ended_gaps.map(gap => {
+    if gap.is_ended_by(slip) { EndedGap { ..gap, since: [entered] + gap.since[1..] } } else { gap }
+  })
 
   next.add(Fill { ..corrected, follows_gap: is_marked })
+  spec plain_fills = next.fills
+  prove is_corrected(@fills, slip, corrected, plain_fills)
 
   // It was entered before the fills that are now around it, so it didn't land in their gaps.
-  if next.ended_gaps.any(it => it.is_ended_by(corrected) and it.faces(corrected)) {
-    next.set_marks(Map.of([corrected], fill => (fill.odometer, is_marked)))
+  if next.ended_gaps.any(gap => gap.is_ended_by(corrected) and gap.faces(corrected)) {
+    next.set_marks(Map.of([entered], it => (it.odometer, it.is_marked)))
+    proof marks_change_no_receipt(@fills, slip, corrected, plain_fills, next.fills)
   }
 
-  next.play_again(corrected, marks, keeps_marks: false)
   self = next
-}
-
-fn is_passed(other: Fill, original: Fill, corrected: Fill) -> Bool {
-  (other.odometer < original.odometer) != (other.odometer < corrected.odometer)
 }
 
 // Takes a fill out as if it had never been entered.
 fn FuelLog.retract(edit self, slip: Fill) {
   require @fills.size > 1 or not @fills.has(slip)
+  claim succeeds == old @fills.has(slip)
+  claim if fails {
+    identical(self, old self)
+  } else {
+    cost_of(@fills) == cost_of(old @fills) - slip.cost()
+  }
 
+  claim every at, other in old @fills {
+    if other == slip { has_the_others(old @fills, at, @fills) }
+  }
+
+  claim every other in old @fills { other == slip or has_receipt(@fills, other) }
+  claim if succeeds {
+    every kept in @fills {
+      kept.odometer != slip.odometer and has_receipt(old @fills, kept)
+    }
+  }
+
+  claim @deleted_marks == old @deleted_marks
+
+  proof all_are_in_order(@fills)
   at = @fills.find(slip) else fail Refusal.gone
   _ = @fills.remove(at)
-  for edit ended in @ended_gaps { ended.drop(slip.odometer) }
+  note_deletion(edit @ended_gaps, slip)
   if @gap_start is not none { @fills[0].follows_gap = true }
 }
 
 // `before` is what `marks_with` gave before the slip was mended. Only the marks that now come out
 // differently are changed, so whatever else has happened to those fills stands.
 fn FuelLog.play_again(edit self, slip: Fill, before: Set<Odometer>, keeps_marks: Bool) {
+  claim changes_only_gaps(old self, self)
+
   reopened = @ended_gaps.filter(it => it.is_ended_by(slip))
   @ended_gaps.retain(it => not it.is_ended_by(slip))
   var marks = Map<Odometer, Bool>(), waiting = List<WaitingGap>()
@@ -149,11 +229,17 @@ fn FuelLog.play_again(edit self, slip: Fill, before: Set<Odometer>, keeps_marks:
   }
 
   @set_marks(marks)
-  for gap in waiting { self = @with_gap(gap) }
+  for gap in waiting {
+    invariant changes_only_gaps(old self, self)
+
+    self = @with_gap(gap)
+  }
 }
 
 // The oldest fill keeps its mark while a gap waits before it.
 fn FuelLog.set_marks(edit self, marks: Map<Odometer, Bool>) {
+  claim changes_only_gaps(old self, self)
+
   @fills = List.filled_by(@fills.size, i => {
     is_marked = marks.get(@fills[i].odometer) else @fills[i].follows_gap
     Fill { ..@fills[i], follows_gap: is_marked or (i == 0 and @gap_start is not none) }
@@ -162,11 +248,17 @@ fn FuelLog.set_marks(edit self, marks: Map<Odometer, Bool>) {
 
 // Gives back any gap that a deletion or a correction has taken from where it's known to be.
 fn FuelLog.restore_gaps(edit self) {
+  claim only_restores(old self, self) and changes_only_gaps(old self, self)
+  claim every stop in @deleted_marks { has_gap_before(self, stop) }
+
   for stop in copy @deleted_marks { @restore_gap_before(stop) }
 }
 
 // As with a waiting gap, the date keeps a mistyped reading from spoiling other months.
 fn FuelLog.restore_gap_before(edit self, stop: Stop) {
+  claim has_gap_before(self, stop) and only_gains_gaps(old self, self)
+  claim if has_gap_before(old self, stop) { self == old self }
+
   if @fills.is_empty() { return }
   at = @fills.find_where(fill => not runs_past(stop, fill)) else {
     @gap_end = furthest_on(@gap_end, stop)
@@ -181,6 +273,14 @@ fn FuelLog.restore_gap_before(edit self, stop: Stop) {
 // The driver has said whether a fill is missing between these readings. A no closes each gap that
 // isn't plainly before or after those fills, since either of them may be mistyped.
 fn FuelLog.note_answer(edit self, from: Int, to: Int, is_missing: Bool) {
+  claim identical(self, FuelLog {
+    ..old self,
+    deleted_marks: @deleted_marks,
+    ended_gaps: @ended_gaps,
+  })
+
+  claim if is_missing { @deleted_marks == old @deleted_marks }
+
   for edit ended in @ended_gaps {
     for edit entered in ended.since {
       if from < entered.odometer <= to { entered.is_marked = is_missing }
@@ -198,4 +298,90 @@ fn FuelLog.note_answer(edit self, from: Int, to: Int, is_missing: Bool) {
   @deleted_marks = @deleted_marks.filter(stop => {
     runs_past(stop, last) or (first is some(fill) and begins_before(stop.just_before(), fill))
   })
+}
+
+// Whatever is typed, corrected or deleted, a deleted fill's gap is remembered until the driver
+// takes back a mark or empties the log. Whenever no slip is in its way, its last mile is in a gap.
+pub proof fn a_gap_outlasts_slips(log: FuelLog, stop: Stop, original: Fill, typed: Fill) {
+  require remembers(log, stop) and not log.fills.is_empty()
+  claim if after_adding(log, typed) returns next { remembers(next, stop) }
+  claim if after_deleting(log, original) returns next {
+    next.fills.is_empty() or remembers(next, stop)
+  }
+
+  claim if after_correcting(log, original, typed) returns next {
+    remembers(next, stop) or (original.follows_gap and not typed.follows_gap)
+  }
+
+  spec agrees = every fill in log.fills {
+    if fill.odometer < stop.odometer { fill.date <= stop.date } else { stop.date <= fill.date }
+  }
+
+  claim if agrees and first_reading(log.fills) < stop.odometer <= last_reading(log.fills) {
+    is_in_gap(log.fills, stop.odometer)
+  }
+
+  all_are_in_order(log.fills)
+}
+
+spec fn after_correcting(log: FuelLog, original: Fill, corrected: Fill) -> FuelLog {
+  var next = log
+  next.replace(original, corrected) catch _ { return log }
+  next
+}
+
+spec fn remembers(log: FuelLog, stop: Stop) -> Bool {
+  log.deleted_marks.has(stop) and has_gap_before(log, stop)
+}
+
+// The log has a gap between the two fills that this place lies between, or one waits for it.
+spec fn has_gap_before(log: FuelLog, stop: Stop) -> Bool {
+  every i, fill in log.fills {
+    is_next =
+      begins_before(stop.just_before(), fill) and (i == 0 or runs_past(stop, log.fills[i - 1]))
+    (if is_next { fill.follows_gap })
+      and (if is_next and i == 0 { is_no_later(log.gap_start, stop.just_before()) })
+      and if i == log.fills.size - 1 and runs_past(stop, fill) { is_no_later(stop, log.gap_end) }
+  }
+}
+
+// The log has only gained gaps, and is just as it was unless it had lost a deleted fill's.
+spec fn only_restores(before: FuelLog, after: FuelLog) -> Bool {
+  only_gains_gaps(before, after)
+    and (after == before or any stop in before.deleted_marks { not has_gap_before(before, stop) })
+}
+
+// The places that are remembered once this fill has been deleted.
+spec fn marks_without(log: FuelLog, fill: Fill) -> [Stop] {
+  is_reported = fill.follows_gap and (log.has_own_mark(fill) or not log.has_ended_gap(fill))
+  log.deleted_marks + if is_reported { [fill.stop()] } else { [] }
+}
+
+spec fn changes_only_gaps(before: FuelLog, after: FuelLog) -> Bool {
+  are_same_receipts(before.fills, after.fills)
+    and cost_of(after.fills) == cost_of(before.fills)
+    and after.deleted_marks == before.deleted_marks
+}
+
+spec fn has_the_others(before: [Fill], at: Int, after: [Fill]) -> Bool {
+  after.size == before.size - 1 and every i, fill in after {
+    fill == Fill { ..if i < at { before[i] } else { before[i + 1] }, follows_gap: fill.follows_gap }
+  }
+}
+
+spec fn is_corrected(before: [Fill], original: Fill, corrected: Fill, after: [Fill]) -> Bool {
+  after.size == before.size
+    and has_receipt(after, corrected)
+    and every other in before { other == original or has_receipt(after, other) }
+}
+
+// These two allow for marks that have come or gone.
+spec fn are_same_receipts(before: [Fill], after: [Fill]) -> Bool {
+  after.size == before.size and every i, fill in before {
+    after[i] == Fill { ..fill, follows_gap: after[i].follows_gap }
+  }
+}
+
+spec fn has_receipt(fills: [Fill], receipt: Fill) -> Bool {
+  any fill in fills { fill == Fill { ..receipt, follows_gap: fill.follows_gap } }
 }
