@@ -1,6 +1,8 @@
 import test_tabs { css, open_tab }
-import ./driver { enter, figures, fill_up, open_civic_and_truck, open_with }
-import ./rules/examples { full }
+import ./driver {
+  enter, figures, fill_up, is_on_screen, open_civic_and_truck, open_on_phone, open_with,
+}
+import ./rules/examples { car_of, full, log_a }
 
 with test_tabs
 
@@ -129,4 +131,14 @@ test "random use never breaks the page" {
 test "nor does it with several cars" {
   set_time_limit(480s)
   open_civic_and_truck().run_random_steps(200)
+}
+
+test "on a phone, a correction that can't be stored says so in sight, and isn't called updated" {
+  tab = open_on_phone([car_of(0, "My car", log_a())])
+  tab.set_storage_full(true)
+  tab.click("Edit the fill at 50,300 mi")
+  tab.type("Total paid", "41")
+  tab.click("Save changes")
+  expect tab.texts(css(".toast")) == ["This browser couldn't save that change. ×"]
+  expect is_on_screen(tab.bounding_box(css(".toast")))
 }
