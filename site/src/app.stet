@@ -25,6 +25,8 @@ import ./views/welcome { Welcome }
 claim before logbook.erase() { dialog.confirm returned true }
 claim before logbook.remove_car(_) { dialog.confirm returned true }
 claim never uses Storage.set except [logbook.change, logbook.restore, choice.remember]
+claim before toasts.show(_, kind, _) { kind == :error or logbook.is_all_saved() returned true }
+claim before toasts.show_with_button(_, _, _, _) { logbook.is_all_saved() returned true }
 
 view Page() {
   <div class="page">

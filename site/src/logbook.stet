@@ -32,6 +32,9 @@ live saved = storage.slot(
 pub live has_save_failed = @saved.has_failed
 pub live is_unreadable = @saved.is_unreadable
 
+// The sample has nothing to save.
+pub fn is_all_saved() -> Bool { @is_sample or not @has_save_failed }
+
 // The browser asks before he leaves. The router could do that, but would also take over scrolling.
 task guard_unsaved_changes {
   run while @has_save_failed

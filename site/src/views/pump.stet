@@ -105,7 +105,7 @@ fn preview_of(fill: Fill, closing: Stretch?, take log: FuelLog) -> Readout {
 }
 
 fn announce(fill: Fill) {
-  if logbook.has_save_failed and not logbook.is_sample {
+  if not logbook.is_all_saved() {
     return toasts.show("This browser couldn't save that fill.", kind: :error)
   }
 

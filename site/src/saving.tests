@@ -1,0 +1,92 @@
+// What the page says after each kind of change, when the browser can save it and when it can't.
+import test_tabs { BrowserTab, css, role, wait }
+import ./driver {
+  add_car, correct_reading, delete_fill, enter, fill_up, import_text, move_fill, open_cars,
+  remove_car, rename_car,
+}
+import ./rules/examples { after_gap, car_of, full }
+
+with test_tabs
+
+table Change    | news: Str? {
+  typed         | "Saved. That stretch made 30.0 mpg."
+  corrected     | "Fill updated."
+  moved         | "Fill moved to Truck."
+  deleted       | "Fill deleted."
+  found         | "Fill added."
+  lost          | "That stretch is left out of your mpg. Its receipts still count as spent."
+  confirmed     | "Good driving. 90.0 mpg it is."
+  counted_again | "That stretch counts toward your mpg again."
+  imported      | "Imported 1 fill."
+  reopened      | "Those miles are left out of your mpg."
+  car_added     | none
+  car_renamed   | none
+  car_removed   | "Truck removed."
+  erased        | "Log erased."
+  undone        | none
+  redone        | none
+}
+
+const headings = "date,odometer,amount,unit,paid,full,missed_before,car"
+
+// These are the steps that come before the change itself.
+fn prepare(tab: BrowserTab, change: Change) {
+  match change {
+    :counted_again => tab.click("Earlier stretch")
+    :reopened => import_text(tab, "{headings}\n2025-01-01,300,10,gallons,30,true,true,Civic")
+    :undone => add_car(tab, "Van")
+    :redone => {
+      add_car(tab, "Van")
+      tab.click("Undo last change")
+    }
+    else => {}
+  }
+
+  // Any news of those has then gone.
+  wait(11s)
+}
+
+fn make(tab: BrowserTab, change: Change) {
+  match change {
+    :typed => fill_up(tab, "2100", "10", "30")
+    :corrected => correct_reading(tab, 300, 310)
+    :moved => move_fill(tab, 300, "Truck")
+    :deleted => delete_fill(tab, 300)
+    :found => {
+      tab.click("Yes, I have the receipt")
+      tab.type(role(:field, "Date"), "2025-01-01")
+      enter(tab, "1200", "10", "30")
+      tab.click("Add fill")
+    }
+    :lost => tab.click("Yes, it's lost")
+    :confirmed => tab.click("No, that's right")
+    :counted_again => tab.click("Nothing is missing")
+    :imported => import_text(tab, "{headings}\n2025-01-02,2100,10,gallons,30,true,false,Civic")
+    :reopened => tab.click("A fill is missing")
+    :car_added => add_car(tab, "Van")
+    :car_renamed => rename_car(tab, "Civic", "Honda")
+    :car_removed => remove_car(tab, "Truck")
+    :erased => {
+      tab.click("Erase log")
+      tab.click("Erase")
+    }
+    :undone => tab.click("Undo last change")
+    :redone => tab.click("Redo")
+  }
+}
+
+test "every change gives its news if it's saved, and one warning in its place if it isn't" {
+  (change, is_full) = (each(Change.all), each(false, true))
+  fills = [full(0), full(300), after_gap(full(900)), full(1800)]
+  tab = open_cars([car_of(0, "Civic", fills), car_of(1, "Truck")])
+  prepare(tab, change)
+  stored = tab.stored(:unsent, "fuel-log")
+  tab.set_storage_full(is_full)
+  make(tab, change)
+  expect (tab.stored(:unsent, "fuel-log") == stored) == is_full
+
+  what = if change == :typed { "fill" } else { "change" }
+  expected: Text? = if is_full { "This browser couldn't save that {what}." } else { change.news }
+  expect tab.count(css(".toast")) == if expected is none { 0 } else { 1 }
+  expect expected is none or expected is some(text) and tab.has_text(css(".toast"), text)
+}
