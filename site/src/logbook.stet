@@ -118,7 +118,7 @@ pub fn remove_car(car: Car) {
 // `closing` is a stretch that the fill was missing from.
 pub fn add(fill: Fill, closing: read Stretch? = none) fails Refusal {
   receipt = fill.with_id(new_seed())
-  change_log(log => add_to(edit log, receipt, closing))
+  change_log(log => add_to(edit log, receipt, closing), what: "fill")
 }
 
 pub fn add_to(edit log: FuelLog, fill: Fill, closing: read Stretch?) fails Refusal {
@@ -198,9 +198,9 @@ pub fn erase() {
   change_with_undo("Log erased.", cars => { cars = Garage(car) })
 }
 
-fn change_log(make_change: pure fn(edit FuelLog) fails Refusal) fails Refusal {
+fn change_log(make_change: pure fn(edit FuelLog) fails Refusal, what: Str = "change") fails Refusal {
   id = @chosen_id
-  change(cars => cars.change_log(id, make_change))
+  change(cars => cars.change_log(id, make_change), what: what)
 }
 
 fn change_log_with_undo(news: Str, make_change: pure fn(edit FuelLog) fails Refusal) {
@@ -208,7 +208,7 @@ fn change_log_with_undo(news: Str, make_change: pure fn(edit FuelLog) fails Refu
   change_with_undo(news, cars => cars.change_log(id, make_change))
 }
 
-fn change<E>(make_change: pure fn(edit Garage) fails E) fails E {
+fn change<E>(make_change: pure fn(edit Garage) fails E, what: Str = "change") fails E {
   (seed, id) = (@older_log_seed, @chosen_id)
   before = if edit @sample is some(cars) {
     apply(edit cars, make_change)
@@ -222,6 +222,17 @@ fn change<E>(make_change: pure fn(edit Garage) fails E) fails E {
   offer_undo.stop()
   keep_choice(id, before)
   if before != @household { @history.record(before) }
+  warn_if_unsaved(what)
+}
+
+// The notice at the top of the page may be far out of sight.
+fn warn_if_unsaved(what: Str) {
+  if not is_all_saved() { toasts.show("This browser couldn't save that {what}.", kind: :error) }
+}
+
+// Gives the news of a change, unless the driver has just been told that it wasn't saved.
+pub fn announce(news: Str) {
+  if is_all_saved() { toasts.show(news, kind: :success) }
 }
 
 // Returns the cars as they were, which may be newer than those on show if another tab has just
@@ -239,7 +250,7 @@ fn change_with_undo(news: Str, make_change: pure fn(edit Garage) fails Refusal) 
     return
   }
 
-  offer_undo(news)
+  if is_all_saved() { offer_undo(news) }
 }
 
 // Any later change stops this, so the toast's button can only undo what the toast names.
@@ -274,6 +285,7 @@ fn restore(version: Garage) {
   }
 
   if @household == version { keep_choice(id, shown) }
+  warn_if_unsaved("change")
 }
 
 // Otherwise Undo would erase another tab's work, or save the sample over the driver's log.

@@ -2,7 +2,7 @@
 import test_tabs { BrowserTab, css, role, wait }
 import ./driver {
   add_car, correct_reading, delete_fill, enter, fill_up, import_text, move_fill, open_cars,
-  remove_car, rename_car,
+  remove_car, rename_car, stored_cars,
 }
 import ./rules/examples { after_gap, car_of, full }
 
@@ -85,8 +85,18 @@ test "every change gives its news if it's saved, and one warning in its place if
   make(tab, change)
   expect (tab.stored(:unsent, "fuel-log") == stored) == is_full
 
-  what = if change == :typed { "fill" } else { "change" }
+  what = if change is :typed | :found { "fill" } else { "change" }
   expected: Text? = if is_full { "This browser couldn't save that {what}." } else { change.news }
   expect tab.count(css(".toast")) == if expected is none { 0 } else { 1 }
   expect expected is none or expected is some(text) and tab.has_text(css(".toast"), text)
+}
+
+test "trying an unsaved correction again is no success, until there's room" {
+  tab = open_cars([car_of(0, "Civic", [full(0), full(300)])])
+  tab.set_storage_full(true)
+  for from in [300, 310] { correct_reading(tab, from, 310) }
+  expect not tab.is_visible("Fill updated.")
+  tab.set_storage_full(false)
+  correct_reading(tab, 310, 310)
+  expect tab.is_visible("Fill updated.") and stored_cars(tab)[0].log.fills[1].odometer == 310
 }

@@ -1,7 +1,6 @@
 // The dialog in which a fill is corrected, moved or deleted, or a forgotten one is added.
 import uuid { Uuid }
 import widgets/dialog
-import widgets/toasts
 import ../logbook
 import ../words
 import ../rules/entry { Entry }
@@ -41,7 +40,7 @@ view Form(job: Job) {
     }
 
     done = if job is :correct(_) { "Fill updated." } else { "Fill added." }
-    toasts.show(@new_car.map(car => "Fill moved to {car.name}.") else done, kind: :success)
+    logbook.announce(@new_car.map(car => "Fill moved to {car.name}.") else done)
     @open_job = none
   }
 

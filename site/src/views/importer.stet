@@ -47,7 +47,7 @@ fn import_file(file: File) {
   skipped = in_file.sum(car => car.rows.fills.size) - added
   var news = "Imported {added.with_noun("fill", "fills")}."
   if skipped > 0 { news.add(" Skipped {skipped} that you already have.") }
-  toasts.show(news, kind: :success)
+  logbook.announce(news)
   for car in settled { await settle_gaps(car) }
 }
 

@@ -1,7 +1,6 @@
 // The form for a new fill, under a display that says what the fill will come to.
 import locale
 import uuid { Uuid }
-import widgets/toasts
 import ../calendar
 import ../logbook
 import ../words
@@ -105,12 +104,9 @@ fn preview_of(fill: Fill, closing: Stretch?, take log: FuelLog) -> Readout {
 }
 
 fn announce(fill: Fill) {
-  if not logbook.is_all_saved() {
-    return toasts.show("This browser couldn't save that fill.", kind: :error)
-  }
-
+  if not logbook.is_all_saved() { return }
   done = if logbook.is_sample { "Added to the sample." } else { "Saved." }
-  toasts.show("{done} {readout_for(fill, logbook.route).sentence()}", kind: :success)
+  logbook.announce("{done} {readout_for(fill, logbook.route).sentence()}")
 
   // On a phone, the question would be out of sight below the form.
   if logbook.doubts.last()?.stretch.end.odometer == fill.odometer {
