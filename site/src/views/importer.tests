@@ -4,7 +4,7 @@ import ../driver {
   import_text, move_fill, open_cars, open_civic_and_truck, open_with, remove_car, rename_car,
   stored_cars,
 }
-import ../rules/examples { after_gap, car_of, full, january }
+import ../rules/examples { after_gap, car_of, full, january, log_a }
 
 with test_tabs
 
@@ -167,4 +167,42 @@ test "an export from before there were cars doesn't bring a moved receipt back" 
   tab.click(css("dialog button", text: "Civic"))
   expect tab.is_visible("Imported 0 fills. Skipped 5 that you already have.")
   expect tab.count(css("dialog")) == 0 and fill_counts(tab) == [4, 3]
+}
+
+// Another device, whose own "My car" has two fills at 15 mpg.
+fn open_other_device() -> BrowserTab {
+  tab = open_tab("/", browser: "phone")
+  fill_truck_on(tab, 80_000, "2026-06-01")
+  fill_truck_on(tab, 80_300, "2026-06-10")
+  tab
+}
+
+test "another device's My car isn't joined with mine unasked, and can be a car of its own" {
+  (file, tab) = (export(open_with(log_a())), open_other_device())
+  before = stored_cars(tab)
+  import_text(tab, file)
+  expect tab.is_visible("Is this the same car?")
+  if each(true, false) { tab.click("Cancel") } else { tab.press("escape") }
+  expect stored_cars(tab) == before and tab.count(css("dialog")) == 0
+
+  import_text(tab, file)
+  tab.click("No, it's a different car")
+  expect figures_of(tab, "My car 2") == ["30.0 mpg", "10.0¢", "$120.00"]
+  expect figures_of(tab, "All cars") == ["24.0 mpg", "13.3¢", "$260.00"]
+  tab.click(css("[role=tab]", text: "My car"))
+  expect figures(tab) == ["15.0 mpg", "23.3¢", "$140.00"]
+  import_text(tab, file)
+  expect tab.is_visible("Imported 0 fills. Skipped 4 that you already have.")
+  expect tab.count(css("dialog")) == 0 and car_names(tab) == ["My car", "My car 2"]
+}
+
+test "or it can be the same car" {
+  (file, tab) = (export(open_with(log_a())), open_tab("/", browser: "phone"))
+  fill_up_on(tab, 51_200, "2026-01-29")
+  import_text(tab, file)
+  tab.click("Yes, it's the same car")
+  expect fill_counts(tab) == [5] and figures(tab) == ["30.0 mpg", "10.0¢", "$150.00"]
+  import_text(tab, file)
+  expect tab.is_visible("Imported 0 fills. Skipped 4 that you already have.")
+  expect tab.count(css("dialog")) == 0
 }
