@@ -1,10 +1,12 @@
 import test_tabs { BrowserTab, css, open_tab }
+import uuid
 import ../driver {
   car_names, cells, choose, delete_fill, export, figures, figures_of, fill_truck_on, fill_up_on,
   import_text, move_fill, open_cars, open_civic_and_truck, open_with, remove_car, rename_car,
   stored_cars,
 }
-import ../rules/examples { after_gap, car_of, full, january, log_a }
+import ../rules/examples { after_gap, car_of, full, garage_of, january, log_a }
+import ../rules/garage { Name }
 
 with test_tabs
 
@@ -205,4 +207,31 @@ test "or it can be the same car" {
   import_text(tab, file)
   expect tab.is_visible("Imported 0 fills. Skipped 4 that you already have.")
   expect tab.count(css("dialog")) == 0
+}
+
+// What there is to say that my car is the file's, besides its name.
+type Evidence = nothing | receipt_in_another_car | shared_receipt | exported_from_it | mine_is_empty
+
+test "the page asks just when the name that every car starts with is all that joins two" {
+  (evidence, is_export) = (each(Evidence.all), each(true, false))
+  name: Name = each("My car", "MY CAR", "Civic")
+  theirs = garage_of([car_of(0, name, [full(0, 9), full(300, 9)])]).with_ids(uuid.max_value)
+  (origin, own) = (theirs.cars[0], full(900))
+  cars = match evidence {
+    :nothing => [car_of(0, name, [own]), car_of(1, "Van")]
+    :receipt_in_another_car => [car_of(0, name, [own]), car_of(1, "Van", origin.log.fills[..1])]
+    :shared_receipt => [car_of(0, name, [origin.log.fills[0], own]), car_of(1, "Van")]
+    :exported_from_it => [
+      Car { ..car_of(0, name, [own]), backup_id: origin.backup_id },
+      car_of(1, "Van"),
+    ]
+    :mine_is_empty => [car_of(0, name), car_of(1, "Van")]
+  }
+
+  tab = open_cars(cars)
+  sheet = "{headings},car\n2025-01-01,300,9,gallons,30,true,{name}"
+  import_text(tab, if is_export { backup.to_csv(theirs) } else { sheet })
+  asks = is_export and name != "Civic" and evidence is :nothing | :receipt_in_another_car
+  expect tab.is_visible("Is this the same car?") == asks
+  expect stored_cars(tab)[0].log.fills.any(fill => fill.odometer == 300) == not asks
 }
