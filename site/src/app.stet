@@ -10,7 +10,7 @@ import ./views/all_cars { AllCars }
 import ./views/cars { Cars }
 import ./views/editor { Editor }
 import ./views/figures { Figures }
-import ./views/importer { WhichCar }
+import ./views/importer { SameCar, WhichCar }
 import ./views/money { Shares, Spending }
 import ./views/notices { Notices }
 import ./views/pump { Pump }
@@ -44,6 +44,7 @@ view Page() {
     </main>
     <Editor/>
     <WhichCar/>
+    <SameCar/>
     <dialog.ConfirmDialog/>
     <tooltips.Tooltips/>
     <toasts.ToastList/>

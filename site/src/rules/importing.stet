@@ -9,6 +9,8 @@ import ./fill { Fill, Odometer }
 import ./garage { Car, Garage, Name, is_same_name, seed_for_car }
 import ./log { FuelLog, Refusal }
 
+const default_name: Name = Garage().cars[0].name
+
 // Each case starts with the name of the car that can't be imported.
 pub type ImportRefusal =
   | misfit(Name, Refusal)
@@ -34,6 +36,47 @@ pub fn destination(garage: Garage, from: FileCar) -> read Car? {
 
 fn is_origin(car: Car, from: FileCar) -> Bool {
   car.backup_id is not none and car.backup_id == from.backup_id
+}
+
+fn shares_receipt(car: Car, from: FileCar) -> Bool {
+  claim result == any row in from.rows.fills { has_id(car.log.fills, row.id) }
+
+  ids = receipt_ids([car])
+  from.rows.fills.any(row => row.id is some(id) and ids.has(id))
+}
+
+// Every log starts with a car of one name, so that name is no sign that an exported car is this
+// one. Returns the car that it would go to for no better reason.
+pub fn namesake(garage: Garage, from: FileCar) -> read Car? {
+  spec is_stranger = from.backup_id is not none
+    and is_same_name(from.name, "My car")
+    and every car in garage.cars { car.backup_id != from.backup_id }
+  claim (result is not none)
+    == (is_stranger and any car in garage.cars {
+      is_same_name(car.name, "My car")
+        and not car.log.fills.is_empty()
+        and every row in from.rows.fills { not has_id(car.log.fills, row.id) }
+    })
+
+  if from.backup_id is none or not is_same_name(from.name, default_name) { return none }
+  car = try destination(garage, from)
+  if is_origin(car, from) or car.log.fills.is_empty() or shares_receipt(car, from) { return none }
+  car
+}
+
+// The first numbered name that no car has, and that none of the file's cars is about to take.
+pub fn free_name(garage: Garage, file: [FileCar]) -> Name {
+  claim every car in garage.cars { not is_same_name(car.name, result) }
+
+  arriving = file.filter(from => not garage.cars.any(car => is_origin(car, from)))
+  var number = 2
+  loop {
+    name = Name.of("{default_name} {number}") else panic("a number fits in a name")
+    is_taken = garage.cars.any(car => is_same_name(car.name, name))
+      or arriving.any(from => is_same_name(from.name, name))
+    if not is_taken { return name }
+    number += 1
+  }
 }
 
 // The rows as they concern the car that they go to. Those that it has are under its own readings,

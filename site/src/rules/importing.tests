@@ -194,3 +194,14 @@ test "however a marked first fill leaves, its gap reaches back to a lower readin
   for fill in [next, full(300), full(0)] { log.add(fill) }
   expect log.fills[..4].map(fill => fill.follows_gap) == [false, false, goes_on, true]
 }
+
+test "a different car takes the first number that neither the log nor the file needs" {
+  garage =
+    garage_of([car_of(0, "My car"), car_of(1, "my CAR 2"), car_of(2, "My car 5")]).with_ids(seed)
+  expect free_name(garage, []) == "My car 3"
+  expect free_name(garage, [sheet("My car 3", [])]) == "My car 4"
+
+  // This one goes to the car that it came from, so it doesn't need its name.
+  returning = FileCar { ..sheet("My car 3", []), backup_id: garage.cars[2].backup_id }
+  expect free_name(garage, [returning]) == "My car 3"
+}

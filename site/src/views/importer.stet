@@ -6,12 +6,17 @@ import ../calendar
 import ../logbook
 import ../words
 import ../rules/backup { FileCar }
+import ../rules/fill { Fill }
 import ../rules/garage { Car }
-import ../rules/importing { destination, find_twins, rows_for }
+import ../rules/importing { destination, find_twins, free_name, namesake, rows_for }
 
 var chosen_files: List<File> = []
 var is_asking_which_car = false
 var picked: Car? = none
+
+// This is the file's car and the driver's, while he's asked whether they're the same.
+var namesakes: (FileCar, Car)? = none
+var is_same_car: Bool? = none
 
 pub fn import_files(files: [File]) { @chosen_files.extend(files) }
 
@@ -32,7 +37,7 @@ fn import_file(file: File) {
   }
 
   in_file: List<FileCar> = match contents {
-    :named(cars) => cars
+    :named(cars) => await settle_namesake(cars) else return
     :unnamed(rows) => {
       car = await which_car() else return
       [FileCar { name: car.name, backup_id: car.backup_id, rows }]
@@ -56,6 +61,44 @@ fn which_car() -> Car? {
   (@is_asking_which_car, @picked) = (true, none)
   await until not @is_asking_which_car
   @picked.take()
+}
+
+// Returns none if he cancels.
+fn settle_namesake(take file: List<FileCar>) -> List<FileCar>? {
+  for at in 0..file.size {
+    own = namesake(logbook.household, file[at]) else continue
+    (@namesakes, @is_same_car) = ((file[at], own), none)
+    await until @namesakes is none
+    if not (try @is_same_car) { file[at].name = free_name(logbook.household, file) }
+  }
+
+  file
+}
+
+pub view SameCar() {
+  if @namesakes is some((from, own)) {
+    <dialog.AlertDialog aria-labelledby="same-title" on.close={@namesakes = none}>
+      <div class="stack">
+        <hgroup>
+          <h2 id="same-title">"Is this the same car?"</h2>
+          <p>
+            "The file's car and yours are both named {own.name}, but have no receipt in common. The file's was last at {latest(from.rows.fills)}, and yours at {latest(own.log.fills)}."
+          </p>
+        </hgroup>
+        <button on.click={(@namesakes, @is_same_car) = (none, true)}>
+          "Yes, it's the same car"
+        </button>
+        <button on.click={(@namesakes, @is_same_car) = (none, false)}>
+          "No, it's a different car"
+        </button>
+        <button class="ghost" autofocus on.click={@namesakes = none}>"Cancel"</button>
+      </div>
+    </dialog.AlertDialog>
+  }
+}
+
+fn latest(fills: [Fill]) -> Text {
+  words.stop(fills.max_by(fill => fill.odometer) else panic("both cars have receipts"))
 }
 
 pub view WhichCar() {

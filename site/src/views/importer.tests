@@ -229,9 +229,21 @@ test "the page asks just when the name that every car starts with is all that jo
   }
 
   tab = open_cars(cars)
-  sheet = "{headings},car\n2025-01-01,300,9,gallons,30,true,{name}"
+  sheet = "{headings},car\n2025-01-01,300,9,gallons,31,true,{name}"
   import_text(tab, if is_export { backup.to_csv(theirs) } else { sheet })
   asks = is_export and name != "Civic" and evidence is :nothing | :receipt_in_another_car
   expect tab.is_visible("Is this the same car?") == asks
   expect stored_cars(tab)[0].log.fills.any(fill => fill.odometer == 300) == not asks
+}
+
+test "a different car isn't a thirteenth, and its question fits a phone" {
+  file = export(open_with(log_a()))
+  others = List.filled_by(11, i => car_of(u8(i + 1), "Car {i}"))
+  tab = open_cars([car_of(0, "My car", [full(0)])] + others)
+  tab.resize(340, 700)
+  import_text(tab, file)
+  expect not tab.overflows_horizontally(css("dialog"))
+  tab.click("No, it's a different car")
+  expect tab.has_text(css(".toasts"), "Nothing was imported. There's no room for My car 2.")
+  expect fill_counts(tab) == [1] + List.filled(11, 0)
 }

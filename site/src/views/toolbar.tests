@@ -194,6 +194,7 @@ test "receipts that are entered separately don't share an id, however alike they
   tab = open_by(source)
   correct_reading(tab, 300, 600, total: "31")
   import_text(tab, file)
+  if source == :old_log { tab.click("Yes, it's the same car") }
   expect cells(tab, 2) == ["1,200", "600", "300", "0"]
 }
 
@@ -317,6 +318,7 @@ test "a waiting gap comes in unasked with a fill that's new to the log" {
   file = export_without([full(0, 9), after_gap(full(600))], [600])
   tab = open_with([full(300), full(600), full(900)])
   import_text(tab, file)
+  tab.click("Yes, it's the same car")
   expect tab.count(css("dialog")) == 0
   expect cells(tab, 5) == ["30.0 mpg", "Left out", "Left out", "Start"]
 }
