@@ -1,9 +1,9 @@
 import test_tabs { BrowserTab, css, open_tab }
 import uuid
 import ../driver {
-  car_names, cells, choose, delete_fill, export, figures, figures_of, fill_truck_on, fill_up_on,
-  import_text, move_fill, open_cars, open_civic_and_truck, open_with, remove_car, rename_car,
-  stored_cars,
+  add_car, car_names, cells, choose, delete_fill, export, figures, figures_of, fill_truck_on,
+  fill_up_on, import_text, move_fill, open_cars, open_civic_and_truck, open_with, remove_car,
+  rename_car, stored_cars,
 }
 import ../rules/examples { after_gap, car_of, full, garage_of, january, log_a }
 import ../rules/garage { Name }
@@ -246,4 +246,20 @@ test "a different car isn't a thirteenth, and its question fits a phone" {
   tab.click("No, it's a different car")
   expect tab.has_text(css(".toasts"), "Nothing was imported. There's no room for My car 2.")
   expect fill_counts(tab) == [1] + List.filled(11, 0)
+}
+
+test "a sheet's car goes to the car that was made from it, unless another now has its name" {
+  rows = log_a().map(fill => "{fill.date},{fill.odometer},10,gallons,30,true,Civic")
+  tab = open_tab("/")
+  import_text(tab, "{headings},car\n{rows[..2].join("\n")}")
+  rename_car(tab, "Civic", "Honda")
+  tab.reload()
+  import_text(tab, "{headings},car\n{rows[..3].join("\n")}")
+  expect tab.count(css("dialog")) == 0
+  expect tab.is_visible("Imported 1 fill. Skipped 2 that you already have.")
+  expect car_names(tab) == ["Honda"] and figures(tab) == ["30.0 mpg", "10.0¢", "$90.00"]
+
+  add_car(tab, "Civic")
+  import_text(tab, "{headings},car\n2026-02-01,10000,10,gallons,30,true,Civic")
+  expect figures_of(tab, "Civic")[2] == "$30.00" and figures_of(tab, "Honda")[2] == "$90.00"
 }
