@@ -205,3 +205,39 @@ test "a different car takes the first number that neither the log nor the file n
   returning = FileCar { ..sheet("My car 3", []), backup_id: garage.cars[2].backup_id }
   expect free_name(garage, [returning]) == "My car 3"
 }
+
+fn import_file(edit garage: Garage, file: [FileCar], number: u8) {
+  own_seed = Uuid { high: u64(number) << 16, low: 0 }
+  import_cars(edit garage, with_ids(file, own_seed), own_seed)
+}
+
+// The same car, from a sheet or from one of two devices that each had it from elsewhere.
+type Source = by_sheet | from_laptop | from_phone
+
+fn civic_from(source: Source, count: Size) -> List<FileCar> {
+  fills = List.filled_by(count, i => full(300 * (i + 10 * Int(source))))
+  if source == :by_sheet { return [sheet("Civic", fills)] }
+  device = Uuid { high: u64(Int(source)) << 32, low: 0 }
+  exported(garage_of([car_of(0, "Civic", fills)]).with_ids(device))
+}
+
+test "however a car that an import made is renamed, its files go where they would have" (
+  renames: List<(Bool, CarNumber)>,
+) {
+  (first, second) = (each(Source.all), each(Source.all))
+  var garage = if each(true, false) { Garage() } else { garage_of([car_of(0, "Van", [full(7)])]) }
+  import_file(edit garage, civic_from(first, 1), 1)
+  import_file(edit garage, civic_from(second, 2), 2)
+  var renamed = copy garage
+  names: List<Name> = ["Honda", "Van", "Blue"]
+  for (is_first, number) in renames {
+    id = renamed.cars[if is_first { 0 } else { renamed.cars.size - 1 }].id
+    _ = renamed.rename(id, names[number]) catch _ { continue }
+  }
+
+  for source in [first, second] {
+    import_file(edit garage, civic_from(source, 3), 3)
+    import_file(edit renamed, civic_from(source, 3), 3)
+    expect renamed.cars.map(car => car.log) == garage.cars.map(car => car.log)
+  }
+}
