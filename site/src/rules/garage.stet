@@ -19,6 +19,8 @@ pub data Car {
   backup_id: Uuid? = none,
   name: Name = "My car",
   log: FuelLog = FuelLog(),
+  // If an import made the car, this is the name that it came with. A sheet has no id to find it by.
+  imported_as: Name? = none,
 }
 
 pub Car is Json

@@ -20,18 +20,31 @@ pub type ImportRefusal =
 pub fn destination(garage: Garage, from: FileCar) -> read Car? {
   spec has_origin = from.backup_id is not none
     and any car in garage.cars { car.backup_id == from.backup_id }
+  spec has_name = any car in garage.cars { is_same_name(car.name, from.name) }
   claim match result {
     some(car) => garage.cars.has(car)
       and if has_origin {
         car.backup_id == from.backup_id
-      } else {
+      } else if has_name {
         is_same_name(car.name, from.name)
+      } else {
+        was_imported_as(car, from)
       }
-    none => not has_origin and every car in garage.cars { not is_same_name(car.name, from.name) }
+    none => not has_origin
+      and not has_name
+      and every car in garage.cars { not was_imported_as(car, from) }
   }
 
   garage.cars.first_where(car => is_origin(car, from))
     else garage.cars.first_where(car => is_same_name(car.name, from.name))
+    else garage.cars.first_where(car => was_imported_as(car, from))
+}
+
+// An export that has another car's id needs more than a name which this one no longer has.
+fn was_imported_as(car: Car, from: FileCar) -> Bool {
+  car.imported_as is some(name)
+    and is_same_name(name, from.name)
+    and (from.backup_id is none or shares_receipt(car, from))
 }
 
 fn is_origin(car: Car, from: FileCar) -> Bool {
@@ -174,12 +187,12 @@ fn spare_receipts(garage: Garage, file: [FileCar], matched: [FileCar]) -> Map<Da
   spares
 }
 
-// Gives an id to each car and receipt that has none.
+// Gives an id to each receipt that has none.
 pub fn with_ids(file: [FileCar], seed: Uuid) -> List<FileCar> {
   List.filled_by(file.size, at => {
     (car, own_seed) = (file[at], seed_for_car(seed, at))
     rows = Backup { ..car.rows, fills: car.rows.fills.map(fill => fill.with_id(own_seed)) }
-    FileCar { ..car, backup_id: car.backup_id else own_seed, rows }
+    FileCar { ..car, rows }
   })
 }
 
@@ -266,9 +279,9 @@ fn gives_way(garage: Garage, file: [FileCar]) -> Bool {
   garage.cars.size == 1
     and only.log.fills.is_empty()
     and not file.is_empty()
-    and not file.any(from => is_origin(only, from))
+    and not file.any(from => is_origin(only, from) or was_imported_as(only, from))
 }
 
 fn new_car(from: FileCar, id: Uuid) -> Car {
-  Car { id, backup_id: from.backup_id, name: from.name }
+  Car { id, backup_id: from.backup_id else id, name: from.name, imported_as: from.name }
 }

@@ -241,3 +241,15 @@ test "however a car that an import made is renamed, its files go where they woul
     expect renamed.cars.map(car => car.log) == garage.cars.map(car => car.log)
   }
 }
+
+test "a renamed car keeps its sheet while it's empty, and doesn't take a stranger's export" {
+  var garage = Garage()
+  import_file(edit garage, civic_from(:by_sheet, 1), 1)
+  id = garage.cars[0].id
+  garage.rename(id, "Honda")
+  garage.change_log(id, log => { log = FuelLog() })
+  import_file(edit garage, civic_from(:by_sheet, 2), 2)
+  import_file(edit garage, civic_from(:from_phone, 3), 3)
+  expect garage.cars.map(car => (Text(car.name), car.log.fills.size))
+    == [("Honda", 2), ("Civic", 3)]
+}
