@@ -198,7 +198,8 @@ pub fn erase() {
   change_with_undo("Log erased.", cars => { cars = Garage(car) })
 }
 
-fn change_log(make_change: pure fn(edit FuelLog) fails Refusal, what: Str = "change") fails Refusal {
+fn change_log(make_change: pure fn(edit FuelLog) fails Refusal, what: Str = "change")
+    fails Refusal {
   id = @chosen_id
   change(cars => cars.change_log(id, make_change), what: what)
 }
@@ -227,7 +228,9 @@ fn change<E>(make_change: pure fn(edit Garage) fails E, what: Str = "change") fa
 
 // The notice at the top of the page may be far out of sight.
 fn warn_if_unsaved(what: Str) {
-  if not is_all_saved() { toasts.show("This browser couldn't save that {what}.", kind: :error) }
+  if not is_all_saved() {
+    toasts.show("This browser couldn't save that {what}.", kind: :error)
+  }
 }
 
 // Gives the news of a change, unless the driver has just been told that it wasn't saved.

@@ -159,7 +159,6 @@ fn FuelLog.move_slip(edit self, slip: Fill, corrected: Fill) {
   is_marked = corrected.follows_gap and (@has_own_mark(slip) or not slip.follows_gap)
   var next = copy self
   next.retract(slip)
-  spec rest = next.fills
   entered = Entered { odometer: corrected.odometer, is_marked }
   next.ended_gaps = next.ended_gaps.map(gap => {
     if gap.is_ended_by(slip) { EndedGap { ..gap, since: [entered] + gap.since[1..] } } else { gap }
