@@ -20,9 +20,6 @@ proof fn others_outlast_a_move(before: [Fill], at: Size, rest: [Fill], after: [F
   require every other in rest { after.has(other) }
   claim keeps_others(before, after, before[at], before[at].follows_gap)
   claim every other in before { other == before[at] or has_receipt(after, other) }
-
-  prove every i in 0..at { after.has(rest[i]) }
-  prove every i in at + 1..before.size { after.has(rest[i - 1]) }
 }
 
 proof fn gains_keep_gaps(missed: Stop) {
