@@ -1,8 +1,8 @@
 import test_tabs { css, open_tab }
 import ./driver {
-  enter, figures, fill_up, is_on_screen, open_civic_and_truck, open_on_phone, open_with,
+  enter, erase_log, figures, fill_up, is_on_screen, open_civic_and_truck, open_on_phone, open_with,
 }
-import ./rules/examples { car_of, full, log_a }
+import ./rules/examples { car_of, full, january }
 
 with test_tabs
 
@@ -63,8 +63,7 @@ test "Undo and Redo work in the sample, and save nothing" {
 
 test "the driver's own log can't be brought into the sample, by Undo or by Import" {
   tab = open_with([full(0)])
-  tab.click("Erase log")
-  tab.click("Erase")
+  erase_log(tab)
   expect not tab.is_disabled("Undo last change") and tab.count(css("input[type=file]")) == 1
   tab.click("Explore a sample log")
   expect tab.is_disabled("Undo last change") and tab.count(css("input[type=file]")) == 0
@@ -134,7 +133,7 @@ test "nor does it with several cars" {
 }
 
 test "on a phone, a correction that can't be stored says so in sight, and isn't called updated" {
-  tab = open_on_phone([car_of(0, "My car", log_a())])
+  tab = open_on_phone([car_of(0, "My car", january(2026))])
   tab.set_storage_full(true)
   tab.click("Edit the fill at 50,300 mi")
   tab.type("Total paid", "41")

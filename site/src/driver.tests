@@ -38,7 +38,7 @@ pub fn is_on_screen(box: BoundingBox) -> Bool {
 }
 
 pub fn open_civic_and_truck() -> BrowserTab {
-  open_cars([car_of(0, "Civic", january()), car_of(1, "Truck", truck_fills())])
+  open_cars([car_of(0, "Civic", january(2027)), car_of(1, "Truck", truck_fills())])
 }
 
 pub fn car_names(tab: BrowserTab) -> List<Text> { tab.texts(css("[role=tab] .name")) }
@@ -74,6 +74,11 @@ pub fn remove_car(tab: BrowserTab, name: Str) {
   tab.click("Remove")
 }
 
+pub fn erase_log(tab: BrowserTab) {
+  tab.click("Erase log")
+  tab.click("Erase")
+}
+
 pub fn move_fill(tab: BrowserTab, odometer: Int, to: Str, date: Str? = none) {
   tab.click("Edit the fill at {odometer.with_commas()} mi")
   tab.type(role(:field, "Car"), to)
@@ -107,9 +112,16 @@ pub fn fill_truck_on(tab: BrowserTab, odometer: Int, date: Str) {
   fill_up(tab, "{odometer}", "20", "70")
 }
 
-pub fn correct_reading(tab: BrowserTab, from: Int, to: Int, total: Str? = none, date: Str? = none) {
-  tab.click("Edit the fill at {from.with_commas()} mi")
-  tab.type(role(:field, "Odometer"), "{to}")
+// Edits the fill at `odometer`, and types over just the fields that are given.
+pub fn correct_fill(
+  tab: BrowserTab,
+  odometer: Int,
+  reading: Int? = none,
+  total: Str? = none,
+  date: Str? = none,
+) {
+  tab.click("Edit the fill at {odometer.with_commas()} mi")
+  if reading is some(miles) { tab.type(role(:field, "Odometer"), "{miles}") }
   if total is some(paid) { tab.type("Total paid", paid) }
   if date is some(day) { tab.type(role(:field, "Date"), day) }
   tab.click("Save changes")

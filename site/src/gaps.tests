@@ -1,9 +1,10 @@
 // Deleting receipts and typing them again, around a fill that's known to be missing.
 import test_tabs { BrowserTab }
 import ./driver {
-  cells, correct_reading, delete_fill, export, figures, fill_up, fill_up_on, import_text, open_with,
+  cells, correct_fill, delete_fill, erase_log, export, figures, fill_up, fill_up_on, import_text,
+  open_with,
 }
-import ./rules/examples { after_gap, dated, log_a }
+import ./rules/examples { after_gap, dated, january }
 import ./rules/fill { Fill }
 
 with test_tabs
@@ -17,8 +18,7 @@ test "the gap before the first fill stays there when that's retyped, even from a
   delete_fill(tab, 50_380)
   if each(false, true) {
     file = export(tab)
-    tab.click("Erase log")
-    tab.click("Erase")
+    erase_log(tab)
     import_text(tab, file)
   }
 
@@ -29,13 +29,13 @@ test "the gap before the first fill stays there when that's retyped, even from a
   expect figures(tab) == ["30.0 mpg", "10.0¢", "$150.00"]
 }
 
-// Log A, and then a fill that follows a gap.
-fn open_b() -> BrowserTab {
-  open_with(log_a() + [after_gap(dated(51_280, "2026-02-05"))])
+fn open_with_gap_last() -> BrowserTab {
+  open_with(january(2026) + [after_gap(dated(51_280, "2026-02-05"))])
 }
 
-fn open_b_without_its_last_two() -> BrowserTab {
-  tab = open_b()
+// The gap then waits from 50,600 to 51,280.
+fn open_with_gap_waiting() -> BrowserTab {
+  tab = open_with_gap_last()
   for reading in [51_280, 50_900] { delete_fill(tab, reading) }
   tab
 }
@@ -43,12 +43,12 @@ fn open_b_without_its_last_two() -> BrowserTab {
 fn fill_up_today(tab: BrowserTab, odometer: Int) { fill_up(tab, "{odometer}", "10", "30") }
 
 test "a gap that a slip ended waits again once that's corrected or deleted" {
-  tab = open_b_without_its_last_two()
+  tab = open_with_gap_waiting()
   slip = each(50_900, 59_000)
   if slip == 50_900 { fill_up_today(tab, slip) } else { fill_up_on(tab, slip, "2026-01-22") }
   tab.reload()
   if each(true, false) {
-    correct_reading(tab, slip, 50_900, date: "2026-01-22")
+    correct_fill(tab, slip, reading: 50_900, date: "2026-01-22")
   } else {
     delete_fill(tab, slip)
     fill_up_on(tab, 50_900, "2026-01-22")
@@ -61,10 +61,10 @@ test "a gap that a slip ended waits again once that's corrected or deleted" {
 }
 
 test "it reaches the fills that were entered since" {
-  tab = open_b_without_its_last_two()
+  tab = open_with_gap_waiting()
   for reading in [50_900, 51_280] { fill_up_today(tab, reading) }
-  correct_reading(tab, 50_900, 50_900, date: "2026-01-22")
-  correct_reading(tab, 51_280, 51_280, date: "2026-02-05")
+  correct_fill(tab, 50_900, date: "2026-01-22")
+  correct_fill(tab, 51_280, date: "2026-02-05")
   expect cells(tab, 5) == ["Left out", "Left out", "30.0 mpg", "30.0 mpg", "Start"]
   expect figures(tab) == ["30.0 mpg", "10.0¢", "$150.00"]
 }
@@ -73,32 +73,32 @@ test "so does a gap at the oldest end" {
   tab = open_with([dated(50_000, "2026-01-01")] + gap_first())
   for reading in [50_000, 50_380] { delete_fill(tab, reading) }
   fill_up_on(tab, 50_380, "2025-01-08")
-  correct_reading(tab, 50_380, 50_380, date: "2026-01-08")
+  correct_fill(tab, 50_380, date: "2026-01-08")
   fill_up_on(tab, 50_000, "2026-01-01")
   expect cells(tab, 5) == ["30.0 mpg", "Left out", "Left out", "Start"]
   expect figures(tab) == ["30.0 mpg", "10.0¢", "$120.00"]
 }
 
 test "a gap that the driver has closed stays closed" {
-  tab = open_b()
+  tab = open_with_gap_last()
   delete_fill(tab, 51_280)
   fill_up_on(tab, 51_280, "2026-02-05")
   expect cells(tab, 5)[0] == "Left out"
   tab.click("Edit the fill at 51,280 mi")
   tab.click("I missed a fill before this one")
   tab.click("Save changes")
-  correct_reading(tab, 51_280, 51_260)
+  correct_fill(tab, 51_280, reading: 51_260)
   fill_up_on(tab, 51_560, "2026-02-12")
   expect cells(tab, 5) == ["30.0 mpg", "36.0 mpg", "30.0 mpg", "30.0 mpg", "30.0 mpg", "Start"]
   expect figures(tab)[0] == "31.2 mpg" and figures(tab)[2] == "$180.00"
 }
 
 test "a gap that a deletion passed to a mistyped fill outlasts that fill's correction" {
-  tab = open_b()
+  tab = open_with_gap_last()
   delete_fill(tab, 50_900)
   fill_up_today(tab, 59_000)
   delete_fill(tab, 51_280)
-  correct_reading(tab, 59_000, 50_900, date: "2026-01-22")
+  correct_fill(tab, 59_000, reading: 50_900, date: "2026-01-22")
   fill_up_on(tab, 51_280, "2026-02-05")
   expect cells(tab, 5)[0] == "Left out" and figures(tab) == ["30.0 mpg", "10.0¢", "$150.00"]
 }

@@ -1,10 +1,10 @@
 // What the page says after each kind of change, when the browser can save it and when it can't.
 import test_tabs { BrowserTab, css, role, wait }
 import ./driver {
-  add_car, correct_reading, delete_fill, enter, fill_up, import_text, move_fill, open_cars,
+  add_car, correct_fill, delete_fill, enter, erase_log, fill_up, import_text, move_fill, open_cars,
   remove_car, rename_car, stored_cars,
 }
-import ./rules/examples { after_gap, car_of, full }
+import ./rules/examples { after_gap, car_of, full, headings }
 
 with test_tabs
 
@@ -27,13 +27,15 @@ table Change    | news: Str? {
   redone        | none
 }
 
-const headings = "date,odometer,amount,unit,paid,full,missed_before,car"
+fn import_for_civic(tab: BrowserTab, row: Str) {
+  import_text(tab, "{headings},missed_before,car\n{row},Civic")
+}
 
 // These are the steps that come before the change itself.
 fn prepare(tab: BrowserTab, change: Change) {
   match change {
     :counted_again => tab.click("Earlier stretch")
-    :reopened => import_text(tab, "{headings}\n2025-01-01,300,10,gallons,30,true,true,Civic")
+    :reopened => import_for_civic(tab, "2025-01-01,300,10,gallons,30,true,true")
     :undone => add_car(tab, "Van")
     :redone => {
       add_car(tab, "Van")
@@ -49,7 +51,7 @@ fn prepare(tab: BrowserTab, change: Change) {
 fn make(tab: BrowserTab, change: Change) {
   match change {
     :typed => fill_up(tab, "2100", "10", "30")
-    :corrected => correct_reading(tab, 300, 310)
+    :corrected => correct_fill(tab, 300, reading: 310)
     :moved => move_fill(tab, 300, "Truck")
     :deleted => delete_fill(tab, 300)
     :found => {
@@ -61,15 +63,12 @@ fn make(tab: BrowserTab, change: Change) {
     :lost => tab.click("Yes, it's lost")
     :confirmed => tab.click("No, that's right")
     :counted_again => tab.click("Nothing is missing")
-    :imported => import_text(tab, "{headings}\n2025-01-02,2100,10,gallons,30,true,false,Civic")
+    :imported => import_for_civic(tab, "2025-01-02,2100,10,gallons,30,true,false")
     :reopened => tab.click("A fill is missing")
     :car_added => add_car(tab, "Van")
     :car_renamed => rename_car(tab, "Civic", "Honda")
     :car_removed => remove_car(tab, "Truck")
-    :erased => {
-      tab.click("Erase log")
-      tab.click("Erase")
-    }
+    :erased => { erase_log(tab) }
     :undone => tab.click("Undo last change")
     :redone => tab.click("Redo")
   }
@@ -94,9 +93,9 @@ test "every change gives its news if it's saved, and one warning in its place if
 test "trying an unsaved correction again is no success, until there's room" {
   tab = open_cars([car_of(0, "Civic", [full(0), full(300)])])
   tab.set_storage_full(true)
-  for from in [300, 310] { correct_reading(tab, from, 310) }
+  for from in [300, 310] { correct_fill(tab, from, reading: 310) }
   expect not tab.is_visible("Fill updated.")
   tab.set_storage_full(false)
-  correct_reading(tab, 310, 310)
+  correct_fill(tab, 310, reading: 310)
   expect tab.is_visible("Fill updated.") and stored_cars(tab)[0].log.fills[1].odometer == 310
 }

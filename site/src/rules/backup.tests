@@ -1,5 +1,6 @@
 import ./examples {
-  after_gap, car_of, csv_of, day, fills_and_gaps, full, garage_of, log_of, old_headings, rows_in,
+  after_gap, car_of, csv_of, day, fills_and_gaps, full, garage_of, headings, log_of, old_headings,
+  rows_in,
 }
 import ./log { Refusal }
 import ./stretches { route_of }
@@ -33,18 +34,17 @@ test "a hand-made sheet needs only six columns" {
 }
 
 test "pesos aren't read as dollars because a heading has a capital" {
-  sheet =
-    "date,odometer,amount,unit,paid,full,Currency,Rate\n2025-01-01,300,40,liters,900,true,mxn,0.05"
+  sheet = "{headings},Currency,Rate\n2025-01-01,300,40,liters,900,true,mxn,0.05"
   expect rows_in(sheet, day(0)) fails BadFile { .. }
 }
 
 test "however its headings are spoiled, a file is refused or read in full" (fill: Fill) {
   names = csv.column_names<Row>()
   (first, count, mark) = (each(0..names.size), each(1, 2), each(" ", "s"))
-  var headings = copy names
-  for i in first..min(first + count, names.size) { headings[i].add(mark) }
+  var spoiled = copy names
+  for i in first..min(first + count, names.size) { spoiled[i].add(mark) }
   rows = csv_of(log_of([fill])).cut('\n').1 else panic("a file has a header")
-  found = rows_in("{headings.join(",")}\n{rows}", fill.date) catch _ { Backup { fills: [] } }
+  found = rows_in("{spoiled.join(",")}\n{rows}", fill.date) catch _ { Backup { fills: [] } }
   expect found.fills.is_empty() or found == Backup { fills: [fill] }
 }
 
@@ -246,11 +246,11 @@ test "any other log can have all of a backup's gaps, and is then asked no more" 
 }
 
 test "a waiting gap that has lost its reading or its date is refused" {
-  headings = csv.column_names<Row>().join(",")
+  columns = csv.column_names<Row>().join(",")
   row = "2025-01-01,300,10,gallons,30,,,true,true,,,"
-  expect rows_in("{headings}\n{row},0,2025-01-01,900,2025-01-01,,", day(0)).waiting.size == 2
+  expect rows_in("{columns}\n{row},0,2025-01-01,900,2025-01-01,,", day(0)).waiting.size == 2
   cells = each("0,,,", ",2025-01-01,,", ",,900,", ",,,2025-01-01")
-  expect rows_in("{headings}\n{row},{cells},,", day(0)) fails BadFile { .. }
+  expect rows_in("{columns}\n{row},{cells},,", day(0)) fails BadFile { .. }
 }
 
 test "each car's name, id and rows read back, whatever it's called" (typed: Text) {
@@ -297,12 +297,12 @@ test "a file whose cars are unclear is refused, with the car named" {
 }
 
 test "an export from before there were cars names none, even with a column of the driver's own" {
-  headings = "{old_headings},{later_columns.join(",")}"
+  columns = "{old_headings},{later_columns.join(",")}"
   row = "2025-01-01,300,10,gallons,30,,,true,false,,,,,,,"
   expected = Contents.unnamed(Backup { fills: [full(300)] })
-  expect from_csv("{headings}\n{row}", day(0)) == expected
-  expect from_csv("{headings},{each("card", "tax")}\n{row},7", day(0)) == expected
+  expect from_csv("{columns}\n{row}", day(0)) == expected
+  expect from_csv("{columns},{each("card", "tax")}\n{row},7", day(0)) == expected
 
   // Otherwise two cars' rows would go to one because a heading has a capital.
-  expect from_csv("{headings},Car\n{row},Van", day(0)) fails BadFile { .. }
+  expect from_csv("{columns},Car\n{row},Van", day(0)) fails BadFile { .. }
 }

@@ -6,6 +6,9 @@ import ./fill { Amount, Fill, Odometer, Paid, Stop }
 import ./garage { Car, Garage, Name }
 import ./log { FuelLog }
 
+// These are the columns that every sheet needs.
+pub const headings = "date,odometer,amount,unit,paid,full"
+
 // An export had just these columns before receipts had ids.
 pub const old_headings =
   "date,odometer,amount,unit,paid,currency,rate,full,missed_before,confirmed_mpg,note"
@@ -27,19 +30,14 @@ pub fn dated(odometer: Odometer, date: Str) -> Fill {
   Fill { ..full(odometer), date: Date.parse(date) else panic("that isn't a date") }
 }
 
-// Four weekly fills at 30 mpg.
-pub fn january() -> List<Fill> {
+// Four weekly fills at 30 mpg. A test's today is March 1, 2027.
+pub fn january(year: Int) -> List<Fill> {
   [
-    dated(50_000, "2027-01-01"),
-    dated(50_300, "2027-01-08"),
-    dated(50_600, "2027-01-15"),
-    dated(50_900, "2027-01-22"),
+    dated(50_000, "{year}-01-01"),
+    dated(50_300, "{year}-01-08"),
+    dated(50_600, "{year}-01-15"),
+    dated(50_900, "{year}-01-22"),
   ]
-}
-
-// The same, a year earlier, which leaves time for more fills before today.
-pub fn log_a() -> List<Fill> {
-  january().map(fill => Fill { ..fill, date: Date { ..fill.date, year: 2026 } })
 }
 
 // Two weekly fills at 15 mpg, whose readings `january` has too.

@@ -2,9 +2,9 @@ import json
 import test_tabs { BrowserTab, css, open_tab, role, wait }
 import uuid
 import ../driver {
-  add_car, car_names, cells, choose, edit_cars, enter, figures, figures_of, fill_truck_on, fill_up,
-  is_on_screen, open_cars, open_civic_and_truck, open_on_phone, open_with, remove_car, rename_car,
-  stored_cars,
+  add_car, car_names, cells, choose, edit_cars, enter, erase_log, figures, figures_of,
+  fill_truck_on, fill_up, is_on_screen, open_cars, open_civic_and_truck, open_on_phone, open_with,
+  remove_car, rename_car, stored_cars,
 }
 import ../rules/examples { after_gap, car_of, day, full, garage_of, january }
 import ../rules/garage { Car }
@@ -17,7 +17,7 @@ const removed = "Your car has been removed in another tab. Choose a car before y
 fn chosen(tab: BrowserTab) -> List<Text> { tab.texts(css("[aria-selected=true] .name")) }
 
 test "an older log opens as My car, and a second car leaves it as it was" {
-  tab = open_with(january())
+  tab = open_with(january(2027))
   expect car_names(tab) == ["My car"] and figures(tab) == ["30.0 mpg", "10.0¢", "$120.00"]
   expect tab.count(css("#pump-car")) == 0
   rename_car(tab, "My car", "Civic")
@@ -118,12 +118,7 @@ test "each tab keeps its own choice through a reload, and a new one starts with 
 
 test "if another tab takes my car away, no fill is saved until I choose again" {
   (mine, other) = (open_civic_and_truck(), open_tab("/"))
-  if each(false, true) {
-    remove_car(other, "Civic")
-  } else {
-    other.click("Erase log")
-    other.click("Erase")
-  }
+  if each(false, true) { remove_car(other, "Civic") } else { erase_log(other) }
 
   if each(false, true) { mine.reload() }
   left = stored_cars(mine)

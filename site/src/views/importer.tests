@@ -1,24 +1,18 @@
 import test_tabs { BrowserTab, css, open_tab }
 import uuid
 import ../driver {
-  add_car, car_names, cells, choose, delete_fill, export, figures, figures_of, fill_truck_on,
-  fill_up_on, import_text, move_fill, open_cars, open_civic_and_truck, open_with, remove_car,
-  rename_car, stored_cars,
+  add_car, car_names, cells, choose, delete_fill, erase_log, export, figures, figures_of,
+  fill_truck_on, fill_up_on, import_text, move_fill, open_cars, open_civic_and_truck, open_with,
+  remove_car, rename_car, stored_cars,
 }
-import ../rules/examples { after_gap, car_of, full, garage_of, january, log_a }
+import ../rules/examples { after_gap, car_of, full, garage_of, headings, january }
 import ../rules/garage { Name }
 
 with test_tabs
 
-const headings = "date,odometer,amount,unit,paid,full"
 const stray_sheet = "{headings}\n2027-01-25,50960,20,gallons,70,true"
 
 fn fill_counts(tab: BrowserTab) -> List<Size> { stored_cars(tab).map(car => car.log.fills.size) }
-
-fn erase(tab: BrowserTab) {
-  tab.click("Erase log")
-  tab.click("Erase")
-}
 
 test "a backup restores each receipt and each gap to its own car" {
   tab = open_civic_and_truck()
@@ -29,7 +23,7 @@ test "a backup restores each receipt and each gap to its own car" {
   fill_truck_on(tab, 50_900, "2027-02-06")
   expect cells(tab, 5)[0] == "15.0 mpg"
   file = export(tab)
-  erase(tab)
+  erase_log(tab)
   import_text(tab, file)
   expect car_names(tab) == ["Civic", "Truck"] and tab.count(css("dialog, .alert")) == 0
   fill_up_on(tab, 51_280, "2027-02-05")
@@ -101,7 +95,7 @@ test "nor if there would be more than twelve" {
 }
 
 test "two devices' first cars aren't taken for one, and an imported car is known again" {
-  (laptop, phone) = (open_with(january()), open_tab("/", browser: "phone"))
+  (laptop, phone) = (open_with(january(2027)), open_tab("/", browser: "phone"))
   rename_car(laptop, "My car", "Civic")
   fill_truck_on(phone, 50_300, "2027-01-02")
   import_text(phone, export(laptop))
@@ -180,7 +174,7 @@ fn open_other_device() -> BrowserTab {
 }
 
 test "another device's My car isn't joined with mine unasked, and can be a car of its own" {
-  (file, tab) = (export(open_with(log_a())), open_other_device())
+  (file, tab) = (export(open_with(january(2026))), open_other_device())
   before = stored_cars(tab)
   import_text(tab, file)
   expect tab.is_visible("Is this the same car?")
@@ -199,7 +193,7 @@ test "another device's My car isn't joined with mine unasked, and can be a car o
 }
 
 test "or it can be the same car" {
-  (file, tab) = (export(open_with(log_a())), open_tab("/", browser: "phone"))
+  (file, tab) = (export(open_with(january(2026))), open_tab("/", browser: "phone"))
   fill_up_on(tab, 51_200, "2026-01-29")
   import_text(tab, file)
   tab.click("Yes, it's the same car")
@@ -237,7 +231,7 @@ test "the page asks just when the name that every car starts with is all that jo
 }
 
 test "a different car isn't a thirteenth, and its question fits a phone" {
-  file = export(open_with(log_a()))
+  file = export(open_with(january(2026)))
   others = List.filled_by(11, i => car_of(u8(i + 1), "Car {i}"))
   tab = open_cars([car_of(0, "My car", [full(0)])] + others)
   tab.resize(340, 700)
@@ -249,7 +243,7 @@ test "a different car isn't a thirteenth, and its question fits a phone" {
 }
 
 test "a sheet's car goes to the car that was made from it, unless another now has its name" {
-  rows = log_a().map(fill => "{fill.date},{fill.odometer},10,gallons,30,true,Civic")
+  rows = january(2026).map(fill => "{fill.date},{fill.odometer},10,gallons,30,true,Civic")
   tab = open_tab("/")
   import_text(tab, "{headings},car\n{rows[..2].join("\n")}")
   rename_car(tab, "Civic", "Honda")

@@ -159,7 +159,7 @@ test "deleting the newest fill doesn't find the one that was missed before it" {
 }
 
 test "a gap outlasts deleting the newest fills, and retyping them oldest first" {
-  tab = open_with(january() + [after_gap(dated(51_280, "2027-02-05"))])
+  tab = open_with(january(2027) + [after_gap(dated(51_280, "2027-02-05"))])
   delete_fill(tab, 51_280)
   delete_fill(tab, 50_900)
   fill_up_on(tab, 50_900, "2027-01-22")
@@ -186,7 +186,7 @@ test "a gap outlasts deleting the oldest fills, and retyping them newest first" 
 }
 
 test "a gap outlasts a mistyped reading only until the first fill of a later day" {
-  tab = open_with(january())
+  tab = open_with(january(2027))
   tab.click("I missed a fill before this one")
   fill_up_on(tab, 512_800, "2027-02-05")
   delete_fill(tab, 512_800)

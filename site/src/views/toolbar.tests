@@ -1,11 +1,11 @@
 import json
 import test_tabs { BrowserTab, css, open_tab, role }
 import ../driver {
-  cells, correct_reading, days_from_today, delete_fill, enter, export, figures, fill_up_on,
+  cells, correct_fill, days_from_today, delete_fill, enter, erase_log, export, figures, fill_up_on,
   import_text, open_with, saved_log,
 }
 import ../rules/examples {
-  after_gap, csv_of, dated, day, full, january, log_of, old_headings, partial, rows_in,
+  after_gap, csv_of, dated, day, full, headings, january, log_of, old_headings, partial, rows_in,
 }
 import ../rules/fill { Fill }
 
@@ -30,13 +30,7 @@ test "a log moves to another device, and importing it twice counts it once" {
 
 test "a file that isn't a log, or contradicts this one, changes nothing" {
   tab = open_with([full(0), full(300)])
-  import_text(
-    tab,
-    each(
-      "milk,eggs\n1,12\n",
-      "date,odometer,amount,unit,paid,full\n2024-01-01,600,9,gallons,9,true",
-    ),
-  )
+  import_text(tab, each("milk,eggs\n1,12\n", "{headings}\n2024-01-01,600,9,gallons,9,true"))
   expect tab.has_text(css(".toast"), "Nothing was imported") and figures(tab)[2] == "$60.00"
 }
 
@@ -44,7 +38,7 @@ test "a file may have a fill from today, but not from tomorrow" {
   (days, spent) = each((0, "$39.00"), (1, "$30.00"))
   tab = open_with([full(0)])
   row = "{days_from_today(tab, days)},300,9,gallons,9,true"
-  import_text(tab, "date,odometer,amount,unit,paid,full\n{row}")
+  import_text(tab, "{headings}\n{row}")
   expect figures(tab)[2] == spent
 }
 
@@ -53,8 +47,7 @@ test "erasing asks first, and can be undone" {
   tab.click("Erase log")
   tab.click("Cancel")
   expect figures(tab)[2] == "$60.00"
-  tab.click("Erase log")
-  tab.click("Erase")
+  erase_log(tab)
   expect tab.is_visible("Explore a sample log")
   tab.click("Undo last change")
   expect figures(tab)[2] == "$60.00"
@@ -64,7 +57,7 @@ test "a backup doesn't count a receipt again because its reading has been correc
   fills = [full(0), full(310, 11, 37, on_day: 5), full(600, on_day: 9)]
   tab = open_with(fills)
   file = if each(true, false) { export(tab) } else { without_ids(fills) }
-  correct_reading(tab, 310, 301)
+  correct_fill(tab, 310, reading: 301)
   import_text(tab, file)
   answer_if_asked(tab, "Skip")
   expect figures(tab) == ["28.6 mpg", "11.2¢", "$97.00"]
@@ -76,8 +69,8 @@ test "whichever readings have been corrected, a backup brings back just what was
   fills = [full(100, 11, 37), full(400, 11, 37), full(900, 12, 41)]
   tab = open_with(fills)
   file = if each(true, false) { export(tab) } else { without_ids(fills) }
-  correct_reading(tab, 100, 100 + first_shift)
-  correct_reading(tab, 400, 400 + second_shift)
+  correct_fill(tab, 100, reading: 100 + first_shift)
+  correct_fill(tab, 400, reading: 400 + second_shift)
   corrected = (figures(tab), cells(tab, 2))
   if deletes { delete_fill(tab, 900) }
   import_text(tab, file)
@@ -140,9 +133,9 @@ test "an import's questions wait for their answers in a real browser, and fit a 
 }
 
 test "a backup doesn't count a receipt again because its reading and its total were corrected" {
-  tab = open_with(january())
+  tab = open_with(january(2027))
   file = export(tab)
-  correct_reading(tab, 50_600, 50_610, total: "31")
+  correct_fill(tab, 50_600, reading: 50_610, total: "31")
   import_text(tab, file)
   expect figures(tab) == ["30.0 mpg", "10.1¢", "$121.00"]
 }
@@ -161,8 +154,7 @@ fn open_by(source: Source) -> BrowserTab {
       enter(tab, "300", "10", "30")
       tab.click("Add fill")
     }
-    :sheet =>
-      import_text(tab, "date,odometer,amount,unit,paid,full\n2025-01-01,300,10,gallons,30,true")
+    :sheet => import_text(tab, "{headings}\n2025-01-01,300,10,gallons,30,true")
     :old_export => import_text(tab, "{old_headings}\n2025-01-01,300,10,gallons,30,,,true,false,,")
     :old_log => {
       fills = [0, 300, 1200].map(
@@ -181,7 +173,7 @@ test "however a receipt came and was corrected, a backup doesn't add it again, o
     each((310, "30", "2025-01-01"), (310, "31", "2025-01-01"), (1500, "30", "2025-01-09"))
   file = export(tab)
   tab.reload()
-  correct_reading(tab, 300, reading, total: total, date: date)
+  correct_fill(tab, 300, reading: reading, total: total, date: date)
   corrected = (figures(tab), cells(tab, 2))
   import_text(tab, file)
   expect tab.is_visible("Imported 0 fills. Skipped 3 that you already have.")
@@ -192,7 +184,7 @@ test "receipts that are entered separately don't share an id, however alike they
   source = each(Source.all)
   file = export(open_by(source))
   tab = open_by(source)
-  correct_reading(tab, 300, 600, total: "31")
+  correct_fill(tab, 300, reading: 600, total: "31")
   import_text(tab, file)
   if source == :old_log { tab.click("Yes, it's the same car") }
   expect cells(tab, 2) == ["1,200", "600", "300", "0"]
@@ -200,7 +192,7 @@ test "receipts that are entered separately don't share an id, however alike they
 
 test "Undo doesn't take back the ids that an older log was exported with" {
   tab = open_by(:old_log)
-  correct_reading(tab, 300, 310, total: "31")
+  correct_fill(tab, 300, reading: 310, total: "31")
   file = export(tab)
   tab.click("Undo last change")
   tab.reload()
@@ -209,9 +201,9 @@ test "Undo doesn't take back the ids that an older log was exported with" {
 }
 
 test "a backup brings back a deleted receipt, and skips a corrected one without asking" {
-  tab = open_with(january())
+  tab = open_with(january(2027))
   file = export(tab)
-  correct_reading(tab, 50_600, 50_610, total: "31")
+  correct_fill(tab, 50_600, reading: 50_610, total: "31")
   delete_fill(tab, 50_300)
   import_text(tab, file)
   expect tab.is_visible("Imported 1 fill. Skipped 3 that you already have.")
@@ -219,9 +211,9 @@ test "a backup brings back a deleted receipt, and skips a corrected one without 
 }
 
 test "a receipt keeps its id on another device" {
-  (laptop, phone) = (open_with(january()), open_tab("/", browser: "phone"))
+  (laptop, phone) = (open_with(january(2027)), open_tab("/", browser: "phone"))
   import_text(phone, export(laptop))
-  correct_reading(phone, 50_600, 50_610, total: "31", date: "2027-01-16")
+  correct_fill(phone, 50_600, reading: 50_610, total: "31", date: "2027-01-16")
   fill_up_on(phone, 51_200, "2027-01-29")
   fill_up_on(laptop, 51_500, "2027-02-05")
   import_text(laptop, export(phone))
@@ -231,11 +223,11 @@ test "a receipt keeps its id on another device" {
 }
 
 test "a sheet has no ids, so the page asks about a receipt whose reading was corrected" {
-  rows = january().map(fill => "{fill.date},{fill.odometer},10,gallons,30,true")
-  sheet = "date,odometer,amount,unit,paid,full\n{rows.join("\n")}"
+  rows = january(2027).map(fill => "{fill.date},{fill.odometer},10,gallons,30,true")
+  sheet = "{headings}\n{rows.join("\n")}"
   tab = open_tab("/")
   import_text(tab, sheet)
-  correct_reading(tab, 50_600, 50_610)
+  correct_fill(tab, 50_600, reading: 50_610)
   import_text(tab, sheet)
   expect tab.is_visible("Skip 1 receipt that you seem to have already?")
   tab.click("Skip")
@@ -243,7 +235,7 @@ test "a sheet has no ids, so the page asks about a receipt whose reading was cor
 }
 
 test "a file that has one id twice is refused, with both readings" {
-  fills = saved_log(january()).fills
+  fills = saved_log(january(2027)).fills
   tab = open_with([full(0)])
   import_text(tab, csv_of(log_of([fills[0], fills[1], Fill { ..fills[2], id: fills[0].id }])))
   expect tab.has_text(
@@ -256,7 +248,7 @@ test "a file that has one id twice is refused, with both readings" {
 test "a receipt that's known by its id isn't offered as the twin of another" {
   tab = open_with([full(0), full(300), full(600)])
   file = export(tab)
-  correct_reading(tab, 600, 610)
+  correct_fill(tab, 600, reading: 610)
   delete_fill(tab, 300)
   import_text(tab, file)
   expect tab.count(css("dialog")) == 0 and cells(tab, 2) == ["610", "300", "0"]
@@ -264,7 +256,7 @@ test "a receipt that's known by its id isn't offered as the twin of another" {
 
 test "a file's gap is asked about where the log now has its receipt" {
   tab = open_with([full(0), full(300), full(680)])
-  correct_reading(tab, 680, 690, total: "31")
+  correct_fill(tab, 680, reading: 690, total: "31")
   import_text(tab, csv_of(saved_log([full(0), full(300), after_gap(full(680))])))
   expect tab.has_text(css("dialog"), "you missed a fill before 690 mi.")
   tab.click("A fill is missing")
@@ -272,11 +264,10 @@ test "a file's gap is asked about where the log now has its receipt" {
 }
 
 test "a gap that's waiting outlasts an export, an erased log and an import" {
-  tab = open_with(january() + [after_gap(dated(51_280, "2027-02-05"))])
+  tab = open_with(january(2027) + [after_gap(dated(51_280, "2027-02-05"))])
   delete_fill(tab, 51_280)
   file = export(tab)
-  tab.click("Erase log")
-  tab.click("Erase")
+  erase_log(tab)
   import_text(tab, file)
   expect tab.count(css("dialog")) == 0 and cells(tab, 2).size == 4 and figures(tab)[2] == "$120.00"
   tab.reload()
@@ -295,7 +286,7 @@ test "a waiting gap is asked about if the log has its fill, and then reaches jus
   (answer, shown) = each(("My log is right", "30.0 mpg"), ("A fill is missing", "Left out"))
   file = export_without([full(0), full(310), after_gap(full(900))], [900])
   tab = open_with([full(0), full(310), full(600)])
-  correct_reading(tab, 310, 300)
+  correct_fill(tab, 310, reading: 300)
   import_text(tab, file)
   expect tab.has_text(css("dialog"), "you missed a fill after 300 mi.")
   tab.click(answer)
@@ -334,7 +325,7 @@ test "an older log can be exported when storage is full, and its ids are saved w
   file = export(tab)
   expect tab.has_text(css(".alert"), "couldn't save")
   tab.set_storage_full(false)
-  correct_reading(tab, 300, 310, total: "31")
+  correct_fill(tab, 300, reading: 310, total: "31")
   tab.reload()
   import_text(tab, file)
   expect tab.is_visible("Imported 0 fills. Skipped 3 that you already have.")
