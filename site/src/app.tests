@@ -127,7 +127,7 @@ test "random use never breaks the page" {
   tab.run_random_steps(200)
 }
 
-test "nor does it with several cars" {
+test "random use never breaks the page when there are several cars" {
   set_time_limit(480s)
   open_civic_and_truck().run_random_steps(200)
 }

@@ -60,7 +60,7 @@ test "a gap that a slip ended waits again once that's corrected or deleted" {
   expect figures(tab) == ["30.0 mpg", "10.0¢", "$180.00"]
 }
 
-test "it reaches the fills that were entered since" {
+test "once a slip is corrected, the gap that it ended reaches the fills that were entered since" {
   tab = open_with_gap_waiting()
   for reading in [50_900, 51_280] { fill_up_today(tab, reading) }
   correct_fill(tab, 50_900, date: "2026-01-22")
@@ -69,7 +69,7 @@ test "it reaches the fills that were entered since" {
   expect figures(tab) == ["30.0 mpg", "10.0¢", "$150.00"]
 }
 
-test "so does a gap at the oldest end" {
+test "a gap that a slip ended at the oldest end waits again once that's corrected" {
   tab = open_with([dated(50_000, "2026-01-01")] + gap_first())
   for reading in [50_000, 50_380] { delete_fill(tab, reading) }
   fill_up_on(tab, 50_380, "2025-01-08")
@@ -79,7 +79,7 @@ test "so does a gap at the oldest end" {
   expect figures(tab) == ["30.0 mpg", "10.0¢", "$120.00"]
 }
 
-test "a gap that the driver has closed stays closed" {
+test "a gap that the driver has closed stays closed when the fill that ended it is corrected" {
   tab = open_with_gap_last()
   delete_fill(tab, 51_280)
   fill_up_on(tab, 51_280, "2026-02-05")

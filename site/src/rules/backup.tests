@@ -9,7 +9,7 @@ test "any fill reads back as it was written" (fill: Fill) {
   expect rows_in(csv_of(log_of([fill])), fill.date) == Backup { fills: [fill] }
 }
 
-test "so does a log of twenty years" {
+test "a log of twenty years reads back as it was written" {
   fills =
     List.filled_by(1040, i => Fill { ..full(300 * i, on_day: 7 * i), follows_gap: i % 9 == 0 })
   var log = FuelLog()
@@ -22,7 +22,9 @@ test "a note's punctuation doesn't change how its file is read" {
   expect rows_in(csv_of(log_of([fill])), day(0)) == Backup { fills: [fill] }
 }
 
-test "nor does a note that's made only of the marks that CSV uses" (picks: List<u8>) {
+test "a note that's made only of the marks that CSV uses reads back as it was written" (
+  picks: List<u8>,
+) {
   marks = [";", "\n", ",", "\r", "\t", "|", "\"", "'", "="]
   fill = Fill { ..full(300), note: picks.map(pick => marks[Int(pick) % marks.size]).join("") }
   expect rows_in(csv_of(log_of([fill])), day(0)) == Backup { fills: [fill] }
@@ -93,7 +95,7 @@ test "a file's gap isn't lost because the log has the fill that follows it" {
   expect log.fills == [full(0), after_gap(full(600))]
 }
 
-test "nor is half of it, because the log has a fill inside it" {
+test "half of a file's gap isn't lost because the log has a fill inside it" {
   var log = log_of([full(500)])
   merge(edit log, [full(0), after_gap(full(900))])
   expect log.fills == [full(0), after_gap(full(500)), after_gap(full(900))]
@@ -219,7 +221,7 @@ test "a backup restores any log in full, with every gap" (marks: u8, steps: List
   expect fills_and_gaps(restored) == fills_and_gaps(log)
 }
 
-test "any other log can have all of a backup's gaps, and is then asked no more" (
+test "a log that has fills can take all of a backup's gaps, and is then asked no more" (
   marks: u8,
   steps: List<Step>,
   own_marks: u8,

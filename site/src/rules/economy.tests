@@ -21,7 +21,7 @@ test "a stretch with a gap gives neither its miles nor its fuel" {
 
 data Stop { miles: u8, amount: Amount, unit: Unit, is_full: Bool, follows_gap: Bool }
 
-test "it agrees with a driver who keeps a running tally" (stops: List<Stop>) {
+test "overall economy agrees with a driver who keeps a running tally" (stops: List<Stop>) {
   var fills = List<Fill>(), odometer = 0, miles = 0, gallons = 0.0
   var trip_miles = 0, trip_gallons = 0.0, is_trip_sound = false
   for stop in stops {

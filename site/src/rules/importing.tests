@@ -128,7 +128,7 @@ test "whatever has been moved since a backup, importing it changes no receipt an
   expect garage == moved
 }
 
-test "after deletions too, no receipt is doubled or leaves its car, and the rest come back" (
+test "after moves and deletions, a backup doubles or moves no receipt, and brings back the rest" (
   steps: List<Step>,
 ) {
   (saved, changed) = (three_cars(), after(three_cars(), steps))

@@ -96,7 +96,7 @@ test "a waiting gap spoils each newest fill, up to the first that reaches its re
   expect gaps(log) == [false, true, goes_on, false]
 }
 
-test "the oldest end mirrors that" {
+test "a waiting gap spoils each oldest fill, back to the first that reaches its reading or an earlier day" {
   (next, goes_on) =
     each((full(601, on_day: 5), true), (full(600, on_day: 6), false), (full(601, on_day: 4), false))
   var log = log_of([full(600, on_day: 5), after_gap(full(1500, on_day: 9))])

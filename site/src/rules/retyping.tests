@@ -113,7 +113,7 @@ test "correcting the fill that ended a gap leaves the gaps as if it had been typ
   expect log == expected
 }
 
-test "deleting it leaves them as if it had never been typed" (
+test "deleting the fill that ended a gap leaves the gaps as if it had never been typed" (
   slip: (Reading, Day),
   since: List<Typed>,
 ) {
@@ -177,7 +177,7 @@ test "what the driver has said about later stretches stands when a slip is corre
   expect log.fills.filter(it => it.follows_gap).map(it => Int(it.odometer)) == [600, 900, 1800]
 }
 
-test "a gap that he reported with the deleted fill passes on, and keeps the fills inside it" {
+test "a gap that the driver reported with a deleted fill passes on, and keeps the fills inside it" {
   var log = waiting_at(:after)
   ender = after_gap(full(1500, on_day: 7))
   for fill in [ender, full(900, on_day: 4), full(1000, on_day: 5)] { log.add(fill) }

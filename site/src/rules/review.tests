@@ -16,7 +16,7 @@ test "a forgotten tank is questioned, with an estimate of its size" {
   expect reviewed(log)[2].usual == 30.0 and reviewed(log)[2].missing_gallons() == 10.0
 }
 
-test "the line is 30% above the usual, and a poor stretch is never questioned" {
+test "a stretch is questioned from over 30% above the usual, and a poor one never is" {
   expect verdicts(driven([300, 300, 390])).last() == :sound
   expect verdicts(driven([300, 300, 391])).last() == :doubtful
   expect verdicts(driven([300, 300, 300, 100])) == [:sound, :sound, :sound, :sound]

@@ -26,12 +26,12 @@ test "a season that's 10% down is a decline" {
   expect found.extra_cost().round() == 27.0
 }
 
-test "the line is 5%" {
+test "a decline starts at 5% below last year" {
   expect is_decline(on_day => if on_day > 400 { 285 } else { 300 }) == true
   expect is_decline(on_day => if on_day > 400 { 286 } else { 300 }) == false
 }
 
-test "six low stretches in nine are enough, and five aren't" {
+test "six low stretches in nine are a decline, and five aren't" {
   expect is_decline(on_day => if on_day >= 450 { 260 } else { 300 }) == true
   expect is_decline(on_day => if on_day >= 460 { 260 } else { 300 }) == false
 }
@@ -40,16 +40,16 @@ test "a winter like the last one isn't a decline" {
   expect is_decline(on_day => if on_day % 365 < 180 { 260 } else { 300 }) == false
 }
 
-test "nor are a few terrible tanks" {
+test "a few terrible tanks aren't a decline" {
   expect is_decline(on_day => if on_day is 430 | 460 | 500 { 200 } else { 300 }) == false
 }
 
-test "nor is a slump that has ended" {
+test "a slump that has ended isn't a decline" {
   expect is_decline(on_day => if 400 < on_day < 500 { 260 } else { 300 }) == true
   expect is_decline(on_day => if 400 < on_day < 490 { 260 } else { 300 }) == false
 }
 
-test "nor is one hard trip" {
+test "one hard trip isn't a decline" {
   expect not is_lasting([day(0), day(1), day(29)], 4) and is_lasting([day(0), day(1), day(30)], 4)
 }
 

@@ -130,7 +130,7 @@ test "if another tab takes my car away, no fill is saved until I choose again" {
   expect not mine.is_visible(removed) and cells(other, 2)[0] == "51,200"
 }
 
-test "nor is one saved by a tab that hasn't heard of that yet" {
+test "a tab that hasn't yet heard that its car was removed saves no fill" {
   tab = open_civic_and_truck()
   left = garage_of([car_of(1, "Truck")]).with_ids(uuid.nil)
   tab.store(:unsent, "fuel-log", json.encode(left), is_heard: false)

@@ -74,7 +74,7 @@ test "if one car's rows don't fit, no car is imported or made" {
   expect fill_counts(tab) == [4, 2]
 }
 
-test "nor if two of the file's cars would go to one" {
+test "nothing is imported if two of the file's cars would go to one" {
   tab = open_civic_and_truck()
   file = export(tab)
   remove_car(tab, "Truck")
@@ -84,7 +84,7 @@ test "nor if two of the file's cars would go to one" {
   expect fill_counts(tab) == [4]
 }
 
-test "nor if there would be more than twelve" {
+test "nothing is imported if there would be more than twelve cars" {
   tab = open_tab("/")
   rows = List.filled_by(13, i => "2027-01-03,10000,10,gallons,30,true,Car {i + 1}")
   import_text(tab, "{headings},car\n{rows.join("\n")}")
@@ -192,7 +192,7 @@ test "another device's My car isn't joined with mine unasked, and can be a car o
   expect tab.count(css("dialog")) == 0 and car_names(tab) == ["My car", "My car 2"]
 }
 
-test "or it can be the same car" {
+test "another device's My car is joined with mine if I say that it's the same car" {
   (file, tab) = (export(open_with(january(2026))), open_tab("/", browser: "phone"))
   fill_up_on(tab, 51_200, "2026-01-29")
   import_text(tab, file)

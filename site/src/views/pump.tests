@@ -72,7 +72,7 @@ test "a blank, a zero or a word isn't saved" {
   }
 }
 
-test "nor is a day that hasn't come" {
+test "a fill that's dated far in the future isn't saved" {
   tab = open_tab("/")
   fill_up(tab, "1000", "10", "30")
   tab.type(role(:field, "Date"), "2999-01-01")
@@ -80,7 +80,7 @@ test "nor is a day that hasn't come" {
   expect figures(tab)[2] == "$30.00"
 }
 
-test "tomorrow is already too late" {
+test "a fill that's dated tomorrow isn't saved" {
   tab = open_with([full(0)])
   tab.type(role(:field, "Date"), "{days_from_today(tab, 1)}")
   fill_up(tab, "300", "10", "30")
@@ -127,7 +127,7 @@ test "the emptied form isn't marked as a mistake" {
   expect tab.count(css("input:user-invalid")) == 0
 }
 
-test "he's asked that only in a gap, and one yes doesn't close the next gap too" {
+test "the pump offers to close a gap only inside one, and one yes doesn't close the next too" {
   question = "This is the one fill that was missing"
   tab = open_with([full(0), after_gap(full(600)), after_gap(full(1200))])
   tab.type(role(:field, "Date"), "2025-01-01")

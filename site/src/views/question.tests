@@ -19,7 +19,7 @@ test "the question comes at the pump, as soon as the fill is saved" {
   expect tab.is_visible(asking)
 }
 
-test "until it's answered, the stretch counts, and the page says so" {
+test "a stretch in question counts until that's answered, and the page says so" {
   tab = forgetful()
   expect tab.texts(css("#question p")) == [
     "Jan 15 to Jan 29, 2025: 600 mi on 10.00 gal is 60.0 mpg, and you usually get 30.0. About 10.0 gallons may be missing.",
@@ -37,7 +37,7 @@ test "a lost receipt leaves the stretch out of economy, but not out of spending"
   expect tab.is_visible(asking)
 }
 
-test "a no is remembered until the stretch changes" {
+test "a confirmed mpg isn't questioned again until its stretch changes" {
   tab = forgetful()
   tab.click("No, that's right")
   tab.reload()
@@ -61,7 +61,7 @@ test "a receipt that's found has to fit in the stretch, and mends it" {
   expect figures(tab) == ["30.0 mpg", "10.4¢", "$155.00"] and not tab.is_visible(asking)
 }
 
-test "if another is still missing, both sides of the found one stay out" {
+test "if another fill is still missing, both sides of a found receipt stay out" {
   tab = forgetful()
   tab.click("Yes, I have the receipt")
   tab.type(role(:field, "Date"), "2025-01-22")
@@ -71,7 +71,7 @@ test "if another is still missing, both sides of the found one stay out" {
   expect cells(tab, 5)[..3] == ["Left out", "Left out", "30.0 mpg"]
 }
 
-test "fixing a typo answers it too" {
+test "fixing a typo answers the question about a forgotten fill" {
   tab = forgetful()
   tab.click("Fix a typo")
   tab.type(role(:field, "Odometer"), "900")

@@ -93,7 +93,7 @@ test "a tab can't edit or undo over another's work" {
   expect first.is_disabled("Undo last change") and cells(first, 2) == ["900", "620", "300"]
 }
 
-test "nor if it hasn't heard of that work yet" {
+test "a tab can't undo over another's work that it hasn't heard of yet" {
   tab = open_with([full(0)])
   fill_up(tab, "150", "10", "30")
   fill_up(tab, "300", "10", "30")

@@ -294,7 +294,7 @@ test "a waiting gap is asked about if the log has its fill, and then reaches jus
   expect cells(tab, 5) == ["30.0 mpg", shown, shown, "30.0 mpg", "Start"]
 }
 
-test "so is a gap before the oldest fill, whether or not it had a fill before it" {
+test "a gap before a file's oldest fill is asked about, whether or not it had a fill before it" {
   (deleted, shown) = each((List.filled(1, 300), "Left out"), (List<Int>(), "30.0 mpg"))
   file = export_without(deleted.map(it => full(it)) + [after_gap(full(900))], deleted)
   tab = open_with([full(900)])
