@@ -1,8 +1,6 @@
 import test_tabs { css, open_tab }
-import ./driver {
-  enter, erase_log, figures, fill_up, is_on_screen, open_civic_and_truck, open_on_phone, open_with,
-}
-import ./rules/examples { car_of, full, january }
+import ./driver { enter, erase_log, figures, fill_up, open_civic_and_truck, open_with }
+import ./rules/examples { full }
 
 with test_tabs
 
@@ -16,14 +14,6 @@ test "nothing done in the sample reaches the driver's own log" {
   tab.click("Back to my log")
   fill_up(tab, "1000", "10", "30")
   expect figures(tab)[2] == "$30.00" and tab.stored(:unsent, "fuel-log") is not none
-}
-
-test "a damaged log is reported, and is set aside when a new one is started" {
-  tab = open_tab("/")
-  tab.store(:unsent, "fuel-log", "damaged")
-  expect tab.has_text(css(".alert"), "can't be read")
-  fill_up(tab, "1000", "10", "30")
-  expect tab.count(css(".alert")) == 0 and tab.stored(:unsent, "fuel-log.unread") == "damaged"
 }
 
 test "the page fits a small phone" {
@@ -69,30 +59,6 @@ test "the driver's own log can't be brought into the sample, by Undo or by Impor
   expect tab.is_disabled("Undo last change") and tab.count(css("input[type=file]")) == 0
 }
 
-test "a fill that can't be stored isn't called saved, and is stored with the next" {
-  tab = open_with([full(0)])
-  tab.set_storage_full(true)
-  fill_up(tab, "300", "10", "30")
-  expect tab.is_visible("This browser couldn't save that fill.")
-  expect tab.has_text(css(".alert"), "Export your log") and figures(tab)[2] == "$60.00"
-  tab.set_storage_full(false)
-  fill_up(tab, "600", "10", "30")
-  tab.reload()
-  expect tab.count(css(".alert")) == 0 and figures(tab)[2] == "$90.00"
-  expect tab.browser_messages().is_empty()
-}
-
-test "the browser asks before a fill that couldn't be stored is lost, and not otherwise" {
-  tab = open_with([full(0)])
-  fill_up(tab, "300", "10", "30")
-  tab.reload()
-  expect tab.browser_messages().is_empty()
-  tab.set_storage_full(true)
-  fill_up(tab, "600", "10", "30")
-  tab.reload()
-  expect tab.browser_messages() == ["Leave site?"]
-}
-
 test "twenty years of weekly fills add up" {
   set_time_limit(120s)
   tab = open_with(List.filled_by(1040, i => full(300 * i, on_day: 7 * (i - 1040))))
@@ -130,14 +96,4 @@ test "random use never breaks the page" {
 test "random use never breaks the page when there are several cars" {
   set_time_limit(480s)
   open_civic_and_truck().run_random_steps(200)
-}
-
-test "on a phone, a correction that can't be stored says so in sight, and isn't called updated" {
-  tab = open_on_phone([car_of(0, "My car", january(2026))])
-  tab.set_storage_full(true)
-  tab.click("Edit the fill at 50,300 mi")
-  tab.type("Total paid", "41")
-  tab.click("Save changes")
-  expect tab.texts(css(".toast")) == ["This browser couldn't save that change. ×"]
-  expect is_on_screen(tab.bounding_box(css(".toast")))
 }

@@ -1,10 +1,10 @@
-// What the page says after each kind of change, when the browser can save it and when it can't.
-import test_tabs { BrowserTab, css, role, wait }
+// What the page says and keeps when the browser can save a change, and when it can't.
+import test_tabs { BrowserTab, css, open_tab, role, wait }
 import ./driver {
-  add_car, correct_fill, delete_fill, enter, erase_log, fill_up, import_text, move_fill, open_cars,
-  remove_car, rename_car, stored_cars,
+  add_car, correct_fill, delete_fill, enter, erase_log, figures, fill_up, import_text, is_on_screen,
+  move_fill, open_cars, open_on_phone, open_with, remove_car, rename_car, stored_cars,
 }
-import ./rules/examples { after_gap, car_of, full, headings }
+import ./rules/examples { after_gap, car_of, full, headings, january }
 
 with test_tabs
 
@@ -98,4 +98,46 @@ test "trying an unsaved correction again is no success, until there's room" {
   tab.set_storage_full(false)
   correct_fill(tab, 310, reading: 310)
   expect tab.is_visible("Fill updated.") and stored_cars(tab)[0].log.fills[1].odometer == 310
+}
+
+test "a fill that can't be stored isn't called saved, and is stored with the next" {
+  tab = open_with([full(0)])
+  tab.set_storage_full(true)
+  fill_up(tab, "300", "10", "30")
+  expect tab.is_visible("This browser couldn't save that fill.")
+  expect tab.has_text(css(".alert"), "Export your log") and figures(tab)[2] == "$60.00"
+  tab.set_storage_full(false)
+  fill_up(tab, "600", "10", "30")
+  tab.reload()
+  expect tab.count(css(".alert")) == 0 and figures(tab)[2] == "$90.00"
+  expect tab.browser_messages().is_empty()
+}
+
+test "the browser asks before a fill that couldn't be stored is lost, and not otherwise" {
+  tab = open_with([full(0)])
+  fill_up(tab, "300", "10", "30")
+  tab.reload()
+  expect tab.browser_messages().is_empty()
+  tab.set_storage_full(true)
+  fill_up(tab, "600", "10", "30")
+  tab.reload()
+  expect tab.browser_messages() == ["Leave site?"]
+}
+
+test "on a phone, a correction that can't be stored says so in sight, and isn't called updated" {
+  tab = open_on_phone([car_of(0, "My car", january(2026))])
+  tab.set_storage_full(true)
+  tab.click("Edit the fill at 50,300 mi")
+  tab.type("Total paid", "41")
+  tab.click("Save changes")
+  expect tab.texts(css(".toast")) == ["This browser couldn't save that change. ×"]
+  expect is_on_screen(tab.bounding_box(css(".toast")))
+}
+
+test "a damaged log is reported, and is set aside when a new one is started" {
+  tab = open_tab("/")
+  tab.store(:unsent, "fuel-log", "damaged")
+  expect tab.has_text(css(".alert"), "can't be read")
+  fill_up(tab, "1000", "10", "30")
+  expect tab.count(css(".alert")) == 0 and tab.stored(:unsent, "fuel-log.unread") == "damaged"
 }

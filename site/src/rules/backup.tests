@@ -3,6 +3,7 @@ import ./examples {
   rows_in,
 }
 import ./log { Refusal }
+import ./retyping { Toggle, marked, six_receipts, toggle }
 import ./stretches { route_of }
 
 test "any fill reads back as it was written" (fill: Fill) {
@@ -140,81 +141,20 @@ test "a receipt is taken for one of the log's only if its date, amount and total
   expect with_corrected_readings([full(310), full(600)], log) == [full(300), full(600)]
 }
 
-test "a fill that's deleted and comes back, by hand or from a file, still follows its gap" (
-  marks: u8,
-) {
-  fills = List.filled_by(5, i => Fill { ..full(300 * i), follows_gap: ((marks >> i) & 1) == 1 })
-  (at, is_imported) = (each(1..5), each(false, true))
-  var log = log_of(fills)
-  log.remove(fills[at])
-  if is_imported { merge(edit log, [full(300 * at)]) } else { log.add(full(300 * at)) }
-  for i, fill in fills { expect log.fills[i].follows_gap or not fill.follows_gap }
-
-  log.add(full(1500))
-  expect log.fills.last() == full(1500)
-}
-
 test "an export from before there were ids can still have a column of the driver's own" {
   sheet = "{old_headings},{each("tax", "id")}\n2025-01-01,300,10,gallons,30,,,true,false,,,7"
   expect rows_in(sheet, day(0)) == Backup { fills: [full(300)] }
 }
 
-type Position = Int where 0 <= it < 6
-
-// If the log has that receipt, it's deleted. If not, it comes back without its mark.
-type Step = by_hand(Position) | by_sheet(Position)
-
-fn six_receipts(days_apart: Int) -> List<Fill> {
-  List.filled_by(6, i => full(300 * (i + 1), on_day: days_apart * i))
-}
-
-fn marked(receipts: [Fill], marks: u8) -> List<Fill> {
-  List.filled_by(6, i => Fill { ..receipts[i], follows_gap: i > 0 and ((marks >> i) & 1) == 1 })
-}
-
-fn take_step(edit log: FuelLog, step: Step, receipts: [Fill]) {
-  receipt = match step {
-    :by_hand(at) | :by_sheet(at) => receipts[at]
-  }
-
-  if log.fills.first_where(it => it.odometer == receipt.odometer) is some(own) {
-    if log.fills.size > 1 { log.remove(own) }
-  } else if step is :by_hand(_) {
-    log.add(receipt)
-  } else {
-    merge(edit log, [receipt])
-  }
-}
-
-test "in whatever order receipts are deleted and come back, no known gap gets an mpg" (
-  marks: u8,
-  steps: List<Step>,
-) {
-  days_apart = each(0, 7)
-  receipts = six_receipts(days_apart)
-  fills = marked(receipts, marks)
-  var log = log_of(fills)
-  for step in steps {
-    take_step(edit log, step, receipts)
-    route = route_of(log)
-    expect fills.all(it => not it.follows_gap or route.stretch_at(it.odometer)?.has_gap() != false)
-  }
-
-  // Once they're all back, no gap is left over to spoil a stretch beyond them.
-  merge(edit log, receipts + [full(0), full(2100, on_day: days_apart * 6)])
-  for i, fill in fills { expect log.fills[i + 1].follows_gap or not fill.follows_gap }
-  expect not log.fills[1].follows_gap and not log.fills[7].follows_gap
-}
-
-fn log_after(marks: u8, steps: [Step]) -> FuelLog {
+fn log_after(marks: u8, steps: [Toggle]) -> FuelLog {
   receipts = six_receipts(7)
   var log = log_of(marked(receipts, marks))
   log.set_gap(0, 300, (marks & 1) == 1)
-  for step in steps { take_step(edit log, step, receipts) }
+  for step in steps { toggle(edit log, step, receipts) }
   log.with_ids(uuid.nil)
 }
 
-test "a backup restores any log in full, with every gap" (marks: u8, steps: List<Step>) {
+test "a backup restores any log in full, with every gap" (marks: u8, steps: List<Toggle>) {
   log = log_after(marks, steps)
   var restored = FuelLog()
   import_into(edit restored, rows_in(csv_of(log), day(99)))
@@ -223,9 +163,9 @@ test "a backup restores any log in full, with every gap" (marks: u8, steps: List
 
 test "a log that has fills can take all of a backup's gaps, and is then asked no more" (
   marks: u8,
-  steps: List<Step>,
+  steps: List<Toggle>,
   own_marks: u8,
-  own_steps: List<Step>,
+  own_steps: List<Toggle>,
 ) {
   file = rows_in(csv_of(log_after(marks, steps)), day(99))
   var log = log_after(own_marks, own_steps)

@@ -1,4 +1,5 @@
-// Receipts that are deleted and typed again, with slips in their readings and dates.
+// Receipts that are deleted and come back, rightly or with slips in their readings and dates.
+import ./backup { merge }
 import ./examples { after_gap, full, log_of }
 import ./fill { Fill, Money }
 import ./log { FuelLog, Side }
@@ -7,7 +8,66 @@ import ./stretches { route_of }
 // A few readings and days, so that slips often land on, between and beyond the real receipts.
 type Reading = Int where 0 <= it < 16
 type Day = Int where 0 <= it < 8
-type Position = Int where 0 <= it < 6
+pub type Position = Int where 0 <= it < 6
+
+test "a fill that's deleted and comes back, by hand or from a file, still follows its gap" (
+  marks: u8,
+) {
+  fills = List.filled_by(5, i => Fill { ..full(300 * i), follows_gap: ((marks >> i) & 1) == 1 })
+  (at, is_imported) = (each(1..5), each(false, true))
+  var log = log_of(fills)
+  log.remove(fills[at])
+  if is_imported { merge(edit log, [full(300 * at)]) } else { log.add(full(300 * at)) }
+  for i, fill in fills { expect log.fills[i].follows_gap or not fill.follows_gap }
+
+  log.add(full(1500))
+  expect log.fills.last() == full(1500)
+}
+
+// If the log has that receipt, it's deleted. If not, it comes back without its mark.
+pub type Toggle = by_hand(Position) | by_sheet(Position)
+
+pub fn six_receipts(days_apart: Int) -> List<Fill> {
+  List.filled_by(6, i => full(300 * (i + 1), on_day: days_apart * i))
+}
+
+pub fn marked(receipts: [Fill], marks: u8) -> List<Fill> {
+  List.filled_by(6, i => Fill { ..receipts[i], follows_gap: i > 0 and ((marks >> i) & 1) == 1 })
+}
+
+pub fn toggle(edit log: FuelLog, step: Toggle, receipts: [Fill]) {
+  receipt = match step {
+    :by_hand(at) | :by_sheet(at) => receipts[at]
+  }
+
+  if log.fills.first_where(it => it.odometer == receipt.odometer) is some(own) {
+    if log.fills.size > 1 { log.remove(own) }
+  } else if step is :by_hand(_) {
+    log.add(receipt)
+  } else {
+    merge(edit log, [receipt])
+  }
+}
+
+test "in whatever order receipts are deleted and come back, no known gap gets an mpg" (
+  marks: u8,
+  steps: List<Toggle>,
+) {
+  days_apart = each(0, 7)
+  receipts = six_receipts(days_apart)
+  fills = marked(receipts, marks)
+  var log = log_of(fills)
+  for step in steps {
+    toggle(edit log, step, receipts)
+    route = route_of(log)
+    expect fills.all(it => not it.follows_gap or route.stretch_at(it.odometer)?.has_gap() != false)
+  }
+
+  // Once they're all back, no gap is left over to spoil a stretch beyond them.
+  merge(edit log, receipts + [full(0), full(2100, on_day: days_apart * 6)])
+  for i, fill in fills { expect log.fills[i + 1].follows_gap or not fill.follows_gap }
+  expect not log.fills[1].follows_gap and not log.fills[7].follows_gap
+}
 
 // What was paid tells the receipts apart, however they've been typed.
 fn fill_at(reading: Reading, on_day: Day, number: Int) -> Fill {

@@ -1,9 +1,7 @@
 import json
 import test_tabs { BrowserTab, css, open_tab, role }
-import ../driver {
-  cells, delete_fill, figures, fill_up, fill_up_on, open_with, saved_log, stored_cars,
-}
-import ../rules/examples { after_gap, dated, full, january, partial }
+import ../driver { cells, figures, fill_up, open_with, saved_log, stored_cars }
+import ../rules/examples { after_gap, full, partial }
 import ../rules/fill { Exchange }
 
 with test_tabs
@@ -145,68 +143,4 @@ test "coming back to a receipt's own currency leaves it as it was" {
   tab.click("Save changes")
   expect tab.is_visible("Fill updated.")
   expect stored_cars(tab).map(car => car.log) == [saved_log(fills)]
-}
-
-test "deleting the newest fill doesn't find the one that was missed before it" {
-  tab = open_with([full(0), full(300), after_gap(full(680))])
-  tab.click("Edit the fill at 680 mi")
-  tab.click("Delete")
-  expect tab.is_visible("Fill deleted. Its gap passes to your next fill.")
-  tab.reload()
-  fill_up(tab, "680", "10", "30")
-  fill_up(tab, "980", "10", "30")
-  expect cells(tab, 5) == ["30.0 mpg", "Left out", "30.0 mpg", "Start"]
-}
-
-test "a gap outlasts deleting the newest fills, and retyping them oldest first" {
-  tab = open_with(january(2027) + [after_gap(dated(51_280, "2027-02-05"))])
-  delete_fill(tab, 51_280)
-  delete_fill(tab, 50_900)
-  fill_up_on(tab, 50_900, "2027-01-22")
-  fill_up_on(tab, 51_280, "2027-02-05")
-  fill_up_on(tab, 51_580, "2027-02-12")
-  expect cells(tab, 5) == ["30.0 mpg", "Left out", "Left out", "30.0 mpg", "30.0 mpg", "Start"]
-  expect figures(tab) == ["30.0 mpg", "10.0¢", "$180.00"]
-}
-
-test "a gap outlasts deleting the oldest fills, and retyping them newest first" {
-  tab = open_with([
-    dated(50_000, "2027-01-01"),
-    after_gap(dated(50_380, "2027-01-08")),
-    dated(50_680, "2027-01-15"),
-    dated(50_980, "2027-01-22"),
-  ])
-  delete_fill(tab, 50_000)
-  delete_fill(tab, 50_380)
-  fill_up_on(tab, 50_380, "2027-01-08")
-  fill_up_on(tab, 50_000, "2027-01-01")
-  fill_up_on(tab, 49_700, "2026-12-25")
-  expect cells(tab, 5) == ["30.0 mpg", "Left out", "Left out", "30.0 mpg", "Start"]
-  expect figures(tab) == ["30.0 mpg", "10.0¢", "$150.00"]
-}
-
-test "a gap outlasts a mistyped reading only until the first fill of a later day" {
-  tab = open_with(january(2027))
-  tab.click("I missed a fill before this one")
-  fill_up_on(tab, 512_800, "2027-02-05")
-  delete_fill(tab, 512_800)
-  fill_up_on(tab, 51_280, "2027-02-05")
-  fill_up_on(tab, 51_580, "2027-02-12")
-  fill_up_on(tab, 51_880, "2027-02-19")
-  expect cells(tab, 5)[..4] == ["30.0 mpg", "Left out", "Left out", "30.0 mpg"]
-  expect figures(tab) == ["30.0 mpg", "10.0¢", "$210.00"]
-}
-
-test "a gap that waits in an older log reaches to the first fill past its newest" {
-  tab = open_tab("/")
-  fills = json.encode([full(0), full(300)][..])
-  tab.store(:unsent, "fuel-log", `{"fills":` + fills + `,"ends_in_gap":true}`)
-  if each(false, true) {
-    delete_fill(tab, 300)
-    fill_up_on(tab, 300, "2025-01-01")
-  }
-
-  fill_up_on(tab, 680, "2025-01-01")
-  fill_up_on(tab, 980, "2025-01-01")
-  expect cells(tab, 5)[..2] == ["30.0 mpg", "Left out"]
 }
