@@ -18,6 +18,20 @@ pub fn open_with(fills: [Fill]) -> BrowserTab {
   tab
 }
 
+// Puts in fills at 0, 300 and 1,200, as the page saved them before receipts had ids.
+pub fn store_old_log(tab: BrowserTab) {
+  fills = [0, 300, 1200].map(
+    reading => json.fill(`{"odometer":?,"date":"2025-01-01","amount":10,"paid":30}`, reading)
+  )
+  tab.store(:unsent, "fuel-log", `{"fills":[` + fills.join(",") + "]}")
+}
+
+pub fn open_old_log() -> BrowserTab {
+  tab = open_with([])
+  store_old_log(tab)
+  tab
+}
+
 pub fn open_cars(cars: [Car]) -> BrowserTab { load_cars(open_blank_tab(), cars) }
 
 fn load_cars(tab: BrowserTab, cars: [Car]) -> BrowserTab {
@@ -157,6 +171,10 @@ pub fn cells(tab: BrowserTab, number: Int) -> List<Text> {
 pub fn import_text(tab: BrowserTab, text: Str) {
   tab.add_file("log.csv", "text/csv", text.bytes)
   tab.type(css("input[type=file]"), "log.csv")
+}
+
+pub fn answer_if_asked(tab: BrowserTab, answer: Str) {
+  if tab.count(css("dialog")) > 0 { tab.click(answer) }
 }
 
 pub fn export(tab: BrowserTab) -> Text {

@@ -1,8 +1,9 @@
 // What the page says and keeps when the browser can save a change, and when it can't.
 import test_tabs { BrowserTab, css, open_tab, role, wait }
 import ./driver {
-  add_car, correct_fill, delete_fill, enter, erase_log, figures, fill_up, import_text, is_on_screen,
-  move_fill, open_cars, open_on_phone, open_with, remove_car, rename_car, stored_cars,
+  add_car, correct_fill, delete_fill, enter, erase_log, export, figures, fill_up, import_text,
+  is_on_screen, move_fill, open_cars, open_old_log, open_on_phone, open_with, remove_car,
+  rename_car, stored_cars,
 }
 import ./rules/examples { after_gap, car_of, full, headings, january }
 
@@ -140,4 +141,16 @@ test "a damaged log is reported, and is set aside when a new one is started" {
   expect tab.has_text(css(".alert"), "can't be read")
   fill_up(tab, "1000", "10", "30")
   expect tab.count(css(".alert")) == 0 and tab.stored(:unsent, "fuel-log.unread") == "damaged"
+}
+
+test "an older log can be exported when storage is full, and its ids are saved with the next change" {
+  tab = open_old_log()
+  tab.set_storage_full(true)
+  file = export(tab)
+  expect tab.has_text(css(".alert"), "couldn't save")
+  tab.set_storage_full(false)
+  correct_fill(tab, 300, reading: 310, total: "31")
+  tab.reload()
+  import_text(tab, file)
+  expect tab.is_visible("Imported 0 fills. Skipped 3 that you already have.")
 }

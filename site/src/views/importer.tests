@@ -1,259 +1,195 @@
-import test_tabs { BrowserTab, css, open_tab }
-import uuid
+// Importing a file: which are refused, and that no receipt counts twice. Its gaps are in
+// importer_gaps.tests, and its cars in importer_cars.tests.
+import test_tabs { BrowserTab, css, open_tab, role }
 import ../driver {
-  add_car, car_names, cells, choose, delete_fill, erase_log, export, figures, figures_of,
-  fill_truck_on, fill_up_on, import_text, move_fill, open_cars, open_civic_and_truck, open_with,
-  remove_car, rename_car, stored_cars,
+  answer_if_asked, cells, correct_fill, days_from_today, delete_fill, enter, export, figures,
+  fill_up_on, import_text, open_with, saved_log, store_old_log,
 }
-import ../rules/examples { after_gap, car_of, full, garage_of, headings, january }
-import ../rules/garage { Name }
+import ../rules/examples { after_gap, csv_of, full, headings, january, log_of, old_headings }
+import ../rules/fill { Fill }
 
 with test_tabs
 
-const stray_sheet = "{headings}\n2027-01-25,50960,20,gallons,70,true"
+fn without_ids(fills: [Fill]) -> Text { csv_of(log_of(fills)) }
 
-fn fill_counts(tab: BrowserTab) -> List<Size> { stored_cars(tab).map(car => car.log.fills.size) }
+test "a log moves to another device, and importing it twice counts it once" {
+  laptop = open_with([full(0), full(300), after_gap(full(900))])
+  laptop.click("Export")
+  phone = open_tab("/", browser: "phone")
+  import_text(phone, laptop.downloads()[0].text())
+  expect phone.is_visible("Imported 3 fills.")
+  import_text(phone, laptop.downloads()[0].text())
+  expect phone.is_visible("Imported 0 fills. Skipped 3 that you already have.")
+  expect figures(phone) == ["30.0 mpg", "10.0¢", "$90.00"]
+}
 
-test "a backup restores each receipt and each gap to its own car" {
-  tab = open_civic_and_truck()
-  tab.click("I missed a fill before this one")
-  fill_up_on(tab, 51_280, "2027-02-05")
-  delete_fill(tab, 51_280)
-  choose(tab, "Truck")
-  fill_truck_on(tab, 50_900, "2027-02-06")
-  expect cells(tab, 5)[0] == "15.0 mpg"
-  file = export(tab)
-  erase_log(tab)
+test "a file that isn't a log, or contradicts this one, changes nothing" {
+  tab = open_with([full(0), full(300)])
+  import_text(tab, each("milk,eggs\n1,12\n", "{headings}\n2024-01-01,600,9,gallons,9,true"))
+  expect tab.has_text(css(".toast"), "Nothing was imported") and figures(tab)[2] == "$60.00"
+}
+
+test "a file may have a fill from today, but not from tomorrow" {
+  (days, spent) = each((0, "$39.00"), (1, "$30.00"))
+  tab = open_with([full(0)])
+  row = "{days_from_today(tab, days)},300,9,gallons,9,true"
+  import_text(tab, "{headings}\n{row}")
+  expect figures(tab)[2] == spent
+}
+
+test "a backup doesn't count a receipt again because its reading has been corrected since" {
+  fills = [full(0), full(310, 11, 37, on_day: 5), full(600, on_day: 9)]
+  tab = open_with(fills)
+  file = if each(true, false) { export(tab) } else { without_ids(fills) }
+  correct_fill(tab, 310, reading: 301)
   import_text(tab, file)
-  expect car_names(tab) == ["Civic", "Truck"] and tab.count(css("dialog, .alert")) == 0
-  fill_up_on(tab, 51_280, "2027-02-05")
-  expect cells(tab, 5)[0] == "Left out"
-  expect figures_of(tab, "All cars") == ["21.4 mpg", "15.3¢", "$360.00"]
+  answer_if_asked(tab, "Skip")
+  expect figures(tab) == ["28.6 mpg", "11.2¢", "$97.00"]
 }
 
-test "an earlier backup leaves a moved receipt where it is, and finds a renamed car" {
-  tab = open_civic_and_truck()
-  fill_truck_on(tab, 50_960, "2027-01-25")
-  file = export(tab)
-  move_fill(tab, 50_960, "Truck")
-  rename_car(tab, "Truck", "Ford")
-  delete_fill(tab, 50_300)
+test "whichever readings have been corrected, a backup brings back just what was deleted" {
+  // The first two are alike, and 400 takes one of them past the other.
+  (first_shift, second_shift, deletes) = (each(0, -9, 400), each(0, 9), each(false, true))
+  fills = [full(100, 11, 37), full(400, 11, 37), full(900, 12, 41)]
+  tab = open_with(fills)
+  file = if each(true, false) { export(tab) } else { without_ids(fills) }
+  correct_fill(tab, 100, reading: 100 + first_shift)
+  correct_fill(tab, 400, reading: 400 + second_shift)
+  corrected = (figures(tab), cells(tab, 2))
+  if deletes { delete_fill(tab, 900) }
   import_text(tab, file)
-  expect tab.is_visible("Imported 1 fill. Skipped 6 that you already have.")
-  expect tab.count(css("dialog")) == 0 and car_names(tab) == ["Civic", "Ford"]
-  expect fill_counts(tab) == [4, 3] and figures_of(tab, "All cars")[2] == "$330.00"
+  answer_if_asked(tab, "Skip")
+  expect (figures(tab), cells(tab, 2)) == corrected
 }
 
-test "a file that names no cars asks which it's for" {
-  (answer, counts) = each(("Civic", [5, 2]), ("Truck", [4, 3]), ("Cancel", [4, 2]))
-  tab = open_civic_and_truck()
-  import_text(tab, stray_sheet)
-  expect tab.is_visible("Which car is this file for?")
-  tab.click(css("dialog button", text: answer))
-  expect fill_counts(tab) == counts and tab.count(css("dialog")) == 0
+test "receipts that are only alike can be imported anyway" {
+  tab = open_with(List.filled_by(4, i => full(300 * i)))
+  import_text(tab, csv_of(log_of(List.filled_by(5, i => full(1200 + 300 * i)))))
+  expect tab.is_visible("Skip 4 receipts that you seem to have already?")
+  expect tab.has_text(
+    css("dialog"),
+    "1,800 mi on Jan 1, 2025, which you have at 600 mi; and 1 more.",
+  )
+  tab.click("Import anyway")
+  expect figures(tab) == ["30.0 mpg", "10.0¢", "$270.00"]
 }
 
-test "one empty car keeps its name when a file names none" {
-  tab = open_tab("/")
-  rename_car(tab, "My car", "Civic")
-  import_text(tab, stray_sheet)
-  expect car_names(tab) == ["Civic"] and figures(tab)[2] == "$70.00"
-}
-
-test "if one car's rows don't fit, no car is imported or made" {
-  tab = open_civic_and_truck()
-  sheet = "{headings},car\n2027-01-03,10000,10,gallons,30,true,Van\n"
-  import_text(tab, sheet + "2027-01-20,50450,10,gallons,30,true,civic")
-  expect tab.has_text(css(".toast"), "Nothing was imported. The rows for Civic don't fit.")
-  expect car_names(tab) == ["Civic", "Truck"] and fill_counts(tab) == [4, 2]
-  import_text(tab, sheet + "2027-01-12,50450,10,gallons,30,true,civic")
-  expect car_names(tab) == ["Civic", "Truck", "Van"] and fill_counts(tab) == [5, 2, 1]
-  expect figures_of(tab, "Van") == ["Not yet", "Not yet", "$30.00"]
-  expect figures_of(tab, "All cars")[2] == "$320.00"
-  tab.click("Undo last change")
-  expect fill_counts(tab) == [4, 2]
-}
-
-test "nothing is imported if two of the file's cars would go to one" {
-  tab = open_civic_and_truck()
-  file = export(tab)
-  remove_car(tab, "Truck")
-  rename_car(tab, "Civic", "Truck")
-  import_text(tab, file)
-  expect tab.has_text(css(".toasts"), "The file's Civic and Truck would both go to your Truck.")
-  expect fill_counts(tab) == [4]
-}
-
-test "nothing is imported if there would be more than twelve cars" {
-  tab = open_tab("/")
-  rows = List.filled_by(13, i => "2027-01-03,10000,10,gallons,30,true,Car {i + 1}")
-  import_text(tab, "{headings},car\n{rows.join("\n")}")
-  expect tab.has_text(css(".toast"), "There's no room for Car 13.") and car_names(tab) == ["My car"]
-  import_text(tab, "{headings},car\n{rows[..12].join("\n")}")
-  expect fill_counts(tab) == List.filled(12, 1)
-  expect Set.of(stored_cars(tab).map(car => car.log.fills[0].id)).size == 12
-}
-
-test "two devices' first cars aren't taken for one, and an imported car is known again" {
-  (laptop, phone) = (open_with(january(2027)), open_tab("/", browser: "phone"))
-  rename_car(laptop, "My car", "Civic")
-  fill_truck_on(phone, 50_300, "2027-01-02")
-  import_text(phone, export(laptop))
-  expect car_names(phone) == ["My car", "Civic"]
-  rename_car(phone, "Civic", "Honda")
-  fill_up_on(laptop, 51_200, "2027-01-29")
-  import_text(phone, export(laptop))
-  expect car_names(phone) == ["My car", "Honda"] and fill_counts(phone) == [1, 5]
-}
-
-test "a removed car doesn't come back if its receipts have all been moved" {
-  tab = open_cars([car_of(0, "Civic", [full(0)]), car_of(1, "Truck", [full(300)])])
-  file = export(tab)
-  choose(tab, "Truck")
-  move_fill(tab, 300, "Civic")
-  remove_car(tab, "Truck")
-  import_text(tab, file)
-  expect car_names(tab) == ["Civic"] and fill_counts(tab) == [2]
-}
-
-test "the gap before a moved receipt is asked about in its old car, and marked only there" {
-  tab = open_cars([
-    car_of(0, "Truck", [full(0, 20)]),
-    car_of(1, "Civic", [full(0), after_gap(full(300)), full(600)]),
-  ])
-  file = export(tab)
-  choose(tab, "Civic")
-  tab.click("Earlier stretch")
-  tab.click("Nothing is missing")
-  move_fill(tab, 300, "Truck")
-  choose(tab, "Truck")
-  import_text(tab, file)
-  expect tab.is_visible("Is a fill still missing from Civic?")
-  tab.click("A fill is missing")
-  expect tab.count(css("dialog")) == 0 and cells(tab, 5) == ["30.0 mpg", "Start"]
-  choose(tab, "Civic")
-  expect cells(tab, 5) == ["Left out", "Start"]
-}
-
-test "a sheet's receipt that has been moved to another car is asked about" {
-  (answer, counts, spent) = each(("Skip", [4, 3], "$330.00"), ("Import anyway", [5, 3], "$400.00"))
-  tab = open_civic_and_truck()
-  import_text(tab, stray_sheet)
-  tab.click(css("dialog button", text: "Civic"))
-  move_fill(tab, 50_960, "Truck")
-  import_text(tab, stray_sheet)
-  tab.click(css("dialog button", text: "Civic"))
-  expect tab.has_text(css("dialog"), "50,960 mi on Jan 25, 2027, which Truck has at 50,960 mi.")
-  tab.click(answer)
-  expect fill_counts(tab) == counts and figures_of(tab, "All cars")[2] == spent
-}
-
-test "an export from before there were cars doesn't bring a moved receipt back" {
-  tab = open_civic_and_truck()
-  fill_truck_on(tab, 50_960, "2027-01-25")
-
-  // That had neither of the last two columns.
-  lines = export(tab).lines()[..6].map(line => line.cut_last(',').0.cut_last(',').0)
-  move_fill(tab, 50_960, "Truck")
-  import_text(tab, lines.join("\n"))
-
-  // Asking about the layout moves this test to Chromium, where reading a file takes time.
+// Asking about the layout moves this test to Chromium, where reading a file takes time.
+test "an import's questions wait for their answers in a real browser, and fit a phone" {
+  tab = open_with([full(0), full(301, 11, 37), full(680)])
   tab.resize(340, 700)
+  import_text(tab, csv_of(log_of([full(0), full(310, 11, 37), after_gap(full(680))])))
+  expect tab.is_visible("Skip 1 receipt that you seem to have already?")
   expect not tab.overflows_horizontally(css("dialog"))
-  tab.click(css("dialog button", text: "Civic"))
-  expect tab.is_visible("Imported 0 fills. Skipped 5 that you already have.")
-  expect tab.count(css("dialog")) == 0 and fill_counts(tab) == [4, 3]
+  tab.press("escape")
+  expect not tab.overflows_horizontally(css("dialog"))
+  tab.click("A fill is missing")
+  expect figures(tab) == ["27.4 mpg", "12.3¢", "$97.00"]
 }
 
-// Another device, whose own "My car" has two fills at 15 mpg.
-fn open_other_device() -> BrowserTab {
-  tab = open_tab("/", browser: "phone")
-  fill_truck_on(tab, 80_000, "2026-06-01")
-  fill_truck_on(tab, 80_300, "2026-06-10")
+test "a backup doesn't count a receipt again because its reading and its total were corrected" {
+  tab = open_with(january(2027))
+  file = export(tab)
+  correct_fill(tab, 50_600, reading: 50_610, total: "31")
+  import_text(tab, file)
+  expect figures(tab) == ["30.0 mpg", "10.1¢", "$121.00"]
+}
+
+// The ways in which a receipt can get into a log.
+type Source = typed | found | sheet | old_export | old_log
+
+// Starts over with fills at 0, 300 and 1,200, whose middle one came from `source`.
+fn open_by(source: Source) -> BrowserTab {
+  tab = open_with([full(0, 9), after_gap(full(1200, 9))])
+  match source {
+    :typed => fill_up_on(tab, 300, "2025-01-01")
+    :found => {
+      tab.click("I found the receipt")
+      tab.type(role(:field, "Date"), "2025-01-01")
+      enter(tab, "300", "10", "30")
+      tab.click("Add fill")
+    }
+    :sheet => import_text(tab, "{headings}\n2025-01-01,300,10,gallons,30,true")
+    :old_export => import_text(tab, "{old_headings}\n2025-01-01,300,10,gallons,30,,,true,false,,")
+    :old_log => store_old_log(tab)
+  }
+
   tab
 }
 
-test "another device's My car isn't joined with mine unasked, and can be a car of its own" {
-  (file, tab) = (export(open_with(january(2026))), open_other_device())
-  before = stored_cars(tab)
-  import_text(tab, file)
-  expect tab.is_visible("Is this the same car?")
-  if each(true, false) { tab.click("Cancel") } else { tab.press("escape") }
-  expect stored_cars(tab) == before and tab.count(css("dialog")) == 0
-
-  import_text(tab, file)
-  tab.click("No, it's a different car")
-  expect figures_of(tab, "My car 2") == ["30.0 mpg", "10.0¢", "$120.00"]
-  expect figures_of(tab, "All cars") == ["24.0 mpg", "13.3¢", "$260.00"]
-  tab.click(css("[role=tab]", text: "My car"))
-  expect figures(tab) == ["15.0 mpg", "23.3¢", "$140.00"]
-  import_text(tab, file)
-  expect tab.is_visible("Imported 0 fills. Skipped 4 that you already have.")
-  expect tab.count(css("dialog")) == 0 and car_names(tab) == ["My car", "My car 2"]
-}
-
-test "another device's My car is joined with mine if I say that it's the same car" {
-  (file, tab) = (export(open_with(january(2026))), open_tab("/", browser: "phone"))
-  fill_up_on(tab, 51_200, "2026-01-29")
-  import_text(tab, file)
-  tab.click("Yes, it's the same car")
-  expect fill_counts(tab) == [5] and figures(tab) == ["30.0 mpg", "10.0¢", "$150.00"]
-  import_text(tab, file)
-  expect tab.is_visible("Imported 0 fills. Skipped 4 that you already have.")
-  expect tab.count(css("dialog")) == 0
-}
-
-// What there is to say that my car is the file's, besides its name.
-type Evidence = nothing | receipt_in_another_car | shared_receipt | exported_from_it | mine_is_empty
-
-test "the page asks just when the name that every car starts with is all that joins two" {
-  (evidence, is_export) = (each(Evidence.all), each(true, false))
-  name: Name = each("My car", "MY CAR", "Civic")
-  theirs = garage_of([car_of(0, name, [full(0, 9), full(300, 9)])]).with_ids(uuid.max_value)
-  (origin, own) = (theirs.cars[0], full(900))
-  cars = match evidence {
-    :nothing => [car_of(0, name, [own]), car_of(1, "Van")]
-    :receipt_in_another_car => [car_of(0, name, [own]), car_of(1, "Van", origin.log.fills[..1])]
-    :shared_receipt => [car_of(0, name, [origin.log.fills[0], own]), car_of(1, "Van")]
-    :exported_from_it => [
-      Car { ..car_of(0, name, [own]), backup_id: origin.backup_id },
-      car_of(1, "Van"),
-    ]
-    :mine_is_empty => [car_of(0, name), car_of(1, "Van")]
-  }
-
-  tab = open_cars(cars)
-  sheet = "{headings},car\n2025-01-01,300,9,gallons,31,true,{name}"
-  import_text(tab, if is_export { backup.to_csv(theirs) } else { sheet })
-  asks = is_export and name != "Civic" and evidence is :nothing | :receipt_in_another_car
-  expect tab.is_visible("Is this the same car?") == asks
-  expect stored_cars(tab)[0].log.fills.any(fill => fill.odometer == 300) == not asks
-}
-
-test "a different car isn't a thirteenth, and its question fits a phone" {
-  file = export(open_with(january(2026)))
-  others = List.filled_by(11, i => car_of(u8(i + 1), "Car {i}"))
-  tab = open_cars([car_of(0, "My car", [full(0)])] + others)
-  tab.resize(340, 700)
-  import_text(tab, file)
-  expect not tab.overflows_horizontally(css("dialog"))
-  tab.click("No, it's a different car")
-  expect tab.has_text(css(".toasts"), "Nothing was imported. There's no room for My car 2.")
-  expect fill_counts(tab) == [1] + List.filled(11, 0)
-}
-
-test "a sheet's car goes to the car that was made from it, unless another now has its name" {
-  rows = january(2026).map(fill => "{fill.date},{fill.odometer},10,gallons,30,true,Civic")
-  tab = open_tab("/")
-  import_text(tab, "{headings},car\n{rows[..2].join("\n")}")
-  rename_car(tab, "Civic", "Honda")
+test "however a receipt came and was corrected, a backup doesn't add it again, or ask" {
+  tab = open_by(each(Source.all))
+  (reading, total, date) =
+    each((310, "30", "2025-01-01"), (310, "31", "2025-01-01"), (1500, "30", "2025-01-09"))
+  file = export(tab)
   tab.reload()
-  import_text(tab, "{headings},car\n{rows[..3].join("\n")}")
-  expect tab.count(css("dialog")) == 0
-  expect tab.is_visible("Imported 1 fill. Skipped 2 that you already have.")
-  expect car_names(tab) == ["Honda"] and figures(tab) == ["30.0 mpg", "10.0¢", "$90.00"]
+  correct_fill(tab, 300, reading: reading, total: total, date: date)
+  corrected = (figures(tab), cells(tab, 2))
+  import_text(tab, file)
+  expect tab.is_visible("Imported 0 fills. Skipped 3 that you already have.")
+  expect (figures(tab), cells(tab, 2)) == corrected and not corrected.1.has("300")
+}
 
-  add_car(tab, "Civic")
-  import_text(tab, "{headings},car\n2026-02-01,10000,10,gallons,30,true,Civic")
-  expect figures_of(tab, "Civic")[2] == "$30.00" and figures_of(tab, "Honda")[2] == "$90.00"
+test "receipts that are entered separately don't share an id, however alike they are" {
+  source = each(Source.all)
+  file = export(open_by(source))
+  tab = open_by(source)
+  correct_fill(tab, 300, reading: 600, total: "31")
+  import_text(tab, file)
+  if source == :old_log { tab.click("Yes, it's the same car") }
+  expect cells(tab, 2) == ["1,200", "600", "300", "0"]
+}
+
+test "a backup brings back a deleted receipt, and skips a corrected one without asking" {
+  tab = open_with(january(2027))
+  file = export(tab)
+  correct_fill(tab, 50_600, reading: 50_610, total: "31")
+  delete_fill(tab, 50_300)
+  import_text(tab, file)
+  expect tab.is_visible("Imported 1 fill. Skipped 3 that you already have.")
+  expect tab.count(css("dialog")) == 0 and figures(tab) == ["30.0 mpg", "10.1¢", "$121.00"]
+}
+
+test "a receipt keeps its id on another device" {
+  (laptop, phone) = (open_with(january(2027)), open_tab("/", browser: "phone"))
+  import_text(phone, export(laptop))
+  correct_fill(phone, 50_600, reading: 50_610, total: "31", date: "2027-01-16")
+  fill_up_on(phone, 51_200, "2027-01-29")
+  fill_up_on(laptop, 51_500, "2027-02-05")
+  import_text(laptop, export(phone))
+  expect laptop.is_visible("Imported 1 fill. Skipped 4 that you already have.")
+  expect cells(laptop, 2) == ["51,500", "51,200", "50,900", "50,600", "50,300", "50,000"]
+  expect figures(laptop) == ["30.0 mpg", "10.0¢", "$180.00"]
+}
+
+test "a sheet has no ids, so the page asks about a receipt whose reading was corrected" {
+  rows = january(2027).map(fill => "{fill.date},{fill.odometer},10,gallons,30,true")
+  sheet = "{headings}\n{rows.join("\n")}"
+  tab = open_tab("/")
+  import_text(tab, sheet)
+  correct_fill(tab, 50_600, reading: 50_610)
+  import_text(tab, sheet)
+  expect tab.is_visible("Skip 1 receipt that you seem to have already?")
+  tab.click("Skip")
+  expect cells(tab, 2).size == 4 and figures(tab)[2] == "$120.00"
+}
+
+test "a file that has one id twice is refused, with both readings" {
+  fills = saved_log(january(2027)).fills
+  tab = open_with([full(0)])
+  import_text(tab, csv_of(log_of([fills[0], fills[1], Fill { ..fills[2], id: fills[0].id }])))
+  expect tab.has_text(
+    css(".toast"),
+    "the fills at 50,000 mi for My car and 50,600 mi for My car have the same id",
+  )
+  expect figures(tab)[2] == "$30.00"
+}
+
+test "a receipt that's known by its id isn't offered as the twin of another" {
+  tab = open_with([full(0), full(300), full(600)])
+  file = export(tab)
+  correct_fill(tab, 600, reading: 610)
+  delete_fill(tab, 300)
+  import_text(tab, file)
+  expect tab.count(css("dialog")) == 0 and cells(tab, 2) == ["610", "300", "0"]
 }
