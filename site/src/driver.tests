@@ -168,8 +168,10 @@ pub fn cells(tab: BrowserTab, number: Int) -> List<Text> {
   tab.texts(css("tbody tr > :nth-child({number})"))
 }
 
-pub fn import_text(tab: BrowserTab, text: Str) {
-  tab.add_file("log.csv", "text/csv", text.bytes)
+pub fn import_text(tab: BrowserTab, text: Str) { import_bytes(tab, text.bytes) }
+
+pub fn import_bytes(tab: BrowserTab, bytes: [u8]) {
+  tab.add_file("log.csv", "text/csv", bytes)
   tab.type(css("input[type=file]"), "log.csv")
 }
 

@@ -1,12 +1,12 @@
 // Deleting receipts and typing them again, around a fill that's known to be missing. These tests
 // use the page, and rules/retyping.tests tries the same on drawn logs.
 import json
-import test_tabs { BrowserTab, open_tab }
+import test_tabs { BrowserTab, open_tab, role }
 import ./driver {
-  cells, correct_fill, delete_fill, erase_log, export, figures, fill_up, fill_up_on, import_text,
-  open_with,
+  cells, correct_fill, delete_fill, erase_log, export, figures, figures_of, fill_truck_on, fill_up,
+  fill_up_on, import_text, open_cars, open_with,
 }
-import ./rules/examples { after_gap, dated, full, january }
+import ./rules/examples { after_gap, car_of, dated, full, january, january_and_gap }
 import ./rules/fill { Fill }
 
 with test_tabs
@@ -23,7 +23,7 @@ test "deleting the newest fill doesn't find the one that was missed before it" {
 }
 
 test "a gap outlasts deleting the newest fills, and retyping them oldest first" {
-  tab = open_with(january(2027) + [after_gap(dated(51_280, "2027-02-05"))])
+  tab = open_with(january_and_gap(2027))
   delete_fill(tab, 51_280)
   delete_fill(tab, 50_900)
   fill_up_on(tab, 50_900, "2027-01-22")
@@ -95,13 +95,9 @@ test "the gap before the first fill stays there when that's retyped, even from a
   expect figures(tab) == ["30.0 mpg", "10.0¢", "$150.00"]
 }
 
-fn open_with_gap_last() -> BrowserTab {
-  open_with(january(2026) + [after_gap(dated(51_280, "2026-02-05"))])
-}
-
 // The gap then waits from 50,600 to 51,280.
 fn open_with_gap_waiting() -> BrowserTab {
-  tab = open_with_gap_last()
+  tab = open_with(january_and_gap(2026))
   for reading in [51_280, 50_900] { delete_fill(tab, reading) }
   tab
 }
@@ -146,7 +142,7 @@ test "a gap that a slip ended at the oldest end waits again once that's correcte
 }
 
 test "a gap that the driver has closed stays closed when the fill that ended it is corrected" {
-  tab = open_with_gap_last()
+  tab = open_with(january_and_gap(2026))
   delete_fill(tab, 51_280)
   fill_up_on(tab, 51_280, "2026-02-05")
   expect cells(tab, 5)[0] == "Left out"
@@ -160,11 +156,55 @@ test "a gap that the driver has closed stays closed when the fill that ended it 
 }
 
 test "a gap that a deletion passed to a mistyped fill outlasts that fill's correction" {
-  tab = open_with_gap_last()
+  tab = open_with(january_and_gap(2026))
   delete_fill(tab, 50_900)
   fill_up_today(tab, 59_000)
   delete_fill(tab, 51_280)
   correct_fill(tab, 59_000, reading: 50_900, date: "2026-01-22")
   fill_up_on(tab, 51_280, "2026-02-05")
   expect cells(tab, 5)[0] == "Left out" and figures(tab) == ["30.0 mpg", "10.0¢", "$150.00"]
+}
+
+test "a gap that another car's fill ended waits again once that's moved to its own car" {
+  tab = open_cars([
+    car_of(0, "Civic", january_and_gap(2026)),
+    car_of(1, "Truck", [dated(80_000, "2026-01-02")]),
+  ])
+  delete_fill(tab, 51_280)
+  fill_truck_on(tab, 80_300, "2026-02-06")
+  tab.click("Edit the fill at 80,300 mi")
+  tab.type(role(:field, "Car"), "Truck")
+  tab.click("I missed a fill before this one")
+  tab.click("Save changes")
+  fill_up_on(tab, 51_280, "2026-02-05")
+  fill_up_on(tab, 51_580, "2026-02-12")
+  expect cells(tab, 5) == ["30.0 mpg", "Left out", "30.0 mpg", "30.0 mpg", "30.0 mpg", "Start"]
+  expect figures(tab) == ["30.0 mpg", "10.0¢", "$180.00"]
+  expect figures_of(tab, "Truck") == ["15.0 mpg", "23.3¢", "$100.00"]
+}
+
+// 50,900 has been retyped with today's date, which ended the gap that waited until 51,280.
+fn expect_gap_once_corrected(tab: BrowserTab) {
+  correct_fill(tab, 50_900, date: "2026-01-22")
+  fill_up_on(tab, 51_280, "2026-02-05")
+  expect cells(tab, 5) == ["Left out", "Left out", "30.0 mpg", "30.0 mpg", "Start"]
+  expect figures(tab) == ["30.0 mpg", "10.0¢", "$150.00"]
+}
+
+test "a slip can be corrected again after Undo, and its gap still waits" {
+  tab = open_with_gap_waiting()
+  fill_up_today(tab, 50_900)
+  correct_fill(tab, 50_900, date: "2026-01-22")
+  tab.click("Undo last change")
+  expect_gap_once_corrected(tab)
+}
+
+// An earlier page saved this just after that slip. Drivers have such logs, so never renew it.
+const log_with_slip: Str = embed "fixtures/log_with_slip.json"
+
+test "a slip in a log that an earlier page saved can be corrected, and its gap waits again" {
+  tab = open_tab("/")
+  tab.store(:unsent, "fuel-log", log_with_slip)
+  tab.reload()
+  expect_gap_once_corrected(tab)
 }

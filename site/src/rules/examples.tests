@@ -40,6 +40,11 @@ pub fn january(year: Int) -> List<Fill> {
   ]
 }
 
+// January's four, and then a fill that follows a gap.
+pub fn january_and_gap(year: Int) -> List<Fill> {
+  january(year) + [after_gap(dated(51_280, "{year}-02-05"))]
+}
+
 // Two weekly fills at 15 mpg, whose readings `january` has too.
 pub fn truck_fills() -> List<Fill> {
   [truck_fill(50_300, "2027-01-02"), truck_fill(50_600, "2027-01-09")]

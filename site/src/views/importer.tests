@@ -3,7 +3,7 @@
 import test_tabs { BrowserTab, css, open_tab, role }
 import ../driver {
   answer_if_asked, cells, correct_fill, days_from_today, delete_fill, enter, export, figures,
-  fill_up_on, import_text, open_with, saved_log, store_old_log,
+  fill_up_on, import_bytes, import_text, open_with, saved_log, store_old_log,
 }
 import ../rules/examples { after_gap, csv_of, full, headings, january, log_of, old_headings }
 import ../rules/fill { Fill }
@@ -27,6 +27,22 @@ test "a file that isn't a log, or contradicts this one, changes nothing" {
   tab = open_with([full(0), full(300)])
   import_text(tab, each("milk,eggs\n1,12\n", "{headings}\n2024-01-01,600,9,gallons,9,true"))
   expect tab.has_text(css(".toast"), "Nothing was imported") and figures(tab)[2] == "$60.00"
+}
+
+test "a sheet may have semicolons between its columns" {
+  tab = open_tab("/")
+  rows = "2026-01-01;50000;10;gallons;30;true\n2026-01-08;50300;37.85;liters;31.50;true"
+  import_text(tab, "{headings.replace(",", ";")}\n{rows}")
+  expect tab.is_visible("Imported 2 fills.") and figures(tab) == ["30.0 mpg", "10.5¢", "$61.50"]
+}
+
+test "a sheet that was saved as Latin-1 is refused" {
+  tab = open_with(january(2026))
+  e_acute: [u8] = [0xe9]
+  sheet = concat(["{headings},note\n2026-01-29,51200,10,gallons,30,true,Montr", e_acute, "al"])
+  import_bytes(tab, sheet)
+  expect tab.is_visible("Nothing was imported. The file isn't UTF-8 text.")
+  expect figures(tab)[2] == "$120.00"
 }
 
 test "a file may have a fill from today, but not from tomorrow" {

@@ -7,7 +7,7 @@ import ../driver {
   remove_car, rename_car, stored_cars,
 }
 import ../rules/backup
-import ../rules/examples { after_gap, car_of, full, garage_of, headings, january }
+import ../rules/examples { after_gap, car_of, full, garage_of, headings, january, january_and_gap }
 import ../rules/garage { Car, Name }
 
 with test_tabs
@@ -192,6 +192,20 @@ test "another device's My car isn't joined with mine unasked, and can be a car o
   import_text(tab, file)
   expect tab.is_visible("Imported 0 fills. Skipped 4 that you already have.")
   expect tab.count(css("dialog")) == 0 and car_names(tab) == ["My car", "My car 2"]
+}
+
+test "a different car's waiting gap goes with it, and doesn't reach mine" {
+  (laptop, tab) = (open_with(january_and_gap(2026)), open_other_device())
+  delete_fill(laptop, 51_280)
+  import_text(tab, export(laptop))
+  tab.click("No, it's a different car")
+  fill_truck_on(tab, 80_600, "2026-06-20")
+  expect cells(tab, 5) == ["15.0 mpg", "15.0 mpg", "Start"]
+  expect figures(tab) == ["15.0 mpg", "23.3¢", "$210.00"]
+  choose(tab, "My car 2")
+  fill_up_on(tab, 51_280, "2026-02-05")
+  expect cells(tab, 5) == ["Left out", "30.0 mpg", "30.0 mpg", "30.0 mpg", "Start"]
+  expect figures(tab) == ["30.0 mpg", "10.0¢", "$150.00"]
 }
 
 test "another device's My car is joined with mine if I say that it's the same car" {

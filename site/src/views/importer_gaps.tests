@@ -4,7 +4,7 @@ import ../driver {
   answer_if_asked, cells, correct_fill, delete_fill, erase_log, export, figures, fill_up_on,
   import_text, open_with, saved_log,
 }
-import ../rules/examples { after_gap, csv_of, dated, day, full, january, log_of, partial, rows_in }
+import ../rules/examples { after_gap, csv_of, day, full, january_and_gap, log_of, partial, rows_in }
 import ../rules/fill { Fill }
 
 with test_tabs
@@ -48,7 +48,7 @@ test "a file's gap is asked about where the log now has its receipt" {
 }
 
 test "a gap that's waiting outlasts an export, an erased log and an import" {
-  tab = open_with(january(2027) + [after_gap(dated(51_280, "2027-02-05"))])
+  tab = open_with(january_and_gap(2027))
   delete_fill(tab, 51_280)
   file = export(tab)
   erase_log(tab)

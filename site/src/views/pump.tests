@@ -1,6 +1,6 @@
 import test_tabs { BrowserTab, css, open_tab, role, wait }
 import ../driver { cells, days_from_today, enter, figures, fill_up, open_with }
-import ../rules/examples { after_gap, full, partial }
+import ../rules/examples { after_gap, dated, full, partial }
 
 with test_tabs
 
@@ -38,6 +38,26 @@ test "liters and Canadian dollars are converted, and the next fill is at home ag
   expect figures(tab) == ["30.0 mpg", "13.8¢", "$73.80"]
   fill_up(tab, "1617", "10", "30")
   expect figures(tab) == ["30.0 mpg", "12.0¢", "$103.80"]
+}
+
+test "pounds and euros are converted, each at its own rate" {
+  tab = open_with([dated(50_000, "2026-01-01")])
+  for (odometer, date, liters, total, currency, code, rate) in [
+    ("50300", "2026-01-08", "40", "60", "British pounds", "GBP", "1.25"),
+    ("50600", "2026-01-15", "35", "59.99", "Euros", "EUR", "1.085"),
+  ] {
+    tab.type("Paid in", currency)
+    tab.type(role(:field, "Odometer"), odometer)
+    tab.type(role(:field, "Date"), date)
+    tab.type("Liters", liters)
+    tab.type("Total paid", total)
+    tab.type("US$ per {code}", rate)
+    tab.click("Save fill")
+  }
+
+  expect cells(tab, 4) == ["$65.09 €59.99", "$75.00 £60.00", "$30.00"]
+  expect cells(tab, 5) == ["32.4 mpg", "28.4 mpg", "Start"]
+  expect figures(tab) == ["30.3 mpg", "23.3¢", "$170.09"]
 }
 
 test "a fill after a missed one counts toward spending alone" {
