@@ -135,7 +135,7 @@ pub fn add_to(edit log: FuelLog, fill: Fill, closing: read Stretch?) fails Refus
 }
 
 pub fn correct(original: Fill, corrected: Fill) fails Refusal {
-  change_log(log => log.replace(original, corrected))
+  change_log(log => log.correct(original, corrected))
 }
 
 pub fn move_to(car: Uuid, original: Fill, corrected: Fill) fails Refusal {
@@ -151,7 +151,7 @@ pub fn delete(fill: Fill) {
     "Fill deleted."
   }
 
-  change_log_with_undo(news, log => log.remove(fill))
+  change_log_with_undo(news, log => log.delete(fill))
 }
 
 pub fn leave_out(stretch: Stretch) {

@@ -6,8 +6,9 @@ import uuid { Uuid }
 import ./fill { Amount, Currency, Exchange, Fill, Mpg, Odometer, Paid, Rate, Stop, Unit }
 import ./garage { Garage, Name, max_name_length, name_from }
 import ./log {
-  FuelLog, Side, WaitingGap, all_are_in_order, cost_of, end_with, first_reading, has_gap_at,
-  is_in_gap, last_reading, marked_if, only_gains_gaps, runs_past, start_with,
+  FuelLog, Side, WaitingGap, agree, all_are_in_order, cost_of, end_with, first_reading,
+  has_room_for, is_in_gap, last_reading, marked_if, only_gains_gaps, runs_past, start_with,
+  would_follow_gap,
 }
 
 part proofs/backup
@@ -338,7 +339,7 @@ pub fn Backup.matched_by_id(self, log: FuelLog) -> Backup {
 // or wait beyond the rows that are left.
 pub fn Backup.without(self, is_gone: pure fn(Fill) -> Bool) -> Backup {
   // Just those rows go, and the others can only gain a gap.
-  claim has_receipts(result.fills, @fills.filter(fill => not is_gone(fill)))
+  claim has_all_keeping_marks(result.fills, @fills.filter(fill => not is_gone(fill)))
   claim every kept in result.fills {
     any fill in @fills {
       not is_gone(fill) and kept == marked_if(fill, kept.follows_gap)
@@ -401,7 +402,7 @@ pub fn import_into(edit log: FuelLog, file: Backup) {
   }
 
   claim if succeeds {
-    has_receipts(log.fills, old log.fills) and has_receipts(log.fills, added)
+    has_all_keeping_marks(log.fills, old log.fills) and has_all_keeping_marks(log.fills, added)
   }
 
   // An empty log gets every waiting gap.
@@ -433,7 +434,7 @@ pub fn import_into(edit log: FuelLog, file: Backup) {
 }
 
 // Each of `receipts` is among `fills`, though it may have gained a gap.
-pub spec fn has_receipts(fills: [Fill], receipts: [Fill]) -> Bool {
+pub spec fn has_all_keeping_marks(fills: [Fill], receipts: [Fill]) -> Bool {
   every receipt in receipts {
     any fill in fills { fill == marked_if(receipt, fill.follows_gap) }
   }
@@ -556,25 +557,17 @@ spec fn has_reading(fills: [Fill], reading: Int) -> Bool {
   any fill in fills { fill.odometer == reading }
 }
 
-spec fn agree(a: Fill, b: Fill) -> Bool {
-  a.odometer != b.odometer
-    and if a.odometer < b.odometer { a.date <= b.date } else { b.date <= a.date }
-}
-
 // None of `added` contradicts another, or a fill of the log's.
 spec fn all_fit(added: [Fill], log: [Fill]) -> Bool {
-  (every fill in added {
-    every other in log { agree(other, fill) }
-  })
-    and every later in 0..added.size {
-      every earlier in 0..later { agree(added[earlier], added[later]) }
-    }
+  (every fill in added { has_room_for(log, fill) }) and every later in 0..added.size {
+    every earlier in 0..later { agree(added[earlier], added[later]) }
+  }
 }
 
 // Whether one of `added` lands in a gap of the log's, which none of the others has reached the end
 // of.
 spec fn inherits_gap(log: FuelLog, added: [Fill], fill: Fill) -> Bool {
-  has_gap_at(log, fill) and every other in added {
+  would_follow_gap(log, fill) and every other in added {
     if last_reading(log.fills) < other.odometer < fill.odometer { runs_past(log.gap_end, other) }
   }
 }

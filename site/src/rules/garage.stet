@@ -152,7 +152,7 @@ pub fn Garage.move_fill(edit self, from: Uuid, original: Fill, to: Uuid, correct
   require from != to
   spec moved = Fill { ..corrected, id: original.id, confirmed_mpg: none }
   spec is_there = any car in old @cars { car.id == from and car.log.fills.has(original) }
-  spec fits = any car in old @cars { car.id == to and has_room_for(car.log, moved) }
+  spec fits = any car in old @cars { car.id == to and has_room_for(car.log.fills, moved) }
 
   claim succeeds == (is_there and fits)
   claim if fails { identical(self, old self) }
@@ -175,7 +175,7 @@ pub fn Garage.move_fill(edit self, from: Uuid, original: Fill, to: Uuid, correct
 
   (source, target) = (@position(from), @position(to))
   var left = copy @cars[source].log, joined = copy @cars[target].log
-  left.remove(original)
+  left.delete(original)
   joined.add(Fill { ..corrected, id: original.id, confirmed_mpg: none })
   @cars[source].log = left
   @cars[target].log = joined

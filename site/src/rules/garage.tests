@@ -39,7 +39,7 @@ test "a car that has gained a receipt since it was seen isn't removed" {
 
 test "a log from before there were cars opens as My car, with its gaps" {
   var log = log_of([full(0), after_gap(full(300)), after_gap(full(900))])
-  for fill in [full(0), after_gap(full(900))] { log.remove(fill) }
+  for fill in [full(0), after_gap(full(900))] { log.delete(fill) }
   expect from_saved(json.encode(log))?.cars == [Car { id: uuid.nil, name: "My car", log }]
 }
 

@@ -3,7 +3,7 @@
 import time { Date }
 import uuid { Uuid }
 import ./backup {
-  Backup, FileCar, has_id, has_receipts, import_into, look_alike, with_corrected_readings,
+  Backup, FileCar, has_id, has_all_keeping_marks, import_into, look_alike, with_corrected_readings,
 }
 import ./fill { Fill, Odometer }
 import ./garage { Car, Garage, Name, is_same_name, seed_for_car }
@@ -259,7 +259,7 @@ proof fn imports_add_up(first: Garage, second: Garage, third: Garage) {
 spec fn keeps_cars(before: Garage, after: Garage) -> Bool {
   after.cars.size >= before.cars.size and every i, car in before.cars {
     after.cars[i] == Car { ..car, log: after.cars[i].log }
-      and has_receipts(after.cars[i].log.fills, car.log.fills)
+      and has_all_keeping_marks(after.cars[i].log.fills, car.log.fills)
   }
 }
 

@@ -90,8 +90,8 @@ fn take_step(edit garage: Garage, step: Step) {
       _ = garage.move_fill(owner, fill, car_id(to), fill) catch _ { expect garage == before }
       expect ids_of(garage) == ids_of(before) and garage.spent() == before.spent()
     }
-    :delete(_) => garage.change_log(owner, log => log.remove(fill))
-    :mark(_) => garage.change_log(owner, log => log.replace(fill, after_gap(fill)))
+    :delete(_) => garage.change_log(owner, log => log.delete(fill))
+    :mark(_) => garage.change_log(owner, log => log.correct(fill, after_gap(fill)))
   }
 
   for i, car in before.cars { expect touched.has(car.id) or garage.cars[i] == car }
@@ -156,17 +156,17 @@ test "rows that are left out of a file pass on their gaps as deleted fills do" {
       })
 
       var log = log_of(fills)
-      log.remove(fills[0])
-      if marks % 3 == 0 { log.remove(fills[6]) } else { log = log_of(log.fills[..5]) }
+      log.delete(fills[0])
+      if marks % 3 == 0 { log.delete(fills[6]) } else { log = log_of(log.fills[..5]) }
       file = exported(Garage(Car { id: uuid.nil, log }))[0].rows
       readings = [1, 2, 3, 4, 5].filter(i => ((gone >> (i - 1)) & 1) == 1).map(i => 300 * i)
       var imported = FuelLog()
       import_into(edit imported, file.without(row => readings.has(row.odometer)))
 
       // Going inward from the ends, no deletion makes a waiting gap longer than it was.
-      while log.fills.last() is some(fill) and readings.has(fill.odometer) { log.remove(copy fill) }
+      while log.fills.last() is some(fill) and readings.has(fill.odometer) { log.delete(copy fill) }
       while log.fills.first_where(it => readings.has(it.odometer)) is some(fill) {
-        log.remove(copy fill)
+        log.delete(copy fill)
       }
 
       expect fills_and_gaps(imported) == fills_and_gaps(log)
@@ -182,8 +182,8 @@ test "however a marked first fill leaves, its gap reaches back to a lower readin
   first = after_gap(full(600, on_day: 5))
   var log = log_of([first, full(900, on_day: 9)])
   match each(Leaving.all) {
-    :deleted => log.remove(first)
-    :moved => log.replace(first, full(1200, on_day: 9))
+    :deleted => log.delete(first)
+    :moved => log.correct(first, full(1200, on_day: 9))
     :skipped => {
       rows = Backup { fills: log.fills }.without(row => row == first)
       log = FuelLog()

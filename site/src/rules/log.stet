@@ -3,7 +3,7 @@ import json { Json }
 import uuid { Uuid }
 import ./fill { Fill, Money, Mpg, Odometer, Stop }
 
-part slips, proofs/log
+part gap_enders, proofs/log
 
 pub type FuelLog {
   pub readonly fills: List<Fill> = [],
@@ -29,8 +29,18 @@ fn are_in_order(first: Fill, second: Fill) -> Bool {
   first.odometer < second.odometer and first.date <= second.date
 }
 
-pub spec fn has_room_for(log: FuelLog, fill: Fill) -> Bool {
-  every other in log.fills { are_in_order(other, fill) or are_in_order(fill, other) }
+// Two fills can be in one log if their readings differ, and their dates don't run the other way.
+pub spec fn agree(a: Fill, b: Fill) -> Bool {
+  a.odometer != b.odometer
+    and if a.odometer < b.odometer { a.date <= b.date } else { b.date <= a.date }
+}
+
+pub spec fn has_room_for(fills: [Fill], fill: Fill) -> Bool {
+  every other in fills { agree(other, fill) }
+}
+
+spec fn can_correct(fills: [Fill], original: Fill, corrected: Fill) -> Bool {
+  fills.has(original) and every other in fills { other == original or agree(other, corrected) }
 }
 
 // So no two receipts have the same reading, and none can be in the log twice.
@@ -74,7 +84,7 @@ fn furthest_back(start: Stop?, stop: Stop) -> Stop {
 }
 
 // Whether this fill, if it were added, would come just after a missing one.
-pub spec fn has_gap_at(log: FuelLog, fill: Fill) -> Bool {
+pub spec fn would_follow_gap(log: FuelLog, fill: Fill) -> Bool {
   is_in_gap(log.fills, fill.odometer)
     or (log.gap_end is not none and fill.odometer > last_reading(log.fills))
     or (begins_before(log.gap_start, fill) and fill.odometer < first_reading(log.fills))
@@ -153,7 +163,7 @@ pub spec fn cost_of(fills: [Fill]) -> Money { fills.sum(fill => fill.cost()) }
 
 // Returns where a fill belongs, or fails if it contradicts one of its neighbors there.
 fn FuelLog.place_for(self, fill: Fill) -> Size {
-  claim succeeds == every other in @fills { are_in_order(other, fill) or are_in_order(fill, other) }
+  claim succeeds == has_room_for(@fills, fill)
   claim if succeeds {
     result <= @fills.size and every i, other in @fills {
       if i < result { are_in_order(other, fill) } else { are_in_order(fill, other) }
@@ -174,12 +184,11 @@ fn FuelLog.place_for(self, fill: Fill) -> Size {
 // A fill that lands in a known gap leaves a gap on both of its sides, since the missing one could
 // be on either. A gap that never had a fill before it doesn't spread back through older receipts.
 pub fn FuelLog.add(edit self, fill: Fill) {
-  claim succeeds
-    == every other in old @fills { are_in_order(other, fill) or are_in_order(fill, other) }
+  claim succeeds == has_room_for(old @fills, fill)
   claim if fails { identical(self, old self) } else { @spent() == old @spent() + fill.cost() }
   claim if succeeds { cost_of(@fills) == cost_of(old @fills) + fill.cost() }
   claim every other in old @fills { @fills.has(other) }
-  spec added = marked_if(fill, has_gap_at(old self, fill))
+  spec added = marked_if(fill, would_follow_gap(old self, fill))
   claim if succeeds { @fills.size == old @fills.size + 1 and @fills.has(added) }
 
   claim every kept in @fills { old @fills.has(kept) or kept == added }
@@ -218,7 +227,7 @@ pub fn FuelLog.add(edit self, fill: Fill) {
   @fills.insert(at, Fill { ..fill, follows_gap: fill.follows_gap or lands_in_gap })
 }
 
-pub fn FuelLog.remove(edit self, fill: Fill) {
+pub fn FuelLog.delete(edit self, fill: Fill) {
   claim succeeds == old @fills.has(fill)
   claim if fails { identical(self, old self) } else { @spent() == old @spent() - fill.cost() }
   claim if succeeds { cost_of(@fills) == cost_of(old @fills) - fill.cost() }
@@ -227,7 +236,8 @@ pub fn FuelLog.remove(edit self, fill: Fill) {
     if other == fill { has_the_others(old @fills, at, @fills) }
   }
 
-  claim if not old @has_ended_gap(fill) and after_taking_out(old self, fill) returns plain {
+  claim if not old @is_gap_ender(fill)
+      and after_deleting_passing_gap(old self, fill) returns plain {
     only_restores(plain, self)
   }
 
@@ -235,12 +245,12 @@ pub fn FuelLog.remove(edit self, fill: Fill) {
     every stop in marks_without(old self, fill) { remembers(self, stop) }
   }
 
-  if @has_ended_gap(fill) { @remove_slip(fill) } else { @take_out(fill) }
+  if @is_gap_ender(fill) { @delete_gap_ender(fill) } else { @delete_passing_gap(fill) }
   @restore_gaps()
 }
 
 // A gap before the fill passes to the next one, since deleting a receipt doesn't find another.
-fn FuelLog.take_out(edit self, fill: Fill) {
+fn FuelLog.delete_passing_gap(edit self, fill: Fill) {
   claim succeeds == old @fills.has(fill)
   claim if fails { identical(self, old self) } else { @spent() == old @spent() - fill.cost() }
   claim if succeeds { cost_of(@fills) == cost_of(old @fills) - fill.cost() }
@@ -283,23 +293,24 @@ fn FuelLog.take_out(edit self, fill: Fill) {
 
 // Say that a fill was really missed at `missed`, and the log has a gap there. Whichever receipts
 // from before or after it are deleted or typed in, the log still has, unless it's emptied. Deleting
-// the fill that ended a waiting gap takes that back to where it waited, which slips.stet covers.
+// the fill that ended a waiting gap takes that back to where it waited, which
+// `a_gap_outlasts_slips` covers.
 pub proof fn a_gap_outlasts_retyping(log: FuelLog, missed: Stop, fill: Fill) {
-  require has_gap_over(log, missed)
+  require covers_missed_fill(log, missed)
   require if fill.odometer < missed.odometer {
     fill.date <= missed.date
   } else {
     missed.date <= fill.date
   }
 
-  claim if after_adding(log, fill) returns next { has_gap_over(next, missed) }
+  claim if after_adding(log, fill) returns next { covers_missed_fill(next, missed) }
   claim if after_deleting(log, fill) returns next {
-    next.fills.is_empty() or log.has_ended_gap(fill) or has_gap_over(next, missed)
+    next.fills.is_empty() or log.is_gap_ender(fill) or covers_missed_fill(next, missed)
   }
 
   all_are_in_order(log.fills)
-  prove if after_taking_out(log, fill) returns plain {
-    plain.fills.is_empty() or has_gap_over(plain, missed)
+  prove if after_deleting_passing_gap(log, fill) returns plain {
+    plain.fills.is_empty() or covers_missed_fill(plain, missed)
   }
 
   gains_keep_gaps(missed)
@@ -308,7 +319,7 @@ pub proof fn a_gap_outlasts_retyping(log: FuelLog, missed: Stop, fill: Fill) {
 // Wherever a marked fill was, deleting it leaves a gap there, which the log remembers.
 pub proof fn a_gap_outlasts_its_fill(log: FuelLog, fill: Fill) {
   require log.fills.has(fill) and fill.follows_gap
-  require log.has_own_mark(fill) or not log.has_ended_gap(fill)
+  require log.has_own_mark(fill) or not log.is_gap_ender(fill)
   claim if after_deleting(log, fill) returns next {
     next.fills.is_empty() or remembers(next, fill.stop())
   }
@@ -316,7 +327,7 @@ pub proof fn a_gap_outlasts_its_fill(log: FuelLog, fill: Fill) {
   all_are_in_order(log.fills)
 }
 
-spec fn has_gap_over(log: FuelLog, missed: Stop) -> Bool {
+spec fn covers_missed_fill(log: FuelLog, missed: Stop) -> Bool {
   if missed.odometer > last_reading(log.fills) {
     log.gap_end is some(end) and missed.odometer <= end.odometer and missed.date <= end.date
   } else if missed.odometer <= first_reading(log.fills) {
@@ -334,19 +345,19 @@ pub spec fn after_adding(log: FuelLog, fill: Fill) -> FuelLog {
 
 pub spec fn after_deleting(log: FuelLog, fill: Fill) -> FuelLog {
   var next = log
-  next.remove(fill) catch _ { return log }
+  next.delete(fill) catch _ { return log }
   next
 }
 
-spec fn after_taking_out(log: FuelLog, fill: Fill) -> FuelLog {
+spec fn after_deleting_passing_gap(log: FuelLog, fill: Fill) -> FuelLog {
   var next = log
-  next.take_out(fill) catch _ { return log }
+  next.delete_passing_gap(fill) catch _ { return log }
   next
 }
 
-spec fn after_rewriting(log: FuelLog, original: Fill, corrected: Fill) -> FuelLog {
+spec fn after_correcting_passing_gap(log: FuelLog, original: Fill, corrected: Fill) -> FuelLog {
   var next = log
-  next.rewrite(original, corrected) catch _ { return log }
+  next.correct_passing_gap(original, corrected) catch _ { return log }
   next
 }
 
@@ -384,12 +395,8 @@ spec fn keeps_waiting_gaps(before: FuelLog, after: FuelLog) -> Bool {
     and after.gap_start == if is_marked { before.gap_start } else { none }
 }
 
-pub fn FuelLog.replace(edit self, original: Fill, corrected: Fill) {
-  spec fits = every other in old @fills {
-    other == original or are_in_order(other, corrected) or are_in_order(corrected, other)
-  }
-
-  claim succeeds == (old @fills.has(original) and fits)
+pub fn FuelLog.correct(edit self, original: Fill, corrected: Fill) {
+  claim succeeds == can_correct(old @fills, original, corrected)
   claim if fails {
     identical(self, old self)
   } else {
@@ -397,8 +404,8 @@ pub fn FuelLog.replace(edit self, original: Fill, corrected: Fill) {
   }
 
   claim if succeeds { is_corrected(old @fills, original, corrected, @fills) }
-  claim if not old @has_ended_gap(original)
-      and after_rewriting(old self, original, corrected) returns plain {
+  claim if not old @is_gap_ender(original)
+      and after_correcting_passing_gap(old self, original, corrected) returns plain {
     only_restores(plain, self)
   }
 
@@ -406,10 +413,10 @@ pub fn FuelLog.replace(edit self, original: Fill, corrected: Fill) {
     every stop in old @deleted_marks { remembers(self, stop) }
   }
 
-  if @has_ended_gap(original) {
-    @correct_slip(original, corrected)
+  if @is_gap_ender(original) {
+    @correct_gap_ender(original, corrected)
   } else {
-    @rewrite(original, corrected)
+    @correct_passing_gap(original, corrected)
   }
 
   spec plain_fills = @fills
@@ -418,12 +425,8 @@ pub fn FuelLog.replace(edit self, original: Fill, corrected: Fill) {
 }
 
 // A correction that moves a fill past another is a deletion and then an addition.
-fn FuelLog.rewrite(edit self, original: Fill, corrected: Fill) {
-  spec fits = every other in old @fills {
-    other == original or are_in_order(other, corrected) or are_in_order(corrected, other)
-  }
-
-  claim succeeds == (old @fills.has(original) and fits)
+fn FuelLog.correct_passing_gap(edit self, original: Fill, corrected: Fill) {
+  claim succeeds == can_correct(old @fills, original, corrected)
   claim if fails {
     identical(self, old self)
   } else {
@@ -437,7 +440,7 @@ fn FuelLog.rewrite(edit self, original: Fill, corrected: Fill) {
 
   claim @fills.size == old @fills.size
   claim if succeeds {
-    @fills.has(marked_if(corrected, moves and has_gap_at(old self, corrected)))
+    @fills.has(marked_if(corrected, moves and would_follow_gap(old self, corrected)))
   }
 
   claim if succeeds {
@@ -475,16 +478,13 @@ fn FuelLog.rewrite(edit self, original: Fill, corrected: Fill) {
 
   at = @fills.find(original) else fail Refusal.gone
   var others = copy self
-  others.take_out(original)
+  others.delete_passing_gap(original)
   spec before = @fills
   spec rest = others.fills
   prove every i, other in before { (other == original) == (i == at) }
   prove is_removed(before, at, rest)
   prove every i in 0..at { before[i] == rest[i] }
-
-  prove fits == every other in rest {
-    are_in_order(other, corrected) or are_in_order(corrected, other)
-  }
+  prove can_correct(before, original, corrected) == has_room_for(rest, corrected)
 
   // A fill that stays in its place leaves its neighbors' gaps as they were.
   if others.place_for(corrected) == at {
@@ -502,7 +502,7 @@ fn FuelLog.rewrite(edit self, original: Fill, corrected: Fill) {
     proof lands_as_before(old self, at, left, corrected)
     others.add(corrected)
     spec after = others.fills
-    prove after.has(marked_if(corrected, has_gap_at(old self, corrected)))
+    prove after.has(marked_if(corrected, would_follow_gap(old self, corrected)))
     proof others_outlast_a_move(before, at, rest, after)
     prove keeps_gaps(before, rest)
     proof all_are_in_order(rest)
@@ -611,8 +611,7 @@ spec fn is_no_later(first: Stop?, second: Stop?) -> Bool {
 // Adds the fill that was missing between two readings. That closes the gap there, unless the fill
 // says that there's another.
 pub fn FuelLog.add_missing(edit self, fill: Fill, from: Odometer, to: Odometer) {
-  spec fits = every other in old @fills { are_in_order(other, fill) or are_in_order(fill, other) }
-  claim succeeds == (from < fill.odometer < to and fits)
+  claim succeeds == (from < fill.odometer < to and has_room_for(old @fills, fill))
   claim if fails { identical(self, old self) } else { @spent() == old @spent() + fill.cost() }
   claim if succeeds { @fills.size == old @fills.size + 1 and @fills.has(fill) }
   claim if first_reading(old @fills) <= from and to <= last_reading(old @fills) {

@@ -22,25 +22,25 @@ test "a gap outlasts a fill that's added in it, and one that's deleted after it"
   var log = log_of([full(100), after_gap(full(700)), full(1000), full(1300)])
   log.add(full(400))
   expect gaps(log) == [false, true, true, false, false]
-  log.remove(after_gap(full(700)))
+  log.delete(after_gap(full(700)))
   expect readings(log) == [100, 400, 1000, 1300] and gaps(log) == [false, true, true, false]
 }
 
 test "a correction in place doesn't spread a gap, and can clear one" {
   var log = log_of([full(100), after_gap(full(700)), full(1000)])
-  log.replace(full(100), full(110))
-  log.replace(after_gap(full(700)), after_gap(full(710, paid: 31)))
+  log.correct(full(100), full(110))
+  log.correct(after_gap(full(700)), after_gap(full(710, paid: 31)))
   expect gaps(log) == [false, true, false] and log.spent() == 91
-  log.replace(after_gap(full(710, paid: 31)), full(710))
+  log.correct(after_gap(full(710, paid: 31)), full(710))
   expect gaps(log) == [false, false, false]
 }
 
 test "a correction can move a fill, but not onto another" {
   var log = log_of([full(100), full(400), full(700)])
-  expect log.replace(full(100), full(700)) fails Refusal.same_reading(_)
-  log.replace(full(100), full(1000))
+  expect log.correct(full(100), full(700)) fails Refusal.same_reading(_)
+  log.correct(full(100), full(1000))
   expect readings(log) == [400, 700, 1000]
-  expect log.replace(full(100), full(90)) fails Refusal.gone
+  expect log.correct(full(100), full(90)) fails Refusal.gone
 }
 
 test "a gap is marked between its two readings only" {
@@ -61,14 +61,14 @@ test "a gap before the first fill doesn't spread through older receipts" {
 
 test "a fill that's moved keeps its own gap, and leaves one where it was" {
   var log = log_of([full(100), after_gap(full(400)), full(700), full(1000), full(1300)])
-  log.replace(after_gap(full(400)), after_gap(full(1100)))
+  log.correct(after_gap(full(400)), after_gap(full(1100)))
   expect log.fills
     == [full(100), after_gap(full(700)), full(1000), after_gap(full(1100)), full(1300)]
 }
 
 test "a fill that's moved into a gap doesn't close half of it" {
   var log = log_of([full(100), after_gap(full(700)), full(1000)])
-  log.replace(full(1000), full(400))
+  log.correct(full(1000), full(400))
   expect log.fills == [full(100), after_gap(full(400)), after_gap(full(700))]
 }
 
@@ -89,7 +89,7 @@ test "a waiting gap spoils each newest fill, up to the first that reaches its re
   (next, goes_on) =
     each((full(899, on_day: 5), true), (full(900, on_day: 4), false), (full(899, on_day: 6), false))
   var log = log_of([full(0), after_gap(full(900, on_day: 5))])
-  log.remove(after_gap(full(900, on_day: 5)))
+  log.delete(after_gap(full(900, on_day: 5)))
   log.add(next)
   log.add(full(1200, on_day: 9))
   log.add(full(1500, on_day: 9))
@@ -100,7 +100,7 @@ test "a waiting gap spoils each oldest fill, back to the first that reaches its 
   (next, goes_on) =
     each((full(601, on_day: 5), true), (full(600, on_day: 6), false), (full(601, on_day: 4), false))
   var log = log_of([full(600, on_day: 5), after_gap(full(1500, on_day: 9))])
-  log.remove(full(600, on_day: 5))
+  log.delete(full(600, on_day: 5))
   log.add(next)
   log.add(full(300))
   log.add(full(0))
@@ -110,16 +110,16 @@ test "a waiting gap spoils each oldest fill, back to the first that reaches its 
 test "several waiting gaps reach to the furthest reading and the furthest date" {
   fills = [full(0, on_day: 4), after_gap(full(500, on_day: 5)), after_gap(full(9000, on_day: 6))]
   var log = log_of(fills)
-  log.remove(fills[0])
-  log.remove(fills[2])
+  log.delete(fills[0])
+  log.delete(fills[2])
   log.add(full(200, on_day: 4))
   log.add(full(800, on_day: 6))
 
   // Correcting these in place takes their dates beyond the gaps', and not their readings.
   for (reading, from, to) in [(200, 4, 1), (800, 6, 9)] {
     corrected = after_gap(full(reading, on_day: to))
-    log.replace(after_gap(full(reading, on_day: from)), corrected)
-    log.remove(corrected)
+    log.correct(after_gap(full(reading, on_day: from)), corrected)
+    log.delete(corrected)
   }
 
   expect log.gap_start == full(0, on_day: 1).stop() and log.gap_end == full(9000, on_day: 9).stop()
@@ -127,17 +127,17 @@ test "several waiting gaps reach to the furthest reading and the furthest date" 
 
 test "moving a fill away from either end leaves its gap waiting, and moving it back takes it" {
   var log = log_of([full(0), after_gap(full(600)), full(900), after_gap(full(1500))])
-  log.replace(full(0), full(700))
-  log.replace(after_gap(full(1500)), full(800))
+  log.correct(full(0), full(700))
+  log.correct(after_gap(full(1500)), full(800))
   expect log.gap_start == full(0).stop() and log.gap_end == full(1500).stop()
-  log.replace(full(700), full(300))
-  log.replace(full(800), full(1500))
+  log.correct(full(700), full(300))
+  log.correct(full(800), full(1500))
   expect gaps(log) == [true, true, false, true] and log.gap_end is none
 }
 
 test "taking back the oldest fill's mark closes the gap that waited before it" {
   var log = log_of([full(0), after_gap(full(600))])
-  log.remove(full(0))
-  log.replace(after_gap(full(600)), full(600))
+  log.delete(full(0))
+  log.correct(after_gap(full(600)), full(600))
   expect log == log_of([full(600)])
 }

@@ -16,7 +16,7 @@ test "a fill that's deleted and comes back, by hand or from a file, still follow
   fills = List.filled_by(5, i => Fill { ..full(300 * i), follows_gap: ((marks >> i) & 1) == 1 })
   (at, is_imported) = (each(1..5), each(false, true))
   var log = log_of(fills)
-  log.remove(fills[at])
+  log.delete(fills[at])
   if is_imported { merge(edit log, [full(300 * at)]) } else { log.add(full(300 * at)) }
   for i, fill in fills { expect log.fills[i].follows_gap or not fill.follows_gap }
 
@@ -41,7 +41,7 @@ pub fn toggle(edit log: FuelLog, step: Toggle, receipts: [Fill]) {
   }
 
   if log.fills.first_where(it => it.odometer == receipt.odometer) is some(own) {
-    if log.fills.size > 1 { log.remove(own) }
+    if log.fills.size > 1 { log.delete(own) }
   } else if step is :by_hand(_) {
     log.add(receipt)
   } else {
@@ -83,7 +83,7 @@ fn find(log: FuelLog, receipt: Fill) -> Fill? {
 fn type_in(edit log: FuelLog, typed: Fill) -> Bool {
   {
     match find(log, typed) {
-      some(own) => log.replace(own, Fill { ..typed, follows_gap: own.follows_gap })
+      some(own) => log.correct(own, Fill { ..typed, follows_gap: own.follows_gap })
       none => log.add(typed)
     }
   } catch _ {
@@ -106,7 +106,7 @@ test "once its slips are corrected, no retyping has given a known gap an mpg" (
   for step in steps {
     match step {
       :delete(at) => if log.fills.size > 1 and find(log, receipts[at]) is some(own) {
-        log.remove(own)
+        log.delete(own)
         deleted.add(at)
       }
       :retype(at) => _ = type_in(edit log, receipts[at])
@@ -116,7 +116,7 @@ test "once its slips are corrected, no retyping has given a known gap an mpg" (
 
   // Slips that are in each other's way have to be deleted.
   while receipts.first_where(it => is_mistyped(log, it)) is some(receipt) {
-    if not type_in(edit log, receipt) { log.remove(find(log, receipt) else panic("it's there")) }
+    if not type_in(edit log, receipt) { log.delete(find(log, receipt) else panic("it's there")) }
   }
 
   for receipt in receipts + [fill_at(0, 0, 6)] {
@@ -152,7 +152,7 @@ fn waiting_at(side: Side) -> FuelLog {
   })
 
   var log = log_of(fills)
-  log.remove(fills[2])
+  log.delete(fills[2])
   log
 }
 
@@ -182,7 +182,7 @@ test "deleting the fill that ended a gap leaves the gaps as if it had never been
   var log = waiting_at(side), expected = waiting_at(side)
   if not type_in(edit log, fill) or is_waiting(log) { return }
   type_in_both(edit log, edit expected, side, since)
-  log.remove(find(log, fill) else panic("it's there"))
+  log.delete(find(log, fill) else panic("it's there"))
   expect log == expected
 }
 
@@ -209,7 +209,7 @@ test "however the driver closes the gap, correcting or deleting the fill doesn't
   at = log.fills.find_where(fill => fill.follows_gap) else panic("the gap has a stretch")
   (start, end) = (copy log.fills[at - 1], copy log.fills[at])
   match closing {
-    :unticked => log.replace(end, Fill { ..end, follows_gap: false })
+    :unticked => log.correct(end, Fill { ..end, follows_gap: false })
     :nothing_missing => log.set_gap(start.odometer, end.odometer, false)
     :found => log.add_missing(
       Typed { reading: 5, day: 1, is_marked: false }.fill(side, 1),
@@ -219,7 +219,7 @@ test "however the driver closes the gap, correcting or deleting the fill doesn't
   }
 
   right = Typed { reading: 6, day: 2, is_marked: false }.fill(side, 0)
-  if deletes { log.remove(find(log, right) else panic("it's there")) }
+  if deletes { log.delete(find(log, right) else panic("it's there")) }
   expect type_in(edit log, right)
   expect not is_waiting(log) and log.fills.all(fill => not fill.follows_gap)
 }
@@ -233,7 +233,7 @@ test "what the driver has said about later stretches stands when a slip is corre
 
   log.set_gap(1500, 1600, false)
   log.set_gap(1700, 1800, true)
-  log.replace(after_gap(full(1500, on_day: 7)), after_gap(full(600, on_day: 2)))
+  log.correct(after_gap(full(1500, on_day: 7)), after_gap(full(600, on_day: 2)))
   expect log.fills.filter(it => it.follows_gap).map(it => Int(it.odometer)) == [600, 900, 1800]
 }
 
@@ -241,6 +241,6 @@ test "a gap that the driver reported with a deleted fill passes on, and keeps th
   var log = waiting_at(:after)
   ender = after_gap(full(1500, on_day: 7))
   for fill in [ender, full(900, on_day: 4), full(1000, on_day: 5)] { log.add(fill) }
-  log.remove(ender)
+  log.delete(ender)
   expect log.fills[2..].all(it => it.follows_gap) and log.gap_end == ender.stop()
 }

@@ -48,7 +48,7 @@ proof fn fits_next(before: FuelLog, fills: [Fill], at: Size, now: [Fill]) {
   require at < fills.size and all_fit(fills[..at], before.fills)
   require has_gained(before, fills, at, now) and has_only(before, fills, at, now)
 
-  spec fits = every other in now { agree(other, fills[at]) }
+  spec fits = has_room_for(now, fills[at])
   claim if fits { all_fit(fills[..at + 1], before.fills) } else { not all_fit(fills, before.fills) }
 }
 
@@ -82,9 +82,9 @@ proof fn takes_waiting_gap(before: FuelLog, fills: [Fill], at: Size, now: FuelLo
   spec mile = fills[at].odometer
 
   require is_in_gap(now.fills, mile) == is_in_gap(before.fills, mile)
-  require every other in now.fills { agree(other, fills[at]) }
+  require has_room_for(now.fills, fills[at])
 
-  claim has_gap_at(now, fills[at]) == inherits_gap(before, fills, fills[at])
+  claim would_follow_gap(now, fills[at]) == inherits_gap(before, fills, fills[at])
   claim still_waits(before, fills[..at + 1], next)
 
   all_are_in_order(before.fills)
@@ -169,14 +169,15 @@ proof fn marking_keeps_ids(
 
 proof fn gaps_change_no_receipt(before: [Fill], added: [Fill], now: FuelLog, next: FuelLog) {
   require only_gains_gaps(now, next)
-  require has_receipts(now.fills, before) and has_receipts(now.fills, added)
+  require has_all_keeping_marks(now.fills, before) and has_all_keeping_marks(now.fills, added)
   require has_no_other_ids(before, added, now.fills)
-  claim has_receipts(next.fills, before) and has_receipts(next.fills, added)
+  claim has_all_keeping_marks(next.fills, before) and has_all_keeping_marks(next.fills, added)
   claim has_no_other_ids(before, added, next.fills)
 }
 
 proof fn ids_come_from_either(before: FuelLog, added: [Fill], now: FuelLog) {
-  require has_receipts(now.fills, before.fills) and has_no_other_ids(before.fills, added, now.fills)
+  require has_all_keeping_marks(now.fills, before.fills)
+    and has_no_other_ids(before.fills, added, now.fills)
   claim every fill in now.fills {
     fill.id is none or has_id(before.fills, fill.id) or has_id(added, fill.id)
   }

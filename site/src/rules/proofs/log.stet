@@ -8,7 +8,7 @@ proof fn lands_as_before(log: FuelLog, at: Size, left: FuelLog, moved: Fill) {
     or (at + 1 < log.fills.size and moved.odometer > log.fills[at + 1].odometer)
   require left.gap_end == end_without(log, log.fills[at])
   require left.gap_start == start_without(log, log.fills[at])
-  claim has_gap_at(left, moved) == has_gap_at(log, moved)
+  claim would_follow_gap(left, moved) == would_follow_gap(log, moved)
 
   all_are_in_order(log.fills)
   prove is_in_gap(left.fills, moved.odometer) == is_in_gap(log.fills, moved.odometer)
@@ -19,14 +19,14 @@ proof fn others_outlast_a_move(before: [Fill], at: Size, rest: [Fill], after: [F
   require every i, other in before { (other == before[at]) == (i == at) }
   require every other in rest { after.has(other) }
   claim keeps_others(before, after, before[at], before[at].follows_gap)
-  claim every other in before { other == before[at] or has_receipt(after, other) }
+  claim every other in before { other == before[at] or has_ignoring_mark(after, other) }
 }
 
 proof fn gains_keep_gaps(missed: Stop) {
   claim every before: FuelLog {
     every after: FuelLog {
-      if only_gains_gaps(before, after) and has_gap_over(before, missed) {
-        has_gap_over(after, missed)
+      if only_gains_gaps(before, after) and covers_missed_fill(before, missed) {
+        covers_missed_fill(after, missed)
       }
     }
   }

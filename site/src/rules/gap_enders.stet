@@ -72,148 +72,150 @@ fn EndedGap.played(self, fills: [Fill]) -> FuelLog {
   log
 }
 
-fn FuelLog.has_ended_gap(self, fill: Fill) -> Bool { @ended_gaps.any(it => it.is_ended_by(fill)) }
+fn FuelLog.is_gap_ender(self, fill: Fill) -> Bool { @ended_gaps.any(it => it.is_ended_by(fill)) }
 
-fn FuelLog.has_own_mark(self, slip: Fill) -> Bool {
-  @ended_gaps.any(it => it.is_ended_by(slip) and it.since[0].is_marked)
+fn FuelLog.has_own_mark(self, ender: Fill) -> Bool {
+  @ended_gaps.any(it => it.is_ended_by(ender) and it.since[0].is_marked)
 }
 
 // The readings that follow a gap, when the gaps that this fill ended are played again.
-fn FuelLog.marks_with(self, slip: Fill) -> Set<Odometer> {
-  played = @ended_gaps.filter(it => it.is_ended_by(slip)).flat_map(it => it.played(@fills).fills)
+fn FuelLog.marks_with(self, ender: Fill) -> Set<Odometer> {
+  played = @ended_gaps.filter(it => it.is_ended_by(ender)).flat_map(it => it.played(@fills).fills)
   Set.of(played.filter(fill => fill.follows_gap).map(fill => fill.odometer))
 }
 
 // Deletes a fill that ended a gap. A gap that the driver reported with it passes on as usual.
-fn FuelLog.remove_slip(edit self, slip: Fill) {
-  claim succeeds == old @fills.has(slip)
+fn FuelLog.delete_gap_ender(edit self, ender: Fill) {
+  claim succeeds == old @fills.has(ender)
   claim if fails {
     identical(self, old self)
   } else {
-    cost_of(@fills) == cost_of(old @fills) - slip.cost()
+    cost_of(@fills) == cost_of(old @fills) - ender.cost()
   }
 
   claim every at, other in old @fills {
-    if other == slip { has_the_others(old @fills, at, @fills) }
+    if other == ender { has_the_others(old @fills, at, @fills) }
   }
 
   claim if succeeds and @fills.size > 0 {
     every stop in old @deleted_marks { @deleted_marks.has(stop) }
   }
 
-  claim if succeeds and @fills.size > 0 and slip.follows_gap and old @has_own_mark(slip) {
-    @deleted_marks.has(slip.stop())
+  claim if succeeds and @fills.size > 0 and ender.follows_gap and old @has_own_mark(ender) {
+    @deleted_marks.has(ender.stop())
   }
 
-  (marks, passes_gap) = (@marks_with(slip), @has_own_mark(slip))
-  if passes_gap or @fills.size == 1 { @take_out(slip) } else { @retract(slip) }
-  @play_again(slip, marks, keeps_marks: passes_gap)
+  (marks, passes_gap) = (@marks_with(ender), @has_own_mark(ender))
+  if passes_gap or @fills.size == 1 {
+    @delete_passing_gap(ender)
+  } else {
+    @delete_passing_no_gap(ender)
+  }
+
+  @play_again(ender, marks, keeps_marks: passes_gap)
 }
 
 // Corrects a fill that ended a gap.
-fn FuelLog.correct_slip(edit self, slip: Fill, corrected: Fill) {
-  spec fits = every other in old @fills {
-    other == slip or are_in_order(other, corrected) or are_in_order(corrected, other)
-  }
-
-  claim succeeds == (old @fills.has(slip) and fits)
+fn FuelLog.correct_gap_ender(edit self, ender: Fill, corrected: Fill) {
+  claim succeeds == can_correct(old @fills, ender, corrected)
   claim if fails {
     identical(self, old self)
   } else {
-    cost_of(@fills) == cost_of(old @fills) - slip.cost() + corrected.cost()
+    cost_of(@fills) == cost_of(old @fills) - ender.cost() + corrected.cost()
   }
 
-  claim if succeeds { is_corrected(old @fills, slip, corrected, @fills) }
-  claim if corrected.follows_gap or not slip.follows_gap {
+  claim if succeeds { is_corrected(old @fills, ender, corrected, @fills) }
+  claim if corrected.follows_gap or not ender.follows_gap {
     every stop in old @deleted_marks { @deleted_marks.has(stop) }
   }
 
-  marks = @marks_with(slip)
+  marks = @marks_with(ender)
   moves = @fills.any(other => {
-    other != slip and (other.odometer < slip.odometer) != (other.odometer < corrected.odometer)
+    other != ender and (other.odometer < ender.odometer) != (other.odometer < corrected.odometer)
   })
 
-  if moves { @move_slip(slip, corrected) } else { @rewrite(slip, corrected) }
+  if moves {
+    @move_passing_no_gap(ender, corrected)
+  } else {
+    @correct_passing_gap(ender, corrected)
+  }
+
   spec plain_fills = @fills
   @play_again(corrected, marks, keeps_marks: not moves)
-  proof marks_change_no_receipt(old @fills, slip, corrected, plain_fills, @fills)
+  proof marks_change_no_receipt(old @fills, ender, corrected, plain_fills, @fills)
 }
 
 // Unlike another fill, it leaves no gap where it was, and takes along only a mark of the driver's.
-fn FuelLog.move_slip(edit self, slip: Fill, corrected: Fill) {
-  require @fills.size > 1 or not @fills.has(slip)
-  spec fits = every other in old @fills {
-    other == slip or are_in_order(other, corrected) or are_in_order(corrected, other)
-  }
-
-  claim succeeds == (old @fills.has(slip) and fits)
+fn FuelLog.move_passing_no_gap(edit self, ender: Fill, corrected: Fill) {
+  require @fills.size > 1 or not @fills.has(ender)
+  claim succeeds == can_correct(old @fills, ender, corrected)
   claim if fails {
     identical(self, old self)
   } else {
-    cost_of(@fills) == cost_of(old @fills) - slip.cost() + corrected.cost()
+    cost_of(@fills) == cost_of(old @fills) - ender.cost() + corrected.cost()
   }
 
-  claim if succeeds { is_corrected(old @fills, slip, corrected, @fills) }
+  claim if succeeds { is_corrected(old @fills, ender, corrected, @fills) }
   claim @deleted_marks == old @deleted_marks
 
-  is_marked = corrected.follows_gap and (@has_own_mark(slip) or not slip.follows_gap)
+  is_marked = corrected.follows_gap and (@has_own_mark(ender) or not ender.follows_gap)
   var next = copy self
-  next.retract(slip)
+  next.delete_passing_no_gap(ender)
   entered = Entered { odometer: corrected.odometer, is_marked }
   next.ended_gaps = next.ended_gaps.map(gap => {
-    if gap.is_ended_by(slip) { EndedGap { ..gap, since: [entered] + gap.since[1..] } } else { gap }
+    if gap.is_ended_by(ender) { EndedGap { ..gap, since: [entered] + gap.since[1..] } } else { gap }
   })
 
   next.add(Fill { ..corrected, follows_gap: is_marked })
   spec plain_fills = next.fills
-  prove is_corrected(@fills, slip, corrected, plain_fills)
+  prove is_corrected(@fills, ender, corrected, plain_fills)
 
   // It was entered before the fills that are now around it, so it didn't land in their gaps.
   if next.ended_gaps.any(gap => gap.is_ended_by(corrected) and gap.faces(corrected)) {
     next.set_marks(Map.of([entered], it => (it.odometer, it.is_marked)))
-    proof marks_change_no_receipt(@fills, slip, corrected, plain_fills, next.fills)
+    proof marks_change_no_receipt(@fills, ender, corrected, plain_fills, next.fills)
   }
 
   self = next
 }
 
 // Takes a fill out as if it had never been entered.
-fn FuelLog.retract(edit self, slip: Fill) {
-  require @fills.size > 1 or not @fills.has(slip)
-  claim succeeds == old @fills.has(slip)
+fn FuelLog.delete_passing_no_gap(edit self, ender: Fill) {
+  require @fills.size > 1 or not @fills.has(ender)
+  claim succeeds == old @fills.has(ender)
   claim if fails {
     identical(self, old self)
   } else {
-    cost_of(@fills) == cost_of(old @fills) - slip.cost()
+    cost_of(@fills) == cost_of(old @fills) - ender.cost()
   }
 
   claim every at, other in old @fills {
-    if other == slip { has_the_others(old @fills, at, @fills) }
+    if other == ender { has_the_others(old @fills, at, @fills) }
   }
 
-  claim every other in old @fills { other == slip or has_receipt(@fills, other) }
+  claim every other in old @fills { other == ender or has_ignoring_mark(@fills, other) }
   claim if succeeds {
     every kept in @fills {
-      kept.odometer != slip.odometer and has_receipt(old @fills, kept)
+      kept.odometer != ender.odometer and has_ignoring_mark(old @fills, kept)
     }
   }
 
   claim @deleted_marks == old @deleted_marks
 
   proof all_are_in_order(@fills)
-  at = @fills.find(slip) else fail Refusal.gone
+  at = @fills.find(ender) else fail Refusal.gone
   _ = @fills.remove(at)
-  note_deletion(edit @ended_gaps, slip)
+  note_deletion(edit @ended_gaps, ender)
   if @gap_start is not none { @fills[0].follows_gap = true }
 }
 
-// `before` is what `marks_with` gave before the slip was mended. Only the marks that now come out
-// differently are changed, so whatever else has happened to those fills stands.
-fn FuelLog.play_again(edit self, slip: Fill, before: Set<Odometer>, keeps_marks: Bool) {
+// `before` is what `marks_with` gave before the ender was deleted or corrected. Only the marks that
+// now come out differently are changed, so whatever else has happened to those fills stands.
+fn FuelLog.play_again(edit self, ender: Fill, before: Set<Odometer>, keeps_marks: Bool) {
   claim changes_only_gaps(old self, self)
 
-  reopened = @ended_gaps.filter(it => it.is_ended_by(slip))
-  @ended_gaps.retain(it => not it.is_ended_by(slip))
+  reopened = @ended_gaps.filter(it => it.is_ended_by(ender))
+  @ended_gaps.retain(it => not it.is_ended_by(ender))
   var marks = Map<Odometer, Bool>(), waiting = List<WaitingGap>()
   for ended in reopened {
     played = ended.played(@fills)
@@ -248,15 +250,15 @@ fn FuelLog.set_marks(edit self, marks: Map<Odometer, Bool>) {
 // Gives back any gap that a deletion or a correction has taken from where it's known to be.
 fn FuelLog.restore_gaps(edit self) {
   claim only_restores(old self, self) and changes_only_gaps(old self, self)
-  claim every stop in @deleted_marks { has_gap_before(self, stop) }
+  claim every stop in @deleted_marks { honors_deleted_mark(self, stop) }
 
   for stop in copy @deleted_marks { @restore_gap_before(stop) }
 }
 
 // As with a waiting gap, the date keeps a mistyped reading from spoiling other months.
 fn FuelLog.restore_gap_before(edit self, stop: Stop) {
-  claim has_gap_before(self, stop) and only_gains_gaps(old self, self)
-  claim if has_gap_before(old self, stop) { self == old self }
+  claim honors_deleted_mark(self, stop) and only_gains_gaps(old self, self)
+  claim if honors_deleted_mark(old self, stop) { self == old self }
 
   if @fills.is_empty() { return }
   at = @fills.find_where(fill => not runs_past(stop, fill)) else {
@@ -325,16 +327,16 @@ pub proof fn a_gap_outlasts_slips(log: FuelLog, stop: Stop, original: Fill, type
 
 spec fn after_correcting(log: FuelLog, original: Fill, corrected: Fill) -> FuelLog {
   var next = log
-  next.replace(original, corrected) catch _ { return log }
+  next.correct(original, corrected) catch _ { return log }
   next
 }
 
 spec fn remembers(log: FuelLog, stop: Stop) -> Bool {
-  log.deleted_marks.has(stop) and has_gap_before(log, stop)
+  log.deleted_marks.has(stop) and honors_deleted_mark(log, stop)
 }
 
 // The log has a gap between the two fills that this place lies between, or one waits for it.
-spec fn has_gap_before(log: FuelLog, stop: Stop) -> Bool {
+spec fn honors_deleted_mark(log: FuelLog, stop: Stop) -> Bool {
   every i, fill in log.fills {
     is_next =
       begins_before(stop.just_before(), fill) and (i == 0 or runs_past(stop, log.fills[i - 1]))
@@ -347,12 +349,13 @@ spec fn has_gap_before(log: FuelLog, stop: Stop) -> Bool {
 // The log has only gained gaps, and is just as it was unless it had lost a deleted fill's.
 spec fn only_restores(before: FuelLog, after: FuelLog) -> Bool {
   only_gains_gaps(before, after)
-    and (after == before or any stop in before.deleted_marks { not has_gap_before(before, stop) })
+    and (after == before
+      or any stop in before.deleted_marks { not honors_deleted_mark(before, stop) })
 }
 
 // The places that are remembered once this fill has been deleted.
 spec fn marks_without(log: FuelLog, fill: Fill) -> [Stop] {
-  is_reported = fill.follows_gap and (log.has_own_mark(fill) or not log.has_ended_gap(fill))
+  is_reported = fill.follows_gap and (log.has_own_mark(fill) or not log.is_gap_ender(fill))
   log.deleted_marks + if is_reported { [fill.stop()] } else { [] }
 }
 
@@ -370,8 +373,8 @@ spec fn has_the_others(before: [Fill], at: Int, after: [Fill]) -> Bool {
 
 spec fn is_corrected(before: [Fill], original: Fill, corrected: Fill, after: [Fill]) -> Bool {
   after.size == before.size
-    and has_receipt(after, corrected)
-    and every other in before { other == original or has_receipt(after, other) }
+    and has_ignoring_mark(after, corrected)
+    and every other in before { other == original or has_ignoring_mark(after, other) }
 }
 
 // These two allow for marks that have come or gone.
@@ -381,6 +384,6 @@ spec fn are_same_receipts(before: [Fill], after: [Fill]) -> Bool {
   }
 }
 
-spec fn has_receipt(fills: [Fill], receipt: Fill) -> Bool {
+spec fn has_ignoring_mark(fills: [Fill], receipt: Fill) -> Bool {
   any fill in fills { fill == Fill { ..receipt, follows_gap: fill.follows_gap } }
 }
