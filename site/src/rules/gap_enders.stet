@@ -1,4 +1,5 @@
-// What a log remembers of its gaps, so that a slip in retyping a receipt can't lose one.
+// Deleting and correcting the fill that ended a waiting gap, which is step 3 in gaps.stet. The gaps
+// come out as if it had never been typed, or had been typed right.
 part of log
 
 // A gap that waited until a fill reached its limit. That fill may yet turn out to be a slip, so
@@ -74,6 +75,7 @@ fn EndedGap.played(self, fills: [Fill]) -> FuelLog {
 
 fn FuelLog.is_gap_ender(self, fill: Fill) -> Bool { @ended_gaps.any(it => it.is_ended_by(fill)) }
 
+// Whether the driver reported a gap with this ender, besides the one that it landed in.
 fn FuelLog.has_own_mark(self, ender: Fill) -> Bool {
   @ended_gaps.any(it => it.is_ended_by(ender) and it.since[0].is_marked)
 }
@@ -145,7 +147,8 @@ fn FuelLog.correct_gap_ender(edit self, ender: Fill, corrected: Fill) {
   proof marks_change_no_receipt(old @fills, ender, corrected, plain_fills, @fills)
 }
 
-// Unlike another fill, it leaves no gap where it was, and takes along only a mark of the driver's.
+// Moves an ender past another fill. It leaves no gap where it was, and takes along only a mark of
+// the driver's.
 fn FuelLog.move_passing_no_gap(edit self, ender: Fill, corrected: Fill) {
   require @fills.size > 1 or not @fills.has(ender)
   claim succeeds == can_correct(old @fills, ender, corrected)
@@ -245,145 +248,4 @@ fn FuelLog.set_marks(edit self, marks: Map<Odometer, Bool>) {
     is_marked = marks.get(@fills[i].odometer) else @fills[i].follows_gap
     Fill { ..@fills[i], follows_gap: is_marked or (i == 0 and @gap_start is not none) }
   })
-}
-
-// Gives back any gap that a deletion or a correction has taken from where it's known to be.
-fn FuelLog.restore_gaps(edit self) {
-  claim only_restores(old self, self) and changes_only_gaps(old self, self)
-  claim every stop in @deleted_marks { honors_deleted_mark(self, stop) }
-
-  for stop in copy @deleted_marks { @restore_gap_before(stop) }
-}
-
-// As with a waiting gap, the date keeps a mistyped reading from spoiling other months.
-fn FuelLog.restore_gap_before(edit self, stop: Stop) {
-  claim honors_deleted_mark(self, stop) and only_gains_gaps(old self, self)
-  claim if honors_deleted_mark(old self, stop) { self == old self }
-
-  if @fills.is_empty() { return }
-  at = @fills.find_where(fill => not runs_past(stop, fill)) else {
-    @gap_end = furthest_on(@gap_end, stop)
-    return
-  }
-
-  if not begins_before(stop.just_before(), @fills[at]) { return }
-  @fills[at].follows_gap = true
-  if at == 0 { @gap_start = furthest_back(@gap_start, stop.just_before()) }
-}
-
-// The driver has said whether a fill is missing between these readings. A no closes each gap that
-// isn't plainly before or after those fills, since either of them may be mistyped.
-fn FuelLog.note_answer(edit self, from: Int, to: Int, is_missing: Bool) {
-  claim identical(self, FuelLog {
-    ..old self,
-    deleted_marks: @deleted_marks,
-    ended_gaps: @ended_gaps,
-  })
-
-  claim if is_missing { @deleted_marks == old @deleted_marks }
-
-  for edit ended in @ended_gaps {
-    for edit entered in ended.since {
-      if from < entered.odometer <= to { entered.is_marked = is_missing }
-    }
-  }
-
-  if is_missing { return }
-  @ended_gaps.retain(it => {
-    (near, far) = (it.waited.reading, it.since.first()?.odometer else return false)
-    to <= min(near, far) or max(near, far) <= from
-  })
-
-  first = @fills.last_where(fill => fill.odometer <= from)
-  last = @fills.last_where(fill => fill.odometer <= to) else return
-  @deleted_marks = @deleted_marks.filter(stop => {
-    runs_past(stop, last) or (first is some(fill) and begins_before(stop.just_before(), fill))
-  })
-}
-
-// Whatever is typed, corrected or deleted, a deleted fill's gap is remembered until the driver
-// takes back a mark or empties the log. Whenever no slip is in its way, its last mile is in a gap.
-pub proof fn a_gap_outlasts_slips(log: FuelLog, stop: Stop, original: Fill, typed: Fill) {
-  require remembers(log, stop) and not log.fills.is_empty()
-  claim if after_adding(log, typed) returns next { remembers(next, stop) }
-  claim if after_deleting(log, original) returns next {
-    next.fills.is_empty() or remembers(next, stop)
-  }
-
-  claim if after_correcting(log, original, typed) returns next {
-    remembers(next, stop) or (original.follows_gap and not typed.follows_gap)
-  }
-
-  spec agrees = every fill in log.fills {
-    if fill.odometer < stop.odometer { fill.date <= stop.date } else { stop.date <= fill.date }
-  }
-
-  claim if agrees and first_reading(log.fills) < stop.odometer <= last_reading(log.fills) {
-    is_in_gap(log.fills, stop.odometer)
-  }
-
-  all_are_in_order(log.fills)
-}
-
-spec fn after_correcting(log: FuelLog, original: Fill, corrected: Fill) -> FuelLog {
-  var next = log
-  next.correct(original, corrected) catch _ { return log }
-  next
-}
-
-spec fn remembers(log: FuelLog, stop: Stop) -> Bool {
-  log.deleted_marks.has(stop) and honors_deleted_mark(log, stop)
-}
-
-// The log has a gap between the two fills that this place lies between, or one waits for it.
-spec fn honors_deleted_mark(log: FuelLog, stop: Stop) -> Bool {
-  every i, fill in log.fills {
-    is_next =
-      begins_before(stop.just_before(), fill) and (i == 0 or runs_past(stop, log.fills[i - 1]))
-    (if is_next { fill.follows_gap })
-      and (if is_next and i == 0 { is_no_later(log.gap_start, stop.just_before()) })
-      and if i == log.fills.size - 1 and runs_past(stop, fill) { is_no_later(stop, log.gap_end) }
-  }
-}
-
-// The log has only gained gaps, and is just as it was unless it had lost a deleted fill's.
-spec fn only_restores(before: FuelLog, after: FuelLog) -> Bool {
-  only_gains_gaps(before, after)
-    and (after == before
-      or any stop in before.deleted_marks { not honors_deleted_mark(before, stop) })
-}
-
-// The places that are remembered once this fill has been deleted.
-spec fn marks_without(log: FuelLog, fill: Fill) -> [Stop] {
-  is_reported = fill.follows_gap and (log.has_own_mark(fill) or not log.is_gap_ender(fill))
-  log.deleted_marks + if is_reported { [fill.stop()] } else { [] }
-}
-
-spec fn changes_only_gaps(before: FuelLog, after: FuelLog) -> Bool {
-  are_same_receipts(before.fills, after.fills)
-    and cost_of(after.fills) == cost_of(before.fills)
-    and after.deleted_marks == before.deleted_marks
-}
-
-spec fn has_the_others(before: [Fill], at: Int, after: [Fill]) -> Bool {
-  after.size == before.size - 1 and every i, fill in after {
-    fill == Fill { ..if i < at { before[i] } else { before[i + 1] }, follows_gap: fill.follows_gap }
-  }
-}
-
-spec fn is_corrected(before: [Fill], original: Fill, corrected: Fill, after: [Fill]) -> Bool {
-  after.size == before.size
-    and has_ignoring_mark(after, corrected)
-    and every other in before { other == original or has_ignoring_mark(after, other) }
-}
-
-// These two allow for marks that have come or gone.
-spec fn are_same_receipts(before: [Fill], after: [Fill]) -> Bool {
-  after.size == before.size and every i, fill in before {
-    after[i] == Fill { ..fill, follows_gap: after[i].follows_gap }
-  }
-}
-
-spec fn has_ignoring_mark(fills: [Fill], receipt: Fill) -> Bool {
-  any fill in fills { fill == Fill { ..receipt, follows_gap: fill.follows_gap } }
 }

@@ -1,9 +1,10 @@
 // The driver's receipts, in the order that he drove past them, and every way to change them.
+// gaps.stet tells what those changes do to a gap, so read its opening comment first.
 import json { Json }
 import uuid { Uuid }
 import ./fill { Fill, Money, Mpg, Odometer, Stop }
 
-part gap_enders, proofs/log
+part gaps, gap_enders, specs/log, proofs/log
 
 pub type FuelLog {
   pub readonly fills: List<Fill> = [],
@@ -11,9 +12,9 @@ pub type FuelLog {
   pub readonly gap_end: Stop? = none,
   // Where the gap before the oldest fill began, if deleting or moving fills has left it waiting.
   pub readonly gap_start: Stop? = none,
-  // Where each fill that followed a gap was, when it was deleted or moved. The gap has passed to
-  // another fill, which may be mistyped, so this keeps it from going where that's corrected to.
+  // Where each marked fill was, when it was deleted or moved.
   deleted_marks: List<Stop> = [],
+  // The gaps that have stopped waiting, in case the fill that ended one was mistyped.
   ended_gaps: List<EndedGap> = [],
   // Only an older saved log has this, and `upgraded` turns it into a `gap_end`.
   ends_in_gap: Bool = false,
@@ -27,103 +28,6 @@ pub FuelLog is Json
 
 fn are_in_order(first: Fill, second: Fill) -> Bool {
   first.odometer < second.odometer and first.date <= second.date
-}
-
-// Two fills can be in one log if their readings differ, and their dates don't run the other way.
-pub spec fn agree(a: Fill, b: Fill) -> Bool {
-  a.odometer != b.odometer
-    and if a.odometer < b.odometer { a.date <= b.date } else { b.date <= a.date }
-}
-
-pub spec fn has_room_for(fills: [Fill], fill: Fill) -> Bool {
-  every other in fills { agree(other, fill) }
-}
-
-spec fn can_correct(fills: [Fill], original: Fill, corrected: Fill) -> Bool {
-  fills.has(original) and every other in fills { other == original or agree(other, corrected) }
-}
-
-// So no two receipts have the same reading, and none can be in the log twice.
-pub proof fn all_are_in_order(fills: [Fill]) {
-  require every i in 1..fills.size { are_in_order(fills[i - 1], fills[i]) }
-  claim every later in 0..fills.size {
-    every earlier in 0..later { are_in_order(fills[earlier], fills[later]) }
-  }
-
-  if fills.size > 1 { all_are_in_order(fills[..fills.size - 1]) }
-}
-
-// Whether the mile up to this reading lies between two fills that have one missing between them.
-pub spec fn is_in_gap(fills: [Fill], mile: Int) -> Bool {
-  any i in 1..fills.size {
-    fills[i].follows_gap and fills[i - 1].odometer < mile <= fills[i].odometer
-  }
-}
-
-pub spec fn first_reading(fills: [Fill]) -> Int { fills.first()?.odometer else 0 }
-pub spec fn last_reading(fills: [Fill]) -> Int { fills.last()?.odometer else 0 }
-
-// Whether a gap that ended at `end` goes on past this fill. The date keeps a mistyped reading from
-// spoiling later months.
-pub fn runs_past(end: Stop?, fill: Fill) -> Bool {
-  end is some(stop) and fill.odometer < stop.odometer and fill.date <= stop.date
-}
-
-fn begins_before(start: Stop?, fill: Fill) -> Bool {
-  start is some(stop) and stop.odometer < fill.odometer and stop.date <= fill.date
-}
-
-fn furthest_on(end: Stop?, stop: Stop) -> Stop {
-  other = end else return stop
-  Stop { odometer: max(stop.odometer, other.odometer), date: max(stop.date, other.date) }
-}
-
-fn furthest_back(start: Stop?, stop: Stop) -> Stop {
-  other = start else return stop
-  Stop { odometer: min(stop.odometer, other.odometer), date: min(stop.date, other.date) }
-}
-
-// Whether this fill, if it were added, would come just after a missing one.
-pub spec fn would_follow_gap(log: FuelLog, fill: Fill) -> Bool {
-  is_in_gap(log.fills, fill.odometer)
-    or (log.gap_end is not none and fill.odometer > last_reading(log.fills))
-    or (begins_before(log.gap_start, fill) and fill.odometer < first_reading(log.fills))
-}
-
-// These four are what waits at each end, once a fill has been added or deleted.
-pub spec fn end_with(log: FuelLog, fill: Fill) -> Stop? {
-  if fill.odometer <= last_reading(log.fills) or runs_past(log.gap_end, fill) {
-    log.gap_end
-  } else {
-    none
-  }
-}
-
-pub spec fn start_with(log: FuelLog, fill: Fill) -> Stop? {
-  if fill.odometer >= first_reading(log.fills) or begins_before(log.gap_start, fill) {
-    log.gap_start
-  } else {
-    none
-  }
-}
-
-spec fn end_without(log: FuelLog, fill: Fill) -> Stop? {
-  ends_gap = log.fills.last() == fill and fill.follows_gap
-  if ends_gap { furthest_on(log.gap_end, fill.stop()) } else { log.gap_end }
-}
-
-spec fn start_without(log: FuelLog, fill: Fill) -> Stop? {
-  if log.fills.size < 2 or log.fills[0] != fill { return log.gap_start }
-  if fill.follows_gap {
-    return furthest_back(log.gap_start, fill.stop().just_before())
-  }
-
-  if log.fills[1].follows_gap { furthest_back(log.gap_start, fill.stop()) } else { log.gap_start }
-}
-
-// The same fill, which also follows a gap if `has_gap` is true.
-pub spec fn marked_if(fill: Fill, has_gap: Bool) -> Fill {
-  Fill { ..fill, follows_gap: fill.follows_gap or has_gap }
 }
 
 // Why a change can't be made. A case that holds a fill has the one that's in the way.
@@ -157,9 +61,6 @@ pub fn FuelLog.with_ids(self, seed: Uuid) -> FuelLog {
 }
 
 pub fn FuelLog.spent(self) -> Money { @fills.sum(fill => fill.cost()) }
-
-// Unlike `spent`, this can't overflow, so a proof can follow it through several changes.
-pub spec fn cost_of(fills: [Fill]) -> Money { fills.sum(fill => fill.cost()) }
 
 // Returns where a fill belongs, or fails if it contradicts one of its neighbors there.
 fn FuelLog.place_for(self, fill: Fill) -> Size {
@@ -227,6 +128,7 @@ pub fn FuelLog.add(edit self, fill: Fill) {
   @fills.insert(at, Fill { ..fill, follows_gap: fill.follows_gap or lands_in_gap })
 }
 
+// Deletes any fill. Its mark passes on, unless it only had that for ending a waiting gap.
 pub fn FuelLog.delete(edit self, fill: Fill) {
   claim succeeds == old @fills.has(fill)
   claim if fails { identical(self, old self) } else { @spent() == old @spent() - fill.cost() }
@@ -291,110 +193,7 @@ fn FuelLog.delete_passing_gap(edit self, fill: Fill) {
   }
 }
 
-// Say that a fill was really missed at `missed`, and the log has a gap there. Whichever receipts
-// from before or after it are deleted or typed in, the log still has, unless it's emptied. Deleting
-// the fill that ended a waiting gap takes that back to where it waited, which
-// `a_gap_outlasts_slips` covers.
-pub proof fn a_gap_outlasts_retyping(log: FuelLog, missed: Stop, fill: Fill) {
-  require covers_missed_fill(log, missed)
-  require if fill.odometer < missed.odometer {
-    fill.date <= missed.date
-  } else {
-    missed.date <= fill.date
-  }
-
-  claim if after_adding(log, fill) returns next { covers_missed_fill(next, missed) }
-  claim if after_deleting(log, fill) returns next {
-    next.fills.is_empty() or log.is_gap_ender(fill) or covers_missed_fill(next, missed)
-  }
-
-  all_are_in_order(log.fills)
-  prove if after_deleting_passing_gap(log, fill) returns plain {
-    plain.fills.is_empty() or covers_missed_fill(plain, missed)
-  }
-
-  gains_keep_gaps(missed)
-}
-
-// Wherever a marked fill was, deleting it leaves a gap there, which the log remembers.
-pub proof fn a_gap_outlasts_its_fill(log: FuelLog, fill: Fill) {
-  require log.fills.has(fill) and fill.follows_gap
-  require log.has_own_mark(fill) or not log.is_gap_ender(fill)
-  claim if after_deleting(log, fill) returns next {
-    next.fills.is_empty() or remembers(next, fill.stop())
-  }
-
-  all_are_in_order(log.fills)
-}
-
-spec fn covers_missed_fill(log: FuelLog, missed: Stop) -> Bool {
-  if missed.odometer > last_reading(log.fills) {
-    log.gap_end is some(end) and missed.odometer <= end.odometer and missed.date <= end.date
-  } else if missed.odometer <= first_reading(log.fills) {
-    log.gap_start is some(start) and start.odometer < missed.odometer and start.date <= missed.date
-  } else {
-    is_in_gap(log.fills, missed.odometer)
-  }
-}
-
-pub spec fn after_adding(log: FuelLog, fill: Fill) -> FuelLog {
-  var next = log
-  next.add(fill) catch _ { return log }
-  next
-}
-
-pub spec fn after_deleting(log: FuelLog, fill: Fill) -> FuelLog {
-  var next = log
-  next.delete(fill) catch _ { return log }
-  next
-}
-
-spec fn after_deleting_passing_gap(log: FuelLog, fill: Fill) -> FuelLog {
-  var next = log
-  next.delete_passing_gap(fill) catch _ { return log }
-  next
-}
-
-spec fn after_correcting_passing_gap(log: FuelLog, original: Fill, corrected: Fill) -> FuelLog {
-  var next = log
-  next.correct_passing_gap(original, corrected) catch _ { return log }
-  next
-}
-
-// The fill at `at` has gone, and has passed any gap of its own to the next.
-spec fn is_removed(before: [Fill], at: Int, after: [Fill]) -> Bool {
-  after.size == before.size - 1 and every i, fill in after {
-    is_passed_gap = i == at and before[i].follows_gap
-    fill == marked_if(if i < at { before[i] } else { before[i + 1] }, is_passed_gap)
-  }
-}
-
-// Every fill but `changed` is as it was, except that the next may have been passed a gap.
-spec fn keeps_others(before: [Fill], after: [Fill], changed: Fill, passes_gap: Bool) -> Bool {
-  every i, other in before {
-    other == changed
-      or after.has(marked_if(other, passes_gap and i > 0 and before[i - 1] == changed))
-  }
-}
-
-// No mile has come out of a gap, unless the log no longer reaches it.
-spec fn keeps_gaps(before: [Fill], after: [Fill]) -> Bool {
-  every mile: Odometer {
-    if is_in_gap(before, mile)
-        and after.size > 0
-        and after[0].odometer < mile <= after[after.size - 1].odometer {
-      is_in_gap(after, mile)
-    }
-  }
-}
-
-// The gap before the oldest fill goes only if the driver has taken back that fill's mark.
-spec fn keeps_waiting_gaps(before: FuelLog, after: FuelLog) -> Bool {
-  is_marked = after.fills.size > 0 and after.fills[0].follows_gap
-  after.gap_end == before.gap_end
-    and after.gap_start == if is_marked { before.gap_start } else { none }
-}
-
+// Corrects any fill. If it ended a waiting gap, that's played again with the corrected one.
 pub fn FuelLog.correct(edit self, original: Fill, corrected: Fill) {
   claim succeeds == can_correct(old @fills, original, corrected)
   claim if fails {
@@ -424,7 +223,7 @@ pub fn FuelLog.correct(edit self, original: Fill, corrected: Fill) {
   proof marks_change_no_receipt(old @fills, original, corrected, plain_fills, @fills)
 }
 
-// A correction that moves a fill past another is a deletion and then an addition.
+// A correction that moves a fill past another is `delete_passing_gap` and then `add`.
 fn FuelLog.correct_passing_gap(edit self, original: Fill, corrected: Fill) {
   claim succeeds == can_correct(old @fills, original, corrected)
   claim if fails {
@@ -533,79 +332,6 @@ pub fn FuelLog.set_gap(edit self, from: Int, to: Odometer, is_missing: Bool) {
   })
 
   if @fills.first()?.follows_gap == false { @gap_start = none }
-}
-
-pub type Side = before | after
-
-// A gap that waited at one end of another log. It runs from the fill at `reading` to `limit`.
-pub data WaitingGap { side: Side, reading: Odometer, limit: Stop }
-
-fn WaitingGap.starts_before(self, fill: Fill) -> Bool {
-  match @side {
-    :before => @reading <= fill.odometer or begins_before(@limit, fill)
-    :after => @reading < fill.odometer
-  }
-}
-
-fn WaitingGap.ends_after(self, fill: Fill) -> Bool {
-  match @side {
-    :before => fill.odometer < @reading
-    :after => fill.odometer <= @reading or runs_past(@limit, fill)
-  }
-}
-
-fn WaitingGap.leads_to(self, fills: [Fill], at: Size) -> Bool {
-  @starts_before(fills[at]) and (at == 0 or @ends_after(fills[at - 1]))
-}
-
-// Marks the fills that the gap would have, had they been added to that other log. What's left of it
-// waits here.
-pub fn FuelLog.with_gap(self, gap: WaitingGap) -> FuelLog {
-  claim result.covers(gap)
-  claim result.fills.size == @fills.size
-    and every i, fill in @fills { result.fills[i] == marked_if(fill, gap.leads_to(@fills, i)) }
-
-  claim only_gains_gaps(self, result)
-  claim (result == self) == @covers(gap)
-
-  var gap_start = @gap_start, gap_end = @gap_end
-  if gap.side == :before and @fills.first() is some(oldest) and gap.starts_before(oldest) {
-    gap_start = furthest_back(gap_start, gap.limit)
-  }
-
-  if gap.side == :after and @fills.last() is some(newest) and gap.ends_after(newest) {
-    gap_end = furthest_on(gap_end, gap.limit)
-  }
-
-  fills = List.filled_by(@fills.size, i => Fill {
-    ..@fills[i],
-    follows_gap: @fills[i].follows_gap or gap.leads_to(@fills, i),
-  })
-
-  FuelLog { ..copy self, fills, gap_start, gap_end }
-}
-
-// Whether the log has all of the gap, between its fills or waiting beyond them.
-pub spec fn FuelLog.covers(self, gap: WaitingGap) -> Bool {
-  if @fills.is_empty() { return true }
-  is_marked = every i, fill in @fills { fill.follows_gap or not gap.leads_to(@fills, i) }
-  is_marked and match gap.side {
-    :before => not gap.starts_before(@fills[0]) or is_no_later(@gap_start, gap.limit)
-    :after => not gap.ends_after(@fills[@fills.size - 1]) or is_no_later(gap.limit, @gap_end)
-  }
-}
-
-pub spec fn only_gains_gaps(before: FuelLog, after: FuelLog) -> Bool {
-  after.fills.size == before.fills.size
-    and (every i, fill in before.fills {
-      after.fills[i] == marked_if(fill, after.fills[i].follows_gap)
-    })
-    and (before.gap_start is none or is_no_later(after.gap_start, before.gap_start))
-    and (before.gap_end is none or is_no_later(before.gap_end, after.gap_end))
-}
-
-spec fn is_no_later(first: Stop?, second: Stop?) -> Bool {
-  first is some(a) and second is some(b) and a.odometer <= b.odometer and a.date <= b.date
 }
 
 // Adds the fill that was missing between two readings. That closes the gap there, unless the fill
