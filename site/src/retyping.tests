@@ -207,4 +207,7 @@ test "a slip in a log that an earlier page saved can be corrected, and its gap w
   tab.store(:unsent, "fuel-log", log_with_slip)
   tab.reload()
   expect_gap_once_corrected(tab)
+
+  // Storage would keep a second copy of a log that had a field which the page doesn't know.
+  expect tab.stored_keys(:unsent) == ["fuel-log"]
 }

@@ -4,7 +4,7 @@ import json { Json }
 import uuid { Uuid }
 import ./fill { Fill, Money, Mpg, Odometer, Stop }
 
-part gaps, gap_enders, specs/log, proofs/log
+part gaps, gap_enders, old_log, specs/log, proofs/log
 
 pub type FuelLog {
   pub readonly fills: List<Fill> = [],
@@ -16,7 +16,7 @@ pub type FuelLog {
   deleted_marks: List<Stop> = [],
   // The gaps that have stopped waiting, in case the fill that ended one was mistyped.
   ended_gaps: List<EndedGap> = [],
-  // Only an older saved log has this, and `upgraded` turns it into a `gap_end`.
+  // This is no part of how gaps are kept. Only old_log.stet uses it, and says why it's still here.
   ends_in_gap: Bool = false,
 }
   // The odometer only goes up, and time never runs backward.
@@ -45,16 +45,6 @@ pub type Refusal =
   | name_taken(Text)
 
 pub fn FuelLog.new() -> FuelLog { FuelLog {} }
-
-// An older log doesn't say where its waiting gap ended, so that reaches just past its newest fill.
-pub fn FuelLog.upgraded(self) -> FuelLog {
-  claim result.fills == @fills
-
-  if not @ends_in_gap { return self }
-  newest = @fills[@fills.size - 1]
-  odometer = Odometer.of(newest.odometer + 1) else newest.odometer
-  FuelLog { ..self, gap_end: Stop { odometer, date: newest.date }, ends_in_gap: false }
-}
 
 pub fn FuelLog.with_ids(self, seed: Uuid) -> FuelLog {
   FuelLog { ..self, fills: @fills.map(fill => fill.with_id(seed)) }

@@ -85,6 +85,11 @@ test "a log that was saved without `ends_in_gap` is still read" {
   expect from_saved(saved)?.cars[0].log == log_of([full(100)])
 }
 
+test "an old log whose gap has no fill to wait beside isn't read" {
+  expect from_saved(`{"fills":[],"ends_in_gap":false}`) is not none
+  expect from_saved(`{"fills":[],"ends_in_gap":true}`) is none
+}
+
 test "a waiting gap spoils each newest fill, up to the first that reaches its reading or a later day" {
   (next, goes_on) =
     each((full(899, on_day: 5), true), (full(900, on_day: 4), false), (full(899, on_day: 6), false))
