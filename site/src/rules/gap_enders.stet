@@ -24,6 +24,8 @@ fn EndedGap.faces(self, fill: Fill) -> Bool {
 }
 
 fn note_entry(edit gaps: List<EndedGap>, fill: Fill) {
+  claim are_same_gaps(old gaps, gaps)
+
   for edit gap in gaps {
     if gap.faces(fill) and not gap.is_ended_by(fill) {
       gap.since.push(Entered { odometer: fill.odometer, is_marked: fill.follows_gap })
@@ -33,6 +35,8 @@ fn note_entry(edit gaps: List<EndedGap>, fill: Fill) {
 
 // The fill that ended a gap stays listed, until the gap has been played again without it.
 fn note_deletion(edit gaps: List<EndedGap>, fill: Fill) {
+  claim are_same_gaps(old gaps, gaps)
+
   for edit gap in gaps {
     if not gap.is_ended_by(fill) { gap.since.retain(it => it.odometer != fill.odometer) }
   }
@@ -40,6 +44,8 @@ fn note_deletion(edit gaps: List<EndedGap>, fill: Fill) {
 
 // A fill's reading has been corrected, and it's still in its place.
 fn note_reading(edit gaps: List<EndedGap>, from: Odometer, to: Odometer) {
+  claim has_new_reading(old gaps, from, to, gaps)
+
   for edit gap in gaps {
     if gap.waited.reading == from { gap.waited.reading = to }
     for edit entered in gap.since {
@@ -107,6 +113,8 @@ fn FuelLog.delete_gap_ender(edit self, ender: Fill) {
     @deleted_marks.has(ender.stop())
   }
 
+  claim keeps_own_side(old self, ender, @fills)
+
   (marks, passes_gap) = (@marks_with(ender), @has_own_mark(ender))
   if passes_gap or @fills.size == 1 {
     @delete_passing_gap(ender)
@@ -114,7 +122,10 @@ fn FuelLog.delete_gap_ender(edit self, ender: Fill) {
     @delete_passing_no_gap(ender)
   }
 
+  spec plain_log = self
   @play_again(ender, marks, keeps_marks: passes_gap)
+  proof all_are_in_order(old @fills)
+  proof playing_keeps_own_side(old self, ender, ender.odometer, plain_log, @fills)
 }
 
 // Corrects a fill that ended a gap.
@@ -131,6 +142,8 @@ fn FuelLog.correct_gap_ender(edit self, ender: Fill, corrected: Fill) {
     every stop in old @deleted_marks { @deleted_marks.has(stop) }
   }
 
+  claim keeps_own_side(old self, ender, @fills)
+
   marks = @marks_with(ender)
   moves = @fills.any(other => {
     other != ender and (other.odometer < ender.odometer) != (other.odometer < corrected.odometer)
@@ -142,9 +155,11 @@ fn FuelLog.correct_gap_ender(edit self, ender: Fill, corrected: Fill) {
     @correct_passing_gap(ender, corrected)
   }
 
-  spec plain_fills = @fills
+  spec plain_log = self
+  prove is_ready_to_play(old self, ender, plain_log)
   @play_again(corrected, marks, keeps_marks: not moves)
-  proof marks_change_no_receipt(old @fills, ender, corrected, plain_fills, @fills)
+  proof marks_change_no_receipt(old @fills, ender, corrected, plain_log.fills, @fills)
+  proof playing_keeps_own_side(old self, ender, corrected.odometer, plain_log, @fills)
 }
 
 // Moves an ender past another fill. It leaves no gap where it was, and takes along only a mark of
@@ -160,16 +175,21 @@ fn FuelLog.move_passing_no_gap(edit self, ender: Fill, corrected: Fill) {
 
   claim if succeeds { is_corrected(old @fills, ender, corrected, @fills) }
   claim @deleted_marks == old @deleted_marks
+  claim is_ready_to_play(old self, ender, self)
 
   is_marked = corrected.follows_gap and (@has_own_mark(ender) or not ender.follows_gap)
   var next = copy self
   next.delete_passing_no_gap(ender)
+  spec gaps = next.ended_gaps
   entered = Entered { odometer: corrected.odometer, is_marked }
   next.ended_gaps = next.ended_gaps.map(gap => {
     if gap.is_ended_by(ender) { EndedGap { ..gap, since: [entered] + gap.since[1..] } } else { gap }
   })
 
+  proof new_ender_keeps_sides(self, ender, gaps, next.ended_gaps)
+  spec left = next
   next.add(Fill { ..corrected, follows_gap: is_marked })
+  proof adding_keeps_sides(self, ender, left, next)
   spec plain_fills = next.fills
   prove is_corrected(@fills, ender, corrected, plain_fills)
 
@@ -177,6 +197,8 @@ fn FuelLog.move_passing_no_gap(edit self, ender: Fill, corrected: Fill) {
   if next.ended_gaps.any(gap => gap.is_ended_by(corrected) and gap.faces(corrected)) {
     next.set_marks(Map.of([entered], it => (it.odometer, it.is_marked)))
     proof marks_change_no_receipt(@fills, ender, corrected, plain_fills, next.fills)
+    prove every fill in @fills { fill == ender or fill.odometer != corrected.odometer }
+    prove keeps_other_marks(@fills, ender, next.fills)
   }
 
   self = next
@@ -204,6 +226,7 @@ fn FuelLog.delete_passing_no_gap(edit self, ender: Fill) {
   }
 
   claim @deleted_marks == old @deleted_marks
+  claim is_ready_to_play(old self, ender, self)
 
   proof all_are_in_order(@fills)
   at = @fills.find(ender) else fail Refusal.gone
@@ -216,13 +239,23 @@ fn FuelLog.delete_passing_no_gap(edit self, ender: Fill) {
 // now come out differently are changed, so whatever else has happened to those fills stands.
 fn FuelLog.play_again(edit self, ender: Fill, before: Set<Odometer>, keeps_marks: Bool) {
   claim changes_only_gaps(old self, self)
+  claim keeps_spared_marks(old self, ender.odometer, @fills)
 
   reopened = @ended_gaps.filter(it => it.is_ended_by(ender))
   @ended_gaps.retain(it => not it.is_ended_by(ender))
   var marks = Map<Odometer, Bool>(), waiting = List<WaitingGap>()
+  spec fills = @fills
   for ended in reopened {
+    invariant every fill in fills {
+      if spares(old @ended_gaps, ender.odometer, fill) { not marks.has(fill.odometer) }
+    }
+
     played = ended.played(@fills)
     for fill in played.fills.filter(fill => ended.faces(fill)) {
+      invariant every own in fills {
+        if spares(old @ended_gaps, ender.odometer, own) { not marks.has(own.odometer) }
+      }
+
       if fill.follows_gap != before.has(fill.odometer) and (fill.follows_gap or not keeps_marks) {
         marks[fill.odometer] = fill.follows_gap
       }
@@ -233,8 +266,12 @@ fn FuelLog.play_again(edit self, ender: Fill, before: Set<Odometer>, keeps_marks
   }
 
   @set_marks(marks)
+  spec marked = @fills
   for gap in waiting {
     invariant changes_only_gaps(old self, self)
+    invariant every i, fill in marked {
+      if fill.follows_gap { @fills[i].follows_gap }
+    }
 
     self = @with_gap(gap)
   }
@@ -242,7 +279,10 @@ fn FuelLog.play_again(edit self, ender: Fill, before: Set<Odometer>, keeps_marks
 
 // The oldest fill keeps its mark while a gap waits before it.
 fn FuelLog.set_marks(edit self, marks: Map<Odometer, Bool>) {
-  claim changes_only_gaps(old self, self)
+  claim changes_only_gaps(old self, self) and @ended_gaps == old @ended_gaps
+  claim every i, fill in old @fills {
+    if fill.follows_gap and not marks.has(fill.odometer) { @fills[i] == fill }
+  }
 
   @fills = List.filled_by(@fills.size, i => {
     is_marked = marks.get(@fills[i].odometer) else @fills[i].follows_gap

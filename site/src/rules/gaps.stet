@@ -121,6 +121,9 @@ fn FuelLog.note_answer(edit self, from: Int, to: Int, is_missing: Bool) {
   })
 
   claim if is_missing { @deleted_marks == old @deleted_marks }
+  claim every gap in @ended_gaps {
+    any earlier in old @ended_gaps { is_same_gap(earlier, gap) }
+  }
 
   for edit ended in @ended_gaps {
     for edit entered in ended.since {

@@ -4,7 +4,7 @@ import json { Json }
 import uuid { Uuid }
 import ./fill { Fill, Money, Mpg, Odometer, Stop }
 
-part gaps, gap_enders, old_log, specs/log, proofs/log
+part gaps, gap_enders, old_log, specs/log, proofs/log, proofs/own_side
 
 pub type FuelLog {
   pub readonly fills: List<Fill> = [],
@@ -98,6 +98,8 @@ pub fn FuelLog.add(edit self, fill: Fill) {
     }
   }
 
+  claim ends_only_outer_gaps(old self, @ended_gaps)
+
   at = @place_for(fill)
   var lands_in_gap = false
   if at == @fills.size {
@@ -137,8 +139,12 @@ pub fn FuelLog.delete(edit self, fill: Fill) {
     every stop in marks_without(old self, fill) { remembers(self, stop) }
   }
 
+  claim keeps_own_side(old self, fill, @fills)
+
   if @is_gap_ender(fill) { @delete_gap_ender(fill) } else { @delete_passing_gap(fill) }
+  spec plain_log = self
   @restore_gaps()
+  proof gains_keep_own_side(old self, fill, plain_log, self)
 }
 
 // A gap before the fill passes to the next one, since deleting a receipt doesn't find another.
@@ -164,6 +170,8 @@ fn FuelLog.delete_passing_gap(edit self, fill: Fill) {
   claim if succeeds and @fills.size > 0 {
     @deleted_marks == old @deleted_marks + if fill.follows_gap { [fill.stop()] } else { [] }
   }
+
+  claim is_ready_to_play(old self, fill, self)
 
   proof all_are_in_order(@fills)
   at = @fills.find(fill) else fail Refusal.gone
@@ -202,15 +210,18 @@ pub fn FuelLog.correct(edit self, original: Fill, corrected: Fill) {
     every stop in old @deleted_marks { remembers(self, stop) }
   }
 
+  claim keeps_own_side(old self, original, @fills)
+
   if @is_gap_ender(original) {
     @correct_gap_ender(original, corrected)
   } else {
     @correct_passing_gap(original, corrected)
   }
 
-  spec plain_fills = @fills
+  spec plain_log = self
   @restore_gaps()
-  proof marks_change_no_receipt(old @fills, original, corrected, plain_fills, @fills)
+  proof marks_change_no_receipt(old @fills, original, corrected, plain_log.fills, @fills)
+  proof gains_keep_own_side(old self, original, plain_log, self)
 }
 
 // A correction that moves a fill past another is `delete_passing_gap` and then `add`.
@@ -261,6 +272,8 @@ fn FuelLog.correct_passing_gap(edit self, original: Fill, corrected: Fill) {
   }
 
   claim if not moves { keeps_waiting_gaps(old self, self) }
+  claim if not moves { keeps_sides(old self, original, @ended_gaps) }
+  claim keeps_other_marks(old @fills, original, @fills)
   claim if corrected.follows_gap or not original.follows_gap {
     every stop in old @deleted_marks { @deleted_marks.has(stop) }
   }
@@ -282,7 +295,9 @@ fn FuelLog.correct_passing_gap(edit self, original: Fill, corrected: Fill) {
       @note_answer(original.odometer - 1, original.odometer, corrected.follows_gap)
     }
 
+    spec gaps = @ended_gaps
     note_reading(edit @ended_gaps, original.odometer, corrected.odometer)
+    proof new_reading_keeps_sides(old self, original, corrected.odometer, gaps, @ended_gaps)
     @fills[at] = corrected
     if not @fills[0].follows_gap { @gap_start = none }
   } else {

@@ -197,6 +197,34 @@ fn type_in_both(edit log: FuelLog, edit other: FuelLog, side: Side, entries: [Ty
   }
 }
 
+test "deleting or correcting the fill that ended a gap changes no mark on the log's own side" (
+  marks: u8,
+  ender: Typed,
+  since: List<Typed>,
+  right: Typed?,
+) {
+  side = each(Side.all)
+  var log = waiting_at(side)
+  for reading in [0, 3] {
+    log.add(Typed { reading, day: 0, is_marked: false }.fill(side, 2000 + reading))
+  }
+
+  for i, fill in copy log.fills {
+    if ((marks >> i) & 1) == 1 { log.set_gap(fill.odometer - 1, fill.odometer, true) }
+  }
+
+  own_side = copy log.fills
+  if not type_in(edit log, ender.fill(side, 0)) or is_waiting(log) { return }
+  for i, typed in since { _ = type_in(edit log, typed.fill(side, i + 1)) }
+  entered = find(log, ender.fill(side, 0)) else panic("it's there")
+  match right {
+    some(typed) => _ = log.correct(entered, typed.fill(side, 0)) catch _ { return }
+    none => log.delete(entered)
+  }
+
+  expect own_side.all(fill => log.fills.has(fill))
+}
+
 type Closing = unticked | nothing_missing | found
 
 test "however the driver closes the gap, correcting or deleting the fill doesn't bring it back" {

@@ -228,3 +228,29 @@ spec fn changes_only_gaps(before: FuelLog, after: FuelLog) -> Bool {
     and cost_of(after.fills) == cost_of(before.fills)
     and after.deleted_marks == before.deleted_marks
 }
+
+// Each marked fill on the log's own side of the gaps that `ender` ended is still there, and marked.
+spec fn keeps_own_side(before: FuelLog, ender: Fill, after: [Fill]) -> Bool {
+  every fill in before.fills {
+    if fill != ender
+        and fill.follows_gap
+        and is_on_own_side(fill, ender, before.fills, before.ended_gaps) {
+      after.has(fill)
+    }
+  }
+}
+
+// If the fill lies beyond where one of these gaps waited, some other fill than `ender` ended that.
+spec fn is_on_own_side(fill: Fill, ender: Fill, fills: [Fill], gaps: [EndedGap]) -> Bool {
+  every gap in gaps {
+    if is_beyond(gap.waited, fill) {
+      any other in fills { other != ender and ender_of(gap) == other.odometer }
+    }
+  }
+}
+
+spec fn is_beyond(gap: WaitingGap, fill: Fill) -> Bool {
+  if gap.side == :after { fill.odometer > gap.reading } else { fill.odometer < gap.reading }
+}
+
+spec fn ender_of(gap: EndedGap) -> Odometer? { gap.since.first()?.odometer }
