@@ -8,12 +8,13 @@ import widgets/toasts
 import ./calendar
 import ./choice
 import ./words
-import ./rules/backup { FileCar, Gap, add_waiting_gaps }
+import ./rules/car_rows { FileCar }
 import ./rules/economy { measure }
 import ./rules/fill { Fill }
 import ./rules/garage { Car, Garage, Name, from_saved }
 import ./rules/importing { ImportRefusal, import_cars, with_ids }
 import ./rules/log { FuelLog, Refusal, WaitingGap }
+import ./rules/merging { Gap, add_waiting_gaps }
 import ./rules/review { Reviewed, review }
 import ./rules/sample { sample_garage }
 import ./rules/seasons { compare, trusted }

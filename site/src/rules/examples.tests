@@ -1,7 +1,8 @@
 // Short ways to write fills in tests.
 import time { Date }
 import uuid { Uuid }
-import ./backup { Backup, from_csv, to_csv }
+import ./backup { from_csv, to_csv }
+import ./car_rows { CarRows }
 import ./fill { Amount, Fill, Odometer, Paid, Stop }
 import ./garage { Car, Garage, Name }
 import ./log { FuelLog }
@@ -90,7 +91,7 @@ pub fn garage_of(cars: [Car]) -> Garage {
 pub fn csv_of(log: FuelLog) -> Text { to_csv(Garage(Car { id: car_id(0), log })) }
 
 // The rows of a file that has one car, named or not.
-pub fn rows_in(text: Str, today: Date) -> Backup {
+pub fn rows_in(text: Str, today: Date) -> CarRows {
   match from_csv(text, today) {
     :unnamed(rows) => rows
     :named([car]) => car.rows

@@ -1,13 +1,13 @@
 // Gives each of a file's cars to one of the household's. Its rows are then merged as in
-// backup.stet.
+// merging.stet.
 import time { Date }
 import uuid { Uuid }
-import ./backup {
-  Backup, FileCar, has_id, has_all_keeping_marks, import_into, look_alike, with_corrected_readings,
-}
+import ./car_rows { CarRows, FileCar }
 import ./fill { Fill, Odometer }
 import ./garage { Car, Garage, Name, is_same_name, seed_for_car }
-import ./log { FuelLog, Refusal }
+import ./log { FuelLog, Refusal, has_all_keeping_marks, has_id }
+import ./matching { look_alike, matched_by_id, with_corrected_readings }
+import ./merging { import_into }
 
 const default_name: Name = Garage().cars[0].name
 
@@ -94,7 +94,7 @@ pub fn free_name(garage: Garage, file: [FileCar]) -> Name {
 
 // The rows as they concern the car that they go to. Those that it has are under its own readings,
 // and those that another car has are gone.
-pub fn rows_for(garage: Garage, from: FileCar) -> Backup {
+pub fn rows_for(garage: Garage, from: FileCar) -> CarRows {
   claim every car in garage.cars {
     car.id == destination(garage, from)?.id
       or every row in result.fills { not has_id(car.log.fills, row.id) }
@@ -104,7 +104,7 @@ pub fn rows_for(garage: Garage, from: FileCar) -> Backup {
   others = garage.cars.filter(car => car.id != own?.id)
   elsewhere = receipt_ids(others)
   kept = from.rows.without(fill => fill.id is some(id) and elsewhere.has(id))
-  kept.matched_by_id(own?.log else FuelLog())
+  matched_by_id(kept, own?.log else FuelLog())
 }
 
 fn receipt_ids(cars: [Car]) -> Set<Uuid> {
@@ -191,7 +191,7 @@ fn spare_receipts(garage: Garage, file: [FileCar], matched: [FileCar]) -> Map<Da
 pub fn with_ids(file: [FileCar], seed: Uuid) -> List<FileCar> {
   List.filled_by(file.size, at => {
     (car, own_seed) = (file[at], seed_for_car(seed, at))
-    rows = Backup { ..car.rows, fills: car.rows.fills.map(fill => fill.with_id(own_seed)) }
+    rows = CarRows { ..car.rows, fills: car.rows.fills.map(fill => fill.with_id(own_seed)) }
     FileCar { ..car, rows }
   })
 }

@@ -5,7 +5,7 @@ import ./fill { Money }
 
 const seed = Uuid { high: 0x100, low: 0 }
 
-fn sheet(name: Name, fills: List<Fill>) -> FileCar { FileCar { name, rows: Backup { fills } } }
+fn sheet(name: Name, fills: List<Fill>) -> FileCar { FileCar { name, rows: CarRows { fills } } }
 
 fn exported(garage: Garage) -> List<FileCar> {
   :named(cars) = from_csv(to_csv(garage), day(99)) else panic("an export names its cars")
@@ -185,7 +185,7 @@ test "however a marked first fill leaves, its gap reaches back to a lower readin
     :deleted => log.delete(first)
     :moved => log.correct(first, full(1200, on_day: 9))
     :skipped => {
-      rows = Backup { fills: log.fills }.without(row => row == first)
+      rows = CarRows { fills: log.fills }.without(row => row == first)
       log = FuelLog()
       import_into(edit log, rows)
     }

@@ -1,8 +1,8 @@
 // Receipts that are deleted and come back, rightly or with slips in their readings and dates.
-import ./backup { merge }
 import ./examples { after_gap, full, log_of }
 import ./fill { Fill, Money }
 import ./log { FuelLog, Side }
+import ./merging { merge }
 import ./stretches { route_of }
 
 // A few readings and days, so that slips often land on, between and beyond the real receipts.

@@ -5,10 +5,12 @@ import widgets/toasts
 import ../calendar
 import ../logbook
 import ../words
-import ../rules/backup { FileCar }
+import ../rules/backup
+import ../rules/car_rows { FileCar }
 import ../rules/fill { Fill }
 import ../rules/garage { Car }
 import ../rules/importing { destination, find_twins, free_name, namesake, rows_for }
+import ../rules/merging { disputed_gaps, disputed_waiting_gaps }
 
 var chosen_files: List<File> = []
 var is_asking_which_car = false
@@ -142,8 +144,8 @@ fn settle_readings(file: List<FileCar>) -> List<FileCar> {
 fn settle_gaps(from: FileCar) {
   car = destination(logbook.household, from) else return
   file = rows_for(logbook.household, from)
-  gaps = backup.disputed_gaps(file.fills, car.log)
-  waiting = backup.disputed_waiting_gaps(file, car.log)
+  gaps = disputed_gaps(file.fills, car.log)
+  waiting = disputed_waiting_gaps(file, car.log)
   var named = gaps.map(gap => "before {words.miles(gap.to)}")
   for gap in waiting {
     place = "{gap.side.name} {words.miles(gap.reading)}"

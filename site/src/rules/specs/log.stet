@@ -28,6 +28,14 @@ pub spec fn marked_if(fill: Fill, has_gap: Bool) -> Fill {
   Fill { ..fill, follows_gap: fill.follows_gap or has_gap }
 }
 
+pub spec fn has_reading(fills: [Fill], reading: Int) -> Bool {
+  any fill in fills { fill.odometer == reading }
+}
+
+pub spec fn has_id(fills: [Fill], id: Uuid?) -> Bool {
+  id is not none and any fill in fills { fill.id == id }
+}
+
 // Whether the mile up to this reading lies between two fills that have one missing between them.
 pub spec fn is_in_gap(fills: [Fill], mile: Int) -> Bool {
   any i in 1..fills.size {
@@ -179,6 +187,13 @@ spec fn are_same_receipts(before: [Fill], after: [Fill]) -> Bool {
 
 spec fn has_ignoring_mark(fills: [Fill], receipt: Fill) -> Bool {
   any fill in fills { fill == Fill { ..receipt, follows_gap: fill.follows_gap } }
+}
+
+// Each of `receipts` is among `fills`, and may have gained a mark but not lost one.
+pub spec fn has_all_keeping_marks(fills: [Fill], receipts: [Fill]) -> Bool {
+  every receipt in receipts {
+    any fill in fills { fill == marked_if(receipt, fill.follows_gap) }
+  }
 }
 
 // Every fill but `changed` is as it was, except that the next may have been passed a gap.

@@ -1,5 +1,5 @@
 // The lemmas behind `merge`. In each, `before` is the log as it was when the import began.
-part of backup
+part of merging
 
 spec fn is_outward(first: Int, fills: [Fill]) -> Bool {
   every i, later in fills {
