@@ -2,7 +2,7 @@
 import time { Date }
 import uuid { Uuid }
 import ./backup { from_csv, to_csv }
-import ./car_rows { CarRows }
+import ./car_rows { CarRows, FileCar }
 import ./fill { Amount, Fill, Odometer, Paid, Stop }
 import ./garage { Car, Garage, Name }
 import ./log { FuelLog }
@@ -97,4 +97,13 @@ pub fn rows_in(text: Str, today: Date) -> CarRows {
     :named([car]) => car.rows
     :named(_) => panic("the file hasn't just one car")
   }
+}
+
+pub const seed = Uuid { high: 0x100, low: 0 }
+
+pub fn sheet(name: Name, fills: List<Fill>) -> FileCar { FileCar { name, rows: CarRows { fills } } }
+
+pub fn exported(garage: Garage) -> List<FileCar> {
+  :named(cars) = from_csv(to_csv(garage), day(99)) else panic("an export names its cars")
+  cars
 }

@@ -25,6 +25,9 @@ pub data Car {
 
 pub Car is Json
 
+// A new log's one car has this name.
+pub const default_name: Name = Car { id: uuid.nil }.name
+
 pub type Garage { pub readonly cars: List<Car> }
   claim 1 <= @cars.size <= max_cars
   claim are_distinct(@cars)

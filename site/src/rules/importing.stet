@@ -1,15 +1,11 @@
 // Gives each of a file's cars to one of the household's. Its rows are then merged as in
 // merging.stet.
-import time { Date }
 import uuid { Uuid }
 import ./car_rows { CarRows, FileCar }
-import ./fill { Fill, Odometer }
-import ./garage { Car, Garage, Name, is_same_name, seed_for_car }
+import ./garage { Car, Garage, Name, default_name, is_same_name, seed_for_car }
 import ./log { FuelLog, Refusal, has_all_keeping_marks, has_id }
-import ./matching { look_alike, matched_by_id, with_corrected_readings }
+import ./matching { matched_by_id }
 import ./merging { import_into }
-
-const default_name: Name = Garage().cars[0].name
 
 // Each case starts with the name of the car that can't be imported.
 pub type ImportRefusal =
@@ -120,71 +116,6 @@ fn receipt_ids(cars: [Car]) -> Set<Uuid> {
   }
 
   ids
-}
-
-// A row that looks like the receipt at `reading`. That's in its own car, unless `elsewhere` names
-// one.
-pub data Twin { row: Fill, reading: Odometer, elsewhere: Name? = none }
-
-// Finds the rows that look like receipts which the file doesn't otherwise account for, first in
-// their own car and then in the others. It also returns the file as it is if they're skipped.
-pub fn find_twins(garage: Garage, file: [FileCar]) -> (List<Twin>, List<FileCar>) {
-  var twins = List<Twin>(), skipping = List<FileCar>()
-  for from in file {
-    rows = rows_for(garage, from)
-    corrected = with_corrected_readings(rows.fills, destination(garage, from)?.log else FuelLog())
-    for i, row in rows.fills {
-      if corrected[i] != row { twins.push(Twin { row, reading: corrected[i].odometer }) }
-    }
-
-    skipping.push(FileCar { ..from, rows: rows.with_readings_of(corrected) })
-  }
-
-  // A receipt that has kept its reading is the likelier twin, so those are paired first.
-  var spares = spare_receipts(garage, file, skipping)
-  for needs_same_reading in [true, false] {
-    for edit from in skipping {
-      own = destination(garage, from)
-      known = Set.of((own?.log else FuelLog()).fills.map(fill => fill.odometer))
-      var paired = Set<Odometer>()
-      for row in from.rows.fills {
-        if known.has(row.odometer) { continue }
-        if edit spares.get(row.date) is some(same_day)
-            and same_day.find_where(spare => {
-              spare.car != own?.name
-                and look_alike(spare.fill, row)
-                and (spare.fill.odometer == row.odometer or not needs_same_reading)
-            }) is some(at) {
-          spare = same_day.remove(at)
-          twins.push(Twin { row, reading: spare.fill.odometer, elsewhere: spare.car })
-          paired.add(row.odometer)
-        }
-      }
-
-      from.rows = from.rows.without(row => paired.has(row.odometer))
-    }
-  }
-
-  (twins, skipping)
-}
-
-data Spare { car: Name, fill: Fill }
-
-// The receipts that no row stands for, either by its id or as its twin in the same car.
-fn spare_receipts(garage: Garage, file: [FileCar], matched: [FileCar]) -> Map<Date, List<Spare>> {
-  ids = Set.of(file.flat_map(from => from.rows.fills).filter_map(row => row.id))
-  var spares = Map<Date, List<Spare>>()
-  for car in garage.cars {
-    given = matched.filter(from => destination(garage, from)?.id == car.id)
-    rows = Map.of(given.flat_map(from => from.rows.fills), row => (row.odometer, row))
-    for fill in car.log.fills {
-      if fill.id is some(id) and ids.has(id) { continue }
-      if rows.get(fill.odometer) is some(row) and look_alike(fill, row) { continue }
-      spares.get_or_insert(fill.date, []).push(Spare { car: car.name, fill })
-    }
-  }
-
-  spares
 }
 
 // Gives an id to each receipt that has none.

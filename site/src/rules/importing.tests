@@ -1,39 +1,8 @@
-import ./backup { from_csv, to_csv }
-import ./examples { after_gap, car_id, car_of, day, fills_and_gaps, full, garage_of, log_of }
-
-import ./fill { Money }
-
-const seed = Uuid { high: 0x100, low: 0 }
-
-fn sheet(name: Name, fills: List<Fill>) -> FileCar { FileCar { name, rows: CarRows { fills } } }
-
-fn exported(garage: Garage) -> List<FileCar> {
-  :named(cars) = from_csv(to_csv(garage), day(99)) else panic("an export names its cars")
-  cars
+import ./examples {
+  after_gap, car_id, car_of, day, exported, fills_and_gaps, full, garage_of, log_of, seed, sheet,
 }
-
-test "each of another car's receipts stands for one row, and first for the one at its reading" {
-  garage = garage_of([car_of(0, "Civic"), car_of(1, "Truck", [full(600)])])
-  (twins, skipping) = find_twins(garage, [sheet("Civic", [full(300), full(600), full(900)])])
-  expect twins == [Twin { row: full(600), reading: 600, elsewhere: "Truck" }]
-  expect skipping == [sheet("Civic", [full(300), full(900)])]
-}
-
-test "a receipt that the file also has, for its own car, is no twin" {
-  garage = garage_of([car_of(0, "Civic"), car_of(1, "Truck", [full(600)])]).with_ids(seed)
-  truck = each(exported(garage)[0], sheet("Truck", [full(600)]))
-  expect find_twins(garage, [sheet("Civic", [full(600)]), truck]).0.is_empty()
-
-  // Another receipt at its reading doesn't account for it.
-  other = sheet("Truck", [full(600, paid: 70)])
-  expect find_twins(garage, [sheet("Civic", [full(600)]), other]).0.size == 1
-}
-
-test "a car isn't made for rows that are all skipped" {
-  var garage = garage_of([car_of(0, "Civic", [full(600)])])
-  import_cars(edit garage, find_twins(garage, [sheet("Van", [full(610)])]).1, seed)
-  expect garage.cars.size == 1
-}
+import ./fill { Fill, Money }
+import ./twins { find_twins }
 
 test "two cars that have swapped names each get their own rows back" {
   fills = [full(0), full(300, paid: 70)]

@@ -9,8 +9,9 @@ import ../rules/backup
 import ../rules/car_rows { FileCar }
 import ../rules/fill { Fill }
 import ../rules/garage { Car }
-import ../rules/importing { destination, find_twins, free_name, namesake, rows_for }
+import ../rules/importing { destination, free_name, namesake, rows_for }
 import ../rules/merging { disputed_gaps, disputed_waiting_gaps }
+import ../rules/twins { find_twins }
 
 var chosen_files: List<File> = []
 var is_asking_which_car = false

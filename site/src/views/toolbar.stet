@@ -6,12 +6,12 @@ import widgets/dialog
 import ../calendar
 import ../logbook
 import ../rules/backup
-import ../rules/garage { Garage }
+import ../rules/garage { default_name }
 import ./importer { import_files }
 
 pub view Toolbar() {
   live is_empty = logbook.household.cars.all(car => car.log.fills.is_empty())
-  live is_new = @is_empty and logbook.household.cars.all(car => car.name == Garage().cars[0].name)
+  live is_new = @is_empty and logbook.household.cars.all(car => car.name == default_name)
 
   <div class="row end">
     <button
