@@ -10,7 +10,7 @@ import ./views/all_cars { AllCars }
 import ./views/cars { Cars }
 import ./views/editor { Editor }
 import ./views/figures { Figures }
-import ./views/importer { SameCar, WhichCar }
+import ./views/importer { ImportQuestion }
 import ./views/money { Shares, Spending }
 import ./views/notices { Notices }
 import ./views/pump { Pump }
@@ -43,8 +43,7 @@ view Page() {
       </tabs.Panel>
     </main>
     <Editor/>
-    <WhichCar/>
-    <SameCar/>
+    <ImportQuestion/>
     <dialog.ConfirmDialog/>
     <tooltips.Tooltips/>
     <toasts.ToastList/>

@@ -13,13 +13,13 @@ import ../rules/importing { destination, free_name, namesake, rows_for }
 import ../rules/merging { disputed_gaps, disputed_waiting_gaps }
 import ../rules/twins { find_twins }
 
-var chosen_files: List<File> = []
-var is_asking_which_car = false
-var picked: Car? = none
+// Each of these asks which of the driver's cars a file's rows are for, if any.
+type Question = which_car | same_car(from: FileCar, own: Car)
+type Answer = mine(Car) | another
 
-// This is the file's car and the driver's, while he's asked whether they're the same.
-var namesakes: (FileCar, Car)? = none
-var is_same_car: Bool? = none
+var chosen_files: List<File> = []
+var question: Question? = none
+var answer: Answer? = none
 
 pub fn import_files(files: [File]) { @chosen_files.extend(files) }
 
@@ -59,68 +59,67 @@ fn import_file(file: File) {
   for car in settled { await settle_gaps(car) }
 }
 
+// These three return none if he cancels.
 fn which_car() -> Car? {
   if not logbook.has_several_cars { return logbook.household.cars[0] }
-  (@is_asking_which_car, @picked) = (true, none)
-  await until not @is_asking_which_car
-  @picked.take()
+  if await ask(:which_car) is some(:mine(car)) { car } else { none }
 }
 
-// Returns none if he cancels.
 fn settle_namesake(take file: List<FileCar>) -> List<FileCar>? {
   for at in 0..file.size {
     own = namesake(logbook.household, file[at]) else continue
-    (@namesakes, @is_same_car) = ((file[at], own), none)
-    await until @namesakes is none
-    if not (try @is_same_car) { file[at].name = free_name(logbook.household, file) }
+    reply = try await ask(:same_car(file[at], own))
+    if reply == :another { file[at].name = free_name(logbook.household, file) }
   }
 
   file
 }
 
-pub view SameCar() {
-  if @namesakes is some((from, own)) {
-    <dialog.AlertDialog aria-labelledby="same-title" on.close={@namesakes = none}>
+fn ask(take asked: Question) -> Answer? {
+  @question = asked
+  await until @question is none
+  @answer.take()
+}
+
+fn reply_with(take reply: Answer?) { (@question, @answer) = (none, reply) }
+
+pub view ImportQuestion() {
+  if @question is some(question) {
+    <dialog.AlertDialog aria-labelledby="import-title" on.close={reply_with(none)}>
       <div class="stack">
-        <hgroup>
-          <h2 id="same-title">"Is this the same car?"</h2>
-          <p>
-            "The file's car and yours are both named {own.name}, but have no receipt in common. The file's was last at {latest(from.rows.fills)}, and yours at {latest(own.log.fills)}."
-          </p>
-        </hgroup>
-        <button on.click={(@namesakes, @is_same_car) = (none, true)}>
-          "Yes, it's the same car"
-        </button>
-        <button on.click={(@namesakes, @is_same_car) = (none, false)}>
-          "No, it's a different car"
-        </button>
-        <button class="ghost" autofocus on.click={@namesakes = none}>"Cancel"</button>
+        match question {
+          :which_car => <WhichCar/>
+          :same_car(from, own) => <SameCar from={from} own={own}/>
+        }
+        <button class="ghost" autofocus on.click={reply_with(none)}>"Cancel"</button>
       </div>
     </dialog.AlertDialog>
   }
+}
+
+view WhichCar() {
+  <hgroup>
+    <h2 id="import-title">"Which car is this file for?"</h2>
+    <p>"It doesn't name one."</p>
+  </hgroup>
+  for car in logbook.household.cars {
+    <button class="car" on.click={reply_with(:mine(car))}>{car.name}</button>
+  }
+}
+
+view SameCar(from: FileCar, own: Car) {
+  <hgroup>
+    <h2 id="import-title">"Is this the same car?"</h2>
+    <p>
+      "The file's car and yours are both named {own.name}, but have no receipt in common. The file's was last at {latest(from.rows.fills)}, and yours at {latest(own.log.fills)}."
+    </p>
+  </hgroup>
+  <button on.click={reply_with(:mine(own))}>"Yes, it's the same car"</button>
+  <button on.click={reply_with(:another)}>"No, it's a different car"</button>
 }
 
 fn latest(fills: [Fill]) -> Text {
   words.stop(fills.max_by(fill => fill.odometer) else panic("both cars have receipts"))
-}
-
-pub view WhichCar() {
-  if @is_asking_which_car {
-    <dialog.AlertDialog aria-labelledby="which-title" on.close={@is_asking_which_car = false}>
-      <div class="stack">
-        <hgroup>
-          <h2 id="which-title">"Which car is this file for?"</h2>
-          <p>"It doesn't name one."</p>
-        </hgroup>
-        for car in logbook.household.cars {
-          <button class="car" on.click={(@is_asking_which_car, @picked) = (false, car)}>
-            {car.name}
-          </button>
-        }
-        <button class="ghost" autofocus on.click={@is_asking_which_car = false}>"Cancel"</button>
-      </div>
-    </dialog.AlertDialog>
-  }
 }
 
 // Two real fills can be alike, so only the driver can say whether these are.
