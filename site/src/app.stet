@@ -5,6 +5,7 @@ import widgets/toasts
 import widgets/tooltips
 import ./choice
 import ./logbook
+import ./standings
 import ./rules/garage { Car }
 import ./views/all_cars { AllCars }
 import ./views/cars { Cars }
@@ -72,18 +73,18 @@ view OneCar() {
 
 // Whatever needs the driver's attention comes before the charts.
 view Report(car: Car) {
-  live is_decline = logbook.comparison?.is_decline == true
+  live is_decline = standings.chosen.has_decline()
 
   <Question/>
   <Figures
-    overall={logbook.overall}
-    doubt_count={logbook.doubts.size}
+    overall={standings.chosen.overall}
+    doubt_count={standings.chosen.doubts.size}
     spent={logbook.current.spent()}
     receipt_count={logbook.current.fills.size}
   />
-  if @is_decline { <Season comparison={logbook.comparison}/> }
-  if logbook.reviewed.last() is some(latest) { <Trends latest={latest}/> }
-  if not @is_decline { <Season comparison={logbook.comparison}/> }
+  if @is_decline { <Season comparison={standings.chosen.comparison}/> }
+  if standings.chosen.reviewed.last() is some(latest) { <Trends latest={latest}/> }
+  if not @is_decline { <Season comparison={standings.chosen.comparison}/> }
   <Spending cars={[car]}><Shares/></Spending>
   <Receipts/>
 }

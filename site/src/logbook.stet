@@ -8,18 +8,16 @@ import widgets/toasts
 import ./calendar
 import ./choice
 import ./words
+import ./rules/adding { add_to }
 import ./rules/car_rows { FileCar }
-import ./rules/economy { measure }
 import ./rules/fill { Fill }
 import ./rules/garage { Car, Garage, Name, from_saved }
 import ./rules/importing { ImportRefusal, import_cars, with_ids }
 import ./rules/log { FuelLog, Refusal, WaitingGap }
 import ./rules/merging { Gap, add_waiting_gaps }
-import ./rules/review { Reviewed, review }
+import ./rules/review { Reviewed }
 import ./rules/sample { sample_garage }
-import ./rules/seasons { compare, trusted }
-import ./rules/standing { standing_of }
-import ./rules/stretches { Stretch, route_of }
+import ./rules/stretches { Stretch }
 
 live saved = storage.slot(
   "fuel-log",
@@ -71,13 +69,6 @@ pub live chosen_id = if @is_sample { @sample_choice } else { @own_choice }
 // This is none once another tab has removed the car.
 pub live chosen: Car? = @household.car(@chosen_id)
 pub live current: FuelLog = @chosen?.log else FuelLog()
-pub live route = route_of(@current)
-pub live reviewed = review(@route.stretches)
-pub live doubts = @reviewed.filter(it => it.verdict == :doubtful)
-pub live believed = trusted(@reviewed)
-pub live comparison = compare(@believed)
-pub live overall = measure(@route.stretches)
-pub live standings = Map.of(@household.cars, car => (car.id, standing_of(car.log)))
 
 var history = undo.History<Garage>.new(max_steps: 50)
 pub live can_undo = @history.can_undo()
@@ -120,19 +111,6 @@ pub fn remove_car(car: Car) {
 pub fn add(fill: Fill, closing: read Stretch? = none) fails Refusal {
   receipt = fill.with_id(new_seed())
   change_log(log => add_to(edit log, receipt, closing), what: "fill")
-}
-
-pub fn add_to(edit log: FuelLog, fill: Fill, closing: read Stretch?) fails Refusal {
-  // A gap is closed only in a stretch that's still just as the driver saw it.
-  claim if succeeds and closing is some(seen) and route_of(old log) returns parts {
-    parts.stretches.has(seen)
-  }
-
-  claim if fails { identical(log, old log) }
-
-  stretch = closing else return log.add(fill)
-  if not route_of(log).stretches.has(stretch) { fail Refusal.stretch_changed }
-  log.add_missing(fill, stretch.start.odometer, stretch.end.odometer)
 }
 
 pub fn correct(original: Fill, corrected: Fill) fails Refusal {

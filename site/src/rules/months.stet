@@ -14,8 +14,8 @@ pub data Driving {
   left_out: Int = 0,
 }
 
-// `doubts` are the fills that are marked "Too good?".
-pub fn driving_in(month: YearMonth, log: FuelLog, doubts: [Fill]) -> Driving {
+// `questioned` are the fills that are marked "Too good?".
+pub fn driving_in(month: YearMonth, log: FuelLog, questioned: [Fill]) -> Driving {
   claim result.miles == miles_in(month, log.fills)
   claim result.gallons == gallons_in(month, log.fills)
 
@@ -27,7 +27,7 @@ pub fn driving_in(month: YearMonth, log: FuelLog, doubts: [Fill]) -> Driving {
       and every fill in bought { not fill.follows_gap })
   claim if result.measure is some(it) { it.miles == result.miles and it.gallons == result.gallons }
   claim result.is_in_question
-    == (result.measure is not none and any fill in bought { doubts.has(fill) })
+    == (result.measure is not none and any fill in bought { questioned.has(fill) })
   claim result.left_out == if result.measure is none and result.gallons > 0 { 1 } else { 0 }
 
   // Whatever the calendar does, no half-empty tank or forgotten fill can bend a month's mpg.
@@ -51,7 +51,7 @@ pub fn driving_in(month: YearMonth, log: FuelLog, doubts: [Fill]) -> Driving {
     miles: last.odometer - (before else log.fills[0]).odometer,
     gallons: own.sum(fill => fill.gallons()),
     measure,
-    is_in_question: measure is not none and own.any(fill => doubts.has(fill)),
+    is_in_question: measure is not none and own.any(fill => questioned.has(fill)),
     left_out: if measure is none { 1 } else { 0 },
   }
 }

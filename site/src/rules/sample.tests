@@ -14,5 +14,5 @@ test "in any season, the sample has one gap, one question and a decline" {
 
 test "the second car has an economy, and nothing to ask or report" {
   standing = standing_of(sample_garage(day(0)).cars[1].log)
-  expect standing.overall is not none and standing.doubts.is_empty() and not standing.has_decline
+  expect standing.overall is not none and standing.doubts.is_empty() and not standing.has_decline()
 }

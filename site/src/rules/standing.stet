@@ -1,20 +1,32 @@
-// How a car is doing, in brief. It's worked out from that car's log alone.
+// All that the page works out about a car. It comes from that car's log alone.
 import ./economy { Measure, measure }
 import ./fill { Fill }
 import ./log { FuelLog }
-import ./review { review }
-import ./seasons { compare, trusted }
-import ./stretches { route_of }
+import ./review { Reviewed, review }
+import ./seasons { Comparison, compare, trusted }
+import ./stretches { Route, Stretch, route_of }
 
-// `doubts` are the fills that are marked "Too good?".
-pub data Standing { overall: Measure?, doubts: List<Fill>, has_decline: Bool }
+pub data Standing {
+  route: Route,
+  overall: Measure?,
+  reviewed: List<Reviewed>,
+  // These look too good, and the driver hasn't answered for them.
+  doubts: List<Reviewed>,
+  // These have no gap and aren't in doubt, so only they are compared with last year.
+  believed: List<Stretch>,
+  comparison: Comparison?,
+}
 
 pub fn standing_of(log: FuelLog) -> Standing {
-  stretches = route_of(log).stretches
-  reviewed = review(stretches)
-  Standing {
-    overall: measure(stretches),
-    doubts: reviewed.filter(it => it.verdict == :doubtful).map(it => it.stretch.end),
-    has_decline: compare(trusted(reviewed))?.is_decline == true,
-  }
+  route = route_of(log)
+  reviewed = review(route.stretches)
+  believed = trusted(reviewed)
+  (overall, comparison) = (measure(route.stretches), compare(believed))
+  doubts = reviewed.filter(it => it.verdict == :doubtful)
+  Standing { route, overall, reviewed, doubts, believed, comparison }
 }
+
+pub fn Standing.has_decline(self) -> Bool { @comparison?.is_decline == true }
+
+// The fills that are marked "Too good?".
+pub fn Standing.questioned_fills(self) -> List<Fill> { @doubts.map(it => it.stretch.end) }

@@ -2,6 +2,7 @@
 import fields
 import extra/data_table { column }
 import ../logbook
+import ../standings
 import ../words
 import ../rules/economy { Cents, combined }
 import ../rules/fill { Money, Mpg }
@@ -14,9 +15,9 @@ Line is fields.Fields
 
 pub view AllCars() {
   live fills = logbook.household.fills()
-  live standings = logbook.standings.values()
+  live overalls = standings.by_car.map((_, it) => it.overall).filter_map(it => it)
   live lines = logbook.household.cars.map(car => {
-    standing = logbook.standings.get(car.id) else panic("each car has a standing")
+    standing = standings.by_car.get(car.id) else panic("each car has a standing")
     Line {
       name: car.name,
       mpg: standing.overall?.mpg(),
@@ -35,8 +36,8 @@ pub view AllCars() {
   live table = data_table.table(@lines, it => it.name, @columns)
 
   <Figures
-    overall={combined(@standings.filter_map(it => it.overall))}
-    doubt_count={@standings.sum(it => it.doubts.size)}
+    overall={combined(@overalls)}
+    doubt_count={@lines.sum(it => it.doubt_count)}
     spent={logbook.household.spent()}
     receipt_count={@fills.size}
   />

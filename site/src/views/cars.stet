@@ -6,6 +6,7 @@ import widgets/dialog
 import widgets/menus
 import widgets/tabs
 import ../logbook
+import ../standings
 import ../words
 import ../rules/garage { Car, max_cars, max_name_length, name_from }
 
@@ -76,9 +77,9 @@ view Label(id: Uuid) {
   car = logbook.household.car(id) else return
 
   <span class="name">{car.name}</span>
-  if logbook.has_several_cars and logbook.standings.get(id) is some(standing) {
+  if logbook.has_several_cars and standings.by_car.get(id) is some(standing) {
     if not standing.doubts.is_empty() { " " <span class="badge warning">"Question"</span> }
-    if standing.has_decline { " " <span class="badge danger">"Decline"</span> }
+    if standing.has_decline() { " " <span class="badge danger">"Decline"</span> }
   }
 }
 

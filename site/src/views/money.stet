@@ -4,6 +4,7 @@ import locale
 import time { YearMonth }
 import widgets/floating
 import ../logbook
+import ../standings
 import ../words
 import ../rules/fill { Money }
 import ../rules/garage { Car }
@@ -102,8 +103,8 @@ view Months(months: List<YearMonth>, spent: Map<YearMonth, Money>, cars: List<Ca
 
 view MonthFigures(month: YearMonth, paid: Money, cars: List<Car>) {
   live driving = together(cars.map(car => {
-    standing = logbook.standings.get(car.id) else panic("each car has a standing")
-    driving_in(month, car.log, standing.doubts)
+    standing = standings.by_car.get(car.id) else panic("each car has a standing")
+    driving_in(month, car.log, standing.questioned_fills())
   }))
 
   <div id="month-figures" role="tooltip">

@@ -3,7 +3,9 @@ import locale
 import uuid { Uuid }
 import ../calendar
 import ../logbook
+import ../standings
 import ../words
+import ../rules/adding { add_to }
 import ../rules/entry { Entry }
 import ../rules/fill { Fill }
 import ../rules/log { FuelLog }
@@ -57,7 +59,7 @@ pub view Pump() {
     } else if @entry.fill() is some(fill) {
       <Display title="This fill" readout={preview_of(fill, @closed_gap, logbook.current)}/>
     } else if @latest is some(fill) {
-      <Display title="Last fill" readout={readout_for(fill, logbook.route)}/>
+      <Display title="Last fill" readout={readout_for(fill, standings.chosen.route)}/>
     } else {
       <Display
         title="First fill"
@@ -91,12 +93,12 @@ pub view Pump() {
 }
 
 fn gap_around(odometer: Int?) -> Stretch? {
-  stretch = try logbook.route.stretch_at(try odometer)
+  stretch = try standings.chosen.route.stretch_at(try odometer)
   if stretch.has_gap() { stretch } else { none }
 }
 
 fn preview_of(fill: Fill, closing: Stretch?, take log: FuelLog) -> Readout {
-  logbook.add_to(edit log, fill, closing) catch _ {
+  add_to(edit log, fill, closing) catch _ {
     return Readout { detail: "Check the odometer and the date." }
   }
 
@@ -106,10 +108,10 @@ fn preview_of(fill: Fill, closing: Stretch?, take log: FuelLog) -> Readout {
 fn announce(fill: Fill) {
   if not logbook.is_all_saved() { return }
   done = if logbook.is_sample { "Added to the sample." } else { "Saved." }
-  logbook.announce("{done} {readout_for(fill, logbook.route).sentence()}")
+  logbook.announce("{done} {readout_for(fill, standings.chosen.route).sentence()}")
 
   // On a phone, the question would be out of sight below the form.
-  if logbook.doubts.last()?.stretch.end.odometer == fill.odometer {
+  if standings.chosen.doubts.last()?.stretch.end.odometer == fill.odometer {
     Window.scroll_into_view("question")
   }
 }

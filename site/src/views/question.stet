@@ -2,17 +2,18 @@
 import icons { Icon }
 import locale
 import ../logbook
+import ../standings
 import ../words
 import ../rules/review { Reviewed }
 import ./editor
 
 pub view Question() {
-  if logbook.doubts.last() is some(doubt) {
+  if standings.chosen.doubts.last() is some(doubt) {
     <section id="question" class="panel callout asking" aria-live="polite">
       <header>
         <h2><Icon name={icons.receipt}/>"Did you forget a fill?"</h2>
-        if logbook.doubts.size > 1 {
-          <span class="badge warning">"1 of {logbook.doubts.size}"</span>
+        if standings.chosen.doubts.size > 1 {
+          <span class="badge warning">"1 of {standings.chosen.doubts.size}"</span>
         }
       </header>
       <p>{evidence(doubt)}</p>

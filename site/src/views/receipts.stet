@@ -4,7 +4,7 @@ import icons { Icon }
 import locale
 import time { Date }
 import extra/data_table { column }
-import ../logbook
+import ../standings
 import ../words
 import ../rules/economy { Cents }
 import ../rules/fill { Fill, Gallons, Money, Mpg }
@@ -47,7 +47,7 @@ pub view Receipts() {
     column("cents", "Per mile", cell_class: "wide-only"),
     data_table.actions_column("Edit"),
   ]
-  live receipts = receipts_of(logbook.route, logbook.reviewed)
+  live receipts = receipts_of(standings.chosen.route, standings.chosen.reviewed)
   live table = data_table.table(
     @receipts,
     it => "{it.odometer}",

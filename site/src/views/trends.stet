@@ -2,6 +2,7 @@
 import icons { Icon }
 import time { days_between }
 import ../logbook
+import ../standings
 import ../words
 import ../rules/axes { Timeline }
 import ../rules/review { Reviewed }
@@ -22,8 +23,9 @@ pub view Trends(latest: Reviewed) {
   var pointed: Int? = none
 
   live last_day = latest.stretch.end.date
-  live shown =
-    logbook.reviewed.filter(it => @period.covers(days_between(it.stretch.end.date, @last_day)))
+  live shown = standings.chosen.reviewed.filter(
+    it => @period.covers(days_between(it.stretch.end.date, @last_day))
+  )
   live timeline = Timeline {
     first: (@shown.first() else latest).stretch.start.date,
     last: @last_day,
@@ -122,7 +124,7 @@ fn point_for(reviewed: Reviewed, timeline: Timeline) -> Point {
   Point {
     id: stretch.end.odometer,
     reviewed,
-    year_ago: year_before(logbook.believed, stretch.end.date),
+    year_ago: year_before(standings.chosen.believed, stretch.end.date),
     start_x: timeline.x(stretch.start.date),
     x: timeline.x(stretch.end.date),
   }
