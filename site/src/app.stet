@@ -4,7 +4,10 @@ import widgets/tabs
 import widgets/toasts
 import widgets/tooltips
 import ./choice
+import ./history
+import ./household
 import ./logbook
+import ./news
 import ./standings
 import ./rules/garage { Car }
 import ./views/all_cars { AllCars }
@@ -25,9 +28,9 @@ import ./views/welcome { Welcome }
 // These cover every handler, action and task, including any that's added later.
 claim before logbook.erase() { dialog.confirm returned true }
 claim before logbook.remove_car(_) { dialog.confirm returned true }
-claim never uses Storage.set except [logbook.change, logbook.restore, choice.remember]
-claim before toasts.show(_, kind, _) { kind == :error or logbook.is_all_saved() returned true }
-claim before toasts.show_with_button(_, _, _, _) { logbook.is_all_saved() returned true }
+claim never uses Storage.set except [logbook.change, history.restore, choice.remember]
+claim before toasts.show(_, kind, _) { kind == :error or news.is_all_saved() returned true }
+claim before toasts.show_with_button(_, _, _, _) { news.is_all_saved() returned true }
 
 view Page() {
   <div class="page">
@@ -39,7 +42,7 @@ view Page() {
     <Notices/>
     <main>
       <tabs.Panel id="cars">
-        if logbook.shows_all { <div class="report"><AllCars/></div> }
+        if choice.shows_all { <div class="report"><AllCars/></div> }
         <OneCar/>
       </tabs.Panel>
     </main>
@@ -53,13 +56,13 @@ view Page() {
 
 // While all the cars are on show the pump is only hidden, so that it keeps what's been typed.
 view OneCar() {
-  <div class="one-car" hidden={logbook.shows_all}>
+  <div class="one-car" hidden={choice.shows_all}>
     <div class="island"><Pump/></div>
     <div class="report">
-      if not logbook.shows_all and logbook.chosen is some(car) {
+      if not choice.shows_all and choice.car is some(car) {
         if not car.log.fills.is_empty() {
           <Report key={car.id} car={car}/>
-        } else if logbook.has_several_cars {
+        } else if household.has_several_cars {
           <p class="panel empty">
             "{car.name} has no fills yet. Its figures start with the first."
           </p>
@@ -79,8 +82,8 @@ view Report(car: Car) {
   <Figures
     overall={standings.chosen.overall}
     doubt_count={standings.chosen.doubts.size}
-    spent={logbook.current.spent()}
-    receipt_count={logbook.current.fills.size}
+    spent={choice.log.spent()}
+    receipt_count={choice.log.fills.size}
   />
   if @is_decline { <Season comparison={standings.chosen.comparison}/> }
   if standings.chosen.reviewed.last() is some(latest) { <Trends latest={latest}/> }

@@ -1,7 +1,7 @@
 // The household's totals, each car's figures, and their spending together.
 import fields
 import extra/data_table { column }
-import ../logbook
+import ../household
 import ../standings
 import ../words
 import ../rules/economy { Cents, combined }
@@ -14,9 +14,9 @@ data Line { name: Text, mpg: Mpg?, cents: Cents?, spent: Money, doubt_count: Int
 Line is fields.Fields
 
 pub view AllCars() {
-  live fills = logbook.household.fills()
+  live fills = household.garage.fills()
   live overalls = standings.by_car.map((_, it) => it.overall).filter_map(it => it)
-  live lines = logbook.household.cars.map(car => {
+  live lines = household.garage.cars.map(car => {
     standing = standings.by_car.get(car.id) else panic("each car has a standing")
     Line {
       name: car.name,
@@ -38,7 +38,7 @@ pub view AllCars() {
   <Figures
     overall={combined(@overalls)}
     doubt_count={@lines.sum(it => it.doubt_count)}
-    spent={logbook.household.spent()}
+    spent={household.garage.spent()}
     receipt_count={@fills.size}
   />
   <section class="panel">
@@ -47,7 +47,7 @@ pub view AllCars() {
       view cell(line, field) { <Cell line={line} field={field}/> }
     </data_table.Table>
   </section>
-  if not @fills.is_empty() { <Spending cars={logbook.household.cars}/> }
+  if not @fills.is_empty() { <Spending cars={household.garage.cars}/> }
 }
 
 view Cell(line: Line, field: Str) {

@@ -5,6 +5,8 @@ import uuid { Uuid }
 import widgets/dialog
 import widgets/menus
 import widgets/tabs
+import ../choice
+import ../household
 import ../logbook
 import ../standings
 import ../words
@@ -16,9 +18,9 @@ type Job = add | rename(Car)
 var open_job: Job? = none
 
 pub view Cars() {
-  live cars = logbook.household.cars
+  live cars = household.garage.cars
   live items = @cars.map(car => Tab.car(car.id))
-  live selected = if logbook.shows_all { Tab.all_cars } else { Tab.car(logbook.chosen_id) }
+  live selected = if choice.shows_all { Tab.all_cars } else { Tab.car(choice.car_id) }
 
   task follow_choice {
     restart on @selected
@@ -32,9 +34,9 @@ pub view Cars() {
       id="cars"
       class="car-tabs"
       aria-label="Cars"
-      items={if logbook.has_several_cars { @items + [Tab.all_cars] } else { @items }}
+      items={if household.has_several_cars { @items + [Tab.all_cars] } else { @items }}
       selected={@selected}
-      on.select={if value is :car(id) { logbook.choose(id) } else { logbook.show_all() }}
+      on.select={if value is :car(id) { choice.choose(id) } else { choice.show_all() }}
     >
       view label(tab) {
         if tab is :car(id) { <Label id={id}/> } else { "All cars" }
@@ -42,12 +44,13 @@ pub view Cars() {
     </tabs.Tabs>
     <menus.Menu class="ghost" aria-label="Edit cars">
       view label() {
-        <Icon name={icons.car}/><span class.wide-only={logbook.has_several_cars}>"Edit cars"</span>
+        <Icon name={icons.car}/>
+        <span class.wide-only={household.has_several_cars}>"Edit cars"</span>
       }
       <menus.MenuItem disabled={@cars.size == max_cars} on.click={@open_job = :add}>
         if @cars.size == max_cars { "Add a car ({max_cars} at most)" } else { "Add a car" }
       </menus.MenuItem>
-      if logbook.chosen is some(car) {
+      if choice.car is some(car) {
         <menus.MenuItem on.click={@open_job = :rename(car)}>"Rename {car.name}"</menus.MenuItem>
         <menus.MenuItem disabled={@cars.size == 1} on.click={remove(car)}>
           "Remove {car.name}"
@@ -74,10 +77,10 @@ fn scroll_to_selected() {
 }
 
 view Label(id: Uuid) {
-  car = logbook.household.car(id) else return
+  car = household.garage.car(id) else return
 
   <span class="name">{car.name}</span>
-  if logbook.has_several_cars and standings.by_car.get(id) is some(standing) {
+  if household.has_several_cars and standings.by_car.get(id) is some(standing) {
     if not standing.doubts.is_empty() { " " <span class="badge warning">"Question"</span> }
     if standing.has_decline() { " " <span class="badge danger">"Decline"</span> }
   }

@@ -1,7 +1,10 @@
 // The dialog in which a fill is corrected, moved or deleted, or a forgotten one is added.
 import uuid { Uuid }
 import widgets/dialog
+import ../choice
+import ../household
 import ../logbook
+import ../news
 import ../words
 import ../rules/entry { Entry }
 import ../rules/fill { Fill }
@@ -26,10 +29,10 @@ pub view Editor() {
 
 view Form(job: Job) {
   var entry = if job is :correct(fill) { Entry.from(fill) } else { Entry { date: none } }
-  var car_id = logbook.chosen_id
+  var car_id = choice.car_id
   var problem = ""
 
-  live new_car = if @car_id == logbook.chosen_id { none } else { logbook.household.car(@car_id) }
+  live new_car = if @car_id == choice.car_id { none } else { household.garage.car(@car_id) }
 
   fn save() {
     fill = @entry.fill() else return
@@ -40,7 +43,7 @@ view Form(job: Job) {
     }
 
     done = if job is :correct(_) { "Fill updated." } else { "Fill added." }
-    logbook.announce(@new_car.map(car => "Fill moved to {car.name}.") else done)
+    news.announce(@new_car.map(car => "Fill moved to {car.name}.") else done)
     @open_job = none
   }
 
@@ -55,11 +58,11 @@ view Form(job: Job) {
       <FillFields entry={edit @entry} gap_label="Another fill is still missing from this stretch"/>
     } else {
       <h2 id="editor-title">"Edit fill"</h2>
-      if logbook.has_several_cars or @car_id != logbook.chosen_id {
+      if household.has_several_cars or @car_id != choice.car_id {
         <label>
           "Car"
           <select value={@car_id} on.change={@car_id = value}>
-            for car in logbook.household.cars {
+            for car in household.garage.cars {
               <option value="{car.id}">{car.name}</option>
             }
           </select>
@@ -82,7 +85,7 @@ view Form(job: Job) {
 
 fn carry_out(job: Job, fill: Fill, car: Uuid) {
   match job {
-    :correct(original) if car != logbook.chosen_id => logbook.move_to(car, original, fill)
+    :correct(original) if car != choice.car_id => logbook.move_to(car, original, fill)
     :correct(original) => logbook.correct(original, fill)
     :add_missing(stretch) => logbook.add(fill, closing: stretch)
   }

@@ -1,6 +1,6 @@
 // The fields of one receipt.
 import ../calendar
-import ../logbook
+import ../choice
 import ../rules/entry { Entry }
 import ../rules/fill { Currency, Unit }
 
@@ -73,7 +73,7 @@ view Prices(edit entry: Entry) {
   </label>
   <label class.whole-row={@entry.currency is none}>
     "Paid in"
-    <select value={@entry.currency} on.change={@entry.choose_currency(value, logbook.current)}>
+    <select value={@entry.currency} on.change={@entry.choose_currency(value, choice.log)}>
       <option value="">"US dollars"</option>
       for currency in Currency.all {
         <option value={currency.name}>{currency.title}</option>

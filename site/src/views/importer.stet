@@ -3,7 +3,9 @@ import browser
 import widgets/dialog
 import widgets/toasts
 import ../calendar
+import ../household
 import ../logbook
+import ../news
 import ../words
 import ../rules/backup
 import ../rules/car_rows { FileCar }
@@ -48,28 +50,28 @@ fn import_file(file: File) {
   }
 
   settled = await settle_readings(in_file)
-  count_before = logbook.household.fills().size
+  count_before = household.garage.fills().size
   logbook.import_backup(settled) catch reason { return refuse_import(words.import_refusal(reason)) }
 
-  added = logbook.household.fills().size - count_before
+  added = household.garage.fills().size - count_before
   skipped = in_file.sum(car => car.rows.fills.size) - added
-  var news = "Imported {added.with_noun("fill", "fills")}."
-  if skipped > 0 { news.add(" Skipped {skipped} that you already have.") }
-  logbook.announce(news)
+  var message = "Imported {added.with_noun("fill", "fills")}."
+  if skipped > 0 { message.add(" Skipped {skipped} that you already have.") }
+  news.announce(message)
   for car in settled { await settle_gaps(car) }
 }
 
 // These three return none if he cancels.
 fn which_car() -> Car? {
-  if not logbook.has_several_cars { return logbook.household.cars[0] }
+  if not household.has_several_cars { return household.garage.cars[0] }
   if await ask(:which_car) is some(:mine(car)) { car } else { none }
 }
 
 fn settle_namesake(take file: List<FileCar>) -> List<FileCar>? {
   for at in 0..file.size {
-    own = namesake(logbook.household, file[at]) else continue
+    own = namesake(household.garage, file[at]) else continue
     reply = try await ask(:same_car(file[at], own))
-    if reply == :another { file[at].name = free_name(logbook.household, file) }
+    if reply == :another { file[at].name = free_name(household.garage, file) }
   }
 
   file
@@ -102,7 +104,7 @@ view WhichCar() {
     <h2 id="import-title">"Which car is this file for?"</h2>
     <p>"It doesn't name one."</p>
   </hgroup>
-  for car in logbook.household.cars {
+  for car in household.garage.cars {
     <button class="car" on.click={reply_with(:mine(car))}>{car.name}</button>
   }
 }
@@ -124,7 +126,7 @@ fn latest(fills: [Fill]) -> Text {
 
 // Two real fills can be alike, so only the driver can say whether these are.
 fn settle_readings(file: List<FileCar>) -> List<FileCar> {
-  (twins, skipping) = find_twins(logbook.household, file)
+  (twins, skipping) = find_twins(household.garage, file)
   if twins.is_empty() { return file }
   pairs = twins.map(twin => {
     owner = twin.elsewhere.map(name => "{name} has") else "you have"
@@ -142,8 +144,8 @@ fn settle_readings(file: List<FileCar>) -> List<FileCar> {
 }
 
 fn settle_gaps(from: FileCar) {
-  car = destination(logbook.household, from) else return
-  file = rows_for(logbook.household, from)
+  car = destination(household.garage, from) else return
+  file = rows_for(household.garage, from)
   gaps = disputed_gaps(file.fills, car.log)
   waiting = disputed_waiting_gaps(file, car.log)
   var named = gaps.map(gap => "before {words.miles(gap.to)}")
@@ -155,7 +157,7 @@ fn settle_gaps(from: FileCar) {
   if named.is_empty() { return }
   places = words.first_few(named)
   if await dialog.confirm(
-    if logbook.has_several_cars {
+    if household.has_several_cars {
       "Is a fill still missing from {car.name}?"
     } else {
       "Is a fill still missing?"

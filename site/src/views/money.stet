@@ -3,7 +3,7 @@ import icons { Icon }
 import locale
 import time { YearMonth }
 import widgets/floating
-import ../logbook
+import ../choice
 import ../standings
 import ../words
 import ../rules/fill { Money }
@@ -122,7 +122,7 @@ view MonthFigures(month: YearMonth, paid: Money, cars: List<Car>) {
 }
 
 pub view Shares() {
-  live shares = shares_of(logbook.current)
+  live shares = shares_of(choice.log)
 
   <h3>"Every receipt, counted once"</h3>
   <dl class="shares">
@@ -130,7 +130,7 @@ pub view Shares() {
     <Share title="Measured stretches" paid={@shares.measured}/>
     <Share title="Stretches with a fill missing" paid={@shares.left_out}/>
     <Share title="Carried to your next full tank" paid={@shares.carried}/>
-    <Share title="All time" paid={logbook.current.spent()}/>
+    <Share title="All time" paid={choice.log.spent()}/>
   </dl>
 }
 

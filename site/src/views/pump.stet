@@ -2,7 +2,10 @@
 import locale
 import uuid { Uuid }
 import ../calendar
+import ../choice
+import ../household
 import ../logbook
+import ../news
 import ../standings
 import ../words
 import ../rules/adding { add_to }
@@ -22,10 +25,10 @@ pub view Pump() {
   var problem = ""
   var saved_count = 0
 
-  live latest = logbook.current.fills.last()
+  live latest = choice.log.fills.last()
   live hint = @latest.map(fill => "Last: {locale.number(fill.odometer)}") else "Miles"
   live gap = gap_around(@entry.odometer)
-  live closes_gap = @closes_gap_of == logbook.chosen_id
+  live closes_gap = @closes_gap_of == choice.car_id
   live closed_gap = if @closes_gap { @gap } else { none }
 
   task follow_today {
@@ -36,7 +39,7 @@ pub view Pump() {
   }
 
   task forget_other_cars_problem {
-    restart on logbook.chosen_id
+    restart on choice.car_id
 
     @problem = ""
   }
@@ -54,10 +57,10 @@ pub view Pump() {
   }
 
   <section class="pump" aria-label="Log a fill">
-    if logbook.chosen is none {
+    if choice.car is none {
       <Display title="No car" readout={Readout { detail: "Choose a car for this fill." }}/>
     } else if @entry.fill() is some(fill) {
-      <Display title="This fill" readout={preview_of(fill, @closed_gap, logbook.current)}/>
+      <Display title="This fill" readout={preview_of(fill, @closed_gap, choice.log)}/>
     } else if @latest is some(fill) {
       <Display title="Last fill" readout={readout_for(fill, standings.chosen.route)}/>
     } else {
@@ -74,18 +77,18 @@ pub view Pump() {
           <input
             type="checkbox"
             checked={@closes_gap}
-            on.change={@closes_gap_of = if checked { logbook.chosen_id } else { none }}
+            on.change={@closes_gap_of = if checked { choice.car_id } else { none }}
           />
           "This is the one fill that was missing"
         </label>
       }
       if not @problem.is_empty() { <p class="alert danger" role="alert">{@problem}</p> }
       <div class="save">
-        if logbook.has_several_cars and logbook.chosen is some(car) {
+        if household.has_several_cars and choice.car is some(car) {
           <span id="pump-car">"For " <b>{car.name}</b></span>
         }
         <button class="primary">
-          if logbook.is_sample { "Add to the sample" } else { "Save fill" }
+          if household.is_sample { "Add to the sample" } else { "Save fill" }
         </button>
       </div>
     </form>
@@ -106,9 +109,9 @@ fn preview_of(fill: Fill, closing: Stretch?, take log: FuelLog) -> Readout {
 }
 
 fn announce(fill: Fill) {
-  if not logbook.is_all_saved() { return }
-  done = if logbook.is_sample { "Added to the sample." } else { "Saved." }
-  logbook.announce("{done} {readout_for(fill, standings.chosen.route).sentence()}")
+  if not news.is_all_saved() { return }
+  done = if household.is_sample { "Added to the sample." } else { "Saved." }
+  news.announce("{done} {readout_for(fill, standings.chosen.route).sentence()}")
 
   // On a phone, the question would be out of sight below the form.
   if standings.chosen.doubts.last()?.stretch.end.odometer == fill.odometer {

@@ -4,22 +4,24 @@ import icons { Icon }
 import uploads
 import widgets/dialog
 import ../calendar
+import ../history
+import ../household
 import ../logbook
 import ../rules/backup
 import ../rules/garage { default_name }
 import ./importer { import_files }
 
 pub view Toolbar() {
-  live is_empty = logbook.household.cars.all(car => car.log.fills.is_empty())
-  live is_new = @is_empty and logbook.household.cars.all(car => car.name == default_name)
+  live is_empty = household.garage.cars.all(car => car.log.fills.is_empty())
+  live is_new = @is_empty and household.garage.cars.all(car => car.name == default_name)
 
   <div class="row end">
     <button
       class="ghost icon"
       aria-label="Undo last change"
       data-tip="Undo"
-      disabled={not logbook.can_undo}
-      on.click={logbook.undo_change()}
+      disabled={not history.can_undo}
+      on.click={history.undo_change()}
     >
       <Icon name={icons.undo_2}/>
     </button>
@@ -27,13 +29,13 @@ pub view Toolbar() {
       class="ghost icon"
       aria-label="Redo"
       data-tip="Redo"
-      disabled={not logbook.can_redo}
-      on.click={logbook.redo_change()}
+      disabled={not history.can_redo}
+      on.click={history.redo_change()}
     >
       <Icon name={icons.redo_2}/>
     </button>
     // A real log that was imported into the sample would be lost with it.
-    if not logbook.is_sample {
+    if not household.is_sample {
       <uploads.FileButton
         class="ghost"
         aria-label="Import"
@@ -47,7 +49,7 @@ pub view Toolbar() {
     <button class="ghost" aria-label="Export" disabled={@is_empty} on.click={export_file()}>
       <Icon name={icons.download}/><span class="wide-only">"Export"</span>
     </button>
-    if not logbook.is_sample {
+    if not household.is_sample {
       <button
         class="ghost icon"
         aria-label="Erase log"
@@ -63,8 +65,8 @@ pub view Toolbar() {
 
 fn export_file() {
   logbook.save_ids()
-  name = if logbook.is_sample { "sample" } else { "{calendar.today}" }
-  Files.download(File([backup.to_csv(logbook.household)], "fill-up-{name}.csv"))
+  name = if household.is_sample { "sample" } else { "{calendar.today}" }
+  Files.download(File([backup.to_csv(household.garage)], "fill-up-{name}.csv"))
 }
 
 action erase() {

@@ -1,7 +1,7 @@
 // What shows while the log is empty.
 import icons { Icon }
 import ../calendar
-import ../logbook
+import ../household
 import ../rules/sample { sample_log }
 import ../rules/stretches { route_of }
 import ./road { Road }
@@ -42,6 +42,6 @@ pub view Welcome() {
 }
 
 fn explore() {
-  logbook.open_sample()
+  household.open_sample()
   Window.scroll_into_view("top")
 }
