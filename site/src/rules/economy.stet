@@ -1,6 +1,8 @@
-// Economy and cost per mile. Only this file can make a Measure, and it makes one only from
-// stretches that have no known gap.
+// Economy and cost per mile. Only this file can make a Measure, and each has only miles that lie
+// between two full tanks with no known gap. `measure` and `measure_between` claim that of what they
+// make, and `combined` only adds those up.
 import ./fill { Fill, Gallons, Money, Mpg, rounded }
+import ./log { FuelLog, all_are_in_order, is_in_gap }
 import ./stretches { Stretch }
 
 pub type Cents = Decimal(1)
@@ -57,17 +59,36 @@ pub proof fn a_gap_changes_nothing(
   claim measure(all) == measure(before + after)
 }
 
-// Measures the fills that follow `start`, if they make up whole stretches that have no known gap.
-pub fn measure_run(start: Fill, fills: [Fill]) -> Measure? {
-  require every fill in fills { start.odometer < fill.odometer }
+// Measures the miles between two of a log's fills, if those make up whole stretches that have no
+// known gap.
+pub fn measure_between(start: Fill, end: Fill, log: FuelLog) -> Measure? {
+  proved require log.fills.has(start) and log.fills.has(end) and start.odometer < end.odometer
+  spec between = log.fills.filter(fill => start.odometer < fill.odometer <= end.odometer)
+  claim (result is not none)
+    == (start.is_full and end.is_full and every fill in between { not fill.follows_gap })
+  claim if result is some(it) {
+    is_tank_to_tank(it, start, end, log.fills) and it.cost == between.sum(fill => fill.cost())
+  }
 
-  end = try fills.last()
-  if not start.is_full or not end.is_full or fills.any(fill => fill.follows_gap) { return none }
+  if not start.is_full or not end.is_full { return none }
+  fills = log.fills.filter(fill => start.odometer < fill.odometer <= end.odometer)
+  if fills.any(fill => fill.follows_gap) { return none }
+  proof all_are_in_order(log.fills)
+  prove fills.has(end)
   Measure {
     miles: end.odometer - start.odometer,
     gallons: fills.sum(fill => fill.gallons()),
     cost: fills.sum(fill => fill.cost()),
   }
+}
+
+pub spec fn is_tank_to_tank(measure: Measure, start: Fill, end: Fill, fills: [Fill]) -> Bool {
+  between = fills.filter(fill => start.odometer < fill.odometer <= end.odometer)
+  start.is_full
+    and end.is_full
+    and measure.miles == end.odometer - start.odometer
+    and measure.gallons == between.sum(fill => fill.gallons())
+    and every mile in start.odometer + 1..=end.odometer { not is_in_gap(fills, mile) }
 }
 
 // Several cars' economy comes from all their miles and fuel. An average of their figures would give

@@ -19,6 +19,16 @@ test "a stretch with a gap gives neither its miles nor its fuel" {
   expect overall([full(0), full(300), after_gap(full(900)), full(1220)])?.mpg() == 31.0
 }
 
+test "two fills have a measure only if both are full, with no gap anywhere between" {
+  log = log_of([full(0), partial(100), full(450), after_gap(full(900)), full(1200)])
+  [first, top_up, second, third, last] = log.fills else panic("there are five")
+  expect measure_between(first, second, log) == overall(log.fills[..3])
+  expect measure_between(third, last, log)?.mpg() == 30.0
+  for (start, end) in [(first, top_up), (top_up, second), (first, last)] {
+    expect measure_between(start, end, log) is none
+  }
+}
+
 data Stop { miles: u8, amount: Amount, unit: Unit, is_full: Bool, follows_gap: Bool }
 
 test "overall economy agrees with a driver who keeps a running tally" (stops: List<Stop>) {

@@ -1,8 +1,8 @@
 // How far the cars went in a month, and on how much fuel.
 import time { YearMonth }
-import ./economy { Measure, combined, measure_run }
+import ./economy { Measure, combined, is_tank_to_tank, measure_between }
 import ./fill { Fill, Gallons }
-import ./log { FuelLog, all_are_in_order, first_reading, is_in_gap, last_reading }
+import ./log { FuelLog, all_are_in_order, first_reading, last_reading }
 
 // `measure` is what the mpg comes from. `left_out` counts the cars that bought fuel and aren't in
 // it.
@@ -40,9 +40,9 @@ pub fn driving_in(month: YearMonth, log: FuelLog, questioned: [Fill]) -> Driving
   proof all_are_in_order(log.fills)
   own = log.fills.filter(fill => fill.date.year_month() == month)
   last = own.last() else return Driving {}
-  before = log.fills.filter(fill => fill.date.year_month() < month).last()
-  measure = if before is some(start) { measure_run(start, own) } else { none }
+  before = log.fills.last_where(fill => fill.date.year_month() < month)
   proof if before is some(start) { lies_between(month, log, start, last) }
+  measure = if before is some(start) { measure_between(start, last, log) } else { none }
   prove if measure is some(it) and before is some(start) {
     is_tank_to_tank(it, start, last, log.fills)
   }
@@ -96,24 +96,10 @@ spec fn gallons_in(month: YearMonth, fills: [Fill]) -> Gallons {
   fills_in(month, fills).sum(fill => fill.gallons())
 }
 
-spec fn is_tank_to_tank(measure: Measure, start: Fill, end: Fill, fills: [Fill]) -> Bool {
-  between = fills.filter(fill => start.odometer < fill.odometer <= end.odometer)
-  start.is_full
-    and end.is_full
-    and measure.miles == end.odometer - start.odometer
-    and measure.gallons == between.sum(fill => fill.gallons())
-    and every mile in start.odometer + 1..=end.odometer { not is_in_gap(fills, mile) }
-}
-
 proof fn lies_between(month: YearMonth, log: FuelLog, start: Fill, end: Fill) {
   require last_before(month, log.fills) == start and fills_in(month, log.fills).last() == end
   claim fills_in(month, log.fills)
     == log.fills.filter(fill => start.odometer < fill.odometer <= end.odometer)
-  claim every mile in start.odometer + 1..=end.odometer {
-    if is_in_gap(log.fills, mile) {
-      any fill in fills_in(month, log.fills) { fill.follows_gap }
-    }
-  }
 
   all_are_in_order(log.fills)
   prove every fill in log.fills {
