@@ -2,9 +2,12 @@
 import ./choice
 import ./household
 import ./rules/log { FuelLog }
-import ./rules/standing { Standing, standing_of }
+import ./rules/standing { standing_of }
 
 pub live by_car = Map.of(household.garage.cars, car => (car.id, standing_of(car.log)))
 
-// This is an empty log's once another tab has removed the chosen car.
-pub live chosen: Standing = @by_car.get(choice.car_id) else standing_of(FuelLog())
+// This stands in once another tab has removed the chosen car. It's a constant so that `chosen`
+// can borrow either side, and doesn't copy a long log's standing at each change.
+const no_car = standing_of(FuelLog())
+
+pub live chosen = @by_car.get(choice.car_id) else no_car
