@@ -1,13 +1,9 @@
-// Each car's figures, questions and decline, which follow its log.
+// The cars' figures, questions and declines, which follow their logs.
 import ./choice
 import ./household
-import ./rules/log { FuelLog }
 import ./rules/standing { standing_of }
 
-pub live by_car = Map.of(household.garage.cars, car => (car.id, standing_of(car.log)))
+pub live chosen = standing_of(choice.log)
 
-// This stands in once another tab has removed the chosen car. It's a constant so that `chosen`
-// can borrow either side, and doesn't copy a long log's standing at each change.
-const no_car = standing_of(FuelLog())
-
-pub live chosen = @by_car.get(choice.car_id) else no_car
+// Keeping every car's whole standing would slow each change.
+pub live by_car = Map.of(household.garage.cars, car => (car.id, standing_of(car.log).in_brief()))

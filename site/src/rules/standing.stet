@@ -28,5 +28,10 @@ pub fn standing_of(log: FuelLog) -> Standing {
 
 pub fn Standing.has_decline(self) -> Bool { @comparison?.is_decline == true }
 
-// The fills that are marked "Too good?".
-pub fn Standing.questioned_fills(self) -> List<Fill> { @doubts.map(it => it.stretch.end) }
+// What a car's tab, All cars and a month need. `questioned` are the fills marked "Too good?".
+pub data Brief { overall: Measure?, questioned: List<Fill>, has_decline: Bool }
+
+pub fn Standing.in_brief(self) -> Brief {
+  questioned = @doubts.map(it => it.stretch.end)
+  Brief { overall: @overall, questioned, has_decline: @has_decline() }
+}

@@ -17,13 +17,13 @@ pub view AllCars() {
   live fills = household.garage.fills()
   live overalls = standings.by_car.map((_, it) => it.overall).filter_map(it => it)
   live lines = household.garage.cars.map(car => {
-    standing = standings.by_car.get(car.id) else panic("each car has a standing")
+    brief = standings.by_car.get(car.id) else panic("each car has a standing")
     Line {
       name: car.name,
-      mpg: standing.overall?.mpg(),
-      cents: standing.overall?.cents_per_mile(),
+      mpg: brief.overall?.mpg(),
+      cents: brief.overall?.cents_per_mile(),
       spent: car.log.spent(),
-      doubt_count: standing.doubts.size,
+      doubt_count: brief.questioned.size,
     }
   })
 

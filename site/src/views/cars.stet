@@ -80,9 +80,9 @@ view Label(id: Uuid) {
   car = household.garage.car(id) else return
 
   <span class="name">{car.name}</span>
-  if household.has_several_cars and standings.by_car.get(id) is some(standing) {
-    if not standing.doubts.is_empty() { " " <span class="badge warning">"Question"</span> }
-    if standing.has_decline() { " " <span class="badge danger">"Decline"</span> }
+  if household.has_several_cars and standings.by_car.get(id) is some(brief) {
+    if not brief.questioned.is_empty() { " " <span class="badge warning">"Question"</span> }
+    if brief.has_decline { " " <span class="badge danger">"Decline"</span> }
   }
 }
 

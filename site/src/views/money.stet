@@ -103,8 +103,8 @@ view Months(months: List<YearMonth>, spent: Map<YearMonth, Money>, cars: List<Ca
 
 view MonthFigures(month: YearMonth, paid: Money, cars: List<Car>) {
   live driving = together(cars.map(car => {
-    standing = standings.by_car.get(car.id) else panic("each car has a standing")
-    driving_in(month, car.log, standing.questioned_fills())
+    brief = standings.by_car.get(car.id) else panic("each car has a standing")
+    driving_in(month, car.log, brief.questioned)
   }))
 
   <div id="month-figures" role="tooltip">
