@@ -29,6 +29,17 @@ test "a file that isn't a log, or contradicts this one, changes nothing" {
   expect tab.has_text(css(".toast"), "Nothing was imported") and figures(tab)[2] == "$60.00"
 }
 
+test "the README's sheet adds three fills" {
+  tab = open_tab("/")
+  rows = [
+    "2026-01-01,50000,10,gallons,30,true",
+    "2026-01-05,50200,5,gallons,15,false",
+    "2026-01-12,50450,10,gallons,30,true",
+  ]
+  import_text(tab, "{headings}\n{rows.join("\n")}")
+  expect tab.is_visible("Imported 3 fills.") and figures(tab) == ["30.0 mpg", "10.0¢", "$75.00"]
+}
+
 test "a sheet may have semicolons between its columns" {
   tab = open_tab("/")
   rows = "2026-01-01;50000;10;gallons;30;true\n2026-01-08;50300;37.85;liters;31.50;true"

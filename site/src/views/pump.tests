@@ -6,6 +6,14 @@ with test_tabs
 
 fn shown(tab: BrowserTab) -> List<Text> { tab.texts(css(".display p")) }
 
+test "the README's two fills give a first mpg" {
+  tab = open_tab("/")
+  fill_up(tab, "50000", "10", "30")
+  fill_up(tab, "50300", "10", "30")
+  expect tab.is_visible("Saved. That stretch made 30.0 mpg.")
+  expect figures(tab) == ["30.0 mpg", "10.0¢", "$60.00"]
+}
+
 test "a partial fill is carried to the next full tank, and the log outlasts a reload" {
   tab = open_tab("/")
   fill_up(tab, "1000", "14", "50")
