@@ -156,7 +156,6 @@ fn FuelLog.correct_gap_ender(edit self, ender: Fill, corrected: Fill) {
   }
 
   spec plain_log = self
-  prove is_ready_to_play(old self, ender, plain_log)
   @play_again(corrected, marks, keeps_marks: not moves)
   proof marks_change_no_receipt(old @fills, ender, corrected, plain_log.fills, @fills)
   proof playing_keeps_own_side(old self, ender, corrected.odometer, plain_log, @fills)

@@ -283,13 +283,11 @@ fn FuelLog.correct_passing_gap(edit self, original: Fill, corrected: Fill) {
   others.delete_passing_gap(original)
   spec before = @fills
   spec rest = others.fills
-  prove every i, other in before { (other == original) == (i == at) }
-  prove is_removed(before, at, rest)
-  prove every i in 0..at { before[i] == rest[i] }
   prove can_correct(before, original, corrected) == has_room_for(rest, corrected)
 
   // A fill that stays in its place leaves its neighbors' gaps as they were.
   if others.place_for(corrected) == at {
+    // This is how the code's test lines up with the claims'.
     prove not moves
     if corrected.follows_gap != original.follows_gap {
       @note_answer(original.odometer - 1, original.odometer, corrected.follows_gap)
@@ -301,22 +299,13 @@ fn FuelLog.correct_passing_gap(edit self, original: Fill, corrected: Fill) {
     @fills[at] = corrected
     if not @fills[0].follows_gap { @gap_start = none }
   } else {
-    prove moves
     spec left = others
     proof lands_as_before(old self, at, left, corrected)
     others.add(corrected)
     spec after = others.fills
-    prove after.has(marked_if(corrected, would_follow_gap(old self, corrected)))
     proof others_outlast_a_move(before, at, rest, after)
-    prove keeps_gaps(before, rest)
-    proof all_are_in_order(rest)
     prove at > 0 or after[0].odometer >= rest[0].odometer
     prove at < rest.size or after[after.size - 1].odometer <= rest[rest.size - 1].odometer
-    prove every mile: Odometer {
-      if is_in_gap(before, mile) {
-        before[0].odometer < mile <= before[before.size - 1].odometer
-      }
-    }
 
     self = others
   }

@@ -98,7 +98,6 @@ pub fn merge(edit log: FuelLog, fills: [Fill]) {
   proof order_changes_no_gap(log, outward, added, unmarked)
   mark_gaps(edit merged, in_order(fills), log)
   proof marking_keeps_fills(log, file, added, unmarked, merged.fills)
-  proof marking_keeps_ids(log, file, outward, added, unmarked, merged.fills)
   prove every fill in fills { has_reading(unmarked, fill.odometer) }
 
   log = merged

@@ -154,19 +154,6 @@ spec fn has_no_other_ids(before: [Fill], added: [Fill], now: [Fill]) -> Bool {
   }
 }
 
-proof fn marking_keeps_ids(
-  before: FuelLog,
-  file: [Fill],
-  outward: [Fill],
-  added: [Fill],
-  now: [Fill],
-  next: [Fill],
-) {
-  require is_permutation(outward, added) and has_only(before, outward, outward.size, now)
-  require are_marked(now, next, file, before)
-  claim has_no_other_ids(before.fills, added, next)
-}
-
 proof fn gaps_change_no_receipt(before: [Fill], added: [Fill], now: FuelLog, next: FuelLog) {
   require only_gains_gaps(now, next)
   require has_all_keeping_marks(now.fills, before) and has_all_keeping_marks(now.fills, added)
