@@ -348,6 +348,10 @@ pub fn FuelLog.add_missing(edit self, fill: Fill, from: Odometer, to: Odometer) 
 
   if not (from < fill.odometer < to) { fail Refusal.outside(from, to) }
   @add(fill)
+
+  // The oldest fill is outside the stretch, so it keeps its mark and any gap that waits before it.
+  proof all_are_in_order(@fills)
+  prove if old @fills.size > 0 and first_reading(old @fills) <= from { @fills[0].odometer <= from }
   @set_gap(from, to, fill.follows_gap)
 }
 
